@@ -1,0 +1,44 @@
+# Notes
+
+## Open questions
+The brief leaves these open. Each says what the app does today.
+
+1. **Does a dismissed sighting count as a check?** No. Nobody found the bridge empty that day, so the week is unchecked unless another look covers it.
+2. **Must one look find both birds and bats absent?** No. The years are pooled for each, so birds checked in one year and bats in another make a week empty.
+3. **Does an old look expire?** No, neither a sighting nor an empty check.
+4. **What is "a longer window"?** Any that's longer than the empty weeks on either side of the unchecked one, even if it's still too short for the job. The planner says which visits would make the job fit. A week with no empty neighbor is only suggested for a one-week job.
+5. **Is there just one biologist?** The role can be given to several people, so that one can cover for another. An admin isn't a biologist, but chooses who is.
+
+## Rules that always hold
+
+### Who may do what
+| | Field staff | Biologist | Admin |
+|-|-|-|-|
+| See bridges, reports, windows, visits and jobs | yes | yes | yes |
+| Report a look | yes | yes | yes |
+| Withdraw an "empty" | their own | anyone's | their own |
+| Dismiss a sighting, or restore anything | | yes | |
+| Ask for a visit, schedule a job, import past looks | | yes | |
+| Add, edit or remove a bridge | | yes | yes |
+| See email addresses, invite and disable field staff | | yes | yes |
+| Give roles | | | yes |
+
+People join by invitation only. Someone who isn't signed in sees nothing, since the reports say where animals roost.
+
+### Reports
+- Only the biologist can dismiss a sighting, and has to say why.
+- A report is never edited or deleted. Every dismissal, withdrawal and restoration stays on it, with who made it.
+- Nobody reports in someone else's name, or for a day that hasn't come.
+- A bridge that has reports is never removed.
+
+### The calendar
+- A week in which birds or bats were seen, in any year, stays occupied however often it's found empty. Only dismissing every such sighting changes that.
+- A week is empty only if it has been checked empty for birds and for bats. Any other week is unchecked.
+- A window is consecutive empty weeks, and may run across the new year.
+- Every window that fits the job is shown, at its full length.
+- A visit is only suggested for an unchecked week, and the window that it promises needs no other visit.
+- No job is scheduled in a week that is occupied or unchecked.
+
+## Other rules
+- The year has 52 weeks, fixed by date, so that a day is in the same week every year. Week 1 is January 1 to 7. February 29 and December 31 each make their week eight days long.
+- A look may cover only birds or only bats, when the crew couldn't check for the other.
