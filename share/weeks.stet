@@ -1,0 +1,61 @@
+// The 52 weeks of the circular calendar. They're fixed by date, and not by weekday, so that a day
+// is in the same week every year. February 29 and December 31 each make their week eight days long.
+import time { Date }
+
+pub const weeks_in_year = 52
+
+// Week 0 is January 1 to 7. People are only ever shown a week's dates.
+pub type Week = Int where 0 <= it < weeks_in_year
+pub type Length = Int where 1 <= it <= weeks_in_year, "Enter from 1 to 52 weeks."
+
+const days_before_month = [0, 31, 59, 90, 120, 151, 181, 212, 243, 273, 304, 334]
+
+const month_names = [
+  "Jan", "Feb", "Mar", "Apr", "May", "Jun", "Jul", "Aug", "Sep", "Oct", "Nov", "Dec",
+]
+
+pub fn month_name(month: time.Month) -> Str { month_names[month - 1] }
+
+// Counts from 0, in a year that has no leap day. So February 29 has the same number as March 1.
+pub fn day_in_year(month: time.Month, day: time.Day) -> Int {
+  days_before_month[month - 1] + day - 1
+}
+
+pub fn week_of(day: Date) -> Week { min(day_in_year(day.month, day.day) / 7, weeks_in_year - 1) }
+
+// Returns the week that's `count` later, or earlier if that's negative, round the circle.
+pub fn week_after(week: Week, count: Int) -> Week { (week + count).floor_mod(weeks_in_year) }
+
+// How many weeks it takes to get from one to the other, going forward.
+pub fn weeks_until(from: Week, to: Week) -> Week { week_after(to, -from) }
+
+// Consecutive weeks, which may run across the new year.
+pub data Span { first: Week, length: Length }
+
+pub fn Span.last(self) -> Week { week_after(@first, @length - 1) }
+pub fn Span.has(self, week: Week) -> Bool { weeks_until(@first, week) < @length }
+
+// Such as "Nov 5 – Feb 11".
+pub fn Span.label(self) -> Text {
+  (from, to) = (first_day(@first, any_year), last_day(@last(), any_year))
+  "{day_label(from)} – {day_label(to)}"
+}
+
+pub fn week_label(week: Week) -> Text { Span { first: week, length: 1 }.label() }
+pub fn day_label(day: Date) -> Text { "{month_name(day.month)} {day.day}" }
+
+// ## Real dates
+
+const any_year = 2001
+
+pub fn first_day(week: Week, year: time.Year) -> Date { date_in(year, week * 7) }
+
+pub fn last_day(week: Week, year: time.Year) -> Date {
+  date_in(year, if week == weeks_in_year - 1 { 364 } else { week * 7 + 6 })
+}
+
+fn date_in(year: time.Year, number: Int) -> Date {
+  month = days_before_month.count(before => before <= number)
+  Date.of(year, month, number - days_before_month[month - 1] + 1)
+    else panic("every year has the days of a common year")
+}
