@@ -2,11 +2,48 @@
 
 @palette { color: #1f6f6b; gray: warm }
 
-:root { --font-heading: "Iowan Old Style", Charter, "Palatino Linotype", Georgia, serif }
+:root {
+  --font-heading: "Iowan Old Style", Charter, "Palatino Linotype", Georgia, serif;
+
+  /* These differ in lightness as well as hue, for people who can't tell red from green. */
+  --occupied: light-dark(#b3431a, #f08c54);
+  --empty: light-dark(#62bdae, #2b7d73);
+  --unchecked: light-dark(#e7e3dc, #34322f);
+}
+
+.is-occupied { --status: var(--occupied) }
+.is-empty { --status: var(--empty) }
+.is-unchecked { --status: var(--unchecked) }
+
+.finding { display: inline-flex; align-items: center; gap: .4em; white-space: nowrap }
+.finding::before { content: ""; width: .8em; height: .8em; border-radius: .2em; background: var(--status) }
+.finding.is-unchecked::before { box-shadow: inset 0 0 0 1px var(--input) }
+.bat { width: 1.15em; height: 1.15em; flex: none; fill: currentColor }
 
 .titled small { display: block; color: var(--muted-foreground); font-weight: normal }
 .pair { display: grid; grid-template-columns: 1fr 1fr; gap: 1rem }
 .short-form { max-width: 30rem }
+
+/* The report form's choices are large enough for a gloved thumb. */
+.choices { display: grid; grid-template-columns: repeat(3, 1fr); gap: .5rem; margin: 0; padding: 0; border: 0 }
+.choices legend { display: flex; align-items: center; gap: .4em; margin-bottom: .4rem; padding: 0 }
+.choices label {
+  display: grid;
+  grid-template-columns: 1fr;
+  align-content: start;
+  justify-items: start;
+  gap: .15rem;
+  padding: .7rem;
+  border: 1px solid var(--input);
+  border-radius: var(--radius);
+  cursor: pointer;
+}
+.choices label > * { grid-column: 1 }
+.choices label:has(:checked) {
+  border-color: var(--foreground);
+  background: color-mix(in oklab, var(--status) 25%, var(--background));
+}
+.choices .field-error { grid-column: 1 / -1 }
 
 /* Signing in */
 .welcome {

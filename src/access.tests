@@ -2,6 +2,8 @@ import server/access_test { Customer }
 import server/scenarios { anonymous }
 import server/two_worlds
 import ./account { joined, signed_in }
+import ./bridges { add_bridge }
+import ./looks { reporting }
 import ./main { play }
 import ./people { invited }
 
@@ -13,6 +15,7 @@ test "each route keeps users apart" with scenarios {
     :shared("/_calls/account/join"),
     :shared("/_calls/reset/*"),
     :shared("/_calls/bridges/*"),
+    :shared("/_calls/looks/*"),
   ])
 }
 
@@ -27,6 +30,20 @@ test "only the office can tell what a member's email address is" with scenarios 
       outsiders: [bo, anonymous()],
       () => admin.post_call(Server.people.invite("Ann", "ann@example.com", :field_staff)),
       () => admin.post_call(Server.people.invite("Ann", "amy@example.com", :field_staff)),
+    )
+  })
+}
+
+test "neither a visitor nor someone who has left can tell where bats roost" with scenarios {
+  set_time_limit(5m)
+  two_worlds.run(play, worlds => {
+    (admin, (leaver, leaver_id)) = (signed_in("admin"), invited("bo"))
+    bridge_id = add_bridge(admin, "Mill Creek")
+    admin.send(Server.people.set_disabled(leaver_id, true))
+    _ = worlds.secretly(
+      owner: admin,
+      outsiders: [leaver, anonymous()],
+      () => admin.post_call(reporting(bridge_id, "2026-06-01", :empty, :occupied)),
     )
   })
 }

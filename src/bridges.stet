@@ -52,6 +52,16 @@ export query list(_user: User, db: State, query: Query) -> ServerPage<ListedBrid
   query.page_of(found)
 }
 
+// The first few bridges that match what's been typed in a picker.
+export query suggest(_user: User, db: State, typed: Text) -> List<ListedBridge> {
+  var found = matching(db, Query { search: typed }.search_words())
+  text_order.sort_by(edit found, listed => listed.details.name)
+  found.truncate(30)
+  found
+}
+
+export query details(_user: User, db: State, id: Text) -> Details { Details(access.bridge(db, id)) }
+
 // Returns the new bridge's id.
 export mutation add(edit db: State, edit tx: Tx, details: Details) -> Text {
   access.permit(tx, :keep_bridges)

@@ -1,9 +1,11 @@
 // What the server saves, and the rules that it follows. Rows are held in memory, and each change is
 // synced to a log on disk before the reply is sent.
+import time
+import server/backend { User }
 import server/members
 import server/saved_state
 import server/store
-import ./records { Bridge, number_key }
+import ./records { Bridge, Look, number_key }
 import ./roles { Role }
 
 // A form shows the message that follows each `where`.
@@ -22,6 +24,10 @@ pub type State {
   // By user id. Show these to others, and not email addresses.
   pub names: store.Table<Text, UserName> = store.Table(),
   pub bridges: store.Table<Text, Bridge, store.InMemory, BridgeIndexes> = store.Table(),  // by id
+
+  // By bridge id and then look id. These say where animals roost, so the table is private, and
+  // the methods that read it take a User, which a visitor's call doesn't have.
+  looks: store.Table<(Text, Text), Look> = store.Table(),
 }
 
 pub State is store.Tables
@@ -45,7 +51,7 @@ pub State is saved_state.Stored {
   // This runs after every change, whichever mutation made it. If a rule is broken, nothing is
   // saved.
   fn rules(before: State, after: State, edit tx: saved_state.Tx) {
-    State { names, bridges } = after
+    State { names, bridges, looks } = after
     is_office = tx.role >= Role.biologist.rank()
 
     only_own_name = names.all_changes(before.names, (member_id, _, _) => member_id == tx.user_id)
@@ -54,5 +60,38 @@ pub State is saved_state.Stored {
     office_keeps_bridges = bridges.all_changes(before.bridges, (_, _, _) => is_office)
     kept_bridges = tx.keeps_rule("only the office can change a bridge", office_keeps_bridges)
     proved require kept_bridges
+
+    is_own = looks.all_new_values(before.looks, look => look.reporter_id, id => id == tx.user_id)
+    kept_reporters = tx.keeps_rule("nobody reports in someone else's name", is_own)
+    proved require kept_reporters
+
+    // The mutations go by the office's time zone. No zone is a whole day ahead of UTC.
+    has_come =
+      looks.all_new_values(before.looks, look => look.day, day => day <= time.date(tx.now + 24h))
+    tx.guard_rule("nobody reports a day that hasn't come", has_come)
+
+    is_unedited = looks.all_old_rows(before.looks, _ => false)
+    kept_reports = tx.keeps_rule("a report is never edited or deleted", is_unedited)
+    proved require kept_reports
   }
+
+  fn invariants(before: State, after: State, edit checks: saved_state.Checks) {
+    State { bridges, looks, .. } = after
+
+    has_bridge =
+      looks.all_changes(before.looks, (key, _, look) => look is none or bridges.has(key.0))
+    kept_has_bridge = checks.keeps_rule("a report is about a bridge on the list", has_bridge)
+    proved require kept_has_bridge
+  }
+}
+
+// ## The private table
+
+// Returns a bridge's looks by their ids, in the order that they were reported.
+pub fn State.looks_at(self, _reader: User, bridge_id: Str) -> List<(Text, Look)> {
+  @looks.all().under(bridge_id).map(row => (row.key().1, row.value()))
+}
+
+pub fn State.add_look(edit self, bridge_id: Str, id: Str, take look: Look) {
+  @looks.insert((bridge_id, id), look)
 }

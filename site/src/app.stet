@@ -4,8 +4,10 @@ import calls { CallError }
 import site
 import ./layout { Layout }
 import ./account_screen
+import ./bridge_screen
 import ./bridges_screen
 import ./people_screen
+import ./report_screen
 import ./reset_screens
 import ./sign_in { Welcome }
 

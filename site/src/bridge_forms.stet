@@ -1,5 +1,6 @@
 // The office's forms for a bridge's details.
 import editing { Draft }
+import router
 import widgets/dialog
 import ../../src/bridges { Details }
 import ./layout { Field }
@@ -12,9 +13,9 @@ pub view NewBridgeDialog(on.close) {
       edits={edit @draft}
       key={1}
       on.submit={
-        _ = await Server.bridges.add(form)
+        id = await Server.bridges.add(form)
         form.reset()
-        await on.close()
+        router.push("/bridges/{id}")
       }
     >
       <h2>"Add a bridge"</h2>

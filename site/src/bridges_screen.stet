@@ -65,7 +65,10 @@ view BridgesScreen(
 
 view BridgeCell(listed: ListedBridge, field: Str) {
   match field {
-    "name" => <div class="titled">{listed.details.name} <small>{listed.details.number}</small></div>
+    "name" => <div class="titled">
+      <a class="row-link" href="/bridges/{listed.id}">{listed.details.name}</a>
+      <small>{listed.details.number}</small>
+    </div>
     "route" => "{listed.details.route}"
     else => "{listed.details.county}"
   }

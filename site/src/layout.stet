@@ -27,7 +27,6 @@ pub view Plain(children: view()) in Layout { <main class="flow narrow">children(
 pub view Shell(children: view()) in Layout {
   live name = await Server.account.my_name()
   live is_staff = await Server.account.is_staff()
-  live section = router.segments().first() else "bridges"
 
   task live { await Server.follow_changes() }
 
@@ -35,10 +34,8 @@ pub view Shell(children: view()) in Layout {
     <header>
       <a class="brand" href="/"><Icon name={icons.bird}/>"When the Bridge Is Empty"</a>
       <nav>
-        <a href="/" aria-current={if @section == "bridges" { "page" }}>
-          <Icon name={icons.map}/>
-          "Bridges"
-        </a>
+        <NavLink href="/" section="bridges"><Icon name={icons.map}/>"Bridges"</NavLink>
+        <NavLink href="/report" section="report"><Icon name={icons.flashlight}/>"Report"</NavLink>
       </nav>
       <menus.Menu class="ghost icon" aria-label="Your account">
         view label() { <Avatar name={@name}/> }
@@ -51,6 +48,14 @@ pub view Shell(children: view()) in Layout {
   </div>
   <dialog.ConfirmDialog/>
   <toasts.ToastList/>
+}
+
+view NavLink(section: Str, children: view(), ...a) {
+  live is_current = section == (router.segments().first() else "bridges")
+
+  <a aria-current={if @is_current { "page" }} ...>
+    children()
+  </a>
 }
 
 // An input and its label. If what's typed is refused, Stet puts the reason after the label, inside

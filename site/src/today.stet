@@ -1,0 +1,15 @@
+// The date on this device, which is the person's own wherever the server is.
+import locale
+import time { Date }
+
+pub var today = date_now()
+
+fn date_now() -> Date { locale.local_date(Clock.now()) else time.date(Clock.now()) }
+
+// A tab may stay open overnight.
+task follow_midnight {
+  loop {
+    await sleep(1m)
+    @today = date_now()
+  }
+}

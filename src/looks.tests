@@ -1,0 +1,118 @@
+import calls { ExportCall }
+import test_tabs { BrowserTab, css, role }
+import server/scenarios { TestClient, anonymous, becomes_true, kill, start, wait }
+import ../share/weeks { date }
+import ./bridges { add_bridge }
+import ./main { play }
+import ./people { invited }
+
+with scenarios
+
+// Bea is the biologist, Ann is field staff, and the bridge is Mill Creek.
+pub type Office { pub bea: TestClient, pub ann: TestClient, pub bridge_id: Text }
+
+pub fn open_office() -> Office {
+  ((bea, _), (ann, _)) = (invited("bea", :biologist), invited("ann"))
+  Office { bridge_id: add_bridge(bea, "Mill Creek"), bea, ann }
+}
+
+pub fn reporting(bridge_id: Str, day: Str, birds: Status, bats: Status) -> ExportCall<()> {
+  Server.looks.report(bridge_id, NewLook { day: date(day), birds, bats })
+}
+
+pub fn Office.report(self, day: Str, birds: Status, bats: Status) {
+  @ann.send(reporting(@bridge_id, day, birds, bats))
+}
+
+pub fn Office.reports(self) -> List<Report> { @bea.send(Server.looks.at_bridge(@bridge_id)) }
+
+fn Office.filled_form(self) -> BrowserTab {
+  tab = @ann.open_tab("/report/{@bridge_id}")
+  tab.click("Birds occupied")
+  tab.click("Bats empty")
+  tab
+}
+
+test "a crew finds a bridge and reports today's look" with test_tabs {
+  play(() => {
+    office = open_office()
+    _ = add_bridge(office.bea, "Otter Run", "B-2")
+    tab = office.ann.open_tab("/report")
+    tab.type("Bridge", "otter")
+    tab.click(role(:option, "Otter Run · B-2"))
+    tab.click("Birds occupied")
+    tab.click("Bats unchecked")
+    tab.type("Note (optional)", "Swallows")
+    tab.click("Send report")
+    expect tab.texts(css("h1")) == ["Otter Run"]
+    expect tab.texts(css("tbody tr")) == ["Mar 1, 2027 Occupied Unchecked Swallows ann"]
+    expect office.reports().is_empty()
+  })
+}
+
+test "a crew's mistakes are explained, and nothing is saved" with test_tabs {
+  play(() => {
+    office = open_office()
+    tab = office.filled_form()
+    for (day, why) in [
+      ("2027-03-02", "That day hasn't come yet."),
+      ("1026-03-01", "Check the year."),
+    ] {
+      tab.type("Day of the look", day)
+      tab.click("Send report")
+      expect tab.is_visible(why)
+    }
+
+    tab.type("Day of the look", "2027-03-01")
+    tab.click("Birds unchecked")
+    tab.click("Bats unchecked")
+    tab.click("Send report")
+    expect tab.is_visible("Say what you found for birds, for bats, or for both.")
+    expect office.reports().is_empty()
+  })
+}
+
+test "an animal that's left out isn't taken to be absent" with test_tabs {
+  play(() => {
+    office = open_office()
+    tab = office.ann.open_tab("/report/{office.bridge_id}")
+    tab.click("Birds empty")
+    tab.click("Send report")
+    expect tab.count(css(".field-error")) == 1 and office.reports().is_empty()
+  })
+}
+
+test "a look is saved once on a bad connection, and reaches the biologist's screen" with test_tabs {
+  play(() => {
+    office = open_office()
+    (desk, phone) = (office.bea.open_tab("/bridges/{office.bridge_id}"), office.filled_form())
+    phone.set_network(each(:lost_request(1), :lost_reply(1), :repeat(5s)))
+    phone.click("Send report")
+    wait(45s)
+    expect office.reports().size == 1
+    expect becomes_true(5s, () => desk.has_text(css("tbody"), "Occupied"))
+  })
+}
+
+test "a look survives a crash, and isn't saved twice when it's sent again" {
+  play(() => {
+    office = open_office()
+    same_call = office.ann.with_header("idempotency-key", "k1")
+    same_call.send(reporting(office.bridge_id, "2026-06-01", :occupied, :empty))
+    kill()
+    start([])
+    expect office.reports().size == 1
+    same_call.send(reporting(office.bridge_id, "2026-06-01", :occupied, :empty))
+    expect office.reports().size == 1
+  })
+}
+
+test "a visitor can't report, and nobody can for a bridge that isn't listed" {
+  play(() => {
+    office = open_office()
+    expect anonymous().send(reporting(office.bridge_id, "2026-06-01", :empty, :empty)) fails e
+      and e.kind is :signed_out
+    expect office.ann.send(reporting("nowhere", "2026-06-01", :empty, :empty)) fails e
+      and e.message == "That bridge isn't on the list."
+  })
+}
