@@ -36,6 +36,7 @@ view ReportForm(initial: Option?) {
       <h1>"Report a look"</h1>
       <p>"Report an empty bridge too. Those looks are what open a window for work."</p>
     </hgroup>
+    // allow(unchecked-edit): It adds a look, and only suggests the bridge and the day.
     <form
       on.submit={
         bridge_id = await send(form)

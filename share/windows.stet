@@ -1,0 +1,157 @@
+// Finds the windows for a job, and the weeks where one more visit could open a longer one.
+import ./calendar { Animal, Calendar, Observation, fold, was_found }
+import ./weeks { Length, Span, Week, week_after, weeks_in_year, weeks_until }
+
+// ## Windows
+
+// Whether the weeks on both sides of a span are ones that work can't run on into.
+spec fn is_hemmed_in(calendar: Calendar, span: Span) -> Bool {
+  calendar.status(week_after(span.first, -1)) != :empty
+    and calendar.status(week_after(span.first, span.length)) != :empty
+}
+
+// A window is a run of empty weeks at its full length. If that's all year, it begins in January.
+spec fn is_window(calendar: Calendar, span: Span) -> Bool {
+  (every week: Week { not span.has(week) or calendar.status(week) == :empty })
+    and if span.length == weeks_in_year { span.first == 0 } else { is_hemmed_in(calendar, span) }
+}
+
+// Returns the windows that are long enough for the job, by their first week.
+pub fn windows(calendar: Calendar, job: Length) -> List<Span> {
+  claim every span: Span {
+    result.has(span) == (is_window(calendar, span) and span.length >= job)
+  }
+
+  if empty_weeks_from(calendar, 0) == weeks_in_year {
+    prove every week: Week {
+      week_after(0, week) == week and calendar.status(week) == :empty
+    }
+
+    return [Span { first: 0, length: weeks_in_year }]
+  }
+
+  var found = List<Span>()
+  for first in 0..weeks_in_year {
+    invariant every span: Span {
+      found.has(span) == (span.first < first and is_window(calendar, span) and span.length >= job)
+    }
+
+    if calendar.status(week_after(first, -1)) == :empty { continue }
+    length = empty_weeks_from(calendar, first)
+    prove every span: Span {
+      if span.first == first and is_window(calendar, span) { span.length == length }
+    }
+
+    if length >= job { found.push(Span { first, length }) }
+  }
+
+  found
+}
+
+// No crew is sent to work in a week when an animal was ever seen, or one that nobody has checked.
+pub proof fn windows_are_safe(looks: [Observation], job: Length, window: Span, week: Week) {
+  require windows(fold(looks), job).has(window) and window.has(week)
+  claim every animal: Animal {
+    was_found(looks, week, animal, :empty) and not was_found(looks, week, animal, :occupied)
+  }
+}
+
+pub fn longest_window(calendar: Calendar) -> Span? {
+  windows(calendar, 1).max_by(window => window.length)
+}
+
+// Counts the empty weeks in a row that begin with `first`.
+fn empty_weeks_from(calendar: Calendar, first: Week) -> Int {
+  claim 0 <= result <= weeks_in_year
+  claim every week: Week {
+    weeks_until(first, week) >= result or calendar.status(week) == :empty
+  }
+
+  claim result == weeks_in_year or calendar.status(week_after(first, result)) != :empty
+
+  for count in 0..weeks_in_year {
+    invariant every week: Week {
+      weeks_until(first, week) >= count or calendar.status(week) == :empty
+    }
+
+    if calendar.status(week_after(first, count)) != :empty { return count }
+  }
+
+  weeks_in_year
+}
+
+// Counts the empty weeks in a row that end with `last`.
+fn empty_weeks_to(calendar: Calendar, last: Week) -> Int {
+  claim 0 <= result <= weeks_in_year
+  claim every week: Week {
+    weeks_until(week, last) >= result or calendar.status(week) == :empty
+  }
+
+  claim result == weeks_in_year or calendar.status(week_after(last, -result)) != :empty
+
+  for count in 0..weeks_in_year {
+    invariant every week: Week {
+      weeks_until(week, last) >= count or calendar.status(week) == :empty
+    }
+
+    if calendar.status(week_after(last, -count)) != :empty { return count }
+  }
+
+  weeks_in_year
+}
+
+// ## One more visit
+
+// If `week` were found empty, it would be part of `window`. `longest_now` is the length of the
+// longer of the two windows that it lies between, or 0 if there are none.
+pub data Opening { key week: Week, window: Span, longest_now: Int }
+
+pub type Gain = makes_job_fit | adds_room | still_short
+
+pub fn Opening.gain(self, job: Length) -> Gain {
+  if @longest_now >= job { return :adds_room }
+  if @window.length >= job { :makes_job_fit } else { :still_short }
+}
+
+pub fn opening_at(calendar: Calendar, week: Week) -> Opening? {
+  claim (result is none) == (calendar.status(week) != :unchecked)
+
+  // The window has the week, needs no other visit, and is as long as it can be.
+  claim if result is some(opening) {
+    opening.week == week
+      and opening.window.has(week)
+      and (every other: Week {
+        if opening.window.has(other) and other != week { calendar.status(other) == :empty }
+      })
+      and (opening.window.length == weeks_in_year or is_hemmed_in(calendar, opening.window))
+  }
+
+  if calendar.status(week) != :unchecked { return none }
+  before = empty_weeks_to(calendar, week_after(week, -1))
+  after = empty_weeks_from(calendar, week_after(week, 1))
+
+  // If this is the only week that isn't empty, the runs on its two sides are the same one.
+  length = min(before + 1 + after, weeks_in_year)
+  window = Span { first: week_after(week, -before), length }
+  Opening { week, window, longest_now: max(before, after) }
+}
+
+// Returns the visits that could open a longer window, with the longest first. A week with no empty
+// neighbor is only of use to a job of one week.
+pub fn openings(calendar: Calendar, job: Length) -> List<Opening> {
+  claim every opening in result { opening_at(calendar, opening.week) == opening }
+  claim every week: Week {
+    if opening_at(calendar, week) is some(opening) and (opening.window.length > 1 or job == 1) {
+      result.has(opening)
+    }
+  }
+
+  var found = List<Opening>()
+  for week in 0..weeks_in_year {
+    opening = opening_at(calendar, week) else continue
+    if opening.window.length > 1 or job == 1 { found.push(opening) }
+  }
+
+  found.sort_by(opening => -opening.window.length)
+  found
+}
