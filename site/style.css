@@ -24,6 +24,12 @@
 .pair { display: grid; grid-template-columns: 1fr 1fr; gap: 1rem }
 .short-form { max-width: 30rem }
 
+/* A bridge */
+.bridge-top { display: grid; grid-template-columns: repeat(auto-fit, minmax(min(24rem, 100%), 1fr)); align-items: start; gap: 2rem 3rem }
+.hub-title { font-family: var(--font-heading); font-size: 1.35em }
+.hub-line { display: flex; align-items: center; gap: .5em; width: 7.5em }
+#reports { outline: none; scroll-margin-top: 5rem }
+
 /* The report form's choices are large enough for a gloved thumb. */
 .choices { display: grid; grid-template-columns: repeat(3, 1fr); gap: .5rem; margin: 0; padding: 0; border: 0 }
 .choices legend { display: flex; align-items: center; gap: .4em; margin-bottom: .4rem; padding: 0 }

@@ -24,6 +24,17 @@ pub fn Office.report(self, day: Str, birds: Status, bats: Status) {
   @ann.send(reporting(@bridge_id, day, birds, bats))
 }
 
+// Reports both animals absent in `count` weeks in a row.
+pub fn Office.report_empty(self, from: Str, count: Int) {
+  for i in 0..count {
+    @report("{date(from).plus_days(7 * i) else never}", :empty, :empty)
+  }
+}
+
+pub fn Office.open_bridge(self, person: TestClient) -> BrowserTab {
+  person.open_tab("/bridges/{@bridge_id}")
+}
+
 pub fn Office.reports(self) -> List<Report> { @bea.send(Server.looks.at_bridge(@bridge_id)) }
 
 fn Office.filled_form(self) -> BrowserTab {
@@ -85,7 +96,7 @@ test "an animal that's left out isn't taken to be absent" with test_tabs {
 test "a look is saved once on a bad connection, and reaches the biologist's screen" with test_tabs {
   play(() => {
     office = open_office()
-    (desk, phone) = (office.bea.open_tab("/bridges/{office.bridge_id}"), office.filled_form())
+    (desk, phone) = (office.open_bridge(office.bea), office.filled_form())
     phone.set_network(each(:lost_request(1), :lost_reply(1), :repeat(5s)))
     phone.click("Send report")
     wait(45s)
@@ -114,5 +125,51 @@ test "a visitor can't report, and nobody can for a bridge that isn't listed" {
       and e.kind is :signed_out
     expect office.ann.send(reporting("nowhere", "2026-06-01", :empty, :empty)) fails e
       and e.message == "That bridge isn't on the list."
+  })
+}
+
+// ## The wheel
+
+// Returns how each of the wheel's rings shows a week, from the outside in.
+pub fn rings(tab: BrowserTab, week: Int) -> List<Text> {
+  ["both", "birds", "bats"].map(ring => {
+    classes = tab.attribute(css("#week-{week} .{ring}"), "class") else ""
+    Status.all.filter(status => classes.contains("is-{status.name}")).map(it => it.name).join("")
+  })
+}
+
+test "the wheel pools the years, and shows each animal in its own ring" with test_tabs {
+  play(() => {
+    office = open_office()
+    office.report("2024-06-04", :occupied, :empty)
+    office.report("2026-06-10", :empty, :empty)
+    office.report("2025-01-01", :empty, :unchecked)
+    office.report_empty("2025-12-17", 2)
+    tab = office.open_bridge(office.ann)
+    expect rings(tab, 22) == ["occupied", "occupied", "empty"]
+    expect rings(tab, 0) == ["unchecked", "empty", "unchecked"]
+    expect rings(tab, 51) == ["empty", "empty", "empty"]
+    expect tab.texts(css(".legend li"))
+      == ["Occupied 1 week", "Empty 2 weeks", "Unchecked 49 weeks"]
+    expect tab.texts(css(".hub")) == ["2024–2026 5 looks Pick a week"]
+
+    tab.click("Jun 4 – Jun 10: birds occupied, bats empty")
+    expect tab.texts(css(".hub")) == ["Jun 4 – Jun 10 Birds Occupied Bats Empty See 2 reports"]
+    expect tab.texts(css("tbody td:first-child")) == ["Jun 10, 2026", "Jun 4, 2024"]
+    tab.press_in("Weeks of the year", "right")
+    expect tab.is_visible("Reports for Jun 11 – Jun 17")
+    expect tab.is_visible("Nobody has looked in this week, in any year.")
+    tab.click("Show every week")
+    expect tab.count(css("tbody tr")) == 5
+  })
+}
+
+test "the year runs clockwise from the top of the wheel" with test_tabs {
+  play(() => {
+    office = open_office()
+    tab = office.open_bridge(office.ann)
+    [january, april, july, october] =
+      [0, 13, 26, 39].map(week => tab.bounding_box(css("#week-{week} .both"))) else never
+    expect january.y < april.y < july.y and october.x < january.x < april.x
   })
 }

@@ -1,22 +1,47 @@
 // One bridge.
 import icons { Icon }
+import ../../share/calendar { Observation, fold }
+import ../../share/weeks { Week, week_label }
 import ../../src/bridges { Details }
 import ../../src/looks
 import ./layout { Shell }
 import ./reports_table { ReportsTable }
+import ./wheel { Legend, Wheel }
+import ./wheel_hub { WeekInHub, YearsInHub }
 
 view BridgeScreen(id: Text) at "/bridges/{id}" in Shell {
   live details = await Server.bridges.details(id)
   live reports = await Server.looks.at_bridge(id)
+  live observations =
+    @reports.map(report => Observation { day: report.day, findings: report.found })
+  live calendar = fold(@observations)
+  var week: Week? = none
 
   <title>{@details.name}</title>
   <header>
     <hgroup><h1>{@details.name}</h1><p>{whereabouts(@details)}</p></hgroup>
     <a class="button primary" href="/report/{id}"><Icon name={icons.flashlight}/>"Report a look"</a>
   </header>
-  <section>
-    <h2>"Reports"</h2>
-    <ReportsTable reports={@reports}/>
+  <div class="bridge-top">
+    <div class="stack">
+      <Wheel calendar={@calendar} chosen={edit @week}>
+        if @week is some(week) {
+          <WeekInHub week={week} calendar={@calendar} looks={@observations}/>
+        } else {
+          <YearsInHub looks={@observations}/>
+        }
+      </Wheel>
+      <Legend calendar={@calendar}/>
+    </div>
+  </div>
+  <section id="reports" tabindex="-1">
+    <header>
+      <h2>
+        if @week is some(week) { "Reports for {week_label(week)}" } else { "Reports" }
+      </h2>
+      if @week is not none { <button on.click={@week = none}>"Show every week"</button> }
+    </header>
+    <ReportsTable reports={@reports} week={@week}/>
   </section>
 }
 

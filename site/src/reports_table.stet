@@ -1,10 +1,12 @@
 // The looks that have been reported at one bridge.
 import locale
 import extra/data_table { column }
+import ../../share/weeks { Week, week_of }
 import ../../src/looks { Report }
 import ./animals { StatusLabel }
 
-pub view ReportsTable(reports: List<Report>) {
+pub view ReportsTable(reports: List<Report>, week: Week?) {
+  live shown = reports.filter(report => week is none or week == week_of(report.day))
   live columns = [
     column("day", "Day"),
     column("found.birds", "Birds", filter: true),
@@ -12,9 +14,19 @@ pub view ReportsTable(reports: List<Report>) {
     column("note", "Note", sortable: false, cell_class: "wrap"),
     column("reporter", "Reported by"),
   ]
-  live table = data_table.table(reports, report => report.id, @columns, default_sort: "-day")
+  live table = data_table.table(@shown, report => report.id, @columns, default_sort: "-day")
 
-  <data_table.DataTable table={@table} label="Reports" empty="Nobody has reported a look here yet.">
+  <data_table.DataTable
+    table={@table}
+    label="Reports"
+    empty={
+      if week is none {
+        "Nobody has reported a look here yet."
+      } else {
+        "Nobody has looked in this week, in any year."
+      }
+    }
+  >
     view cell(report, field) {
       match field {
         "day" => "{locale.date(report.day)}"
