@@ -1,6 +1,6 @@
 // Folds the looks of every year onto one calendar.
 import time { Date }
-import ./weeks { Week, week_of, weeks_in_year }
+import ./weeks { Span, Week, week_of, weeks_in_year }
 
 pub type Animal = birds | bats
 
@@ -89,4 +89,16 @@ pub fn fold(looks: [Observation]) -> Calendar {
   }
 
   calendar
+}
+
+// How well a window is backed: each of its weeks was found empty of each animal in at least this
+// many different years.
+pub fn fewest_years_checked(looks: [Observation], window: Span) -> Int {
+  counts = window.weeks().flat_map(week => Animal.all.map(it => years_empty(looks, week, it)))
+  counts.min() else panic("a window has a week")
+}
+
+fn years_empty(looks: [Observation], week: Week, animal: Animal) -> Int {
+  empty = looks.filter(look => week_of(look.day) == week and look.findings.of(animal) == :empty)
+  Set.of(empty.map(look => look.day.year)).size
 }

@@ -23,3 +23,13 @@ test "a week is only empty once it's been checked for both, which may be in diff
   expect fold([no_bats]).status(0) == :unchecked
   expect fold([no_birds, no_bats]).status(0) == :empty
 }
+
+test "a window is as well backed as its least checked week, and a year counts once" {
+  new_year = Span { first: 51, length: 2 }
+  var looks =
+    ["2024-12-25", "2025-12-25", "2025-01-01", "2025-01-02"].map(day => seen(day, :empty, :empty))
+  looks.push(seen("2026-01-01", :empty, :unchecked))
+  expect fewest_years_checked(looks, new_year) == 1
+  looks.push(seen("2026-01-02", :unchecked, :empty))
+  expect fewest_years_checked(looks, new_year) == 2
+}

@@ -35,12 +35,17 @@ pub data Span { first: Week, length: Length }
 pub fn Span.last(self) -> Week { week_after(@first, @length - 1) }
 pub fn Span.has(self, week: Week) -> Bool { weeks_until(@first, week) < @length }
 
+pub fn Span.is_whole_year(self) -> Bool { @length == weeks_in_year }
+pub fn Span.weeks(self) -> List<Week> { List.filled_by(@length, i => week_after(@first, i)) }
+
 // Such as "Nov 5 – Feb 11".
 pub fn Span.label(self) -> Text {
-  (from, to) = (first_day(@first, any_year), last_day(@last(), any_year))
-  "{day_label(from)} – {day_label(to)}"
+  if @is_whole_year() { return "All year" }
+  "{start_label(@first)} – {day_label(last_day(@last(), any_year))}"
 }
 
+pub fn Span.length_label(self) -> Text { @length.with_noun("week", "weeks") }
+pub fn start_label(week: Week) -> Text { day_label(first_day(week, any_year)) }
 pub fn week_label(week: Week) -> Text { Span { first: week, length: 1 }.label() }
 pub fn day_label(day: Date) -> Text { "{month_name(day.month)} {day.day}" }
 

@@ -9,6 +9,8 @@
   --occupied: light-dark(#b3431a, #f08c54);
   --empty: light-dark(#62bdae, #2b7d73);
   --unchecked: light-dark(#e7e3dc, #34322f);
+  --window: light-dark(#14524f, #8fe0d3);
+  --opening: light-dark(#d99a06, #f2c14e);
 }
 
 .is-occupied { --status: var(--occupied) }
@@ -22,6 +24,8 @@
 
 .titled small { display: block; color: var(--muted-foreground); font-weight: normal }
 .pair { display: grid; grid-template-columns: 1fr 1fr; gap: 1rem }
+.picker { display: grid; gap: .35rem }
+.picker input { width: 100% }
 .short-form { max-width: 30rem }
 
 /* A bridge */
@@ -29,6 +33,27 @@
 .hub-title { font-family: var(--font-heading); font-size: 1.35em }
 .hub-line { display: flex; align-items: center; gap: .5em; width: 7.5em }
 #reports { outline: none; scroll-margin-top: 5rem }
+
+/* The planner, whose headings are also the key to the marks around the wheel. */
+.planner { display: grid; justify-items: start; gap: .5rem }
+.planner > :is(.list, .alert, .job-length) { width: 100% }
+.planner h2 { display: flex; align-items: center; gap: .6rem; margin-top: 1.25rem }
+.planner .list:empty { display: none }
+.job-length {
+  display: grid;
+  grid-template-columns: 5.5rem 1fr;
+  align-items: center;
+  gap: .4rem 1rem;
+  padding: 1rem;
+  border-radius: var(--radius);
+  background: var(--muted);
+}
+.job-length label { grid-column: 1 / -1 }
+.window-key { width: 1.1rem; height: .4rem; border-radius: 1rem; background: var(--window) }
+.opening-key { width: .7rem; height: .7rem; margin-inline: .2rem; border-radius: 50%; background: var(--opening) }
+.window-arc { fill: none; stroke: var(--window); stroke-width: 7; stroke-linecap: round }
+.possible-arc { fill: none; stroke: var(--opening); stroke-width: 13; stroke-dasharray: 2 3 }
+.opening-dot { fill: var(--opening); stroke: var(--background); stroke-width: 1.5 }
 
 /* The report form's choices are large enough for a gloved thumb. */
 .choices { display: grid; grid-template-columns: repeat(3, 1fr); gap: .5rem; margin: 0; padding: 0; border: 0 }

@@ -1,10 +1,15 @@
 // How the page names and draws birds, bats and what's known about them.
 import icons { Icon }
-import ../../share/calendar { Animal, Status }
+import ../../share/calendar { Animal, Findings, Status }
 
 pub table animal_title(animal: Animal) -> Str {
   :birds => "Birds"
   :bats  => "Bats"
+}
+
+// Such as "birds and bats", for a week that's unchecked.
+pub fn animals_to_check(findings: Findings) -> Text {
+  Animal.all.filter(animal => findings.of(animal) == :unchecked).map(it => it.name).join(" and ")
 }
 
 // The icon set has no bat.

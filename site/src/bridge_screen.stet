@@ -1,20 +1,23 @@
 // One bridge.
 import icons { Icon }
 import ../../share/calendar { Observation, fold }
-import ../../share/weeks { Week, week_label }
+import ../../share/weeks { Length, Week, week_label }
 import ../../src/bridges { Details }
 import ../../src/looks
 import ./layout { Shell }
+import ./planner { JobLength, OpeningList, WindowList }
 import ./reports_table { ReportsTable }
 import ./wheel { Legend, Wheel }
 import ./wheel_hub { WeekInHub, YearsInHub }
+import ./wheel_marks { PlanMarks }
 
-view BridgeScreen(id: Text) at "/bridges/{id}" in Shell {
+view BridgeScreen(id: Text, edit weeks: Int = 4) at "/bridges/{id}" in Shell {
   live details = await Server.bridges.details(id)
   live reports = await Server.looks.at_bridge(id)
   live observations =
     @reports.map(report => Observation { day: report.day, findings: report.found })
   live calendar = fold(@observations)
+  live job = Length.of(@weeks)
   var week: Week? = none
 
   <title>{@details.name}</title>
@@ -25,6 +28,11 @@ view BridgeScreen(id: Text) at "/bridges/{id}" in Shell {
   <div class="bridge-top">
     <div class="stack">
       <Wheel calendar={@calendar} chosen={edit @week}>
+        view marks() {
+          if @job is some(job) {
+            <PlanMarks calendar={@calendar} job={job} chosen={@week}/>
+          }
+        }
         if @week is some(week) {
           <WeekInHub week={week} calendar={@calendar} looks={@observations}/>
         } else {
@@ -32,6 +40,15 @@ view BridgeScreen(id: Text) at "/bridges/{id}" in Shell {
         }
       </Wheel>
       <Legend calendar={@calendar}/>
+    </div>
+    <div class="planner">
+      <JobLength weeks={edit @weeks}/>
+      if @job is some(job) {
+        <WindowList calendar={@calendar} looks={@observations} job={job}/>
+        <OpeningList calendar={@calendar} job={job} chosen={edit @week}/>
+      } else {
+        <p class="alert warning">"Enter from 1 to 52 weeks."</p>
+      }
     </div>
   </div>
   <section id="reports" tabindex="-1">

@@ -45,7 +45,7 @@ view ReportForm(initial: Option?) {
         router.push("/bridges/{bridge_id}")
       }
     >
-      <div>
+      <div class="picker">
         <label for="bridge">"Bridge"</label>
         <SearchableSelect
           id="bridge"

@@ -1,0 +1,31 @@
+// The planner's answers, drawn around the wheel.
+import ../../share/calendar { Calendar }
+import ../../share/weeks { Length, Span, Week }
+import ../../share/windows { openings, windows }
+import ./wheel { coordinates, point_at }
+
+const radius = 188.0
+
+// An SVG arc can't be a whole circle, so this is two, which meet halfway.
+fn arc(span: Span) -> Text {
+  (from, to) = (F64(span.first) + 0.2, F64(span.first + span.length) - 0.2)
+  curve = "A{radius} {radius} 0 0 1"
+  "M{coordinates(from, radius)}{curve} {coordinates((from + to) / 2.0, radius)}"
+    + "{curve} {coordinates(to, radius)}"
+}
+
+// If the chosen week is worth a visit, the window that it could open is dashed.
+pub view PlanMarks(calendar: Calendar, job: Length, chosen: Week?) {
+  live visits = openings(calendar, job)
+
+  for opening in @visits if opening.week == chosen {
+    <path class="possible-arc" d={arc(opening.window)}/>
+  }
+  for window in windows(calendar, job) key window.first {
+    <path class="window-arc" d={arc(window)}/>
+  }
+  for opening in @visits {
+    center = point_at(F64(opening.week) + 0.5, radius)
+    <circle class="opening-dot" cx={center.x} cy={center.y} r="5"/>
+  }
+}

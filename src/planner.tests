@@ -1,0 +1,84 @@
+// The planner works on the page, from a bridge's reports.
+import test_tabs { css }
+import server/scenarios { becomes_true }
+import ./looks { Office, open_office }
+import ./main { play }
+
+with scenarios
+
+// Dec 10 to Jan 14 is empty, and so is Jan 22 to Feb 4. The week between was only checked for
+// birds. Bats were seen in the week of Feb 5, and nobody has looked in the week of Dec 3.
+pub fn surveyed_office() -> Office {
+  office = open_office()
+  office.report_empty("2025-12-10", 3)
+  office.report_empty("2026-01-01", 2)
+  office.report("2026-01-15", :empty, :unchecked)
+  office.report_empty("2026-01-22", 3)
+  office.report("2023-02-11", :empty, :occupied)
+  office
+}
+
+test "the biologist sees the windows that fit a job, across the new year" with test_tabs {
+  play(() => {
+    office = surveyed_office()
+    tab = office.open_bridge(office.bea)
+    tab.type("Job length in weeks", "2")
+    expect tab.texts(css(".windows li > div")) == [
+      "Dec 10 – Jan 14 · 5 weeks Start between Dec 10 and Jan 1. Some of it rests on a single year's look.",
+      "Jan 22 – Feb 4 · 2 weeks Start on Jan 22. Some of it rests on a single year's look.",
+    ]
+    expect tab.count(css(".window-arc")) == 2
+
+    tab.type("Job length in weeks", "5")
+    tab.reload()
+    expect tab.texts(css(".windows strong")) == ["Dec 10 – Jan 14"]
+    tab.type("Job length in weeks", "6")
+    expect tab.is_visible("No window is long enough. The longest is Dec 10 – Jan 14, 5 weeks.")
+    expect tab.count(css(".window-arc")) == 0
+    tab.type("Job length in weeks", each("0", "53"))
+    expect tab.is_visible("Enter from 1 to 52 weeks.") and tab.count(css(".windows li")) == 0
+  })
+}
+
+test "one more visit opens the window that the planner promised" with test_tabs {
+  play(() => {
+    office = surveyed_office()
+    tab = office.open_bridge(office.bea)
+    tab.type("Job length in weeks", "7")
+    expect tab.texts(css(".openings li > div")) == [
+      "Jan 15 – Jan 21 Would fit the job Check for bats. If it's empty: Dec 10 – Feb 4, 8 weeks.",
+      "Dec 3 – Dec 9 Still too short Check for birds and bats. If it's empty: Dec 3 – Jan 14, 6 weeks.",
+    ]
+
+    office.report("2027-01-20", :unchecked, :empty)
+    expect becomes_true(5s, () => tab.texts(css(".windows strong")) == ["Dec 10 – Feb 4"])
+    expect tab.texts(css(".openings li > div")) == [
+      "Dec 3 – Dec 9 More room Check for birds and bats. If it's empty: Dec 3 – Feb 4, 9 weeks.",
+    ]
+  })
+}
+
+test "the marks around the wheel are beside their weeks" with test_tabs {
+  play(() => {
+    office = surveyed_office()
+    tab = office.open_bridge(office.bea)
+    [before, first, last, after] =
+      [48, 49, 1, 2].map(week => tab.bounding_box(css("#week-{week} .both"))) else never
+    arc = tab.bounding_box(css(".window-arc"))
+    expect before.x < arc.x < first.x + first.width / 2.0
+    expect last.x + last.width / 2.0 < arc.x + arc.width < after.x + after.width
+    dots = tab.bounding_boxes(css(".opening-dot"))
+    expect dots.size == 2
+      and (dots[0].x - after.x).abs() < 30.0
+      and (dots[1].x - before.x).abs() < 30.0
+  })
+}
+
+test "a bridge that nobody has looked under has no window" with test_tabs {
+  play(() => {
+    office = open_office()
+    tab = office.open_bridge(office.bea)
+    expect tab.is_visible("No week has been found empty for both birds and bats yet.")
+    expect tab.is_visible("No single visit could open a longer window.")
+  })
+}
