@@ -55,6 +55,12 @@
 .possible-arc { fill: none; stroke: var(--opening); stroke-width: 13; stroke-dasharray: 2 3 }
 .opening-dot { fill: var(--opening); stroke: var(--background); stroke-width: 1.5 }
 
+/* Reviews */
+.set-aside { white-space: nowrap; color: var(--muted-foreground) }
+.review { width: 32rem }
+.animal { --gap: .4em; margin-inline-end: 1rem }
+.quote { margin: 0; padding-inline-start: .8rem; border-inline-start: 3px solid var(--border); white-space: pre-wrap; overflow-wrap: anywhere }
+
 /* The report form's choices are large enough for a gloved thumb. */
 .choices { display: grid; grid-template-columns: repeat(3, 1fr); gap: .5rem; margin: 0; padding: 0; border: 0 }
 .choices legend { display: flex; align-items: center; gap: .4em; margin-bottom: .4rem; padding: 0 }

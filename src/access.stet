@@ -1,7 +1,7 @@
 // Who may do what. Everyone who is signed in may see everything, and may report a look.
 import calls
-import server/backend { Tx }
-import ./records { Bridge }
+import server/backend { Tx, User }
+import ./records { Bridge, Look, Verdict }
 import ./roles { Role }
 import ./state { State }
 
@@ -22,3 +22,25 @@ pub fn permit(tx: Tx, duty: Duty) {
 pub fn bridge(db: State, id: Str) -> Bridge {
   db.bridges.get(id) else fail calls.not_found("That bridge isn't on the list.")
 }
+
+pub fn look(db: State, user: User, bridge_id: Str, id: Str) -> Look {
+  db.look(user, bridge_id, id) else fail calls.not_found("There's no such report.")
+}
+
+// Returns why this person may not give a verdict on a look, or none if they may. The list of
+// reports asks this too, so the page offers only what the server would allow.
+pub fn verdict_refusal(user_id: Str, rank: Int, saved: Look, verdict: Verdict) -> Str? {
+  verdict_rules(verdict, is_biologist(rank), is_reporter: saved.reporter_id == user_id)
+}
+
+// Withdrawing an "empty" can only close a window, so whoever made the mistake may do it.
+table verdict_rules(verdict: Verdict, is_biologist: Bool, is_reporter: Bool) -> Str? {
+  _         | true | _    => none
+  :withdraw | _    | true => none
+  :withdraw | _    | _    => "Only the biologist can withdraw someone else's finding."
+  :dismiss  | _    | _    => "Only the biologist can dismiss a sighting."
+  :restore  | _    | _    => "Only the biologist can restore a finding."
+}
+
+// An admin outranks a biologist, but isn't one.
+fn is_biologist(rank: Int) -> Bool { rank == Role.biologist.rank() }

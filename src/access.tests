@@ -16,6 +16,7 @@ test "each route keeps users apart" with scenarios {
     :shared("/_calls/reset/*"),
     :shared("/_calls/bridges/*"),
     :shared("/_calls/looks/*"),
+    :shared("/_calls/reviews/*"),
   ])
 }
 

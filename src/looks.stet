@@ -3,7 +3,7 @@ import calls
 import fields
 import time { Date }
 import server/backend { ServerZone, Tx, User }
-import ../share/calendar { Findings, Status }
+import ../share/calendar { Animal, Findings, Status }
 import ./access
 import ./account
 import ./records { Look, LookDay, Note }
@@ -12,22 +12,58 @@ import ./state { State }
 // Neither animal has a default, so that nothing is reported empty by being left out.
 pub data NewLook { day: LookDay, birds: Status, bats: Status, note: Note = "" }
 
-pub data Report { key id: Text, day: Date, found: Findings, note: Text, reporter: Text }
+pub type Verdict = records.Verdict
+
+// A verdict on one animal.
+pub data Ruling { key animal: Animal, verdict: Verdict }
+
+pub data PastReview { rulings: List<Ruling>, reason: Text, reviewer: Text, at: Moment }
+
+// `offered` has the rulings that the reader may make.
+pub data Report {
+  key id: Text,
+  bridge_id: Text,
+  day: Date,
+  found: Findings,
+  counted: Findings,
+  note: Text,
+  reporter: Text,
+  reviews: List<PastReview>,
+  offered: List<Ruling>,
+}
+
 pub Report is fields.Fields
 
-fn Report.new(db: State, id: Str, look: Look) -> Report {
+fn Report.new(db: State, user: User, bridge_id: Str, id: Str, look: Look) -> Report {
   Report {
     id,
+    bridge_id,
     day: look.day,
     found: look.found,
+    counted: look.counted,
     note: look.note,
     reporter: account.name_of(db, look.reporter_id),
+    reviews: look.reviews.map(review => PastReview {
+      rulings: rulings(review.birds, review.bats),
+      reason: review.reason,
+      reviewer: account.name_of(db, review.reviewer_id),
+      at: review.at,
+    }),
+    offered: rulings(look.open_verdict(:birds), look.open_verdict(:bats))
+      .filter(ruling => access.verdict_refusal(user.id, user.role, look, ruling.verdict) is none),
   }
+}
+
+fn rulings(birds: Verdict?, bats: Verdict?) -> List<Ruling> {
+  var found = List<Ruling>()
+  if birds is some(verdict) { found.push(Ruling { animal: :birds, verdict }) }
+  if bats is some(verdict) { found.push(Ruling { animal: :bats, verdict }) }
+  found
 }
 
 export query at_bridge(user: User, db: State, bridge_id: Text) -> List<Report> {
   _ = access.bridge(db, bridge_id)
-  db.looks_at(user, bridge_id).map(((id, look)) => Report(db, id, look))
+  db.looks_at(user, bridge_id).map(((id, look)) => Report(db, user, bridge_id, id, look))
 }
 
 export mutation report(
@@ -46,9 +82,11 @@ export mutation report(
     fail calls.invalid("Say what you found for birds, for bats, or for both.")
   }
 
+  found = Findings { birds: look.birds, bats: look.bats }
   db.add_look(bridge_id, tx.new_id(), Look {
     day: look.day,
-    found: Findings { birds: look.birds, bats: look.bats },
+    found,
+    counted: found,
     note: look.note,
     reporter_id: tx.user_id,
     reported_at: tx.now,

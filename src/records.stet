@@ -1,7 +1,7 @@
 // The rows that are saved. A form shows the message that follows each `where`.
 import time { Date }
 import unicode
-import ../share/calendar { Findings, Observation }
+import ../share/calendar { Animal, Findings, Observation }
 
 // ## Bridges
 
@@ -23,7 +23,35 @@ pub fn number_key(number: Str) -> Text { unicode.name_key(number) }
 pub type LookDay = Date where it.year >= 1950, "Check the year."
 pub type Note = Text where it.char_count() <= 1_000, "Keep the note to 1,000 characters."
 
-// One look under a bridge, on `day`. It may have been reported much later.
-pub data Look { day: LookDay, found: Findings, note: Note, reporter_id: Text, reported_at: Moment }
+// One look under a bridge, on `day`. `found` is what was reported, and `counted` is what the
+// calendar takes from it. A review can set a finding aside, but can't turn a sighting into "empty".
+pub data Look {
+  day: LookDay,
+  found: Findings,
+  counted: Findings,
+  note: Note,
+  reporter_id: Text,
+  reported_at: Moment,
+  reviews: List<Review> = [],
+}
+  where (counted.birds == found.birds or counted.birds == :unchecked)
+    and (counted.bats == found.bats or counted.bats == :unchecked)
 
-pub fn Look.observation(self) -> Observation { Observation { day: @day, findings: @found } }
+pub fn Look.observation(self) -> Observation { Observation { day: @day, findings: @counted } }
+
+pub type Reason = Text
+  where not it.is_blank() and it.char_count() <= 500, "Say why, in up to 500 characters."
+
+// A sighting is dismissed, an "empty" is withdrawn, and either may be restored.
+pub type Verdict = dismiss | withdraw | restore
+
+pub data Review { birds: Verdict?, bats: Verdict?, reason: Reason, reviewer_id: Text, at: Moment }
+
+// The one verdict that would change what's counted for an animal, unless nobody checked for it.
+pub fn Look.open_verdict(self, animal: Animal) -> Verdict? {
+  match @counted.of(animal) {
+    :occupied => :dismiss
+    :empty => :withdraw
+    :unchecked => if @found.of(animal) == :unchecked { none } else { :restore }
+  }
+}

@@ -5,6 +5,7 @@ import server/backend { User }
 import server/members
 import server/saved_state
 import server/store
+import ../share/calendar { Animal }
 import ./records { Bridge, Look, number_key }
 import ./roles { Role }
 
@@ -53,6 +54,7 @@ pub State is saved_state.Stored {
   fn rules(before: State, after: State, edit tx: saved_state.Tx) {
     State { names, bridges, looks } = after
     is_office = tx.role >= Role.biologist.rank()
+    is_biologist = tx.role == Role.biologist.rank()
 
     only_own_name = names.all_changes(before.names, (member_id, _, _) => member_id == tx.user_id)
     tx.guard_rule("only the office can set someone else's name", only_own_name or is_office)
@@ -70,19 +72,61 @@ pub State is saved_state.Stored {
       looks.all_new_values(before.looks, look => look.day, day => day <= time.date(tx.now + 24h))
     tx.guard_rule("nobody reports a day that hasn't come", has_come)
 
-    is_unedited = looks.all_old_rows(before.looks, _ => false)
-    kept_reports = tx.keeps_rule("a report is never edited or deleted", is_unedited)
+    is_unedited = looks.all_changes(before.looks, (_, old_look, new_look) => {
+      look = new_look else return false
+      if old_look is some(earlier) { is_review_by(tx.user_id, earlier, look) } else { is_new(look) }
+    })
+
+    kept_reports = tx.keeps_rule("a report only changes by a signed review", is_unedited)
     proved require kept_reports
+
+    sightings_stand = looks.all_changes(before.looks, (_, old_look, new_look) => {
+      is_biologist or Animal.all.all(animal => {
+        old_look?.counted.of(animal) != :occupied or new_look?.counted.of(animal) == :occupied
+      })
+    })
+
+    kept_sightings = tx.keeps_rule("only the biologist can dismiss a sighting", sightings_stand)
+    proved require kept_sightings
+
+    only_withdraws = looks.all_changes(before.looks, (_, old_look, new_look) => {
+      (some(earlier), some(look)) = (old_look, new_look) else return true
+      is_biologist or (earlier.reporter_id == tx.user_id and restores_nothing(earlier, look))
+    })
+
+    kept_reviews = tx.keeps_rule("anyone else can only withdraw their own finding", only_withdraws)
+    proved require kept_reviews
   }
 
   fn invariants(before: State, after: State, edit checks: saved_state.Checks) {
     State { bridges, looks, .. } = after
 
-    has_bridge =
-      looks.all_changes(before.looks, (key, _, look) => look is none or bridges.has(key.0))
+    has_bridge = looks.all_changes(before.looks, (key, old_look, _) => {
+      old_look is not none or bridges.has(key.0)
+    })
+
     kept_has_bridge = checks.keeps_rule("a report is about a bridge on the list", has_bridge)
     proved require kept_has_bridge
   }
+}
+
+fn is_new(look: Look) -> Bool { look.counted == look.found and look.reviews.is_empty() }
+
+// Whether `look` is `earlier` with one more review, and with no other change but to what's counted.
+fn is_review_by(user_id: Str, earlier: Look, look: Look) -> Bool {
+  review = look.reviews.last() else return false
+  review.reviewer_id == user_id
+    and look.reviews[..look.reviews.size - 1] == earlier.reviews[..]
+    and (look.day, look.found, look.reported_at)
+      == (earlier.day, earlier.found, earlier.reported_at)
+    and look.note == earlier.note
+    and look.reporter_id == earlier.reporter_id
+}
+
+fn restores_nothing(earlier: Look, look: Look) -> Bool {
+  Animal.all.all(animal => {
+    earlier.counted.of(animal) != :unchecked or look.counted.of(animal) == :unchecked
+  })
 }
 
 // ## The private table
@@ -90,6 +134,14 @@ pub State is saved_state.Stored {
 // Returns a bridge's looks by their ids, in the order that they were reported.
 pub fn State.looks_at(self, _reader: User, bridge_id: Str) -> List<(Text, Look)> {
   @looks.all().under(bridge_id).map(row => (row.key().1, row.value()))
+}
+
+pub fn State.look(self, _reader: User, bridge_id: Str, id: Str) -> Look? {
+  @looks.get((bridge_id, id))
+}
+
+pub fn State.put_look(edit self, bridge_id: Str, id: Str, take look: Look) {
+  @looks.put((bridge_id, id), look)
 }
 
 pub fn State.add_look(edit self, bridge_id: Str, id: Str, take look: Look) {

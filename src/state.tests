@@ -1,7 +1,8 @@
 // These tests break each rule on purpose. The mutations never do, so nothing else would notice if
 // a rule were weakened or removed.
-import ../share/calendar { Findings }
+import ../share/calendar { Findings, Status }
 import ../share/weeks { date }
+import ./records { Review }
 
 fn mill_creek() -> Bridge {
   Bridge { name: "Mill Creek", number: "B-1", route: "", county: "" }
@@ -10,7 +11,7 @@ fn mill_creek() -> Bridge {
 // It's January 1, 1970, in these tests.
 fn look_by(reporter_id: Str, day: Str = "1969-06-01") -> Look {
   found = Findings { birds: :occupied, bats: :empty }
-  Look { day: date(day), found, note: "", reporter_id, reported_at: Moment.epoch() }
+  Look { day: date(day), found, counted: found, note: "", reporter_id, reported_at: Moment.epoch() }
 }
 
 // Ann has seen birds under Mill Creek, and no bats.
@@ -29,7 +30,10 @@ table role_of(user_id: Str) -> Role {
 }
 
 fn is_allowed(user_id: Str, make_edit: fn(edit State)) -> Bool {
-  before = sample_state()
+  is_allowed_from(sample_state(), user_id, make_edit)
+}
+
+fn is_allowed_from(before: State, user_id: Str, make_edit: fn(edit State)) -> Bool {
   var after = copy before
   var tx = saved_state.fake_tx(user_id, Moment.epoch(), role_of(user_id).rank())
   make_edit(edit after)
@@ -60,12 +64,44 @@ test "nobody reports a day that hasn't come" {
   )
 }
 
-test "a report is never edited or deleted" {
-  anyone = each("ann", "bea", "ada")
-  expect not is_allowed(anyone, current => current.looks.remove(("mill", "1")))
-  for edited in [look_by("ann", "1969-12-01"), Look { ..look_by("ann"), found: Findings {} }] {
-    expect not is_allowed(anyone, current => current.looks.put(("mill", "1"), edited))
-  }
+// Returns Ann's look after a review that leaves this much counted.
+fn reviewed(reviewer_id: Str, birds: Status, bats: Status) -> Look {
+  review = Review { birds: none, bats: none, reason: "Why not", reviewer_id, at: Moment.epoch() }
+  Look { ..look_by("ann"), counted: Findings { birds, bats }, reviews: [review] }
+}
+
+fn may_save(user_id: Str, look: Look, id: Str = "1") -> Bool {
+  is_allowed(user_id, current => current.put_look("mill", id, look))
+}
+
+test "a report only changes by a signed review" {
+  dismissed = reviewed("bea", :unchecked, :empty)
+  expect may_save("bea", dismissed)
+  expect not is_allowed(each("ann", "bea", "ada"), current => current.looks.remove(("mill", "1")))
+  expect not may_save("bea", reviewed("ann", :unchecked, :empty))
+  expect not may_save("bea", Look { ..dismissed, reviews: [] })
+  expect not may_save("bea", Look { ..dismissed, day: date("1969-12-01") })
+  expect not may_save("bea", Look { ..dismissed, note: "Edited" })
+  expect not may_save("bea", Look { ..dismissed, found: Findings { birds: :empty, bats: :empty } })
+  expect not may_save("ann", reviewed("ann", :unchecked, :empty), id: "new")
+}
+
+test "only the biologist can dismiss a sighting" {
+  user_id = each("ann", "bo", "ada")
+  expect not may_save(user_id, reviewed(user_id, :unchecked, :empty))
+}
+
+test "anyone else can only withdraw their own finding" {
+  user_id = each("ann", "bo", "ada", "bea")
+  expect may_save(user_id, reviewed(user_id, :occupied, :unchecked)) == (user_id is "ann" | "bea")
+
+  withdrawn = reviewed("ann", :occupied, :unchecked)
+  var restored = reviewed(user_id, :occupied, :empty)
+  restored.reviews = withdrawn.reviews + restored.reviews
+  var before = sample_state()
+  before.put_look("mill", "1", withdrawn)
+  expect is_allowed_from(before, user_id, current => current.put_look("mill", "1", restored))
+    == (user_id == "bea")
 }
 
 test "a report is about a bridge on the list" {

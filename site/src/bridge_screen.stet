@@ -15,7 +15,7 @@ view BridgeScreen(id: Text, edit weeks: Int = 4) at "/bridges/{id}" in Shell {
   live details = await Server.bridges.details(id)
   live reports = await Server.looks.at_bridge(id)
   live observations =
-    @reports.map(report => Observation { day: report.day, findings: report.found })
+    @reports.map(report => Observation { day: report.day, findings: report.counted })
   live calendar = fold(@observations)
   live job = Length.of(@weeks)
   var week: Week? = none

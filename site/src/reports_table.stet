@@ -3,7 +3,7 @@ import locale
 import extra/data_table { column }
 import ../../share/weeks { Week, week_of }
 import ../../src/looks { Report }
-import ./animals { StatusLabel }
+import ./review_dialog { Finding, ReviewButton, ReviewDialog }
 
 pub view ReportsTable(reports: List<Report>, week: Week?) {
   live shown = reports.filter(report => week is none or week == week_of(report.day))
@@ -13,8 +13,10 @@ pub view ReportsTable(reports: List<Report>, week: Week?) {
     column("found.bats", "Bats", filter: true),
     column("note", "Note", sortable: false, cell_class: "wrap"),
     column("reporter", "Reported by"),
+    data_table.actions_column("Review"),
   ]
   live table = data_table.table(@shown, report => report.id, @columns, default_sort: "-day")
+  var reviewing: Text? = none
 
   <data_table.DataTable
     table={@table}
@@ -30,10 +32,14 @@ pub view ReportsTable(reports: List<Report>, week: Week?) {
     view cell(report, field) {
       match field {
         "day" => "{locale.date(report.day)}"
-        "found.birds" => <StatusLabel status={report.found.birds}/>
-        "found.bats" => <StatusLabel status={report.found.bats}/>
+        "found.birds" => <Finding report={report} animal={:birds}/>
+        "found.bats" => <Finding report={report} animal={:bats}/>
+        "actions" => <ReviewButton report={report} on.click={@reviewing = copy report.id}/>
         else => "{@table.cell_text(report, field)}"
       }
     }
   </data_table.DataTable>
+  for report in reports if report.id == @reviewing {
+    <ReviewDialog report={report} on.close={@reviewing = none}/>
+  }
 }

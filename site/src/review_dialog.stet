@@ -1,0 +1,131 @@
+// A report in full, with its history, and the changes that the reader may make to it.
+import calls
+import icons { Icon }
+import locale
+import widgets/dialog
+import ../../share/calendar { Animal }
+import ../../src/looks { PastReview, Report, Ruling, Verdict }
+import ../../src/reviews { Standing }
+import ./animals { AnimalIcon, StatusLabel, animal_title }
+
+// What a report found for one animal, which is struck out if it's been set aside.
+pub view Finding(report: Report, animal: Animal) {
+  found = report.found.of(animal)
+
+  if report.counted.of(animal) == found {
+    <StatusLabel status={found}/>
+  } else {
+    <span class="set-aside">
+      <del>{found.label}</del>
+      if found == :occupied { " dismissed" } else { " withdrawn" }
+    </span>
+  }
+}
+
+pub view ReviewButton(report: Report, ...button) {
+  if not report.offered.is_empty() or not report.reviews.is_empty() {
+    verb = if report.offered.is_empty() { "History of" } else { "Review" }
+    label = "{verb} the look on {locale.date(report.day)}"
+    <button class="ghost icon small" aria-label={label} data-tip={label} ...>
+      <Icon name={if report.offered.is_empty() { icons.history } else { icons.clipboard_pen }}/>
+    </button>
+  }
+}
+
+pub view ReviewDialog(report: Report, on.close) {
+  live decision = calls.deciding_on(Standing {
+    bridge_id: report.bridge_id,
+    look_id: report.id,
+    review_count: report.reviews.size,
+  })
+
+  <dialog.Dialog class="review" aria-label="Review a look" on.close={on.close()}>
+    <form
+      key={report.id}
+      on.submit={
+        await Server.reviews.review(@decision.seen, form)
+        form.reset()
+        await on.close()
+      }
+    >
+      <Summary report={report}/>
+      if not report.offered.is_empty() { <RulingFields offered={report.offered}/> }
+      <footer>
+        <button type="button" on.click={on.close()}>"Close"</button>
+        if not report.offered.is_empty() { <button class="primary">"Save review"</button> }
+      </footer>
+    </form>
+  </dialog.Dialog>
+}
+
+view Summary(report: Report) {
+  <hgroup>
+    <h2>"Look on {locale.date(report.day)}"</h2><p>"Reported by {report.reporter}"</p>
+  </hgroup>
+  <div class="row">
+    for animal in Animal.all {
+      <span class="row animal">
+        <AnimalIcon animal={animal}/>
+        {animal_title(animal)}
+        <Finding report={report} animal={animal}/>
+      </span>
+    }
+  </div>
+  if not report.note.is_blank() { <p class="quote">{report.note}</p> }
+  if not report.reviews.is_empty() {
+    <ol class="list history">
+      for i, review in report.reviews key i {
+        <li>
+          <div>
+            {what_was_done(review)}
+            <small>"{locale.moment_date(review.at)}: {review.reason}"</small>
+          </div>
+        </li>
+      }
+    </ol>
+  }
+}
+
+view RulingFields(offered: List<Ruling>) {
+  <fieldset>
+    <legend>"What should change?"</legend>
+
+    // The key clears a tick if someone else's review changes what it would do.
+    for ruling in offered key (ruling.animal, ruling.verdict) {
+      <label>
+        <input type="checkbox" name={ruling.animal.name} value={ruling.verdict.name}/>
+        "{verb(ruling.verdict)} {subject(ruling.animal, ruling.verdict)}"
+      </label>
+    }
+  </fieldset>
+  <div><label>"Why?" <textarea name="reason" required></textarea></label></div>
+  <small class="muted">
+    "What's dismissed or withdrawn stays on record, and counts as unchecked."
+  </small>
+}
+
+fn what_was_done(review: PastReview) -> Text {
+  deeds = review.rulings.map(it => "{past_tense(it.verdict)} {subject(it.animal, it.verdict)}")
+  "{review.reviewer} {deeds.join(" and ")}"
+}
+
+table verb(verdict: Verdict) -> Str {
+  :dismiss  => "Dismiss"
+  :withdraw => "Withdraw"
+  :restore  => "Restore"
+}
+
+table past_tense(verdict: Verdict) -> Str {
+  :dismiss  => "dismissed"
+  :withdraw => "withdrew"
+  :restore  => "restored"
+}
+
+table subject(animal: Animal, verdict: Verdict) -> Str {
+  :birds | :dismiss  => "the bird sighting"
+  :bats  | :dismiss  => "the bat sighting"
+  :birds | :withdraw => "“no birds”"
+  :bats  | :withdraw => "“no bats”"
+  :birds | :restore  => "the finding for birds"
+  :bats  | :restore  => "the finding for bats"
+}

@@ -1,0 +1,44 @@
+// Dismissing a sighting, withdrawing an "empty", and restoring either.
+import calls { Seen }
+import server/backend { Tx, User }
+import ../share/calendar { Animal, Findings, Status }
+import ./access
+import ./records { Look, Reason, Review, Verdict }
+import ./state { State }
+
+// A look as its reviewer saw it. Nothing about a look changes without a new review.
+pub data Standing { bridge_id: Text, look_id: Text, review_count: Int }
+
+export mutation review(
+  user: User,
+  edit db: State,
+  edit tx: Tx,
+  seen: Seen<Standing>,
+  birds: Verdict?,
+  bats: Verdict?,
+  reason: Reason,
+) {
+  Standing { bridge_id, look_id, .. } = seen.value
+  look = access.look(db, user, bridge_id, look_id)
+  seen.check_unchanged(Standing { bridge_id, look_id, review_count: look.reviews.size })
+  if birds is none and bats is none { fail calls.invalid("Tick what you want to change.") }
+
+  counted = Findings { birds: decide(tx, look, :birds, birds), bats: decide(tx, look, :bats, bats) }
+  var reviewed = Look { ..look, counted }
+  reviewed.reviews.push(Review { birds, bats, reason, reviewer_id: tx.user_id, at: tx.now })
+  db.put_look(bridge_id, look_id, reviewed)
+}
+
+// Returns what the look counts as for one animal, after the verdict if there is one.
+fn decide(tx: Tx, look: Look, animal: Animal, asked: Verdict?) -> Status {
+  verdict = asked else return look.counted.of(animal)
+  if access.verdict_refusal(tx.user_id, tx.role, look, verdict) is some(refusal) {
+    fail calls.forbidden(refusal)
+  }
+
+  if look.open_verdict(animal) != verdict {
+    fail calls.invalid("This report has nothing to {verdict.name} for {animal.name}.")
+  }
+
+  if verdict == :restore { look.found.of(animal) } else { :unchecked }
+}
