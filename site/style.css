@@ -28,6 +28,11 @@
 .picker input { width: 100% }
 .short-form { max-width: 30rem }
 
+/* The list of bridges */
+.year-cell { width: 36% }
+.year-cell > div { width: 100% }
+.key { margin-inline-start: .5rem; color: var(--muted-foreground); font-size: .9em }
+
 /* A bridge */
 .bridge-top { display: grid; grid-template-columns: repeat(auto-fit, minmax(min(24rem, 100%), 1fr)); align-items: start; gap: 2rem 3rem }
 .hub-title { font-family: var(--font-heading); font-size: 1.35em }

@@ -2,9 +2,13 @@
 import calls
 import fields
 import text_search
+import time { Date }
 import extra/data_table { Query, ServerPage }
 import extra/text_order
 import server/backend { Tx, User }
+import ../share/calendar { Calendar }
+import ../share/weeks { Span }
+import ../share/windows { longest_window }
 import ./access
 import ./records { Bridge, BridgeNumber, Place, Title, number_key }
 import ./state { State }
@@ -13,7 +17,17 @@ pub data Details { name: Title, number: BridgeNumber, route: Place = "", county:
 pub Details is fields.Fields
 
 pub data ListedBridge { key id: Text, details: Details }
-pub ListedBridge is fields.Fields
+
+// A row of the table of bridges.
+pub data Overview {
+  key id: Text,
+  details: Details,
+  calendar: Calendar,
+  longest_window: Span?,
+  last_look: Date?,
+}
+
+pub Overview is fields.Fields
 
 fn Details.new(bridge: Bridge) -> Details {
   Details { name: bridge.name, number: bridge.number, route: bridge.route, county: bridge.county }
@@ -23,7 +37,7 @@ fn Details.to_save(self) -> Bridge {
   Bridge { name: @name, number: @number, route: @route, county: @county }
 }
 
-// Returns the bridges that have every one of the words, which are already folded.
+// Returns the bridges that have every one of the words, which are already folded, by name.
 fn matching(db: State, words: [Text]) -> List<ListedBridge> {
   var found = List<ListedBridge>()
   for row in db.bridges.all() {
@@ -34,28 +48,50 @@ fn matching(db: State, words: [Text]) -> List<ListedBridge> {
     }
   }
 
+  text_order.sort_by(edit found, listed => listed.details.name)
   found
 }
 
 // A state has thousands of bridges, so the table gets them a page at a time.
-export query list(_user: User, db: State, query: Query) -> ServerPage<ListedBridge> {
+export query list(user: User, db: State, query: Query) -> ServerPage<Overview> {
   var found = matching(db, query.search_words())
   order = query.order("name")
-  text_order.sort_by(edit found, listed => listed.details.name)
   match order.field {
-    "route" => text_order.sort_by(edit found, listed => listed.details.route)
     "county" => text_order.sort_by(edit found, listed => listed.details.county)
+    "window" => {
+      lengths = Map.of(found, listed => (listed.id, longest_length(db, user, listed.id)))
+      found.sort_by(listed => lengths[listed.id])
+    }
     else => {}
   }
 
   if order.is_descending { found.reverse() }
-  query.page_of(found)
+  page = query.page_of(found)
+  ServerPage {
+    rows: page.rows.map(it => overview(db, user, it)),
+    total: page.total,
+    query: page.query,
+  }
+}
+
+fn longest_length(db: State, user: User, id: Str) -> Int {
+  longest_window(db.calendar(user, id))?.length else 0
+}
+
+fn overview(db: State, user: User, listed: ListedBridge) -> Overview {
+  calendar = db.calendar(user, listed.id)
+  Overview {
+    id: listed.id,
+    details: listed.details,
+    longest_window: longest_window(calendar),
+    calendar,
+    last_look: db.looks_at(user, listed.id).map(((_, look)) => look.day).max(),
+  }
 }
 
 // The first few bridges that match what's been typed in a picker.
 export query suggest(_user: User, db: State, typed: Text) -> List<ListedBridge> {
   var found = matching(db, Query { search: typed }.search_words())
-  text_order.sort_by(edit found, listed => listed.details.name)
   found.truncate(30)
   found
 }

@@ -1,7 +1,9 @@
 import test_tabs { css }
 import server/scenarios { TestClient, anonymous }
+import ./looks { reporting }
 import ./main { play }
 import ./people { invited }
+import ./planner { surveyed_office }
 
 with scenarios
 
@@ -11,7 +13,8 @@ pub fn add_bridge(office: TestClient, name: Title, number: BridgeNumber = "B-1")
 
 test "the biologist adds a bridge, but not a second with the same number" with test_tabs {
   play(() => {
-    tab = invited("bea", :biologist).0.open_tab("/")
+    (bea, _) = invited("bea", :biologist)
+    tab = bea.open_tab("/")
     expect tab.is_visible("The office hasn't added any bridges yet.")
     for number in ["B-1", " b-1 "] {
       tab.visit("/")
@@ -22,7 +25,7 @@ test "the biologist adds a bridge, but not a second with the same number" with t
     }
 
     expect tab.is_visible("Mill Creek already has that number.")
-    expect tab.count(css("tbody tr")) == 1
+    expect numbers(bea, Query {}) == ["B-1"]
   })
 }
 
@@ -58,4 +61,34 @@ test "the list is searched by any of a bridge's details, and sorted by a column"
 
 fn numbers(reader: TestClient, query: Query) -> List<Text> {
   reader.send(Server.bridges.list(query)).rows.map(listed => listed.details.number)
+}
+
+test "the list shows each bridge's own calendar, longest window and last look" with test_tabs {
+  play(() => {
+    office = surveyed_office()
+    _ = add_bridge(office.bea, "Alder Fork", "B-2")
+    otter = add_bridge(office.bea, "Otter Run", "B-3")
+    office.ann.send(reporting(otter, "2026-07-03", :empty, :empty))
+    tab = office.ann.open_tab("/?sort=-window")
+    expect tab.texts(css("tbody td:nth-child(4)"))
+      == ["5 weeks Dec 10 – Jan 14", "1 week Jul 2 – Jul 8", "None yet"]
+    expect tab.texts(css("tbody td:nth-child(5)")) == ["Feb 5, 2026", "Jul 3, 2026", "Never"]
+    expect tab.name_of(css("tr:has([href$='{office.bridge_id}']) .strip"))
+      == "Weeks: 1 occupied, 7 empty, 44 unchecked"
+    expect tab.count(css(".strip .is-occupied:nth-child(6)")) == 1
+    expect tab.count(css(".strip .is-empty:nth-child(27)")) == 1
+  })
+}
+
+test "a bridge's years are shown apart, newest first" with test_tabs {
+  play(() => {
+    office = surveyed_office()
+    tab = office.open_bridge(office.ann)
+    expect tab.texts(css(".years > span:not(:empty)")) == ["2026", "2025", "2023"]
+    expect [2, 3, 4].map(row => tab.name_of(css(".years > div:nth-of-type({row})"))) == [
+      "Weeks: 0 occupied, 5 empty, 47 unchecked",
+      "Weeks: 0 occupied, 3 empty, 49 unchecked",
+      "Weeks: 1 occupied, 0 empty, 51 unchecked",
+    ]
+  })
 }

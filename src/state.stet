@@ -5,7 +5,7 @@ import server/backend { User }
 import server/members
 import server/saved_state
 import server/store
-import ../share/calendar { Animal }
+import ../share/calendar { Animal, Calendar, fold }
 import ./records { Bridge, Look, number_key }
 import ./roles { Role }
 
@@ -134,6 +134,10 @@ fn restores_nothing(earlier: Look, look: Look) -> Bool {
 // Returns a bridge's looks by their ids, in the order that they were reported.
 pub fn State.looks_at(self, _reader: User, bridge_id: Str) -> List<(Text, Look)> {
   @looks.all().under(bridge_id).map(row => (row.key().1, row.value()))
+}
+
+pub fn State.calendar(self, _reader: User, bridge_id: Str) -> Calendar {
+  fold(@looks.all().under(bridge_id).values().map(look => look.observation()))
 }
 
 pub fn State.look(self, _reader: User, bridge_id: Str, id: Str) -> Look? {

@@ -7,6 +7,7 @@ import ../../src/looks
 import ./layout { Shell }
 import ./planner { JobLength, OpeningList, WindowList }
 import ./reports_table { ReportsTable }
+import ./strip { YearByYear }
 import ./wheel { Legend, Wheel }
 import ./wheel_hub { WeekInHub, YearsInHub }
 import ./wheel_marks { PlanMarks }
@@ -51,6 +52,9 @@ view BridgeScreen(id: Text, edit weeks: Int = 4) at "/bridges/{id}" in Shell {
       }
     </div>
   </div>
+  if not @reports.is_empty() {
+    <section><h2>"Year by year"</h2><YearByYear looks={@observations} chosen={@week}/></section>
+  }
   <section id="reports" tabindex="-1">
     <header>
       <h2>

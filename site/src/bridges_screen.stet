@@ -1,10 +1,14 @@
 // The list of bridges.
 import icons { Icon }
+import locale
 import extra/data_table { Query, column }
+import ../../share/calendar { Status }
 import ../../src/account
-import ../../src/bridges { ListedBridge }
+import ../../src/bridges { Overview }
+import ./animals { StatusLabel }
 import ./bridge_forms { NewBridgeDialog }
 import ./layout { Shell }
+import ./strip { MonthScale, Strip }
 
 view BridgesScreen(
   edit search: Text = "",
@@ -30,10 +34,16 @@ view BridgesScreen(
     page_size: @page_size,
   }
 
-  live columns = [column("name", "Bridge"), column("route", "Route"), column("county", "County")]
+  live columns = [
+    column("name", "Bridge"),
+    column("county", "Where"),
+    column("year", "All years", sortable: false, cell_class: "year-cell"),
+    column("window", "Longest window"),
+    column("last_look", "Last look", sortable: false),
+  ]
   live table = data_table.table(
     @found.rows,
-    listed => listed.id,
+    bridge => bridge.id,
     @columns,
     @query,
     default_sort: "name",
@@ -58,18 +68,35 @@ view BridgesScreen(
     label="Bridges"
     empty="The office hasn't added any bridges yet."
   >
-    view cell(listed, field) { <BridgeCell listed={listed} field={field}/> }
+    view cell(bridge, field) { <BridgeCell bridge={bridge} field={field}/> }
+    view filters() {
+      <span class="row key">
+        for status in Status.all.reversed() { <StatusLabel status={status}/> }
+      </span>
+    }
   </data_table.DataTable>
   if @is_adding { <NewBridgeDialog on.close={@is_adding = false}/> }
 }
 
-view BridgeCell(listed: ListedBridge, field: Str) {
+view BridgeCell(bridge: Overview, field: Str) {
   match field {
     "name" => <div class="titled">
-      <a class="row-link" href="/bridges/{listed.id}">{listed.details.name}</a>
-      <small>{listed.details.number}</small>
+      <a class="row-link" href="/bridges/{bridge.id}">{bridge.details.name}</a>
+      <small>{bridge.details.number}</small>
     </div>
-    "route" => "{listed.details.route}"
-    else => "{listed.details.county}"
+    "county" => <div class="titled">
+      {bridge.details.county} <small>{bridge.details.route}</small>
+    </div>
+    "year" => <div><Strip calendar={bridge.calendar}/><MonthScale/></div>
+    "window" => if bridge.longest_window is some(window) {
+      <div class="titled">{window.length_label()} <small>{window.label()}</small></div>
+    } else {
+      <span class="muted">"None yet"</span>
+    }
+    else => if bridge.last_look is some(day) {
+      "{locale.date(day)}"
+    } else {
+      <span class="muted">"Never"</span>
+    }
   }
 }
