@@ -1,5 +1,5 @@
 // The office's list of bridges.
-import calls
+import calls { Edit, Seen }
 import fields
 import text_search
 import time { Date }
@@ -105,6 +105,26 @@ export mutation add(edit db: State, edit tx: Tx, details: Details) -> Text {
   check_number_is_free(db, id, details.number)
   db.bridges.insert(id, details.to_save())
   id
+}
+
+export mutation update(edit db: State, edit tx: Tx, id: Text, change: Edit<Details>) -> Details {
+  access.permit(tx, :keep_bridges)
+  edited = change.over(Details(access.bridge(db, id)))
+  check_number_is_free(db, id, edited.number)
+  db.bridges.put(id, edited.to_save())
+  edited
+}
+
+// For a bridge that was added by mistake.
+export mutation remove(edit db: State, edit tx: Tx, seen: Seen<ListedBridge>) {
+  access.permit(tx, :keep_bridges)
+  id = seen.value.id
+  seen.check_unchanged(ListedBridge { id, details: Details(access.bridge(db, id)) })
+  if db.has_looks(id) {
+    fail calls.invalid("This bridge has reports, so it stays on the list.")
+  }
+
+  db.bridges.remove(id)
 }
 
 // If a bridge were listed twice, its sightings could be under one and its windows under the other.

@@ -1,6 +1,6 @@
 import test_tabs { css }
 import server/scenarios { TestClient, anonymous }
-import ./looks { reporting }
+import ./looks { open_office, reporting }
 import ./main { play }
 import ./people { invited }
 import ./planner { surveyed_office }
@@ -90,5 +90,43 @@ test "a bridge's years are shown apart, newest first" with test_tabs {
       "Weeks: 0 occupied, 3 empty, 49 unchecked",
       "Weeks: 1 occupied, 0 empty, 51 unchecked",
     ]
+  })
+}
+
+test "the office renames a bridge, and removes it while it has no reports" with test_tabs {
+  play(() => {
+    office = open_office()
+    tab = office.open_bridge(office.bea)
+    tab.click("More")
+    tab.click("Edit details")
+    tab.type("Name", "Mill Race")
+    tab.type("County", "Clay")
+    tab.click("Save")
+    expect tab.texts(css("main > header hgroup")) == ["Mill Race B-1 · Clay"]
+    tab.click("More")
+    tab.click("Remove this bridge")
+    tab.click("Remove")
+    expect tab.address() == "/" and numbers(office.bea, Query {}).is_empty()
+  })
+}
+
+test "a bridge isn't changed by field staff or from an old screen, or removed once it's reported" {
+  play(() => {
+    office = open_office()
+    (id, was) = (copy office.bridge_id, Details { name: "Mill Creek", number: "B-1" })
+    renaming = Server.bridges.update(id, Edit.of(was, Details { ..was, name: "Mill Race" }))
+    removing = Server.bridges.remove(Seen.of(ListedBridge { id, details: was }))
+    expect office.ann.send(renaming) fails e and e.kind is :forbidden
+    expect office.ann.send(removing) fails e and e.kind is :forbidden
+
+    office.report("2026-06-01", :occupied, :empty)
+    expect office.bea.send(removing) fails e
+      and e.message == "This bridge has reports, so it stays on the list."
+
+    _ = add_bridge(office.bea, "Otter Run", "B-2")
+    renumbering = Server.bridges.update(id, Edit.of(was, Details { ..was, number: "B-2" }))
+    expect office.bea.send(renumbering) fails e and e.field == "number"
+    _ = office.bea.send(renaming)
+    expect office.bea.send(renumbering) fails e and e.code == "changed_elsewhere"
   })
 }

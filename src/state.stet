@@ -107,6 +107,11 @@ pub State is saved_state.Stored {
 
     kept_has_bridge = checks.keeps_rule("a report is about a bridge on the list", has_bridge)
     proved require kept_has_bridge
+
+    is_unreported =
+      bridges.all_changes(before.bridges, (id, _, _) => bridges.has(id) or not after.has_looks(id))
+    kept_reported = checks.keeps_rule("a bridge that has reports is never removed", is_unreported)
+    proved require kept_reported
   }
 }
 
@@ -139,6 +144,8 @@ pub fn State.looks_at(self, _reader: User, bridge_id: Str) -> List<(Text, Look)>
 pub fn State.calendar(self, _reader: User, bridge_id: Str) -> Calendar {
   fold(@looks.all().under(bridge_id).values().map(look => look.observation()))
 }
+
+pub fn State.has_looks(self, bridge_id: Str) -> Bool { @looks.count_under(bridge_id) > 0 }
 
 pub fn State.look(self, _reader: User, bridge_id: Str, id: Str) -> Look? {
   @looks.get((bridge_id, id))

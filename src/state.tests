@@ -107,3 +107,7 @@ test "anyone else can only withdraw their own finding" {
 test "a report is about a bridge on the list" {
   expect not is_allowed("ann", current => current.add_look("otter", "2", look_by("ann")))
 }
+
+test "a bridge that has reports is never removed" {
+  expect not is_allowed(each("bea", "ada"), current => current.bridges.remove("mill"))
+}

@@ -28,6 +28,28 @@ pub view NewBridgeDialog(on.close) {
   </dialog.Dialog>
 }
 
+pub view EditBridgeDialog(id: Text, details: Details, on.close) {
+  var draft = Draft.of(details)
+
+  <dialog.Dialog aria-label="Edit the bridge" on.close={on.close()}>
+    <form
+      edits={edit @draft}
+      key={id}
+      on.submit={
+        await Server.bridges.update(id, form)
+        await on.close()
+      }
+    >
+      <h2>"Edit the bridge"</h2>
+      <DetailFields details={edit @draft}/>
+      <footer>
+        <button type="button" on.click={on.close()}>"Cancel"</button>
+        <button class="primary">"Save"</button>
+      </footer>
+    </form>
+  </dialog.Dialog>
+}
+
 view DetailFields(edit details: Draft<Details>) {
   <Field label="Name" value={edit @details.name} required autofocus/>
   <Field label="Structure number" value={edit @details.number} required/>

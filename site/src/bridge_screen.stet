@@ -2,8 +2,10 @@
 import icons { Icon }
 import ../../share/calendar { Observation, fold }
 import ../../share/weeks { Length, Week, week_label }
+import ../../src/account
 import ../../src/bridges { Details }
 import ../../src/looks
+import ./bridge_menu { BridgeMenu }
 import ./layout { Shell }
 import ./planner { JobLength, OpeningList, WindowList }
 import ./reports_table { ReportsTable }
@@ -13,6 +15,7 @@ import ./wheel_hub { WeekInHub, YearsInHub }
 import ./wheel_marks { PlanMarks }
 
 view BridgeScreen(id: Text, edit weeks: Int = 4) at "/bridges/{id}" in Shell {
+  live duties = await Server.account.my_duties()
   live details = await Server.bridges.details(id)
   live reports = await Server.looks.at_bridge(id)
   live observations =
@@ -24,7 +27,12 @@ view BridgeScreen(id: Text, edit weeks: Int = 4) at "/bridges/{id}" in Shell {
   <title>{@details.name}</title>
   <header>
     <hgroup><h1>{@details.name}</h1><p>{whereabouts(@details)}</p></hgroup>
-    <a class="button primary" href="/report/{id}"><Icon name={icons.flashlight}/>"Report a look"</a>
+    <div class="row">
+      <a class="button primary" href="/report/{id}">
+        <Icon name={icons.flashlight}/>"Report a look"
+      </a>
+      <BridgeMenu id={id} details={@details} reports={@reports} duties={@duties}/>
+    </div>
   </header>
   <div class="bridge-top">
     <div class="stack">
