@@ -59,6 +59,40 @@ pub fn last_day(week: Week, year: time.Year) -> Date {
   date_in(year, if week == weeks_in_year - 1 { 364 } else { week * 7 + 6 })
 }
 
+// One of the calendar's weeks, in a particular year.
+pub data DatedWeek { year: time.Year, week: Week }
+
+pub fn DatedWeek.containing(day: Date) -> DatedWeek {
+  DatedWeek { year: day.year, week: week_of(day) }
+}
+
+pub fn DatedWeek.plus(self, count: Int) -> DatedWeek {
+  DatedWeek {
+    year: @year + (@week + count).floor_div(weeks_in_year),
+    week: week_after(@week, count),
+  }
+}
+
+pub fn DatedWeek.first_day(self) -> Date { first_day(@week, @year) }
+
+// The last day of `length` weeks that begin with this one.
+pub fn DatedWeek.last_day(self, length: Length) -> Date {
+  last = @plus(length - 1)
+  last_day(last.week, last.year)
+}
+
+// The dates of those weeks, such as "Dec 10, 2027 – Jan 14, 2028".
+pub fn DatedWeek.label(self, length: Length) -> Text {
+  (from, to) = (@first_day(), @last_day(length))
+  first_year: Text = if from.year == to.year { "" } else { ", {from.year}" }
+  "{day_label(from)}{first_year} – {day_label(to)}, {to.year}"
+}
+
+// When a week next comes round, which is now if it's this week.
+pub fn next_time(week: Week, today: Date) -> DatedWeek {
+  DatedWeek.containing(today).plus(weeks_until(week_of(today), week))
+}
+
 fn date_in(year: time.Year, number: Int) -> Date {
   month = days_before_month.count(before => before <= number)
   Date.of(year, month, number - days_before_month[month - 1] + 1)

@@ -26,3 +26,9 @@ test "a span runs across the new year" {
   expect winter.has(each(50, 51, 0, 1))
   expect not winter.has(each(49, 2))
 }
+
+test "a week that has passed comes round next year, and one that's under way is still this year's" {
+  expect next_time(8, date("2027-03-04")).label(1) == "Feb 26 – Mar 4, 2027"
+  expect next_time(8, date("2027-03-05")).label(1) == "Feb 26 – Mar 4, 2028"
+  expect next_time(51, date("2027-12-31")).label(2) == "Dec 24, 2027 – Jan 7, 2028"
+}

@@ -60,6 +60,14 @@
 .possible-arc { fill: none; stroke: var(--opening); stroke-width: 13; stroke-dasharray: 2 3 }
 .opening-dot { fill: var(--opening); stroke: var(--background); stroke-width: 1.5 }
 
+/* A visit or a job, whose parts line up from row to row. */
+.entry { display: grid; grid-template-columns: 1fr 1fr 10rem }
+.entry > .row { justify-content: end }
+@media (width < 40rem) {
+  .entry { grid-template-columns: 1fr auto }
+  .entry > :nth-child(2) { grid-area: 2 / 1 / auto / -1 }
+}
+
 /* Reviews */
 .set-aside { white-space: nowrap; color: var(--muted-foreground) }
 .review { width: 32rem }

@@ -17,6 +17,7 @@ test "each route keeps users apart" with scenarios {
     :shared("/_calls/bridges/*"),
     :shared("/_calls/looks/*"),
     :shared("/_calls/reviews/*"),
+    :shared("/_calls/visits/*"),
   ])
 }
 

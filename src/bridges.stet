@@ -29,7 +29,7 @@ pub data Overview {
 
 pub Overview is fields.Fields
 
-fn Details.new(bridge: Bridge) -> Details {
+pub fn Details.new(bridge: Bridge) -> Details {
   Details { name: bridge.name, number: bridge.number, route: bridge.route, county: bridge.county }
 }
 
@@ -122,6 +122,10 @@ export mutation remove(edit db: State, edit tx: Tx, seen: Seen<ListedBridge>) {
   seen.check_unchanged(ListedBridge { id, details: Details(access.bridge(db, id)) })
   if db.has_looks(id) {
     fail calls.invalid("This bridge has reports, so it stays on the list.")
+  }
+
+  if db.visit_requests.count_under(id) > 0 {
+    fail calls.invalid("The biologist has to cancel the visits to this bridge first.")
   }
 
   db.bridges.remove(id)

@@ -55,3 +55,7 @@ pub fn Look.open_verdict(self, animal: Animal) -> Verdict? {
     :unchecked => if @found.of(animal) == :unchecked { none } else { :restore }
   }
 }
+
+// ## Plans
+
+pub data VisitRequest { asked_by: Text, asked_at: Moment }

@@ -6,7 +6,8 @@ import server/members
 import server/saved_state
 import server/store
 import ../share/calendar { Animal, Calendar, fold }
-import ./records { Bridge, Look, number_key }
+import ../share/weeks { Week }
+import ./records { Bridge, Look, VisitRequest, number_key }
 import ./roles { Role }
 
 // A form shows the message that follows each `where`.
@@ -29,6 +30,9 @@ pub type State {
   // By bridge id and then look id. These say where animals roost, so the table is private, and
   // the methods that read it take a User, which a visitor's call doesn't have.
   looks: store.Table<(Text, Text), Look> = store.Table(),
+
+  // by bridge id and week
+  pub visit_requests: store.Table<(Text, Week), VisitRequest> = store.Table(),
 }
 
 pub State is store.Tables
@@ -52,7 +56,7 @@ pub State is saved_state.Stored {
   // This runs after every change, whichever mutation made it. If a rule is broken, nothing is
   // saved.
   fn rules(before: State, after: State, edit tx: saved_state.Tx) {
-    State { names, bridges, looks } = after
+    State { names, bridges, looks, visit_requests } = after
     is_office = tx.role >= Role.biologist.rank()
     is_biologist = tx.role == Role.biologist.rank()
 
@@ -96,6 +100,10 @@ pub State is saved_state.Stored {
 
     kept_reviews = tx.keeps_rule("anyone else can only withdraw their own finding", only_withdraws)
     proved require kept_reviews
+
+    biologist_asks = visit_requests.all_changes(before.visit_requests, (_, _, _) => is_biologist)
+    kept_visits = tx.keeps_rule("only the biologist asks for visits", biologist_asks)
+    proved require kept_visits
   }
 
   fn invariants(before: State, after: State, edit checks: saved_state.Checks) {

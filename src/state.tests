@@ -111,3 +111,10 @@ test "a report is about a bridge on the list" {
 test "a bridge that has reports is never removed" {
   expect not is_allowed(each("bea", "ada"), current => current.bridges.remove("mill"))
 }
+
+test "only the biologist asks for visits" {
+  user_id = each("ann", "ada", "bea")
+  request = VisitRequest { asked_by: user_id, asked_at: Moment.epoch() }
+  expect is_allowed(user_id, current => current.visit_requests.put(("mill", 3), request))
+    == (user_id == "bea")
+}

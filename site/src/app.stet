@@ -10,6 +10,7 @@ import ./people_screen
 import ./report_screen
 import ./reset_screens
 import ./sign_in { Welcome }
+import ./visits_screen
 
 const config = site.Config {}
 

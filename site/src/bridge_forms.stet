@@ -58,3 +58,9 @@ view DetailFields(edit details: Draft<Details>) {
     <Field label="County" value={edit @details.county}/>
   </div>
 }
+
+// Such as "041-0227 · US 50 · Jackson".
+pub fn whereabouts(details: Details) -> Text {
+  parts: List<Text> = [details.number, details.route, details.county]
+  parts.filter(part => not part.is_blank()).join(" · ")
+}

@@ -3,11 +3,13 @@ import icons { Icon }
 import ../../share/calendar { Observation, fold }
 import ../../share/weeks { Length, Week, week_label }
 import ../../src/account
-import ../../src/bridges { Details }
+import ../../src/bridges
 import ../../src/looks
+import ../../src/visits
+import ./bridge_forms { whereabouts }
 import ./bridge_menu { BridgeMenu }
 import ./layout { Shell }
-import ./planner { JobLength, OpeningList, WindowList }
+import ./planner { JobLength, OpeningList, VisitButton, WindowList }
 import ./reports_table { ReportsTable }
 import ./strip { YearByYear }
 import ./wheel { Legend, Wheel }
@@ -18,6 +20,7 @@ view BridgeScreen(id: Text, edit weeks: Int = 4) at "/bridges/{id}" in Shell {
   live duties = await Server.account.my_duties()
   live details = await Server.bridges.details(id)
   live reports = await Server.looks.at_bridge(id)
+  live asked_weeks = await Server.visits.asked_weeks(id)
   live observations =
     @reports.map(report => Observation { day: report.day, findings: report.counted })
   live calendar = fold(@observations)
@@ -54,7 +57,16 @@ view BridgeScreen(id: Text, edit weeks: Int = 4) at "/bridges/{id}" in Shell {
       <JobLength weeks={edit @weeks}/>
       if @job is some(job) {
         <WindowList calendar={@calendar} looks={@observations} job={job}/>
-        <OpeningList calendar={@calendar} job={job} chosen={edit @week}/>
+        <OpeningList calendar={@calendar} job={job} chosen={edit @week}>
+          view button(unchecked) {
+            <VisitButton
+              bridge_id={id}
+              week={unchecked}
+              is_asked={@asked_weeks.has(unchecked)}
+              may_plan={@duties.has(:plan)}
+            />
+          }
+        </OpeningList>
       } else {
         <p class="alert warning">"Enter from 1 to 52 weeks."</p>
       }
@@ -72,9 +84,4 @@ view BridgeScreen(id: Text, edit weeks: Int = 4) at "/bridges/{id}" in Shell {
     </header>
     <ReportsTable reports={@reports} week={@week}/>
   </section>
-}
-
-fn whereabouts(details: Details) -> Text {
-  parts: List<Text> = [details.number, details.route, details.county]
-  parts.filter(part => not part.is_blank()).join(" · ")
 }

@@ -37,6 +37,7 @@ pub view Shell(children: view()) in Layout {
       <nav>
         <NavLink href="/" section="bridges"><Icon name={icons.map}/>"Bridges"</NavLink>
         <NavLink href="/report" section="report"><Icon name={icons.flashlight}/>"Report"</NavLink>
+        <NavLink href="/visits" section="visits"><Icon name={icons.binoculars}/>"Visits"</NavLink>
       </nav>
       <menus.Menu class="ghost icon" aria-label="Your account">
         view label() { <Avatar name={@name}/> }

@@ -2,6 +2,7 @@
 import ../../share/calendar { Calendar, Observation, fewest_years_checked }
 import ../../share/weeks { Length, Span, Week, start_label, week_after, week_label }
 import ../../share/windows { Gain, Opening, longest_window, openings, windows }
+import ../../src/visits
 import ./animals { animals_to_check }
 
 pub view JobLength(edit weeks: Int) {
@@ -62,7 +63,7 @@ fn when_to_start(window: Span, job: Length) -> Text {
 
 const first_shown = 4
 
-pub view OpeningList(calendar: Calendar, job: Length, edit chosen: Week?) {
+pub view OpeningList(calendar: Calendar, job: Length, edit chosen: Week?, button: view(Week)) {
   var shows_all = false
   live found = openings(calendar, job).sorted_by(opening => Int(opening.gain(job)))
 
@@ -78,6 +79,7 @@ pub view OpeningList(calendar: Calendar, job: Length, edit chosen: Week?) {
           <GainBadge gain={opening.gain(job)}/>
           <small>{promise(calendar, opening)}</small>
         </div>
+        button(opening.week)
       </li>
     }
   </ul>
@@ -100,5 +102,26 @@ view GainBadge(gain: Gain) {
     :makes_job_fit => <span class="badge primary">"Would fit the job"</span>
     :adds_room => <span class="badge">"More room"</span>
     :still_short => <span class="badge">"Still too short"</span>
+  }
+}
+
+pub view VisitButton(bridge_id: Text, week: Week, is_asked: Bool, may_plan: Bool) {
+  if is_asked { <span class="badge warning">"Visit wanted"</span> }
+  if may_plan and is_asked {
+    <button
+      class="ghost small"
+      aria-label="Cancel the visit in {week_label(week)}"
+      on.click={await Server.visits.remove(bridge_id, week)}
+    >
+      "Cancel"
+    </button>
+  } else if may_plan {
+    <button
+      class="small"
+      aria-label="Ask for a visit in {week_label(week)}"
+      on.click={await Server.visits.ask(bridge_id, week)}
+    >
+      "Ask for a visit"
+    </button>
   }
 }
