@@ -1,6 +1,6 @@
 // Folds the looks of every year onto one calendar.
 import time { Date }
-import ./weeks { Span, Week, week_of, weeks_in_year }
+import ./weeks { Span, Week, week_after, week_of, weeks_in_year, weeks_until }
 
 pub type Animal = birds | bats
 
@@ -46,6 +46,22 @@ pub fn Calendar.status(self, week: Week) -> Status {
 
 pub fn Calendar.count(self, status: Status) -> Int {
   @weeks.count(findings => overall(findings.birds, findings.bats) == status)
+}
+
+// Returns the first of these weeks in which no work may be done, if there is one.
+pub fn Calendar.first_obstacle(self, span: Span) -> Week? {
+  claim (result is none) == every week: Week { not span.has(week) or @status(week) == :empty }
+
+  for count in 0..span.length {
+    invariant every week: Week {
+      weeks_until(span.first, week) >= count or @status(week) == :empty
+    }
+
+    week = week_after(span.first, count)
+    if @status(week) != :empty { return week }
+  }
+
+  none
 }
 
 // Whether any look in this week, of any year, found that.

@@ -1,6 +1,7 @@
 // Finds the windows for a job, and the weeks where one more visit could open a longer one.
+import time { Date }
 import ./calendar { Animal, Calendar, Observation, fold, was_found }
-import ./weeks { Length, Span, Week, week_after, weeks_in_year, weeks_until }
+import ./weeks { DatedWeek, Length, Span, Week, week_after, weeks_in_year, weeks_until }
 
 // ## Windows
 
@@ -58,6 +59,15 @@ pub proof fn windows_are_safe(looks: [Observation], job: Length, window: Span, w
 
 pub fn longest_window(calendar: Calendar) -> Span? {
   windows(calendar, 1).max_by(window => window.length)
+}
+
+// Returns the weeks of the next two years in which the job could start, and end inside the window.
+pub fn starts_in(window: Span, job: Length, today: Date) -> List<DatedWeek> {
+  coming = List.filled_by(2 * weeks_in_year + 1, i => DatedWeek.containing(today).plus(i))
+  coming.filter(start => {
+    fits = window.is_whole_year() or weeks_until(window.first, start.week) + job <= window.length
+    fits and start.first_day() >= today
+  })
 }
 
 // Counts the empty weeks in a row that begin with `first`.

@@ -1,4 +1,5 @@
 import ./calendar { Findings, Status }
+import ./weeks { date }
 
 // Draws a year from January on, with _ for an empty week, ? for an unchecked one and X for an
 // occupied one. `december` is drawn at the year's end, and the weeks in between are occupied.
@@ -52,6 +53,13 @@ test "the last unchecked week of the year opens all of it, and no more" {
 
 test "a week by itself is only worth a visit for a one-week job" {
   expect openings(year("X?"), 1).size == 1 and openings(year("X?"), 2).is_empty()
+}
+
+test "a job can start in a window that's under way, but not in a week that has begun" {
+  starts = starts_in(span(0, 5), 2, date("2027-01-09")).map(start => "{start.first_day()}")
+  expect starts[..3] == ["2027-01-15", "2027-01-22", "2028-01-01"]
+  expect starts_in(span(0, 5), 2, date("2027-01-08"))[0].first_day() == date("2027-01-08")
+  expect starts_in(span(0, 52), 52, date("2027-06-05")).size == 104
 }
 
 // Most weeks are empty, since random ones would seldom make a long window.

@@ -15,6 +15,7 @@ test "each route keeps users apart" with scenarios {
     :shared("/_calls/account/join"),
     :shared("/_calls/reset/*"),
     :shared("/_calls/bridges/*"),
+    :shared("/_calls/jobs/*"),
     :shared("/_calls/looks/*"),
     :shared("/_calls/reviews/*"),
     :shared("/_calls/visits/*"),

@@ -2,6 +2,7 @@
 import time { Date }
 import unicode
 import ../share/calendar { Animal, Findings, Observation }
+import ../share/weeks { DatedWeek, Length, Span }
 
 // ## Bridges
 
@@ -59,3 +60,7 @@ pub fn Look.open_verdict(self, animal: Animal) -> Verdict? {
 // ## Plans
 
 pub data VisitRequest { asked_by: Text, asked_at: Moment }
+
+pub data Job { bridge_id: Text, title: Title, start: DatedWeek, length: Length, scheduled_by: Text }
+
+pub fn Job.span(self) -> Span { Span { first: @start.week, length: @length } }

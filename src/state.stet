@@ -5,9 +5,9 @@ import server/backend { User }
 import server/members
 import server/saved_state
 import server/store
-import ../share/calendar { Animal, Calendar, fold }
-import ../share/weeks { Week }
-import ./records { Bridge, Look, VisitRequest, number_key }
+import ../share/calendar { Animal, Calendar, Status, fold, was_found }
+import ../share/weeks { Week, week_of }
+import ./records { Bridge, Job, Look, VisitRequest, number_key }
 import ./roles { Role }
 
 // A form shows the message that follows each `where`.
@@ -22,6 +22,14 @@ pub BridgeIndexes is store.Indexes<Text, Bridge> {
   }
 }
 
+pub data JobIndexes { last_day: store.Index<time.Date> }
+
+pub JobIndexes is store.Indexes<Text, Job> {
+  fn add_keys(edit self, _id: Text, job: Job) { @last_day.add(job.start.last_day(job.length)) }
+}
+
+type Looks = store.Table<(Text, Text), Look>
+
 pub type State {
   // By user id. Show these to others, and not email addresses.
   pub names: store.Table<Text, UserName> = store.Table(),
@@ -29,10 +37,11 @@ pub type State {
 
   // By bridge id and then look id. These say where animals roost, so the table is private, and
   // the methods that read it take a User, which a visitor's call doesn't have.
-  looks: store.Table<(Text, Text), Look> = store.Table(),
+  looks: Looks = store.Table(),
 
   // by bridge id and week
   pub visit_requests: store.Table<(Text, Week), VisitRequest> = store.Table(),
+  pub jobs: store.Table<Text, Job, store.InMemory, JobIndexes> = store.Table(),  // by id
 }
 
 pub State is store.Tables
@@ -56,7 +65,7 @@ pub State is saved_state.Stored {
   // This runs after every change, whichever mutation made it. If a rule is broken, nothing is
   // saved.
   fn rules(before: State, after: State, edit tx: saved_state.Tx) {
-    State { names, bridges, looks, visit_requests } = after
+    State { names, bridges, looks, visit_requests, jobs } = after
     is_office = tx.role >= Role.biologist.rank()
     is_biologist = tx.role == Role.biologist.rank()
 
@@ -101,9 +110,19 @@ pub State is saved_state.Stored {
     kept_reviews = tx.keeps_rule("anyone else can only withdraw their own finding", only_withdraws)
     proved require kept_reviews
 
-    biologist_asks = visit_requests.all_changes(before.visit_requests, (_, _, _) => is_biologist)
-    kept_visits = tx.keeps_rule("only the biologist asks for visits", biologist_asks)
-    proved require kept_visits
+    biologist_plans = visit_requests.all_changes(before.visit_requests, (_, _, _) => is_biologist)
+      and jobs.all_changes(before.jobs, (_, _, _) => is_biologist)
+    kept_plans = tx.keeps_rule("only the biologist plans visits and jobs", biologist_plans)
+    proved require kept_plans
+
+    // A sighting that comes later is saved all the same, and the job is then shown as a conflict.
+    jobs_fit = jobs.all_changes(before.jobs, (_, _, new_job) => {
+      job = new_job else return true
+      fold_looks(looks, job.bridge_id).first_obstacle(job.span()) is none
+    })
+
+    kept_jobs = tx.keeps_rule("a job is only scheduled in empty weeks", jobs_fit)
+    proved require kept_jobs
   }
 
   fn invariants(before: State, after: State, edit checks: saved_state.Checks) {
@@ -150,7 +169,43 @@ pub fn State.looks_at(self, _reader: User, bridge_id: Str) -> List<(Text, Look)>
 }
 
 pub fn State.calendar(self, _reader: User, bridge_id: Str) -> Calendar {
-  fold(@looks.all().under(bridge_id).values().map(look => look.observation()))
+  fold_looks(@looks, bridge_id)
+}
+
+// Whether a saved look at this bridge, in this week of any year, counts as that.
+spec fn is_on_record(
+  looks: Looks,
+  bridge_id: Str,
+  week: Week,
+  animal: Animal,
+  status: Status,
+) -> Bool {
+  any key, look in looks.contents() {
+    key.0 == bridge_id and week_of(look.day) == week and look.counted.of(animal) == status
+  }
+}
+
+fn fold_looks(looks: Looks, bridge_id: Str) -> Calendar {
+  claim every week: Week {
+    (result.status(week) == :empty) == every animal: Animal {
+      is_on_record(looks, bridge_id, week, animal, :empty)
+        and not is_on_record(looks, bridge_id, week, animal, :occupied)
+    }
+  }
+
+  rows = looks.all().under(bridge_id).to_list()
+  observations = rows.map(((_, look)) => look.observation())
+  prove every (key, look) in rows { key.0 == bridge_id and looks.row(key) == look }
+  prove every week: Week {
+    every animal: Animal {
+      every status: Status {
+        was_found(observations, week, animal, status)
+          == is_on_record(looks, bridge_id, week, animal, status)
+      }
+    }
+  }
+
+  fold(observations)
 }
 
 pub fn State.has_looks(self, bridge_id: Str) -> Bool { @looks.count_under(bridge_id) > 0 }

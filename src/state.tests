@@ -1,7 +1,7 @@
 // These tests break each rule on purpose. The mutations never do, so nothing else would notice if
 // a rule were weakened or removed.
 import ../share/calendar { Findings, Status }
-import ../share/weeks { date }
+import ../share/weeks { DatedWeek, Length, date }
 import ./records { Review }
 
 fn mill_creek() -> Bridge {
@@ -112,9 +112,28 @@ test "a bridge that has reports is never removed" {
   expect not is_allowed(each("bea", "ada"), current => current.bridges.remove("mill"))
 }
 
-test "only the biologist asks for visits" {
+test "only the biologist plans visits" {
   user_id = each("ann", "ada", "bea")
   request = VisitRequest { asked_by: user_id, asked_at: Moment.epoch() }
   expect is_allowed(user_id, current => current.visit_requests.put(("mill", 3), request))
     == (user_id == "bea")
+}
+
+test "only the biologist schedules a job, and only in empty weeks" {
+  var before = sample_state()
+  nothing = Findings { birds: :empty, bats: :empty }
+  for day in ["1969-05-27", "1969-05-28", "1969-06-04"] {
+    before.add_look("mill", day, Look { ..look_by("ann", day), found: nothing, counted: nothing })
+  }
+
+  // Week 20 is empty, 21 has Ann's sighting, 22 is empty, and 23 is unchecked.
+  expect may_schedule(before, "bea", each(20, 22), 1)
+  expect not may_schedule(before, "bea", each(20, 22), 2)
+  expect not may_schedule(before, each("ann", "ada"), 20, 1)
+}
+
+fn may_schedule(before: State, user_id: Str, week: Week, length: Length) -> Bool {
+  start = DatedWeek { year: 1970, week }
+  job = Job { bridge_id: "mill", title: "Paint", start, length, scheduled_by: user_id }
+  is_allowed_from(before, user_id, current => current.jobs.put("1", job))
 }

@@ -6,6 +6,7 @@ import ./layout { Layout }
 import ./account_screen
 import ./bridge_screen
 import ./bridges_screen
+import ./jobs_screen
 import ./people_screen
 import ./report_screen
 import ./reset_screens

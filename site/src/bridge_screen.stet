@@ -4,12 +4,14 @@ import ../../share/calendar { Observation, fold }
 import ../../share/weeks { Length, Week, week_label }
 import ../../src/account
 import ../../src/bridges
+import ../../src/jobs
 import ../../src/looks
 import ../../src/visits
 import ./bridge_forms { whereabouts }
 import ./bridge_menu { BridgeMenu }
+import ./jobs_screen { ConflictAlert, JobList }
 import ./layout { Shell }
-import ./planner { JobLength, OpeningList, VisitButton, WindowList }
+import ./planner { Planner }
 import ./reports_table { ReportsTable }
 import ./strip { YearByYear }
 import ./wheel { Legend, Wheel }
@@ -21,6 +23,7 @@ view BridgeScreen(id: Text, edit weeks: Int = 4) at "/bridges/{id}" in Shell {
   live details = await Server.bridges.details(id)
   live reports = await Server.looks.at_bridge(id)
   live asked_weeks = await Server.visits.asked_weeks(id)
+  live jobs = await Server.jobs.unfinished(id)
   live observations =
     @reports.map(report => Observation { day: report.day, findings: report.counted })
   live calendar = fold(@observations)
@@ -37,6 +40,7 @@ view BridgeScreen(id: Text, edit weeks: Int = 4) at "/bridges/{id}" in Shell {
       <BridgeMenu id={id} details={@details} reports={@reports} duties={@duties}/>
     </div>
   </header>
+  <ConflictAlert jobs={@jobs}/>
   <div class="bridge-top">
     <div class="stack">
       <Wheel calendar={@calendar} chosen={edit @week}>
@@ -53,25 +57,19 @@ view BridgeScreen(id: Text, edit weeks: Int = 4) at "/bridges/{id}" in Shell {
       </Wheel>
       <Legend calendar={@calendar}/>
     </div>
-    <div class="planner">
-      <JobLength weeks={edit @weeks}/>
-      if @job is some(job) {
-        <WindowList calendar={@calendar} looks={@observations} job={job}/>
-        <OpeningList calendar={@calendar} job={job} chosen={edit @week}>
-          view button(unchecked) {
-            <VisitButton
-              bridge_id={id}
-              week={unchecked}
-              is_asked={@asked_weeks.has(unchecked)}
-              may_plan={@duties.has(:plan)}
-            />
-          }
-        </OpeningList>
-      } else {
-        <p class="alert warning">"Enter from 1 to 52 weeks."</p>
-      }
-    </div>
+    <Planner
+      bridge_id={id}
+      calendar={@calendar}
+      looks={@observations}
+      asked_weeks={@asked_weeks}
+      may_plan={@duties.has(:plan)}
+      weeks={edit @weeks}
+      chosen={edit @week}
+    />
   </div>
+  if not @jobs.is_empty() {
+    <section><h2>"Jobs"</h2><JobList jobs={@jobs} may_plan={@duties.has(:plan)}/></section>
+  }
   if not @reports.is_empty() {
     <section><h2>"Year by year"</h2><YearByYear looks={@observations} chosen={@week}/></section>
   }
@@ -82,6 +80,7 @@ view BridgeScreen(id: Text, edit weeks: Int = 4) at "/bridges/{id}" in Shell {
       </h2>
       if @week is not none { <button on.click={@week = none}>"Show every week"</button> }
     </header>
+    <ConflictAlert jobs={@jobs}/>
     <ReportsTable reports={@reports} week={@week}/>
   </section>
 }

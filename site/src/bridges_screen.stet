@@ -5,8 +5,10 @@ import extra/data_table { Query, column }
 import ../../share/calendar { Status }
 import ../../src/account
 import ../../src/bridges { Overview }
+import ../../src/jobs
 import ./animals { StatusLabel }
 import ./bridge_forms { NewBridgeDialog }
+import ./jobs_screen { ConflictAlert }
 import ./layout { Shell }
 import ./strip { MonthScale, Strip }
 
@@ -18,6 +20,7 @@ view BridgesScreen(
   edit page_size: Int = 25,
 ) at "/" in Shell {
   live duties = await Server.account.my_duties()
+  live jobs = await Server.jobs.unfinished(none)
   live found = await Server.bridges.list(Query {
     search: @search,
     filter: @filter,
@@ -63,6 +66,7 @@ view BridgesScreen(
       <button on.click={@is_adding = true}><Icon name={icons.plus}/>"Add a bridge"</button>
     }
   </header>
+  <ConflictAlert jobs={@jobs}/>
   <data_table.DataTable
     table={@table}
     label="Bridges"

@@ -38,6 +38,7 @@ pub view Shell(children: view()) in Layout {
         <NavLink href="/" section="bridges"><Icon name={icons.map}/>"Bridges"</NavLink>
         <NavLink href="/report" section="report"><Icon name={icons.flashlight}/>"Report"</NavLink>
         <NavLink href="/visits" section="visits"><Icon name={icons.binoculars}/>"Visits"</NavLink>
+        <NavLink href="/jobs" section="jobs"><Icon name={icons.paint_roller}/>"Jobs"</NavLink>
       </nav>
       <menus.Menu class="ghost icon" aria-label="Your account">
         view label() { <Avatar name={@name}/> }

@@ -4,8 +4,60 @@ import ../../share/weeks { Length, Span, Week, start_label, week_after, week_lab
 import ../../share/windows { Gain, Opening, longest_window, openings, windows }
 import ../../src/visits
 import ./animals { animals_to_check }
+import ./job_form { ScheduleDialog }
 
-pub view JobLength(edit weeks: Int) {
+pub view Planner(
+  bridge_id: Text,
+  calendar: Calendar,
+  looks: List<Observation>,
+  asked_weeks: List<Week>,
+  may_plan: Bool,
+  edit weeks: Int,
+  edit chosen: Week?,
+) {
+  var scheduling: Span? = none
+
+  <div class="planner">
+    <JobLength weeks={edit @weeks}/>
+    if Length.of(@weeks) is some(job) {
+      <WindowList calendar={calendar} looks={looks} job={job}>
+        view button(window) {
+          if may_plan {
+            <button
+              class="small"
+              aria-label="Schedule in {window.label()}"
+              on.click={@scheduling = window}
+            >
+              "Schedule a job"
+            </button>
+          }
+        }
+      </WindowList>
+      <OpeningList calendar={calendar} job={job} chosen={edit @chosen}>
+        view button(week) {
+          <VisitButton
+            bridge_id={bridge_id}
+            week={week}
+            is_asked={asked_weeks.has(week)}
+            may_plan={may_plan}
+          />
+        }
+      </OpeningList>
+      if @scheduling is some(window) {
+        <ScheduleDialog
+          bridge_id={bridge_id}
+          window={window}
+          length={job}
+          on.close={@scheduling = none}
+        />
+      }
+    } else {
+      <p class="alert warning">"Enter from 1 to 52 weeks."</p>
+    }
+  </div>
+}
+
+view JobLength(edit weeks: Int) {
   <div class="job-length">
     <label for="job-length">"Job length in weeks"</label>
     <input id="job-length" type="number" min="1" max="52" value={edit @weeks}/>
@@ -15,12 +67,14 @@ pub view JobLength(edit weeks: Int) {
 
 // ## Windows
 
-pub view WindowList(calendar: Calendar, looks: List<Observation>, job: Length) {
+view WindowList(calendar: Calendar, looks: List<Observation>, job: Length, button: view(Span)) {
   live fitting = windows(calendar, job).sorted_by(window => -window.length)
 
   <h2><span class="window-key"></span>"Windows for {job.with_noun("week", "weeks")} of work"</h2>
   <ul class="list windows">
-    for window in @fitting key window.first { <WindowRow window={window} looks={looks} job={job}/> }
+    for window in @fitting key window.first {
+      <li><WindowSummary window={window} looks={looks} job={job}/> button(window)</li>
+    }
   </ul>
   if @fitting.is_empty() {
     <p class="alert warning">
@@ -33,23 +87,21 @@ pub view WindowList(calendar: Calendar, looks: List<Observation>, job: Length) {
   }
 }
 
-view WindowRow(window: Span, looks: List<Observation>, job: Length) {
+view WindowSummary(window: Span, looks: List<Observation>, job: Length) {
   live years = fewest_years_checked(looks, window)
 
-  <li>
-    <div>
-      <strong>{window.label()}</strong>
-      " · {window.length_label()}"
-      <small>{when_to_start(window, job)}</small>
-      <small>
-        if @years > 1 {
-          "Every week was found empty in at least {@years} years."
-        } else {
-          "Some of it rests on a single year's look."
-        }
-      </small>
-    </div>
-  </li>
+  <div>
+    <strong>{window.label()}</strong>
+    " · {window.length_label()}"
+    <small>{when_to_start(window, job)}</small>
+    <small>
+      if @years > 1 {
+        "Every week was found empty in at least {@years} years."
+      } else {
+        "Some of it rests on a single year's look."
+      }
+    </small>
+  </div>
 }
 
 fn when_to_start(window: Span, job: Length) -> Text {
@@ -63,7 +115,7 @@ fn when_to_start(window: Span, job: Length) -> Text {
 
 const first_shown = 4
 
-pub view OpeningList(calendar: Calendar, job: Length, edit chosen: Week?, button: view(Week)) {
+view OpeningList(calendar: Calendar, job: Length, edit chosen: Week?, button: view(Week)) {
   var shows_all = false
   live found = openings(calendar, job).sorted_by(opening => Int(opening.gain(job)))
 
@@ -105,7 +157,7 @@ view GainBadge(gain: Gain) {
   }
 }
 
-pub view VisitButton(bridge_id: Text, week: Week, is_asked: Bool, may_plan: Bool) {
+view VisitButton(bridge_id: Text, week: Week, is_asked: Bool, may_plan: Bool) {
   if is_asked { <span class="badge warning">"Visit wanted"</span> }
   if may_plan and is_asked {
     <button

@@ -1,0 +1,110 @@
+// Painting and repair jobs, which the biologist schedules inside a window.
+import calls
+import time { Date }
+import server/backend { Now, ServerZone, Tx, User }
+import ../share/calendar { Status }
+import ../share/weeks { DatedWeek, Length, Week, week_label }
+import ./access
+import ./bridges { Details }
+import ./records { Job, Title }
+import ./state { State }
+
+pub data NewJob { title: Title, start: Date, length: Length }
+
+// A week of a job that's no longer empty.
+pub data Clash { key week: Week, status: Status }
+
+pub data ListedJob {
+  key id: Text,
+  bridge_id: Text,
+  bridge: Details,
+  title: Text,
+  start: DatedWeek,
+  length: Length,
+  clashes: List<Clash>,
+}
+
+// This only catches a slip in the year.
+const max_years_ahead = 10
+
+fn listed(db: State, user: User, id: Str, job: Job) -> ListedJob {
+  calendar = db.calendar(user, job.bridge_id)
+  weeks = job.span().weeks().map(week => Clash { week, status: calendar.status(week) })
+  ListedJob {
+    id,
+    bridge_id: job.bridge_id,
+    bridge: Details(access.bridge(db, job.bridge_id)),
+    title: job.title,
+    start: job.start,
+    length: job.length,
+    clashes: weeks.filter(it => it.status != :empty),
+  }
+}
+
+// The jobs that haven't ended, soonest first, at one bridge or at all of them.
+export query unfinished(
+  user: User,
+  db: State,
+  now: Now,
+  zone: ServerZone,
+  bridge_id: Text?,
+) -> List<ListedJob> {
+  var found = List<ListedJob>()
+  for row in db.jobs.all_by(it => it.last_day).from(zone.to_local(now).date) {
+    job = row.value()
+    if bridge_id is none or bridge_id == job.bridge_id {
+      found.push(listed(db, user, row.key(), job))
+    }
+  }
+
+  found.sorted_by(job => job.start.first_day())
+}
+
+export mutation schedule(
+  user: User,
+  edit db: State,
+  edit tx: Tx,
+  zone: ServerZone,
+  bridge_id: Text,
+  new_job: NewJob,
+) {
+  access.permit(tx, :plan)
+  _ = access.bridge(db, bridge_id)
+  start = starting_week(new_job.start, today: zone.to_local(tx.now).date)
+  job = Job {
+    bridge_id,
+    title: new_job.title,
+    start,
+    length: new_job.length,
+    scheduled_by: tx.user_id,
+  }
+
+  calendar = db.calendar(user, bridge_id)
+  if calendar.first_obstacle(job.span()) is some(week) {
+    fail calls.invalid(
+      "{week_label(week)} is {calendar.status(week).name}, so the job doesn't fit."
+    )
+  }
+
+  db.jobs.insert(tx.new_id(), job)
+}
+
+fn starting_week(start: Date, today: Date) -> DatedWeek {
+  if start < today { fail calls.invalid("That day has passed.", field: "start") }
+  if start.year > today.year + max_years_ahead {
+    fail calls.invalid("Check the year.", field: "start")
+  }
+
+  week = DatedWeek.containing(start)
+  if week.first_day() != start {
+    fail calls.invalid("Start on the first day of one of the calendar's weeks.", field: "start")
+  }
+
+  week
+}
+
+// A job is never edited, so its id is enough to say what the biologist saw.
+export mutation cancel(edit db: State, edit tx: Tx, id: Text) {
+  access.permit(tx, :plan)
+  db.jobs.remove(id)
+}

@@ -1,0 +1,145 @@
+import calls { ExportCall }
+import tasks
+import test_tabs { css }
+import server/scenarios { becomes_true, wait }
+import ../share/weeks { date }
+import ./account { signed_in }
+import ./bridges { add_bridge }
+import ./looks { Office, open_office, reporting }
+import ./main { play }
+import ./planner { surveyed_office }
+import ./reviews { reviewing }
+
+with scenarios
+
+fn Office.scheduling(self, start: Str, length: Length) -> ExportCall<()> {
+  Server.jobs.schedule(@bridge_id, NewJob { title: "Paint", start: date(start), length })
+}
+
+fn Office.jobs(self) -> List<ListedJob> { @ann.send(Server.jobs.unfinished(none)) }
+
+test "the biologist schedules a job across the new year, and cancels it" with test_tabs {
+  play(() => {
+    office = surveyed_office()
+    tab = office.open_bridge(office.bea)
+    tab.click("Schedule in Dec 10 – Jan 14")
+    expect tab.texts(css("dialog option")) == [
+      "Dec 10, 2027 – Jan 7, 2028",
+      "Dec 17, 2027 – Jan 14, 2028",
+      "Dec 10, 2028 – Jan 7, 2029",
+      "Dec 17, 2028 – Jan 14, 2029",
+    ]
+    tab.type("Work", "Paint")
+    tab.type("Dates", "2027-12-17")
+    tab.click("Schedule")
+    expect tab.texts(css(".jobs li"))
+      == ["Paint Mill Creek Dec 17, 2027 – Jan 14, 2028 · 4 weeks Clear Cancel"]
+    expect office.bea.send(Server.jobs.unfinished(add_bridge(office.bea, "Otter", "B-2")))
+      .is_empty()
+
+    tab.click("Jobs")
+    tab.click("Cancel Paint")
+    tab.click("Cancel the job")
+    expect tab.has_text(css("main"), "No jobs are scheduled.")
+  })
+}
+
+test "a job is refused in an occupied or unchecked week, or on a day that won't do" {
+  play(() => {
+    office = surveyed_office()
+    for (start, length, why) in [
+      ("2027-12-10", 6, "Jan 15 – Jan 21 is unchecked, so the job doesn't fit."),
+      ("2028-01-22", 3, "Feb 5 – Feb 11 is occupied, so the job doesn't fit."),
+      ("2027-01-22", 1, "That day has passed."),
+      ("9999-12-24", 2, "Check the year."),
+      ("2028-01-25", 2, "Start on the first day of one of the calendar's weeks."),
+    ] {
+      expect office.bea.send(office.scheduling(start, length)) fails e and e.message == why
+    }
+
+    expect office.jobs().is_empty()
+    office.bea.send(office.scheduling("2027-12-10", 5))
+  })
+}
+
+test "only the biologist schedules or cancels a job" with test_tabs {
+  play(() => {
+    office = surveyed_office()
+    office.bea.send(office.scheduling("2027-12-10", 2))
+    for person in [copy office.ann, signed_in("admin")] {
+      expect person.send(office.scheduling("2028-01-22", 2)) fails e and e.kind is :forbidden
+      expect person.send(Server.jobs.cancel(office.jobs()[0].id)) fails e and e.kind is :forbidden
+    }
+
+    tab = office.open_bridge(office.ann)
+    expect not tab.is_visible("Schedule in Dec 10 – Jan 14") and not tab.is_visible("Cancel Paint")
+  })
+}
+
+test "a sighting that comes while the form is open stops the job" with test_tabs {
+  play(() => {
+    office = surveyed_office()
+    tab = office.open_bridge(office.bea)
+    tab.click("Schedule in Dec 10 – Jan 14")
+    tab.type("Work", "Paint")
+    office.report("2026-12-31", :empty, :occupied)
+    wait(5s)
+    tab.click("Schedule")
+    expect tab.is_visible("Dec 24 – Dec 31 is occupied, so the job doesn't fit.")
+    expect office.jobs().is_empty()
+  })
+}
+
+test "a later sighting or withdrawal flags a job, until it's reviewed" with test_tabs {
+  play(() => {
+    office = surveyed_office()
+    office.bea.send(office.scheduling("2027-12-17", 3))
+    tab = office.ann.open_tab("/")
+    office.report("2027-01-08", :occupied, :empty)
+    expect office.jobs()[0].clashes.is_empty()
+
+    office.report("2027-01-07", :occupied, :empty)
+    office.ann.send(reviewing(office.reports()[1], bats: :withdraw))
+    expect becomes_true(5s, () => tab.has_text(css("main"), "1 scheduled job falls in weeks"))
+    tab.click("See the jobs")
+    expect tab.texts(css(".jobs .danger"))
+      == ["Dec 17 – Dec 23 is now unchecked.", "Jan 1 – Jan 7 is now occupied.", "Conflict"]
+
+    office.bea.send(reviewing(office.reports()[1], bats: :restore))
+    office.bea.send(reviewing(office.reports().last() else never, birds: :dismiss))
+    expect becomes_true(5s, () => tab.is_visible("Clear"))
+  })
+}
+
+test "a job that races a sighting is either refused or flagged" {
+  play(() => {
+    simulate(only: [], () => {
+      office = open_office()
+      office.report_empty("2026-12-10", 1)
+      replies = tasks.map_index(2, i => match i {
+        0 => office.bea.post_call(office.scheduling("2027-12-10", 1))
+        else => office.ann.post_call(reporting(office.bridge_id, "2026-12-11", :occupied, :empty))
+      })
+
+      flagged = office.jobs().map(job => job.clashes.size)
+      expect replies[1].status() == 200
+      expect flagged == if replies[0].status() == 200 { [1] } else { [] }
+    })
+  })
+}
+
+test "a job is under way from its first day, and is listed through its last" with test_tabs {
+  play(() => {
+    office = open_office()
+    office.report_empty("2026-03-05", 2)
+    office.bea.send(office.scheduling("2027-03-12", 1))
+    office.bea.send(office.scheduling("2027-03-05", 2))
+    wait(96h)
+    expect office.ann.open_tab("/jobs").texts(css(".jobs .badge")) == ["Under way", "Clear"]
+    wait(24h * 13)
+    reader = signed_in("ann")
+    expect reader.send(Server.jobs.unfinished(none)).size == 2
+    wait(24h)
+    expect reader.send(Server.jobs.unfinished(none)).is_empty()
+  })
+}
