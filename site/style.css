@@ -69,6 +69,7 @@
 }
 
 /* Reviews */
+.sighting > div > p { margin: .2rem 0 0; overflow-wrap: anywhere }
 .set-aside { white-space: nowrap; color: var(--muted-foreground) }
 .review { width: 32rem }
 .animal { --gap: .4em; margin-inline-end: 1rem }

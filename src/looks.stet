@@ -66,6 +66,21 @@ export query at_bridge(user: User, db: State, bridge_id: Text) -> List<Report> {
   db.looks_at(user, bridge_id).map(((id, look)) => Report(db, user, bridge_id, id, look))
 }
 
+pub data Sighting { bridge_name: Text, report: Report }
+
+// `next` is what to pass as `before` for the following page, if there is one.
+pub data SightingPage { sightings: List<Sighting>, next: Text? }
+
+export query sightings(user: User, db: State, before: Text) -> SightingPage {
+  page = db.sightings(user, before)
+  found = page.items.map((((bridge_id, id), look)) => Sighting {
+    bridge_name: access.bridge(db, bridge_id).name,
+    report: Report(db, user, bridge_id, id, look),
+  })
+
+  SightingPage { sightings: found, next: page.next }
+}
+
 export mutation report(
   edit db: State,
   edit tx: Tx,

@@ -3,6 +3,7 @@ import tasks
 import test_tabs { BrowserTab, css }
 import server/scenarios { anonymous, wait }
 import ./account { signed_in }
+import ./bridges { add_bridge }
 import ./looks { Office, Report, open_office, reporting, rings }
 import ./main { play }
 import ./people { invited }
@@ -147,5 +148,34 @@ test "when two biologists dismiss a sighting as a crew reports another, the week
       expect office.reports().map(it => (it.counted.birds, it.reviews.size))
         == [(:unchecked, 1), (:occupied, 0)]
     })
+  })
+}
+
+test "the biologist goes through every bridge's sightings, from the latest reported"
+    with test_tabs {
+  play(() => {
+    office = open_office()
+    tab = office.bea.open_tab("/sightings")
+    expect tab.has_text(css("main"), "Nobody has reported birds or bats yet.")
+    office.report_empty("2026-01-01", 1)
+    for day in 1..=25 {
+      office.report("2026-06-{day.zero_pad(2)}", :occupied, :empty)
+    }
+
+    office.ann.send(
+      reporting(add_bridge(office.bea, "Otter Run", "B-2"), "2020-07-01", :occupied, :occupied)
+    )
+    office.report("2021-08-01", :unchecked, :occupied)
+
+    tab.reload()
+    review_by_form(tab, "Jul 1, 2020", "Dismiss the bat sighting", "Only a stain")
+    expect tab.texts(css("main li"))[..3] == [
+      "Mill Creek Aug 1, 2021 · ann Bats",
+      "Otter Run Jul 1, 2020 · ann Birds Bats dismissed",
+      "Mill Creek Jun 25, 2026 · ann Birds",
+    ]
+
+    tab.click("Earlier sightings")
+    expect tab.texts(css("main li small")) == ["Jun 2, 2026 · ann", "Jun 1, 2026 · ann"]
   })
 }

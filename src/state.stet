@@ -28,7 +28,16 @@ pub JobIndexes is store.Indexes<Text, Job> {
   fn add_keys(edit self, _id: Text, job: Job) { @last_day.add(job.start.last_day(job.length)) }
 }
 
-type Looks = store.Table<(Text, Text), Look>
+// A look's id sorts after those of earlier reports.
+pub data LookIndexes { sightings: store.Index<Text> }
+
+pub LookIndexes is store.Indexes<(Text, Text), Look> {
+  fn add_keys(edit self, key: (Text, Text), look: Look) {
+    if look.found.birds == :occupied or look.found.bats == :occupied { @sightings.add(key.1) }
+  }
+}
+
+type Looks = store.Table<(Text, Text), Look, store.InMemory, LookIndexes>
 
 pub type State {
   // By user id. Show these to others, and not email addresses.
@@ -206,6 +215,12 @@ fn fold_looks(looks: Looks, bridge_id: Str) -> Calendar {
   }
 
   fold(observations)
+}
+
+// Returns a page of the looks that found an animal, with their keys, from the latest reported.
+pub fn State.sightings(self, _reader: User, cursor: Str) -> store.Page<((Text, Text), Look)> {
+  latest_first = @looks.all_by(it => it.sightings).reversed()
+  latest_first.page(cursor, 25, (key, look) => some((copy key, copy look)))
 }
 
 pub fn State.has_looks(self, bridge_id: Str) -> Bool { @looks.count_under(bridge_id) > 0 }

@@ -10,6 +10,7 @@ import ./jobs_screen
 import ./people_screen
 import ./report_screen
 import ./reset_screens
+import ./sightings_screen
 import ./sign_in { Welcome }
 import ./visits_screen
 

@@ -37,6 +37,9 @@ pub view Shell(children: view()) in Layout {
       <nav>
         <NavLink href="/" section="bridges"><Icon name={icons.map}/>"Bridges"</NavLink>
         <NavLink href="/report" section="report"><Icon name={icons.flashlight}/>"Report"</NavLink>
+        <NavLink href="/sightings" section="sightings">
+          <Icon name={icons.bird}/>"Sightings"
+        </NavLink>
         <NavLink href="/visits" section="visits"><Icon name={icons.binoculars}/>"Visits"</NavLink>
         <NavLink href="/jobs" section="jobs"><Icon name={icons.paint_roller}/>"Jobs"</NavLink>
       </nav>
