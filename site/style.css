@@ -35,6 +35,9 @@
 
 /* A bridge */
 .bridge-top { display: grid; grid-template-columns: repeat(auto-fit, minmax(min(24rem, 100%), 1fr)); align-items: start; gap: 2rem 3rem }
+.import { width: 38rem }
+.import .empty { padding-block: 1.25rem }
+.import pre { text-align: start }
 .hub-title { font-family: var(--font-heading); font-size: 1.35em }
 .hub-line { display: flex; align-items: center; gap: .5em; width: 7.5em }
 #reports { outline: none; scroll-margin-top: 5rem }

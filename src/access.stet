@@ -8,12 +8,13 @@ import ./state { State }
 pub table Duty | refusal: Str {
   keep_bridges | "Only the office can change the list of bridges."
   plan         | "Only the biologist can plan visits and jobs."
+  import_looks | "Only the biologist can import past looks."
 }
 
 pub fn may(rank: Int, duty: Duty) -> Bool {
   match duty {
     :keep_bridges => rank >= Role.biologist.rank()
-    :plan => is_biologist(rank)
+    :plan | :import_looks => is_biologist(rank)
   }
 }
 

@@ -89,7 +89,36 @@ export mutation report(
   look: NewLook,
 ) {
   _ = access.bridge(db, bridge_id)
-  if look.day > zone.to_local(tx.now).date {
+  save(edit db, edit tx, zone.to_local(tx.now).date, bridge_id, look)
+}
+
+pub type PastLooks = List<NewLook> where it.size <= 2_000, "Import up to 2,000 looks at a time."
+
+// Returns how many were added. One with the same day and findings as a saved look is left out, so
+// importing a file again doesn't bring back what's been dismissed or withdrawn since.
+export mutation add_past(
+  user: User,
+  edit db: State,
+  edit tx: Tx,
+  zone: ServerZone,
+  bridge_id: Text,
+  past: PastLooks,
+) -> Int {
+  access.permit(tx, :import_looks)
+  _ = access.bridge(db, bridge_id)
+  on_record = Set.of(db.looks_at(user, bridge_id).map(((_, look)) => (look.day, look.found)))
+  new_looks = past.filter(look => not on_record.has((look.day, look.findings())))
+  for look in new_looks {
+    save(edit db, edit tx, zone.to_local(tx.now).date, bridge_id, look)
+  }
+
+  new_looks.size
+}
+
+fn NewLook.findings(self) -> Findings { Findings { birds: @birds, bats: @bats } }
+
+fn save(edit db: State, edit tx: Tx, today: Date, bridge_id: Str, look: NewLook) {
+  if look.day > today {
     fail calls.invalid("That day hasn't come yet.", field: "day")
   }
 
@@ -97,11 +126,10 @@ export mutation report(
     fail calls.invalid("Say what you found for birds, for bats, or for both.")
   }
 
-  found = Findings { birds: look.birds, bats: look.bats }
   db.add_look(bridge_id, tx.new_id(), Look {
     day: look.day,
-    found,
-    counted: found,
+    found: look.findings(),
+    counted: look.findings(),
     note: look.note,
     reporter_id: tx.user_id,
     reported_at: tx.now,

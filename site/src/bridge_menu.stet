@@ -1,4 +1,5 @@
 // The things that are seldom done to a bridge.
+import browser
 import calls
 import icons { Icon }
 import router
@@ -8,10 +9,17 @@ import ../../src/account { Duty }
 import ../../src/bridges { Details, ListedBridge }
 import ../../src/looks { Report }
 import ./bridge_forms { EditBridgeDialog }
+import ./import_dialog { ImportDialog }
+import ./spreadsheet { write_reports }
 
 pub view BridgeMenu(id: Text, details: Details, reports: List<Report>, duties: List<Duty>) {
   live decision = calls.deciding_on(ListedBridge { id, details })
   var is_editing = false
+  var is_importing = false
+
+  fn download() {
+    Files.download(File([write_reports(reports)], "{details.number} reports.csv"))
+  }
 
   action remove() {
     skip if running
@@ -25,6 +33,10 @@ pub view BridgeMenu(id: Text, details: Details, reports: List<Report>, duties: L
   <menus.Menu class="icon" aria-label="More">
     view label() { <Icon name={icons.ellipsis}/> }
     <menus.MenuItem on.click={Window.print()}>"Print"</menus.MenuItem>
+    <menus.MenuItem on.click={download()}>"Download the reports"</menus.MenuItem>
+    if duties.has(:import_looks) {
+      <menus.MenuItem on.click={@is_importing = true}>"Import past looks"</menus.MenuItem>
+    }
     if duties.has(:keep_bridges) {
       <menus.MenuItem on.click={@is_editing = true}>"Edit details"</menus.MenuItem>
       if reports.is_empty() {
@@ -32,6 +44,9 @@ pub view BridgeMenu(id: Text, details: Details, reports: List<Report>, duties: L
       }
     }
   </menus.Menu>
+  if @is_importing {
+    <ImportDialog bridge_id={id} bridge_name={details.name} on.close={@is_importing = false}/>
+  }
   if @is_editing {
     <EditBridgeDialog id={id} details={details} on.close={@is_editing = false}/>
   }

@@ -1,0 +1,77 @@
+// Brings in a bridge's past looks from a spreadsheet. Reports can't be deleted, so it shows what
+// the file holds before anything is saved.
+import time
+import uploads
+import widgets/dialog
+import widgets/toasts
+import ../../share/calendar { Findings, Observation }
+import ../../src/looks { NewLook }
+import ./spreadsheet { read_looks }
+import ./strip { YearByYear }
+import ./today
+
+type Chosen = nothing | unreadable(Text) | looks(List<NewLook>)
+
+pub view ImportDialog(bridge_id: Text, bridge_name: Text, on.close) {
+  var chosen = Chosen.nothing
+
+  action open(files: List<File>) {
+    restart if running
+
+    file = files.first() else return
+    @chosen = if await Files.read_text(file) is some(text) {
+      read_chosen(text, today.today)
+    } else {
+      :unreadable("Save the sheet as CSV UTF-8, and choose it again.")
+    }
+  }
+
+  fn save(take past: List<NewLook>) {
+    count = past.size
+    added = await Server.looks.add_past(bridge_id, past)
+    toasts.show(
+      "Added {added.with_noun("look", "looks")}. {count - added} already on record.",
+      kind: :success,
+    )
+    await on.close()
+  }
+
+  <dialog.Dialog class="import" aria-label="Import past looks" on.close={on.close()}>
+    <form on.submit={if @chosen is :looks(past) { await save(copy past) }}>
+      <hgroup><h2>"Import past looks"</h2><p>{bridge_name}</p></hgroup>
+      <uploads.DropZone class="empty" on.files={open(value)}>
+        <span>"Drop a CSV file here, with a row for each look:"</span>
+        <pre>"Date,Birds,Bats,Note\n2024-06-18,occupied,empty,Swallows"</pre>
+        <uploads.FileButton accept=".csv" multiple={false} on.files={open(value)}>
+          "Choose a file"
+        </uploads.FileButton>
+      </uploads.DropZone>
+      match @chosen {
+        :nothing => {}
+        :unreadable(why) => <p class="alert danger" role="alert">{why}</p>
+        :looks(past) => <Preview past={past}/>
+      }
+      <footer>
+        <button type="button" on.click={on.close()}>"Cancel"</button>
+        <button class="primary" disabled={@chosen is not :looks(_)}>"Import"</button>
+      </footer>
+    </form>
+  </dialog.Dialog>
+}
+
+fn read_chosen(text: Str, day: time.Date) -> Chosen {
+  :looks(read_looks(text, day) catch problem { return :unreadable(problem.why) })
+}
+
+view Preview(past: List<NewLook>) {
+  live observations = past.map(look => {
+    Observation { day: look.day, findings: Findings { birds: look.birds, bats: look.bats } }
+  })
+
+  live sightings = past.count(look => look.birds == :occupied or look.bats == :occupied)
+
+  <p role="status">
+    "{past.size.with_noun("look", "looks")}, with birds or bats in {@sightings}. They'll be saved in your name, and can't be deleted."
+  </p>
+  <YearByYear looks={@observations} chosen={none}/>
+}

@@ -1,0 +1,72 @@
+// Reads and writes a bridge's looks as CSV, in columns called Date, Birds, Bats and Note.
+import csv
+import time { Date }
+import ../../share/calendar { Animal, Status }
+import ../../src/looks { NewLook, Report }
+import ../../src/records { LookDay, Note }
+
+pub data Unreadable { why: Text }
+
+pub fn read_looks(text: Str, today: Date) -> List<NewLook> fails Unreadable {
+  rows = csv.rows(text, ',') catch e { fail Unreadable { why: "That isn't a CSV file: {e}" } }
+  header = (rows.first() else []).map(name => name.trim().lower_ascii())
+  if not ["date", "birds", "bats"].all(name => header.has(name)) {
+    fail Unreadable { why: "The first row needs columns called Date, Birds and Bats." }
+  }
+
+  var found = List<NewLook>()
+  for index, cells in rows {
+    if index == 0 or cells.all(cell => cell.is_blank()) { continue }
+    found.push(Row { number: index + 1, header, cells }.to_look(today))
+  }
+
+  if found.is_empty() { fail Unreadable { why: "That file has no looks in it." } }
+  found
+}
+
+type Row { number: Int, header: [Text], cells: [Text] }
+
+fn Row.cell(self, column: Str) -> Text {
+  position = @header.find(column) else return ""
+  (@cells.get(position) else "").trim()
+}
+
+fn Row.problem(self, advice: Str) -> Unreadable { Unreadable { why: "Row {@number}: {advice}" } }
+
+// A date such as 3/4/25 is refused, since a wrong guess would mark the wrong week empty.
+fn Row.to_look(self, today: Date) -> NewLook {
+  date = Date.parse(@cell("date")) else fail @problem("write the date as 2026-03-24.")
+  day = LookDay.of(date) else fail @problem("check the year.")
+  if day > today { fail @problem("that day hasn't come yet.") }
+
+  (birds, bats) = (@status(:birds), @status(:bats))
+  if birds == :unchecked and bats == :unchecked { fail @problem("neither animal was checked.") }
+
+  note = Note.of(csv.unescape_formula(@cell("note"))) else fail @problem("the note is too long.")
+  NewLook { day, birds, bats, note }
+}
+
+fn Row.status(self, animal: Animal) -> Status {
+  word = @cell(animal.name).lower_ascii()
+  if word.is_empty() { return :unchecked }
+  Status.from_name(word)
+    else fail @problem("for {animal.name}, write occupied, empty or unchecked.")
+}
+
+pub fn write_reports(reports: [Report]) -> Text {
+  var sheet = csv.Writer.for_people(',', [:general, :words, :words, :words, :words])
+  sheet.write_row(["Date", "Birds", "Bats", "Note", "Reported by"])
+  for report in reports.sorted_by(it => it.day) {
+    (birds, bats) = (finding(report, :birds), finding(report, :bats))
+    sheet.write_row(["{report.day}", birds, bats, report.note, report.reporter])
+  }
+
+  "\u{feff}{sheet.take_text()}"  // Without this mark, Excel garbles accented letters.
+}
+
+// A finding that's been set aside is worded so that it can't be imported as if it stood.
+fn finding(report: Report, animal: Animal) -> Text {
+  found = report.found.of(animal)
+  if report.counted.of(animal) == found { return found.name }
+  if found == :occupied { "dismissed sighting" } else { "withdrawn" }
+}

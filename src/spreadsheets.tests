@@ -1,0 +1,69 @@
+// Importing a bridge's past looks, and downloading its reports.
+import test_tabs { BrowserTab, css }
+import server/scenarios
+import ../share/weeks { date }
+import ./account { signed_in }
+import ./looks { NewLook, open_office, rings }
+import ./main { play }
+import ./reviews { reviewing }
+
+with scenarios
+
+const two_looks =
+  "Date,Birds,Bats,Note\n2024-06-18,occupied,empty,=Swallows\n2023-01-03,empty,empty,\n"
+
+fn choose(tab: BrowserTab, text: Str) {
+  tab.click("More")
+  tab.click("Import past looks")
+  tab.add_file("looks.csv", "text/csv", text)
+  tab.drop_files(css(".drop-zone"), ["looks.csv"])
+}
+
+test "past looks are shown before they're saved, and a second import adds nothing" with test_tabs {
+  play(() => {
+    office = open_office()
+    tab = office.open_bridge(office.bea)
+    choose(tab, two_looks)
+    expect tab.has_text(css("dialog"), "2 looks, with birds or bats in 1.")
+    expect office.reports().is_empty()
+    tab.click("Import")
+    expect rings(tab, 24) == ["occupied", "occupied", "empty"] and rings(tab, 0)[0] == "empty"
+
+    office.bea.send(reviewing(office.reports()[0], birds: :dismiss))
+    choose(tab, two_looks)
+    tab.click("Import")
+    expect tab.is_visible("Added 0 looks. 2 already on record.")
+
+    tab.click("More")
+    tab.click("Download the reports")
+    expect tab.downloads()[0].text().lines()[1..] == [
+      "2023-01-03,empty,empty,,bea",
+      `"2024-06-18","dismissed sighting","empty","'=Swallows","bea"`,
+    ]
+  })
+}
+
+test "a file with a bad row can't be imported" with test_tabs {
+  play(() => {
+    office = open_office()
+    tab = office.open_bridge(office.bea)
+    choose(tab, "{two_looks}6/1/2025,empty,empty,\n")
+    expect tab.is_visible("Row 4: write the date as 2026-03-24.") and tab.is_disabled("Import")
+  })
+}
+
+test "only the biologist imports, and one bad look stops all of them" {
+  play(() => {
+    office = open_office()
+    good = NewLook { day: date("2026-01-01"), birds: :empty, bats: :empty }
+    for person in [copy office.ann, signed_in("admin")] {
+      expect person.send(Server.looks.add_past(office.bridge_id, [good])) fails e
+        and e.kind is :forbidden
+    }
+
+    too_soon = NewLook { ..good, day: date("2027-03-02") }
+    expect office.bea.send(Server.looks.add_past(office.bridge_id, [good, too_soon])) fails e
+      and e.kind is :invalid
+    expect office.reports().is_empty()
+  })
+}
