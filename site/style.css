@@ -22,6 +22,9 @@
 .finding.is-unchecked::before { box-shadow: inset 0 0 0 1px var(--input) }
 .bat { width: 1.15em; height: 1.15em; flex: none; fill: currentColor }
 
+main > .alert { max-width: none; margin-bottom: .75rem }
+.list small { white-space: normal }
+.list small.danger { color: var(--destructive) }
 .titled small { display: block; color: var(--muted-foreground); font-weight: normal }
 .pair { display: grid; grid-template-columns: 1fr 1fr; gap: 1rem }
 .picker { display: grid; gap: .35rem }
@@ -30,7 +33,7 @@
 
 /* The list of bridges */
 .year-cell { width: 36% }
-.year-cell > div { width: 100% }
+.year-cell > div { width: 100%; padding-block: .45rem .2rem }
 .key { margin-inline-start: .5rem; color: var(--muted-foreground); font-size: .9em }
 
 /* A bridge */
@@ -43,10 +46,12 @@
 #reports { outline: none; scroll-margin-top: 5rem }
 
 /* The planner, whose headings are also the key to the marks around the wheel. */
-.planner { display: grid; justify-items: start; gap: .5rem }
+.planner { display: grid; grid-template-columns: minmax(0, 1fr); justify-items: start; gap: .5rem }
 .planner > :is(.list, .alert, .job-length) { width: 100% }
 .planner h2 { display: flex; align-items: center; gap: .6rem; margin-top: 1.25rem }
 .planner .list:empty { display: none }
+.planner li { flex-wrap: wrap }
+.planner li > div { flex: 1 1 15rem }
 .job-length {
   display: grid;
   grid-template-columns: 5.5rem 1fr;
@@ -65,6 +70,7 @@
 
 /* A visit or a job, whose parts line up from row to row. */
 .entry { display: grid; grid-template-columns: 1fr 1fr 10rem }
+.entry > div { min-width: 0 }
 .entry > .row { justify-content: end }
 @media (width < 40rem) {
   .entry { grid-template-columns: 1fr auto }

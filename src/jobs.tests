@@ -101,6 +101,7 @@ test "a later sighting or withdrawal flags a job, until it's reviewed" with test
     office.report("2027-01-07", :occupied, :empty)
     office.ann.send(reviewing(office.reports()[1], bats: :withdraw))
     expect becomes_true(5s, () => tab.has_text(css("main"), "1 scheduled job falls in weeks"))
+    expect office.open_bridge(office.ann).count(css("main .alert.danger")) == 1
     tab.click("See the jobs")
     expect tab.texts(css(".jobs .danger"))
       == ["Dec 17 – Dec 23 is now unchecked.", "Jan 1 – Jan 7 is now occupied.", "Conflict"]

@@ -21,7 +21,7 @@ pub fn reviewing(report: Report, birds: Verdict? = none, bats: Verdict? = none) 
 }
 
 fn review_by_form(tab: BrowserTab, day: Str, ruling: Str, reason: Str) {
-  tab.click("Review the look on {day}")
+  tab.click("Review: {day}")
   tab.click(ruling)
   tab.type("Why?", reason)
   tab.click("Save review")
@@ -34,12 +34,12 @@ test "a dismissed sighting leaves its week unchecked, and can be restored" with 
     tab = office.open_bridge(office.bea)
     review_by_form(tab, "Jan 2, 2026", "Dismiss the bird sighting", "An old nest")
     expect rings(tab, 0) == ["unchecked", "unchecked", "empty"]
-    expect tab.texts(css("tbody tr")) == ["Jan 2, 2026 Occupied dismissed Empty ann"]
+    expect tab.texts(css("tbody tr")) == ["Jan 2, 2026 Occupied dismissed Empty ann Review"]
 
     review_by_form(tab, "Jan 2, 2026", "Restore the finding for birds", "It had eggs")
     expect rings(tab, 0) == ["occupied", "occupied", "empty"]
     other = invited("cy").0.open_tab("/bridges/{office.bridge_id}")
-    other.click("History of the look on Jan 2, 2026")
+    other.click("History: Jan 2, 2026")
     expect not other.is_visible("Save review")
     expect other.texts(css(".history li")) == [
       "bea dismissed the bird sighting Mar 1, 2027: An old nest",
@@ -67,7 +67,7 @@ test "a crew can withdraw their own \"empty\", but isn't offered their sighting"
     office = open_office()
     office.report("2026-01-02", :empty, :occupied)
     tab = office.open_bridge(office.ann)
-    tab.click("Review the look on Jan 2, 2026")
+    tab.click("Review: Jan 2, 2026")
     expect tab.texts(css("dialog fieldset label")) == ["Withdraw “no birds”"]
     tab.type("Why?", " ")
     tab.click("Save review")
@@ -170,9 +170,9 @@ test "the biologist goes through every bridge's sightings, from the latest repor
     tab.reload()
     review_by_form(tab, "Jul 1, 2020", "Dismiss the bat sighting", "Only a stain")
     expect tab.texts(css("main li"))[..3] == [
-      "Mill Creek Aug 1, 2021 · ann Bats",
-      "Otter Run Jul 1, 2020 · ann Birds Bats dismissed",
-      "Mill Creek Jun 25, 2026 · ann Birds",
+      "Mill Creek Aug 1, 2021 · ann Bats Review",
+      "Otter Run Jul 1, 2020 · ann Birds Bats dismissed Review",
+      "Mill Creek Jun 25, 2026 · ann Birds Review",
     ]
 
     tab.click("Earlier sightings")

@@ -80,7 +80,6 @@ view BridgeScreen(id: Text, edit weeks: Int = 4) at "/bridges/{id}" in Shell {
       </h2>
       if @week is not none { <button on.click={@week = none}>"Show every week"</button> }
     </header>
-    <ConflictAlert jobs={@jobs}/>
     <ReportsTable reports={@reports} week={@week}/>
   </section>
 }

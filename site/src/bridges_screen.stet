@@ -67,6 +67,11 @@ view BridgesScreen(
     }
   </header>
   <ConflictAlert jobs={@jobs}/>
+  if @found.total == 0 and not @query.is_filtered() and @duties.has(:keep_bridges) {
+    <p class="alert">
+      <span>"To begin, add a bridge, and " <a href="/people">"invite your colleagues"</a> "."</span>
+    </p>
+  }
   <data_table.DataTable
     table={@table}
     label="Bridges"

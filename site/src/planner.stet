@@ -158,22 +158,24 @@ view GainBadge(gain: Gain) {
 }
 
 view VisitButton(bridge_id: Text, week: Week, is_asked: Bool, may_plan: Bool) {
-  if is_asked { <span class="badge warning">"Visit wanted"</span> }
-  if may_plan and is_asked {
-    <button
-      class="ghost small"
-      aria-label="Cancel the visit in {week_label(week)}"
-      on.click={await Server.visits.remove(bridge_id, week)}
-    >
-      "Cancel"
-    </button>
-  } else if may_plan {
-    <button
-      class="small"
-      aria-label="Ask for a visit in {week_label(week)}"
-      on.click={await Server.visits.ask(bridge_id, week)}
-    >
-      "Ask for a visit"
-    </button>
-  }
+  <span class="row">
+    if is_asked { <span class="badge warning">"Visit wanted"</span> }
+    if may_plan and is_asked {
+      <button
+        class="ghost small"
+        aria-label="Cancel the visit in {week_label(week)}"
+        on.click={await Server.visits.remove(bridge_id, week)}
+      >
+        "Cancel"
+      </button>
+    } else if may_plan {
+      <button
+        class="small"
+        aria-label="Ask for a visit in {week_label(week)}"
+        on.click={await Server.visits.ask(bridge_id, week)}
+      >
+        "Ask for a visit"
+      </button>
+    }
+  </span>
 }

@@ -13,7 +13,7 @@ pub view ReportsTable(reports: List<Report>, week: Week?) {
     column("found.bats", "Bats", filter: true),
     column("note", "Note", sortable: false, cell_class: "wrap"),
     column("reporter", "Reported by"),
-    data_table.actions_column("Review"),
+    data_table.actions_column("Review", width: 88),
   ]
   live table = data_table.table(@shown, report => report.id, @columns, default_sort: "-day")
   var reviewing: Text? = none

@@ -1,6 +1,5 @@
 // A report in full, with its history, and the changes that the reader may make to it.
 import calls
-import icons { Icon }
 import locale
 import widgets/dialog
 import ../../share/calendar { Animal }
@@ -24,11 +23,8 @@ pub view Finding(report: Report, animal: Animal) {
 
 pub view ReviewButton(report: Report, ...button) {
   if not report.offered.is_empty() or not report.reviews.is_empty() {
-    verb = if report.offered.is_empty() { "History of" } else { "Review" }
-    label = "{verb} the look on {locale.date(report.day)}"
-    <button class="ghost icon small" aria-label={label} data-tip={label} ...>
-      <Icon name={if report.offered.is_empty() { icons.history } else { icons.clipboard_pen }}/>
-    </button>
+    name = if report.offered.is_empty() { "History" } else { "Review" }
+    <button class="ghost small" aria-label="{name}: {locale.date(report.day)}" ...>{name}</button>
   }
 }
 

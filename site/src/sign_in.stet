@@ -2,12 +2,14 @@
 import calls
 import ../../share/joining { anyone_may_join }
 import ../../src/account
+import ./bridge_picture { BridgePicture }
 import ./layout { Field }
 
 // What a visitor sees in place of any screen.
 pub view Welcome() {
   <main class="welcome">
     <div class="stack">
+      <BridgePicture/>
       <h1>"When the Bridge Is Empty"</h1>
       <p class="muted">
         "Crews report the birds and bats under each bridge. The years add up to the weeks when it can be painted or repaired without disturbing them."

@@ -99,7 +99,7 @@ view TodayMark() {
 
   <path
     class="today"
-    d="M{coordinates(@turn, 102.0)}L{coordinates(@turn - 0.5, 93.0)}L{coordinates(@turn + 0.5, 93.0)}Z"
+    d="M{coordinates(@turn, 102.0)}L{coordinates(@turn - 0.35, 88.0)}L{coordinates(@turn + 0.35, 88.0)}Z"
   />
 }
 

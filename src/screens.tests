@@ -1,0 +1,38 @@
+// What's true of every screen.
+import test_tabs { css }
+import server/scenarios
+import ../share/weeks { date }
+import ./jobs { NewJob }
+import ./main { play }
+import ./planner { surveyed_office }
+import ./visits
+
+with scenarios
+
+test "no screen is wider than a phone" with test_tabs {
+  play(() => {
+    office = surveyed_office()
+    office.bea.send(Server.jobs.schedule(office.bridge_id, NewJob {
+      title: "Paint",
+      start: date("2027-12-10"),
+      length: 5,
+    }))
+
+    office.bea.send(Server.visits.ask(office.bridge_id, 2))
+    tab = office.open_bridge(office.bea)
+    tab.resize(360, 800)
+    expect not tab.overflows_horizontally(css(".bridge-top"))
+    for path in [
+      "/",
+      "/bridges/{office.bridge_id}",
+      "/report",
+      "/sightings",
+      "/visits",
+      "/jobs",
+      "/people",
+    ] {
+      tab.visit(path)
+      expect not tab.overflows_horizontally(css("html"))
+    }
+  })
+}
