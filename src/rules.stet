@@ -1,0 +1,105 @@
+// The rules that run after every change, whichever mutation made it. If one is broken, nothing is
+// saved. `stet prove` shows that no mutation can break those that have a `proved require`.
+part of state
+
+pub State is saved_state.Stored {
+  keeps_members = true
+  keeps_jobs = true
+  staff_role = Role.biologist.rank()  // The lowest rank for an export that takes `Staff`.
+
+  fn rules(before: State, after: State, edit tx: saved_state.Tx) {
+    State { names, bridges, looks, visit_requests, jobs } = after
+    is_office = tx.role >= Role.biologist.rank()
+    is_biologist = tx.role == Role.biologist.rank()
+
+    only_own_name = names.all_changes(before.names, (member_id, _, _) => member_id == tx.user_id)
+    tx.guard_rule("only the office can set someone else's name", only_own_name or is_office)
+
+    office_keeps_bridges = bridges.all_changes(before.bridges, (_, _, _) => is_office)
+    kept_bridges = tx.keeps_rule("only the office can change a bridge", office_keeps_bridges)
+    proved require kept_bridges
+
+    is_own = looks.all_new_values(before.looks, look => look.reporter_id, id => id == tx.user_id)
+    kept_reporters = tx.keeps_rule("nobody reports in someone else's name", is_own)
+    proved require kept_reporters
+
+    // The mutations go by the office's time zone. No zone is a whole day ahead of UTC.
+    has_come =
+      looks.all_new_values(before.looks, look => look.day, day => day <= time.date(tx.now + 24h))
+    tx.guard_rule("nobody reports a day that hasn't come", has_come)
+
+    is_unedited = looks.all_changes(before.looks, (_, old_look, new_look) => {
+      look = new_look else return false
+      if old_look is some(earlier) { is_review_by(tx.user_id, earlier, look) } else { is_new(look) }
+    })
+
+    kept_reports = tx.keeps_rule("a report only changes by a signed review", is_unedited)
+    proved require kept_reports
+
+    sightings_stand = looks.all_changes(before.looks, (_, old_look, new_look) => {
+      is_biologist or Animal.all.all(animal => {
+        old_look?.counted.of(animal) != :occupied or new_look?.counted.of(animal) == :occupied
+      })
+    })
+
+    kept_sightings = tx.keeps_rule("only the biologist can dismiss a sighting", sightings_stand)
+    proved require kept_sightings
+
+    only_withdraws = looks.all_changes(before.looks, (_, old_look, new_look) => {
+      (some(earlier), some(look)) = (old_look, new_look) else return true
+      is_biologist or (earlier.reporter_id == tx.user_id and restores_nothing(earlier, look))
+    })
+
+    kept_reviews = tx.keeps_rule("anyone else can only withdraw their own finding", only_withdraws)
+    proved require kept_reviews
+
+    biologist_plans = visit_requests.all_changes(before.visit_requests, (_, _, _) => is_biologist)
+      and jobs.all_changes(before.jobs, (_, _, _) => is_biologist)
+    kept_plans = tx.keeps_rule("only the biologist plans visits and jobs", biologist_plans)
+    proved require kept_plans
+
+    // A sighting that comes later is saved all the same, and the job is then shown as a conflict.
+    jobs_fit = jobs.all_changes(before.jobs, (_, _, new_job) => {
+      job = new_job else return true
+      fold_looks(looks, job.bridge_id).first_obstacle(job.span()) is none
+    })
+
+    kept_jobs = tx.keeps_rule("a job is only scheduled in empty weeks", jobs_fit)
+    proved require kept_jobs
+  }
+
+  fn invariants(before: State, after: State, edit checks: saved_state.Checks) {
+    State { bridges, looks, .. } = after
+
+    has_bridge = looks.all_changes(before.looks, (key, old_look, _) => {
+      old_look is not none or bridges.has(key.0)
+    })
+
+    kept_has_bridge = checks.keeps_rule("a report is about a bridge on the list", has_bridge)
+    proved require kept_has_bridge
+
+    is_unreported =
+      bridges.all_changes(before.bridges, (id, _, _) => bridges.has(id) or not after.has_looks(id))
+    kept_reported = checks.keeps_rule("a bridge that has reports is never removed", is_unreported)
+    proved require kept_reported
+  }
+}
+
+fn is_new(look: Look) -> Bool { look.counted == look.found and look.reviews.is_empty() }
+
+// Whether `look` is `earlier` with one more review, and with no other change but to what's counted.
+fn is_review_by(user_id: Str, earlier: Look, look: Look) -> Bool {
+  review = look.reviews.last() else return false
+  review.reviewer_id == user_id
+    and look.reviews[..look.reviews.size - 1] == earlier.reviews[..]
+    and (look.day, look.found, look.reported_at)
+      == (earlier.day, earlier.found, earlier.reported_at)
+    and look.note == earlier.note
+    and look.reporter_id == earlier.reporter_id
+}
+
+fn restores_nothing(earlier: Look, look: Look) -> Bool {
+  Animal.all.all(animal => {
+    earlier.counted.of(animal) != :unchecked or look.counted.of(animal) == :unchecked
+  })
+}
