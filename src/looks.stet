@@ -92,7 +92,7 @@ export mutation report(
   save(edit db, edit tx, zone.to_local(tx.now).date, bridge_id, look)
 }
 
-pub type PastLooks = List<NewLook> where it.size <= 2_000, "Import up to 2,000 looks at a time."
+pub type PastLooks = List<NewLook> where it.size <= 1_000, "Import up to 1,000 looks at a time."
 
 // Returns how many were added. One with the same day and findings as a saved look is left out, so
 // importing a file again doesn't bring back what's been dismissed or withdrawn since.

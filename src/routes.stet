@@ -24,11 +24,13 @@ pub fn add(edit router: backend.Router) {
   account.add_routes(edit router)
   bridges.add_routes(edit router)
   jobs.add_routes(edit router)
-  looks.add_routes(edit router)
   people.add_routes(edit router)
   reset.add_routes(edit router)
   reviews.add_routes(edit router)
   visits.add_routes(edit router)
+
+  // The largest import has 1,000 notes of 1,000 characters, each of which may take six bytes.
+  router.with(http.Options { max_body: 7_000_000 }, group => looks.add_routes(edit group))
   backend.add_sign_out(edit router, database)
   router.background(() => account_mail.send_codes(database))
   router.background(() => account_mail.send_links(database))

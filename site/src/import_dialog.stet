@@ -5,12 +5,12 @@ import uploads
 import widgets/dialog
 import widgets/toasts
 import ../../share/calendar { Findings, Observation }
-import ../../src/looks { NewLook }
+import ../../src/looks { NewLook, PastLooks }
 import ./spreadsheet { read_looks }
 import ./strip { YearByYear }
 import ./today
 
-type Chosen = nothing | unreadable(Text) | looks(List<NewLook>)
+type Chosen = nothing | unreadable(Text) | looks(PastLooks)
 
 pub view ImportDialog(bridge_id: Text, bridge_name: Text, on.close) {
   var chosen = Chosen.nothing
@@ -26,7 +26,7 @@ pub view ImportDialog(bridge_id: Text, bridge_name: Text, on.close) {
     }
   }
 
-  fn save(take past: List<NewLook>) {
+  fn save(take past: PastLooks) {
     count = past.size
     added = await Server.looks.add_past(bridge_id, past)
     toasts.show(

@@ -2,12 +2,12 @@
 import csv
 import time { Date }
 import ../../share/calendar { Animal, Status }
-import ../../src/looks { NewLook, Report }
+import ../../src/looks { NewLook, PastLooks, Report }
 import ../../src/records { LookDay, Note }
 
 pub data Unreadable { why: Text }
 
-pub fn read_looks(text: Str, today: Date) -> List<NewLook> fails Unreadable {
+pub fn read_looks(text: Str, today: Date) -> PastLooks fails Unreadable {
   rows = csv.rows(text, ',') catch e { fail Unreadable { why: "That isn't a CSV file: {e}" } }
   header = (rows.first() else []).map(name => name.trim().lower_ascii())
   if not ["date", "birds", "bats"].all(name => header.has(name)) {
@@ -21,7 +21,8 @@ pub fn read_looks(text: Str, today: Date) -> List<NewLook> fails Unreadable {
   }
 
   if found.is_empty() { fail Unreadable { why: "That file has no looks in it." } }
-  found
+  PastLooks.of(found)
+    else fail Unreadable { why: "Split the file into parts of up to 1,000 looks." }
 }
 
 type Row { number: Int, header: [Text], cells: [Text] }

@@ -22,3 +22,9 @@ test "a row that can't be trusted is refused, by its number" {
 }
 
 expect read(each("", "Date,Birds\n2025-01-01,empty", "Date,Birds,Bats\n", "Date,\"Birds")) fails _
+
+test "a file with more looks than the server takes is refused before it's sent" {
+  most = "Date,Birds,Bats\n" + "2025-01-01,empty,empty\n".repeat(1_000)
+  expect read(most).size == 1_000
+  expect read(most + "2025-01-01,empty,empty") fails e and e.why.starts_with("Split the file")
+}

@@ -1,0 +1,86 @@
+#!/usr/bin/env python3
+"""Runs the built server with a state's worth of bridges, and with the largest import."""
+import datetime, http.client, json, os, re, subprocess, time, uuid
+
+BRIDGES, SURVEYED, LOOKS_EACH, LARGEST_IMPORT = 3_000, 300, 100, 1_000
+PASSWORD = "a-long-password"
+
+
+class Person:
+    def __init__(self):
+        self.connection = http.client.HTTPConnection("127.0.0.1", int(os.environ["PORT"]), timeout=60)
+        self.cookie = ""
+
+    def call(self, export, **arguments):
+        headers = {"Content-Type": "application/json", "Idempotency-Key": str(uuid.uuid4()), "Cookie": self.cookie}
+        self.connection.request("POST", f"/_calls/{export}", json.dumps(arguments), headers)
+        reply = self.connection.getresponse()
+        body = reply.read()
+        assert reply.status == 200, (export, reply.status, body[:300])
+        self.cookie = reply.getheader("Set-Cookie", self.cookie).split(";")[0]
+        return json.loads(body)
+
+    def timed(self, label, export, **arguments):
+        start = time.monotonic()
+        result = self.call(export, **arguments)
+        print(f"{label}: {time.monotonic() - start:.3f} s")
+        return result
+
+
+def eventually(attempt):
+    for _ in range(300):
+        try:
+            if result := attempt():
+                return result
+        except ConnectionError:
+            pass
+        time.sleep(0.1)
+    raise TimeoutError("the server didn't answer")
+
+
+def signed_in(name):
+    person = Person()
+    person.call("account/sign_in", email=f"{name}@example.com", password=PASSWORD)
+    return person
+
+
+def invited_biologist():
+    admin = eventually(lambda: signed_in("admin"))
+    admin.call("people/invite", name="Bea", email="bea@example.com", role="biologist")
+    link = eventually(lambda: re.search(r"/reset#([\w.-]+)", open("server.log").read()))
+    Person().call("reset/set_password", code=link[1], password=PASSWORD)
+    return signed_in("bea")
+
+
+def weekly_looks(count, note=""):
+    """Bats are there from May 7 to August 26, which leaves a window of 36 weeks."""
+    days = [datetime.date(1980, 1, 3) + datetime.timedelta(weeks=i) for i in range(count)]
+    has_bats = lambda day: (5, 7) <= (day.month, day.day) <= (8, 26)
+    return [
+        {"day": str(day), "birds": "empty", "bats": "occupied" if has_bats(day) else "empty", "note": note}
+        for day in days
+    ]
+
+
+def check(bea):
+    ids = [bea.call("bridges/add", details={"name": f"Creek {n}", "number": f"B-{n}"}) for n in range(BRIDGES)]
+    for bridge_id in ids[1 : SURVEYED + 1]:
+        bea.call("looks/add_past", bridge_id=bridge_id, past=weekly_looks(LOOKS_EACH))
+
+    largest = weekly_looks(LARGEST_IMPORT, note="ñ" * 1_000)
+    assert bea.timed("largest import", "looks/add_past", bridge_id=ids[0], past=largest) == LARGEST_IMPORT
+    assert len(bea.timed("its reports", "looks/at_bridge", bridge_id=ids[0])) == LARGEST_IMPORT
+    assert bea.timed("list by name", "bridges/list", query={})["total"] == BRIDGES
+
+    longest = bea.timed("list by window", "bridges/list", query={"sort": "-window"})["rows"]
+    assert [row["longest_window"] for row in longest] == [{"first": 34, "length": 36}] * 25
+
+
+settings = {"ADMIN_EMAIL": "admin@example.com", "ADMIN_PASSWORD": PASSWORD, "SMTP": "log"}
+with open("server.log", "w") as log:
+    server = subprocess.Popen([os.environ["PROGRAM"]], env=os.environ | settings, stdout=log, stderr=log)
+try:
+    check(invited_biologist())
+finally:
+    server.terminate()
+    server.wait()
