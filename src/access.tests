@@ -13,6 +13,7 @@ test "each route keeps users apart" with scenarios {
   set_time_limit(5m)
   access_test.run(play, set_up_users, [
     :shared("/_calls/account/join"),
+    :shared("/_calls/account/my_duties"),
     :shared("/_calls/reset/*"),
     :shared("/_calls/bridges/*"),
     :shared("/_calls/jobs/*"),
@@ -57,6 +58,15 @@ const only_for_admins = """
   /_calls/people/set_disabled
   """
 
+const only_for_biologists = """
+  /_calls/jobs/* /_calls/visits/* /_calls/looks/add_past
+  except /_calls/jobs/unfinished /_calls/visits/list /_calls/visits/asked_weeks
+  """
+
+const only_for_the_office = """
+  /_calls/bridges/* except /_calls/bridges/list /_calls/bridges/suggest /_calls/bridges/details
+  """
+
 // This is called for each of two users, on one server. If the test can't make an export work, it
 // prints a line to add here, and a release waits for that.
 fn set_up_users(name: Str) -> Customer {
@@ -65,10 +75,16 @@ fn set_up_users(name: Str) -> Customer {
   ((clerk, _), (leaver, leaver_id)) =
     (invited("clerk-{name}", :biologist), invited("left-{name}", :biologist))
   Customer {
-    people: [user],
+    people: [copy user],
     staff: [copy admin, copy clerk],  // They may see every user's data.
     staff_only: ["/_calls/people/*"],
-    refused: [(signed_out, "/_calls/account/my_name"), (clerk, only_for_admins)],
+    refused: [
+      (signed_out, "/_calls/account/my_name"),
+      (clerk, only_for_admins),
+      (copy user, only_for_the_office),
+      (copy user, only_for_biologists),
+      (copy admin, only_for_biologists),
+    ],
     leavers: [(leaver, admin.new_call(Server.people.set_disabled(leaver_id, true)))],
   }
 }

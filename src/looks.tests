@@ -1,9 +1,10 @@
 import calls { ExportCall }
-import test_tabs { BrowserTab, css, role }
+import test_tabs { BrowserTab, css, open_blank_tab, role }
 import server/scenarios { TestClient, anonymous, becomes_true, kill, start, wait }
 import ../share/weeks { date }
+import ./account { sign_in_by_form }
 import ./bridges { add_bridge }
-import ./main { play }
+import ./main { play, play_in_zone }
 import ./people { invited }
 
 with scenarios
@@ -128,6 +129,26 @@ test "a visitor can't report, and nobody can for a bridge that isn't listed" {
   })
 }
 
+test "today is the office's, and not Greenwich's" {
+  // It's 09:00 on March 1 in UTC, which is still February in Hawaii.
+  play_in_zone("HST10", () => {
+    office = open_office()
+    office.report("2027-02-28", :empty, :empty)
+    expect office.report("2027-03-01", :empty, :empty) fails e and e.field == "day"
+  })
+}
+
+test "the form suggests the day that it is where the crew is" with test_tabs {
+  play(() => {
+    _ = open_office()
+    tab = open_blank_tab()
+    tab.set_time_zone("Pacific/Honolulu")
+    tab.visit("/report")
+    sign_in_by_form(tab, "ann", "a-password")
+    expect tab.value("Day of the look") == "2027-02-28"
+  })
+}
+
 // ## The wheel
 
 // Returns how each of the wheel's rings shows a week, from the outside in.
@@ -171,5 +192,9 @@ test "the year runs clockwise from the top of the wheel" with test_tabs {
     [january, april, july, october] =
       [0, 13, 26, 39].map(week => tab.bounding_box(css("#week-{week} .both"))) else never
     expect january.y < april.y < july.y and october.x < january.x < april.x
+
+    // It's week 8, so the arrow is just inside that one.
+    (arrow, this_week) = (tab.bounding_box(css(".today")), tab.bounding_box(css("#week-8 .bats")))
+    expect arrow.overlaps(this_week) and not arrow.overlaps(tab.bounding_box(css("#week-10 .bats")))
   })
 }

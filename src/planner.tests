@@ -82,3 +82,32 @@ test "a bridge that nobody has looked under has no window" with test_tabs {
     expect tab.is_visible("No single visit could open a longer window.")
   })
 }
+
+test "the visits that would fit the job come first, and the rest can be shown" with test_tabs {
+  play(() => {
+    office = open_office()
+    office.report_empty("2026-01-08", 6)
+    office.report_empty("2026-06-04", 1)
+    office.report_empty("2026-10-01", 3)
+    tab = office.open_bridge(office.bea)
+    expect tab.texts(css(".openings strong"))
+      == ["Sep 24 – Sep 30", "Oct 22 – Oct 28", "Jan 1 – Jan 7", "Feb 19 – Feb 25"]
+    tab.click("Show all 6")
+    expect tab.texts(css(".openings strong"))[4..] == ["May 28 – Jun 3", "Jun 11 – Jun 17"]
+
+    expect tab.count(css(".possible-arc")) == 0
+    tab.click("Oct 22 – Oct 28")
+    expect tab.count(css(".possible-arc")) == 1 and tab.is_visible("Reports for Oct 22 – Oct 28")
+  })
+}
+
+test "a bridge that's been empty all year, twice over, fits any job" with test_tabs {
+  play(() => {
+    office = open_office()
+    for year in [2025, 2026] { office.report_empty("{year}-01-02", 52) }
+    tab = office.open_bridge(office.bea)
+    tab.type("Job length in weeks", "52")
+    expect tab.texts(css(".windows li > div"))
+      == ["All year · 52 weeks Start in any week. Every week was found empty in at least 2 years."]
+  })
+}

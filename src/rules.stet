@@ -4,7 +4,7 @@ part of state
 
 pub State is saved_state.Stored {
   keeps_members = true
-  keeps_jobs = true
+  keeps_jobs = true  // These are the background jobs that send mail, and not work on bridges.
   staff_role = Role.biologist.rank()  // The lowest rank for an export that takes `Staff`.
 
   fn rules(before: State, after: State, edit tx: saved_state.Tx) {
