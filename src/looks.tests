@@ -193,6 +193,16 @@ test "the year runs clockwise from the top of the wheel" with test_tabs {
       [0, 13, 26, 39].map(week => tab.bounding_box(css("#week-{week} .both"))) else never
     expect january.y < april.y < july.y and october.x < january.x < april.x
 
+    // The middle of each month is nearer to its own name than to any other.
+    names = tab.bounding_boxes(css(".wheel text"))
+    for month, week in [2, 6, 10, 15, 19, 23, 28, 32, 36, 41, 45, 49] {
+      middle = tab.bounding_box(css("#week-{week} .both"))
+      expect names.min_by(name => (name.x - middle.x).hypot(name.y - middle.y)) == names[month]
+    }
+
+    expect tab.texts(css(".wheel text")).join(" ")
+      == "Jan Feb Mar Apr May Jun Jul Aug Sep Oct Nov Dec"
+
     // It's week 8, so the arrow is just inside that one.
     (arrow, this_week) = (tab.bounding_box(css(".today")), tab.bounding_box(css("#week-8 .bats")))
     expect arrow.overlaps(this_week) and not arrow.overlaps(tab.bounding_box(css("#week-10 .bats")))
