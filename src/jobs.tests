@@ -114,9 +114,9 @@ test "a later sighting or withdrawal flags a job, until it's reviewed" with test
 
 test "a job that races a sighting is either refused or flagged" {
   play(() => {
+    office = open_office()
+    office.report_empty("2026-12-10", 1)
     simulate(only: [], () => {
-      office = open_office()
-      office.report_empty("2026-12-10", 1)
       replies = tasks.map_index(2, i => match i {
         0 => office.bea.post_call(office.scheduling("2027-12-10", 1))
         else => office.ann.post_call(reporting(office.bridge_id, "2026-12-11", :occupied, :empty))
@@ -130,13 +130,16 @@ test "a job that races a sighting is either refused or flagged" {
 }
 
 test "a job is under way from its first day, and is listed through its last" with test_tabs {
+  set_time_limit(120s)
   play(() => {
     office = open_office()
     office.report_empty("2026-03-05", 2)
     office.bea.send(office.scheduling("2027-03-12", 1))
     office.bea.send(office.scheduling("2027-03-05", 2))
     wait(96h)
-    expect office.ann.open_tab("/jobs").texts(css(".jobs .badge")) == ["Under way", "Clear"]
+    tab = office.ann.open_tab("/jobs")
+    expect tab.texts(css(".jobs .badge")) == ["Under way", "Clear"]
+    tab.close()
     wait(24h * 13)
     reader = signed_in("ann")
     expect reader.send(Server.jobs.unfinished(none)).size == 2

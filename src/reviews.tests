@@ -134,10 +134,10 @@ test "a late dismissal doesn't undo a restoration that its sender never saw" {
 
 test "when two biologists dismiss a sighting as a crew reports another, the week stays occupied" {
   play(() => {
+    (office, (di, _)) = (open_office(), invited("di", :biologist))
+    office.report("2026-01-02", :occupied, :empty)
+    dismissal = reviewing(office.reports()[0], birds: :dismiss)
     simulate(only: [], () => {
-      (office, (di, _)) = (open_office(), invited("di", :biologist))
-      office.report("2026-01-02", :occupied, :empty)
-      dismissal = reviewing(office.reports()[0], birds: :dismiss)
       replies = tasks.map_index(3, i => match i {
         0 => office.bea.post_call(dismissal)
         1 => di.post_call(dismissal)

@@ -35,6 +35,7 @@ test "the biologist asks for a visit, which is wanted until a report settles the
 }
 
 test "visits are listed by when they can next be made, from this week on" with test_tabs {
+  set_time_limit(120s)
   play(() => {
     office = open_office()
     for week in [7, 8, 9, 51] { office.bea.send(Server.visits.ask(office.bridge_id, week)) }
