@@ -102,16 +102,16 @@ export query details(_user: User, db: State, id: Text) -> Details { Details(acce
 export mutation add(edit db: State, edit tx: Tx, details: Details) -> Text {
   access.permit(tx, :keep_bridges)
   id = tx.new_id()
-  check_number_is_free(db, id, details.number)
   db.bridges.insert(id, details.to_save())
+  check_number_is_its_own(db, id, details.number)
   id
 }
 
 export mutation update(edit db: State, edit tx: Tx, id: Text, change: Edit<Details>) -> Details {
   access.permit(tx, :keep_bridges)
   edited = change.over(Details(access.bridge(db, id)))
-  check_number_is_free(db, id, edited.number)
   db.bridges.put(id, edited.to_save())
+  check_number_is_its_own(db, id, edited.number)
   edited
 }
 
@@ -132,9 +132,12 @@ export mutation remove(edit db: State, edit tx: Tx, seen: Seen<ListedBridge>) {
 }
 
 // If a bridge were listed twice, its sightings could be under one and its windows under the other.
-fn check_number_is_free(db: State, id: Str, number: Str) {
-  if db.bridges.find(it => it.number, number_key(number)) is some((other_id, other))
-      and other_id != id {
-    fail calls.invalid("{other.name} already has that number.", field: "number")
-  }
+// This follows the edit, which a refusal undoes.
+fn check_number_is_its_own(db: State, id: Str, number: Str) {
+  key = number_key(number)
+  if db.bridges.count_by(it => it.number, key) <= 1 { return }
+  holders = db.bridges.all_with_key(it => it.number, key).to_list()
+  (_, other) =
+    holders.first_where(((other_id, _)) => other_id != id) else panic("two bridges have two ids")
+  fail calls.invalid("{other.name} already has that number.", field: "number")
 }

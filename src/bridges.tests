@@ -29,6 +29,25 @@ test "the biologist adds a bridge, but not a second with the same number" with t
   })
 }
 
+test "a number is taken whatever its case and spacing, for a new bridge and for an edit" {
+  play(() => {
+    (bea, _) = invited("bea", :biologist)
+    _ = add_bridge(bea, "Mill Creek", "B 1")
+    (otter, was) =
+      (add_bridge(bea, "Otter Run", "B-1"), Details { name: "Otter Run", number: "B-1" })
+    for number in ["B1", "B  1", "b\t1", "B\u{a0}1", "B\u{200b}1"] {
+      expect add_bridge(bea, "Twin", number) fails e
+        and e.message == "Mill Creek already has that number."
+      expect bea.send(Server.bridges.update(otter, Edit.of(was, Details { ..was, number }))) fails e
+        and e.message == "Mill Creek already has that number."
+    }
+
+    // A bridge doesn't clash with itself.
+    _ = bea.send(Server.bridges.update(otter, Edit.of(was, Details { ..was, number: "b - 1" })))
+    expect numbers(bea, Query {}) == ["B 1", "b - 1"]
+  })
+}
+
 test "field staff can see the bridges but can't add one, and a visitor can't see them"
     with test_tabs {
   play(() => {

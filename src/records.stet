@@ -17,7 +17,11 @@ pub type Place = Text where it.char_count() <= 60, "Keep this to 60 characters."
 pub data Bridge { name: Title, number: BridgeNumber, route: Place, county: Place }
 
 // Two structure numbers are the same if they differ only in their case or spacing.
-pub fn number_key(number: Str) -> Text { unicode.name_key(number) }
+// Invisible characters count as spacing, since they come along with a number that's pasted in.
+pub fn number_key(number: Str) -> Text {
+  parts = unicode.split_where(number, c => c.is_space() or unicode.is_default_ignorable(c))
+  unicode.name_key(parts.join(""))
+}
 
 // ## Looks
 

@@ -19,6 +19,15 @@ pub State is saved_state.Stored {
     kept_bridges = tx.keeps_rule("only the office can change a bridge", office_keeps_bridges)
     proved require kept_bridges
 
+    numbers_differ = bridges.all_new_values(
+      before.bridges,
+      bridge => number_key(bridge.number),
+      key => bridges.count_by(it => it.number, key) <= 1,
+    )
+
+    kept_numbers = tx.keeps_rule("no bridge is given another's number", numbers_differ)
+    proved require kept_numbers
+
     is_own = looks.all_new_values(before.looks, look => look.reporter_id, id => id == tx.user_id)
     kept_reporters = tx.keeps_rule("nobody reports in someone else's name", is_own)
     proved require kept_reporters

@@ -19,9 +19,9 @@ pub type UserName = Text
 pub data BridgeIndexes { number: store.Index<Text> }
 
 pub BridgeIndexes is store.Indexes<Text, Bridge> {
-  fn add_keys(edit self, _id: Text, bridge: Bridge) {
-    @number.add_unique(number_key(bridge.number))
-  }
+  // A rule keeps these unique. The first release let in both "B 1" and "B1", and with `add_unique`
+  // a server that had saved such a pair wouldn't start.
+  fn add_keys(edit self, _id: Text, bridge: Bridge) { @number.add(number_key(bridge.number)) }
 }
 
 pub data JobIndexes { last_day: store.Index<time.Date> }

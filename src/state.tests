@@ -2,7 +2,7 @@
 // a rule were weakened or removed.
 import ../share/calendar { Findings, Status }
 import ../share/weeks { DatedWeek, Length, date }
-import ./records { Review }
+import ./records { BridgeNumber, Review }
 
 fn mill_creek() -> Bridge {
   Bridge { name: "Mill Creek", number: "B-1", route: "", county: "" }
@@ -50,6 +50,24 @@ test "only the office can change a bridge" {
   renamed = Bridge { ..mill_creek(), name: "Mill Race" }
   expect is_allowed(each("bea", "ada"), current => current.bridges.put("mill", renamed))
   expect not is_allowed("ann", current => current.bridges.put("mill", renamed))
+}
+
+fn numbered(number: BridgeNumber) -> Bridge { Bridge { ..mill_creek(), number } }
+
+test "no bridge is given another's number" {
+  var before = sample_state()
+  before.bridges.insert("otter", numbered("B-2"))
+  id = each("otter", "new")
+  expect is_allowed_from(before, "bea", current => current.bridges.put(id, numbered("B-3")))
+  twin = numbered(each("B-1", "b - 1"))
+  expect not is_allowed_from(before, "bea", current => current.bridges.put(id, twin))
+}
+
+test "twins that an earlier release let in can still be reported on, and renumbered" {
+  var before = sample_state()
+  before.bridges.insert("twin", numbered("B - 1"))
+  expect is_allowed_from(before, "ann", current => current.add_look("twin", "2", look_by("ann")))
+  expect is_allowed_from(before, "bea", current => current.bridges.put("twin", numbered("B-2")))
 }
 
 test "nobody reports in someone else's name" {
