@@ -27,7 +27,8 @@ People join by invitation only. Someone who isn't signed in sees nothing, since 
 
 ### Reports
 - Only the biologist can dismiss a sighting, and has to say why.
-- A report is never edited or deleted. Every dismissal, withdrawal and restoration stays on it, with who made it.
+- A report is never edited or deleted. Every dismissal, withdrawal and restoration stays on it, with who made it and when.
+- A review's verdicts are just what it changed, for each animal. So a sighting only stops counting under a review that dismisses it.
 - Nobody reports in someone else's name, or for a day that hasn't come.
 - A bridge that has reports is never removed.
 

@@ -39,11 +39,22 @@ pub State is saved_state.Stored {
 
     is_unedited = looks.all_changes(before.looks, (_, old_look, new_look) => {
       look = new_look else return false
-      if old_look is some(earlier) { is_review_by(tx.user_id, earlier, look) } else { is_new(look) }
+      if old_look is some(earlier) { is_review_by(tx, earlier, look) } else { is_new(look) }
     })
 
     kept_reports = tx.keeps_rule("a report only changes by a signed review", is_unedited)
     proved require kept_reports
+
+    is_as_ruled = looks.all_changes(before.looks, (_, old_look, new_look) => {
+      (some(earlier), some(look)) = (old_look, new_look) else return true
+      review = look.reviews.last() else return false
+      (review.birds is not none or review.bats is not none)
+        and explains(review.birds, look.found.birds, earlier.counted.birds, look.counted.birds)
+        and explains(review.bats, look.found.bats, earlier.counted.bats, look.counted.bats)
+    })
+
+    kept_verdicts = tx.keeps_rule("a review's verdicts are just what it changed", is_as_ruled)
+    proved require kept_verdicts
 
     sightings_stand = looks.all_changes(before.looks, (_, old_look, new_look) => {
       is_biologist or Animal.all.all(animal => {
@@ -97,14 +108,25 @@ pub State is saved_state.Stored {
 fn is_new(look: Look) -> Bool { look.counted == look.found and look.reviews.is_empty() }
 
 // Whether `look` is `earlier` with one more review, and with no other change but to what's counted.
-fn is_review_by(user_id: Str, earlier: Look, look: Look) -> Bool {
+fn is_review_by(tx: saved_state.Tx, earlier: Look, look: Look) -> Bool {
   review = look.reviews.last() else return false
-  review.reviewer_id == user_id
+  review.reviewer_id == tx.user_id
+    and review.at == tx.now
     and look.reviews[..look.reviews.size - 1] == earlier.reviews[..]
     and (look.day, look.found, look.reported_at)
       == (earlier.day, earlier.found, earlier.reported_at)
     and look.note == earlier.note
     and look.reporter_id == earlier.reporter_id
+}
+
+// Whether a verdict on one animal, or the lack of one, is what took it from `was` to `now`.
+fn explains(verdict: Verdict?, found: Status, was: Status, now: Status) -> Bool {
+  match verdict {
+    none => now == was
+    some(:dismiss) => was == :occupied and now == :unchecked
+    some(:withdraw) => was == :empty and now == :unchecked
+    some(:restore) => was == :unchecked and now != :unchecked and now == found
+  }
 }
 
 fn restores_nothing(earlier: Look, look: Look) -> Bool {

@@ -9,7 +9,7 @@ import server/saved_state
 import server/store
 import ../share/calendar { Animal, Calendar, Status, fold, was_found }
 import ../share/weeks { Week, week_of }
-import ./records { Bridge, Job, Look, VisitRequest, number_key }
+import ./records { Bridge, Job, Look, Verdict, VisitRequest, number_key }
 import ./roles { Role }
 
 // A form shows the message that follows each `where`.

@@ -82,44 +82,106 @@ test "nobody reports a day that hasn't come" {
   )
 }
 
-// Returns Ann's look after a review that leaves this much counted.
-fn reviewed(reviewer_id: Str, birds: Status, bats: Status) -> Look {
-  review = Review { birds: none, bats: none, reason: "Why not", reviewer_id, at: Moment.epoch() }
-  Look { ..look_by("ann"), counted: Findings { birds, bats }, reviews: [review] }
+// Returns a look with one more review, which leaves this much counted.
+fn reviewed(
+  look: Look,
+  reviewer_id: Str,
+  counted: (Status, Status),
+  birds: Verdict? = none,
+  bats: Verdict? = none,
+) -> Look {
+  review = Review { birds, bats, reason: "Why not", reviewer_id, at: Moment.epoch() }
+  Look {
+    ..look,
+    counted: Findings { birds: counted.0, bats: counted.1 },
+    reviews: look.reviews + [review],
+  }
+}
+
+// Ann's look, with its birds dismissed or its "no bats" withdrawn.
+fn dismissed_by(user_id: Str) -> Look {
+  reviewed(look_by("ann"), user_id, (:unchecked, :empty), birds: :dismiss)
+}
+
+fn withdrawn_by(user_id: Str) -> Look {
+  reviewed(look_by("ann"), user_id, (:occupied, :unchecked), bats: :withdraw)
 }
 
 fn may_save(user_id: Str, look: Look, id: Str = "1") -> Bool {
   is_allowed(user_id, current => current.put_look("mill", id, look))
 }
 
+fn may_replace(user_id: Str, earlier: Look, look: Look) -> Bool {
+  var before = sample_state()
+  before.put_look("mill", "1", earlier)
+  is_allowed_from(before, user_id, current => current.put_look("mill", "1", look))
+}
+
 test "a report only changes by a signed review" {
-  dismissed = reviewed("bea", :unchecked, :empty)
+  dismissed = dismissed_by("bea")
   expect may_save("bea", dismissed)
   expect not is_allowed(each("ann", "bea", "ada"), current => current.looks.remove(("mill", "1")))
-  expect not may_save("bea", reviewed("ann", :unchecked, :empty))
+  expect not may_save("bea", dismissed_by("ann"))
   expect not may_save("bea", Look { ..dismissed, reviews: [] })
   expect not may_save("bea", Look { ..dismissed, day: date("1969-12-01") })
   expect not may_save("bea", Look { ..dismissed, note: "Edited" })
   expect not may_save("bea", Look { ..dismissed, found: Findings { birds: :empty, bats: :empty } })
-  expect not may_save("ann", reviewed("ann", :unchecked, :empty), id: "new")
+  expect not may_save("bea", Look { ..dismissed, reporter_id: "bea" })
+  expect not may_save("bea", Look { ..dismissed, reported_at: Moment.epoch() - 1h })
+  expect not may_save("ann", dismissed_by("ann"), id: "new")
+
+  backdated = Review { ..dismissed.reviews[0], at: Moment.epoch() - 1h }
+  expect not may_save("bea", Look { ..dismissed, reviews: [backdated] })
+}
+
+test "an earlier review is never edited or dropped" {
+  dismissed = dismissed_by("bea")
+  restored = reviewed(dismissed, "bea", (:occupied, :empty), birds: :restore)
+  expect may_replace("bea", dismissed, restored)
+  expect not may_replace("bea", dismissed, Look { ..restored, reviews: restored.reviews[1..] })
+
+  var reworded = copy restored
+  reworded.reviews[0].reason = "Because"
+  expect not may_replace("bea", dismissed, reworded)
+}
+
+const verdicts: List<Verdict?> = [none, some(:dismiss), some(:withdraw), some(:restore)]
+
+// Returns every pair of verdicts, on birds and on bats, that may leave this much counted.
+fn verdicts_allowed(earlier: Look, counted: (Status, Status)) -> List<(Verdict?, Verdict?)> {
+  pairs = verdicts.flat_map(birds => verdicts.map(bats => (birds, bats)))
+  pairs.filter(((birds, bats)) => {
+    may_replace("bea", earlier, reviewed(earlier, "bea", counted, birds: birds, bats: bats))
+  })
+}
+
+test "a review's verdicts are just what it changed" {
+  (look, dismissed, withdrawn) = (look_by("ann"), dismissed_by("bea"), withdrawn_by("bea"))
+  expect verdicts_allowed(look, (:occupied, :empty)).is_empty()
+  expect verdicts_allowed(look, (:unchecked, :empty)) == [(some(:dismiss), none)]
+  expect verdicts_allowed(look, (:occupied, :unchecked)) == [(none, some(:withdraw))]
+  expect verdicts_allowed(look, (:unchecked, :unchecked)) == [(some(:dismiss), some(:withdraw))]
+  expect verdicts_allowed(dismissed, (:unchecked, :empty)).is_empty()
+  expect verdicts_allowed(dismissed, (:occupied, :empty)) == [(some(:restore), none)]
+  expect verdicts_allowed(withdrawn, (:unchecked, :empty)) == [(some(:dismiss), some(:restore))]
+
+  only_bats = Findings { bats: :occupied }
+  roost = Look { ..look, found: only_bats, counted: only_bats }
+  expect verdicts_allowed(roost, (:unchecked, :unchecked)) == [(none, some(:dismiss))]
 }
 
 test "only the biologist can dismiss a sighting" {
   user_id = each("ann", "bo", "ada")
-  expect not may_save(user_id, reviewed(user_id, :unchecked, :empty))
+  expect not may_save(user_id, dismissed_by(user_id))
 }
 
 test "anyone else can only withdraw their own finding" {
   user_id = each("ann", "bo", "ada", "bea")
-  expect may_save(user_id, reviewed(user_id, :occupied, :unchecked)) == (user_id is "ann" | "bea")
+  expect may_save(user_id, withdrawn_by(user_id)) == (user_id is "ann" | "bea")
 
-  withdrawn = reviewed("ann", :occupied, :unchecked)
-  var restored = reviewed(user_id, :occupied, :empty)
-  restored.reviews = withdrawn.reviews + restored.reviews
-  var before = sample_state()
-  before.put_look("mill", "1", withdrawn)
-  expect is_allowed_from(before, user_id, current => current.put_look("mill", "1", restored))
-    == (user_id == "bea")
+  withdrawn = withdrawn_by("ann")
+  restored = reviewed(withdrawn, user_id, (:occupied, :empty), bats: :restore)
+  expect may_replace(user_id, withdrawn, restored) == (user_id == "bea")
 }
 
 test "a report is about a bridge on the list" {
