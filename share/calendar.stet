@@ -91,6 +91,13 @@ pub fn fold(looks: [Observation]) -> Calendar {
     }
   }
 
+  // The same goes for each animal by itself, which is what a crew is told to check for.
+  claim every week: Week {
+    every animal: Animal {
+      result.weeks[week].of(animal) == status_by(looks, week, animal)
+    }
+  }
+
   var calendar = Calendar { weeks: [Findings {}; weeks_in_year] }
   for done, look in looks {
     invariant every week: Week {

@@ -65,6 +65,11 @@ pub State is saved_state.Stored {
     kept_sightings = tx.keeps_rule("only the biologist can dismiss a sighting", sightings_stand)
     proved require kept_sightings
 
+    // What those three rules are for. The lemma goes on from here to whole weeks.
+    if not tx.skips_proof {
+      proved require sightings_stand_or_are_dismissed(before, after, tx.user_id, is_biologist)
+    }
+
     only_withdraws = looks.all_changes(before.looks, (_, old_look, new_look) => {
       (some(earlier), some(look)) = (old_look, new_look) else return true
       is_biologist or (earlier.reporter_id == tx.user_id and restores_nothing(earlier, look))
@@ -81,7 +86,7 @@ pub State is saved_state.Stored {
     // A sighting that comes later is saved all the same, and the job is then shown as a conflict.
     jobs_fit = jobs.all_changes(before.jobs, (_, _, new_job) => {
       job = new_job else return true
-      fold_looks(looks, job.bridge_id).first_obstacle(job.span()) is none
+      after.fold_looks(job.bridge_id).first_obstacle(job.span()) is none
     })
 
     kept_jobs = tx.keeps_rule("a job is only scheduled in empty weeks", jobs_fit)
@@ -133,4 +138,53 @@ fn restores_nothing(earlier: Look, look: Look) -> Bool {
   Animal.all.all(animal => {
     earlier.counted.of(animal) != :unchecked or look.counted.of(animal) == :unchecked
   })
+}
+
+// ## A week that was occupied stays occupied
+
+// Whether each sighting that counted still does, on the same day, unless the biologist has just
+// dismissed it.
+spec fn sightings_stand_or_are_dismissed(
+  before: State,
+  after: State,
+  user_id: Str,
+  is_biologist: Bool,
+) -> Bool {
+  every key, earlier in before.looks.contents() {
+    after.looks.row(key) is some(look) and look.day == earlier.day and every animal: Animal {
+      if earlier.counted.of(animal) == :occupied and look.counted.of(animal) != :occupied {
+        is_biologist and has_dismissal(look, user_id, animal)
+      }
+    }
+  }
+}
+
+spec fn has_dismissal(look: Look, user_id: Str, animal: Animal) -> Bool {
+  look.reviews.last() is some(review)
+    and review.reviewer_id == user_id
+    and (if animal == :birds { review.birds } else { review.bats }) == some(:dismiss)
+}
+
+// A change only ends a week's being occupied if the biologist dismisses every sighting in it.
+pub proof fn occupied_weeks_stay_occupied(
+  before: State,
+  after: State,
+  user_id: Str,
+  is_biologist: Bool,
+  bridge_id: Str,
+  week: Week,
+) {
+  require sightings_stand_or_are_dismissed(before, after, user_id, is_biologist)
+  require before.status_on_record(bridge_id, week) == :occupied
+  require after.status_on_record(bridge_id, week) != :occupied
+  claim is_biologist
+  claim every key, earlier in before.looks.contents() {
+    every animal: Animal {
+      if key.0 == bridge_id
+          and week_of(earlier.day) == week
+          and earlier.counted.of(animal) == :occupied {
+        after.looks.row(key) is some(look) and has_dismissal(look, user_id, animal)
+      }
+    }
+  }
 }

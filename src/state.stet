@@ -76,7 +76,9 @@ pub fn State.looks_at(self, _reader: User, bridge_id: Str) -> List<(Text, Look)>
 }
 
 pub fn State.calendar(self, _reader: User, bridge_id: Str) -> Calendar {
-  fold_looks(@looks, bridge_id)
+  claim every week: Week { result.status(week) == @status_on_record(bridge_id, week) }
+
+  @fold_looks(bridge_id)
 }
 
 // Returns a page of the looks that found an animal, with their keys, from the latest reported.
@@ -100,35 +102,39 @@ pub fn State.add_look(edit self, bridge_id: Str, id: Str, take look: Look) {
   @looks.insert((bridge_id, id), look)
 }
 
+// ## What the saved reports say
+
 // Whether a saved look at this bridge, in this week of any year, counts as that.
-spec fn is_on_record(
-  looks: Looks,
+pub spec fn State.is_on_record(
+  self,
   bridge_id: Str,
   week: Week,
   animal: Animal,
   status: Status,
 ) -> Bool {
-  any key, look in looks.contents() {
+  any key, look in @looks.contents() {
     key.0 == bridge_id and week_of(look.day) == week and look.counted.of(animal) == status
   }
 }
 
-fn fold_looks(looks: Looks, bridge_id: Str) -> Calendar {
-  claim every week: Week {
-    (result.status(week) == :empty) == every animal: Animal {
-      is_on_record(looks, bridge_id, week, animal, :empty)
-        and not is_on_record(looks, bridge_id, week, animal, :occupied)
-    }
-  }
+// What the brief says a week is, by every year's reports.
+pub spec fn State.status_on_record(self, bridge_id: Str, week: Week) -> Status {
+  if any animal: Animal { @is_on_record(bridge_id, week, animal, :occupied) } { return :occupied }
+  if every animal: Animal { @is_on_record(bridge_id, week, animal, :empty) } { return :empty }
+  :unchecked
+}
 
-  rows = looks.all().under(bridge_id).to_list()
+fn State.fold_looks(self, bridge_id: Str) -> Calendar {
+  claim every week: Week { result.status(week) == @status_on_record(bridge_id, week) }
+
+  rows = @looks.all().under(bridge_id).to_list()
   observations = rows.map(((_, look)) => look.observation())
-  prove every (key, look) in rows { key.0 == bridge_id and looks.row(key) == look }
+  prove every (key, look) in rows { key.0 == bridge_id and @looks.row(key) == look }
   prove every week: Week {
     every animal: Animal {
       every status: Status {
         was_found(observations, week, animal, status)
-          == is_on_record(looks, bridge_id, week, animal, status)
+          == @is_on_record(bridge_id, week, animal, status)
       }
     }
   }
