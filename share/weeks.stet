@@ -21,7 +21,21 @@ pub fn day_in_year(month: time.Month, day: time.Day) -> Int {
   days_before_month[month - 1] + day - 1
 }
 
-pub fn week_of(day: Date) -> Week { min(day_in_year(day.month, day.day) / 7, weeks_in_year - 1) }
+pub fn week_of(day: Date) -> Week {
+  // Weeks are counted in sevens from January 1, by the real calendar. A leap day isn't counted, and
+  // the year's last day joins the last week.
+  claim result == min((days_into_year(day) - leap_days_before(day)) / 7, 51)
+
+  min(day_in_year(day.month, day.day) / 7, weeks_in_year - 1)
+}
+
+spec fn days_into_year(day: Date) -> Int {
+  time.epoch_day(day) - time.epoch_day(Date { year: day.year, month: 1, day: 1 })
+}
+
+spec fn leap_days_before(day: Date) -> Int {
+  if day.month > 2 and time.days_in_month(day.year, 2) == 29 { 1 } else { 0 }
+}
 
 // Returns the week that's `count` later, or earlier if that's negative, round the circle.
 pub fn week_after(week: Week, count: Int) -> Week { (week + count).floor_mod(weeks_in_year) }
@@ -34,6 +48,16 @@ pub data Span { first: Week, length: Length }
 
 pub fn Span.last(self) -> Week { week_after(@first, @length - 1) }
 pub fn Span.has(self, week: Week) -> Bool { weeks_until(@first, week) < @length }
+
+pub fn Span.covers(self, inner: Span) -> Bool {
+  claim result == every week: Week { not inner.has(week) or @has(week) }
+
+  // A span that doesn't fit either begins outside this one, or runs on into the week after it.
+  spec outside = if @has(inner.first) { week_after(@first, @length) } else { inner.first }
+  fits = @is_whole_year() or weeks_until(@first, inner.first) + inner.length <= @length
+  prove fits or (inner.has(outside) and not @has(outside))
+  fits
+}
 
 pub fn Span.is_whole_year(self) -> Bool { @length == weeks_in_year }
 pub fn Span.weeks(self) -> List<Week> { List.filled_by(@length, i => week_after(@first, i)) }
@@ -53,9 +77,19 @@ pub fn day_label(day: Date) -> Text { "{month_name(day.month)} {day.day}" }
 
 const any_year = 2001
 
-pub fn first_day(week: Week, year: time.Year) -> Date { date_in(year, week * 7) }
+pub fn first_day(week: Week, year: time.Year) -> Date {
+  claim every day: Date {
+    (result <= day) == (year < day.year or (year == day.year and week <= week_of(day)))
+  }
+
+  date_in(year, week * 7)
+}
 
 pub fn last_day(week: Week, year: time.Year) -> Date {
+  claim every day: Date {
+    (day <= result) == (day.year < year or (day.year == year and week_of(day) <= week))
+  }
+
   date_in(year, if week == weeks_in_year - 1 { 364 } else { week * 7 + 6 })
 }
 
@@ -73,10 +107,30 @@ pub fn DatedWeek.plus(self, count: Int) -> DatedWeek {
   }
 }
 
+pub fn DatedWeek.span(self, length: Length) -> Span { Span { first: @week, length } }
+
+// How many weeks after this one the day's own week is.
+pub spec fn DatedWeek.weeks_to(self, day: Date) -> Int {
+  (day.year - @year) * weeks_in_year + week_of(day) - @week
+}
+
 pub fn DatedWeek.first_day(self) -> Date { first_day(@week, @year) }
 
 // The last day of `length` weeks that begin with this one.
 pub fn DatedWeek.last_day(self, length: Length) -> Date {
+  // The days from the first to the last are just those of `length` weeks in a row.
+  claim every day: Date {
+    (@first_day() <= day <= result) == (0 <= @weeks_to(day) < length)
+  }
+
+  // So no real day of a job falls outside the weeks that were checked for it.
+  claim every day: Date {
+    if @first_day() <= day <= result { @span(length).has(week_of(day)) }
+  }
+
+  // Nor is a job given fewer days than were asked for.
+  claim 7 * length <= time.days_between(@first_day(), result) + 1 <= 7 * length + 2
+
   last = @plus(length - 1)
   last_day(last.week, last.year)
 }
@@ -94,6 +148,10 @@ pub fn next_time(week: Week, today: Date) -> DatedWeek {
 }
 
 fn date_in(year: time.Year, number: Int) -> Date {
+  require 0 <= number < 365
+  claim result.year == year and day_in_year(result.month, result.day) == number
+  claim result.month != 2 or result.day != 29
+
   month = days_before_month.count(before => before <= number)
   Date.of(year, month, number - days_before_month[month - 1] + 1)
     else panic("every year has the days of a common year")

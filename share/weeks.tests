@@ -32,3 +32,9 @@ test "a week that has passed comes round next year, and one that's under way is 
   expect next_time(8, date("2027-03-05")).label(1) == "Feb 26 – Mar 4, 2028"
   expect next_time(51, date("2027-12-31")).label(2) == "Dec 24, 2027 – Jan 7, 2028"
 }
+
+test "a job's last day is a day later for each February 29 or December 31 that it takes in" {
+  expect DatedWeek { year: 2028, week: 8 }.last_day(1) == date("2028-03-04")
+  expect DatedWeek { year: 2027, week: 51 }.last_day(1) == date("2027-12-31")
+  expect DatedWeek { year: 2027, week: 51 }.last_day(52) == date("2028-12-23")
+}

@@ -1,7 +1,7 @@
 // Finds the windows for a job, and the weeks where one more visit could open a longer one.
 import time { Date }
 import ./calendar { Animal, Calendar, Observation, fold, was_found }
-import ./weeks { DatedWeek, Length, Span, Week, week_after, weeks_in_year, weeks_until }
+import ./weeks { DatedWeek, Length, Span, Week, week_after, week_of, weeks_in_year, weeks_until }
 
 // ## Windows
 
@@ -63,11 +63,38 @@ pub fn longest_window(calendar: Calendar) -> Span? {
 
 // Returns the weeks of the next two years in which the job could start, and end inside the window.
 pub fn starts_in(window: Span, job: Length, today: Date) -> List<DatedWeek> {
+  claim every start: DatedWeek {
+    result.has(start)
+      == (window.covers(start.span(job))
+        and start.first_day() >= today
+        and start.weeks_to(today) >= -2 * weeks_in_year)
+  }
+
   coming = List.filled_by(2 * weeks_in_year + 1, i => DatedWeek.containing(today).plus(i))
-  coming.filter(start => {
-    fits = window.is_whole_year() or weeks_until(window.first, start.week) + job <= window.length
-    fits and start.first_day() >= today
-  })
+  prove every start: DatedWeek {
+    if 0 <= -start.weeks_to(today) < coming.size { coming[-start.weeks_to(today)] == start }
+  }
+
+  coming.filter(start => window.covers(start.span(job)) and start.first_day() >= today)
+}
+
+// On no real day of a job that the form offers has an animal been seen in that week of any year,
+// and both have been looked for.
+pub proof fn offered_days_are_safe(
+  looks: [Observation],
+  job: Length,
+  window: Span,
+  today: Date,
+  start: DatedWeek,
+  day: Date,
+) {
+  require windows(fold(looks), job).has(window) and starts_in(window, job, today).has(start)
+  require start.first_day() <= day <= start.last_day(job)
+  claim day >= today
+  claim every animal: Animal {
+    was_found(looks, week_of(day), animal, :empty)
+      and not was_found(looks, week_of(day), animal, :occupied)
+  }
 }
 
 // Counts the empty weeks in a row that begin with `first`.

@@ -90,6 +90,8 @@ export mutation schedule(
 }
 
 fn starting_week(start: Date, today: Date) -> DatedWeek {
+  claim if succeeds { result.first_day() == start and start >= today }
+
   if start < today { fail calls.invalid("That day has passed.", field: "start") }
   if start.year > today.year + max_years_ahead {
     fail calls.invalid("Check the year.", field: "start")

@@ -62,6 +62,33 @@ test "a job is refused in an occupied or unchecked week, or on a day that won't 
   })
 }
 
+test "a sighting on February 29 or December 31 stops a job in its own week, and not in the next" {
+  play(() => {
+    office = open_office()
+    office.report_empty("2025-02-26", 2)
+    office.report_empty("2025-12-25", 2)
+    office.report("2024-02-29", :occupied, :empty)
+    office.report("2024-12-31", :empty, :occupied)
+    for (start, week) in [
+      ("2028-02-26", "Feb 26 – Mar 4"),
+      ("2029-02-26", "Feb 26 – Mar 4"),
+      ("2027-12-24", "Dec 24 – Dec 31"),
+    ] {
+      expect office.bea.send(office.scheduling(start, 1)) fails e
+        and e.message == "{week} is occupied, so the job doesn't fit."
+    }
+
+    // These would begin a week if the year's days were simply counted in sevens.
+    for start in ["2028-03-04", "2027-12-31", "2028-12-30"] {
+      expect office.bea.send(office.scheduling(start, 1)) fails e and e.field == "start"
+    }
+
+    for start in ["2028-01-01", "2028-03-05"] { office.bea.send(office.scheduling(start, 1)) }
+    expect office.jobs().map(job => job.start.label(job.length))
+      == ["Jan 1 – Jan 7, 2028", "Mar 5 – Mar 11, 2028"]
+  })
+}
+
 test "only the biologist schedules or cancels a job" with test_tabs {
   play(() => {
     office = surveyed_office()

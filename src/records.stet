@@ -67,4 +67,4 @@ pub data VisitRequest { asked_by: Text, asked_at: Moment }
 
 pub data Job { bridge_id: Text, title: Title, start: DatedWeek, length: Length, scheduled_by: Text }
 
-pub fn Job.span(self) -> Span { Span { first: @start.week, length: @length } }
+pub fn Job.span(self) -> Span { @start.span(@length) }

@@ -91,6 +91,13 @@ pub State is saved_state.Stored {
 
     kept_jobs = tx.keeps_rule("a job is only scheduled in empty weeks", jobs_fit)
     proved require kept_jobs
+
+    // The same, by the job's dates, and from the reports themselves.
+    if not tx.skips_proof {
+      proved require every id, job in jobs.contents() {
+        before.jobs.row(id) == job or after.is_empty_throughout(job)
+      }
+    }
   }
 
   fn invariants(before: State, after: State, edit checks: saved_state.Checks) {

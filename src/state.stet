@@ -124,6 +124,15 @@ pub spec fn State.status_on_record(self, bridge_id: Str, week: Week) -> Status {
   :unchecked
 }
 
+// Whether each real day of a job, from its first to its last, is in an empty week at its bridge.
+pub spec fn State.is_empty_throughout(self, job: Job) -> Bool {
+  every day: time.Date {
+    if 0 <= job.start.weeks_to(day) < job.length {
+      @status_on_record(job.bridge_id, week_of(day)) == :empty
+    }
+  }
+}
+
 fn State.fold_looks(self, bridge_id: Str) -> Calendar {
   claim every week: Week { result.status(week) == @status_on_record(bridge_id, week) }
 
