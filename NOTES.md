@@ -39,6 +39,7 @@ People join by invitation only. Someone who isn't signed in sees nothing, since 
 - Every window that fits the job is shown, at its full length.
 - A visit is only suggested for an unchecked week, and the window that it promises needs no other visit.
 - No job is scheduled, or offered by the form, with any of its days in a week that is occupied or unchecked.
+- A job is shown as clear, or as under way, only while all of its weeks are empty. It stays listed through its last day.
 
 ## Other rules
 - The year has 52 weeks, fixed by date, so that a day is in the same week every year. Week 1 is January 1 to 7. February 29 and December 31 each make their week eight days long.

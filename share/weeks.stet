@@ -60,7 +60,17 @@ pub fn Span.covers(self, inner: Span) -> Bool {
 }
 
 pub fn Span.is_whole_year(self) -> Bool { @length == weeks_in_year }
-pub fn Span.weeks(self) -> List<Week> { List.filled_by(@length, i => week_after(@first, i)) }
+
+pub fn Span.weeks(self) -> List<Week> {
+  claim every week: Week { result.has(week) == @has(week) }
+
+  weeks = List.filled_by(@length, i => week_after(@first, i))
+  prove every week: Week {
+    if @has(week) { weeks[weeks_until(@first, week)] == week }
+  }
+
+  weeks
+}
 
 // Such as "Nov 5 – Feb 11".
 pub fn Span.label(self) -> Text {

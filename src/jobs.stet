@@ -27,7 +27,21 @@ pub data ListedJob {
 // This only catches a slip in the year.
 const max_years_ahead = 10
 
+// Whether this is the saved job, with a clash for just those of its weeks that aren't empty now.
+spec fn shows(db: State, shown: ListedJob, job: Job) -> Bool {
+  (shown.bridge_id, shown.start, shown.length) == (job.bridge_id, job.start, job.length)
+    and every clash: Clash {
+      shown.clashes.has(clash)
+        == (job.span().has(clash.week)
+          and clash.status != :empty
+          and clash.status == db.status_on_record(job.bridge_id, clash.week))
+    }
+}
+
 fn listed(db: State, user: User, id: Str, job: Job) -> ListedJob {
+  claim if succeeds { result.id == id and shows(db, result, job) }
+  claim if succeeds and result.clashes.is_empty() { db.is_empty_throughout(job) }
+
   calendar = db.calendar(user, job.bridge_id)
   weeks = job.span().weeks().map(week => Clash { week, status: calendar.status(week) })
   ListedJob {
@@ -49,12 +63,34 @@ export query unfinished(
   zone: ServerZone,
   bridge_id: Text?,
 ) -> List<ListedJob> {
-  var found = List<ListedJob>()
-  for row in db.jobs.all_by(it => it.last_day).from(zone.to_local(now).date) {
-    job = row.value()
-    if bridge_id is none or bridge_id == job.bridge_id {
-      found.push(listed(db, user, row.key(), job))
+  unfinished_on(db, user, zone.to_local(now).date, bridge_id)
+}
+
+fn unfinished_on(db: State, user: User, today: Date, bridge_id: Text?) -> List<ListedJob> {
+  // A job is only shown with no clash while each of its days is in an empty week.
+  claim if succeeds {
+    every shown in result {
+      db.jobs.row(shown.id) is some(job)
+        and shows(db, shown, job)
+        and (if shown.clashes.is_empty() { db.is_empty_throughout(job) })
     }
+  }
+
+  // No job is left out before its last day is over.
+  claim if succeeds {
+    every id, job in db.jobs.contents() {
+      if job.start.last_day(job.length) returns last and last >= today {
+        (bridge_id is not none and bridge_id != job.bridge_id)
+          or any shown in result { shown.id == id }
+      }
+    }
+  }
+
+  rows = db.jobs_ending_from(today.day_number())
+  wanted = rows.filter(((_, job)) => bridge_id is none or bridge_id == job.bridge_id)
+  found = wanted.map(((id, job)) => listed(db, user, id, job))
+  prove every (id, _) in wanted {
+    any shown in found { shown.id == id }
   }
 
   found.sorted_by(job => job.start.first_day())

@@ -139,6 +139,22 @@ test "a later sighting or withdrawal flags a job, until it's reviewed" with test
   })
 }
 
+test "a job that's under way shows a conflict too, but only for its own bridge" with test_tabs {
+  set_time_limit(120s)
+  play(() => {
+    office = open_office()
+    office.report_empty("2026-03-05", 2)
+    office.bea.send(office.scheduling("2027-03-05", 2))
+    wait(96h)
+    otter = add_bridge(office.bea, "Otter Run", "B-2")
+    office.ann.send(reporting(otter, "2027-03-05", :occupied, :occupied))
+    tab = office.ann.open_tab("/jobs")
+    expect tab.texts(css(".jobs .badge")) == ["Under way"]
+    office.report("2027-03-05", :unchecked, :occupied)
+    expect becomes_true(5s, () => tab.texts(css(".jobs .badge")) == ["Conflict"])
+  })
+}
+
 test "a job that races a sighting is either refused or flagged" {
   play(() => {
     office = open_office()

@@ -24,10 +24,13 @@ pub BridgeIndexes is store.Indexes<Text, Bridge> {
   fn add_keys(edit self, _id: Text, bridge: Bridge) { @number.add(number_key(bridge.number)) }
 }
 
-pub data JobIndexes { last_day: store.Index<time.Date> }
+// This has day numbers, since a proof can't follow a walk over dates.
+pub data JobIndexes { last_day: store.Index<Int> }
 
 pub JobIndexes is store.Indexes<Text, Job> {
-  fn add_keys(edit self, _id: Text, job: Job) { @last_day.add(job.start.last_day(job.length)) }
+  fn add_keys(edit self, _id: Text, job: Job) {
+    @last_day.add(job.start.last_day(job.length).day_number())
+  }
 }
 
 // A look's id sorts after those of earlier reports.
@@ -66,6 +69,19 @@ pub const store_options: saved_state.Options = saved_state.Options {
     names: :confirmed_emails,
     top_role: Role.admin.rank(),  // So that an admin who leaves can be removed by another.
   },
+}
+
+// Returns the jobs whose last day is that one or later, with their ids.
+pub fn State.jobs_ending_from(self, day_number: Int) -> List<(Text, Job)> {
+  claim every (id, job) in result { @jobs.row(id) == job }
+  claim every (_, job) in result { job.start.last_day(job.length).day_number() >= day_number }
+  claim every id, job in @jobs.contents() {
+    if job.start.last_day(job.length) returns last and last.day_number() >= day_number {
+      result.has((id, job))
+    }
+  }
+
+  @jobs.all_by(it => it.last_day).from(day_number).to_list()
 }
 
 // ## The private table

@@ -4,6 +4,7 @@ import widgets/dialog
 import ../../share/weeks { week_label }
 import ../../src/account
 import ../../src/jobs { ListedJob }
+import ./job_standing { standing_of }
 import ./layout { Shell }
 import ./today
 
@@ -58,12 +59,10 @@ view JobRow(job: ListedJob, may_plan: Bool) {
       }
     </div>
     <span class="row">
-      if not job.clashes.is_empty() {
-        <span class="badge danger">"Conflict"</span>
-      } else if job.start.first_day() <= today.today {
-        <span class="badge primary">"Under way"</span>
-      } else {
-        <span class="badge success">"Clear"</span>
+      match standing_of(job, today.today) {
+        :conflict => <span class="badge danger">"Conflict"</span>
+        :under_way => <span class="badge primary">"Under way"</span>
+        :clear => <span class="badge success">"Clear"</span>
       }
       if may_plan {
         <button class="ghost small" aria-label="Cancel {job.title}" on.click={cancel()}>
@@ -75,7 +74,7 @@ view JobRow(job: ListedJob, may_plan: Bool) {
 }
 
 pub view ConflictAlert(jobs: List<ListedJob>) {
-  live count = jobs.count(job => not job.clashes.is_empty())
+  live count = jobs.count(job => standing_of(job, today.today) == :conflict)
 
   if @count > 0 {
     <p class="alert danger" role="alert">
