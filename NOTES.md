@@ -36,8 +36,9 @@ People join by invitation only. Someone who isn't signed in sees nothing, since 
 - A week in which birds or bats were seen, in any year, stays occupied however often it's found empty. Only dismissing every such sighting changes that.
 - A week is empty only if it has been checked empty for birds and for bats. Any other week is unchecked.
 - A window is consecutive empty weeks, and may run across the new year.
-- Every window that fits the job is shown, at its full length.
-- A visit is only suggested for an unchecked week, and the window that it promises needs no other visit.
+- Every window that fits the job is shown once, at its full length.
+- A visit is only suggested for an unchecked week, and the window that it promises needs no other visit. No week is suggested twice.
+- A visit is marked "Would fit the job" just if the job fits in the window that it promises, and not in the empty weeks on either side today.
 - No job is scheduled, or offered by the form, with any of its days in a week that is occupied or unchecked.
 - A job is shown as clear, or as under way, only while all of its weeks are empty. It stays listed through its last day.
 

@@ -23,6 +23,8 @@ pub fn windows(calendar: Calendar, job: Length) -> List<Span> {
     result.has(span) == (is_window(calendar, span) and span.length >= job)
   }
 
+  claim result.all_distinct(window => window.first)
+
   if empty_weeks_from(calendar, 0) == weeks_in_year {
     prove every week: Week {
       week_after(0, week) == week and calendar.status(week) == :empty
@@ -163,6 +165,21 @@ pub fn opening_at(calendar: Calendar, week: Week) -> Opening? {
       and (opening.window.length == weeks_in_year or is_hemmed_in(calendar, opening.window))
   }
 
+  // `longest_now` is the longest window that it would take in, or 0 if there's none.
+  claim if result is some(opening) {
+    (every span: Span {
+      if is_window(calendar, span) and opening.window.covers(span) {
+        span.length <= opening.longest_now
+      }
+    })
+      and (opening.longest_now == 0 or any span: Span {
+        is_window(calendar, span)
+          and opening.window.covers(span)
+          and span.length == opening.longest_now
+      })
+      and opening.longest_now < opening.window.length
+  }
+
   if calendar.status(week) != :unchecked { return none }
   before = empty_weeks_to(calendar, week_after(week, -1))
   after = empty_weeks_from(calendar, week_after(week, 1))
@@ -170,25 +187,77 @@ pub fn opening_at(calendar: Calendar, week: Week) -> Opening? {
   // If this is the only week that isn't empty, the runs on its two sides are the same one.
   length = min(before + 1 + after, weeks_in_year)
   window = Span { first: week_after(week, -before), length }
+  if before > 0 {
+    spec earlier = Span { first: window.first, length: before }
+    prove is_window(calendar, earlier) and window.covers(earlier)
+  }
+
+  if after > 0 {
+    spec later = Span { first: week_after(week, 1), length: after }
+    prove is_window(calendar, later) and window.covers(later)
+  }
+
   Opening { week, window, longest_now: max(before, after) }
 }
 
-// Returns the visits that could open a longer window, with the longest first. A week with no empty
-// neighbor is only of use to a job of one week.
+// Each label is true. Take `visited` to be the calendar once the visit has found the bridge empty.
+// "Would fit the job" then means that the job fits where it didn't before.
+pub proof fn gains_are_true(calendar: Calendar, visited: Calendar, opening: Opening, job: Length) {
+  require opening_at(calendar, opening.week) == opening
+  require every week: Week {
+    visited.status(week) == if week == opening.week { :empty } else { calendar.status(week) }
+  }
+
+  spec fits_now = any window in windows(calendar, job) { opening.window.covers(window) }
+  spec fits_then = any window in windows(visited, job) { window.has(opening.week) }
+  claim (opening.gain(job) == :makes_job_fit) == (fits_then and not fits_now)
+  claim (opening.gain(job) == :adds_room) == (fits_then and fits_now)
+  claim (opening.gain(job) == :still_short) == (not fits_then)
+
+  // The window that was promised does open, and no other has that week.
+  opened = if opening.window.is_whole_year() {
+    Span { first: 0, length: weeks_in_year }
+  } else {
+    opening.window
+  }
+
+  prove is_window(visited, opened) and opened.has(opening.week)
+  prove every span: Span {
+    if is_window(visited, span) and span.has(opening.week) { span.length <= opened.length }
+  }
+
+  prove fits_then == (opened.length >= job)
+  prove fits_now == (opening.longest_now >= job)
+}
+
+// Returns the visits that could open a longer window. Those that would make the job fit come first,
+// then those that would add room, and among each the longest windows. A week with no empty neighbor
+// is only of use to a job of one week.
 pub fn openings(calendar: Calendar, job: Length) -> List<Opening> {
-  claim every opening in result { opening_at(calendar, opening.week) == opening }
+  claim every opening in result {
+    opening_at(calendar, opening.week) == opening and (opening.window.length > 1 or job == 1)
+  }
+
   claim every week: Week {
     if opening_at(calendar, week) is some(opening) and (opening.window.length > 1 or job == 1) {
       result.has(opening)
     }
   }
 
+  claim result.all_distinct(opening => opening.week)
+  claim every i in 1..result.size {
+    if result[i].gain(job) == :makes_job_fit { result[i - 1].gain(job) == :makes_job_fit }
+  }
+
   var found = List<Opening>()
   for week in 0..weeks_in_year {
+    invariant found.all_distinct(opening => opening.week)
+    invariant every opening in found { opening.week < week }
+
     opening = opening_at(calendar, week) else continue
     if opening.window.length > 1 or job == 1 { found.push(opening) }
   }
 
-  found.sort_by(opening => -opening.window.length)
+  found.sort_by(opening => (Int(opening.gain(job)), -opening.window.length))
   found
 }

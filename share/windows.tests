@@ -42,6 +42,16 @@ test "a visit can join two windows, even across the new year" {
   expect found.map(it => it.gain(3)) == [:adds_room, :adds_room]
 }
 
+test "a visit that would fit the job comes before one that would open a longer window" {
+  found = openings(year("_?X______?X__?_X___?___"), 4)
+  expect found.map(it => (it.week, it.gain(4))) == [
+    (19, :makes_job_fit),
+    (13, :makes_job_fit),
+    (9, :adds_room),
+    (1, :still_short),
+  ]
+}
+
 test "one visit doesn't bridge two unchecked weeks" {
   expect openings(year("___??__"), 6).map(it => it.window) == [span(0, 4), span(4, 3)]
 }

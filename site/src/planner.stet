@@ -117,7 +117,7 @@ const first_shown = 4
 
 view OpeningList(calendar: Calendar, job: Length, edit chosen: Week?, button: view(Week)) {
   var shows_all = false
-  live found = openings(calendar, job).sorted_by(opening => Int(opening.gain(job)))
+  live found = openings(calendar, job)
 
   <h2><span class="opening-key"></span>"Worth one more visit"</h2>
   <ul class="list openings">
