@@ -38,7 +38,11 @@ spec fn leap_days_before(day: Date) -> Int {
 }
 
 // Returns the week that's `count` later, or earlier if that's negative, round the circle.
-pub fn week_after(week: Week, count: Int) -> Week { (week + count).floor_mod(weeks_in_year) }
+pub fn week_after(week: Week, count: Int) -> Week {
+  claim (result - week - count) % 52 == 0
+
+  (week + count).floor_mod(weeks_in_year)
+}
 
 // How many weeks it takes to get from one to the other, going forward.
 pub fn weeks_until(from: Week, to: Week) -> Week { week_after(to, -from) }
@@ -47,7 +51,13 @@ pub fn weeks_until(from: Week, to: Week) -> Week { week_after(to, -from) }
 pub data Span { first: Week, length: Length }
 
 pub fn Span.last(self) -> Week { week_after(@first, @length - 1) }
-pub fn Span.has(self, week: Week) -> Bool { weeks_until(@first, week) < @length }
+
+pub fn Span.has(self, week: Week) -> Bool {
+  // Every claim about a window rests on this. A week is in it before the new year, or after.
+  claim result == (@first <= week < @first + @length or week + 52 < @first + @length)
+
+  weeks_until(@first, week) < @length
+}
 
 pub fn Span.covers(self, inner: Span) -> Bool {
   claim result == every week: Week { not inner.has(week) or @has(week) }

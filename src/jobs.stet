@@ -3,7 +3,7 @@ import calls
 import time { Date }
 import server/backend { Now, ServerZone, Tx, User }
 import ../share/calendar { Status }
-import ../share/weeks { DatedWeek, Length, Week, week_label }
+import ../share/weeks { DatedWeek, Length, Week, week_label, week_of }
 import ./access
 import ./bridges { Details }
 import ./records { Job, Title }
@@ -44,6 +44,19 @@ fn listed(db: State, user: User, id: Str, job: Job) -> ListedJob {
 
   calendar = db.calendar(user, job.bridge_id)
   weeks = job.span().weeks().map(week => Clash { week, status: calendar.status(week) })
+  clashes = weeks.filter(it => it.status != :empty)
+
+  // Each day is in one of the job's weeks, and each of those is a clash unless it's empty.
+  prove every day: Date {
+    if 0 <= job.start.weeks_to(day) < job.length { job.span().has(week_of(day)) }
+  }
+
+  prove every week: Week {
+    if job.span().has(week) and calendar.status(week) != :empty {
+      clashes.has(Clash { week, status: calendar.status(week) })
+    }
+  }
+
   ListedJob {
     id,
     bridge_id: job.bridge_id,
@@ -51,7 +64,7 @@ fn listed(db: State, user: User, id: Str, job: Job) -> ListedJob {
     title: job.title,
     start: job.start,
     length: job.length,
-    clashes: weeks.filter(it => it.status != :empty),
+    clashes,
   }
 }
 

@@ -4,6 +4,7 @@ import fields
 import time { Date }
 import server/backend { ServerZone, Tx, User }
 import ../share/calendar { Animal, Findings, Status }
+import ../share/weeks { Week, week_of }
 import ./access
 import ./account
 import ./records { Look, LookDay, Note }
@@ -62,6 +63,19 @@ fn rulings(birds: Verdict?, bats: Verdict?) -> List<Ruling> {
 }
 
 export query at_bridge(user: User, db: State, bridge_id: Text) -> List<Report> {
+  // The page folds these into its calendar, so they have to say just what the saved looks do.
+  claim if succeeds {
+    every week: Week {
+      every animal: Animal {
+        every status: Status {
+          db.is_on_record(bridge_id, week, animal, status) == any report in result {
+            week_of(report.day) == week and report.counted.of(animal) == status
+          }
+        }
+      }
+    }
+  }
+
   _ = access.bridge(db, bridge_id)
   db.looks_at(user, bridge_id).map(((id, look)) => Report(db, user, bridge_id, id, look))
 }

@@ -88,7 +88,10 @@ pub fn State.jobs_ending_from(self, day_number: Int) -> List<(Text, Job)> {
 
 // Returns a bridge's looks by their ids, in the order that they were reported.
 pub fn State.looks_at(self, _reader: User, bridge_id: Str) -> List<(Text, Look)> {
-  @looks.all().under(bridge_id).map(row => (row.key().1, row.value()))
+  claim every (id, look) in result { @has_look(bridge_id, id, look) }
+  claim every key, look in @looks.contents() { key.0 != bridge_id or result.has((key.1, look)) }
+
+  @looks.all().under(bridge_id).to_list().map(((key, look)) => (key.1, look))
 }
 
 pub fn State.calendar(self, _reader: User, bridge_id: Str) -> Calendar {
@@ -119,6 +122,10 @@ pub fn State.add_look(edit self, bridge_id: Str, id: Str, take look: Look) {
 }
 
 // ## What the saved reports say
+
+pub spec fn State.has_look(self, bridge_id: Str, id: Str, look: Look) -> Bool {
+  @looks.row((bridge_id, id)) == look
+}
 
 // Whether a saved look at this bridge, in this week of any year, counts as that.
 pub spec fn State.is_on_record(
