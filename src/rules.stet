@@ -101,7 +101,7 @@ pub State is saved_state.Stored {
   }
 
   fn invariants(before: State, after: State, edit checks: saved_state.Checks) {
-    State { bridges, looks, .. } = after
+    State { bridges, looks, visit_requests, .. } = after
 
     has_bridge = looks.all_changes(before.looks, (key, old_look, _) => {
       old_look is not none or bridges.has(key.0)
@@ -114,6 +114,19 @@ pub State is saved_state.Stored {
       bridges.all_changes(before.bridges, (id, _, _) => bridges.has(id) or not after.has_looks(id))
     kept_reported = checks.keeps_rule("a bridge that has reports is never removed", is_unreported)
     proved require kept_reported
+
+    // One request for a bridge that's gone would stop the list of visits for everyone.
+    visits_have_bridges = visit_requests.all_changes(
+      before.visit_requests,
+      (key, old_request, _) => { old_request is not none or bridges.has(key.0) },
+    )
+      and bridges.all_changes(before.bridges, (id, _, _) => {
+        bridges.has(id) or visit_requests.count_under(id) == 0
+      })
+
+    kept_visits =
+      checks.keeps_rule("a visit is wanted at a bridge on the list", visits_have_bridges)
+    proved require kept_visits
   }
 }
 

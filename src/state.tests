@@ -199,6 +199,17 @@ test "only the biologist plans visits" {
     == (user_id == "bea")
 }
 
+test "a visit is wanted at a bridge on the list" {
+  request = VisitRequest { asked_by: "bea", asked_at: Moment.epoch() }
+  expect not is_allowed("bea", current => current.visit_requests.put(("otter", 3), request))
+
+  var before = sample_state()
+  before.bridges.insert("otter", numbered("B-2"))
+  expect is_allowed_from(before, "bea", current => current.bridges.remove("otter"))
+  before.visit_requests.put(("otter", 3), request)
+  expect not is_allowed_from(before, "bea", current => current.bridges.remove("otter"))
+}
+
 test "only the biologist schedules a job, and only in empty weeks" {
   var before = sample_state()
   nothing = Findings { birds: :empty, bats: :empty }
@@ -210,6 +221,14 @@ test "only the biologist schedules a job, and only in empty weeks" {
   expect may_schedule(before, "bea", each(20, 22), 1)
   expect not may_schedule(before, "bea", each(20, 22), 2)
   expect not may_schedule(before, each("ann", "ada"), 20, 1)
+
+  // Nor may a job be stretched afterward, or be canceled by anyone else.
+  start = DatedWeek { year: 1970, week: 20 }
+  job = Job { bridge_id: "mill", title: "Paint", start, length: 1, scheduled_by: "bea" }
+  before.jobs.put("1", job)
+  expect not may_schedule(before, "bea", 20, 2)
+  user_id = each("ann", "ada", "bea")
+  expect is_allowed_from(before, user_id, current => current.jobs.remove("1")) == (user_id == "bea")
 }
 
 fn may_schedule(before: State, user_id: Str, week: Week, length: Length) -> Bool {
