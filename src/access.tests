@@ -1,11 +1,14 @@
 import server/access_test { Customer }
 import server/scenarios { anonymous }
 import server/two_worlds
+import ../share/weeks { date }
 import ./account { joined, signed_in }
-import ./bridges { add_bridge }
-import ./looks { reporting }
+import ./bridges { Details, add_bridge }
+import ./jobs { NewJob }
+import ./looks { Office, open_office, reporting }
 import ./main { play }
 import ./people { invited }
+import ./visits
 
 // This fails if a user can see or change what's another's, or use what's only for staff. It finds
 // each export by itself. The whole office works on the same bridges, so those routes are shared.
@@ -49,6 +52,26 @@ test "neither a visitor nor someone who has left can tell where bats roost" with
       outsiders: [leaver, anonymous()],
       () => admin.post_call(reporting(bridge_id, "2026-06-01", :empty, :occupied)),
     )
+  })
+}
+
+type Secret = bridge | visit | job
+
+// These are in tables that any export can read, so only this test keeps them from a visitor.
+test "neither a visitor nor someone who has left can tell of a bridge, a visit or a job"
+    with scenarios {
+  set_time_limit(5m)
+  secret = each(Secret.bridge, :visit, :job)
+  two_worlds.run(play, worlds => {
+    (Office { bea, bridge_id, .. }, (leaver, leaver_id)) = (open_office(), invited("bo"))
+    bea.send(Server.people.set_disabled(leaver_id, true))
+    bea.send(reporting(bridge_id, "2026-06-04", :empty, :empty))
+    job = NewJob { title: "Paint", start: date("2027-06-04"), length: 1 }
+    _ = worlds.secretly(owner: bea, outsiders: [leaver, anonymous()], () => match secret {
+      :bridge => bea.post_call(Server.bridges.add(Details { name: "Otter Run", number: "B-2" }))
+      :visit => bea.post_call(Server.visits.ask(bridge_id, 2))
+      :job => bea.post_call(Server.jobs.schedule(bridge_id, job))
+    })
   })
 }
 
