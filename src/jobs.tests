@@ -5,7 +5,7 @@ import server/scenarios { becomes_true, wait }
 import ../share/weeks { date }
 import ./account { signed_in }
 import ./bridges { add_bridge }
-import ./looks { Office, open_office, reporting }
+import ./looks { Office, open_office, reporting, wait_until_late }
 import ./main { play }
 import ./planner { surveyed_office }
 import ./reviews { reviewing }
@@ -114,6 +114,25 @@ test "a sighting that comes while the form is open stops the job" with test_tabs
     tab.click("Schedule")
     expect tab.is_visible("Dec 24 – Dec 31 is occupied, so the job doesn't fit.")
     expect office.jobs().is_empty()
+  })
+}
+
+test "a start that passes while the form is open is refused, and not swapped for the next"
+    with test_tabs {
+  set_time_limit(120s)
+  play(() => {
+    office = open_office()
+    office.report_empty("2026-03-05", 5)
+    wait(96h)
+    wait_until_late()
+    tab = office.open_bridge(office.bea)
+    tab.click("Schedule in Mar 5 – Apr 8")
+    tab.type("Work", "Paint")
+    tab.type("Dates", "2027-03-05")
+    wait(4m)
+    tab.click("Schedule")
+    expect office.jobs().is_empty()
+    expect tab.is_visible("That day has passed.")
   })
 }
 

@@ -149,6 +149,34 @@ test "the form suggests the day that it is where the crew is" with test_tabs {
   })
 }
 
+// Lets time pass until two minutes before the first midnight.
+pub fn wait_until_late() { wait(14h + 58m) }
+
+test "a look that can't be sent until after midnight keeps its day" with test_tabs {
+  play(() => {
+    office = open_office()
+    wait_until_late()
+    tab = office.filled_form()
+    tab.set_network(:offline)
+    tab.click("Send report")
+    wait(4m)
+    tab.set_network(:ok)
+    tab.click("Send report")
+    expect office.reports().map(report => report.day) == [date("2027-03-01")]
+  })
+}
+
+test "a form that nobody has touched moves on to the new day" with test_tabs {
+  play(() => {
+    office = open_office()
+    wait_until_late()
+    tab = office.ann.open_tab("/report")
+    expect tab.value("Day of the look") == "2027-03-01"
+    wait(4m)
+    expect tab.value("Day of the look") == "2027-03-02"
+  })
+}
+
 // ## The wheel
 
 // Returns how each of the wheel's rings shows a week, from the outside in.
