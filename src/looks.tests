@@ -177,6 +177,60 @@ test "a form that nobody has touched moves on to the new day" with test_tabs {
   })
 }
 
+type Mishap = failed_send | midnight | reload | other_screen | closed_tab
+type Mishaps = List<Mishap> where it.size <= 3
+
+test "what a crew entered is saved, once, whatever happens before it can be sent" (
+  picks_bridge: Bool,
+  mishaps: Mishaps,
+) with test_tabs {
+  set_time_limit(120s)
+  play(() => {
+    office = open_office()
+    wait_until_late()
+    address: Text = if picks_bridge { "/report" } else { "/report/{office.bridge_id}" }
+    var tab = office.ann.open_tab(address)
+    if picks_bridge {
+      tab.type("Bridge", "mill")
+      tab.click(role(:option, "Mill Creek · B-1"))
+    }
+
+    tab.click("Birds empty")
+    tab.click("Bats occupied")
+    tab.type("Note (optional)", "Pier 2")
+    for mishap in mishaps {
+      match mishap {
+        :failed_send => {
+          tab.set_network(:offline)
+          tab.click("Send report")
+          wait(40s)
+          tab.set_network(:ok)
+        }
+        :midnight => wait(4m)
+        :reload => tab.reload()
+        :other_screen => {
+          tab.click("Jobs")
+          tab.back()
+        }
+        :closed_tab => {
+          tab.close()
+          tab = office.ann.open_tab(address)
+        }
+      }
+
+      if tab.is_visible("Continue here") { tab.click("Continue here") }
+    }
+
+    tab.click("Send report")
+    expect office.reports().map(it => (it.day, it.found.birds, it.found.bats, it.note))
+      == [(date("2027-03-01"), :empty, :occupied, "Pier 2")]
+
+    // None of it is left for the next look.
+    tab.visit(address)
+    expect not tab.is_checked("Birds empty") and not tab.is_visible("Continue here")
+  })
+}
+
 // ## The wheel
 
 // Returns how each of the wheel's rings shows a week, from the outside in.
