@@ -30,6 +30,7 @@ main > .alert { max-width: none; margin-bottom: .75rem }
 .picker { display: grid; gap: .35rem }
 .picker input { width: 100% }
 .short-form { max-width: 30rem }
+.short-form button + button { margin-inline-start: .75rem }  /* A kept draft's Discard */
 
 /* The list of bridges */
 .year-cell { width: 36% }

@@ -11,6 +11,9 @@ import ./today
 
 // If a sighting closes the window while this is open, the server refuses the job and says why.
 pub view ScheduleDialog(bridge_id: Text, window: Span, length: Length, on.close) {
+  // If the choices followed the date, one that passed would be replaced by the next, unnoticed.
+  var opened_on = today.today
+
   fn schedule(title: Title, start: Date) {
     await Server.jobs.schedule(bridge_id, NewJob { title, start, length })
   }
@@ -33,7 +36,7 @@ pub view ScheduleDialog(bridge_id: Text, window: Span, length: Length, on.close)
         <label>
           "Dates"
           <select name="start">
-            for start in starts_in(window, length, today.today) key start.first_day() {
+            for start in starts_in(window, length, @opened_on) key start.first_day() {
               <option value={start.first_day()}>{start.label(length)}</option>
             }
           </select>

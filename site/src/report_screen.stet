@@ -1,10 +1,14 @@
 // The form that a crew fills in, often on a phone under the bridge.
+import calls
+import drafts
+import editing { Draft }
 import router
-import widgets/combobox { Option, SearchableSelect }
+import widgets/combobox { Option, SelectField }
 import widgets/toasts
 import ../../share/calendar { Animal, Status }
 import ../../src/bridges { Details }
 import ../../src/looks { NewLook }
+import ../../src/records { LookDay }
 import ./animals { AnimalIcon, animal_title }
 import ./layout { Field, Shell }
 import ./today
@@ -21,12 +25,22 @@ fn bridge_option(id: Str, details: Details) -> Option {
   Option { value: id, label: "{details.name} · {details.number}" }
 }
 
+data Entry { bridge_id: Text?, look: NewLook }
+
 view ReportForm(initial: Option?) {
+  // A crew may have no signal until the next day. A preset stops following today's date once they
+  // begin, and comes back with the draft.
+  var draft = Draft<Entry>.blank().preset((edit entry) => {
+    entry.bridge_id.set(initial?.value)
+    entry.look.day.set(LookDay.of(today.today) else return)
+  })
+
   var typed = ""
   live suggested = Server.bridges.suggest(@typed)
 
-  fn send(bridge_id: Text, look: NewLook) -> Text {
-    await Server.looks.report(bridge_id, look)
+  fn send(entry: Entry) -> Text {
+    bridge_id = entry.bridge_id else fail calls.invalid("Choose a bridge from the list.")
+    await Server.looks.report(bridge_id, entry.look)
     bridge_id
   }
 
@@ -36,8 +50,9 @@ view ReportForm(initial: Option?) {
       <h1>"Report a look"</h1>
       <p>"Report an empty bridge too. Those looks are what open a window for work."</p>
     </hgroup>
-    // allow(unchecked-edit): It adds a look, and only suggests the bridge and the day.
     <form
+      edits={edit @draft}
+      key={1}
       on.submit={
         bridge_id = await send(form)
         form.reset()
@@ -45,25 +60,29 @@ view ReportForm(initial: Option?) {
         router.push("/bridges/{bridge_id}")
       }
     >
+      <drafts.Autosave name="report"/>
       <div class="picker">
         <label for="bridge">"Bridge"</label>
-        <SearchableSelect
+        <SelectField
           id="bridge"
-          name="bridge_id"
+          value={edit @draft.bridge_id}
           placeholder="Name, number, route or county"
           options={@suggested.map(found => found.map(it => bridge_option(it.id, it.details)))}
-          initial={initial}
+          saved={initial}
           not_an_option="Choose a bridge from the list."
           required
           on.search={@typed = value}
         />
       </div>
-      <Field label="Day of the look" name="day" type="date" value={today.today} required/>
-      <AnimalChoice animal={:birds}/>
-      <AnimalChoice animal={:bats}/>
+      <Field label="Day of the look" type="date" value={edit @draft.look.day} required/>
+      <AnimalChoice animal={:birds} finding={edit @draft.look.birds}/>
+      <AnimalChoice animal={:bats} finding={edit @draft.look.bats}/>
       <label>
         "Note (optional)"
-        <textarea name="note" placeholder="Species, how many, which span or joint"></textarea>
+        <textarea
+          value={edit @draft.look.note}
+          placeholder="Species, how many, which span or joint"
+        ></textarea>
       </label>
       <button class="primary">"Send report"</button>
     </form>
@@ -77,7 +96,7 @@ table hint(animal: Animal, status: Status) -> Str {
   _      | :unchecked => "Couldn't tell"
 }
 
-view AnimalChoice(animal: Animal) {
+view AnimalChoice(animal: Animal, edit finding: Draft<Status>) {
   <fieldset class="choices" name={animal.name}>
     <legend><AnimalIcon animal={animal}/>{animal_title(animal)}</legend>
     for status in Status.all.reversed() {
@@ -85,6 +104,7 @@ view AnimalChoice(animal: Animal) {
         <input
           type="radio"
           name={animal.name}
+          checked={edit @finding}
           value={status.name}
           aria-label="{animal_title(animal)} {status.name}"
           required
