@@ -52,6 +52,47 @@ test "a file with a bad row can't be imported" with test_tabs {
   })
 }
 
+test "a file isn't imported with a sighting or the end of a note left out" with test_tabs {
+  play(() => {
+    office = open_office()
+    tab = office.open_bridge(office.bea)
+    (text, why) = each(
+      (
+        "Date,Birds,Bats,Bats\n2025-06-01,empty,empty,occupied",
+        "The first row has two columns called Bats.",
+      ),
+      (
+        "Date,Birds,Bats,Note\n2025-06-01,empty,empty,No nests, but guano at pier 2",
+        "Row 2: a cell is in a column that has no name.",
+      ),
+    )
+
+    choose(tab, text)
+    expect tab.is_disabled("Import") and tab.is_visible(why)
+  })
+}
+
+test "the preview names the columns that won't be imported" with test_tabs {
+  play(() => {
+    office = open_office()
+    tab = office.open_bridge(office.bea)
+    choose(tab, "Bridge,Date,Birds,Bats,Notes\nB-2,2025-06-01,empty,empty,Otter Run")
+    expect tab.has_text(css("dialog"), "These columns won't be imported: Bridge, Notes.")
+    expect tab.has_text(css("dialog"), "Every row will count as a look under Mill Creek.")
+  })
+}
+
+test "two files that are dropped together aren't taken for one" with test_tabs {
+  play(() => {
+    office = open_office()
+    tab = office.open_bridge(office.bea)
+    choose(tab, two_looks)
+    tab.add_file("more.csv", "text/csv", "Date,Birds,Bats\n2022-01-03,empty,occupied")
+    tab.drop_files(css(".drop-zone"), ["looks.csv", "more.csv"])
+    expect tab.is_disabled("Import") and tab.is_visible("Import one file at a time.")
+  })
+}
+
 test "only the biologist imports, and one bad look stops all of them" {
   play(() => {
     office = open_office()
