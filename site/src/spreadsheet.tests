@@ -28,3 +28,38 @@ test "a file with more looks than the server takes is refused before it's sent" 
   expect read(most).size == 1_000
   expect read(most + "2025-01-01,empty,empty") fails e and e.why.starts_with("Split the file")
 }
+
+table Column | heading: Str | filled: Str {
+  date       | "Date"       | "2025-06-01"
+  birds      | "Birds"      | "empty"
+  bats       | " BATS"      | "occupied"
+  note       | "note"       | "Guano"
+  crew       | "Crew"       | "Ann"
+  nameless   | ""           | "occupied"
+}
+
+type MoreColumns = List<(Column, Bool)> where it.size <= 3
+
+test "a file is read just if each of its cells has one plain meaning" (
+  more: MoreColumns,
+  turn: u8,
+  runs_over: Bool,
+) {
+  needed: List<(Column, Bool)> = [(:date, true), (:birds, true), (:bats, true)]
+  all = needed + more
+  columns = List.filled_by(all.size, i => all[(i + turn) % all.size])
+  header = columns.map(((column, _)) => "{column.heading}").join(",")
+  row = columns.map(((column, is_filled)) => Text(if is_filled { column.filled } else { "" }))
+  text = "{header}\n{row.join(",")},{if runs_over { "occupied" } else { "" }}"
+
+  is_repeated =
+    [Column.date, :birds, :bats, :note].any(once => columns.count(it => it.0 == once) > 1)
+  if is_repeated or runs_over or columns.has((:nameless, true)) {
+    expect read(text) fails _
+    return
+  }
+
+  note: Text = if columns.has((:note, true)) { "Guano" } else { "" }
+  expect read(text).map(look => ("{look.day}", look.birds, look.bats, look.note))
+    == [("2025-06-01", :empty, :occupied, note)]
+}
