@@ -6,11 +6,11 @@ import widgets/dialog
 import widgets/toasts
 import ../../share/calendar { Findings, Observation }
 import ../../src/looks { NewLook, PastLooks }
-import ./spreadsheet { read_looks }
+import ./spreadsheet { Sheet, read_sheet }
 import ./strip { YearByYear }
 import ./today
 
-type Chosen = nothing | unreadable(Text) | looks(PastLooks)
+type Chosen = nothing | unreadable(Text) | sheet(Sheet)
 
 pub view ImportDialog(bridge_id: Text, bridge_name: Text, on.close) {
   var chosen = Chosen.nothing
@@ -19,7 +19,9 @@ pub view ImportDialog(bridge_id: Text, bridge_name: Text, on.close) {
     restart if running
 
     file = files.first() else return
-    @chosen = if await Files.read_text(file) is some(text) {
+    @chosen = if files.size > 1 {
+      :unreadable("Import one file at a time.")
+    } else if await Files.read_text(file) is some(text) {
       read_chosen(text, today.today)
     } else {
       :unreadable("Save the sheet as CSV UTF-8, and choose it again.")
@@ -37,7 +39,7 @@ pub view ImportDialog(bridge_id: Text, bridge_name: Text, on.close) {
   }
 
   <dialog.Dialog class="import" aria-label="Import past looks" on.close={on.close()}>
-    <form on.submit={if @chosen is :looks(past) { await save(copy past) }}>
+    <form on.submit={if @chosen is :sheet(sheet) { await save(copy sheet.looks) }}>
       <hgroup><h2>"Import past looks"</h2><p>{bridge_name}</p></hgroup>
       <uploads.DropZone class="empty" on.files={open(value)}>
         <span>"Drop a CSV file here, with a row for each look:"</span>
@@ -49,18 +51,25 @@ pub view ImportDialog(bridge_id: Text, bridge_name: Text, on.close) {
       match @chosen {
         :nothing => {}
         :unreadable(why) => <p class="alert danger" role="alert">{why}</p>
-        :looks(past) => <Preview past={past}/>
+        :sheet(sheet) => {
+          <Preview past={sheet.looks}/>
+          if not sheet.unread_columns.is_empty() {
+            <p class="alert warning">
+              "These columns won't be imported: {sheet.unread_columns.join(", ")}. Every row will count as a look under {bridge_name}."
+            </p>
+          }
+        }
       }
       <footer>
         <button type="button" on.click={on.close()}>"Cancel"</button>
-        <button class="primary" disabled={@chosen is not :looks(_)}>"Import"</button>
+        <button class="primary" disabled={@chosen is not :sheet(_)}>"Import"</button>
       </footer>
     </form>
   </dialog.Dialog>
 }
 
 fn read_chosen(text: Str, day: time.Date) -> Chosen {
-  :looks(read_looks(text, day) catch problem { return :unreadable(problem.why) })
+  :sheet(read_sheet(text, day) catch problem { return :unreadable(problem.why) })
 }
 
 view Preview(past: List<NewLook>) {

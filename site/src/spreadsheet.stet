@@ -7,11 +7,23 @@ import ../../src/records { LookDay, Note }
 
 pub data Unreadable { why: Text }
 
-pub fn read_looks(text: Str, today: Date) -> PastLooks fails Unreadable {
+// `unread_columns` has the headings that mean nothing here, for the biologist to be told of.
+pub data Sheet { looks: PastLooks, unread_columns: List<Text> }
+
+const read_columns: List<Text> = ["Date", "Birds", "Bats", "Note"]
+
+pub fn read_sheet(text: Str, today: Date) -> Sheet fails Unreadable {
   rows = csv.rows(text, ',') catch e { fail Unreadable { why: "That isn't a CSV file: {e}" } }
-  header = (rows.first() else []).map(name => name.trim().lower_ascii())
+  headings = (rows.first() else []).map(name => Text(name.trim()))
+  header = headings.map(name => name.lower_ascii())
   if not ["date", "birds", "bats"].all(name => header.has(name)) {
     fail Unreadable { why: "The first row needs columns called Date, Birds and Bats." }
+  }
+
+  for name in read_columns {
+    if header.count(it => it == name.lower_ascii()) > 1 {
+      fail Unreadable { why: "The first row has two columns called {name}." }
+    }
   }
 
   var found = List<NewLook>()
@@ -21,8 +33,13 @@ pub fn read_looks(text: Str, today: Date) -> PastLooks fails Unreadable {
   }
 
   if found.is_empty() { fail Unreadable { why: "That file has no looks in it." } }
-  PastLooks.of(found)
+  looks = PastLooks.of(found)
     else fail Unreadable { why: "Split the file into parts of up to 1,000 looks." }
+  unread_columns = headings.filter(name => {
+    not name.is_blank() and not read_columns.any(it => it.equals_no_case_ascii(name))
+  })
+
+  Sheet { looks, unread_columns }
 }
 
 type Row { number: Int, header: [Text], cells: [Text] }
@@ -36,6 +53,13 @@ fn Row.problem(self, advice: Str) -> Unreadable { Unreadable { why: "Row {@numbe
 
 // A date such as 3/4/25 is refused, since a wrong guess would mark the wrong week empty.
 fn Row.to_look(self, today: Date) -> NewLook {
+  for position, cell in @cells {
+    is_named = @header.get(position) is some(name) and not name.is_blank()
+    if not is_named and not cell.is_blank() {
+      fail @problem("a cell is in a column that has no name.")
+    }
+  }
+
   date = Date.parse(@cell("date")) else fail @problem("write the date as 2026-03-24.")
   day = LookDay.of(date) else fail @problem("check the year.")
   if day > today { fail @problem("that day hasn't come yet.") }

@@ -1,4 +1,5 @@
-fn read(text: Str) -> List<NewLook> { read_looks(text, Date.of(2027, 3, 1) else never) }
+fn sheet(text: Str) -> Sheet { read_sheet(text, Date.of(2027, 3, 1) else never) }
+fn read(text: Str) -> List<NewLook> { sheet(text).looks }
 
 test "columns are found by name, and a blank cell is unchecked" {
   found = read(
@@ -62,4 +63,5 @@ test "a file is read just if each of its cells has one plain meaning" (
   note: Text = if columns.has((:note, true)) { "Guano" } else { "" }
   expect read(text).map(look => ("{look.day}", look.birds, look.bats, look.note))
     == [("2025-06-01", :empty, :occupied, note)]
+  expect sheet(text).unread_columns == List.filled(columns.count(it => it.0 == :crew), Text("Crew"))
 }
