@@ -3,7 +3,7 @@ import test_tabs { BrowserTab, css }
 import server/scenarios
 import ../share/weeks { date }
 import ./account { signed_in }
-import ./looks { NewLook, open_office, rings }
+import ./looks { NewLook, PastLooks, open_office, rings }
 import ./main { play }
 import ./reviews { reviewing }
 
@@ -106,5 +106,34 @@ test "only the biologist imports, and one bad look stops all of them" {
     expect office.bea.send(Server.looks.add_past(office.bridge_id, [good, too_soon])) fails e
       and e.kind is :invalid
     expect office.reports().is_empty()
+  })
+}
+
+test "an imported sighting isn't lost because another on that day was dismissed" {
+  play(() => {
+    office = open_office()
+    office.report_empty("2025-06-01", 1)
+    crews = NewLook { day: date("2026-06-01"), birds: :empty, bats: :occupied, note: "Stains " }
+    office.ann.send(Server.looks.report(office.bridge_id, crews))
+    office.bea.send(reviewing(office.reports()[1], bats: :dismiss))
+
+    // The first row is the crew's own, as a sheet would have it.
+    past: PastLooks = [
+      NewLook { ..crews, note: "Stains" },
+      NewLook { ..crews, note: "200 bats at dusk" },
+    ]
+    expect office.bea.send(Server.looks.add_past(office.bridge_id, past)) == 1
+    expect office.reports()[1..].map(it => (it.note, it.counted.bats))
+      == [("Stains ", :unchecked), ("200 bats at dusk", :occupied)]
+  })
+}
+
+test "an import doesn't bring back a withdrawn \"empty\", even with another note" {
+  play(() => {
+    office = open_office()
+    office.report_empty("2026-06-01", 1)
+    office.bea.send(reviewing(office.reports()[0], bats: :withdraw))
+    again = NewLook { day: date("2026-06-01"), birds: :empty, bats: :empty, note: "Reworded" }
+    expect office.bea.send(Server.looks.add_past(office.bridge_id, [again])) == 0
   })
 }
