@@ -102,6 +102,8 @@ export mutation report(
   bridge_id: Text,
   look: NewLook,
 ) {
+  claim if succeeds { is_saved(db, bridge_id, look) }
+
   _ = access.bridge(db, bridge_id)
   save(edit db, edit tx, zone.to_local(tx.now).date, bridge_id, look)
 }
@@ -118,20 +120,47 @@ export mutation add_past(
   bridge_id: Text,
   past: PastLooks,
 ) -> Int {
+  // No sighting is lost on the way in.
+  claim if succeeds {
+    every look in past {
+      if look.birds == :occupied or look.bats == :occupied { is_saved(db, bridge_id, look) }
+    }
+  }
+
   access.permit(tx, :import_looks)
   _ = access.bridge(db, bridge_id)
   on_record = Set.of(db.looks_at(user, bridge_id).map(((_, look)) => (look.day, look.found)))
   new_looks = past.filter(look => not on_record.has((look.day, look.findings())))
-  for look in new_looks {
+  prove every look in past {
+    if look.birds == :occupied or look.bats == :occupied {
+      new_looks.has(look) or is_saved(db, bridge_id, look)
+    }
+  }
+
+  for done, look in new_looks {
+    invariant every earlier in new_looks[..done] { is_saved(db, bridge_id, earlier) }
+    invariant every other in past {
+      if is_saved(old db, bridge_id, other) { is_saved(db, bridge_id, other) }
+    }
+
     save(edit db, edit tx, zone.to_local(tx.now).date, bridge_id, look)
   }
 
   new_looks.size
 }
 
+spec fn is_saved(db: State, bridge_id: Str, look: NewLook) -> Bool {
+  db.has_report(bridge_id, look.day, Findings { birds: look.birds, bats: look.bats }, look.note)
+}
+
 fn NewLook.findings(self) -> Findings { Findings { birds: @birds, bats: @bats } }
 
 fn save(edit db: State, edit tx: Tx, today: Date, bridge_id: Str, look: NewLook) {
+  claim if succeeds { is_saved(db, bridge_id, look) }
+  claim every other: NewLook {
+    if is_saved(old db, bridge_id, other) { is_saved(db, bridge_id, other) }
+  }
+
   if look.day > today {
     fail calls.invalid("That day hasn't come yet.", field: "day")
   }

@@ -7,7 +7,7 @@ import server/backend { User }
 import server/members
 import server/saved_state
 import server/store
-import ../share/calendar { Animal, Calendar, Status, fold, was_found }
+import ../share/calendar { Animal, Calendar, Findings, Status, fold, was_found }
 import ../share/weeks { Week, week_of }
 import ./records { Bridge, Job, Look, Verdict, VisitRequest, number_key }
 import ./roles { Role }
@@ -125,6 +125,22 @@ pub fn State.add_look(edit self, bridge_id: Str, id: Str, take look: Look) {
 
 pub spec fn State.has_look(self, bridge_id: Str, id: Str, look: Look) -> Bool {
   @looks.row((bridge_id, id)) == look
+}
+
+// Whether this was reported at this bridge, whatever has been decided about it since.
+pub spec fn State.has_report(
+  self,
+  bridge_id: Str,
+  day: time.Date,
+  found: Findings,
+  note: Str,
+) -> Bool {
+  any key, look in @looks.contents() {
+    key.0 == bridge_id
+      and look.day == day
+      and look.found == found
+      and look.note.trim() == note.trim()
+  }
 }
 
 // Whether a saved look at this bridge, in this week of any year, counts as that.
