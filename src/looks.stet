@@ -110,8 +110,8 @@ export mutation report(
 
 pub type PastLooks = List<NewLook> where it.size <= 1_000, "Import up to 1,000 looks at a time."
 
-// Returns how many were added. One with the same day and findings as a saved look is left out, so
-// importing a file again doesn't bring back what's been dismissed or withdrawn since.
+// Returns how many were added. One that's already saved is left out, so importing a file again
+// doesn't bring back what's been dismissed or withdrawn since.
 export mutation add_past(
   user: User,
   edit db: State,
@@ -129,8 +129,9 @@ export mutation add_past(
 
   access.permit(tx, :import_looks)
   _ = access.bridge(db, bridge_id)
-  on_record = Set.of(db.looks_at(user, bridge_id).map(((_, look)) => (look.day, look.found)))
-  new_looks = past.filter(look => not on_record.has((look.day, look.findings())))
+  saved = db.looks_at(user, bridge_id)
+  on_record = Set.of(saved.map(((_, look)) => identity(look.day, look.found, look.note)))
+  new_looks = past.filter(look => not on_record.has(identity(look.day, look.findings(), look.note)))
   prove every look in past {
     if look.birds == :occupied or look.bats == :occupied {
       new_looks.has(look) or is_saved(db, bridge_id, look)
@@ -147,6 +148,13 @@ export mutation add_past(
   }
 
   new_looks.size
+}
+
+// Two sightings on one day may be different ones, of which the biologist has only dismissed one. So
+// their notes tell them apart. Rewording an "empty" mustn't bring it back once it's withdrawn.
+fn identity(day: Date, found: Findings, note: Str) -> (Date, Findings, Text) {
+  is_sighting = found.birds == :occupied or found.bats == :occupied
+  (day, found, if is_sighting { note.trim() } else { "" })
 }
 
 spec fn is_saved(db: State, bridge_id: Str, look: NewLook) -> Bool {
