@@ -48,6 +48,17 @@ test "a number is taken whatever its case and spacing, for a new bridge and for 
   })
 }
 
+test "a number is taken even if it's pasted with another dash or a control character" {
+  play(() => {
+    (bea, _) = invited("bea", :biologist)
+    _ = add_bridge(bea, "Mill Creek", "041-0227")
+    for number in ["041\u{2011}0227", "041\u{2013}0227", "041\u{2212}0227", "041-0227\u{1f}"] {
+      expect add_bridge(bea, "Twin", number) fails e
+        and e.message == "Mill Creek already has that number."
+    }
+  })
+}
+
 test "field staff can see the bridges but can't add one, and a visitor can't see them"
     with test_tabs {
   play(() => {
