@@ -32,3 +32,24 @@ test "a number's key has all of its signs in order, and none of its case or spac
 }
 
 expect number_key("B-1") != number_key(each("B1", "B-01", "B-10", "1-B"))
+
+fn characters(ranges: List<Int>?) -> List<Char> {
+  var found = List<Char>()
+  for range in (ranges else panic("Unicode has that list")).chunks(2) {
+    for code in range[0]..=range[1] { found.push(Char.of(code) else never) }
+  }
+
+  found
+}
+
+test "nothing that Unicode lists as a space, a control or invisible makes a new number" {
+  for unseen in characters(unicode.property_ranges("White_Space"))
+      + characters(unicode.property_ranges("Default_Ignorable_Code_Point"))
+      + characters(unicode.category_ranges("Cc")) {
+    expect number_key("{unseen}B{unseen}1{unseen}") == "b1"
+  }
+}
+
+test "everything that Unicode lists as a dash is a hyphen" {
+  for dash in characters(unicode.property_ranges("Dash")) { expect number_key("B{dash}1") == "b-1" }
+}
