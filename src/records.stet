@@ -16,11 +16,20 @@ pub type Place = Text where it.char_count() <= 60, "Keep this to 60 characters."
 
 pub data Bridge { name: Title, number: BridgeNumber, route: Place, county: Place }
 
-// Two structure numbers are the same if they differ only in their case or spacing.
-// Invisible characters count as spacing, since they come along with a number that's pasted in.
+// Two structure numbers are the same if they differ only in their case or spacing, or in what a
+// number that's pasted in may bring along: invisible characters, and another kind of dash.
 pub fn number_key(number: Str) -> Text {
-  parts = unicode.split_where(number, c => c.is_space() or unicode.is_default_ignorable(c))
-  unicode.name_key(parts.join(""))
+  seen = unicode.split_where(number, is_unseen).join("")
+  unicode.name_key(unicode.split_where(seen, is_dash).join("-"))
+}
+
+fn is_unseen(c: Char) -> Bool {
+  c.is_space() or unicode.is_default_ignorable(c) or unicode.category(c) == :control
+}
+
+// The swung dash and the minus signs aren't in the category.
+fn is_dash(c: Char) -> Bool {
+  unicode.category(c) == :dash_punctuation or c is '\u{2053}' | '\u{207b}' | '\u{208b}' | '\u{2212}'
 }
 
 // ## Looks

@@ -31,7 +31,7 @@ test "a number's key has all of its signs in order, and none of its case or spac
   expect number_key("{number}{last_gap.text()}") == unicode.name_key(plain)
 }
 
-expect number_key("B-1") != number_key(each("B1", "B-01", "B-10", "1-B"))
+expect number_key("B-1") != number_key(each("B1", "B-01", "B-10", "1-B", "B--1", "B-1-"))
 
 fn characters(ranges: List<Int>?) -> List<Char> {
   var found = List<Char>()
