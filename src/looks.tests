@@ -62,6 +62,17 @@ test "a crew finds a bridge and reports today's look" with test_tabs {
   })
 }
 
+test "a crew that types a bridge's number is offered it, however many others begin that way"
+    with test_tabs {
+  play(() => {
+    office = open_office()
+    for n in 100..130 { _ = add_bridge(office.bea, "Alder Fork", "B-{n}") }
+    tab = office.ann.open_tab("/report")
+    tab.type("Bridge", "B-1")
+    expect tab.texts(role(:option))[0] == "Mill Creek · B-1"
+  })
+}
+
 test "a crew's mistakes are explained, and nothing is saved" with test_tabs {
   play(() => {
     office = open_office()
