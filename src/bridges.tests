@@ -89,6 +89,19 @@ test "the list is searched by any of a bridge's details, and sorted by a column"
   })
 }
 
+test "every bridge is found by its number, in any spelling that would be refused as a twin" {
+  play(() => {
+    (bea, _) = invited("bea", :biologist)
+    for n in 1..=120 { _ = add_bridge(bea, "Creek {999 - n}", "B-{n} N") }
+    for n in 1..=120 {
+      for typed in ["B-{n} N", "b-{n}n", "B\u{2013}{n}\u{200b}N"] {
+        expect bea.send(Server.bridges.suggest(typed)).first()?.details.number == "B-{n} N"
+        expect numbers(bea, Query { search: typed, page_size: 100 }).has("B-{n} N")
+      }
+    }
+  })
+}
+
 fn numbers(reader: TestClient, query: Query) -> List<Text> {
   reader.send(Server.bridges.list(query)).rows.map(listed => listed.details.number)
 }
