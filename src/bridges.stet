@@ -37,13 +37,19 @@ fn Details.to_save(self) -> Bridge {
   Bridge { name: @name, number: @number, route: @route, county: @county }
 }
 
-// Returns the bridges that have every one of the words, which are already folded, by name.
-fn matching(db: State, words: [Text]) -> List<ListedBridge> {
+// The ids of the bridges with that number. An earlier release may have saved more than one.
+fn numbered(db: State, number: Str) -> List<Text> {
+  db.bridges.all_with_key(it => it.number, number_key(number)).keys()
+}
+
+// Returns the bridges that have every one of the words, or have just that number, by name.
+fn matching(db: State, search: Str) -> List<ListedBridge> {
+  (words, exact) = (Query { search }.search_words(), numbered(db, search))
   var found = List<ListedBridge>()
   for row in db.bridges.all() {
     bridge = row.value()
     text = text_search.fold("{bridge.name} {bridge.number} {bridge.route} {bridge.county}")
-    if words.all(word => text.contains(word)) {
+    if exact.has(row.key()) or words.all(word => text.contains(word)) {
       found.push(ListedBridge { id: row.key(), details: Details(bridge) })
     }
   }
@@ -54,7 +60,7 @@ fn matching(db: State, words: [Text]) -> List<ListedBridge> {
 
 // A state has thousands of bridges, so the table gets them a page at a time.
 export query list(user: User, db: State, query: Query) -> ServerPage<Overview> {
-  var found = matching(db, query.search_words())
+  var found = matching(db, query.search)
   order = query.order("name")
   match order.field {
     "county" => text_order.sort_by(edit found, listed => listed.details.county)
@@ -89,9 +95,11 @@ fn overview(db: State, user: User, listed: ListedBridge) -> Overview {
   }
 }
 
-// The first few bridges that match what's been typed in a picker.
+// The first few bridges that match what's been typed in a picker. One with that number leads.
 export query suggest(_user: User, db: State, typed: Text) -> List<ListedBridge> {
-  var found = matching(db, Query { search: typed }.search_words())
+  var found = matching(db, typed)
+  exact = numbered(db, typed)
+  found.sort_by(listed => not exact.has(listed.id))
   found.truncate(30)
   found
 }
