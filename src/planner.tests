@@ -40,6 +40,15 @@ test "the biologist sees the windows that fit a job, across the new year" with t
   })
 }
 
+test "a job of 6.5 weeks isn't offered a window of 5" with test_tabs {
+  play(() => {
+    office = surveyed_office()
+    tab = office.open_bridge(office.bea)
+    tab.type("Job length in weeks", "6.5")
+    expect not tab.is_visible("Schedule in Dec 10 – Jan 14")
+  })
+}
+
 test "one more visit opens the window that the planner promised" with test_tabs {
   play(() => {
     office = surveyed_office()
