@@ -49,6 +49,26 @@ test "a job of 6.5 weeks isn't offered a window of 5" with test_tabs {
   })
 }
 
+test "the planner only ever answers for the length that's in its field" with test_tabs {
+  play(() => {
+    office = surveyed_office()
+    tab = office.open_bridge(office.bea)
+    valid: List<Text> = ["1", "2", "52"]
+    lengths = valid + ["", "0", "-2", "53", "0.5", "2.5", "99999999999999999999"]
+    for earlier in lengths {
+      for typed in lengths {
+        tab.type("Job length in weeks", earlier)
+        tab.type("Job length in weeks", typed)
+        if valid.has(typed) {
+          expect tab.texts(css(".planner h2"))[0].starts_with("Windows for {typed} week")
+        } else {
+          expect tab.count(css(".planner h2, .planner li, .window-arc, .opening-dot")) == 0
+        }
+      }
+    }
+  })
+}
+
 test "one more visit opens the window that the planner promised" with test_tabs {
   play(() => {
     office = surveyed_office()
