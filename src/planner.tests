@@ -36,7 +36,7 @@ test "the biologist sees the windows that fit a job, across the new year" with t
     expect tab.is_visible("No window is long enough. The longest is Dec 10 – Jan 14, 5 weeks.")
     expect tab.count(css(".window-arc")) == 0
     tab.type("Job length in weeks", each("0", "53"))
-    expect tab.is_visible("Enter from 1 to 52 weeks.") and tab.count(css(".windows li")) == 0
+    expect tab.is_visible("Enter from 1 to 52 whole weeks.") and tab.count(css(".windows li")) == 0
   })
 }
 
@@ -66,6 +66,18 @@ test "the planner only ever answers for the length that's in its field" with tes
         }
       }
     }
+  })
+}
+
+test "the slider and the field set the same length" with test_tabs {
+  play(() => {
+    office = surveyed_office()
+    tab = office.open_bridge(office.bea)
+    tab.type("Job length in weeks", "7")
+    expect tab.value("Job length") == "7"
+    tab.type("Job length in weeks", "")
+    tab.type("Job length", "2")
+    expect tab.value("Job length in weeks") == "2" and tab.count(css(".windows li")) == 2
   })
 }
 

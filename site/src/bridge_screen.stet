@@ -1,7 +1,7 @@
 // One bridge.
 import icons { Icon }
 import ../../share/calendar { Observation, fold }
-import ../../share/weeks { Length, Week, week_label }
+import ../../share/weeks { Week, week_label }
 import ../../src/account
 import ../../src/bridges
 import ../../src/jobs
@@ -11,14 +11,14 @@ import ./bridge_forms { whereabouts }
 import ./bridge_menu { BridgeMenu }
 import ./jobs_screen { ConflictAlert, JobList }
 import ./layout { Shell }
-import ./planner { Planner }
+import ./planner { Planner, job_length }
 import ./reports_table { ReportsTable }
 import ./strip { YearByYear }
 import ./wheel { Legend, Wheel }
 import ./wheel_hub { WeekInHub, YearsInHub }
 import ./wheel_marks { PlanMarks }
 
-view BridgeScreen(id: Text, edit weeks: Int = 4) at "/bridges/{id}" in Shell {
+view BridgeScreen(id: Text, edit weeks: Text = "4") at "/bridges/{id}" in Shell {
   live duties = await Server.account.my_duties()
   live details = await Server.bridges.details(id)
   live reports = await Server.looks.at_bridge(id)
@@ -27,7 +27,7 @@ view BridgeScreen(id: Text, edit weeks: Int = 4) at "/bridges/{id}" in Shell {
   live observations =
     @reports.map(report => Observation { day: report.day, findings: report.counted })
   live calendar = fold(@observations)
-  live job = Length.of(@weeks)
+  live job = job_length(@weeks)
   var week: Week? = none
 
   <title>{@details.name}</title>

@@ -6,20 +6,23 @@ import ../../src/visits
 import ./animals { animals_to_check }
 import ./job_form { ScheduleDialog }
 
+// The field is tied to text, since an Int would keep its old value while the field said 6.5.
+pub fn job_length(typed: Str) -> Length? { Length.of(try typed.to_int()) }
+
 pub view Planner(
   bridge_id: Text,
   calendar: Calendar,
   looks: List<Observation>,
   asked_weeks: List<Week>,
   may_plan: Bool,
-  edit weeks: Int,
+  edit weeks: Text,
   edit chosen: Week?,
 ) {
   var scheduling: Span? = none
 
   <div class="planner">
     <JobLength weeks={edit @weeks}/>
-    if Length.of(@weeks) is some(job) {
+    if job_length(@weeks) is some(job) {
       <WindowList calendar={calendar} looks={looks} job={job}>
         view button(window) {
           if may_plan {
@@ -52,12 +55,12 @@ pub view Planner(
         />
       }
     } else {
-      <p class="alert warning">"Enter from 1 to 52 weeks."</p>
+      <p class="alert warning">"Enter from 1 to 52 whole weeks."</p>
     }
   </div>
 }
 
-view JobLength(edit weeks: Int) {
+view JobLength(edit weeks: Text) {
   <div class="job-length">
     <label for="job-length">"Job length in weeks"</label>
     <input id="job-length" type="number" min="1" max="52" value={edit @weeks}/>
