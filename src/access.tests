@@ -1,5 +1,6 @@
+import test_tabs
 import server/access_test { Customer }
-import server/scenarios { anonymous }
+import server/scenarios { anonymous, wait }
 import server/two_worlds
 import ../share/weeks { date }
 import ./account { joined, signed_in }
@@ -55,6 +56,19 @@ test "neither a visitor nor someone who has left can tell where bats roost" with
   })
 }
 
+test "a screen that's left open gets no new reports once its owner has left"
+    with scenarios, test_tabs {
+  play(() => {
+    (office, (leaver, leaver_id)) = (open_office(), invited("bo"))
+    (stays, leaves) = (office.open_bridge(office.ann), office.open_bridge(leaver))
+    office.bea.send(Server.people.set_disabled(leaver_id, true))
+    office.report("2026-06-01", :empty, :occupied)
+    wait(2m)
+    expect stays.received_text().contains("2026-06-01")
+    expect not leaves.received_text().contains("2026-06-01")
+  })
+}
+
 type Secret = bridge | visit | job
 
 // These are in tables that any export can read, so only this test keeps them from a visitor.
@@ -90,6 +104,12 @@ const only_for_the_office = """
   /_calls/bridges/* except /_calls/bridges/list /_calls/bridges/suggest /_calls/bridges/details
   """
 
+// `leavers` lets someone who has left use what's `:shared`, so they're also refused all of this.
+const only_for_members = """
+  /_calls/bridges/* /_calls/jobs/* /_calls/looks/* /_calls/reviews/* /_calls/visits/*
+  /_calls/people/*
+  """
+
 // This is called for each of two users, on one server. If the test can't make an export work, it
 // prints a line to add here, and a release waits for that.
 fn set_up_users(name: Str) -> Customer {
@@ -97,12 +117,15 @@ fn set_up_users(name: Str) -> Customer {
   expect signed_out.post("/_calls/sign_out", "").status() == 204
   ((clerk, _), (leaver, leaver_id)) =
     (invited("clerk-{name}", :biologist), invited("left-{name}", :biologist))
+  (gone, gone_id) = invited("gone-{name}", :biologist)
+  admin.send(Server.people.set_disabled(gone_id, true))
   Customer {
     people: [copy user],
     staff: [copy admin, copy clerk],  // They may see every user's data.
     staff_only: ["/_calls/people/*"],
     refused: [
       (signed_out, "/_calls/account/my_name"),
+      (gone, only_for_members),
       (clerk, only_for_admins),
       (copy user, only_for_the_office),
       (copy user, only_for_biologists),
