@@ -3,11 +3,20 @@
 ## Open questions
 The brief leaves these open. Each says what the app does today.
 
+**Please decide these before the next release.** Each lets a job be scheduled, and shown as clear, in a week when animals were seen under that same structure.
+
+- **Who may rename or renumber a bridge that has reports?** A biologist or an admin may, and no history is kept. So an admin can renumber a bridge and add a new one under its old number, which then has none of its sightings. The alternative is to leave such edits to the biologist, and to record them.
+- **What should happen when one bridge is listed twice?** Nothing merges the two, and each has its own calendar. It happens with a mistyped number, or with a pair such as `B 1` and `B1` that an earlier release saved. Nothing points out such a pair, and renumbering one doesn't bring their reports together. The alternative is a merge for the biologist, with no job at either until then.
+- **Should an import into the wrong bridge be undoable?** Its "empty" rows count until each is withdrawn, one at a time. A sheet that covers several bridges gets only a warning. The alternative is to withdraw a whole import at once, and to refuse a sheet that names another bridge.
+
+The rest can wait.
+
 1. **Does a dismissed sighting count as a check?** No. Nobody found the bridge empty that day, so the week is unchecked unless another look covers it.
 2. **Must one look find both birds and bats absent?** No. The years are pooled for each, so birds checked in one year and bats in another make a week empty.
 3. **Does an old look expire?** No, neither a sighting nor an empty check.
 4. **What is "a longer window"?** Any that's longer than the empty weeks on either side of the unchecked one, even if it's still too short for the job. The planner says which visits would make the job fit. A week with no empty neighbor is only suggested for a one-week job.
-5. **Is there just one biologist?** The role can be given to several people, so that one can cover for another. An admin isn't a biologist, but chooses who is.
+5. **Is there just one biologist?** The role can be given to several people, so that one can cover for another. An admin isn't a biologist, but chooses who is, and so can give the role to a second address of their own.
+6. **Is there a limit on how much one person reports?** No, and reports are never deleted. A script with one account can add 20,000 in seconds, and that bridge's page then has to load some 86 MB. A daily limit would bound that, but could refuse a real sighting.
 
 ## Rules that always hold
 
@@ -27,6 +36,7 @@ People join by invitation only. Someone who isn't signed in sees nothing, since 
 
 ### Reports
 - Only the biologist can dismiss a sighting, and has to say why.
+- A look is saved with the day and findings that the crew entered, and an import never leaves out a sighting that isn't already on record.
 - A report is never edited or deleted. Every dismissal, withdrawal and restoration stays on it, with who made it and when.
 - A review's verdicts are just what it changed, for each animal. So a sighting only stops counting under a review that dismisses it.
 - Nobody reports in someone else's name, or for a day that hasn't come.
