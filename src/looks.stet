@@ -151,7 +151,7 @@ export mutation add_past(
 }
 
 // Two sightings on one day may be different ones, of which the biologist has only dismissed one. So
-// their notes tell them apart. Rewording an "empty" mustn't bring it back once it's withdrawn.
+// their notes tell them apart. Any other look has to stay withdrawn, even if its note is reworded.
 fn identity(day: Date, found: Findings, note: Str) -> (Date, Findings, Text) {
   is_sighting = found.birds == :occupied or found.bats == :occupied
   (day, found, if is_sighting { note.trim() } else { "" })
