@@ -1,5 +1,6 @@
 import test_tabs { css }
 import server/scenarios { TestClient, anonymous }
+import ./account { signed_in }
 import ./looks { open_office, reporting }
 import ./main { play }
 import ./people { invited }
@@ -171,5 +172,19 @@ test "a bridge isn't changed by field staff or from an old screen, or removed on
     expect office.bea.send(renumbering) fails e and e.field == "number"
     _ = office.bea.send(renaming)
     expect office.bea.send(renumbering) fails e and e.code == "changed_elsewhere"
+  })
+}
+
+test "an admin can't part a bridge from its sightings by renumbering or renaming it" {
+  play(() => {
+    (office, admin) = (open_office(), signed_in("admin"))
+    office.report("2025-06-04", :empty, :occupied)
+    was = Details { name: "Mill Creek", number: "B-1" }
+    for edited in [Details { ..was, number: "X-9" }, Details { ..was, name: "Old Mill" }] {
+      expect admin.send(Server.bridges.update(office.bridge_id, Edit.of(was, edited))) fails e
+        and e.kind is :forbidden
+    }
+
+    expect add_bridge(admin, "Mill Creek", "B-1") fails e and e.field == "number"
   })
 }
