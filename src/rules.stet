@@ -19,6 +19,14 @@ pub State is saved_state.Stored {
     kept_bridges = tx.keeps_rule("only the office can change a bridge", office_keeps_bridges)
     proved require kept_bridges
 
+    // People know a bridge by its details, so whoever changes those can part it from its sightings.
+    reported_stay = bridges.all_changes(before.bridges, (id, old_bridge, _) => {
+      is_biologist or old_bridge is none or not before.has_looks(id)
+    })
+
+    kept_details = tx.keeps_rule("only the biologist can change a reported bridge", reported_stay)
+    proved require kept_details
+
     numbers_differ = bridges.all_new_values(
       before.bridges,
       bridge => number_key(bridge.number),

@@ -47,9 +47,23 @@ test "only the office can set someone else's name" {
 }
 
 test "only the office can change a bridge" {
-  renamed = Bridge { ..mill_creek(), name: "Mill Race" }
-  expect is_allowed(each("bea", "ada"), current => current.bridges.put("mill", renamed))
-  expect not is_allowed("ann", current => current.bridges.put("mill", renamed))
+  var before = State {}
+  before.bridges.insert("mill", mill_creek())
+  (user_id, renamed) = (each("ann", "bea", "ada"), Bridge { ..mill_creek(), name: "Mill Race" })
+  expect is_allowed_from(before, user_id, current => current.bridges.put("mill", renamed))
+    == (user_id != "ann")
+}
+
+test "only the biologist can change a reported bridge" {
+  user_id = each("ann", "bea", "ada")
+  edited = each(
+    Bridge { ..mill_creek(), name: "Mill Race" },
+    Bridge { ..mill_creek(), number: "X-9" },
+    Bridge { ..mill_creek(), route: "US 9" },
+    Bridge { ..mill_creek(), county: "Clay" },
+  )
+
+  expect is_allowed(user_id, current => current.bridges.put("mill", edited)) == (user_id == "bea")
 }
 
 fn numbered(number: BridgeNumber) -> Bridge { Bridge { ..mill_creek(), number } }
