@@ -1,22 +1,7 @@
 # Notes
 
 ## Open questions
-The brief leaves these open. Each says what the app does today.
-
-**Please decide these before the next release.** Each lets a job be scheduled, and shown as clear, in a week when animals were seen under that same structure.
-
-- **Who may rename or renumber a bridge that has reports?** A biologist or an admin may, and no history is kept. So an admin can renumber a bridge and add a new one under its old number, which then has none of its sightings. The alternative is to leave such edits to the biologist, and to record them.
-- **What should happen when one bridge is listed twice?** Nothing merges the two, and each has its own calendar. It happens with a mistyped number, or with a pair such as `B 1` and `B1` that an earlier release saved. Nothing points out such a pair, and renumbering one doesn't bring their reports together. The alternative is a merge for the biologist, with no job at either until then.
-- **Should an import into the wrong bridge be undoable?** Its "empty" rows count until each is withdrawn, one at a time. A sheet that covers several bridges gets only a warning. The alternative is to withdraw a whole import at once, and to refuse a sheet that names another bridge.
-
-The rest can wait.
-
-1. **Does a dismissed sighting count as a check?** No. Nobody found the bridge empty that day, so the week is unchecked unless another look covers it.
-2. **Must one look find both birds and bats absent?** No. The years are pooled for each, so birds checked in one year and bats in another make a week empty.
-3. **Does an old look expire?** No, neither a sighting nor an empty check.
-4. **What is "a longer window"?** Any that's longer than the empty weeks on either side of the unchecked one, even if it's still too short for the job. The planner says which visits would make the job fit. A week with no empty neighbor is only suggested for a one-week job.
-5. **Is there just one biologist?** The role can be given to several people, so that one can cover for another. An admin isn't a biologist, but chooses who is, and so can give the role to a second address of their own.
-6. **Is there a limit on how much one person reports?** No, and reports are never deleted. A script with one account can add 20,000 in seconds, and that bridge's page then has to load some 86 MB. A daily limit would bound that, but could refuse a real sighting.
+There are none.
 
 ## Rules that always hold
 
@@ -28,14 +13,18 @@ The rest can wait.
 | Withdraw an "empty" | their own | anyone's | their own |
 | Dismiss a sighting, or restore anything | | yes | |
 | Ask for a visit, schedule a job, import past looks | | yes | |
-| Add, edit or remove a bridge | | yes | yes |
+| Add a bridge, or edit or remove one that has no reports | | yes | yes |
+| Edit a bridge that has reports | | yes | |
 | See email addresses, invite and disable field staff | | yes | yes |
 | Give roles | | | yes |
+
+The biologist's role can be given to several people, so that one can cover for another. An admin isn't a biologist, but chooses who is, and so can give the role to a second address of their own.
 
 People join by invitation only. Someone who isn't signed in sees nothing, since the reports say where animals roost.
 
 ### Reports
-- Only the biologist can dismiss a sighting, and has to say why.
+- Only the biologist can take a sighting off a bridge's calendar, whether by a review or an edit of the bridge. She has to say why she dismisses one.
+- There's no limit on how much one person reports, since a limit could refuse a real sighting.
 - A look is saved with the day and findings that the crew entered, and an import never leaves out a sighting that isn't already on record.
 - A report is never edited or deleted. Every dismissal, withdrawal and restoration stays on it, with who made it and when.
 - A review's verdicts are just what it changed, for each animal. So a sighting only stops counting under a review that dismisses it.
@@ -45,9 +34,13 @@ People join by invitation only. Someone who isn't signed in sees nothing, since 
 ### The calendar
 - A week in which birds or bats were seen, in any year, stays occupied however often it's found empty. Only dismissing every such sighting changes that.
 - A week is empty only if it has been checked empty for birds and for bats. Any other week is unchecked.
+- The years are pooled for each animal, so birds checked in one year and bats in another make a week empty.
+- A dismissed sighting isn't a check. Nobody found the bridge empty that day, so the week is unchecked unless another look covers it.
+- No look expires, neither a sighting nor an empty check.
 - A window is consecutive empty weeks, and may run across the new year.
 - Every window that fits the job is shown once, at its full length.
 - A visit is only suggested for an unchecked week, and the window that it promises needs no other visit. No week is suggested twice.
+- "A longer window" is any that's longer than the empty weeks on either side of the unchecked one, even if it's still too short for the job. A week with no empty neighbor is only suggested for a one-week job.
 - A visit is marked "Would fit the job" just if the job fits in the window that it promises, and not in the empty weeks on either side today.
 - No job is scheduled, or offered by the form, with any of its days in a week that is occupied or unchecked.
 - A job is shown as clear, or as under way, only while all of its weeks are empty. It stays listed through its last day.

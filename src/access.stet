@@ -9,12 +9,13 @@ pub table Duty | refusal: Str {
   keep_bridges | "Only the office can change the list of bridges."
   plan         | "Only the biologist can plan visits and jobs."
   import_looks | "Only the biologist can import past looks."
+  edit_reported_bridges | "This bridge has reports, so only the biologist can edit it."
 }
 
 pub fn may(rank: Int, duty: Duty) -> Bool {
   match duty {
     :keep_bridges => rank >= Role.biologist.rank()
-    :plan | :import_looks => is_biologist(rank)
+    :plan | :import_looks | :edit_reported_bridges => is_biologist(rank)
   }
 }
 

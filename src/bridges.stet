@@ -117,6 +117,7 @@ export mutation add(edit db: State, edit tx: Tx, details: Details) -> Text {
 
 export mutation update(edit db: State, edit tx: Tx, id: Text, change: Edit<Details>) -> Details {
   access.permit(tx, :keep_bridges)
+  if db.has_looks(id) { access.permit(tx, :edit_reported_bridges) }
   edited = change.over(Details(access.bridge(db, id)))
   db.bridges.put(id, edited.to_save())
   check_number_is_its_own(db, id, edited.number)

@@ -1,4 +1,4 @@
-import test_tabs { css }
+import test_tabs { css, role }
 import server/scenarios { TestClient, anonymous }
 import ./account { signed_in }
 import ./looks { open_office, reporting }
@@ -186,5 +186,22 @@ test "an admin can't part a bridge from its sightings by renumbering or renaming
     }
 
     expect add_bridge(admin, "Mill Creek", "B-1") fails e and e.field == "number"
+  })
+}
+
+test "an admin is only offered the edit until a report comes, and an open form is then refused"
+    with test_tabs {
+  play(() => {
+    office = open_office()
+    tab = office.open_bridge(signed_in("admin"))
+    tab.click("More")
+    tab.click("Edit details")
+    tab.type("Route", "US 9")
+    office.report("2025-06-04", :empty, :empty)
+    tab.click("Save")
+    expect tab.is_visible("This bridge has reports, so only the biologist can edit it.")
+    tab.click("Cancel")
+    tab.click("More")
+    expect tab.texts(role(:menuitem)) == ["Print", "Download the reports"]
   })
 }

@@ -37,11 +37,11 @@ pub view BridgeMenu(id: Text, details: Details, reports: List<Report>, duties: L
     if duties.has(:import_looks) {
       <menus.MenuItem on.click={@is_importing = true}>"Import past looks"</menus.MenuItem>
     }
-    if duties.has(:keep_bridges) {
+    if duties.has(if reports.is_empty() { :keep_bridges } else { :edit_reported_bridges }) {
       <menus.MenuItem on.click={@is_editing = true}>"Edit details"</menus.MenuItem>
-      if reports.is_empty() {
-        <menus.MenuItem on.click={remove()}>"Remove this bridge"</menus.MenuItem>
-      }
+    }
+    if duties.has(:keep_bridges) and reports.is_empty() {
+      <menus.MenuItem on.click={remove()}>"Remove this bridge"</menus.MenuItem>
     }
   </menus.Menu>
   if @is_importing {
