@@ -31,6 +31,9 @@ People join by invitation only. Someone who isn't signed in sees nothing, since 
 - Nobody reports in someone else's name, or for a day that hasn't come.
 - A bridge that has reports is never removed.
 
+### Bridges
+- Every edit of a bridge stays on its page for everyone, with the old and new values, who made it and when. A save that changes nothing isn't an edit.
+
 ### The calendar
 - A week in which birds or bats were seen, in any year, stays occupied however often it's found empty. Only dismissing every such sighting changes that.
 - A week is empty only if it has been checked empty for birds and for bats. Any other week is unchecked.

@@ -20,6 +20,7 @@ test "each route keeps users apart" with scenarios {
     :shared("/_calls/account/my_duties"),
     :shared("/_calls/reset/*"),
     :shared("/_calls/bridges/*"),
+    :shared("/_calls/history/*"),
     :shared("/_calls/jobs/*"),
     :shared("/_calls/looks/*"),
     :shared("/_calls/reviews/*"),
@@ -107,7 +108,7 @@ const only_for_the_office = """
 // `leavers` lets someone who has left use what's `:shared`, so they're also refused all of this.
 const only_for_members = """
   /_calls/bridges/* /_calls/jobs/* /_calls/looks/* /_calls/reviews/* /_calls/visits/*
-  /_calls/people/*
+  /_calls/people/* /_calls/history/*
   """
 
 // This is called for each of two users, on one server. If the test can't make an export work, it

@@ -10,6 +10,7 @@ import ../share/calendar { Calendar }
 import ../share/weeks { Span }
 import ../share/windows { longest_window }
 import ./access
+import ./history
 import ./records { Bridge, BridgeNumber, Place, Title, number_key }
 import ./state { State }
 
@@ -118,9 +119,12 @@ export mutation add(edit db: State, edit tx: Tx, details: Details) -> Text {
 export mutation update(edit db: State, edit tx: Tx, id: Text, change: Edit<Details>) -> Details {
   access.permit(tx, :keep_bridges)
   if db.has_looks(id) { access.permit(tx, :edit_reported_bridges) }
-  edited = change.over(Details(access.bridge(db, id)))
-  db.bridges.put(id, edited.to_save())
+  was = access.bridge(db, id)
+  edited = change.over(Details(was))
+  now = edited.to_save()
+  db.bridges.put(id, now)
   check_number_is_its_own(db, id, edited.number)
+  if now != was { history.record(edit db, edit tx, id, :edited(was, now)) }
   edited
 }
 

@@ -16,6 +16,11 @@ pub type Place = Text where it.char_count() <= 60, "Keep this to 60 characters."
 
 pub data Bridge { name: Title, number: BridgeNumber, route: Place, county: Place }
 
+pub type Deed = edited(was: Bridge, now: Bridge)
+
+// An entry in a bridge's history.
+pub data Event { deed: Deed, author_id: Text, at: Moment }
+
 // Two structure numbers are the same if they differ only in their case or spacing, or in what a
 // number that's pasted in may bring along: invisible characters, and another kind of dash.
 pub fn number_key(number: Str) -> Text {

@@ -4,6 +4,7 @@ import server/http
 import ./account
 import ./account_mail
 import ./bridges
+import ./history
 import ./jobs
 import ./looks
 import ./people
@@ -23,6 +24,7 @@ pub fn config() -> http.Config {
 pub fn add(edit router: backend.Router) {
   account.add_routes(edit router)
   bridges.add_routes(edit router)
+  history.add_routes(edit router)
   jobs.add_routes(edit router)
   people.add_routes(edit router)
   reset.add_routes(edit router)

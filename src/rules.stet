@@ -8,7 +8,7 @@ pub State is saved_state.Stored {
   staff_role = Role.biologist.rank()  // The lowest rank for an export that takes `Staff`.
 
   fn rules(before: State, after: State, edit tx: saved_state.Tx) {
-    State { names, bridges, looks, visit_requests, jobs } = after
+    State { names, bridges, history, looks, visit_requests, jobs } = after
     is_office = tx.role >= Role.biologist.rank()
     is_biologist = tx.role == Role.biologist.rank()
 
@@ -26,6 +26,22 @@ pub State is saved_state.Stored {
 
     kept_details = tx.keeps_rule("only the biologist can change a reported bridge", reported_stay)
     proved require kept_details
+
+    edits_are_recorded = bridges.all_changes(before.bridges, (id, old_bridge, new_bridge) => {
+      (some(was), some(now)) = (old_bridge, new_bridge) else return true
+      was == now or adds_to_history(before, after, id, :edited(was, now))
+    })
+
+    kept_edits = tx.keeps_rule("every edit of a bridge is recorded", edits_are_recorded)
+    proved require kept_edits
+
+    history_is_signed = history.all_changes(before.history, (_, old_event, new_event) => {
+      (none, some(event)) = (old_event, new_event) else return false
+      event.author_id == tx.user_id and event.at == tx.now
+    })
+
+    kept_history = tx.keeps_rule("the history is signed, and never changed", history_is_signed)
+    proved require kept_history
 
     numbers_differ = bridges.all_new_values(
       before.bridges,
@@ -136,6 +152,11 @@ pub State is saved_state.Stored {
       checks.keeps_rule("a visit is wanted at a bridge on the list", visits_have_bridges)
     proved require kept_visits
   }
+}
+
+fn adds_to_history(before: State, after: State, bridge_id: Str, deed: Deed) -> Bool {
+  events = after.history.all().under(bridge_id).to_list()
+  events.any(((key, event)) => event.deed == deed and not before.history.has(key))
 }
 
 fn is_new(look: Look) -> Bool { look.counted == look.found and look.reviews.is_empty() }

@@ -9,7 +9,7 @@ import server/saved_state
 import server/store
 import ../share/calendar { Animal, Calendar, Findings, Status, fold, was_found }
 import ../share/weeks { Week, week_of }
-import ./records { Bridge, Job, Look, Verdict, VisitRequest, number_key }
+import ./records { Bridge, Deed, Event, Job, Look, Verdict, VisitRequest, number_key }
 import ./roles { Role }
 
 // A form shows the message that follows each `where`.
@@ -48,6 +48,9 @@ pub type State {
   // By user id. Show these to others, and not email addresses.
   pub names: store.Table<Text, UserName> = store.Table(),
   pub bridges: store.Table<Text, Bridge, store.InMemory, BridgeIndexes> = store.Table(),  // by id
+
+  // By bridge id, and then by an id that sorts after those of earlier events.
+  pub history: store.Table<(Text, Text), Event> = store.Table(),
 
   // By bridge id and then look id. These say where animals roost, so the table is private, and
   // the methods that read it take a User, which a visitor's call doesn't have.

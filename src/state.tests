@@ -46,11 +46,19 @@ test "only the office can set someone else's name" {
   expect not is_allowed("bo", current => current.names.put("ann", "Ann"))
 }
 
+// Changes a bridge, and records that as the rules ask.
+fn State.edit_bridge(edit self, user_id: Str, id: Str, now: Bridge) {
+  if @bridges.get(id) is some(was) { @history.put((id, "new"), event(user_id, :edited(was, now))) }
+  @bridges.put(id, now)
+}
+
+fn event(author_id: Str, deed: Deed) -> Event { Event { deed, author_id, at: Moment.epoch() } }
+
 test "only the office can change a bridge" {
   var before = State {}
   before.bridges.insert("mill", mill_creek())
   (user_id, renamed) = (each("ann", "bea", "ada"), Bridge { ..mill_creek(), name: "Mill Race" })
-  expect is_allowed_from(before, user_id, current => current.bridges.put("mill", renamed))
+  expect is_allowed_from(before, user_id, current => current.edit_bridge(user_id, "mill", renamed))
     == (user_id != "ann")
 }
 
@@ -63,25 +71,56 @@ test "only the biologist can change a reported bridge" {
     Bridge { ..mill_creek(), county: "Clay" },
   )
 
-  expect is_allowed(user_id, current => current.bridges.put("mill", edited)) == (user_id == "bea")
+  expect is_allowed(user_id, current => current.edit_bridge(user_id, "mill", edited))
+    == (user_id == "bea")
 }
 
 fn numbered(number: BridgeNumber) -> Bridge { Bridge { ..mill_creek(), number } }
+
+test "every edit of a bridge is recorded, in its author's name and at the time" {
+  right = event("bea", :edited(mill_creek(), numbered("X-9")))
+  (bridge_id, recorded) = each(
+    ("mill", right),
+    ("otter", right),
+    ("mill", event("bea", :edited(numbered("B-2"), numbered("X-9")))),
+    ("mill", event("bea", :edited(mill_creek(), numbered("X-8")))),
+    ("mill", Event { ..right, author_id: "ada" }),
+    ("mill", Event { ..right, at: Moment.epoch() - 1h }),
+  )
+
+  expect (bridge_id == "mill" and recorded == right) == is_allowed("bea", current => {
+    current.bridges.put("mill", numbered("X-9"))
+    current.history.put((bridge_id, "1"), recorded)
+  })
+}
+
+test "an earlier event is never changed or dropped, and doesn't cover a new edit" {
+  var before = sample_state()
+  before.history.put(("mill", "1"), event("bea", :edited(mill_creek(), numbered("X-9"))))
+  other = event("bea", :edited(mill_creek(), numbered("X-8")))
+  expect not is_allowed_from(before, "bea", current => current.history.put(("mill", "1"), other))
+  expect not is_allowed_from(before, "bea", current => current.history.remove(("mill", "1")))
+  expect not is_allowed_from(before, "bea", current => current.bridges.put("mill", numbered("X-9")))
+}
 
 test "no bridge is given another's number" {
   var before = sample_state()
   before.bridges.insert("otter", numbered("B-2"))
   id = each("otter", "new")
-  expect is_allowed_from(before, "bea", current => current.bridges.put(id, numbered("B-3")))
+  expect is_allowed_from(before, "bea", current => current.edit_bridge("bea", id, numbered("B-3")))
   twin = numbered(each("B-1", "b - 1"))
-  expect not is_allowed_from(before, "bea", current => current.bridges.put(id, twin))
+  expect not is_allowed_from(before, "bea", current => current.edit_bridge("bea", id, twin))
 }
 
 test "twins that an earlier release let in can still be reported on, and renumbered" {
   var before = sample_state()
   before.bridges.insert("twin", numbered("B - 1"))
   expect is_allowed_from(before, "ann", current => current.add_look("twin", "2", look_by("ann")))
-  expect is_allowed_from(before, "bea", current => current.bridges.put("twin", numbered("B-2")))
+  expect is_allowed_from(
+    before,
+    "bea",
+    current => current.edit_bridge("bea", "twin", numbered("B-2")),
+  )
 }
 
 test "nobody reports in someone else's name" {

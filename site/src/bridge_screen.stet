@@ -4,11 +4,13 @@ import ../../share/calendar { Observation, fold }
 import ../../share/weeks { Week, week_label }
 import ../../src/account
 import ../../src/bridges
+import ../../src/history
 import ../../src/jobs
 import ../../src/looks
 import ../../src/visits
 import ./bridge_forms { whereabouts }
 import ./bridge_menu { BridgeMenu }
+import ./history_list { HistoryList }
 import ./jobs_screen { ConflictAlert, JobList }
 import ./layout { Shell }
 import ./planner { Planner, job_length }
@@ -24,6 +26,7 @@ view BridgeScreen(id: Text, edit weeks: Text = "4") at "/bridges/{id}" in Shell 
   live reports = await Server.looks.at_bridge(id)
   live asked_weeks = await Server.visits.asked_weeks(id)
   live jobs = await Server.jobs.unfinished(id)
+  live events = await Server.history.at_bridge(id)
   live observations =
     @reports.map(report => Observation { day: report.day, findings: report.counted })
   live calendar = fold(@observations)
@@ -82,4 +85,7 @@ view BridgeScreen(id: Text, edit weeks: Text = "4") at "/bridges/{id}" in Shell 
     </header>
     <ReportsTable reports={@reports} week={@week}/>
   </section>
+  if not @events.is_empty() {
+    <section><h2>"History"</h2><HistoryList events={@events}/></section>
+  }
 }

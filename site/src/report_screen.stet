@@ -10,6 +10,7 @@ import ../../src/bridges { Details }
 import ../../src/looks { NewLook }
 import ../../src/records { LookDay }
 import ./animals { AnimalIcon, animal_title }
+import ./bridge_forms { name_and_number }
 import ./layout { Field, Shell }
 import ./today
 
@@ -22,7 +23,7 @@ view ReportAtBridge(id: Text) at "/report/{id}" in Shell {
 }
 
 fn bridge_option(id: Str, details: Details) -> Option {
-  Option { value: id, label: "{details.name} · {details.number}" }
+  Option { value: id, label: name_and_number(details) }
 }
 
 data Entry { bridge_id: Text?, look: NewLook }
