@@ -2,7 +2,7 @@ import test_tabs { css, role }
 import server/scenarios { TestClient, anonymous }
 import ./account { signed_in }
 import ./looks { open_office, reporting }
-import ./main { play }
+import ./main { play, play_after_upgrade }
 import ./people { invited }
 import ./planner { surveyed_office }
 
@@ -203,5 +203,16 @@ test "an admin is only offered the edit until a report comes, and an open form i
     tab.click("Cancel")
     tab.click("More")
     expect tab.texts(role(:menuitem)) == ["Print", "Download the reports"]
+  })
+}
+
+test "each of two bridges that an earlier release gave one number warns of the other"
+    with test_tabs {
+  play_after_upgrade(["B 1", "B1"], () => {
+    tab = invited("ann").0.open_tab("/bridges/0")
+    expect tab.texts(css("h1")) == ["Creek 0"]
+    expect tab.has_text(css("main"), "Creek 1 · B1 has the same structure number")
+    tab.click("Creek 1 · B1")
+    expect tab.has_text(css("main"), "Creek 0 · B 1 has the same structure number")
   })
 }
