@@ -1,6 +1,7 @@
 import test_tabs { css, role }
 import server/scenarios { TestClient, anonymous }
 import ./account { signed_in }
+import ./history { edit_bridge }
 import ./looks { open_office, reporting }
 import ./main { play, play_after_upgrade }
 import ./people { invited }
@@ -214,5 +215,42 @@ test "each of two bridges that an earlier release gave one number warns of the o
     expect tab.has_text(css("main"), "Creek 1 · B1 has the same structure number")
     tab.click("Creek 1 · B1")
     expect tab.has_text(css("main"), "Creek 0 · B 1 has the same structure number")
+  })
+}
+
+table Spelling | number: BridgeNumber | structure: Int {
+  spaced       | "B 1"                | 1
+  joined       | "b1"                 | 1
+  hyphen       | "B-1"                | 2
+  en_dash      | "B\u{2013}1"         | 2
+  longer       | "B 10"               | 3
+}
+
+type Spellings = List<Spelling> where 1 <= it.size <= 4
+
+test "a page warns of just the other bridges with its number, until it's renumbered" (
+  saved: Spellings,
+) with test_tabs {
+  set_time_limit(120s)
+  play_after_upgrade(saved.map(it => it.number), () => {
+    (bea, _) = invited("bea", :biologist)
+    tab = bea.open_tab("/")
+    for renumbered in [none, some(0)] {
+      if renumbered is some(i) {
+        edit_bridge(bea, "{i}", details => { details.number = "X-9" })
+      }
+
+      for here in 0..saved.size {
+        var expected = List<Text>()
+        for other, spelling in saved {
+          if other == here or renumbered == other or renumbered == here { continue }
+          if spelling.structure == saved[here].structure { expected.push("/bridges/{other}") }
+        }
+
+        tab.visit("/bridges/{here}")
+        expect tab.count(css(".twin")) == expected.size
+        expect expected.all(link => tab.count(css(".twin [href='{link}']")) == 1)
+      }
+    }
   })
 }
