@@ -53,7 +53,7 @@ People join by invitation only. Someone who isn't signed in sees nothing, since 
 - A look may cover only birds or only bats, when the crew couldn't check for the other.
 - A look's day is in 1950 or later. The form suggests today, and keeps that day once a crew has begun to fill it in.
 - A look that hasn't been sent stays on the device, for that account, until it's sent or discarded. Nothing sends it by itself.
-- No bridge is given a structure number that another has, ignoring case, all spacing, invisible characters and the kind of dash. So `B 1` and `b1` are the same, but `B-1` isn't. If an earlier release saved such a pair, both stay, and an edit of either is refused unless it changes the number to a free one.
+- No bridge is given a structure number that another has, ignoring case, all spacing, invisible characters and the kind of dash. So `B 1` and `b1` are the same, but `B-1` isn't. If an earlier release saved such a pair, each one's page warns of the other until they're merged or renumbered, and an edit of either is refused unless it changes the number to a free one.
 - A search finds a bridge by any of those spellings of its number, and the report form offers that bridge first.
 - A bridge isn't removed while it has a visit request.
 - A job lasts 1 to 52 whole weeks. It starts on the first day of one of the calendar's weeks, today or later, and no more than ten calendar years ahead. Jobs at one bridge may overlap.

@@ -34,6 +34,10 @@ pub fn Details.new(bridge: Bridge) -> Details {
   Details { name: bridge.name, number: bridge.number, route: bridge.route, county: bridge.county }
 }
 
+pub fn ListedBridge.new(db: State, id: Str) -> ListedBridge {
+  ListedBridge { id, details: Details(access.bridge(db, id)) }
+}
+
 fn Details.to_save(self) -> Bridge {
   Bridge { name: @name, number: @number, route: @route, county: @county }
 }
@@ -107,6 +111,15 @@ export query suggest(_user: User, db: State, typed: Text) -> List<ListedBridge> 
 
 export query details(_user: User, db: State, id: Text) -> Details { Details(access.bridge(db, id)) }
 
+// `twins` are the other bridges with this one's number, which an earlier release let in.
+pub data Listing { details: Details, twins: List<ListedBridge> }
+
+export query listing(_user: User, db: State, id: Text) -> Listing {
+  bridge = access.bridge(db, id)
+  others = numbered(db, bridge.number).filter(other => other != id)
+  Listing { details: Details(bridge), twins: others.map(other => ListedBridge(db, other)) }
+}
+
 // Returns the new bridge's id.
 export mutation add(edit db: State, edit tx: Tx, details: Details) -> Text {
   access.permit(tx, :keep_bridges)
@@ -132,7 +145,7 @@ export mutation update(edit db: State, edit tx: Tx, id: Text, change: Edit<Detai
 export mutation remove(edit db: State, edit tx: Tx, seen: Seen<ListedBridge>) {
   access.permit(tx, :keep_bridges)
   id = seen.value.id
-  seen.check_unchanged(ListedBridge { id, details: Details(access.bridge(db, id)) })
+  seen.check_unchanged(ListedBridge(db, id))
   if db.has_looks(id) {
     fail calls.invalid("This bridge has reports, so it stays on the list.")
   }

@@ -3,12 +3,12 @@ import icons { Icon }
 import ../../share/calendar { Observation, fold }
 import ../../share/weeks { Week, week_label }
 import ../../src/account
-import ../../src/bridges
+import ../../src/bridges { ListedBridge }
 import ../../src/history
 import ../../src/jobs
 import ../../src/looks
 import ../../src/visits
-import ./bridge_forms { whereabouts }
+import ./bridge_forms { name_and_number, whereabouts }
 import ./bridge_menu { BridgeMenu }
 import ./history_list { HistoryList }
 import ./jobs_screen { ConflictAlert, JobList }
@@ -22,11 +22,12 @@ import ./wheel_marks { PlanMarks }
 
 view BridgeScreen(id: Text, edit weeks: Text = "4") at "/bridges/{id}" in Shell {
   live duties = await Server.account.my_duties()
-  live details = await Server.bridges.details(id)
+  live listing = await Server.bridges.listing(id)
   live reports = await Server.looks.at_bridge(id)
   live asked_weeks = await Server.visits.asked_weeks(id)
   live jobs = await Server.jobs.unfinished(id)
   live events = await Server.history.at_bridge(id)
+  live details = @listing.details
   live observations =
     @reports.map(report => Observation { day: report.day, findings: report.counted })
   live calendar = fold(@observations)
@@ -43,6 +44,7 @@ view BridgeScreen(id: Text, edit weeks: Text = "4") at "/bridges/{id}" in Shell 
       <BridgeMenu id={id} details={@details} reports={@reports} duties={@duties}/>
     </div>
   </header>
+  for twin in @listing.twins { <TwinAlert twin={twin}/> }
   <ConflictAlert jobs={@jobs}/>
   <div class="bridge-top">
     <div class="stack">
@@ -88,4 +90,14 @@ view BridgeScreen(id: Text, edit weeks: Text = "4") at "/bridges/{id}" in Shell 
   if not @events.is_empty() {
     <section><h2>"History"</h2><HistoryList events={@events}/></section>
   }
+}
+
+view TwinAlert(twin: ListedBridge) {
+  <p class="alert warning twin" role="alert">
+    <Icon name={icons.triangle_alert}/>
+    <span>
+      <a href="/bridges/{twin.id}">{name_and_number(twin.details)}</a>
+      " has the same structure number, and its reports aren't on this calendar."
+    </span>
+  </p>
 }
