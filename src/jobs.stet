@@ -29,7 +29,7 @@ const max_years_ahead = 10
 
 // Whether this is the saved job, with a clash for just those of its weeks that aren't empty now.
 spec fn shows(db: State, shown: ListedJob, job: Job) -> Bool {
-  (shown.bridge_id, shown.start, shown.length) == (job.bridge_id, job.start, job.length)
+  (shown.bridge_id, shown.start, shown.length) == (db.kept_id(job.bridge_id), job.start, job.length)
     and every clash: Clash {
       shown.clashes.has(clash)
         == (job.span().has(clash.week)
@@ -93,7 +93,7 @@ fn unfinished_on(db: State, user: User, today: Date, bridge_id: Text?) -> List<L
   claim if succeeds {
     every id, job in db.jobs.contents() {
       if job.start.last_day(job.length) returns last and last >= today {
-        (bridge_id is not none and bridge_id != job.bridge_id)
+        (bridge_id is some(wanted) and not db.is_one_bridge(wanted, job.bridge_id))
           or any shown in result { shown.id == id }
       }
     }

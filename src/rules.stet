@@ -8,7 +8,7 @@ pub State is saved_state.Stored {
   staff_role = Role.biologist.rank()  // The lowest rank for an export that takes `Staff`.
 
   fn rules(before: State, after: State, edit tx: saved_state.Tx) {
-    State { names, bridges, history, looks, visit_requests, jobs } = after
+    State { names, bridges, merged_into: _, history, looks, visit_requests, jobs } = after
     is_office = tx.role >= Role.biologist.rank()
     is_biologist = tx.role == Role.biologist.rank()
 

@@ -24,6 +24,12 @@ pub BridgeIndexes is store.Indexes<Text, Bridge> {
   fn add_keys(edit self, _id: Text, bridge: Bridge) { @number.add(number_key(bridge.number)) }
 }
 
+pub data MergeIndexes { kept: store.Index<Text> }
+
+pub MergeIndexes is store.Indexes<Text, Text> {
+  fn add_keys(edit self, _duplicate_id: Text, kept_id: Text) { @kept.add(kept_id) }
+}
+
 // This has day numbers, since a proof can't follow a walk over dates.
 pub data JobIndexes { last_day: store.Index<Int> }
 
@@ -48,6 +54,10 @@ pub type State {
   // By user id. Show these to others, and not email addresses.
   pub names: store.Table<Text, UserName> = store.Table(),
   pub bridges: store.Table<Text, Bridge, store.InMemory, BridgeIndexes> = store.Table(),  // by id
+
+  // From a merged duplicate's id to that of the bridge that it's now part of. Its reports, jobs and
+  // history stay saved under its own id, since a bridge can have more than one change may write.
+  merged_into: store.Table<Text, Text, store.InMemory, MergeIndexes> = store.Table(),
 
   // By bridge id, and then by an id that sorts after those of earlier events.
   pub history: store.Table<(Text, Text), Event> = store.Table(),
@@ -87,12 +97,23 @@ pub fn State.jobs_ending_from(self, day_number: Int) -> List<(Text, Job)> {
   @jobs.all_by(it => it.last_day).from(day_number).to_list()
 }
 
+// ## Merged bridges
+
+// Returns the id that a bridge goes by now, which is its own unless it has been merged.
+pub fn State.kept_id(self, bridge_id: Str) -> Text { @merged_into.get(bridge_id) else bridge_id }
+
+pub fn State.is_one_bridge(self, id: Str, other_id: Str) -> Bool {
+  @kept_id(id) == @kept_id(other_id)
+}
+
 // ## The private table
 
 // Returns a bridge's looks by their ids, in the order that they were reported.
 pub fn State.looks_at(self, _reader: User, bridge_id: Str) -> List<(Text, Look)> {
   claim every (id, look) in result { @has_look(bridge_id, id, look) }
-  claim every key, look in @looks.contents() { key.0 != bridge_id or result.has((key.1, look)) }
+  claim every key, look in @looks.contents() {
+    not @is_one_bridge(key.0, bridge_id) or result.has((key.1, look))
+  }
 
   @looks.all().under(bridge_id).to_list().map(((key, look)) => (key.1, look))
 }
@@ -110,7 +131,11 @@ pub fn State.sightings(self, _reader: User, cursor: Str) -> store.Page<((Text, T
 }
 
 // This needs no User, since it says nothing of what was found.
-pub fn State.has_looks(self, bridge_id: Str) -> Bool { @looks.count_under(bridge_id) > 0 }
+pub fn State.has_looks(self, bridge_id: Str) -> Bool {
+  claim result == any key, _ in @looks.contents() { @is_one_bridge(key.0, bridge_id) }
+
+  @looks.count_under(bridge_id) > 0
+}
 
 pub fn State.look(self, _reader: User, bridge_id: Str, id: Str) -> Look? {
   @looks.get((bridge_id, id))
@@ -139,7 +164,7 @@ pub spec fn State.has_report(
   note: Str,
 ) -> Bool {
   any key, look in @looks.contents() {
-    key.0 == bridge_id
+    @is_one_bridge(key.0, bridge_id)
       and look.day == day
       and look.found == found
       and look.note.trim() == note.trim()
@@ -155,7 +180,9 @@ pub spec fn State.is_on_record(
   status: Status,
 ) -> Bool {
   any key, look in @looks.contents() {
-    key.0 == bridge_id and week_of(look.day) == week and look.counted.of(animal) == status
+    @is_one_bridge(key.0, bridge_id)
+      and week_of(look.day) == week
+      and look.counted.of(animal) == status
   }
 }
 
