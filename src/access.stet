@@ -23,8 +23,9 @@ pub fn permit(tx: Tx, duty: Duty) {
   if not may(tx.role, duty) { fail calls.forbidden(duty.refusal) }
 }
 
+// A merged duplicate's id leads to the bridge that was kept.
 pub fn bridge(db: State, id: Str) -> Bridge {
-  db.bridges.get(id) else fail calls.not_found("That bridge isn't on the list.")
+  db.bridges.get(db.kept_id(id)) else fail calls.not_found("That bridge isn't on the list.")
 }
 
 pub fn look(db: State, user: User, bridge_id: Str, id: Str) -> Look {

@@ -23,7 +23,7 @@ fn shown(deed: records.Deed) -> Deed {
 // Oldest first.
 export query at_bridge(_user: User, db: State, bridge_id: Text) -> List<PastEvent> {
   _ = access.bridge(db, bridge_id)
-  db.history.all().under(bridge_id).to_list().map((((_, id), event)) => PastEvent {
+  db.history_of(bridge_id).map((((_, id), event)) => PastEvent {
     id,
     deed: shown(event.deed),
     author: account.name_of(db, event.author_id),

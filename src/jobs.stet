@@ -59,7 +59,7 @@ fn listed(db: State, user: User, id: Str, job: Job) -> ListedJob {
 
   ListedJob {
     id,
-    bridge_id: job.bridge_id,
+    bridge_id: db.kept_id(job.bridge_id),
     bridge: Details(access.bridge(db, job.bridge_id)),
     title: job.title,
     start: job.start,
@@ -93,14 +93,15 @@ fn unfinished_on(db: State, user: User, today: Date, bridge_id: Text?) -> List<L
   claim if succeeds {
     every id, job in db.jobs.contents() {
       if job.start.last_day(job.length) returns last and last >= today {
-        (bridge_id is some(wanted) and not db.is_one_bridge(wanted, job.bridge_id))
+        (bridge_id is some(asked) and not db.is_one_bridge(asked, job.bridge_id))
           or any shown in result { shown.id == id }
       }
     }
   }
 
   rows = db.jobs_ending_from(today.day_number())
-  wanted = rows.filter(((_, job)) => bridge_id is none or bridge_id == job.bridge_id)
+  wanted =
+    rows.filter(((_, job)) => bridge_id is not some(id) or db.is_one_bridge(id, job.bridge_id))
   found = wanted.map(((id, job)) => listed(db, user, id, job))
   prove every (id, _) in wanted {
     any shown in found { shown.id == id }

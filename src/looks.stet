@@ -20,7 +20,8 @@ pub data Ruling { key animal: Animal, verdict: Verdict }
 
 pub data PastReview { rulings: List<Ruling>, reason: Text, reviewer: Text, at: Moment }
 
-// `offered` has the rulings that the reader may make.
+// `bridge_id` is the one that it was sent to, which may have been merged since. `offered` has the
+// rulings that the reader may make.
 pub data Report {
   key id: Text,
   bridge_id: Text,
@@ -77,10 +78,10 @@ export query at_bridge(user: User, db: State, bridge_id: Text) -> List<Report> {
   }
 
   _ = access.bridge(db, bridge_id)
-  db.looks_at(user, bridge_id).map(((id, look)) => Report(db, user, bridge_id, id, look))
+  db.looks_at(user, bridge_id).map(((key, look)) => Report(db, user, key.0, key.1, look))
 }
 
-pub data Sighting { bridge_name: Text, report: Report }
+pub data Sighting { bridge_id: Text, bridge_name: Text, report: Report }
 
 // `next` is what to pass as `before` for the following page, if there is one.
 pub data SightingPage { sightings: List<Sighting>, next: Text? }
@@ -88,6 +89,7 @@ pub data SightingPage { sightings: List<Sighting>, next: Text? }
 export query sightings(user: User, db: State, before: Text) -> SightingPage {
   page = db.sightings(user, before)
   found = page.items.map((((bridge_id, id), look)) => Sighting {
+    bridge_id: db.kept_id(bridge_id),
     bridge_name: access.bridge(db, bridge_id).name,
     report: Report(db, user, bridge_id, id, look),
   })

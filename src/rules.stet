@@ -128,7 +128,7 @@ pub State is saved_state.Stored {
     State { bridges, looks, visit_requests, .. } = after
 
     has_bridge = looks.all_changes(before.looks, (key, old_look, _) => {
-      old_look is not none or bridges.has(key.0)
+      old_look is not none or bridges.has(after.kept_id(key.0))
     })
 
     kept_has_bridge = checks.keeps_rule("a report is about a bridge on the list", has_bridge)

@@ -66,7 +66,7 @@ pub type State {
   // the methods that read it take a User, which a visitor's call doesn't have.
   looks: Looks = store.Table(),
 
-  // By bridge id and week.
+  // By bridge id and week. A merge moves these to the bridge that's kept.
   pub visit_requests: store.Table<(Text, Week), VisitRequest> = store.Table(),
   pub jobs: store.Table<Text, Job, store.InMemory, JobIndexes> = store.Table(),  // by id
 }
@@ -106,16 +106,40 @@ pub fn State.is_one_bridge(self, id: Str, other_id: Str) -> Bool {
   @kept_id(id) == @kept_id(other_id)
 }
 
-// ## The private table
+// Returns a bridge's id, and those of the duplicates that have been merged into it.
+fn State.ids_of(self, bridge_id: Str) -> List<Text> {
+  claim every id: Text { result.has(id) == @is_one_bridge(id, bridge_id) }
 
-// Returns a bridge's looks by their ids, in the order that they were reported.
-pub fn State.looks_at(self, _reader: User, bridge_id: Str) -> List<(Text, Look)> {
-  claim every (id, look) in result { @has_look(bridge_id, id, look) }
-  claim every key, look in @looks.contents() {
-    not @is_one_bridge(key.0, bridge_id) or result.has((key.1, look))
+  kept_id = @kept_id(bridge_id)
+  if @merged_into.has(kept_id) {
+    panic("a duplicate leads straight to the bridge that was kept")
   }
 
-  @looks.all().under(bridge_id).to_list().map(((key, look)) => (key.1, look))
+  [copy kept_id] + @merged_into.all_with_key(it => it.kept, kept_id).keys()
+}
+
+// Returns a bridge's events with their keys, oldest first.
+pub fn State.history_of(self, bridge_id: Str) -> List<((Text, Text), Event)> {
+  var rows = @ids_of(bridge_id).flat_map(id => @history.all().under(id).to_list())
+  rows.sort_by(((key, _)) => key.1[..])
+  rows
+}
+
+// ## The private table
+
+// Returns a bridge's looks with their keys, in the order that they were reported.
+pub fn State.looks_at(self, _reader: User, bridge_id: Str) -> List<((Text, Text), Look)> {
+  claim @are_looks_at(bridge_id, result)
+
+  var rows = @unsorted_looks(bridge_id)
+  rows.sort_by(((key, _)) => key.1[..])
+  rows
+}
+
+fn State.unsorted_looks(self, bridge_id: Str) -> List<((Text, Text), Look)> {
+  claim @are_looks_at(bridge_id, result)
+
+  @ids_of(bridge_id).flat_map(id => @looks.all().under(id).to_list())
 }
 
 pub fn State.calendar(self, _reader: User, bridge_id: Str) -> Calendar {
@@ -134,7 +158,7 @@ pub fn State.sightings(self, _reader: User, cursor: Str) -> store.Page<((Text, T
 pub fn State.has_looks(self, bridge_id: Str) -> Bool {
   claim result == any key, _ in @looks.contents() { @is_one_bridge(key.0, bridge_id) }
 
-  @looks.count_under(bridge_id) > 0
+  @ids_of(bridge_id).any(id => @looks.count_under(id) > 0)
 }
 
 pub fn State.look(self, _reader: User, bridge_id: Str, id: Str) -> Look? {
@@ -151,8 +175,12 @@ pub fn State.add_look(edit self, bridge_id: Str, id: Str, take look: Look) {
 
 // ## What the saved reports say
 
-pub spec fn State.has_look(self, bridge_id: Str, id: Str, look: Look) -> Bool {
-  @looks.row((bridge_id, id)) == look
+// Whether these are all of a bridge's looks, and no others.
+pub spec fn State.are_looks_at(self, bridge_id: Str, rows: [((Text, Text), Look)]) -> Bool {
+  (every (key, look) in rows { @is_one_bridge(key.0, bridge_id) and @looks.row(key) == look })
+    and every key, look in @looks.contents() {
+      if @is_one_bridge(key.0, bridge_id) { rows.has((key, look)) }
+    }
 }
 
 // Whether this was reported at this bridge, whatever has been decided about it since.
@@ -205,9 +233,8 @@ pub spec fn State.is_empty_throughout(self, job: Job) -> Bool {
 fn State.fold_looks(self, bridge_id: Str) -> Calendar {
   claim every week: Week { result.status(week) == @status_on_record(bridge_id, week) }
 
-  rows = @looks.all().under(bridge_id).to_list()
+  rows = @unsorted_looks(bridge_id)
   observations = rows.map(((_, look)) => look.observation())
-  prove every (key, look) in rows { key.0 == bridge_id and @looks.row(key) == look }
   prove every week: Week {
     every animal: Animal {
       every status: Status {

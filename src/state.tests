@@ -289,3 +289,31 @@ fn may_schedule(before: State, user_id: Str, week: Week, length: Length) -> Bool
   job = Job { bridge_id: "mill", title: "Paint", start, length, scheduled_by: user_id }
   is_allowed_from(before, user_id, current => current.jobs.put("1", job))
 }
+
+// ## Merged bridges
+
+// Mill Creek was listed twice, and Ann's sighting is under the entry that was merged into "kept".
+fn merged_state() -> State {
+  var sample = sample_state()
+  sample.bridges.remove("mill")
+  sample.bridges.insert("kept", numbered("B-01"))
+  sample.merged_into.insert("mill", "kept")
+  sample
+}
+
+test "a merged entry's reports count at the bridge that was kept, and at no other" {
+  var merged = merged_state()
+  merged.bridges.insert("otter", numbered("B-2"))
+  id = each("mill", "kept", "otter")
+  expect merged.has_looks(id) == (id != "otter")
+  expect merged.fold_looks(id).status(21) == if id == "otter" { :unchecked } else { :occupied }
+}
+
+test "a merged entry's reports keep an admin from editing or removing the bridge that was kept" {
+  user_id = each("bea", "ada")
+  expect (user_id == "bea") == is_allowed_from(merged_state(), user_id, current => {
+    current.edit_bridge(user_id, "kept", numbered("X-9"))
+  })
+
+  expect not is_allowed_from(merged_state(), user_id, current => current.bridges.remove("kept"))
+}

@@ -21,7 +21,7 @@ export query list(user: User, db: State) -> List<Visit> {
 }
 
 export query asked_weeks(_user: User, db: State, bridge_id: Text) -> List<Week> {
-  db.visit_requests.all().under(bridge_id).keys().map(key => key.1)
+  db.visit_requests.all().under(db.kept_id(bridge_id)).keys().map(key => key.1)
 }
 
 export mutation ask(user: User, edit db: State, edit tx: Tx, bridge_id: Text, week: Week) {
@@ -32,11 +32,12 @@ export mutation ask(user: User, edit db: State, edit tx: Tx, bridge_id: Text, we
     fail calls.invalid("That week has already been found {status.name}.")
   }
 
-  db.visit_requests.put((bridge_id, week), VisitRequest { asked_by: tx.user_id, asked_at: tx.now })
+  request = VisitRequest { asked_by: tx.user_id, asked_at: tx.now }
+  db.visit_requests.put((db.kept_id(bridge_id), week), request)
 }
 
 // Cancels a request, or clears away one that's been answered.
 export mutation remove(edit db: State, edit tx: Tx, bridge_id: Text, week: Week) {
   access.permit(tx, :plan)
-  db.visit_requests.remove((bridge_id, week))
+  db.visit_requests.remove((db.kept_id(bridge_id), week))
 }

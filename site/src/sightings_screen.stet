@@ -37,7 +37,7 @@ view SightingRow(sighting: Sighting) {
 
   <li class="sighting">
     <div>
-      <a href="/bridges/{@report.bridge_id}">{sighting.bridge_name}</a>
+      <a href="/bridges/{sighting.bridge_id}">{sighting.bridge_name}</a>
       <small>"{locale.date(@report.day)} · {@report.reporter}"</small>
       if not @report.note.is_blank() { <p>{@report.note}</p> }
     </div>
