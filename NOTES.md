@@ -12,7 +12,7 @@ There are none.
 | Report a look | yes | yes | yes |
 | Withdraw an "empty" | their own | anyone's | their own |
 | Dismiss a sighting, or restore anything | | yes | |
-| Ask for a visit, schedule a job, import past looks | | yes | |
+| Ask for a visit, schedule a job, import past looks, merge bridges | | yes | |
 | Add a bridge, or edit or remove one that has no reports | | yes | yes |
 | Edit a bridge that has reports | | yes | |
 | See email addresses, invite and disable field staff | | yes | yes |
@@ -29,10 +29,11 @@ People join by invitation only. Someone who isn't signed in sees nothing, since 
 - A report is never edited or deleted. Every dismissal, withdrawal and restoration stays on it, with who made it and when.
 - A review's verdicts are just what it changed, for each animal. So a sighting only stops counting under a review that dismisses it.
 - Nobody reports in someone else's name, or for a day that hasn't come.
-- A bridge that has reports is never removed.
 
 ### Bridges
 - Every edit of a bridge stays on its page for everyone, with the old and new values, who made it and when. A save that changes nothing isn't an edit.
+- A merge is the only way that a bridge with reports leaves the list. It needs a reason, is shown in the history, and can't be undone.
+- A merge loses nothing. The duplicate's reports, reviews, visits, jobs and history belong to the kept bridge, whose calendar is just what both bridges' reports make together.
 
 ### The calendar
 - A week in which birds or bats were seen, in any year, stays occupied however often it's found empty. Only dismissing every such sighting changes that.
@@ -56,6 +57,7 @@ People join by invitation only. Someone who isn't signed in sees nothing, since 
 - No bridge is given a structure number that another has, ignoring case, all spacing, invisible characters and the kind of dash. So `B 1` and `b1` are the same, but `B-1` isn't. If an earlier release saved such a pair, each one's page warns of the other until they're merged or renumbered, and an edit of either is refused unless it changes the number to a free one.
 - A search finds a bridge by any of those spellings of its number, and the report form offers that bridge first.
 - A bridge isn't removed while it has a visit request.
+- Before a merge, the biologist sees both names and numbers, and the kept bridge's weeks that would change. If any of that has changed by the time she confirms, she's asked again. A job's conflict doesn't stop a merge, and a visit that's wanted at both in one week is listed once.
 - A job lasts 1 to 52 whole weeks. It starts on the first day of one of the calendar's weeks, today or later, and no more than ten calendar years ahead. Jobs at one bridge may overlap.
 - A sighting is always saved, even in a scheduled job's weeks. The job then shows a conflict until the biologist cancels it or dismisses the sighting. So does a job whose week is no longer checked. A job leaves the lists after its last day.
 - A visit is wanted, year after year, until reports make its week empty or occupied, or the biologist cancels it. It's then shown as answered until the biologist clears it.

@@ -10,12 +10,13 @@ pub table Duty | refusal: Str {
   plan         | "Only the biologist can plan visits and jobs."
   import_looks | "Only the biologist can import past looks."
   edit_reported_bridges | "This bridge has reports, so only the biologist can edit it."
+  merge_bridges | "Only the biologist can merge bridges."
 }
 
 pub fn may(rank: Int, duty: Duty) -> Bool {
   match duty {
     :keep_bridges => rank >= Role.biologist.rank()
-    :plan | :import_looks | :edit_reported_bridges => is_biologist(rank)
+    :plan | :import_looks | :edit_reported_bridges | :merge_bridges => is_biologist(rank)
   }
 }
 
@@ -26,6 +27,12 @@ pub fn permit(tx: Tx, duty: Duty) {
 // A merged duplicate's id leads to the bridge that was kept.
 pub fn bridge(db: State, id: Str) -> Bridge {
   db.bridges.get(db.kept_id(id)) else fail calls.not_found("That bridge isn't on the list.")
+}
+
+// For a change to the list itself, where a duplicate's id mustn't stand for the kept bridge.
+pub fn entry(db: State, id: Str) -> Bridge {
+  if db.is_merged(id) { fail calls.invalid("That bridge has been merged into another.") }
+  bridge(db, id)
 }
 
 pub fn look(db: State, user: User, bridge_id: Str, id: Str) -> Look {

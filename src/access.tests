@@ -23,6 +23,7 @@ test "each route keeps users apart" with scenarios {
     :shared("/_calls/history/*"),
     :shared("/_calls/jobs/*"),
     :shared("/_calls/looks/*"),
+    :shared("/_calls/merges/*"),
     :shared("/_calls/reviews/*"),
     :shared("/_calls/visits/*"),
   ])
@@ -97,7 +98,7 @@ const only_for_admins = """
   """
 
 const only_for_biologists = """
-  /_calls/jobs/* /_calls/visits/* /_calls/looks/add_past
+  /_calls/jobs/* /_calls/visits/* /_calls/looks/add_past /_calls/merges/merge
   except /_calls/jobs/unfinished /_calls/visits/list /_calls/visits/asked_weeks
   """
 
@@ -109,7 +110,7 @@ const only_for_the_office = """
 // `leavers` lets someone who has left use what's `:shared`, so they're also refused all of this.
 const only_for_members = """
   /_calls/bridges/* /_calls/jobs/* /_calls/looks/* /_calls/reviews/* /_calls/visits/*
-  /_calls/people/* /_calls/history/*
+  /_calls/people/* /_calls/history/* /_calls/merges/*
   """
 
 // This is called for each of two users, on one server. If the test can't make an export work, it

@@ -35,7 +35,7 @@ pub fn Details.new(bridge: Bridge) -> Details {
 }
 
 pub fn ListedBridge.new(db: State, id: Str) -> ListedBridge {
-  ListedBridge { id, details: Details(access.bridge(db, id)) }
+  ListedBridge { id, details: Details(access.entry(db, id)) }
 }
 
 fn Details.to_save(self) -> Bridge {
@@ -116,7 +116,7 @@ pub data Listing { details: Details, twins: List<ListedBridge> }
 
 export query listing(_user: User, db: State, id: Text) -> Listing {
   bridge = access.bridge(db, id)
-  others = numbered(db, bridge.number).filter(other => other != id)
+  others = numbered(db, bridge.number).filter(other => other != db.kept_id(id))
   Listing { details: Details(bridge), twins: others.map(other => ListedBridge(db, other)) }
 }
 
@@ -131,8 +131,8 @@ export mutation add(edit db: State, edit tx: Tx, details: Details) -> Text {
 
 export mutation update(edit db: State, edit tx: Tx, id: Text, change: Edit<Details>) -> Details {
   access.permit(tx, :keep_bridges)
+  was = access.entry(db, id)
   if db.has_looks(id) { access.permit(tx, :edit_reported_bridges) }
-  was = access.bridge(db, id)
   edited = change.over(Details(was))
   now = edited.to_save()
   db.bridges.put(id, now)

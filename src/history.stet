@@ -6,7 +6,7 @@ import ./bridges { Details }
 import ./records { Event }
 import ./state { State }
 
-pub type Deed = edited(was: Details, now: Details)
+pub type Deed = edited(was: Details, now: Details) | merged(duplicate: Details, kept: Details, reason: Text)
 
 pub data PastEvent { key id: Text, deed: Deed, author: Text, at: Moment }
 
@@ -17,6 +17,7 @@ pub fn record(edit db: State, edit tx: Tx, bridge_id: Str, take deed: records.De
 fn shown(deed: records.Deed) -> Deed {
   match deed {
     :edited(was, now) => :edited(Details(was), Details(now))
+    :merged(duplicate, kept, reason) => :merged(Details(duplicate), Details(kept), reason)
   }
 }
 

@@ -1,12 +1,29 @@
+import calls { ExportCall }
 import test_tabs { BrowserTab, css, role }
-import server/scenarios
+import extra/data_table { Query }
+import server/scenarios { TestClient, kill, start }
+import ./account { signed_in }
+import ./history { edit_bridge }
+import ./reviews { reviewing }
 import ../share/weeks { date }
 import ./bridges { add_bridge }
 import ./jobs { NewJob }
 import ./looks { Office, open_office, reporting, rings }
-import ./main { play }
+import ./main { play, play_after_upgrade }
+import ./people { invited }
+import ./visits
 
 with scenarios
+
+// The call that `reader` would send, having seen the preview.
+pub fn merging(reader: TestClient, duplicate_id: Str, kept_id: Str) -> ExportCall<()> {
+  shown = reader.send(Server.merges.preview(kept_id, duplicate_id))
+  Server.merges.merge(Seen.of(shown), "Listed twice")
+}
+
+pub fn merge_into(biologist: TestClient, duplicate_id: Str, kept_id: Str) {
+  biologist.send(merging(biologist, duplicate_id, kept_id))
+}
 
 // Returns the ids of 041-0227, which has bats from June 4, and of 41-0227, which has a job then.
 fn Office.list_twice(self) -> (Text, Text) {
@@ -49,5 +66,101 @@ test "the biologist sees what a merge would change, and the job in the bats' wee
       "bea merged Sandy Fork · 41-0227 into Sand Fork · 041-0227 A zero was dropped "
         + "Mar 1, 2027, 9:00 AM",
     ]
+  })
+}
+
+test "the calendar is the same whichever is kept, and the duplicate leaves every list" {
+  play(() => {
+    office = open_office()
+    (first, second) = office.list_twice()
+    (kept, duplicate) = if each(true, false) { (first, second) } else { (second, first) }
+    merge_into(office.bea, duplicate, kept)
+    kill()
+    start([])
+
+    [listed] = office.ann.send(Server.bridges.list(Query { search: "fork" })).rows else never
+    expect listed.id == kept and listed.last_look == date("2026-06-19")
+    expect [22, 23, 24].map(week => listed.calendar.status(week)) == [:occupied, :empty, :empty]
+    expect listed.calendar.count(:unchecked) == 49
+    expect office.ann.send(Server.bridges.suggest("fork")).map(it => it.id) == [kept]
+    expect office.ann.send(Server.looks.at_bridge(kept)).map(it => "{it.day}")
+      == ["2025-06-04", "2025-06-18", "2026-06-05", "2026-06-12", "2026-06-19"]
+    expect office.ann.send(Server.jobs.unfinished(kept))
+        .map(it => (it.bridge_id, it.bridge, it.clashes.size))
+      == [(kept, listed.details, 1)]
+    expect office.ann.send(Server.looks.sightings("")).sightings
+        .map(it => (it.bridge_id, it.bridge_name))
+      == [(kept, listed.details.name)]
+  })
+}
+
+test "a merge is refused to anyone else, with no reason, or into the same bridge" {
+  play(() => {
+    office = open_office()
+    (first, second) = office.list_twice()
+    for person in [copy office.ann, signed_in("admin")] {
+      expect person.send(merging(person, second, first)) fails e
+        and e.message == "Only the biologist can merge bridges."
+    }
+
+    shown = office.bea.send(Server.merges.preview(first, second))
+    itself = Seen.of(Preview { kept: shown.kept, duplicate: shown.kept, changes: [] })
+    expect office.bea.send(Server.merges.merge(itself, "Why not")) fails e
+      and e.message == "A bridge can't be merged into itself."
+
+    call = merging(office.bea, second, first)
+    expect office.bea.post(call.path, call.body.replace("Listed twice", " "))
+      .contains("Say why, in up to 500 characters.")
+    expect office.ann.send(Server.bridges.list(Query {})).total == 3
+  })
+}
+
+test "a dismissed sighting keeps its review through a merge, and a shared visit is listed once" {
+  play(() => {
+    office = open_office()
+    twin = add_bridge(office.bea, "Mill Creek", "B-01")
+    office.ann.send(reporting(twin, "2025-06-04", :empty, :occupied))
+    office.bea.send(reviewing(office.bea.send(Server.looks.at_bridge(twin))[0], bats: :dismiss))
+    for (id, week) in [(copy twin, 39), (copy office.bridge_id, 39), (copy twin, 40)] {
+      office.bea.send(Server.visits.ask(id, week))
+    }
+
+    merge_into(office.bea, twin, office.bridge_id)
+    [report] = office.reports() else never
+    expect report.counted.bats == :unchecked and report.reporter == "ann"
+    expect report.reviews.map(it => (it.reviewer, it.reason)) == [("bea", "A mistake")]
+    expect office.ann.send(Server.visits.list()).map(it => (it.bridge_id, it.week))
+      == [(office.bridge_id, 39), (office.bridge_id, 40)]
+
+    office.bea.send(reviewing(report, bats: :restore))
+    expect office.ann.send(Server.bridges.list(Query {})).rows[0].calendar.status(22) == :occupied
+  })
+}
+
+test "a merge is refused if the weeks or the names are no longer those that were shown" {
+  play(() => {
+    office = open_office()
+    (first, second) = office.list_twice()
+    late = merging(office.bea, second, first)
+    if each(true, false) {
+      office.ann.send(reporting(second, "2026-06-12", :occupied, :empty))
+    } else {
+      edit_bridge(office.bea, second, details => { details.number = "X-9" })
+    }
+
+    expect office.bea.send(late) fails e and e.code == "changed_elsewhere"
+  })
+}
+
+test "twins stop warning once they're merged, and the kept one can then be renamed" with test_tabs {
+  play_after_upgrade(["B 1", "B1"], () => {
+    (bea, _) = invited("bea", :biologist)
+    expect edit_bridge(bea, "0", details => { details.name = "Mill Creek" }) fails e
+      and e.field == "number"
+    merge_into(bea, "1", "0")
+    edit_bridge(bea, "0", details => { details.name = "Mill Creek" })
+    tab = bea.open_tab("/bridges/0")
+    expect tab.texts(css("main > header hgroup")) == ["Mill Creek B 1"]
+    expect tab.count(css(".twin")) == 0
   })
 }

@@ -16,7 +16,7 @@ pub type Place = Text where it.char_count() <= 60, "Keep this to 60 characters."
 
 pub data Bridge { name: Title, number: BridgeNumber, route: Place, county: Place }
 
-pub type Deed = edited(was: Bridge, now: Bridge)
+pub type Deed = edited(was: Bridge, now: Bridge) | merged(duplicate: Bridge, kept: Bridge, Reason)
 
 // An entry in a bridge's history.
 pub data Event { deed: Deed, author_id: Text, at: Moment }

@@ -7,6 +7,7 @@ import ./bridges
 import ./history
 import ./jobs
 import ./looks
+import ./merges
 import ./people
 import ./reset
 import ./reviews
@@ -26,6 +27,7 @@ pub fn add(edit router: backend.Router) {
   bridges.add_routes(edit router)
   history.add_routes(edit router)
   jobs.add_routes(edit router)
+  merges.add_routes(edit router)
   people.add_routes(edit router)
   reset.add_routes(edit router)
   reviews.add_routes(edit router)

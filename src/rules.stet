@@ -8,7 +8,7 @@ pub State is saved_state.Stored {
   staff_role = Role.biologist.rank()  // The lowest rank for an export that takes `Staff`.
 
   fn rules(before: State, after: State, edit tx: saved_state.Tx) {
-    State { names, bridges, merged_into: _, history, looks, visit_requests, jobs } = after
+    State { names, bridges, merged_into, history, looks, visit_requests, jobs } = after
     is_office = tx.role >= Role.biologist.rank()
     is_biologist = tx.role == Role.biologist.rank()
 
@@ -29,7 +29,7 @@ pub State is saved_state.Stored {
 
     edits_are_recorded = bridges.all_changes(before.bridges, (id, old_bridge, new_bridge) => {
       (some(was), some(now)) = (old_bridge, new_bridge) else return true
-      was == now or adds_to_history(before, after, id, :edited(was, now))
+      was == now or adds_to_history(before, after, id, deed => deed == :edited(was, now))
     })
 
     kept_edits = tx.keeps_rule("every edit of a bridge is recorded", edits_are_recorded)
@@ -42,6 +42,23 @@ pub State is saved_state.Stored {
 
     kept_history = tx.keeps_rule("the history is signed, and never changed", history_is_signed)
     proved require kept_history
+
+    biologist_merges = merged_into.all_changes(before.merged_into, (_, _, _) => is_biologist)
+    kept_merges = tx.keeps_rule("only the biologist merges bridges", biologist_merges)
+    proved require kept_merges
+
+    // A duplicate only moves on when the bridge that it's part of is merged in turn.
+    merges_stand = merged_into.all_changes(before.merged_into, (id, old_target, new_target) => {
+      target = new_target else return false
+      if old_target is some(earlier) {
+        after.kept_id(earlier) == target
+      } else {
+        records_merge(before, after, id, target)
+      }
+    })
+
+    kept_merges_stand = tx.keeps_rule("a merge is recorded, and never undone", merges_stand)
+    proved require kept_merges_stand
 
     numbers_differ = bridges.all_new_values(
       before.bridges,
@@ -92,6 +109,7 @@ pub State is saved_state.Stored {
     // What those three rules are for. The lemma goes on from here to whole weeks.
     if not tx.skips_proof {
       proved require sightings_stand_or_are_dismissed(before, after, tx.user_id, is_biologist)
+      proved require keeps_together(before, after)
     }
 
     only_withdraws = looks.all_changes(before.looks, (_, old_look, new_look) => {
@@ -125,7 +143,19 @@ pub State is saved_state.Stored {
   }
 
   fn invariants(before: State, after: State, edit checks: saved_state.Checks) {
-    State { bridges, looks, visit_requests, .. } = after
+    State { bridges, merged_into, looks, visit_requests, .. } = after
+
+    // An id that led to another merged one would leave its reports off every calendar.
+    leads_straight = merged_into.all_changes(before.merged_into, (id, _, new_target) => {
+      target = new_target else return true
+      not bridges.has(id)
+        and not after.is_merged(target)
+        and merged_into.count_by(it => it.kept, id) == 0
+    })
+
+    kept_straight =
+      checks.keeps_rule("a duplicate leaves the list, and leads to the kept bridge", leads_straight)
+    proved require kept_straight
 
     has_bridge = looks.all_changes(before.looks, (key, old_look, _) => {
       old_look is not none or bridges.has(after.kept_id(key.0))
@@ -134,9 +164,12 @@ pub State is saved_state.Stored {
     kept_has_bridge = checks.keeps_rule("a report is about a bridge on the list", has_bridge)
     proved require kept_has_bridge
 
-    is_unreported =
-      bridges.all_changes(before.bridges, (id, _, _) => bridges.has(id) or not after.has_looks(id))
-    kept_reported = checks.keeps_rule("a bridge that has reports is never removed", is_unreported)
+    is_unreported = bridges.all_changes(
+      before.bridges,
+      (id, _, _) => bridges.has(after.kept_id(id)) or not after.has_looks(id),
+    )
+    kept_reported =
+      checks.keeps_rule("a bridge that has reports only leaves by a merge", is_unreported)
     proved require kept_reported
 
     // One request for a bridge that's gone would stop the list of visits for everyone.
@@ -154,9 +187,17 @@ pub State is saved_state.Stored {
   }
 }
 
-fn adds_to_history(before: State, after: State, bridge_id: Str, deed: Deed) -> Bool {
+fn adds_to_history(before: State, after: State, bridge_id: Str, is_it: fn(Deed) -> Bool) -> Bool {
   events = after.history.all().under(bridge_id).to_list()
-  events.any(((key, event)) => event.deed == deed and not before.history.has(key))
+  events.any(((key, event)) => is_it(event.deed) and not before.history.has(key))
+}
+
+fn records_merge(before: State, after: State, duplicate_id: Str, kept_id: Str) -> Bool {
+  adds_to_history(before, after, duplicate_id, deed => {
+    deed is :merged(duplicate, kept, _)
+      and before.bridges.get(duplicate_id) == duplicate
+      and before.bridges.get(kept_id) == kept
+  })
 }
 
 fn is_new(look: Look) -> Bool { look.counted == look.found and look.reviews.is_empty() }
@@ -208,6 +249,15 @@ spec fn sightings_stand_or_are_dismissed(
   }
 }
 
+// Whether each report is still at every bridge that it was at.
+spec fn keeps_together(before: State, after: State) -> Bool {
+  every id: Text {
+    every other_id: Text {
+      if before.is_one_bridge(id, other_id) { after.is_one_bridge(id, other_id) }
+    }
+  }
+}
+
 spec fn has_dismissal(look: Look, user_id: Str, animal: Animal) -> Bool {
   look.reviews.last() is some(review)
     and review.reviewer_id == user_id
@@ -224,12 +274,13 @@ pub proof fn occupied_weeks_stay_occupied(
   week: Week,
 ) {
   require sightings_stand_or_are_dismissed(before, after, user_id, is_biologist)
+  require keeps_together(before, after)
   require before.status_on_record(bridge_id, week) == :occupied
   require after.status_on_record(bridge_id, week) != :occupied
   claim is_biologist
   claim every key, earlier in before.looks.contents() {
     every animal: Animal {
-      if key.0 == bridge_id
+      if before.is_one_bridge(key.0, bridge_id)
           and week_of(earlier.day) == week
           and earlier.counted.of(animal) == :occupied {
         after.looks.row(key) is some(look) and has_dismissal(look, user_id, animal)

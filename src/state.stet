@@ -7,7 +7,7 @@ import server/backend { User }
 import server/members
 import server/saved_state
 import server/store
-import ../share/calendar { Animal, Calendar, Findings, Status, fold, was_found }
+import ../share/calendar { Animal, Calendar, Findings, Observation, Status, fold, was_found }
 import ../share/weeks { Week, week_of }
 import ./records { Bridge, Deed, Event, Job, Look, Verdict, VisitRequest, number_key }
 import ./roles { Role }
@@ -106,12 +106,20 @@ pub fn State.is_one_bridge(self, id: Str, other_id: Str) -> Bool {
   @kept_id(id) == @kept_id(other_id)
 }
 
+pub fn State.is_merged(self, bridge_id: Str) -> Bool { @merged_into.has(bridge_id) }
+
+// Takes a duplicate off the list. Its id leads to the kept bridge, as do those that led to it.
+pub fn State.merge_bridge(edit self, duplicate_id: Str, kept_id: Str) {
+  for id in @ids_of(duplicate_id) { @merged_into.put(id, kept_id) }
+  @bridges.remove(duplicate_id)
+}
+
 // Returns a bridge's id, and those of the duplicates that have been merged into it.
 fn State.ids_of(self, bridge_id: Str) -> List<Text> {
   claim every id: Text { result.has(id) == @is_one_bridge(id, bridge_id) }
 
   kept_id = @kept_id(bridge_id)
-  if @merged_into.has(kept_id) {
+  if @is_merged(kept_id) {
     panic("a duplicate leads straight to the bridge that was kept")
   }
 
@@ -146,6 +154,10 @@ pub fn State.calendar(self, _reader: User, bridge_id: Str) -> Calendar {
   claim every week: Week { result.status(week) == @status_on_record(bridge_id, week) }
 
   @fold_looks(bridge_id)
+}
+
+pub fn State.observations(self, _reader: User, bridge_id: Str) -> List<Observation> {
+  @observe_looks(bridge_id)
 }
 
 // Returns a page of the looks that found an animal, with their keys, from the latest reported.
@@ -230,12 +242,9 @@ pub spec fn State.is_empty_throughout(self, job: Job) -> Bool {
   }
 }
 
-fn State.fold_looks(self, bridge_id: Str) -> Calendar {
-  claim every week: Week { result.status(week) == @status_on_record(bridge_id, week) }
-
-  rows = @unsorted_looks(bridge_id)
-  observations = rows.map(((_, look)) => look.observation())
-  prove every week: Week {
+// Whether these say just what the bridge's saved looks do.
+spec fn State.says_the_same(self, bridge_id: Str, observations: [Observation]) -> Bool {
+  every week: Week {
     every animal: Animal {
       every status: Status {
         was_found(observations, week, animal, status)
@@ -243,6 +252,16 @@ fn State.fold_looks(self, bridge_id: Str) -> Calendar {
       }
     }
   }
+}
 
-  fold(observations)
+fn State.observe_looks(self, bridge_id: Str) -> List<Observation> {
+  claim @says_the_same(bridge_id, result)
+
+  @unsorted_looks(bridge_id).map(((_, look)) => look.observation())
+}
+
+fn State.fold_looks(self, bridge_id: Str) -> Calendar {
+  claim every week: Week { result.status(week) == @status_on_record(bridge_id, week) }
+
+  fold(@observe_looks(bridge_id))
 }

@@ -241,7 +241,7 @@ test "a report is about a bridge on the list" {
   expect not is_allowed("ann", current => current.add_look("otter", "2", look_by("ann")))
 }
 
-test "a bridge that has reports is never removed" {
+test "a bridge that has reports isn't simply removed" {
   expect not is_allowed(each("bea", "ada"), current => current.bridges.remove("mill"))
 }
 
@@ -316,4 +316,40 @@ test "a merged entry's reports keep an admin from editing or removing the bridge
   })
 
   expect not is_allowed_from(merged_state(), user_id, current => current.bridges.remove("kept"))
+}
+
+// Merges one bridge into another, and records that as the rules ask.
+fn State.merge_as(edit self, user_id: Str, id: Str, kept_id: Str) {
+  (some(duplicate), some(kept)) = (@bridges.get(id), @bridges.get(kept_id)) else panic("not listed")
+  @history.put((id, "new"), event(user_id, :merged(duplicate, kept, "Listed twice")))
+  @merge_bridge(id, kept_id)
+}
+
+test "only the biologist merges bridges, even those with no reports" {
+  var before = State {}
+  before.bridges.insert("mill", mill_creek())
+  before.bridges.insert("otter", numbered("B-2"))
+  user_id = each("ann", "bea", "ada")
+  expect (user_id == "bea")
+    == is_allowed_from(before, user_id, current => current.merge_as(user_id, "mill", "otter"))
+}
+
+type Slip = no_slip | unrecorded | still_listed | left_behind | sent_elsewhere | undone
+
+test "a merge is recorded, takes the earlier duplicates along, and is never undone" {
+  var before = merged_state()
+  before.bridges.insert("otter", numbered("B-2"))
+  before.bridges.insert("alder", numbered("B-3"))
+  slip = each(Slip.no_slip, :unrecorded, :still_listed, :left_behind, :sent_elsewhere, :undone)
+  expect (slip == :no_slip) == is_allowed_from(before, "bea", current => {
+    current.merge_as("bea", "kept", "otter")
+    match slip {
+      :no_slip => {}
+      :unrecorded => current.history.remove(("kept", "new"))
+      :still_listed => current.bridges.put("kept", numbered("B-01"))
+      :left_behind => current.merged_into.put("mill", "kept")
+      :sent_elsewhere => current.merged_into.put("mill", "alder")
+      :undone => current.merged_into.remove("mill")
+    }
+  })
 }

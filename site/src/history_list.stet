@@ -14,6 +14,10 @@ pub view HistoryList(events: List<PastEvent>) {
               "{event.author} edited {name_and_number(was)}"
               for change in changes(was, now) { <small>{change}</small> }
             }
+            :merged(duplicate, kept, reason) => {
+              "{event.author} merged {name_and_number(duplicate)} into {name_and_number(kept)}"
+              <small>{reason}</small>
+            }
           }
         </div>
         <small>{locale.date_time(event.at)}</small>
