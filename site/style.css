@@ -42,6 +42,11 @@ main > .alert { max-width: none; margin-bottom: .75rem }
 .import { width: 38rem }
 .import .empty { padding-block: 1.25rem }
 .import pre { text-align: start }
+.merge { width: 34rem }
+.merge :is(dl, dd, form > p) { margin: 0 }
+.merge dt { color: var(--muted-foreground) }
+.merge dd { font-weight: 600; overflow-wrap: anywhere }
+.events li > div { min-width: 0; overflow-wrap: anywhere }
 .hub-title { font-family: var(--font-heading); font-size: 1.35em }
 .hub-line { display: flex; align-items: center; gap: .5em; width: 7.5em }
 #reports { outline: none; scroll-margin-top: 5rem }

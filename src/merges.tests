@@ -1,7 +1,7 @@
 import calls { ExportCall }
 import test_tabs { BrowserTab, css, role }
 import extra/data_table { Query }
-import server/scenarios { TestClient, kill, start }
+import server/scenarios { TestClient, kill, start, wait }
 import ./account { signed_in }
 import ./history { edit_bridge }
 import ./reviews { reviewing }
@@ -59,6 +59,7 @@ test "the biologist sees what a merge would change, and the job in the bats' wee
 
     tab.type("Why?", "A zero was dropped")
     tab.click("Merge")
+    expect tab.count(css("dialog")) == 0
     expect tab.count(css("tbody tr")) == 5 and rings(tab, 22)[0] == "occupied"
     expect tab.texts(css(".windows strong")) == ["Jun 11 – Jun 24"]
     expect tab.texts(css(".jobs .badge")) == ["Conflict"]
@@ -162,5 +163,23 @@ test "twins stop warning once they're merged, and the kept one can then be renam
     tab = bea.open_tab("/bridges/0")
     expect tab.texts(css("main > header hgroup")) == ["Mill Creek B 1"]
     expect tab.count(css(".twin")) == 0
+  })
+}
+
+test "a sighting that comes in while the preview is open is shown before the merge goes ahead"
+    with test_tabs {
+  play(() => {
+    office = open_office()
+    (first, second) = office.list_twice()
+    tab = office.bea.open_tab("/bridges/{first}")
+    choose_duplicate(tab, "sand", "Sandy Fork · 41-0227")
+    tab.type("Why?", "A zero was dropped")
+    office.ann.send(reporting(second, "2026-06-12", :occupied, :empty))
+    wait(5s)
+    tab.click("Merge")
+    expect tab.texts(css(".week-changes li"))[0] == "Jun 11 – Jun 17 Unchecked → Occupied"
+    expect office.ann.send(Server.bridges.suggest("sand")).size == 2
+    tab.click("Merge")
+    expect office.ann.send(Server.bridges.suggest("sand")).size == 1
   })
 }

@@ -10,12 +10,14 @@ import ../../src/bridges { Details, ListedBridge }
 import ../../src/looks { Report }
 import ./bridge_forms { EditBridgeDialog }
 import ./import_dialog { ImportDialog }
+import ./merge_dialog { MergeDialog }
 import ./spreadsheet { write_reports }
 
 pub view BridgeMenu(id: Text, details: Details, reports: List<Report>, duties: List<Duty>) {
   live decision = calls.deciding_on(ListedBridge { id, details })
   var is_editing = false
   var is_importing = false
+  var is_merging = false
 
   fn download() {
     Files.download(File([write_reports(reports)], "{details.number} reports.csv"))
@@ -40,6 +42,9 @@ pub view BridgeMenu(id: Text, details: Details, reports: List<Report>, duties: L
     if duties.has(if reports.is_empty() { :keep_bridges } else { :edit_reported_bridges }) {
       <menus.MenuItem on.click={@is_editing = true}>"Edit details"</menus.MenuItem>
     }
+    if duties.has(:merge_bridges) {
+      <menus.MenuItem on.click={@is_merging = true}>"Merge a duplicate"</menus.MenuItem>
+    }
     if duties.has(:keep_bridges) and reports.is_empty() {
       <menus.MenuItem on.click={remove()}>"Remove this bridge"</menus.MenuItem>
     }
@@ -47,6 +52,7 @@ pub view BridgeMenu(id: Text, details: Details, reports: List<Report>, duties: L
   if @is_importing {
     <ImportDialog bridge_id={id} bridge_name={details.name} on.close={@is_importing = false}/>
   }
+  if @is_merging { <MergeDialog kept_id={id} on.close={@is_merging = false}/> }
   if @is_editing {
     <EditBridgeDialog id={id} details={details} on.close={@is_editing = false}/>
   }
