@@ -58,6 +58,8 @@ People join by invitation only. Someone who isn't signed in sees nothing, since 
 - A search finds a bridge by any of those spellings of its number, and the report form offers that bridge first.
 - A bridge isn't removed while it has a visit request.
 - Before a merge, the biologist sees both names and numbers, and the kept bridge's weeks that would change. If any of that has changed by the time she confirms, she's asked again. A job's conflict doesn't stop a merge, and a visit that's wanted at both in one week is listed once.
+- A merged duplicate's number is free. Its link, and an unsent look for it, lead to the kept bridge, also after further merges. The kept bridge's report form links to such a look.
+- A kept bridge can still be removed if neither entry had a report, and the duplicate's link then leads nowhere.
 - A job lasts 1 to 52 whole weeks. It starts on the first day of one of the calendar's weeks, today or later, and no more than ten calendar years ahead. Jobs at one bridge may overlap.
 - A sighting is always saved, even in a scheduled job's weeks. The job then shows a conflict until the biologist cancels it or dismisses the sighting. So does a job whose week is no longer checked. A job leaves the lists after its last day.
 - A visit is wanted, year after year, until reports make its week empty or occupied, or the biologist cancels it. It's then shown as answered until the biologist clears it.

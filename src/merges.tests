@@ -1,7 +1,7 @@
 import calls { ExportCall }
 import test_tabs { BrowserTab, css, role }
 import extra/data_table { Query }
-import server/scenarios { TestClient, kill, start, wait }
+import server/scenarios { TestClient, becomes_true, kill, start, wait }
 import ./account { signed_in }
 import ./history { edit_bridge }
 import ./reviews { reviewing }
@@ -181,5 +181,95 @@ test "a sighting that comes in while the preview is open is shown before the mer
     expect office.ann.send(Server.bridges.suggest("sand")).size == 2
     tab.click("Merge")
     expect office.ann.send(Server.bridges.suggest("sand")).size == 1
+  })
+}
+
+// Where the crew began the look, and how they come back to it.
+type Way = open_tab | reload | picked | new_visit
+
+test "an unsent look is saved at the kept bridge, after two merges" with test_tabs {
+  play(() => {
+    (office, way) = (open_office(), each(Way.open_tab, :reload, :picked, :new_visit))
+    (a, b) = (add_bridge(office.bea, "Alder", "A"), add_bridge(office.bea, "Birch", "B"))
+    var phone = office.ann.open_tab(if way == :picked { "/report" } else { "/report/{a}" })
+    if way == :picked {
+      phone.type("Bridge", "alder")
+      phone.click(role(:option, "Alder · A"))
+    }
+
+    phone.type("Day of the look", "2027-01-08")
+    phone.click("Birds empty")
+    phone.click("Bats occupied")
+    merge_into(office.bea, a, b)
+    merge_into(office.bea, b, office.bridge_id)
+    newcomer = add_bridge(office.bea, "Aspen", "A")
+    wait(5s)
+    match way {
+      :open_tab => {}
+      :reload | :picked => phone.reload()
+      :new_visit => {
+        phone.close()
+        phone = office.ann.open_tab("/bridges/{a}")
+        phone.click("Report a look")
+        phone.click("Open it")
+      }
+    }
+
+    if phone.is_visible("Continue here") { phone.click("Continue here") }
+    phone.click("Send report")
+    expect phone.address() == "/bridges/{office.bridge_id}?weeks=4"
+    expect office.reports().map(it => (it.day, it.found.birds, it.found.bats))
+      == [(date("2027-01-08"), :empty, :occupied)]
+    expect office.ann.send(Server.looks.at_bridge(newcomer)).is_empty()
+    phone.click("Report a look")
+    expect not phone.is_visible("Open it")
+  })
+}
+
+test "a duplicate's link opens the kept bridge, whose history has every edit and merge"
+    with test_tabs {
+  play(() => {
+    office = open_office()
+    (a, b) = (add_bridge(office.bea, "Alder", "A"), add_bridge(office.bea, "Birch", "B"))
+    left_open = office.ann.open_tab("/bridges/{a}")
+    edit_bridge(office.bea, office.bridge_id, details => { details.route = "US 9" })
+    edit_bridge(office.bea, a, details => { details.county = "Clay" })
+    merge_into(office.bea, a, b)
+    merge_into(office.bea, b, office.bridge_id)
+    tab = office.ann.open_tab("/bridges/{a}?weeks=2")
+    expect tab.address() == "/bridges/{office.bridge_id}?weeks=2"
+    expect tab.texts(css(".events li > div")) == [
+      "bea edited Mill Creek · B-1 Route: (blank) → US 9",
+      "bea edited Alder · A County: (blank) → Clay",
+      "bea merged Alder · A into Birch · B Listed twice",
+      "bea merged Birch · B into Mill Creek · B-1 Listed twice",
+    ]
+
+    expect becomes_true(5s, () => left_open.address() == "/bridges/{office.bridge_id}?weeks=4")
+  })
+}
+
+test "an old screen's plans go to the kept bridge, but it can't edit, remove or merge the duplicate" {
+  play(() => {
+    office = open_office()
+    (first, second) = office.list_twice()
+    (again, backwards) = (merging(office.bea, second, first), merging(office.bea, first, second))
+    entry = office.bea.send(Server.merges.preview(first, second)).duplicate
+    office.bea.send(again)
+    for late in [again, backwards, Server.bridges.remove(Seen.of(entry))] {
+      expect office.bea.send(late) fails e
+        and e.message == "That bridge has been merged into another."
+    }
+
+    expect edit_bridge(office.bea, second, details => { details.name = "Back" }) fails e
+      and e.message == "That bridge has been merged into another."
+
+    job = NewJob { title: "Paint", start: date("2027-06-04"), length: 1 }
+    expect office.bea.send(Server.jobs.schedule(second, job)) fails e
+      and e.message == "Jun 4 – Jun 10 is occupied, so the job doesn't fit."
+    office.bea.send(Server.visits.ask(second, 39))
+    expect office.ann.send(Server.visits.asked_weeks(first)) == [39]
+    office.bea.send(Server.visits.remove(second, 39))
+    expect office.ann.send(Server.visits.list()).is_empty()
   })
 }

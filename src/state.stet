@@ -115,7 +115,7 @@ pub fn State.merge_bridge(edit self, duplicate_id: Str, kept_id: Str) {
 }
 
 // Returns a bridge's id, and those of the duplicates that have been merged into it.
-fn State.ids_of(self, bridge_id: Str) -> List<Text> {
+pub fn State.ids_of(self, bridge_id: Str) -> List<Text> {
   claim every id: Text { result.has(id) == @is_one_bridge(id, bridge_id) }
 
   kept_id = @kept_id(bridge_id)

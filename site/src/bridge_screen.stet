@@ -1,5 +1,6 @@
 // One bridge.
 import icons { Icon }
+import router
 import ../../share/calendar { Observation, fold }
 import ../../share/weeks { Week, week_label }
 import ../../src/account
@@ -33,6 +34,12 @@ view BridgeScreen(id: Text, edit weeks: Text = "4") at "/bridges/{id}" in Shell 
   live calendar = fold(@observations)
   live job = job_length(@weeks)
   var week: Week? = none
+
+  task follow_merge {
+    run while @listing.id != id
+
+    router.replace("/bridges/{@listing.id}?weeks={@weeks}")
+  }
 
   <title>{@details.name}</title>
   <header>
