@@ -3,6 +3,7 @@ import test_tabs { BrowserTab, css }
 import server/scenarios
 import ../share/weeks { date }
 import ./account { signed_in }
+import ./bridges { add_bridge }
 import ./looks { NewLook, PastLooks, open_office, rings }
 import ./main { play }
 import ./reviews { reviewing }
@@ -79,6 +80,30 @@ test "the preview names the columns that won't be imported" with test_tabs {
     choose(tab, "Bridge,Date,Birds,Bats,Notes\nB-2,2025-06-01,empty,empty,Otter Run")
     expect tab.has_text(css("dialog"), "These columns won't be imported: Bridge, Notes.")
     expect tab.has_text(css("dialog"), "Every row will count as a look under Mill Creek.")
+  })
+}
+
+test "a sheet that names another bridge is refused, and one that only names this one is imported"
+    with test_tabs {
+  play(() => {
+    office = open_office()
+    depot = add_bridge(office.bea, "Depot Street", "D-4")
+    tab = office.bea.open_tab("/bridges/{depot}")
+    choose(tab, "Bridge,Date,Birds,Bats\nD-4,2025-06-01,empty,empty\nD-5,2025-06-08,empty,empty")
+    expect tab.is_disabled("Import")
+    expect tab.is_visible("Row 3: “D-5” isn't this bridge's number or name.")
+    expect office.bea.send(Server.looks.at_bridge(depot)).is_empty()
+
+    tab.click("Cancel")
+    choose(tab, """
+      Bridge,Date,Birds,Bats
+      d - 4,2025-06-01,empty,empty
+      depot street,2025-06-08,empty,empty
+      ,2025-06-15,empty,empty
+      """)
+    expect tab.count(css("dialog .alert")) == 0
+    tab.click("Import")
+    expect office.bea.send(Server.looks.at_bridge(depot)).size == 3
   })
 }
 
