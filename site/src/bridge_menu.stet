@@ -50,7 +50,7 @@ pub view BridgeMenu(id: Text, details: Details, reports: List<Report>, duties: L
     }
   </menus.Menu>
   if @is_importing {
-    <ImportDialog bridge_id={id} bridge_name={details.name} on.close={@is_importing = false}/>
+    <ImportDialog bridge_id={id} bridge={details} on.close={@is_importing = false}/>
   }
   if @is_merging { <MergeDialog kept_id={id} on.close={@is_merging = false}/> }
   if @is_editing {

@@ -5,6 +5,7 @@ import uploads
 import widgets/dialog
 import widgets/toasts
 import ../../share/calendar { Findings, Observation }
+import ../../src/bridges { Details }
 import ../../src/looks { NewLook, PastLooks }
 import ./spreadsheet { Sheet, read_sheet }
 import ./strip { YearByYear }
@@ -12,7 +13,7 @@ import ./today
 
 type Chosen = nothing | unreadable(Text) | sheet(Sheet)
 
-pub view ImportDialog(bridge_id: Text, bridge_name: Text, on.close) {
+pub view ImportDialog(bridge_id: Text, bridge: Details, on.close) {
   var chosen = Chosen.nothing
 
   action open(files: List<File>) {
@@ -22,7 +23,7 @@ pub view ImportDialog(bridge_id: Text, bridge_name: Text, on.close) {
     @chosen = if files.size > 1 {
       :unreadable("Import one file at a time.")
     } else if await Files.read_text(file) is some(text) {
-      read_chosen(text, today.today)
+      read_chosen(text, bridge, today.today)
     } else {
       :unreadable("Save the sheet as CSV UTF-8, and choose it again.")
     }
@@ -40,7 +41,7 @@ pub view ImportDialog(bridge_id: Text, bridge_name: Text, on.close) {
 
   <dialog.Dialog class="import" aria-label="Import past looks" on.close={on.close()}>
     <form on.submit={if @chosen is :sheet(sheet) { await save(copy sheet.looks) }}>
-      <hgroup><h2>"Import past looks"</h2><p>{bridge_name}</p></hgroup>
+      <hgroup><h2>"Import past looks"</h2><p>{bridge.name}</p></hgroup>
       <uploads.DropZone class="empty" on.files={open(value)}>
         <span>"Drop a CSV file here, with a row for each look:"</span>
         <pre>"Date,Birds,Bats,Note\n2024-06-18,occupied,empty,Swallows"</pre>
@@ -55,7 +56,7 @@ pub view ImportDialog(bridge_id: Text, bridge_name: Text, on.close) {
           <Preview past={sheet.looks}/>
           if not sheet.unread_columns.is_empty() {
             <p class="alert warning">
-              "These columns won't be imported: {sheet.unread_columns.join(", ")}. Every row will count as a look under {bridge_name}."
+              "These columns won't be imported: {sheet.unread_columns.join(", ")}. Every row will count as a look under {bridge.name}."
             </p>
           }
         }
@@ -68,8 +69,8 @@ pub view ImportDialog(bridge_id: Text, bridge_name: Text, on.close) {
   </dialog.Dialog>
 }
 
-fn read_chosen(text: Str, day: time.Date) -> Chosen {
-  :sheet(read_sheet(text, day) catch problem { return :unreadable(problem.why) })
+fn read_chosen(text: Str, bridge: Details, day: time.Date) -> Chosen {
+  :sheet(read_sheet(text, bridge, day) catch problem { return :unreadable(problem.why) })
 }
 
 view Preview(past: List<NewLook>) {

@@ -2,6 +2,7 @@
 import csv
 import time { Date }
 import ../../share/calendar { Animal, Status }
+import ../../src/bridges { Details }
 import ../../src/looks { NewLook, PastLooks, Report }
 import ../../src/records { LookDay, Note }
 
@@ -12,7 +13,7 @@ pub data Sheet { looks: PastLooks, unread_columns: List<Text> }
 
 const read_columns: List<Text> = ["Date", "Birds", "Bats", "Note"]
 
-pub fn read_sheet(text: Str, today: Date) -> Sheet fails Unreadable {
+pub fn read_sheet(text: Str, _bridge: Details, today: Date) -> Sheet fails Unreadable {
   rows = csv.rows(text, ',') catch e { fail Unreadable { why: "That isn't a CSV file: {e}" } }
   headings = (rows.first() else []).map(name => Text(name.trim()))
   header = headings.map(name => name.lower_ascii())

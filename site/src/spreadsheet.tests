@@ -1,4 +1,6 @@
-fn sheet(text: Str) -> Sheet { read_sheet(text, Date.of(2027, 3, 1) else never) }
+const depot = Details { name: "Depot Street", number: "D-4" }
+
+fn sheet(text: Str) -> Sheet { read_sheet(text, depot, Date.of(2027, 3, 1) else never) }
 fn read(text: Str) -> List<NewLook> { sheet(text).looks }
 
 test "columns are found by name, and a blank cell is unchecked" {
@@ -64,4 +66,43 @@ test "a file is read just if each of its cells has one plain meaning" (
   expect read(text).map(look => ("{look.day}", look.birds, look.bats, look.note))
     == [("2025-06-01", :empty, :occupied, note)]
   expect sheet(text).unread_columns == List.filled(columns.count(it => it.0 == :crew), Text("Crew"))
+}
+
+table Heading | text: Str          | names_a_bridge: Bool {
+  bridge      | "Bridge"           | true
+  shouted     | " BRIDGE "         | true
+  number      | "structure Number" | true
+  other       | "Bridge no."       | false
+}
+
+table Mention | text: Str           | fits_depot: Bool {
+  blank       | " "                 | true
+  number      | "D-4"               | true
+  pasted      | "d\u{a0}\u{2013} 4" | true
+  name        | "DEPOTstreet"       | true
+  neighbor    | "D-5"               | false
+  longer      | "D-40"              | false
+  no_dash     | "D4"                | false
+  part        | "Depot"             | false
+}
+
+type Mentions = List<(Mention, Mention)> where 1 <= it.size <= 4
+
+test "a file is read just if no row names another bridge" (
+  first: Heading,
+  last: Heading,
+  rows: Mentions,
+) {
+  lines = rows.map(((left, right)) => "{left.text},2025-06-01,empty,empty,{right.text}")
+  text = "\u{feff}{first.text},Date,Birds,Bats,{last.text}\n{lines.join("\n")}"
+  stray = rows.find_where(((left, right)) => {
+    (first.names_a_bridge and not left.fits_depot) or (last.names_a_bridge and not right.fits_depot)
+  })
+
+  if stray is some(index) {
+    expect read(text) fails e and e.why.starts_with("Row {index + 2}:")
+  } else {
+    expect read(text).size == rows.size
+    expect sheet(text).unread_columns.size == [first, last].count(it => not it.names_a_bridge)
+  }
 }
