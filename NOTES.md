@@ -63,5 +63,6 @@ People join by invitation only. Someone who isn't signed in sees nothing, since 
 - A job lasts 1 to 52 whole weeks. It starts on the first day of one of the calendar's weeks, today or later, and no more than ten calendar years ahead. Jobs at one bridge may overlap.
 - A sighting is always saved, even in a scheduled job's weeks. The job then shows a conflict until the biologist cancels it or dismisses the sighting. So does a job whose week is no longer checked. A job leaves the lists after its last day.
 - A visit is wanted, year after year, until reports make its week empty or occupied, or the biologist cancels it. It's then shown as answered until the biologist clears it.
-- An import is one file, and is refused if it has two columns for the same thing or a cell with no heading. Any other column is ignored, and the preview names it.
+- An import is one file, and is refused if it has two Date, Birds, Bats or Note columns, or a cell with no heading.
+- Each filled cell under a heading of Bridge or Structure number, in any case, has to be this bridge's number or name, both compared as numbers are. Otherwise the file is refused, naming the first such row. A merged duplicate's number or name doesn't count. Any other column is ignored, and the preview names it.
 - An import has up to 1,000 looks, with dates written as 2026-03-24, and is saved whole or not at all, in the biologist's name. A row with the same day and findings as a saved look is left out, unless it's a sighting with a different note. That's a new look, whose finding for the other animal counts too.

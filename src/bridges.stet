@@ -7,11 +7,12 @@ import extra/data_table { Query, ServerPage }
 import extra/text_order
 import server/backend { Tx, User }
 import ../share/calendar { Calendar }
+import ../share/numbers { number_key }
 import ../share/weeks { Span }
 import ../share/windows { longest_window }
 import ./access
 import ./history
-import ./records { Bridge, BridgeNumber, Place, Title, number_key }
+import ./records { Bridge, BridgeNumber, Place, Title }
 import ./state { State }
 
 pub data Details { name: Title, number: BridgeNumber, route: Place = "", county: Place = "" }

@@ -77,8 +77,8 @@ test "the preview names the columns that won't be imported" with test_tabs {
   play(() => {
     office = open_office()
     tab = office.open_bridge(office.bea)
-    choose(tab, "Bridge,Date,Birds,Bats,Notes\nB-2,2025-06-01,empty,empty,Otter Run")
-    expect tab.has_text(css("dialog"), "These columns won't be imported: Bridge, Notes.")
+    choose(tab, "Site,Date,Birds,Bats,Notes\nB-2,2025-06-01,empty,empty,Otter Run")
+    expect tab.has_text(css("dialog"), "These columns won't be imported: Site, Notes.")
     expect tab.has_text(css("dialog"), "Every row will count as a look under Mill Creek.")
   })
 }

@@ -8,8 +8,9 @@ import server/members
 import server/saved_state
 import server/store
 import ../share/calendar { Animal, Calendar, Findings, Observation, Status, fold, was_found }
+import ../share/numbers { number_key }
 import ../share/weeks { Week, week_of }
-import ./records { Bridge, Deed, Event, Job, Look, Verdict, VisitRequest, number_key }
+import ./records { Bridge, Deed, Event, Job, Look, Verdict, VisitRequest }
 import ./roles { Role }
 
 // A form shows the message that follows each `where`.

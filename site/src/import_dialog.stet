@@ -13,7 +13,8 @@ import ./today
 
 type Chosen = nothing | unreadable(Text) | sheet(Sheet)
 
-pub view ImportDialog(bridge_id: Text, bridge: Details, on.close) {
+// Comparing numbers takes Unicode's tables, which a crew's phone needn't wait for.
+pub lazy view ImportDialog(bridge_id: Text, bridge: Details, on.close) {
   var chosen = Chosen.nothing
 
   action open(files: List<File>) {

@@ -2,6 +2,7 @@
 import csv
 import time { Date }
 import ../../share/calendar { Animal, Status }
+import ../../share/numbers { number_key }
 import ../../src/bridges { Details }
 import ../../src/looks { NewLook, PastLooks, Report }
 import ../../src/records { LookDay, Note }
@@ -13,7 +14,10 @@ pub data Sheet { looks: PastLooks, unread_columns: List<Text> }
 
 const read_columns: List<Text> = ["Date", "Birds", "Bats", "Note"]
 
-pub fn read_sheet(text: Str, _bridge: Details, today: Date) -> Sheet fails Unreadable {
+// A sheet may say which bridge each row is about, under either of these headings or both.
+const bridge_columns: List<Text> = ["bridge", "structure number"]
+
+pub fn read_sheet(text: Str, bridge: Details, today: Date) -> Sheet fails Unreadable {
   rows = csv.rows(text, ',') catch e { fail Unreadable { why: "That isn't a CSV file: {e}" } }
   headings = (rows.first() else []).map(name => Text(name.trim()))
   header = headings.map(name => name.lower_ascii())
@@ -27,6 +31,12 @@ pub fn read_sheet(text: Str, _bridge: Details, today: Date) -> Sheet fails Unrea
     }
   }
 
+  for index, cells in rows {
+    if index > 0 {
+      Row { number: index + 1, header, cells }.check_is_about(bridge)
+    }
+  }
+
   var found = List<NewLook>()
   for index, cells in rows {
     if index == 0 or cells.all(cell => cell.is_blank()) { continue }
@@ -36,8 +46,9 @@ pub fn read_sheet(text: Str, _bridge: Details, today: Date) -> Sheet fails Unrea
   if found.is_empty() { fail Unreadable { why: "That file has no looks in it." } }
   looks = PastLooks.of(found)
     else fail Unreadable { why: "Split the file into parts of up to 1,000 looks." }
+  known_columns = read_columns + bridge_columns
   unread_columns = headings.filter(name => {
-    not name.is_blank() and not read_columns.any(it => it.equals_no_case_ascii(name))
+    not name.is_blank() and not known_columns.any(it => it.equals_no_case_ascii(name))
   })
 
   Sheet { looks, unread_columns }
@@ -51,6 +62,17 @@ fn Row.cell(self, column: Str) -> Text {
 }
 
 fn Row.problem(self, advice: Str) -> Unreadable { Unreadable { why: "Row {@number}: {advice}" } }
+
+// Another bridge's "empty" would open a window where nobody has looked.
+fn Row.check_is_about(self, bridge: Details) {
+  for position, cell in @cells {
+    if @header.get(position) is not some(name) or not bridge_columns.has(name) { continue }
+    key = number_key(cell)
+    if not key.is_empty() and key != number_key(bridge.number) and key != number_key(bridge.name) {
+      fail @problem("“{cell.trim()}” isn't this bridge's number or name.")
+    }
+  }
+}
 
 // A date such as 3/4/25 is refused, since a wrong guess would mark the wrong week empty.
 fn Row.to_look(self, today: Date) -> NewLook {
