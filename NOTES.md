@@ -33,7 +33,7 @@ People join by invitation only. Someone who isn't signed in sees nothing, since 
 ### Bridges
 - Every edit of a bridge stays on its page for everyone, with the old and new values, who made it and when. A save that changes nothing isn't an edit.
 - A merge is the only way that a bridge with reports leaves the list. It needs a reason, is shown in the history, and can't be undone.
-- A merge loses nothing. The duplicate's reports, reviews, visits, jobs and history belong to the kept bridge, whose calendar is just what both bridges' reports make together.
+- A merge loses nothing. The duplicate's reports, reviews, visits, jobs, imports and history belong to the kept bridge, whose calendar is just what both bridges' reports make together.
 
 ### The calendar
 - A week in which birds or bats were seen, in any year, stays occupied however often it's found empty. Only dismissing every such sighting changes that.
@@ -66,3 +66,4 @@ People join by invitation only. Someone who isn't signed in sees nothing, since 
 - An import is one file, and is refused if it has two Date, Birds, Bats or Note columns, or a cell with no heading.
 - Each filled cell under a heading of Bridge or Structure number, in any case, has to be this bridge's number or name, both compared as numbers are. Otherwise the file is refused, naming the first such row. A merged duplicate's number or name doesn't count. Any other column is ignored, and the preview names it.
 - An import has up to 1,000 looks, with dates written as 2026-03-24, and is saved whole or not at all, in the biologist's name. A row with the same day and findings as a saved look is left out, unless it's a sighting with a different note. That's a new look, whose finding for the other animal counts too.
+- A bridge's page lists each import that added looks, with who made it, when and how many. Those of an earlier release aren't listed.

@@ -21,6 +21,7 @@ test "each route keeps users apart" with scenarios {
     :shared("/_calls/reset/*"),
     :shared("/_calls/bridges/*"),
     :shared("/_calls/history/*"),
+    :shared("/_calls/imports/*"),
     :shared("/_calls/jobs/*"),
     :shared("/_calls/looks/*"),
     :shared("/_calls/merges/*"),
@@ -110,7 +111,7 @@ const only_for_the_office = """
 // `leavers` lets someone who has left use what's `:shared`, so they're also refused all of this.
 const only_for_members = """
   /_calls/bridges/* /_calls/jobs/* /_calls/looks/* /_calls/reviews/* /_calls/visits/*
-  /_calls/people/* /_calls/history/* /_calls/merges/*
+  /_calls/people/* /_calls/history/* /_calls/imports/* /_calls/merges/*
   """
 
 // This is called for each of two users, on one server. If the test can't make an export work, it

@@ -107,7 +107,7 @@ export mutation report(
   claim if succeeds { is_saved(db, bridge_id, look) }
 
   _ = access.bridge(db, bridge_id)
-  save(edit db, edit tx, zone.to_local(tx.now).date, bridge_id, look)
+  save(edit db, edit tx, zone.to_local(tx.now).date, bridge_id, look, none)
 }
 
 pub type PastLooks = List<NewLook> where it.size <= 1_000, "Import up to 1,000 looks at a time."
@@ -140,13 +140,14 @@ export mutation add_past(
     }
   }
 
+  import_id = tx.new_id()
   for done, look in new_looks {
     invariant every earlier in new_looks[..done] { is_saved(db, bridge_id, earlier) }
     invariant every other in past {
       if is_saved(old db, bridge_id, other) { is_saved(db, bridge_id, other) }
     }
 
-    save(edit db, edit tx, zone.to_local(tx.now).date, bridge_id, look)
+    save(edit db, edit tx, zone.to_local(tx.now).date, bridge_id, look, import_id)
   }
 
   new_looks.size
@@ -165,7 +166,7 @@ spec fn is_saved(db: State, bridge_id: Str, look: NewLook) -> Bool {
 
 fn NewLook.findings(self) -> Findings { Findings { birds: @birds, bats: @bats } }
 
-fn save(edit db: State, edit tx: Tx, today: Date, bridge_id: Str, look: NewLook) {
+fn save(edit db: State, edit tx: Tx, today: Date, bridge_id: Str, look: NewLook, import_id: Text?) {
   claim if succeeds { is_saved(db, bridge_id, look) }
   claim every other: NewLook {
     if is_saved(old db, bridge_id, other) { is_saved(db, bridge_id, other) }
@@ -186,5 +187,6 @@ fn save(edit db: State, edit tx: Tx, today: Date, bridge_id: Str, look: NewLook)
     note: look.note,
     reporter_id: tx.user_id,
     reported_at: tx.now,
+    import_id,
   })
 }

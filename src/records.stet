@@ -35,6 +35,7 @@ pub data Look {
   reporter_id: Text,
   reported_at: Moment,
   reviews: List<Review> = [],
+  import_id: Text? = none,  // The looks that one import added have the same id.
 }
   where (counted.birds == found.birds or counted.birds == :unchecked)
     and (counted.bats == found.bats or counted.bats == :unchecked)

@@ -5,6 +5,7 @@ import ./account
 import ./account_mail
 import ./bridges
 import ./history
+import ./imports
 import ./jobs
 import ./looks
 import ./merges
@@ -26,6 +27,7 @@ pub fn add(edit router: backend.Router) {
   account.add_routes(edit router)
   bridges.add_routes(edit router)
   history.add_routes(edit router)
+  imports.add_routes(edit router)
   jobs.add_routes(edit router)
   merges.add_routes(edit router)
   people.add_routes(edit router)

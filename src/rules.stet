@@ -212,6 +212,7 @@ fn is_review_by(tx: saved_state.Tx, earlier: Look, look: Look) -> Bool {
       == (earlier.day, earlier.found, earlier.reported_at)
     and look.note == earlier.note
     and look.reporter_id == earlier.reporter_id
+    and look.import_id == earlier.import_id
 }
 
 // Whether a verdict on one animal, or the lack of one, is what took it from `was` to `now`.

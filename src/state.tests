@@ -181,6 +181,7 @@ test "a report only changes by a signed review" {
   expect not may_save("bea", Look { ..dismissed, found: Findings { birds: :empty, bats: :empty } })
   expect not may_save("bea", Look { ..dismissed, reporter_id: "bea" })
   expect not may_save("bea", Look { ..dismissed, reported_at: Moment.epoch() - 1h })
+  expect not may_save("bea", Look { ..dismissed, import_id: "october" })
   expect not may_save("ann", dismissed_by("ann"), id: "new")
 
   backdated = Review { ..dismissed.reviews[0], at: Moment.epoch() - 1h }

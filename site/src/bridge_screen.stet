@@ -6,12 +6,14 @@ import ../../share/weeks { Week, week_label }
 import ../../src/account
 import ../../src/bridges { ListedBridge }
 import ../../src/history
+import ../../src/imports
 import ../../src/jobs
 import ../../src/looks
 import ../../src/visits
 import ./bridge_forms { name_and_number, whereabouts }
 import ./bridge_menu { BridgeMenu }
 import ./history_list { HistoryList }
+import ./import_list { ImportList }
 import ./jobs_screen { ConflictAlert, JobList }
 import ./layout { Shell }
 import ./planner { Planner, job_length }
@@ -27,6 +29,7 @@ view BridgeScreen(id: Text, edit weeks: Text = "4") at "/bridges/{id}" in Shell 
   live reports = await Server.looks.at_bridge(id)
   live asked_weeks = await Server.visits.asked_weeks(id)
   live jobs = await Server.jobs.unfinished(id)
+  live imports = await Server.imports.at_bridge(id)
   live events = await Server.history.at_bridge(id)
   live details = @listing.details
   live observations =
@@ -94,6 +97,9 @@ view BridgeScreen(id: Text, edit weeks: Text = "4") at "/bridges/{id}" in Shell 
     </header>
     <ReportsTable reports={@reports} week={@week}/>
   </section>
+  if not @imports.is_empty() {
+    <section><h2>"Imports"</h2><ImportList imports={@imports}/></section>
+  }
   if not @events.is_empty() {
     <section><h2>"History"</h2><HistoryList events={@events}/></section>
   }
