@@ -12,7 +12,7 @@ There are none.
 | Report a look | yes | yes | yes |
 | Withdraw an "empty" | their own | anyone's | their own |
 | Dismiss a sighting, or restore anything | | yes | |
-| Ask for a visit, schedule a job, import past looks, merge bridges | | yes | |
+| Ask for a visit, schedule a job, import past looks, undo an import, merge bridges | | yes | |
 | Add a bridge, or edit or remove one that has no reports | | yes | yes |
 | Edit a bridge that has reports | | yes | |
 | See email addresses, invite and disable field staff | | yes | yes |
@@ -23,11 +23,12 @@ The biologist's role can be given to several people, so that one can cover for a
 People join by invitation only. Someone who isn't signed in sees nothing, since the reports say where animals roost.
 
 ### Reports
-- Only the biologist can take a sighting off a bridge's calendar, whether by a review or an edit of the bridge. She has to say why she dismisses one.
+- Only the biologist can take a sighting off a bridge's calendar, whether by a review, an undo or an edit of the bridge. She has to say why she dismisses one.
 - There's no limit on how much one person reports, since a limit could refuse a real sighting.
 - A look is saved with the day and findings that the crew entered, and an import never leaves out a sighting that isn't already on record.
 - A report is never edited or deleted. Every dismissal, withdrawal and restoration stays on it, with who made it and when.
 - A review's verdicts are just what it changed, for each animal. So a sighting only stops counting under a review that dismisses it.
+- An undo changes only the looks that its own import added, and is saved whole or not at all. Its sightings stand unless the biologist ticks the box to dismiss them.
 - Nobody reports in someone else's name, or for a day that hasn't come.
 
 ### Bridges
@@ -67,3 +68,5 @@ People join by invitation only. Someone who isn't signed in sees nothing, since 
 - Each filled cell under a heading of Bridge or Structure number, in any case, has to be this bridge's number or name, both compared as numbers are. Otherwise the file is refused, naming the first such row. A merged duplicate's number or name doesn't count. Any other column is ignored, and the preview names it.
 - An import has up to 1,000 looks, with dates written as 2026-03-24, and is saved whole or not at all, in the biologist's name. A row with the same day and findings as a saved look is left out, unless it's a sighting with a different note. That's a new look, whose finding for the other animal counts too.
 - A bridge's page lists each import that added looks, with who made it, when and how many. Those of an earlier release aren't listed.
+- An undo needs a reason, and withdraws each of the import's "empty" findings that still counts. Each look that changes gets an ordinary review, and can be restored. It can be repeated while any of the import counts, but is refused if it would change nothing.
+- The box starts unticked, and counts the sightings that still stand. A look that found both birds and bats is two.

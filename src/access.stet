@@ -11,12 +11,13 @@ pub table Duty | refusal: Str {
   import_looks | "Only the biologist can import past looks."
   edit_reported_bridges | "This bridge has reports, so only the biologist can edit it."
   merge_bridges | "Only the biologist can merge bridges."
+  undo_imports | "Only the biologist can undo an import."
 }
 
 pub fn may(rank: Int, duty: Duty) -> Bool {
   match duty {
     :keep_bridges => rank >= Role.biologist.rank()
-    :plan | :import_looks | :edit_reported_bridges | :merge_bridges => is_biologist(rank)
+    :plan | :import_looks | :edit_reported_bridges | :merge_bridges | :undo_imports => is_biologist(rank)
   }
 }
 

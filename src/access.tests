@@ -99,7 +99,7 @@ const only_for_admins = """
   """
 
 const only_for_biologists = """
-  /_calls/jobs/* /_calls/visits/* /_calls/looks/add_past /_calls/merges/merge
+  /_calls/jobs/* /_calls/visits/* /_calls/looks/add_past /_calls/imports/undo /_calls/merges/merge
   except /_calls/jobs/unfinished /_calls/visits/list /_calls/visits/asked_weeks
   """
 

@@ -1,10 +1,14 @@
-import test_tabs { css }
+import calls { ExportCall }
+import test_tabs { BrowserTab, css }
 import server/scenarios { wait }
 import ../share/weeks { date }
+import ./account { signed_in }
 import ./bridges { add_bridge }
-import ./looks { NewLook, Office, PastLooks, open_office }
+import ./jobs { NewJob }
+import ./looks { NewLook, Office, PastLooks, open_office, rings }
 import ./main { play }
 import ./merges { merge_into }
+import ./reviews { reviewing }
 
 with scenarios
 
@@ -27,6 +31,20 @@ fn imported_office() -> Office {
   office
 }
 
+pub fn undoing(bridge_id: Str, listed: ListedImport, dismisses_sightings: Bool) -> ExportCall<()> {
+  seen = Seen.of(listed.remainder)
+  Server.imports.undo(bridge_id, listed.id, seen, dismisses_sightings, "The wrong file")
+}
+
+// The call that would undo the latest import.
+fn Office.undoing_last(self, dismisses_sightings: Bool) -> ExportCall<()> {
+  listed = @bea.send(Server.imports.at_bridge(@bridge_id))
+  undoing(@bridge_id, listed.last() else panic("no import"), dismisses_sightings)
+}
+
+// How the wheel shows October 1 to 7, 8 to 14 and 15 to 21.
+fn october_weeks(tab: BrowserTab) -> List<Text> { [39, 40, 41].map(week => rings(tab, week)[0]) }
+
 test "a bridge lists the imports that added looks, and those of a merged duplicate" with test_tabs {
   play(() => {
     office = imported_office()
@@ -41,5 +59,89 @@ test "a bridge lists the imports that added looks, and those of a merged duplica
     tab.reload()
     expect tab.texts(css(".imports li"))
       == ["bea imported 2 looks Mar 1, 2027, 9:00 AM", "bea imported 3 looks Mar 1, 2027, 9:05 AM"]
+  })
+}
+
+const undo_button = "Undo the import of Mar 1, 2027, 9:00 AM"
+
+test "an undo withdraws an import's empties, and its sightings only if the box is ticked"
+    with test_tabs {
+  play(() => {
+    office = imported_office()
+    job = NewJob { title: "Paint", start: date("2027-10-01"), length: 2 }
+    office.bea.send(Server.jobs.schedule(office.bridge_id, job))
+    tab = office.open_bridge(office.bea)
+    tab.click(undo_button)
+    expect tab.is_visible("This withdraws 3 findings of “empty”.")
+    tab.click("Also dismiss its 1 sighting")
+    tab.click("Cancel")
+
+    tab.click(undo_button)
+    expect not tab.is_checked("Also dismiss its 1 sighting")
+    tab.type("Why?", "The wrong file")
+    tab.click("Undo the import")
+    expect october_weeks(tab) == ["empty", "unchecked", "occupied"]
+    expect tab.texts(css(".jobs .badge")) == ["Conflict"]
+
+    tab.click(undo_button)
+    tab.type("Why?", "Its bats too")
+    tab.click("Undo the import")
+    expect tab.is_visible("Only its sightings still count. Tick the box to dismiss them.")
+    tab.click("Also dismiss its 1 sighting")
+    tab.click("Undo the import")
+    expect october_weeks(tab) == ["empty", "unchecked", "unchecked"]
+    expect tab.texts(css(".imports .badge")) == ["No longer counts"]
+      and not tab.is_visible(undo_button)
+    expect office.reports().map(it => it.reviews.size) == [0, 1, 2]
+
+    tab.click("Review: Oct 16, 2025")
+    expect tab.texts(css(".history li")) == [
+      "bea withdrew “no birds” Mar 1, 2027: The wrong file",
+      "bea dismissed the bat sighting Mar 1, 2027: Its bats too",
+    ]
+  })
+}
+
+test "an import with no sightings is undone without the box" with test_tabs {
+  play(() => {
+    office = open_office()
+    _ = office.bea.send(Server.looks.add_past(office.bridge_id, [october()[0]]))
+    tab = office.open_bridge(office.bea)
+    tab.click(undo_button)
+    tab.type("Why?", "The wrong file")
+    tab.click("Undo the import")
+    expect office.reports()[0].reviews.size == 1
+  })
+}
+
+test "an undo isn't offered to anyone else, and is refused to them or with no reason"
+    with test_tabs {
+  play(() => {
+    office = imported_office()
+    call = office.undoing_last(false)
+    for person in [copy office.ann, signed_in("admin")] {
+      expect not office.open_bridge(person).is_visible(undo_button)
+      expect person.send(call) fails e and e.message == "Only the biologist can undo an import."
+    }
+
+    expect office.bea.post(call.path, call.body.replace("The wrong file", " "))
+      .contains("Say why, in up to 500 characters.")
+    expect office.reports().all(it => it.reviews.is_empty())
+  })
+}
+
+test "a late undo doesn't take back a restoration, but a new one can" {
+  play(() => {
+    office = imported_office()
+    late = office.undoing_last(true)
+    office.bea.send(late)
+    expect office.bea.send(office.undoing_last(true)) fails e
+      and e.message == "Nothing of this import still counts."
+
+    for report in office.reports()[1..] { office.bea.send(reviewing(report, :restore, :restore)) }
+    expect office.bea.send(late) fails e and e.code == "changed_elsewhere"
+    expect office.reports().all(it => it.counted == it.found)
+    office.bea.send(office.undoing_last(true))
+    expect office.reports().map(it => it.reviews.size) == [0, 3, 3]
   })
 }

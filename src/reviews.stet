@@ -22,11 +22,15 @@ export mutation review(
   look = access.look(db, user, bridge_id, look_id)
   seen.check_unchanged(Standing { bridge_id, look_id, review_count: look.reviews.size })
   if birds is none and bats is none { fail calls.invalid("Tick what you want to change.") }
+  db.put_look(bridge_id, look_id, after_review(tx, look, birds, bats, reason))
+}
 
+// Returns the look with one more review, or fails if the caller can't give those verdicts.
+pub fn after_review(tx: Tx, look: Look, birds: Verdict?, bats: Verdict?, reason: Reason) -> Look {
   counted = Findings { birds: decide(tx, look, :birds, birds), bats: decide(tx, look, :bats, bats) }
   var reviewed = Look { ..look, counted }
   reviewed.reviews.push(Review { birds, bats, reason, reviewer_id: tx.user_id, at: tx.now })
-  db.put_look(bridge_id, look_id, reviewed)
+  reviewed
 }
 
 // Returns what the look counts as for one animal, after the verdict if there is one.

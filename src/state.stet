@@ -188,6 +188,8 @@ pub fn State.add_look(edit self, bridge_id: Str, id: Str, take look: Look) {
 
 // ## What the saved reports say
 
+pub spec fn State.saved_look(self, key: (Text, Text)) -> Look? { @looks.row(key) }
+
 // Whether these are all of a bridge's looks, and no others.
 pub spec fn State.are_looks_at(self, bridge_id: Str, rows: [((Text, Text), Look)]) -> Bool {
   (every (key, look) in rows { @is_one_bridge(key.0, bridge_id) and @looks.row(key) == look })
