@@ -70,3 +70,4 @@ People join by invitation only. Someone who isn't signed in sees nothing, since 
 - A bridge's page lists each import that added looks, with who made it, when and how many. Those of an earlier release aren't listed.
 - An undo needs a reason, and withdraws each of the import's "empty" findings that still counts. Each look that changes gets an ordinary review, and can be restored. It can be repeated while any of the import counts, but is refused if it would change nothing.
 - The box starts unticked, and counts the sightings that still stand. A look that found both birds and bats is two.
+- A look that an undo has changed never keeps a like row out of a later import, even if it has been restored since.

@@ -107,7 +107,7 @@ export mutation undo(
     birds = verdict_on(look.counted.birds, dismisses_sightings)
     bats = verdict_on(look.counted.bats, dismisses_sightings)
     if birds is none and bats is none { continue }
-    db.put_look(key.0, key.1, reviews.after_review(tx, look, birds, bats, reason))
+    db.put_look(key.0, key.1, reviews.after_review(tx, look, birds, bats, reason, is_undo: true))
   }
 }
 

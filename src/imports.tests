@@ -145,3 +145,30 @@ test "a late undo doesn't take back a restoration, but a new one can" {
     expect office.reports().map(it => it.reviews.size) == [0, 3, 3]
   })
 }
+
+test "a file comes in again after it's undone, but only once" with test_tabs {
+  play(() => {
+    office = imported_office()
+    job = NewJob { title: "Paint", start: date("2027-10-01"), length: 2 }
+    office.bea.send(Server.jobs.schedule(office.bridge_id, job))
+    for dismisses_sightings in [false, true] {
+      office.bea.send(office.undoing_last(dismisses_sightings))
+    }
+
+    expect office.import_october() == 2
+    expect office.import_october() == 0
+    tab = office.open_bridge(office.ann)
+    expect october_weeks(tab) == ["empty", "empty", "occupied"]
+    expect tab.texts(css(".jobs .badge")) == ["Clear"] and tab.count(css(".imports li")) == 2
+  })
+}
+
+test "a look that was withdrawn by hand, and that the undo left alone, still keeps its row out" {
+  play(() => {
+    office = imported_office()
+    office.bea.send(reviewing(office.reports()[1], :withdraw, :withdraw))
+    office.bea.send(office.undoing_last(true))
+    expect office.import_october() == 1
+    expect office.reports()[3].day == date("2025-10-16")
+  })
+}

@@ -113,7 +113,8 @@ export mutation report(
 pub type PastLooks = List<NewLook> where it.size <= 1_000, "Import up to 1,000 looks at a time."
 
 // Returns how many were added. One that's already saved is left out, so importing a file again
-// doesn't bring back what's been dismissed or withdrawn since.
+// doesn't bring back what's been dismissed or withdrawn since. But what an undo changed keeps nothing
+// out, so that the right file comes in whole.
 export mutation add_past(
   user: User,
   edit db: State,
@@ -131,7 +132,7 @@ export mutation add_past(
 
   access.permit(tx, :import_looks)
   _ = access.bridge(db, bridge_id)
-  saved = db.looks_at(user, bridge_id)
+  saved = db.looks_at(user, bridge_id).filter(((_, look)) => not look.reviews.any(it => it.is_undo))
   on_record = Set.of(saved.map(((_, look)) => identity(look.day, look.found, look.note)))
   new_looks = past.filter(look => not on_record.has(identity(look.day, look.findings(), look.note)))
   prove every look in past {

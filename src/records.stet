@@ -48,7 +48,14 @@ pub type Reason = Text
 // A sighting is dismissed, an "empty" is withdrawn, and either may be restored.
 pub type Verdict = dismiss | withdraw | restore
 
-pub data Review { birds: Verdict?, bats: Verdict?, reason: Reason, reviewer_id: Text, at: Moment }
+pub data Review {
+  birds: Verdict?,
+  bats: Verdict?,
+  reason: Reason,
+  reviewer_id: Text,
+  at: Moment,
+  is_undo: Bool = false,  // Whether it was made by undoing the look's import.
+}
 
 // The one verdict that would change what's counted for an animal, unless nobody checked for it.
 pub fn Look.open_verdict(self, animal: Animal) -> Verdict? {
