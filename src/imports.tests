@@ -1,13 +1,15 @@
 import calls { ExportCall }
+import tasks
 import test_tabs { BrowserTab, css }
 import server/scenarios { wait }
 import ../share/weeks { date }
 import ./account { signed_in }
 import ./bridges { add_bridge }
 import ./jobs { NewJob }
-import ./looks { NewLook, Office, PastLooks, open_office, rings }
+import ./looks { NewLook, Office, PastLooks, open_office, reporting, rings }
 import ./main { play }
 import ./merges { merge_into }
+import ./people { invited }
 import ./reviews { reviewing }
 
 with scenarios
@@ -170,5 +172,23 @@ test "a look that was withdrawn by hand, and that the undo left alone, still kee
     office.bea.send(office.undoing_last(true))
     expect office.import_october() == 1
     expect office.reports()[3].day == date("2025-10-16")
+  })
+}
+
+test "when two biologists undo an import as a crew reports a like look, the crew's still counts" {
+  play(() => {
+    (office, (di, _)) = (imported_office(), invited("di", :biologist))
+    undo = office.undoing_last(true)
+    simulate(only: [], () => {
+      replies = tasks.map_index(3, i => match i {
+        0 => office.bea.post_call(undo)
+        1 => di.post_call(undo)
+        else => office.ann.post_call(reporting(office.bridge_id, "2025-10-16", :empty, :occupied))
+      })
+
+      expect replies.count(reply => reply.status() == 200) == 2
+      expect office.reports().map(it => (it.counted.bats, it.reviews.size))
+        == [(:empty, 0), (:unchecked, 1), (:unchecked, 1), (:occupied, 0)]
+    })
   })
 }

@@ -1,4 +1,5 @@
 import calls { ExportCall }
+import tasks
 import test_tabs { BrowserTab, css, role }
 import extra/data_table { Query }
 import server/scenarios { TestClient, becomes_true, kill, start, wait }
@@ -271,5 +272,24 @@ test "an old screen's plans go to the kept bridge, but it can't edit, remove or 
     expect office.ann.send(Server.visits.asked_weeks(first)) == [39]
     office.bea.send(Server.visits.remove(second, 39))
     expect office.ann.send(Server.visits.list()).is_empty()
+  })
+}
+
+test "when two biologists merge a pair opposite ways as a crew reports, one bridge has every report" {
+  play(() => {
+    (office, (di, _)) = (open_office(), invited("di", :biologist))
+    (first, second) = office.list_twice()
+    (one_way, other_way) = (merging(office.bea, first, second), merging(di, second, first))
+    simulate(only: [], () => {
+      replies = tasks.map_index(3, i => match i {
+        0 => office.bea.post_call(one_way)
+        1 => di.post_call(other_way)
+        else => office.ann.post_call(reporting(first, "2024-06-04", :empty, :occupied))
+      })
+
+      expect replies[2].status() == 200 and replies.count(reply => reply.status() == 200) == 2
+      [kept] = office.ann.send(Server.bridges.suggest("fork")) else never
+      expect office.ann.send(Server.looks.at_bridge(kept.id)).size == 6
+    })
   })
 }
