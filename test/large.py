@@ -1,8 +1,9 @@
 #!/usr/bin/env python3
-"""Runs the built server with a state's worth of bridges, and with the largest import."""
+"""Runs the built server with a state's worth of bridges, the largest import and undo, and many merges."""
 import datetime, http.client, json, os, re, subprocess, time, uuid
 
 BRIDGES, SURVEYED, LOOKS_EACH, LARGEST_IMPORT = 3_000, 300, 100, 1_000
+MERGED, LONGEST_REASON = 100, "ñ" * 500
 PASSWORD = "a-long-password"
 
 
@@ -74,6 +75,17 @@ def check(bea):
 
     longest = bea.timed("list by window", "bridges/list", query={"sort": "-window"})["rows"]
     assert [row["longest_window"] for row in longest] == [{"first": 34, "length": 36}] * 25
+
+    [imported] = bea.timed("its imports", "imports/at_bridge", bridge_id=ids[0])
+    for duplicate_id in ids[1 : MERGED + 1]:
+        preview = bea.call("merges/preview", kept_id=ids[0], duplicate_id=duplicate_id)
+        bea.call("merges/merge", seen=preview, reason=LONGEST_REASON)
+
+    undo = {"import_id": imported["id"], "seen": imported["remainder"], "reason": LONGEST_REASON}
+    bea.timed("largest undo", "imports/undo", bridge_id=ids[0], dismisses_sightings=True, **undo)
+    pooled = bea.timed("pooled reports", "looks/at_bridge", bridge_id=ids[0])
+    assert len(pooled) == LARGEST_IMPORT + MERGED * LOOKS_EACH
+    assert sum(len(report["reviews"]) for report in pooled) == LARGEST_IMPORT
 
 
 settings = {"ADMIN_EMAIL": "admin@example.com", "ADMIN_PASSWORD": PASSWORD, "SMTP": "log"}
