@@ -5,19 +5,20 @@ import ./records { Bridge, Look, Verdict }
 import ./roles { Role }
 import ./state { State }
 
-pub table Duty | refusal: Str {
-  keep_bridges | "Only the office can change the list of bridges."
-  plan         | "Only the biologist can plan visits and jobs."
-  import_looks | "Only the biologist can import past looks."
+pub table Duty          | refusal: Str {
+  keep_bridges          | "Only the office can change the list of bridges."
+  plan                  | "Only the biologist can plan visits and jobs."
+  import_looks          | "Only the biologist can import past looks."
   edit_reported_bridges | "This bridge has reports, so only the biologist can edit it."
-  merge_bridges | "Only the biologist can merge bridges."
-  undo_imports | "Only the biologist can undo an import."
+  merge_bridges         | "Only the biologist can merge bridges."
+  undo_imports          | "Only the biologist can undo an import."
 }
 
 pub fn may(rank: Int, duty: Duty) -> Bool {
   match duty {
     :keep_bridges => rank >= Role.biologist.rank()
-    :plan | :import_looks | :edit_reported_bridges | :merge_bridges | :undo_imports => is_biologist(rank)
+    :plan | :import_looks | :edit_reported_bridges | :merge_bridges | :undo_imports =>
+      is_biologist(rank)
   }
 }
 
@@ -32,7 +33,10 @@ pub fn bridge(db: State, id: Str) -> Bridge {
 
 // For a change to the list itself, where a duplicate's id mustn't stand for the kept bridge.
 pub fn entry(db: State, id: Str) -> Bridge {
-  if db.is_merged(id) { fail calls.invalid("That bridge has been merged into another.") }
+  if db.is_merged(id) {
+    fail calls.invalid("That bridge has been merged into another.")
+  }
+
   bridge(db, id)
 }
 

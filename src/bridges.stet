@@ -119,7 +119,12 @@ pub data Listing { id: Text, all_ids: List<Text>, details: Details, twins: List<
 export query listing(_user: User, db: State, id: Text) -> Listing {
   bridge = access.bridge(db, id)
   others = numbered(db, bridge.number).filter(other => other != db.kept_id(id))
-  Listing { id: db.kept_id(id), all_ids: db.ids_of(id), details: Details(bridge), twins: others.map(other => ListedBridge(db, other)) }
+  Listing {
+    id: db.kept_id(id),
+    all_ids: db.ids_of(id),
+    details: Details(bridge),
+    twins: others.map(other => ListedBridge(db, other)),
+  }
 }
 
 // Returns the new bridge's id.

@@ -6,7 +6,9 @@ import ./bridges { Details }
 import ./records { Event }
 import ./state { State }
 
-pub type Deed = edited(was: Details, now: Details) | merged(duplicate: Details, kept: Details, reason: Text)
+pub type Deed =
+  | edited(was: Details, now: Details)
+  | merged(duplicate: Details, kept: Details, reason: Text)
 
 pub data PastEvent { key id: Text, deed: Deed, author: Text, at: Moment }
 

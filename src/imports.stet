@@ -103,7 +103,15 @@ export mutation undo(
     fail calls.invalid("Only its sightings still count. Tick the box to dismiss them.")
   }
 
-  for (key, look) in rows {
+  for done, (key, look) in rows {
+    invariant every other: (Text, Text) {
+      if (old db).saved_look(other) is some(was) and rows[..done].has((other, was)) {
+        db.saved_look(other) is some(now) and is_undone(was, now, dismisses_sightings)
+      } else {
+        db.saved_look(other) == (old db).saved_look(other)
+      }
+    }
+
     birds = verdict_on(look.counted.birds, dismisses_sightings)
     bats = verdict_on(look.counted.bats, dismisses_sightings)
     if birds is none and bats is none { continue }

@@ -136,7 +136,13 @@ export mutation schedule(
     )
   }
 
+  spec scheduled = job
   db.jobs.insert(tx.new_id(), job)
+  prove every week: Week {
+    if scheduled.span().has(week) { db.status_on_record(bridge_id, week) == :empty }
+  }
+
+  prove db.is_empty_throughout(scheduled)
 }
 
 fn starting_week(start: Date, today: Date) -> DatedWeek {

@@ -113,8 +113,8 @@ export mutation report(
 pub type PastLooks = List<NewLook> where it.size <= 1_000, "Import up to 1,000 looks at a time."
 
 // Returns how many were added. One that's already saved is left out, so importing a file again
-// doesn't bring back what's been dismissed or withdrawn since. But what an undo changed keeps nothing
-// out, so that the right file comes in whole.
+// doesn't bring back what's been dismissed or withdrawn since. But what an undo changed keeps
+// nothing out, so that the right file comes in whole.
 export mutation add_past(
   user: User,
   edit db: State,

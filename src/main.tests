@@ -8,7 +8,9 @@ import ./records { Bridge, BridgeNumber }
 // Starts the server and runs a scene.
 pub fn play(scene: fn()) { play_in_zone("UTC0", scene) }
 
-pub fn play_in_zone(zone: Str, scene: fn()) { scenarios.run(main, settings: settings_for(zone), scene) }
+pub fn play_in_zone(zone: Str, scene: fn()) {
+  scenarios.run(main, settings: settings_for(zone), scene)
+}
 
 fn settings_for(zone: Str) -> List<Text> {
   [
@@ -35,7 +37,10 @@ EarlierState is saved_state.Stored {
 // Starts the server on a list that an earlier release saved. The bridge that has the first number
 // is called "Creek 0", and its id is "0". The scene can't restart the server.
 pub fn play_after_upgrade(numbers: [BridgeNumber], scene: fn()) {
-  scenarios.run(() => { save_earlier_list(numbers); main() }, settings: settings_for("UTC0"), scene)
+  scenarios.run(() => {
+    save_earlier_list(numbers)
+    main()
+  }, settings: settings_for("UTC0"), scene)
 }
 
 fn save_earlier_list(numbers: [BridgeNumber]) {

@@ -1,7 +1,7 @@
 // Putting right a bridge that's listed twice.
 import calls { Seen }
 import server/backend { Tx, User }
-import ../share/calendar { Animal, Status, fold }
+import ../share/calendar { Animal, Calendar, Status, fold, was_found }
 import ../share/weeks { Week, weeks_in_year }
 import ./access
 import ./bridges { ListedBridge }
@@ -52,13 +52,30 @@ fn preview_of(db: State, user: User, kept_id: Str, duplicate_id: Str) -> Preview
   (kept, duplicate) = (ListedBridge(db, kept_id), ListedBridge(db, duplicate_id))
   if kept_id == duplicate_id { fail calls.invalid("A bridge can't be merged into itself.") }
 
-  apart = db.calendar(user, kept_id)
-  together = fold(db.observations(user, kept_id) + db.observations(user, duplicate_id))
+  (apart, together) = (db.calendar(user, kept_id), pooled(db, user, kept_id, duplicate_id))
   weeks = List.filled_by(weeks_in_year, week => {
     WeekChange { week, was: apart.status(week), now: together.status(week) }
   })
 
   Preview { kept, duplicate, changes: weeks.filter(it => it.was != it.now) }
+}
+
+fn pooled(db: State, user: User, id: Str, other_id: Str) -> Calendar {
+  claim every week: Week {
+    result.status(week) == status_together(db, id, other_id, week)
+  }
+
+  both = db.observations(user, id) + db.observations(user, other_id)
+  prove every week: Week {
+    every animal: Animal {
+      every status: Status {
+        was_found(both, week, animal, status)
+          == is_at_either(db, id, other_id, week, animal, status)
+      }
+    }
+  }
+
+  fold(both)
 }
 
 export mutation merge(
@@ -89,16 +106,31 @@ export mutation merge(
   Preview { kept, duplicate, .. } = seen.value
   seen.check_unchanged(preview_of(db, user, kept.id, duplicate.id))
   deed = records.Deed.merged(access.entry(db, duplicate.id), access.entry(db, kept.id), reason)
-  move_visits(edit db, duplicate.id, kept.id)
   db.merge_bridge(duplicate.id, kept.id)
   history.record(edit db, edit tx, duplicate.id, deed)
-}
 
-fn move_visits(edit db: State, duplicate_id: Str, kept_id: Str) {
-  for ((_, week), request) in db.visit_requests.all().under(duplicate_id).to_list() {
-    db.visit_requests.remove((duplicate_id, week))
-    if not db.visit_requests.has((kept_id, week)) {
-      db.visit_requests.put((kept_id, week), request)
+  // These are what the rules on merges ask, and then why each calendar is as claimed.
+  prove every id: Text {
+    if db.is_merged(id) and not old db.is_merged(id) { id == duplicate_id }
+  }
+
+  prove not db.is_merged(kept_id)
+    and not db.bridges.has(duplicate_id)
+    and db.kept_id(duplicate_id) == kept_id
+  prove not db.has_duplicates(duplicate_id)
+  prove state.records_merge(old db, db, duplicate_id, kept_id)
+  prove every id: Text {
+    every week: Week {
+      every animal: Animal {
+        every status: Status {
+          db.is_on_record(id, week, animal, status)
+            == if old db.is_one_bridge(id, kept_id) or old db.is_one_bridge(id, duplicate_id) {
+              is_at_either(old db, kept_id, duplicate_id, week, animal, status)
+            } else {
+              old db.is_on_record(id, week, animal, status)
+            }
+        }
+      }
     }
   }
 }

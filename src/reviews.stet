@@ -26,10 +26,25 @@ export mutation review(
 }
 
 // Returns the look with one more review, or fails if the caller can't give those verdicts.
-pub fn after_review(tx: Tx, look: Look, birds: Verdict?, bats: Verdict?, reason: Reason, is_undo: Bool = false) -> Look {
+pub fn after_review(
+  tx: Tx,
+  look: Look,
+  birds: Verdict?,
+  bats: Verdict?,
+  reason: Reason,
+  is_undo: Bool = false,
+) -> Look {
   counted = Findings { birds: decide(tx, look, :birds, birds), bats: decide(tx, look, :bats, bats) }
   var reviewed = Look { ..look, counted }
-  reviewed.reviews.push(Review { birds, bats, reason, reviewer_id: tx.user_id, at: tx.now, is_undo })
+  reviewed.reviews.push(Review {
+    birds,
+    bats,
+    reason,
+    reviewer_id: tx.user_id,
+    at: tx.now,
+    is_undo,
+  })
+
   reviewed
 }
 

@@ -29,7 +29,7 @@ pub State is saved_state.Stored {
 
     edits_are_recorded = bridges.all_changes(before.bridges, (id, old_bridge, new_bridge) => {
       (some(was), some(now)) = (old_bridge, new_bridge) else return true
-      was == now or adds_to_history(before, after, id, deed => deed == :edited(was, now))
+      was == now or new_deeds(before, after, id).has(:edited(was, now))
     })
 
     kept_edits = tx.keeps_rule("every edit of a bridge is recorded", edits_are_recorded)
@@ -146,11 +146,10 @@ pub State is saved_state.Stored {
     State { bridges, merged_into, looks, visit_requests, .. } = after
 
     // An id that led to another merged one would leave its reports off every calendar.
-    leads_straight = merged_into.all_changes(before.merged_into, (id, _, new_target) => {
+    leads_straight = merged_into.all_changes(before.merged_into, (id, old_target, new_target) => {
       target = new_target else return true
-      not bridges.has(id)
-        and not after.is_merged(target)
-        and merged_into.count_by(it => it.kept, id) == 0
+      has_left = not bridges.has(id) and not after.has_duplicates(id)
+      not after.is_merged(target) and (old_target is not none or has_left)
     })
 
     kept_straight =
@@ -166,7 +165,7 @@ pub State is saved_state.Stored {
 
     is_unreported = bridges.all_changes(
       before.bridges,
-      (id, _, _) => bridges.has(after.kept_id(id)) or not after.has_looks(id),
+      (id, _, _) => bridges.has(id) or bridges.has(after.kept_id(id)) or not after.has_looks(id),
     )
     kept_reported =
       checks.keeps_rule("a bridge that has reports only leaves by a merge", is_unreported)
@@ -187,13 +186,18 @@ pub State is saved_state.Stored {
   }
 }
 
-fn adds_to_history(before: State, after: State, bridge_id: Str, is_it: fn(Deed) -> Bool) -> Bool {
-  events = after.history.all().under(bridge_id).to_list()
-  events.any(((key, event)) => is_it(event.deed) and not before.history.has(key))
+// Returns what a change has added to the history that's saved under this id.
+fn new_deeds(before: State, after: State, id: Str) -> List<Deed> {
+  claim every key, event in after.history.contents() {
+    if key.0 == id and not before.history.has(key) { result.has(event.deed) }
+  }
+
+  added = after.events_under(id).filter(((key, _)) => not before.history.has(key))
+  added.map(((_, event)) => copy event.deed)
 }
 
-fn records_merge(before: State, after: State, duplicate_id: Str, kept_id: Str) -> Bool {
-  adds_to_history(before, after, duplicate_id, deed => {
+pub fn records_merge(before: State, after: State, duplicate_id: Str, kept_id: Str) -> Bool {
+  new_deeds(before, after, duplicate_id).any(deed => {
     deed is :merged(duplicate, kept, _)
       and before.bridges.get(duplicate_id) == duplicate
       and before.bridges.get(kept_id) == kept

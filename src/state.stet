@@ -9,7 +9,7 @@ import server/saved_state
 import server/store
 import ../share/calendar { Animal, Calendar, Findings, Observation, Status, fold, was_found }
 import ../share/numbers { number_key }
-import ../share/weeks { Week, week_of }
+import ../share/weeks { Week, week_of, weeks_in_year }
 import ./records { Bridge, Deed, Event, Job, Look, Verdict, VisitRequest }
 import ./roles { Role }
 
@@ -111,8 +111,65 @@ pub fn State.is_merged(self, bridge_id: Str) -> Bool { @merged_into.has(bridge_i
 
 // Takes a duplicate off the list. Its id leads to the kept bridge, as do those that led to it.
 pub fn State.merge_bridge(edit self, duplicate_id: Str, kept_id: Str) {
-  for id in @ids_of(duplicate_id) { @merged_into.put(id, kept_id) }
+  require duplicate_id != kept_id and not @is_merged(duplicate_id) and not @is_merged(kept_id)
+
+  @redirect(duplicate_id, kept_id)
+  @move_visits(duplicate_id, kept_id)
   @bridges.remove(duplicate_id)
+}
+
+fn State.redirect(edit self, duplicate_id: Str, kept_id: Str) {
+  claim identical(self, State { ..old self, merged_into: @merged_into })
+  claim every id: Text {
+    @merged_into.row(id)
+      == if old @is_one_bridge(id, duplicate_id) { some(kept_id) } else { old @merged_into.row(id) }
+  }
+
+  ids = @ids_of(duplicate_id)
+  for done, id in ids {
+    invariant every other: Text {
+      @merged_into.row(other)
+        == if ids[..done].has(other) { some(kept_id) } else { old @merged_into.row(other) }
+    }
+
+    @merged_into.put(id, kept_id)
+  }
+}
+
+fn State.move_visits(edit self, duplicate_id: Str, kept_id: Str) {
+  claim identical(self, State { ..old self, visit_requests: @visit_requests })
+  claim duplicate_id == kept_id or @visit_requests.count_under(duplicate_id) == 0
+
+  // Every week that was wanted at either is wanted at the kept bridge.
+  claim every id: Text {
+    every week: Week {
+      @visit_requests.has((id, week))
+        == if id == kept_id {
+          old @visit_requests.has((id, week)) or old @visit_requests.has((duplicate_id, week))
+        } else {
+          id != duplicate_id and old @visit_requests.has((id, week))
+        }
+    }
+  }
+
+  for week in 0..weeks_in_year {
+    invariant every id: Text {
+      every other: Week {
+        @visit_requests.has((id, other))
+          == if other >= week {
+            old @visit_requests.has((id, other))
+          } else if id == kept_id {
+            old @visit_requests.has((id, other)) or old @visit_requests.has((duplicate_id, other))
+          } else {
+            id != duplicate_id and old @visit_requests.has((id, other))
+          }
+      }
+    }
+
+    request = @visit_requests.get((duplicate_id, week)) else continue
+    @visit_requests.remove((duplicate_id, week))
+    if not @visit_requests.has((kept_id, week)) { @visit_requests.put((kept_id, week), request) }
+  }
 }
 
 // Returns a bridge's id, and those of the duplicates that have been merged into it.
@@ -124,14 +181,32 @@ pub fn State.ids_of(self, bridge_id: Str) -> List<Text> {
     panic("a duplicate leads straight to the bridge that was kept")
   }
 
-  [copy kept_id] + @merged_into.all_with_key(it => it.kept, kept_id).keys()
+  [copy kept_id] + @duplicates_of(kept_id)
+}
+
+pub fn State.has_duplicates(self, kept_id: Str) -> Bool {
+  claim result == any id: Text { @merged_into.row(id) == kept_id }
+
+  not @duplicates_of(kept_id).is_empty()
+}
+
+fn State.duplicates_of(self, kept_id: Str) -> List<Text> {
+  claim every id: Text { result.has(id) == (@merged_into.row(id) == kept_id) }
+
+  @merged_into.all_with_key(it => it.kept, kept_id).keys()
 }
 
 // Returns a bridge's events with their keys, oldest first.
 pub fn State.history_of(self, bridge_id: Str) -> List<((Text, Text), Event)> {
-  var rows = @ids_of(bridge_id).flat_map(id => @history.all().under(id).to_list())
+  var rows = @ids_of(bridge_id).flat_map(id => @events_under(id))
   rows.sort_by(((key, _)) => key.1[..])
   rows
+}
+
+fn State.events_under(self, id: Str) -> List<((Text, Text), Event)> {
+  claim every key, event in @history.contents() { key.0 != id or result.has((key, event)) }
+
+  @history.all().under(id).to_list()
 }
 
 // ## The private table
@@ -148,7 +223,14 @@ pub fn State.looks_at(self, _reader: User, bridge_id: Str) -> List<((Text, Text)
 fn State.unsorted_looks(self, bridge_id: Str) -> List<((Text, Text), Look)> {
   claim @are_looks_at(bridge_id, result)
 
-  @ids_of(bridge_id).flat_map(id => @looks.all().under(id).to_list())
+  @ids_of(bridge_id).flat_map(id => @looks_under(id))
+}
+
+fn State.looks_under(self, id: Str) -> List<((Text, Text), Look)> {
+  claim every (key, look) in result { key.0 == id and @looks.row(key) == look }
+  claim every key, look in @looks.contents() { key.0 != id or result.has((key, look)) }
+
+  @looks.all().under(id).to_list()
 }
 
 pub fn State.calendar(self, _reader: User, bridge_id: Str) -> Calendar {
@@ -171,7 +253,13 @@ pub fn State.sightings(self, _reader: User, cursor: Str) -> store.Page<((Text, T
 pub fn State.has_looks(self, bridge_id: Str) -> Bool {
   claim result == any key, _ in @looks.contents() { @is_one_bridge(key.0, bridge_id) }
 
-  @ids_of(bridge_id).any(id => @looks.count_under(id) > 0)
+  @ids_of(bridge_id).any(id => @has_looks_under(id))
+}
+
+fn State.has_looks_under(self, id: Str) -> Bool {
+  claim result == any key, _ in @looks.contents() { key.0 == id }
+
+  @looks.all().under(id).count() > 0
 }
 
 pub fn State.look(self, _reader: User, bridge_id: Str, id: Str) -> Look? {

@@ -52,7 +52,9 @@ pub view BridgeMenu(id: Text, details: Details, reports: List<Report>, duties: L
   if @is_importing {
     <ImportDialog bridge_id={id} bridge={details} on.close={@is_importing = false}/>
   }
-  if @is_merging { <MergeDialog kept_id={id} on.close={@is_merging = false}/> }
+  if @is_merging {
+    <MergeDialog kept_id={id} on.close={@is_merging = false}/>
+  }
   if @is_editing {
     <EditBridgeDialog id={id} details={details} on.close={@is_editing = false}/>
   }

@@ -98,7 +98,10 @@ view BridgeScreen(id: Text, edit weeks: Text = "4") at "/bridges/{id}" in Shell 
     <ReportsTable reports={@reports} week={@week}/>
   </section>
   if not @imports.is_empty() {
-    <section><h2>"Imports"</h2><ImportList bridge_id={id} imports={@imports} may_undo={@duties.has(:undo_imports)}/></section>
+    <section>
+      <h2>"Imports"</h2>
+      <ImportList bridge_id={id} imports={@imports} may_undo={@duties.has(:undo_imports)}/>
+    </section>
   }
   if not @events.is_empty() {
     <section><h2>"History"</h2><HistoryList events={@events}/></section>

@@ -35,8 +35,11 @@ fn changes(was: Details, now: Details) -> List<Text> {
     ("County", was.county, now.county),
   ]
 
-  parts.filter(((_, from, to)) => from != to)
+  parts
+    .filter(((_, from, to)) => from != to)
     .map(((label, from, to)) => "{label}: {or_blank(from)} → {or_blank(to)}")
 }
 
-fn or_blank(text: Str) -> Text { if text.is_blank() { "(blank)" } else { text } }
+fn or_blank(text: Str) -> Text {
+  if text.is_blank() { "(blank)" } else { text }
+}

@@ -6,7 +6,9 @@ import ../../src/imports { ListedImport }
 
 pub view ImportList(bridge_id: Text, imports: List<ListedImport>, may_undo: Bool) {
   <ol class="list imports">
-    for listed in imports { <ImportRow bridge_id={bridge_id} listed={listed} may_undo={may_undo}/> }
+    for listed in imports {
+      <ImportRow bridge_id={bridge_id} listed={listed} may_undo={may_undo}/>
+    }
   </ol>
 }
 
