@@ -46,6 +46,7 @@ main > .alert { max-width: none; margin-bottom: .75rem }
 .merge :is(dl, dd, form > p) { margin: 0 }
 .merge dt { color: var(--muted-foreground) }
 .merge dd { font-weight: 600; overflow-wrap: anywhere }
+.week-changes li { padding-block: .3rem }
 .events li > div { min-width: 0; overflow-wrap: anywhere }
 .hub-title { font-family: var(--font-heading); font-size: 1.35em }
 .hub-line { display: flex; align-items: center; gap: .5em; width: 7.5em }

@@ -1,3 +1,4 @@
+import calls { Edit }
 import test_tabs
 import server/access_test { Customer }
 import server/scenarios { anonymous, wait }
@@ -72,20 +73,23 @@ test "a screen that's left open gets no new reports once its owner has left"
   })
 }
 
-type Secret = bridge | visit | job
+type Secret = bridge | renaming | visit | job
 
 // These are in tables that any export can read, so only this test keeps them from a visitor.
 test "neither a visitor nor someone who has left can tell of a bridge, a visit or a job"
     with scenarios {
   set_time_limit(5m)
-  secret = each(Secret.bridge, :visit, :job)
+  secret = each(Secret.bridge, :renaming, :visit, :job)
   two_worlds.run(play, worlds => {
     (Office { bea, bridge_id, .. }, (leaver, leaver_id)) = (open_office(), invited("bo"))
     bea.send(Server.people.set_disabled(leaver_id, true))
     bea.send(reporting(bridge_id, "2026-06-04", :empty, :empty))
     job = NewJob { title: "Paint", start: date("2027-06-04"), length: 1 }
+    was = Details { name: "Mill Creek", number: "B-1" }
+    renamed = Details { ..was, name: "Mill Race" }
     _ = worlds.secretly(owner: bea, outsiders: [leaver, anonymous()], () => match secret {
       :bridge => bea.post_call(Server.bridges.add(Details { name: "Otter Run", number: "B-2" }))
+      :renaming => bea.post_call(Server.bridges.update(bridge_id, Edit.of(was, renamed)))
       :visit => bea.post_call(Server.visits.ask(bridge_id, 2))
       :job => bea.post_call(Server.jobs.schedule(bridge_id, job))
     })
