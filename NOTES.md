@@ -65,9 +65,10 @@ People join by invitation only. Someone who isn't signed in sees nothing, since 
 - A sighting is always saved, even in a scheduled job's weeks. The job then shows a conflict until the biologist cancels it or dismisses the sighting. So does a job whose week is no longer checked. A job leaves the lists after its last day.
 - A visit is wanted, year after year, until reports make its week empty or occupied, or the biologist cancels it. It's then shown as answered until the biologist clears it.
 - An import is one file, and is refused if it has two Date, Birds, Bats or Note columns, or a cell with no heading.
-- Each filled cell under a heading of Bridge or Structure number, in any case, has to be this bridge's number or name, both compared as numbers are. Otherwise the file is refused, naming the first such row. A merged duplicate's number or name doesn't count. Any other column is ignored, and the preview names it.
+- Each filled cell under a heading of Bridge or Structure number, in any case, has to be this bridge's number or name, both compared as numbers are. Otherwise the file is refused, naming the first row that isn't. A merged duplicate's number or name doesn't count. Any other column is ignored, and the preview names it.
 - An import has up to 1,000 looks, with dates written as 2026-03-24, and is saved whole or not at all, in the biologist's name. A row with the same day and findings as a saved look is left out, unless it's a sighting with a different note. That's a new look, whose finding for the other animal counts too.
 - A bridge's page lists each import that added looks, with who made it, when and how many. Those of an earlier release aren't listed.
 - An undo needs a reason, and withdraws each of the import's "empty" findings that still counts. Each look that changes gets an ordinary review, and can be restored. It can be repeated while any of the import counts, but is refused if it would change nothing.
 - The box starts unticked, and counts the sightings that still stand. A look that found both birds and bats is two.
+- A row that an import left out as a repeat belongs to whatever first added it, so undoing that earlier import takes it away. Importing the later file again brings it back.
 - A look that an undo has changed never keeps a like row out of a later import, even if it has been restored since.
