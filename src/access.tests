@@ -1,16 +1,17 @@
-import calls { Edit }
+import calls { Edit, Seen }
 import test_tabs
 import server/access_test { Customer }
 import server/scenarios { anonymous, wait }
 import server/two_worlds
 import ../share/weeks { date }
 import ./account { joined, signed_in }
-import ./bridges { Details, add_bridge }
+import ./bridges { Details, ListedBridge, add_bridge }
 import ./jobs { NewJob }
 import ./looks { Office, open_office, reporting }
 import ./main { play }
 import ./people { invited }
 import ./visits
+import ./merges { Preview }
 
 // This fails if a user can see or change what's another's, or use what's only for staff. It finds
 // each export by itself. The whole office works on the same bridges, so those routes are shared.
@@ -87,12 +88,20 @@ test "neither a visitor nor someone who has left can tell of a bridge, a visit o
     job = NewJob { title: "Paint", start: date("2027-06-04"), length: 1 }
     was = Details { name: "Mill Creek", number: "B-1" }
     renamed = Details { ..was, name: "Mill Race" }
-    _ = worlds.secretly(owner: bea, outsiders: [leaver, anonymous()], () => match secret {
+    _ = worlds.secretly(owner: bea, outsiders: [copy leaver, anonymous()], () => match secret {
       :bridge => bea.post_call(Server.bridges.add(Details { name: "Otter Run", number: "B-2" }))
       :renaming => bea.post_call(Server.bridges.update(bridge_id, Edit.of(was, renamed)))
       :visit => bea.post_call(Server.visits.ask(bridge_id, 2))
       :job => bea.post_call(Server.jobs.schedule(bridge_id, job))
     })
+
+    // The test can't make up these calls' arguments.
+    listed = ListedBridge { id: bridge_id, details: was }
+    preview = Preview { kept: listed, duplicate: listed, changes: [] }
+    for outsider in [leaver, anonymous()] {
+      _ = outsider.post_call(Server.bridges.remove(Seen.of(listed)))
+      _ = outsider.post_call(Server.merges.merge(Seen.of(preview), "Listed twice"))
+    }
   })
 }
 
