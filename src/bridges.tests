@@ -215,6 +215,9 @@ test "each of two bridges that an earlier release gave one number warns of the o
     expect tab.has_text(css("main"), "Creek 1 · B1 has the same structure number")
     tab.click("Creek 1 · B1")
     expect tab.has_text(css("main"), "Creek 0 · B 1 has the same structure number")
+    edit_bridge(signed_in("admin"), "0", details => { details.number = "X-9" })
+    tab.reload()
+    expect tab.count(css(".twin")) == 0
   })
 }
 
@@ -228,13 +231,12 @@ table Spelling | number: BridgeNumber | structure: Int {
 
 type Spellings = List<Spelling> where 1 <= it.size <= 4
 
-test "a page warns of just the other bridges with its number, until it's renumbered" (
+test "a bridge's twins are just the others with its number, until it's renumbered" (
   saved: Spellings,
-) with test_tabs {
+) {
   set_time_limit(120s)
   play_after_upgrade(saved.map(it => it.number), () => {
     (bea, _) = invited("bea", :biologist)
-    tab = bea.open_tab("/")
     for renumbered in [none, some(0)] {
       if renumbered is some(i) {
         edit_bridge(bea, "{i}", details => { details.number = "X-9" })
@@ -244,12 +246,10 @@ test "a page warns of just the other bridges with its number, until it's renumbe
         var expected = List<Text>()
         for other, spelling in saved {
           if other == here or renumbered == other or renumbered == here { continue }
-          if spelling.structure == saved[here].structure { expected.push("/bridges/{other}") }
+          if spelling.structure == saved[here].structure { expected.push("{other}") }
         }
 
-        tab.visit("/bridges/{here}")
-        expect tab.count(css(".twin")) == expected.size
-        expect expected.all(link => tab.count(css(".twin [href='{link}']")) == 1)
+        expect bea.send(Server.bridges.listing("{here}")).twins.map(it => it.id) == expected
       }
     }
   })
