@@ -135,6 +135,7 @@ export mutation add_past(
   saved = db.looks_at(user, bridge_id).filter(((_, look)) => not look.reviews.any(it => it.is_undo))
   on_record = Set.of(saved.map(((_, look)) => identity(look.day, look.found, look.note)))
   new_looks = past.filter(look => not on_record.has(identity(look.day, look.findings(), look.note)))
+  prove every (_, look) in saved { db.has_report(bridge_id, look.day, look.found, look.note) }
   prove every look in past {
     if look.birds == :occupied or look.bats == :occupied {
       new_looks.has(look) or is_saved(db, bridge_id, look)
