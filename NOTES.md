@@ -8,11 +8,12 @@ There are none.
 ### Who may do what
 | | Field staff | Biologist | Admin |
 |-|-|-|-|
-| See bridges, reports, windows, visits and jobs | yes | yes | yes |
+| See bridges, reports, windows, survey options, plans, visits and jobs | yes | yes | yes |
 | Report a look | yes | yes | yes |
 | Withdraw an "empty" | their own | anyone's | their own |
 | Dismiss a sighting, or restore anything | | yes | |
 | Ask for a visit, schedule a job, import past looks, undo an import, merge bridges | | yes | |
+| Save, cancel or schedule a plan | | yes | |
 | Add a bridge, or edit or remove one that has no reports | | yes | yes |
 | Edit a bridge that has reports | | yes | |
 | See email addresses, invite and disable field staff | | yes | yes |
@@ -34,7 +35,7 @@ People join by invitation only. Someone who isn't signed in sees nothing, since 
 ### Bridges
 - Every edit of a bridge stays on its page for everyone, with the old and new values, who made it and when. A save that changes nothing isn't an edit.
 - A merge is the only way that a bridge with reports leaves the list. It needs a reason, is shown in the history, and can't be undone.
-- A merge loses nothing. The duplicate's reports, reviews, visits, jobs, imports and history belong to the kept bridge, whose calendar is just what both bridges' reports make together.
+- A merge loses nothing. The duplicate's reports, reviews, visits, jobs, plans, imports and history belong to the kept bridge, whose calendar is just what both bridges' reports make together.
 
 ### The calendar
 - A week in which birds or bats were seen, in any year, stays occupied however often it's found empty. Only dismissing every such sighting changes that.
@@ -44,11 +45,17 @@ People join by invitation only. Someone who isn't signed in sees nothing, since 
 - No look expires, neither a sighting nor an empty check.
 - A window is consecutive empty weeks, and may run across the new year.
 - Every window that fits the job is shown once, at its full length.
-- A visit is only suggested for an unchecked week, and the window that it promises needs no other visit. No week is suggested twice.
+- Under "Worth one more visit", a visit is only suggested for an unchecked week, and the window that it promises needs no other visit. No week is suggested twice.
 - "A longer window" is any that's longer than the empty weeks on either side of the unchecked one, even if it's still too short for the job. A week with no empty neighbor is only suggested for a one-week job.
 - A visit is marked "Would fit the job" just if the job fits in the window that it promises, and not in the empty weeks on either side today.
 - No job is scheduled, or offered by the form, with any of its days in a week that is occupied or unchecked.
 - A job is shown as clear, or as under way, only while all of its weeks are empty. It stays listed through its last day.
+
+### Survey options and plans
+- An option keeps its promise. If its visits find the bridge empty, and nothing else changes, its job can be scheduled on its dates. None of its visits is spare, and no option needs fewer than the first.
+- A plan is Ready, or becomes a job, only while all of its weeks are empty. Scheduling replaces it with one job, in one step.
+- A plan's dates are fixed. It stays until it's cancelled or scheduled, and its bridge can't be removed until then.
+- Visits has every week that a plan wants, once, and drops it only when nothing wants it.
 
 ## Other rules
 - The year has 52 weeks, fixed by date, so that a day is in the same week every year. Week 1 is January 1 to 7. February 29 and December 31 each make their week eight days long.
@@ -63,7 +70,18 @@ People join by invitation only. Someone who isn't signed in sees nothing, since 
 - A kept bridge can still be removed if neither entry had a report, and the duplicate's link then leads nowhere.
 - A job lasts 1 to 52 whole weeks. It starts on the first day of one of the calendar's weeks, today or later, and no more than ten calendar years ahead. Jobs at one bridge may overlap.
 - A sighting is always saved, even in a scheduled job's weeks. The job then shows a conflict until the biologist cancels it or dismisses the sighting. So does a job whose week is no longer checked. A job leaves the lists after its last day.
-- A visit is wanted, year after year, until reports make its week empty or occupied, or the biologist cancels it. It's then shown as answered until the biologist clears it.
+- A visit that's asked for by hand is wanted, year after year, until reports make its week empty or occupied, or the biologist cancels it. It's then shown as answered until the biologist clears it.
+- An option is a dated run of the job's length, with no occupied week and at least one unchecked. It starts on a day that a job may start on, and lies within "Start from" and "Finish by", inclusive. Its visits are its unchecked weeks, soonest first. Each is due the next time that its week comes, counting this week, and has to be over before the job starts.
+- Up to three options are shown. Each is the best that shares no week of the calendar with those above it, by the fewest visits and then the earliest start. If the job could already be scheduled within the dates, that's said first, with its earliest dates.
+- "Start from" is today unless it's changed, and a blank or earlier one counts as today. A "Finish by" that's before it is refused. Windows and "Worth one more visit" ignore both dates, and plans.
+- Saving a plan is refused unless it's still an option with the visits that the biologist saw, down to their dates and animals. It needn't still be among the best three. Plans may overlap each other, and jobs.
+- A plan is the first of these that applies: Missed once its first day has passed, Blocked if a week is occupied, Ready if every week is empty, Late if an unchecked week can't be visited in time any more, and otherwise Surveying. Missed, Blocked and Late plans are flagged wherever conflicts are.
+- For options and plans, today is the date in the office's time zone.
+- A Surveying or Late plan wants a visit in each unchecked week that can still be visited in time, and other plans want none. Such a visit leaves Visits when it's answered. Cancelling a visit only cancels a request made by hand, and cancelling a plan leaves those alone.
+- Cancelling or scheduling a plan that has already gone is refused, so that nobody takes a scheduled job for cancelled.
+- Visits can be narrowed to any counties and routes, as they're spelled in the bridges' details.
+- The wheel marks the weeks of each job that's listed, whatever its year.
+- Hiding imports in Sightings hides just what listed imports added, so those of an earlier release still show.
 - An import is one file, and is refused if it has two Date, Birds, Bats or Note columns, or a cell with no heading.
 - Each filled cell under a heading of Bridge or Structure number, in any case, has to be this bridge's number or name, both compared as numbers are. Otherwise the file is refused, naming the first row that isn't. A merged duplicate's number or name doesn't count. Any other column is ignored, and the preview names it.
 - An import has up to 1,000 looks, with dates written as 2026-03-24, and is saved whole or not at all, in the biologist's name. A row with the same day and findings as a saved look is left out, unless it's a sighting with a different note. That's a new look, whose finding for the other animal counts too.
