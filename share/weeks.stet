@@ -69,6 +69,12 @@ pub fn Span.covers(self, inner: Span) -> Bool {
   fits
 }
 
+pub fn Span.meets(self, other: Span) -> Bool {
+  claim result == any week: Week { @has(week) and other.has(week) }
+
+  @has(other.first) or other.has(@first)
+}
+
 pub fn Span.is_whole_year(self) -> Bool { @length == weeks_in_year }
 
 pub fn Span.weeks(self) -> List<Week> {
@@ -129,6 +135,9 @@ pub fn DatedWeek.plus(self, count: Int) -> DatedWeek {
 
 pub fn DatedWeek.span(self, length: Length) -> Span { Span { first: @week, length } }
 
+// Weeks that follow each other have numbers that do, across the new year too.
+pub fn DatedWeek.number(self) -> Int { @year * weeks_in_year + @week }
+
 // How many weeks after this one the day's own week is.
 pub spec fn DatedWeek.weeks_to(self, day: Date) -> Int {
   (day.year - @year) * weeks_in_year + week_of(day) - @week
@@ -164,7 +173,16 @@ pub fn DatedWeek.label(self, length: Length) -> Text {
 
 // When a week next comes round, which is now if it's this week.
 pub fn next_time(week: Week, today: Date) -> DatedWeek {
+  claim result.week == week and -weeks_in_year < result.weeks_to(today) <= 0
+
   DatedWeek.containing(today).plus(weeks_until(week_of(today), week))
+}
+
+// This only catches a slip in the year.
+pub const max_years_ahead = 10
+
+pub fn DatedWeek.may_start_a_job(self, today: Date) -> Bool {
+  @first_day() >= today and @year <= today.year + max_years_ahead
 }
 
 fn date_in(year: time.Year, number: Int) -> Date {

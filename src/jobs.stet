@@ -3,7 +3,7 @@ import calls
 import time { Date }
 import server/backend { Now, ServerZone, Tx, User }
 import ../share/calendar { Status }
-import ../share/weeks { DatedWeek, Length, Week, week_label, week_of }
+import ../share/weeks { DatedWeek, Length, Week, max_years_ahead, week_label, week_of }
 import ./access
 import ./bridges { Details }
 import ./records { Job, Title }
@@ -23,9 +23,6 @@ pub data ListedJob {
   length: Length,
   clashes: List<Clash>,
 }
-
-// This only catches a slip in the year.
-const max_years_ahead = 10
 
 // Whether this is the saved job, with a clash for just those of its weeks that aren't empty now.
 spec fn shows(db: State, shown: ListedJob, job: Job) -> Bool {
@@ -147,6 +144,10 @@ export mutation schedule(
 
 fn starting_week(start: Date, today: Date) -> DatedWeek {
   claim if succeeds { result.first_day() == start and start >= today }
+
+  // The survey options go by the same days.
+  claim succeeds
+    == any week: DatedWeek { week.first_day() == start and week.may_start_a_job(today) }
 
   if start < today { fail calls.invalid("That day has passed.", field: "start") }
   if start.year > today.year + max_years_ahead {
