@@ -11,6 +11,7 @@
   --unchecked: light-dark(#e7e3dc, #34322f);
   --window: light-dark(#14524f, #8fe0d3);
   --opening: light-dark(#d99a06, #f2c14e);
+  --option: light-dark(#7b3fb5, #c9a2f0);
 }
 
 .is-occupied { --status: var(--occupied) }
@@ -52,6 +53,11 @@ main > .alert { max-width: none; margin-bottom: .75rem }
 .hub-line { display: flex; align-items: center; gap: .5em; width: 7.5em }
 #reports { outline: none; scroll-margin-top: 5rem }
 
+/* The wheel stays in sight while an option is picked further down. */
+@media screen and (width >= 60rem) and (height >= 46rem) {
+  .bridge-top > .stack { position: sticky; top: 4.5rem }
+}
+
 /* The planner, whose headings are also the key to the marks around the wheel. */
 .planner { display: grid; grid-template-columns: minmax(0, 1fr); justify-items: start; gap: .5rem }
 .planner > :is(.list, .alert, .job-length) { width: 100% }
@@ -68,9 +74,18 @@ main > .alert { max-width: none; margin-bottom: .75rem }
   border-radius: var(--radius);
   background: var(--muted);
 }
-.job-length label { grid-column: 1 / -1 }
+.job-length > label, .job-dates { grid-column: 1 / -1 }
+.job-dates { display: flex; flex-wrap: wrap; gap: .4rem 1rem; margin-top: .4rem }
+.job-dates label { flex: 1 1 9rem }
+.job-dates small { width: 100%; color: var(--muted-foreground) }
+.survey { display: contents }
+.survey > :is(.list, .alert) { width: 100% }
+.options li { align-items: start }
+.options li:has([aria-pressed=true]) strong { color: var(--option) }
 .window-key { width: 1.1rem; height: .4rem; border-radius: 1rem; background: var(--window) }
 .opening-key { width: .7rem; height: .7rem; margin-inline: .2rem; border-radius: 50%; background: var(--opening) }
+.option-key { width: 1.1rem; height: .5rem; background: repeating-linear-gradient(90deg, var(--option) 0 .3rem, transparent 0 .4rem) }
+.option-arc { fill: none; stroke: var(--option); stroke-width: 9; stroke-dasharray: 5 2 }
 .window-arc { fill: none; stroke: var(--window); stroke-width: 7; stroke-linecap: round }
 .possible-arc { fill: none; stroke: var(--opening); stroke-width: 13; stroke-dasharray: 2 3 }
 .opening-dot { fill: var(--opening); stroke: var(--background); stroke-width: 1.5 }

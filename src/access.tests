@@ -27,6 +27,7 @@ test "each route keeps users apart" with scenarios {
     :shared("/_calls/jobs/*"),
     :shared("/_calls/looks/*"),
     :shared("/_calls/merges/*"),
+    :shared("/_calls/plans/*"),
     :shared("/_calls/reviews/*"),
     :shared("/_calls/visits/*"),
   ])
@@ -124,7 +125,7 @@ const only_for_the_office = """
 // `leavers` lets someone who has left use what's `:shared`, so they're also refused all of this.
 const only_for_members = """
   /_calls/bridges/* /_calls/jobs/* /_calls/looks/* /_calls/reviews/* /_calls/visits/*
-  /_calls/people/* /_calls/history/* /_calls/imports/* /_calls/merges/*
+  /_calls/people/* /_calls/history/* /_calls/imports/* /_calls/merges/* /_calls/plans/*
   """
 
 // This is called for each of two users, on one server. If the test can't make an export work, it

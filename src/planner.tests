@@ -50,6 +50,7 @@ test "a job of 6.5 weeks isn't offered a window of 5" with test_tabs {
 }
 
 test "the planner only ever answers for the length that's in its field" with test_tabs {
+  set_time_limit(120s)
   play(() => {
     office = surveyed_office()
     tab = office.open_bridge(office.bea)

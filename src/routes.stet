@@ -10,6 +10,7 @@ import ./jobs
 import ./looks
 import ./merges
 import ./people
+import ./plans
 import ./reset
 import ./reviews
 import ./state { database }
@@ -31,6 +32,7 @@ pub fn add(edit router: backend.Router) {
   jobs.add_routes(edit router)
   merges.add_routes(edit router)
   people.add_routes(edit router)
+  plans.add_routes(edit router)
   reset.add_routes(edit router)
   reviews.add_routes(edit router)
   visits.add_routes(edit router)

@@ -2,13 +2,15 @@
 import icons { Icon }
 import router
 import ../../share/calendar { Observation, fold }
-import ../../share/weeks { Week, week_label }
+import ../../share/surveys { options }
+import ../../share/weeks { DatedWeek, Week, week_label }
 import ../../src/account
 import ../../src/bridges { ListedBridge }
 import ../../src/history
 import ../../src/imports
 import ../../src/jobs
 import ../../src/looks
+import ../../src/plans
 import ../../src/visits
 import ./bridge_forms { name_and_number, whereabouts }
 import ./bridge_menu { BridgeMenu }
@@ -16,14 +18,20 @@ import ./history_list { HistoryList }
 import ./import_list { ImportList }
 import ./jobs_screen { ConflictAlert, JobList }
 import ./layout { Shell }
+import ./option_list { JobDates, OptionList, job_dates }
 import ./planner { Planner, job_length }
 import ./reports_table { ReportsTable }
 import ./strip { YearByYear }
 import ./wheel { Legend, Wheel }
 import ./wheel_hub { WeekInHub, YearsInHub }
-import ./wheel_marks { PlanMarks }
+import ./wheel_marks { OptionMark, PlanMarks }
 
-view BridgeScreen(id: Text, edit weeks: Text = "4") at "/bridges/{id}" in Shell {
+view BridgeScreen(
+  id: Text,
+  edit weeks: Text = "4",
+  edit from: Text? = none,
+  edit to: Text = "",
+) at "/bridges/{id}" in Shell {
   live duties = await Server.account.my_duties()
   live listing = await Server.bridges.listing(id)
   live reports = await Server.looks.at_bridge(id)
@@ -31,17 +39,21 @@ view BridgeScreen(id: Text, edit weeks: Text = "4") at "/bridges/{id}" in Shell 
   live jobs = await Server.jobs.unfinished(id)
   live imports = await Server.imports.at_bridge(id)
   live events = await Server.history.at_bridge(id)
+  live today = await Server.plans.today()
   live details = @listing.details
   live observations =
     @reports.map(report => Observation { day: report.day, findings: report.counted })
   live calendar = fold(@observations)
   live job = job_length(@weeks)
+  live dates = job_dates(@from, @to, @today)
+  live survey_options = if @job is some(job) { options(@calendar, job, @dates, @today) } else { [] }
   var week: Week? = none
+  var picked: DatedWeek? = none
 
   task follow_merge {
     run while @listing.id != id
 
-    router.replace("/bridges/{@listing.id}?weeks={@weeks}")
+    router.replace(router.with_current_query("/bridges/{@listing.id}?weeks={@weeks}"))
   }
 
   <title>{@details.name}</title>
@@ -63,6 +75,9 @@ view BridgeScreen(id: Text, edit weeks: Text = "4") at "/bridges/{id}" in Shell 
           if @job is some(job) {
             <PlanMarks calendar={@calendar} job={job} chosen={@week}/>
           }
+          if @survey_options.first_where(it => it.start == @picked) is some(option) {
+            <OptionMark span={option.span()}/>
+          }
         }
         if @week is some(week) {
           <WeekInHub week={week} calendar={@calendar} looks={@observations}/>
@@ -80,7 +95,21 @@ view BridgeScreen(id: Text, edit weeks: Text = "4") at "/bridges/{id}" in Shell 
       may_plan={@duties.has(:plan)}
       weeks={edit @weeks}
       chosen={edit @week}
-    />
+    >
+      view dates() {
+        <JobDates today={@today} start_from={edit @from} finish_by={edit @to}/>
+      }
+      view survey(job) {
+        <OptionList
+          calendar={@calendar}
+          job={job}
+          dates={@dates}
+          today={@today}
+          options={@survey_options}
+          picked={edit @picked}
+        />
+      }
+    </Planner>
   </div>
   if not @jobs.is_empty() {
     <section><h2>"Jobs"</h2><JobList jobs={@jobs} may_plan={@duties.has(:plan)}/></section>

@@ -17,11 +17,13 @@ pub view Planner(
   may_plan: Bool,
   edit weeks: Text,
   edit chosen: Week?,
+  dates: view(),
+  survey: view(Length),
 ) {
   var scheduling: Span? = none
 
   <div class="planner">
-    <JobLength weeks={edit @weeks}/>
+    <JobLength weeks={edit @weeks}>dates()</JobLength>
     if job_length(@weeks) is some(job) {
       <WindowList calendar={calendar} looks={looks} job={job}>
         view button(window) {
@@ -36,6 +38,7 @@ pub view Planner(
           }
         }
       </WindowList>
+      survey(job)
       <OpeningList calendar={calendar} job={job} chosen={edit @chosen}>
         view button(week) {
           <VisitButton
@@ -60,11 +63,12 @@ pub view Planner(
   </div>
 }
 
-view JobLength(edit weeks: Text) {
+view JobLength(edit weeks: Text, children: view()) {
   <div class="job-length">
     <label for="job-length">"Job length in weeks"</label>
     <input id="job-length" type="number" min="1" max="52" value={edit @weeks}/>
     <input type="range" aria-label="Job length" min="1" max="52" value={edit @weeks}/>
+    children()
   </div>
 }
 

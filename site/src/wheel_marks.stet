@@ -4,10 +4,11 @@ import ../../share/weeks { Length, Span, Week }
 import ../../share/windows { openings, windows }
 import ./wheel { coordinates, point_at }
 
-const radius = 188.0
+const window_radius = 188.0
+const option_radius = 168.0
 
 // An SVG arc can't be a whole circle, so this is two, which meet halfway.
-fn arc(span: Span) -> Text {
+fn arc(span: Span, radius: F64) -> Text {
   (from, to) = (F64(span.first) + 0.2, F64(span.first + span.length) - 0.2)
   curve = "A{radius} {radius} 0 0 1"
   "M{coordinates(from, radius)}{curve} {coordinates((from + to) / 2.0, radius)}"
@@ -19,13 +20,15 @@ pub view PlanMarks(calendar: Calendar, job: Length, chosen: Week?) {
   live visits = openings(calendar, job)
 
   for opening in @visits if opening.week == chosen {
-    <path class="possible-arc" d={arc(opening.window)}/>
+    <path class="possible-arc" d={arc(opening.window, window_radius)}/>
   }
   for window in windows(calendar, job) key window.first {
-    <path class="window-arc" d={arc(window)}/>
+    <path class="window-arc" d={arc(window, window_radius)}/>
   }
   for opening in @visits {
-    center = point_at(F64(opening.week) + 0.5, radius)
+    center = point_at(F64(opening.week) + 0.5, window_radius)
     <circle class="opening-dot" cx={center.x} cy={center.y} r="5"/>
   }
 }
+
+pub view OptionMark(span: Span) { <path class="option-arc" d={arc(span, option_radius)}/> }

@@ -1,0 +1,140 @@
+// The survey options are worked out on the page, from a bridge's reports.
+import math
+import test_tabs { BrowserTab, css }
+import server/scenarios { becomes_true, checkpoint, move_clock, wait }
+import ../share/surveys { otter_run_looks }
+import ../share/weeks { date }
+import ./bridges { add_bridge }
+import ./looks { Office, open_office }
+import ./main { play, play_in_zone }
+import ./people { invited }
+import ./records
+
+with scenarios
+
+// Makes it noon on that day.
+pub fn set_date(day: Str) {
+  move_clock(Duration.from_ms((date(day).start_of_day() + 12h).ms() - checkpoint().at))
+}
+
+// It's January 9, 2027, and the office has one bridge, which nobody has looked under.
+pub fn office_with(name: records.Title) -> Office {
+  set_date("2027-01-09")
+  ((bea, _), (ann, _)) = (invited("bea", :biologist), invited("ann"))
+  Office { bridge_id: add_bridge(bea, name), bea, ann }
+}
+
+// October 1 to November 4 is empty, but for the weeks of October 8 and 22.
+pub fn otter_office() -> Office {
+  office = office_with("Otter Run")
+  for (day, birds, bats) in otter_run_looks { office.report(day, birds, bats) }
+  office
+}
+
+fn shown(tab: BrowserTab) -> List<Text> { tab.texts(css(".options strong")) }
+
+fn first_visits(tab: BrowserTab) -> List<Text> { tab.texts(css(".options li:first-child small")) }
+
+test "anyone sees the survey that a bridge with no looks needs, within the dates" with test_tabs {
+  play(() => {
+    office = office_with("New Culvert")
+    tab = office.open_bridge(office.ann)
+    expect tab.value("Start from") == "2027-01-09" and tab.value("Finish by") == ""
+    expect shown(tab) == ["Jan 8 – Feb 4, 2028", "Feb 5 – Mar 4, 2028", "Mar 5 – Apr 1, 2028"]
+    expect tab.count(css(".options li"), showing: "4 visits") == 3
+    expect first_visits(tab) == [
+      "Jan 8 – Jan 14, 2027: check for birds and bats",
+      "Jan 15 – Jan 21, 2027: check for birds and bats",
+      "Jan 22 – Jan 28, 2027: check for birds and bats",
+      "Jan 29 – Feb 4, 2027: check for birds and bats",
+    ]
+
+    tab.type("Job length in weeks", "52")
+    expect shown(tab) == ["Jan 8, 2028 – Jan 7, 2029"] and first_visits(tab).size == 52
+    tab.type("Job length in weeks", "4")
+    tab.type("Finish by", "2028-02-04")
+    tab.reload()
+    expect shown(tab) == ["Jan 8 – Feb 4, 2028"]
+    tab.type("Finish by", "2028-02-03")
+    expect tab.texts(css(".survey p, .survey li"))
+      == ["There's no survey option within these dates."]
+    tab.type("Start from", "2028-03-01")
+    expect tab.texts(css(".survey p, .survey li")) == ["“Finish by” can't be before “Start from”."]
+  })
+}
+
+test "an option's visits name the animals that are still to check" with test_tabs {
+  play(() => {
+    office = otter_office()
+    tab = office.open_bridge(office.ann)
+    tab.type("Job length in weeks", "5")
+    visits: List<Text> = [
+      "Oct 8 – Oct 14, 2027: check for bats",
+      "Oct 22 – Oct 28, 2027: check for birds and bats",
+    ]
+
+    expect shown(tab) == ["Oct 1 – Nov 4, 2028", "Jan 8 – Feb 11, 2028", "Feb 12 – Mar 18, 2028"]
+    expect first_visits(tab) == visits and tab.count(css(".survey p")) == 0
+    tab.type("Start from", "2028-10-02")
+    tab.reload()
+    expect shown(tab)[0] == "Oct 1 – Nov 4, 2029" and first_visits(tab) == visits
+    tab.type("Start from", "")
+    expect shown(tab)[0] == "Oct 1 – Nov 4, 2028"
+  })
+}
+
+test "a job that needs no survey says so first, and the rest of the planner ignores the dates"
+    with test_tabs {
+  play(() => {
+    office = otter_office()
+    tab = office.open_bridge(office.ann)
+    tab.type("Job length in weeks", "1")
+    expect tab.texts(css(".survey p, .survey strong"))[..2] == [
+      "This job can already be scheduled, with no survey. The earliest dates are Oct 1 – Oct 7, 2027.",
+      "Jan 8 – Jan 14, 2028",
+    ]
+
+    others = tab.texts(css(".windows li, .openings li"))
+    tab.type("Finish by", each("2027-10-06", "2026-01-01"))
+    expect not tab.has_text(css(".survey"), "already")
+    expect tab.texts(css(".windows li, .openings li")) == others
+  })
+}
+
+test "an open page follows the office's date, and not the device's" with test_tabs {
+  play_in_zone("CST6", () => {
+    office = office_with("New Culvert")
+    move_clock(24h * 5 + 17h + 59m)
+    tab = office.open_bridge(office.ann)
+    expect tab.value("Start from") == "2027-01-14" and shown(tab)[0] == "Jan 8 – Feb 4, 2028"
+    wait(2m)
+    expect tab.value("Start from") == "2027-01-15" and shown(tab)[0] == "Jan 15 – Feb 11, 2028"
+  })
+}
+
+test "picking an option marks its weeks on the wheel, for as long as it's an option"
+    with test_tabs {
+  play(() => {
+    office = otter_office()
+    tab = office.open_bridge(office.ann)
+    tab.type("Job length in weeks", "5")
+    expect tab.count(css(".option-arc")) == 0
+    tab.click("Oct 1 – Nov 4, 2028")
+    expect marked_weeks(tab, ".option-arc") == (39, 43)
+    tab.click("Jan 8 – Feb 11, 2028")
+    expect marked_weeks(tab, ".option-arc") == (1, 5)
+    office.report("2026-01-20", :occupied, :empty)
+    expect becomes_true(5s, () => tab.count(css(".option-arc")) == 0)
+  })
+}
+
+// Reads the weeks in which a mark begins and ends, from the points of its path.
+pub fn marked_weeks(tab: BrowserTab, mark: Str) -> (Int, Int) {
+  path = (tab.attribute(css(mark), "d") else never).replace("M", " ").replace("A", " ")
+  numbers = path.split(' ').list().filter_map(it => it.to_float())
+  (week_at(numbers[0], numbers[1]), week_at(numbers[numbers.size - 2], numbers[numbers.size - 1]))
+}
+
+fn week_at(x: F64, y: F64) -> Int {
+  ((x.atan2(-y) / math.tau * 52.0).floor().to_int() else never).floor_mod(52)
+}
