@@ -1,7 +1,7 @@
 // Who may do what. Everyone who is signed in may see everything, and may report a look.
 import calls
 import server/backend { Tx, User }
-import ./records { Bridge, Look, Verdict }
+import ./records { Bridge, Look, Plan, Verdict }
 import ./roles { Role }
 import ./state { State }
 
@@ -42,6 +42,10 @@ pub fn entry(db: State, id: Str) -> Bridge {
 
 pub fn look(db: State, user: User, bridge_id: Str, id: Str) -> Look {
   db.look(user, bridge_id, id) else fail calls.not_found("There's no such report.")
+}
+
+pub fn plan(db: State, id: Str) -> Plan {
+  db.plans.get(id) else fail calls.invalid("That plan has already been scheduled or cancelled.")
 }
 
 // Returns why this person may not give a verdict on a look, or none if they may. The list of

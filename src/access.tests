@@ -10,6 +10,8 @@ import ./jobs { NewJob }
 import ./looks { Office, open_office, reporting }
 import ./main { play }
 import ./people { invited }
+import ./plans { best_option }
+import ./reviews { reviewing }
 import ./visits
 import ./merges { Preview }
 
@@ -75,18 +77,19 @@ test "a screen that's left open gets no new reports once its owner has left"
   })
 }
 
-type Secret = bridge | renaming | visit | job
+type Secret = bridge | renaming | visit | job | plan
 
 // These are in tables that any export can read, so only this test keeps them from a visitor.
-test "neither a visitor nor someone who has left can tell of a bridge, a visit or a job"
+test "neither a visitor nor someone who has left can tell of a bridge, a visit, a job or a plan"
     with scenarios {
   set_time_limit(5m)
-  secret = each(Secret.bridge, :renaming, :visit, :job)
+  secret = each(Secret.bridge, :renaming, :visit, :job, :plan)
   two_worlds.run(play, worlds => {
     (Office { bea, bridge_id, .. }, (leaver, leaver_id)) = (open_office(), invited("bo"))
     bea.send(Server.people.set_disabled(leaver_id, true))
     bea.send(reporting(bridge_id, "2026-06-04", :empty, :empty))
     job = NewJob { title: "Paint", start: date("2027-06-04"), length: 1 }
+    planning = Server.plans.save(bridge_id, Seen.of(best_option(bea, bridge_id, 2)), "Paint")
     was = Details { name: "Mill Creek", number: "B-1" }
     renamed = Details { ..was, name: "Mill Race" }
     _ = worlds.secretly(owner: bea, outsiders: [copy leaver, anonymous()], () => match secret {
@@ -94,13 +97,19 @@ test "neither a visitor nor someone who has left can tell of a bridge, a visit o
       :renaming => bea.post_call(Server.bridges.update(bridge_id, Edit.of(was, renamed)))
       :visit => bea.post_call(Server.visits.ask(bridge_id, 2))
       :job => bea.post_call(Server.jobs.schedule(bridge_id, job))
+      :plan => bea.post_call(planning)
     })
 
     // The test can't make up these calls' arguments.
     listed = ListedBridge { id: bridge_id, details: was }
     preview = Preview { kept: listed, duplicate: listed, changes: [] }
+    plan_id = Text(bea.send(Server.plans.list(none)).first()?.id else "no-plan")
+    reviewing_it = reviewing(bea.send(Server.looks.at_bridge(bridge_id))[0], bats: :withdraw)
     for outsider in [leaver, anonymous()] {
+      _ = outsider.post_call(reviewing_it)
+      _ = outsider.post_call(Server.plans.cancel(plan_id))
       _ = outsider.post_call(Server.bridges.remove(Seen.of(listed)))
+      _ = outsider.post_call(planning)
       _ = outsider.post_call(Server.merges.merge(Seen.of(preview), "Listed twice"))
     }
   })
@@ -114,7 +123,9 @@ const only_for_admins = """
 
 const only_for_biologists = """
   /_calls/jobs/* /_calls/visits/* /_calls/looks/add_past /_calls/imports/undo /_calls/merges/merge
+  /_calls/plans/*
   except /_calls/jobs/unfinished /_calls/visits/list /_calls/visits/asked_weeks
+  /_calls/plans/list /_calls/plans/today
   """
 
 const only_for_the_office = """

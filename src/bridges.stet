@@ -157,6 +157,10 @@ export mutation remove(edit db: State, edit tx: Tx, seen: Seen<ListedBridge>) {
     fail calls.invalid("This bridge has reports, so it stays on the list.")
   }
 
+  if db.has_plans(id) {
+    fail calls.invalid("The biologist has to cancel this bridge's plans first.")
+  }
+
   if db.visit_requests.count_under(id) > 0 {
     fail calls.invalid("The biologist has to cancel the visits to this bridge first.")
   }

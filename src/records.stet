@@ -66,10 +66,13 @@ pub fn Look.open_verdict(self, animal: Animal) -> Verdict? {
   }
 }
 
-// ## Plans
+// ## Visits, jobs and plans
 
 pub data VisitRequest { asked_by: Text, asked_at: Moment }
 
 pub data Job { bridge_id: Text, title: Title, start: DatedWeek, length: Length, scheduled_by: Text }
 
 pub fn Job.span(self) -> Span { @start.span(@length) }
+
+// A job that's waiting for its weeks to be surveyed.
+pub data Plan { bridge_id: Text, title: Title, start: DatedWeek, length: Length, planned_by: Text }

@@ -8,7 +8,7 @@ pub State is saved_state.Stored {
   staff_role = Role.biologist.rank()  // The lowest rank for an export that takes `Staff`.
 
   fn rules(before: State, after: State, edit tx: saved_state.Tx) {
-    State { names, bridges, merged_into, history, looks, visit_requests, jobs } = after
+    State { names, bridges, merged_into, history, looks, visit_requests, jobs, plans } = after
     is_office = tx.role >= Role.biologist.rank()
     is_biologist = tx.role == Role.biologist.rank()
 
@@ -122,8 +122,16 @@ pub State is saved_state.Stored {
 
     biologist_plans = visit_requests.all_changes(before.visit_requests, (_, _, _) => is_biologist)
       and jobs.all_changes(before.jobs, (_, _, _) => is_biologist)
+      and plans.all_changes(before.plans, (_, _, _) => is_biologist)
     kept_plans = tx.keeps_rule("only the biologist plans visits and jobs", biologist_plans)
     proved require kept_plans
+
+    plans_are_fixed = plans.all_changes(before.plans, (_, old_plan, new_plan) => {
+      old_plan is none or new_plan is none or old_plan == new_plan
+    })
+
+    kept_fixed = tx.keeps_rule("a plan is never edited", plans_are_fixed)
+    proved require kept_fixed
 
     // A sighting that comes later is saved all the same, and the job is then shown as a conflict.
     jobs_fit = jobs.all_changes(before.jobs, (_, _, new_job) => {
@@ -143,7 +151,7 @@ pub State is saved_state.Stored {
   }
 
   fn invariants(before: State, after: State, edit checks: saved_state.Checks) {
-    State { bridges, merged_into, looks, visit_requests, .. } = after
+    State { bridges, merged_into, looks, visit_requests, plans, .. } = after
 
     // An id that led to another merged one would leave its reports off every calendar.
     leads_straight = merged_into.all_changes(before.merged_into, (id, old_target, new_target) => {
@@ -183,6 +191,19 @@ pub State is saved_state.Stored {
     kept_visits =
       checks.keeps_rule("a visit is wanted at a bridge on the list", visits_have_bridges)
     proved require kept_visits
+
+    // The lists of plans and visits go bridge by bridge, and would miss one that had no bridge.
+    plans_have_bridges = plans.all_new_values(
+      before.plans,
+      plan => plan.bridge_id,
+      id => bridges.has(after.kept_id(id)),
+    )
+      and bridges.all_changes(before.bridges, (id, _, _) => {
+        bridges.has(after.kept_id(id)) or not after.has_plans(id)
+      })
+
+    kept_planned = checks.keeps_rule("a plan is at a bridge on the list", plans_have_bridges)
+    proved require kept_planned
   }
 }
 

@@ -10,7 +10,7 @@ import server/store
 import ../share/calendar { Animal, Calendar, Findings, Observation, Status, fold, was_found }
 import ../share/numbers { number_key }
 import ../share/weeks { Week, week_of, weeks_in_year }
-import ./records { Bridge, Deed, Event, Job, Look, Verdict, VisitRequest }
+import ./records { Bridge, Deed, Event, Job, Look, Plan, Verdict, VisitRequest }
 import ./roles { Role }
 
 // A form shows the message that follows each `where`.
@@ -40,6 +40,12 @@ pub JobIndexes is store.Indexes<Text, Job> {
   }
 }
 
+pub data PlanIndexes { bridge: store.Index<Text> }
+
+pub PlanIndexes is store.Indexes<Text, Plan> {
+  fn add_keys(edit self, _id: Text, plan: Plan) { @bridge.add(plan.bridge_id) }
+}
+
 // A look's id sorts after those of earlier reports.
 pub data LookIndexes { sightings: store.Index<Text> }
 
@@ -56,8 +62,8 @@ pub type State {
   pub names: store.Table<Text, UserName> = store.Table(),
   pub bridges: store.Table<Text, Bridge, store.InMemory, BridgeIndexes> = store.Table(),  // by id
 
-  // From a merged duplicate's id to that of the bridge that it's now part of. Its reports, jobs and
-  // history stay saved under its own id, since a bridge can have more than one change may write.
+  // From a merged duplicate's id to that of the bridge that it's now part of. Its reports, jobs,
+  // plans and history stay under its own id, since there can be more than one change may write.
   merged_into: store.Table<Text, Text, store.InMemory, MergeIndexes> = store.Table(),
 
   // By bridge id, and then by an id that sorts after those of earlier events.
@@ -69,7 +75,8 @@ pub type State {
 
   // By bridge id and week. A merge moves these to the bridge that's kept.
   pub visit_requests: store.Table<(Text, Week), VisitRequest> = store.Table(),
-  pub jobs: store.Table<Text, Job, store.InMemory, JobIndexes> = store.Table(),  // by id
+  pub jobs: store.Table<Text, Job, store.InMemory, JobIndexes> = store.Table(),     // by id
+  pub plans: store.Table<Text, Plan, store.InMemory, PlanIndexes> = store.Table(),  // by id
 }
 
 pub State is store.Tables
@@ -207,6 +214,34 @@ fn State.events_under(self, id: Str) -> List<((Text, Text), Event)> {
   claim every key, event in @history.contents() { key.0 != id or result.has((key, event)) }
 
   @history.all().under(id).to_list()
+}
+
+// Returns a bridge's plans with their ids.
+pub fn State.plans_at(self, bridge_id: Str) -> List<(Text, Plan)> {
+  claim every (id, plan) in result {
+    @plans.row(id) == plan and @is_one_bridge(plan.bridge_id, bridge_id)
+  }
+
+  claim every id, plan in @plans.contents() {
+    if @is_one_bridge(plan.bridge_id, bridge_id) { result.has((id, plan)) }
+  }
+
+  @ids_of(bridge_id).flat_map(id => @plans_under(id))
+}
+
+fn State.plans_under(self, bridge_id: Str) -> List<(Text, Plan)> {
+  claim every (id, plan) in result { @plans.row(id) == plan and plan.bridge_id == bridge_id }
+  claim every id, plan in @plans.contents() {
+    plan.bridge_id != bridge_id or result.has((id, plan))
+  }
+
+  @plans.all_with_key(it => it.bridge, bridge_id).to_list()
+}
+
+pub fn State.has_plans(self, bridge_id: Str) -> Bool {
+  claim result == any _, plan in @plans.contents() { @is_one_bridge(plan.bridge_id, bridge_id) }
+
+  not @plans_at(bridge_id).is_empty()
 }
 
 // ## The private table

@@ -291,6 +291,34 @@ fn may_schedule(before: State, user_id: Str, week: Week, length: Length) -> Bool
   is_allowed_from(before, user_id, current => current.jobs.put("1", job))
 }
 
+fn plan_at(bridge_id: Str) -> Plan {
+  start = DatedWeek { year: 1971, week: 30 }
+  Plan { bridge_id, title: "Paint", start, length: 2, planned_by: "bea" }
+}
+
+test "only the biologist saves or removes a plan, and nobody edits one" {
+  var before = sample_state()
+  before.plans.put("1", plan_at("mill"))
+  user_id = each("ann", "ada", "bea")
+  expect is_allowed(user_id, current => current.plans.put("1", plan_at("mill")))
+    == (user_id == "bea")
+  expect is_allowed_from(before, user_id, current => current.plans.remove("1"))
+    == (user_id == "bea")
+  stretched = Plan { ..plan_at("mill"), length: 3 }
+  expect not is_allowed_from(before, user_id, current => current.plans.put("1", stretched))
+}
+
+test "a plan is at a bridge on the list" {
+  expect not is_allowed("bea", current => current.plans.put("1", plan_at("otter")))
+
+  var before = sample_state()
+  before.bridges.insert("otter", numbered("B-2"))
+  before.merged_into.insert("twin", "otter")
+  expect is_allowed_from(before, "bea", current => current.bridges.remove("otter"))
+  before.plans.put("1", plan_at(each("otter", "twin")))
+  expect not is_allowed_from(before, "bea", current => current.bridges.remove("otter"))
+}
+
 // ## Merged bridges
 
 // Mill Creek was listed twice, and Ann's sighting is under the entry that was merged into "kept".

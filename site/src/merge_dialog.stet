@@ -84,7 +84,7 @@ view MergeForm(preview: Preview, on.close) {
     }
     <div><label>"Why?" <textarea name="reason" required></textarea></label></div>
     <p class="alert warning">
-      "The duplicate's reports, visits and jobs will belong to the kept bridge. This can't be undone."
+      "The duplicate's reports, visits, jobs and plans will belong to the kept bridge. This can't be undone."
     </p>
     <footer>
       <button type="button" on.click={on.close()}>"Cancel"</button>
