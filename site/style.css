@@ -80,6 +80,7 @@ main > .alert { max-width: none; margin-bottom: .75rem }
 .job-dates small { width: 100%; color: var(--muted-foreground) }
 .survey { display: contents }
 .survey > :is(.list, .alert) { width: 100% }
+.survey-visit { display: block; color: var(--muted-foreground) }
 .options li { align-items: start }
 .options li:has([aria-pressed=true]) strong { color: var(--option) }
 .window-key { width: 1.1rem; height: .4rem; border-radius: 1rem; background: var(--window) }
@@ -90,8 +91,10 @@ main > .alert { max-width: none; margin-bottom: .75rem }
 .possible-arc { fill: none; stroke: var(--opening); stroke-width: 13; stroke-dasharray: 2 3 }
 .opening-dot { fill: var(--opening); stroke: var(--background); stroke-width: 1.5 }
 
-/* A visit or a job, whose parts line up from row to row. */
+/* A visit, a job or a plan, whose parts line up from row to row. */
 .entry { display: grid; grid-template-columns: 1fr 1fr 10rem }
+.plans .entry { align-items: start }
+#plans { scroll-margin-top: 5rem }
 .entry > div { min-width: 0 }
 .entry > .row { justify-content: end }
 @media (width < 40rem) {

@@ -125,7 +125,7 @@ const only_for_biologists = """
   /_calls/jobs/* /_calls/visits/* /_calls/looks/add_past /_calls/imports/undo /_calls/merges/merge
   /_calls/plans/*
   except /_calls/jobs/unfinished /_calls/visits/list /_calls/visits/asked_weeks
-  /_calls/plans/list /_calls/plans/today
+  /_calls/plans/list /_calls/plans/today /_calls/plans/flagged_count
   """
 
 const only_for_the_office = """

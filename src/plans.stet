@@ -54,6 +54,14 @@ export query list(
   found
 }
 
+// The list of bridges shows only this, and so needn't be sent every plan.
+export query flagged_count(user: User, db: State, now: Now, zone: ServerZone) -> Int {
+  day = zone.to_local(now).date
+  db.bridges.all()
+    .keys()
+    .sum(id => standing_at(db, user, id, day).count(it => it.state.is_flagged()))
+}
+
 export mutation save(
   user: User,
   edit db: State,

@@ -1,10 +1,12 @@
 import calls { ExportCall }
-import server/scenarios { TestClient, kill, start }
+import test_tabs { BrowserTab, css }
+import server/scenarios { TestClient, becomes_true, kill, move_clock, start, wait }
 import ../share/calendar { Observation, fold }
 import ../share/surveys { Dates }
 import ../share/weeks { date }
 import ./account { signed_in }
 import ./bridges { ListedBridge, add_bridge }
+import ./imports { undoing }
 import ./looks { NewLook, Office, reporting }
 import ./main { play }
 import ./merges { merge_into }
@@ -149,5 +151,116 @@ test "a plan keeps its bridge on the list, and goes with it in a merge" {
     expect office.bea.send(Server.bridges.remove(kept)) fails e and e.kind is :invalid
     office.bea.send(Server.plans.cancel(after.id))
     office.bea.send(Server.bridges.remove(kept))
+  })
+}
+
+// ## The screens
+
+// What a plan's row says after its dates, down to its badge.
+fn standing(tab: BrowserTab) -> List<Text> {
+  tab.texts(css(".plans li > div + div small, .plans .badge"))
+}
+
+const first_visit = "Oct 8 – Oct 14, 2027: check for bats"
+const second_visit = "Oct 22 – Oct 28, 2027: check for birds and bats"
+
+// Whether the list of bridges and the bridge's own page both flag one plan. They have to agree.
+fn Office.shows_flag(self) -> Bool {
+  [home, bridge] = ["/", "/bridges/{@bridge_id}"].map(path => {
+    tab = @ann.open_tab(path)
+    alerts = tab.texts(css("main > .alert.danger"))
+    tab.close()
+    alerts
+  }) else never
+
+  expect home == bridge
+  expect home.is_empty() or home == ["1 plan is missed, blocked or late. See the plans"]
+  not home.is_empty()
+}
+
+test "the biologist saves an option, which everyone sees apart from the jobs until she cancels it"
+    with test_tabs {
+  play(() => {
+    office = otter_office()
+    (desk, truck) = (office.open_bridge(office.bea), office.open_bridge(office.ann))
+    for tab in [desk, truck] { tab.type("Job length in weeks", "5") }
+    expect not truck.is_visible("Plan Oct 1 – Nov 4, 2028")
+    desk.click("Plan Oct 1 – Nov 4, 2028")
+    expect desk.texts(css("dialog .survey-visit")) == [first_visit, second_visit]
+    desk.type("Title", "Repaint")
+    desk.click("Save the plan")
+
+    row: Text =
+      "Repaint Otter Run Oct 1 – Nov 4, 2028 · 5 weeks {first_visit} {second_visit} Surveying"
+    expect desk.texts(css(".plans li")) == ["{row} Cancel"]
+    expect becomes_true(5s, () => truck.texts(css(".plans li")) == [copy row])
+    truck.click("Jobs")
+    expect truck.texts(css(".plans li")) == [copy row] and truck.count(css(".jobs li")) == 0
+    expect not office.shows_flag()
+
+    desk.click("Cancel the plan Repaint")
+    desk.click("Cancel the plan")
+    expect becomes_true(5s, () => truck.count(css(".plans li")) == 0)
+  })
+}
+
+test "a report that comes while the form is open stops the plan" with test_tabs {
+  play(() => {
+    office = otter_office()
+    tab = office.open_bridge(office.bea)
+    tab.type("Job length in weeks", "5")
+    tab.click("Plan Oct 1 – Nov 4, 2028")
+    tab.type("Title", "Repaint")
+    office.report("2026-10-22", :empty, :unchecked)
+    wait(5s)
+    tab.click("Save the plan")
+    expect tab.is_visible(
+      "That's no longer an option with these visits. Look at the options again."
+    )
+    expect office.plans().is_empty()
+  })
+}
+
+test "a plan that nobody visits is late at midnight, until a look comes in, and is missed at last"
+    with test_tabs {
+  set_time_limit(120s)
+  play(() => {
+    var office = moved_on(repaint_office(), "2027-10-14")
+    move_clock(11h + 59m)
+    tab = office.ann.open_tab("/jobs")
+    expect standing(tab) == [first_visit, second_visit, "Surveying"]
+    wait(2m)
+    expect standing(tab) == ["Oct 8 – Oct 14 can't be visited in time.", second_visit, "Late"]
+    expect office.shows_flag()
+
+    office.report("2027-10-12", :unchecked, :empty)
+    expect becomes_true(5s, () => standing(tab) == [second_visit, "Surveying"])
+    tab.close()
+    office = moved_on(office, "2027-10-25")
+    office.report("2027-10-25", :empty, :empty)
+    office = moved_on(office, "2028-10-01")
+    expect office.states() == ["Ready"] and not office.shows_flag()
+
+    office = moved_on(office, "2028-10-02")
+    expect standing(office.open_bridge(office.bea)) == ["Its first day has passed.", "Missed"]
+    expect office.shows_flag()
+  })
+}
+
+test "an imported sighting blocks a plan, until the import is undone" with test_tabs {
+  play(() => {
+    office = repaint_office()
+    from_old_screen = saving(office, "Repaint", 5)
+    nest = NewLook { day: date("2019-10-18"), birds: :occupied, bats: :unchecked }
+    _ = office.bea.send(Server.looks.add_past(office.bridge_id, [nest]))
+    tab = office.ann.open_tab("/")
+    tab.click("See the plans")
+    expect standing(tab) == ["Oct 15 – Oct 21 is occupied.", "Blocked"] and office.shows_flag()
+    expect office.bea.send(from_old_screen) fails e and e.kind is :invalid
+
+    [listed] = office.bea.send(Server.imports.at_bridge(office.bridge_id)) else never
+    office.bea.send(undoing(office.bridge_id, listed, true))
+    expect becomes_true(5s, () => standing(tab) == [first_visit, second_visit, "Surveying"])
+    expect not office.shows_flag()
   })
 }

@@ -19,6 +19,7 @@ import ./import_list { ImportList }
 import ./jobs_screen { ConflictAlert, JobList }
 import ./layout { Shell }
 import ./option_list { JobDates, OptionList, job_dates }
+import ./plan_list { PlanAlert, PlanList }
 import ./planner { Planner, job_length }
 import ./reports_table { ReportsTable }
 import ./strip { YearByYear }
@@ -37,6 +38,7 @@ view BridgeScreen(
   live reports = await Server.looks.at_bridge(id)
   live asked_weeks = await Server.visits.asked_weeks(id)
   live jobs = await Server.jobs.unfinished(id)
+  live plans = await Server.plans.list(id)
   live imports = await Server.imports.at_bridge(id)
   live events = await Server.history.at_bridge(id)
   live today = await Server.plans.today()
@@ -68,6 +70,7 @@ view BridgeScreen(
   </header>
   for twin in @listing.twins { <TwinAlert twin={twin}/> }
   <ConflictAlert jobs={@jobs}/>
+  <PlanAlert flagged={@plans.count(plan => plan.state.is_flagged())}/>
   <div class="bridge-top">
     <div class="stack">
       <Wheel calendar={@calendar} chosen={edit @week}>
@@ -101,11 +104,13 @@ view BridgeScreen(
       }
       view survey(job) {
         <OptionList
+          bridge_id={id}
           calendar={@calendar}
           job={job}
           dates={@dates}
           today={@today}
           options={@survey_options}
+          may_plan={@duties.has(:plan)}
           picked={edit @picked}
         />
       }
@@ -113,6 +118,9 @@ view BridgeScreen(
   </div>
   if not @jobs.is_empty() {
     <section><h2>"Jobs"</h2><JobList jobs={@jobs} may_plan={@duties.has(:plan)}/></section>
+  }
+  if not @plans.is_empty() {
+    <section><h2>"Plans"</h2><PlanList plans={@plans} may_plan={@duties.has(:plan)}/></section>
   }
   if not @reports.is_empty() {
     <section><h2>"Year by year"</h2><YearByYear looks={@observations} chosen={@week}/></section>

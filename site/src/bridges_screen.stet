@@ -6,10 +6,12 @@ import ../../share/calendar { Status }
 import ../../src/account
 import ../../src/bridges { Overview }
 import ../../src/jobs
+import ../../src/plans
 import ./animals { StatusLabel }
 import ./bridge_forms { NewBridgeDialog }
 import ./jobs_screen { ConflictAlert }
 import ./layout { Shell }
+import ./plan_list { PlanAlert }
 import ./strip { MonthScale, Strip }
 
 view BridgesScreen(
@@ -21,6 +23,7 @@ view BridgesScreen(
 ) at "/" in Shell {
   live duties = await Server.account.my_duties()
   live jobs = await Server.jobs.unfinished(none)
+  live flagged_plans = await Server.plans.flagged_count()
   live found = await Server.bridges.list(Query {
     search: @search,
     filter: @filter,
@@ -67,6 +70,7 @@ view BridgesScreen(
     }
   </header>
   <ConflictAlert jobs={@jobs}/>
+  <PlanAlert flagged={@flagged_plans}/>
   if @found.total == 0 and not @query.is_filtered() and @duties.has(:keep_bridges) {
     <p class="alert">
       <span>"To begin, add a bridge, and " <a href="/people">"invite your colleagues"</a> "."</span>

@@ -1,16 +1,19 @@
-// The jobs that are scheduled, and whether their weeks are still empty.
+// The jobs that are scheduled, and whether their weeks are still empty. The plans follow them.
 import icons { Icon }
 import widgets/dialog
 import ../../share/weeks { week_label }
 import ../../src/account
 import ../../src/jobs { ListedJob }
+import ../../src/plans
 import ./job_standing { standing_of }
 import ./layout { Shell }
+import ./plan_list { PlanList }
 import ./today
 
 view JobsScreen() at "/jobs" in Shell {
   live duties = await Server.account.my_duties()
   live jobs = await Server.jobs.unfinished(none)
+  live plans = await Server.plans.list(none)
 
   <title>"Jobs"</title>
   <hgroup>
@@ -24,6 +27,17 @@ view JobsScreen() at "/jobs" in Shell {
     </p>
   } else {
     <JobList jobs={@jobs} may_plan={@duties.has(:plan)}/>
+  }
+  if not @plans.is_empty() {
+    <section id="plans">
+      <hgroup>
+        <h2>"Plans"</h2>
+        <p>
+          "These aren't scheduled. Each can become a job once all of its weeks are found empty."
+        </p>
+      </hgroup>
+      <PlanList plans={@plans} may_plan={@duties.has(:plan)}/>
+    </section>
   }
 }
 

@@ -4,6 +4,7 @@ import ../../share/calendar { Calendar }
 import ../../share/surveys { Dates, SurveyOption, SurveyVisit, first_clear_start }
 import ../../share/weeks { DatedWeek, Length }
 import ./animals { animals_to_check }
+import ./plan_form { PlanDialog }
 
 // The fields are tied to text, so that one that's half typed isn't filled in again. "Start from" is
 // none until it's changed.
@@ -28,13 +29,17 @@ pub view JobDates(today: Date, edit start_from: Text?, edit finish_by: Text) {
 }
 
 pub view OptionList(
+  bridge_id: Text,
   calendar: Calendar,
   job: Length,
   dates: Dates,
   today: Date,
   options: List<SurveyOption>,
+  may_plan: Bool,
   edit picked: DatedWeek?,
 ) {
+  var saving: SurveyOption? = none
+
   <div class="survey">
     <h2><span class="option-key"></span>"Survey options"</h2>
     if not dates.are_in_order() {
@@ -63,10 +68,22 @@ pub view OptionList(
             " · {option.visits.size.with_noun("visit", "visits")}"
             <SurveyVisits visits={option.visits}/>
           </div>
+          if may_plan {
+            <button
+              class="small"
+              aria-label="Plan {option.start.label(job)}"
+              on.click={@saving = option}
+            >
+              "Save as a plan"
+            </button>
+          }
         </li>
       }
     </ul>
   </div>
+  if @saving is some(option) {
+    <PlanDialog bridge_id={bridge_id} option={option} on.close={@saving = none}/>
+  }
 }
 
 pub view SurveyVisits(visits: List<SurveyVisit>) {
