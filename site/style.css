@@ -92,7 +92,7 @@ main > .alert { max-width: none; margin-bottom: .75rem }
 .opening-dot { fill: var(--opening); stroke: var(--background); stroke-width: 1.5 }
 
 /* A visit, a job or a plan, whose parts line up from row to row. */
-.entry { display: grid; grid-template-columns: 1fr 1fr 10rem }
+.entry { display: grid; grid-template-columns: 1fr 1fr 14rem }
 .plans .entry { align-items: start }
 #plans { scroll-margin-top: 5rem }
 .entry > div { min-width: 0 }

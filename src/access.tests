@@ -108,6 +108,7 @@ test "neither a visitor nor someone who has left can tell of a bridge, a visit, 
     for outsider in [leaver, anonymous()] {
       _ = outsider.post_call(reviewing_it)
       _ = outsider.post_call(Server.plans.cancel(plan_id))
+      _ = outsider.post_call(Server.plans.schedule(plan_id))
       _ = outsider.post_call(Server.bridges.remove(Seen.of(listed)))
       _ = outsider.post_call(planning)
       _ = outsider.post_call(Server.merges.merge(Seen.of(preview), "Listed twice"))

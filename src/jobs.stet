@@ -126,20 +126,23 @@ export mutation schedule(
     scheduled_by: tx.user_id,
   }
 
-  calendar = db.calendar(user, bridge_id)
+  add(edit db, user, tx.new_id(), job)
+}
+
+pub fn add(edit db: State, user: User, id: Str, job: Job) {
+  calendar = db.calendar(user, job.bridge_id)
   if calendar.first_obstacle(job.span()) is some(week) {
     fail calls.invalid(
       "{week_label(week)} is {calendar.status(week).name}, so the job doesn't fit."
     )
   }
 
-  spec scheduled = job
-  db.jobs.insert(tx.new_id(), job)
+  db.jobs.insert(id, job)
   prove every week: Week {
-    if scheduled.span().has(week) { db.status_on_record(bridge_id, week) == :empty }
+    if job.span().has(week) { db.status_on_record(job.bridge_id, week) == :empty }
   }
 
-  prove db.is_empty_throughout(scheduled)
+  prove db.is_empty_throughout(job)
 }
 
 fn starting_week(start: Date, today: Date) -> DatedWeek {

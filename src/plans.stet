@@ -7,7 +7,8 @@ import ../share/surveys { SurveyOption, option_at }
 import ../share/weeks { DatedWeek, Length }
 import ./access
 import ./bridges { Details }
-import ./records { Plan, Title }
+import ./jobs
+import ./records { Job, Plan, Title }
 import ./state { State }
 
 pub data ListedPlan {
@@ -87,4 +88,17 @@ export mutation cancel(edit db: State, edit tx: Tx, id: Text) {
   access.permit(tx, :plan)
   _ = access.plan(db, id)
   db.plans.remove(id)
+}
+
+// The job takes over the plan's id.
+export mutation schedule(user: User, edit db: State, edit tx: Tx, zone: ServerZone, id: Text) {
+  access.permit(tx, :plan)
+  Plan { bridge_id, title, start, length, .. } = access.plan(db, id)
+  standing = plan_state(db.calendar(user, bridge_id), start, length, zone.to_local(tx.now).date)
+  if standing is not :ready {
+    fail calls.invalid("That plan is {standing.label()}, and only a Ready one can be scheduled.")
+  }
+
+  db.plans.remove(id)
+  jobs.add(edit db, user, id, Job { bridge_id, title, start, length, scheduled_by: tx.user_id })
 }

@@ -1,4 +1,5 @@
 import calls { ExportCall }
+import tasks
 import test_tabs { BrowserTab, css }
 import server/scenarios { TestClient, becomes_true, kill, move_clock, start, wait }
 import ../share/calendar { Observation, fold }
@@ -10,6 +11,8 @@ import ./imports { undoing }
 import ./looks { NewLook, Office, reporting }
 import ./main { play }
 import ./merges { merge_into }
+import ./people { invited }
+import ./reviews { reviewing }
 import ./options { office_with, otter_office, set_date }
 
 with scenarios
@@ -59,6 +62,10 @@ pub fn moved_on(office: Office, day: Str) -> Office {
 }
 
 fn Office.plans(self) -> List<ListedPlan> { @ann.send(Server.plans.list(none)) }
+
+fn Office.scheduling(self) -> ExportCall<()> { Server.plans.schedule(@plans()[0].id) }
+
+fn Office.jobs(self) -> List<jobs.ListedJob> { @ann.send(Server.jobs.unfinished(none)) }
 
 fn Office.states(self) -> List<Text> { @plans().map(plan => plan.state.label()) }
 
@@ -244,6 +251,8 @@ test "a plan that nobody visits is late at midnight, until a look comes in, and 
     office = moved_on(office, "2028-10-02")
     expect standing(office.open_bridge(office.bea)) == ["Its first day has passed.", "Missed"]
     expect office.shows_flag()
+    expect office.bea.send(office.scheduling()) fails e
+      and e.message == "That plan is Missed, and only a Ready one can be scheduled."
   })
 }
 
@@ -257,10 +266,92 @@ test "an imported sighting blocks a plan, until the import is undone" with test_
     tab.click("See the plans")
     expect standing(tab) == ["Oct 15 – Oct 21 is occupied.", "Blocked"] and office.shows_flag()
     expect office.bea.send(from_old_screen) fails e and e.kind is :invalid
+    expect office.bea.send(office.scheduling()) fails e and e.kind is :invalid
 
     [listed] = office.bea.send(Server.imports.at_bridge(office.bridge_id)) else never
     office.bea.send(undoing(office.bridge_id, listed, true))
     expect becomes_true(5s, () => standing(tab) == [first_visit, second_visit, "Surveying"])
     expect not office.shows_flag()
+  })
+}
+
+// ## Scheduling
+
+fn ready_office() -> Office {
+  office = repaint_office()
+  office.report("2026-10-10", :unchecked, :empty)
+  office.report("2026-10-25", :empty, :empty)
+  office
+}
+
+test "a plan is surveyed, and becomes one job" with test_tabs {
+  set_time_limit(120s)
+  play(() => {
+    var office = repaint_office()
+    expect office.bea.send(office.scheduling()) fails e
+      and e.message == "That plan is Surveying, and only a Ready one can be scheduled."
+
+    office = moved_on(office, "2027-10-10")
+    office.report("2027-10-10", :unchecked, :empty)
+    office = moved_on(office, "2027-10-25")
+    office.report("2027-10-25", :empty, :empty)
+    expect office.states() == ["Ready"]
+    for person in [copy office.ann, signed_in("admin")] {
+      expect person.send(office.scheduling()) fails e and e.kind is :forbidden
+    }
+
+    expect not office.open_bridge(office.ann).is_visible("Schedule Repaint")
+    office.ann.send(reviewing(office.reports().last() else never, bats: :withdraw))
+    tab = office.open_bridge(office.bea)
+    expect standing(tab) == ["Oct 22 – Oct 28, 2027: check for bats", "Surveying"]
+    expect not tab.is_visible("Schedule Repaint")
+
+    office.bea.send(reviewing(office.reports().last() else never, bats: :restore))
+    from_old_screen = office.scheduling()
+    wait(5s)
+    tab.click("Schedule Repaint")
+    expect tab.texts(css(".jobs li, .plans li"))
+      == ["Repaint Otter Run Oct 1 – Nov 4, 2028 · 5 weeks Clear Cancel"]
+    expect office.bea.send(from_old_screen) fails e and e.kind is :invalid
+    expect office.jobs().size == 1 and office.plans().is_empty()
+  })
+}
+
+test "a plan can still be scheduled on its first day" {
+  play(() => {
+    office = moved_on(ready_office(), "2028-10-01")
+    office.bea.send(office.scheduling())
+    expect office.jobs().size == 1
+  })
+}
+
+test "when two biologists schedule a plan as a crew sees bats, there's one flagged job or the plan" {
+  play(() => {
+    (office, (di, _)) = (ready_office(), invited("di", :biologist))
+    scheduling = office.scheduling()
+    simulate(only: [], () => {
+      replies = tasks.map_index(3, i => match i {
+        0 => office.bea.post_call(scheduling)
+        1 => di.post_call(scheduling)
+        else => office.ann.post_call(reporting(office.bridge_id, "2026-10-16", :empty, :occupied))
+      })
+
+      expect replies[2].status() == 200
+      outcome = (office.jobs().map(job => job.clashes.size), office.states())
+      match replies[..2].count(reply => reply.status() == 200) {
+        0 => expect outcome == ([], ["Blocked"])
+        count => expect count == 1 and outcome == ([1], [])
+      }
+    })
+  })
+}
+
+test "a crash while a plan is scheduled leaves the plan or its job, and never both or neither" {
+  play(() => {
+    office = ready_office()
+    scheduling = office.scheduling()
+    simulate(only: [:crash, :power_loss], () => { _ = office.bea.post_call(scheduling) })
+    start([])
+    expect office.jobs().size + office.plans().size == 1
   })
 }

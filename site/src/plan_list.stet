@@ -1,6 +1,7 @@
 // The plans, and how each one stands.
 import icons { Icon }
 import widgets/dialog
+import widgets/toasts
 import ../../share/plan_states { PlanState }
 import ../../share/weeks { week_label }
 import ../../src/plans { ListedPlan }
@@ -13,6 +14,11 @@ pub view PlanList(plans: List<ListedPlan>, may_plan: Bool) {
 }
 
 view PlanRow(plan: ListedPlan, may_plan: Bool) {
+  fn schedule() {
+    await Server.plans.schedule(plan.id)
+    toasts.show("The job is scheduled.", kind: :success)
+  }
+
   action cancel() {
     skip if running
 
@@ -44,6 +50,11 @@ view PlanRow(plan: ListedPlan, may_plan: Bool) {
       >
         {plan.state.label()}
       </span>
+      if may_plan and plan.state is :ready {
+        <button class="small" aria-label="Schedule {plan.title}" on.click={await schedule()}>
+          "Schedule"
+        </button>
+      }
       if may_plan {
         <button class="ghost small" aria-label="Cancel the plan {plan.title}" on.click={cancel()}>
           "Cancel"
