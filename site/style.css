@@ -95,7 +95,7 @@ main > .alert { max-width: none; margin-bottom: .75rem }
 .entry { display: grid; grid-template-columns: 1fr 1fr 14rem }
 .plans .entry { align-items: start }
 #plans { scroll-margin-top: 5rem }
-.entry > div { min-width: 0 }
+.entry > div { min-width: 0; overflow-wrap: anywhere }
 .entry > .row { justify-content: end }
 @media (width < 40rem) {
   .entry { grid-template-columns: 1fr auto }

@@ -4,7 +4,7 @@ import test_tabs { BrowserTab, css }
 import server/scenarios { TestClient, becomes_true, kill, move_clock, start, wait }
 import ../share/calendar { Observation, fold }
 import ../share/surveys { Dates }
-import ../share/weeks { date }
+import ../share/weeks { date, week_label }
 import ./account { signed_in }
 import ./bridges { ListedBridge, add_bridge }
 import ./imports { undoing }
@@ -14,6 +14,7 @@ import ./merges { merge_into }
 import ./people { invited }
 import ./reviews { reviewing }
 import ./options { office_with, otter_office, set_date }
+import ./visits
 
 with scenarios
 
@@ -66,6 +67,11 @@ fn Office.plans(self) -> List<ListedPlan> { @ann.send(Server.plans.list(none)) }
 fn Office.scheduling(self) -> ExportCall<()> { Server.plans.schedule(@plans()[0].id) }
 
 fn Office.jobs(self) -> List<jobs.ListedJob> { @ann.send(Server.jobs.unfinished(none)) }
+
+// The weeks that Visits has.
+fn Office.wanted(self) -> List<Text> {
+  @ann.send(Server.visits.list()).map(it => week_label(it.week))
+}
 
 fn Office.states(self) -> List<Text> { @plans().map(plan => plan.state.label()) }
 
@@ -238,7 +244,7 @@ test "a plan that nobody visits is late at midnight, until a look comes in, and 
     expect standing(tab) == [first_visit, second_visit, "Surveying"]
     wait(2m)
     expect standing(tab) == ["Oct 8 – Oct 14 can't be visited in time.", second_visit, "Late"]
-    expect office.shows_flag()
+    expect office.shows_flag() and office.wanted() == ["Oct 22 – Oct 28"]
 
     office.report("2027-10-12", :unchecked, :empty)
     expect becomes_true(5s, () => standing(tab) == [second_visit, "Surveying"])
@@ -265,13 +271,14 @@ test "an imported sighting blocks a plan, until the import is undone" with test_
     tab = office.ann.open_tab("/")
     tab.click("See the plans")
     expect standing(tab) == ["Oct 15 – Oct 21 is occupied.", "Blocked"] and office.shows_flag()
+    expect office.wanted().is_empty()
     expect office.bea.send(from_old_screen) fails e and e.kind is :invalid
     expect office.bea.send(office.scheduling()) fails e and e.kind is :invalid
 
     [listed] = office.bea.send(Server.imports.at_bridge(office.bridge_id)) else never
     office.bea.send(undoing(office.bridge_id, listed, true))
     expect becomes_true(5s, () => standing(tab) == [first_visit, second_visit, "Surveying"])
-    expect not office.shows_flag()
+    expect not office.shows_flag() and office.wanted() == ["Oct 8 – Oct 14", "Oct 22 – Oct 28"]
   })
 }
 
@@ -295,7 +302,7 @@ test "a plan is surveyed, and becomes one job" with test_tabs {
     office.report("2027-10-10", :unchecked, :empty)
     office = moved_on(office, "2027-10-25")
     office.report("2027-10-25", :empty, :empty)
-    expect office.states() == ["Ready"]
+    expect office.states() == ["Ready"] and office.wanted().is_empty()
     for person in [copy office.ann, signed_in("admin")] {
       expect person.send(office.scheduling()) fails e and e.kind is :forbidden
     }
@@ -305,6 +312,8 @@ test "a plan is surveyed, and becomes one job" with test_tabs {
     tab = office.open_bridge(office.bea)
     expect standing(tab) == ["Oct 22 – Oct 28, 2027: check for bats", "Surveying"]
     expect not tab.is_visible("Schedule Repaint")
+    expect office.ann.send(Server.visits.list()).map(it => (it.week, it.findings))
+      == [(42, calendar.Findings { birds: :empty })]
 
     office.bea.send(reviewing(office.reports().last() else never, bats: :restore))
     from_old_screen = office.scheduling()

@@ -1,10 +1,14 @@
 import calls { Seen }
-import test_tabs { css }
-import server/scenarios { becomes_true, wait }
+import test_tabs { BrowserTab, css }
+import server/scenarios { becomes_true, kill, start, wait }
 import ./account { signed_in }
-import ./looks { open_office }
+import ./bridges { Details }
+import ./looks { open_office, reporting }
 import ./main { play }
+import ./merges { merge_into }
+import ./options { office_with }
 import ./planner { surveyed_office }
+import ./plans { repaint_office, saving }
 
 with scenarios
 
@@ -79,5 +83,62 @@ test "a bridge isn't removed while a visit to it is wanted" {
     expect office.bea.send(Server.bridges.remove(Seen.of(listed))) fails e and e.kind is :invalid
     office.bea.send(Server.visits.remove(office.bridge_id, 2))
     office.bea.send(Server.bridges.remove(Seen.of(listed)))
+  })
+}
+
+// ## The visits that plans want
+
+fn listed(tab: BrowserTab) -> List<Text> { tab.texts(css("main li > div:nth-child(2)")) }
+
+test "a week is listed once, and stays until neither a plan nor a request wants it" with test_tabs {
+  play(() => {
+    office = repaint_office()
+    tab = office.bea.open_tab("/visits")
+    early: Text = "Oct 8 – Oct 14, 2027 Check for bats For “Repaint”"
+    late: Text = "Oct 22 – Oct 28, 2027 Check for birds and bats"
+    expect listed(tab) == [early, "{late} For “Repaint”"] and tab.count(css("main li button")) == 0
+
+    office.bea.send(Server.visits.ask(office.bridge_id, 42))
+    office.bea.send(saving(office, "Seal joints", 3, from: "2028-10-15"))
+    [repaint, seal] = office.ann.send(Server.plans.list(none)) else never
+    expect seal.start.label(seal.length) == "Oct 15 – Nov 4, 2028"
+    wait(5s)
+    expect listed(tab) == [early, "{late} For “Repaint”, “Seal joints” Also asked for by hand"]
+    tab.click("Cancel Oct 22 – Oct 28 at Otter Run")
+    expect listed(tab) == [early, "{late} For “Repaint”, “Seal joints”"]
+
+    office.bea.send(Server.plans.cancel(repaint.id))
+    expect becomes_true(5s, () => listed(tab) == ["{late} For “Seal joints”"])
+    office.bea.send(Server.visits.ask(office.bridge_id, 42))
+    office.bea.send(Server.plans.cancel(seal.id))
+    wait(5s)
+    expect listed(tab) == [late]
+    tab.click("Cancel Oct 22 – Oct 28 at Otter Run")
+    expect listed(tab).is_empty()
+  })
+}
+
+test "after a merge, a plan wants just what the kept bridge lacks" with test_tabs {
+  play(() => {
+    office = office_with("New Culvert")
+    office.bea.send(saving(office, "Reline", 4))
+    mill = office.bea.send(Server.bridges.add(Details {
+      name: "Mill Creek",
+      number: "B-2",
+      county: "Clay",
+    }))
+
+    office.ann.send(reporting(mill, "2026-01-16", :empty, :empty))
+    merge_into(office.bea, office.bridge_id, mill)
+    if each(false, true) {
+      kill()
+      start([])
+    }
+
+    expect office.ann.open_tab("/visits").texts(css("main li")) == [
+      "Mill Creek B-2 · Clay Jan 8 – Jan 14, 2027 Check for birds and bats For “Reline” Report",
+      "Mill Creek B-2 · Clay Jan 22 – Jan 28, 2027 Check for birds and bats For “Reline”",
+      "Mill Creek B-2 · Clay Jan 29 – Feb 4, 2027 Check for birds and bats For “Reline”",
+    ]
   })
 }

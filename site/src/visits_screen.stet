@@ -22,12 +22,14 @@ view VisitsScreen() at "/visits" in Shell {
   <title>"Visits wanted"</title>
   <hgroup>
     <h1>"Visits wanted"</h1>
-    <p>"One look on any day of these weeks could open a longer window for work."</p>
+    <p>
+      "One look on any day of these weeks could open a longer window for work, or help a plan along."
+    </p>
   </hgroup>
   if @open.is_empty() {
     <p class="empty">
       <Icon name={icons.binoculars}/>
-      "No visits are wanted. The biologist asks for them on a bridge's page."
+      "No visits are wanted. The biologist asks for them, or saves a plan, on a bridge's page."
     </p>
   }
   <VisitGroup
@@ -75,6 +77,12 @@ view VisitRow(visit: Visit, may_plan: Bool) {
       if @is_open {
         {next_time(visit.week, today.today).label(1)}
         <small>"Check for {animals_to_check(visit.findings)}"</small>
+        if not visit.plan_titles.is_empty() {
+          <small class="wanted-for">
+            "For {visit.plan_titles.map(title => "“{title}”").join(", ")}"
+          </small>
+          if visit.is_asked_by_hand { <small>"Also asked for by hand"</small> }
+        }
       } else {
         {week_label(visit.week)}
         <small><StatusLabel status={status_of(visit)}/></small>
@@ -90,13 +98,13 @@ view VisitRow(visit: Visit, may_plan: Bool) {
           "Report"
         </a>
       }
-      if may_plan {
+      if may_plan and visit.is_asked_by_hand {
         <button
           class="ghost small"
           aria-label="{@verb} {week_label(visit.week)} at {visit.bridge.name}"
           on.click={await Server.visits.remove(visit.bridge_id, visit.week)}
         >
-          {@verb}
+          if visit.plan_titles.is_empty() { {@verb} } else { "Cancel the request" }
         </button>
       }
     </span>
