@@ -1,5 +1,6 @@
 // The visits that the biologist has asked crews for, by hand or by a plan.
 import calls
+import fields
 import time { Date }
 import server/backend { Now, ServerZone, Tx, User }
 import ../share/calendar { Findings }
@@ -19,6 +20,8 @@ pub data Visit {
   is_asked_by_hand: Bool,
   plan_titles: List<Text>,
 }
+
+pub Visit is fields.Fields
 
 export query list(user: User, db: State, now: Now, zone: ServerZone) -> List<Visit> {
   today = zone.to_local(now).date

@@ -3,7 +3,7 @@ import test_tabs { BrowserTab, css }
 import server/scenarios { becomes_true, kill, start, wait }
 import ./account { signed_in }
 import ./bridges { Details }
-import ./looks { open_office, reporting }
+import ./looks { Office, open_office, reporting }
 import ./main { play }
 import ./merges { merge_into }
 import ./options { office_with }
@@ -130,15 +130,57 @@ test "after a merge, a plan wants just what the kept bridge lacks" with test_tab
 
     office.ann.send(reporting(mill, "2026-01-16", :empty, :empty))
     merge_into(office.bea, office.bridge_id, mill)
+    elsewhere = Details { name: "Otter Run", number: "B-3", county: "Adams" }
+    office.bea.send(Server.visits.ask(office.bea.send(Server.bridges.add(elsewhere)), 1))
     if each(false, true) {
       kill()
       start([])
     }
 
-    expect office.ann.open_tab("/visits").texts(css("main li")) == [
+    tab = office.ann.open_tab("/visits")
+    expect tab.count(css("main li")) == 4
+    tab.click("Filter by County")
+    tab.click("Clay")
+    expect tab.texts(css("main section li")) == [
       "Mill Creek B-2 · Clay Jan 8 – Jan 14, 2027 Check for birds and bats For “Reline” Report",
       "Mill Creek B-2 · Clay Jan 22 – Jan 28, 2027 Check for birds and bats For “Reline”",
       "Mill Creek B-2 · Clay Jan 29 – Feb 4, 2027 Check for birds and bats For “Reline”",
     ]
   })
 }
+
+test "crews narrow the visits by county and by route" with test_tabs {
+  play(() => {
+    office = office_with("New Culvert")
+    office.bea.send(Server.visits.ask(office.bridge_id, 9))
+    ids = [
+      Details { name: "Mill Creek", number: "B-2", route: "US 5", county: "Clay" },
+      Details { name: "Otter Run", number: "B-3", route: "US 50", county: "Clay" },
+      Details { name: "Sand Fork", number: "B-4", route: "US 5", county: "Clayton" },
+    ].map(details => office.bea.send(Server.bridges.add(details)))
+
+    for id in ids {
+      office.bea.send(saving(Office { ..office, bridge_id: id }, "Paint", 1))
+    }
+
+    office.bea.send(Server.visits.ask(ids[2], 30))
+    office.ann.send(reporting(ids[2], "2026-08-01", :empty, :empty))
+
+    tab = office.ann.open_tab("/visits")
+    expect bridge_names(tab) == ["Mill Creek", "Otter Run", "Sand Fork", "New Culvert", "Sand Fork"]
+    tab.click("Filter by County")
+    tab.click("Clay")
+    tab.reload()
+    expect bridge_names(tab) == ["Mill Creek", "Otter Run"]
+    tab.click("Filter by Route")
+    tab.click("US 5")
+    expect bridge_names(tab) == ["Mill Creek"]
+    office.ann.send(reporting(ids[0], "2027-01-09", :empty, :empty))
+    expect becomes_true(5s, () => tab.is_visible("No visits are wanted there."))
+    tab.press("escape")
+    tab.click("Show everywhere")
+    expect bridge_names(tab) == ["Otter Run", "Sand Fork", "New Culvert", "Sand Fork"]
+  })
+}
+
+fn bridge_names(tab: BrowserTab) -> List<Text> { tab.texts(css("main li > div > a")) }

@@ -1,6 +1,7 @@
 // Where the biologist would like crews to look, soonest first.
 import icons { Icon }
 import time
+import extra/data_table { Query, column }
 import ../../share/calendar { Status, overall }
 import ../../share/weeks { next_time, week_label, week_of }
 import ../../src/account
@@ -12,10 +13,24 @@ import ./today
 
 fn status_of(visit: Visit) -> Status { overall(visit.findings.birds, visit.findings.bats) }
 
-view VisitsScreen() at "/visits" in Shell {
+view VisitsScreen(edit filter: Text = "") at "/visits" in Shell {
   live duties = await Server.account.my_duties()
   live visits = await Server.visits.list()
-  live soonest_first = @visits.sorted_by(visit => next_time(visit.week, today.today).first_day())
+  live columns = [
+    column("bridge.county", "County", filter: true),
+    column("bridge.route", "Route", filter: true),
+  ]
+  live query = Query { filter: @filter }
+  live table = data_table.table(
+    @visits,
+    visit => "{visit.bridge_id} {visit.week}",
+    @columns,
+    @query,
+    is_paged: false,
+    on.query: @filter = value.filter,
+  )
+  live narrowed = @table.matching_rows()
+  live soonest_first = @narrowed.sorted_by(visit => next_time(visit.week, today.today).first_day())
   live open = @soonest_first.filter(visit => status_of(visit) == :unchecked)
   live may_plan = @duties.has(:plan)
 
@@ -26,10 +41,24 @@ view VisitsScreen() at "/visits" in Shell {
       "One look on any day of these weeks could open a longer window for work, or help a plan along."
     </p>
   </hgroup>
+  if not @visits.is_empty() or @query.is_filtered() {
+    <div class="row">
+      for place in @columns key place.field {
+        <data_table.Filter table={@table} field={place.field}/>
+      }
+      if @query.is_filtered() {
+        <button class="ghost" on.click={@filter = ""}>"Show everywhere"</button>
+      }
+    </div>
+  }
   if @open.is_empty() {
     <p class="empty">
       <Icon name={icons.binoculars}/>
-      "No visits are wanted. The biologist asks for them, or saves a plan, on a bridge's page."
+      if @query.is_filtered() {
+        "No visits are wanted there."
+      } else {
+        "No visits are wanted. The biologist asks for them, or saves a plan, on a bridge's page."
+      }
     </p>
   }
   <VisitGroup
@@ -44,7 +73,7 @@ view VisitsScreen() at "/visits" in Shell {
   />
   <VisitGroup
     title="Answered"
-    visits={@visits.filter(it => status_of(it) != :unchecked)}
+    visits={@narrowed.filter(it => status_of(it) != :unchecked)}
     may_plan={@may_plan}
   />
 }
