@@ -11,6 +11,7 @@
   --unchecked: light-dark(#e7e3dc, #34322f);
   --window: light-dark(#14524f, #8fe0d3);
   --opening: light-dark(#d99a06, #f2c14e);
+  --job: light-dark(#1c3f9e, #a9c4ff);
   --option: light-dark(#7b3fb5, #c9a2f0);
 }
 
@@ -87,6 +88,8 @@ main > .alert { max-width: none; margin-bottom: .75rem }
 .opening-key { width: .7rem; height: .7rem; margin-inline: .2rem; border-radius: 50%; background: var(--opening) }
 .option-key { width: 1.1rem; height: .5rem; background: repeating-linear-gradient(90deg, var(--option) 0 .3rem, transparent 0 .4rem) }
 .option-arc { fill: none; stroke: var(--option); stroke-width: 9; stroke-dasharray: 5 2 }
+.job-key { display: inline-block; width: 1.1rem; height: .65rem; background: var(--job) }
+.job-arc { fill: none; stroke: var(--job); stroke-width: 12 }
 .window-arc { fill: none; stroke: var(--window); stroke-width: 7; stroke-linecap: round }
 .possible-arc { fill: none; stroke: var(--opening); stroke-width: 13; stroke-dasharray: 2 3 }
 .opening-dot { fill: var(--opening); stroke: var(--background); stroke-width: 1.5 }

@@ -7,6 +7,7 @@ import ./account { signed_in }
 import ./bridges { add_bridge }
 import ./looks { Office, open_office, reporting, wait_until_late }
 import ./main { play }
+import ./options { marked_weeks }
 import ./planner { surveyed_office }
 import ./reviews { reviewing }
 
@@ -41,6 +42,24 @@ test "the biologist schedules a job across the new year, and cancels it" with te
     tab.click("Cancel Paint")
     tab.click("Cancel the job")
     expect tab.has_text(css("main"), "No jobs are scheduled.")
+  })
+}
+
+test "a bridge's wheel marks its own jobs, whatever length is being planned" with test_tabs {
+  play(() => {
+    office = surveyed_office()
+    otter = add_bridge(office.bea, "Otter Run", "B-2")
+    office.bea.send(office.scheduling("2027-12-17", 3))
+    expect office.ann.open_tab("/bridges/{otter}").count(css(".job-arc, .job-key")) == 0
+
+    tab = office.open_bridge(office.ann)
+    tab.type("Job length in weeks", each("4", ""))
+    expect marked_weeks(tab, ".job-arc") == (50, 0) and tab.is_visible("Scheduled job")
+    office.bea.send(office.scheduling("2028-01-22", 1))
+    expect becomes_true(5s, () => tab.count(css(".job-arc")) == 2)
+    office.bea.send(Server.jobs.cancel(office.jobs()[0].id))
+    expect becomes_true(5s, () => tab.count(css(".job-arc")) == 1)
+    expect marked_weeks(tab, ".job-arc") == (3, 3)
   })
 }
 

@@ -25,7 +25,7 @@ import ./reports_table { ReportsTable }
 import ./strip { YearByYear }
 import ./wheel { Legend, Wheel }
 import ./wheel_hub { WeekInHub, YearsInHub }
-import ./wheel_marks { OptionMark, PlanMarks }
+import ./wheel_marks { JobMark, OptionMark, PlanMarks }
 
 view BridgeScreen(
   id: Text,
@@ -75,6 +75,7 @@ view BridgeScreen(
     <div class="stack">
       <Wheel calendar={@calendar} chosen={edit @week}>
         view marks() {
+          for scheduled in @jobs { <JobMark span={scheduled.start.span(scheduled.length)}/> }
           if @job is some(job) {
             <PlanMarks calendar={@calendar} job={job} chosen={@week}/>
           }
@@ -88,7 +89,7 @@ view BridgeScreen(
           <YearsInHub looks={@observations}/>
         }
       </Wheel>
-      <Legend calendar={@calendar}/>
+      <Legend calendar={@calendar} has_jobs={not @jobs.is_empty()}/>
     </div>
     <Planner
       bridge_id={id}

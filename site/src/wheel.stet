@@ -103,13 +103,14 @@ view TodayMark() {
   />
 }
 
-pub view Legend(calendar: Calendar) {
+pub view Legend(calendar: Calendar, has_jobs: Bool) {
   <ul class="legend">
     for status in Status.all.reversed() {
       <li>
         <StatusLabel status={status}/>" " <b>{calendar.count(status).with_noun("week", "weeks")}</b>
       </li>
     }
+    if has_jobs { <li><span class="job-key"></span>" Scheduled job"</li> }
   </ul>
   <p class="rings">
     "From the outside in, the rings are both animals, birds, and bats. The arrow points at this week."

@@ -1,4 +1,4 @@
-// The planner's answers, drawn around the wheel.
+// The planner's answers and the scheduled jobs, drawn on the wheel.
 import ../../share/calendar { Calendar }
 import ../../share/weeks { Length, Span, Week }
 import ../../share/windows { openings, windows }
@@ -6,6 +6,7 @@ import ./wheel { coordinates, point_at }
 
 const window_radius = 188.0
 const option_radius = 168.0
+const job_radius = 151.0
 
 // An SVG arc can't be a whole circle, so this is two, which meet halfway.
 fn arc(span: Span, radius: F64) -> Text {
@@ -32,3 +33,5 @@ pub view PlanMarks(calendar: Calendar, job: Length, chosen: Week?) {
 }
 
 pub view OptionMark(span: Span) { <path class="option-arc" d={arc(span, option_radius)}/> }
+
+pub view JobMark(span: Span) { <path class="job-arc" d={arc(span, job_radius)}/> }
