@@ -192,3 +192,39 @@ test "when two biologists undo an import as a crew reports a like look, the crew
     })
   })
 }
+
+test "readers hide the sightings that imports added, on every page" with test_tabs {
+  play(() => {
+    office = open_office()
+    _ = office.import_october()
+    tab = office.ann.open_tab("/sightings")
+    tab.click("Hide imported sightings")
+    expect tab.has_text(css("main"), "There are no sightings, apart from any that were imported.")
+
+    // The biologist's own report isn't an import.
+    office.bea.send(reporting(office.bridge_id, "2026-05-01", :occupied, :empty))
+    for day in 1..=25 {
+      office.report("2026-06-{day.zero_pad(2)}", :occupied, :empty)
+    }
+
+    nests = List.filled_by(30, i => NewLook {
+      day: date("{1990 + i}-06-01"),
+      birds: :occupied,
+      bats: :empty,
+    })
+
+    _ = office.bea.send(Server.looks.add_past(office.bridge_id, PastLooks(nests)))
+    tab.reload()
+    days = tab.texts(css("main li small"))
+    expect days.size == 25 and days[0] == "Jun 25, 2026 · ann"
+    tab.click("Earlier sightings")
+    expect tab.texts(css("main li small")) == ["May 1, 2026 · bea"]
+    expect not tab.is_visible("Earlier sightings")
+    tab.click("Latest sightings")
+    expect tab.texts(css("main li small")) == days and tab.is_checked("Hide imported sightings")
+
+    tab.click("Earlier sightings")
+    tab.click("Hide imported sightings")
+    expect tab.texts(css("main li small"))[0] == "Jun 1, 2019 · bea"
+  })
+}

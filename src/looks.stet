@@ -86,8 +86,13 @@ pub data Sighting { bridge_id: Text, bridge_name: Text, report: Report }
 // `next` is what to pass as `before` for the following page, if there is one.
 pub data SightingPage { sightings: List<Sighting>, next: Text? }
 
-export query sightings(user: User, db: State, before: Text) -> SightingPage {
-  page = db.sightings(user, before)
+export query sightings(
+  user: User,
+  db: State,
+  before: Text,
+  hides_imports: Bool = false,
+) -> SightingPage {
+  page = db.sightings(user, before, hides_imports)
   found = page.items.map((((bridge_id, id), look)) => Sighting {
     bridge_id: db.kept_id(bridge_id),
     bridge_name: access.bridge(db, bridge_id).name,

@@ -275,6 +275,11 @@ test "an imported sighting blocks a plan, until the import is undone" with test_
     expect office.bea.send(from_old_screen) fails e and e.kind is :invalid
     expect office.bea.send(office.scheduling()) fails e and e.kind is :invalid
 
+    sightings = office.ann.open_tab("/sightings")
+    expect sightings.count(css("main li")) == 2
+    sightings.click("Hide imported sightings")
+    expect sightings.texts(css("main li")) == ["Otter Run Nov 6, 2025 · ann Bats"]
+
     [listed] = office.bea.send(Server.imports.at_bridge(office.bridge_id)) else never
     office.bea.send(undoing(office.bridge_id, listed, true))
     expect becomes_true(5s, () => standing(tab) == [first_visit, second_visit, "Surveying"])

@@ -279,9 +279,16 @@ pub fn State.observations(self, _reader: User, bridge_id: Str) -> List<Observati
 }
 
 // Returns a page of the looks that found an animal, with their keys, from the latest reported.
-pub fn State.sightings(self, _reader: User, cursor: Str) -> store.Page<((Text, Text), Look)> {
+pub fn State.sightings(
+  self,
+  _reader: User,
+  cursor: Str,
+  hides_imports: Bool,
+) -> store.Page<((Text, Text), Look)> {
   latest_first = @looks.all_by(it => it.sightings).reversed()
-  latest_first.page(cursor, 25, (key, look) => some((copy key, copy look)))
+  latest_first.page(cursor, 25, (key, look) => {
+    if hides_imports and look.import_id is not none { none } else { some((copy key, copy look)) }
+  })
 }
 
 // This needs no User, since it says nothing of what was found.

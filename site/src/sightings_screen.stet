@@ -1,14 +1,15 @@
 // The latest sightings at every bridge, for the biologist to look over.
 import icons { Icon }
 import locale
+import router
 import ../../share/calendar { Animal }
 import ../../src/looks { Sighting }
 import ./animals { AnimalIcon, animal_title }
 import ./layout { Shell }
 import ./review_dialog { ReviewButton, ReviewDialog }
 
-view SightingsScreen(before: Text = "") at "/sightings" in Shell {
-  live page = await Server.looks.sightings(before)
+view SightingsScreen(before: Text = "", hides_imports: Bool = false) at "/sightings" in Shell {
+  live page = await Server.looks.sightings(before, hides_imports)
 
   <title>"Sightings"</title>
   <hgroup>
@@ -17,16 +18,35 @@ view SightingsScreen(before: Text = "") at "/sightings" in Shell {
       "The latest to be reported. Each closes its week in every year, unless the biologist dismisses it."
     </p>
   </hgroup>
+  <label>
+    <input
+      type="checkbox"
+      checked={hides_imports}
+      on.change={router.replace("/sightings?hides_imports={checked}")}
+    />
+    "Hide imported sightings"
+  </label>
   if @page.sightings.is_empty() {
-    <p class="empty"><Icon name={icons.bird}/>"Nobody has reported birds or bats yet."</p>
+    <p class="empty">
+      <Icon name={icons.bird}/>
+      if hides_imports {
+        "There are no sightings, apart from any that were imported."
+      } else {
+        "Nobody has reported birds or bats yet."
+      }
+    </p>
   }
   <ul class="list">
     for sighting in @page.sightings key sighting.report.id { <SightingRow sighting={sighting}/> }
   </ul>
   <div class="row">
-    if not before.is_empty() { <a href="/sightings">"Latest sightings"</a> }
+    if not before.is_empty() {
+      <a href="/sightings?hides_imports={hides_imports}">"Latest sightings"</a>
+    }
     if @page.next is some(next) {
-      <a class="end" href="/sightings?before={next}">"Earlier sightings"</a>
+      <a class="end" href="/sightings?before={next}&hides_imports={hides_imports}">
+        "Earlier sightings"
+      </a>
     }
   </div>
 }
