@@ -4,7 +4,9 @@ import calls { Edit, ExportCall, Seen }
 import extra/data_table { Query }
 import server/scenarios { TestClient, kill, start }
 import ../share/calendar { Animal, Findings, Status }
-import ../share/weeks { date }
+import ../share/plan_states { PlanState }
+import ../share/surveys { SurveyOption, SurveyVisit }
+import ../share/weeks { DatedWeek, Week, date }
 import ./account { signed_in }
 import ./bridges { Details, ListedBridge, add_bridge }
 import ./history
@@ -13,7 +15,9 @@ import ./jobs { NewJob }
 import ./looks { NewLook, Verdict, open_office, reporting }
 import ./main { play }
 import ./merges { Preview, WeekChange }
+import ./options { set_date }
 import ./reviews { reviewing }
+import ./records
 
 type Person = bea | ann | admin
 type Site = mill | otter | sand
@@ -23,6 +27,21 @@ table Slot  | week: Int | first: Str   | last: Str    | next_start: Str {
   christmas | 51        | "2025-12-24" | "2024-12-31" | "2027-12-24"
   new_year  | 0         | "2025-01-01" | "2026-01-07" | "2028-01-01"
   january   | 1         | "2024-01-08" | "2026-01-14" | "2028-01-08"
+}
+
+// The model counts weeks from the one that begins on December 24, 2027. So a slot's number is that
+// of its next start, and a plan starts 52 later.
+table Day       | text: Str    | week_count: Int | is_first_of_week: Bool {
+  opening_day   | "2027-03-01" | -43             | false
+  years_end     | "2027-12-31" | 0               | false
+  years_start   | "2028-01-01" | 1               | true
+  a_week_on     | "2028-01-08" | 2               | true
+  christmas_eve | "2028-12-24" | 52              | true
+  christmas_day | "2028-12-25" | 52              | false
+}
+
+fn dated(week_count: Int) -> DatedWeek {
+  DatedWeek { year: 2027 + (51 + week_count) / 52, week: (51 + week_count) % 52 }
 }
 
 type Weeks = Int where 1 <= it <= 3
@@ -44,9 +63,13 @@ type Step =
   | merge(Person, duplicate: Site, kept: Site)
   | import_sheet(Person, Site, Sheet)
   | undo(Person, Position, dismisses_sightings: Bool)
+  | save_plan(Person, Site, Slot, Weeks)
+  | end_plan(Person, Position, schedules: Bool)
+  | ask(Person, Site, Slot, cancels: Bool)
+  | move_on(Day)
   | crash
 
-type Steps = List<Step> where it.size <= 24
+type Steps = List<Step> where it.size <= 32
 
 // Each list has the birds and then the bats.
 data ModelLook {
@@ -60,7 +83,10 @@ data ModelLook {
   was_undone: Bool = false,
 }
 
-data ModelJob { site: Site, weeks: List<Int> }
+data ModelJob { site: Site, start: Int, weeks: List<Int> }
+
+// A plan's title is its own, and sorts after those of earlier plans.
+data ModelPlan { title: records.Title, job: ModelJob }
 
 // Unlike the server, the model moves everything at a merge. `links` has where each site's id leads,
 // and `events` and `imports` have the site of each.
@@ -70,6 +96,9 @@ data Model {
   links: List<Site> = [:mill, :otter, :sand],
   events: List<Site> = [],
   imports: List<Site> = [],
+  plans: List<ModelPlan> = [],
+  requests: List<(Site, Int)> = [],
+  today: Day = :opening_day,
 }
 
 fn Model.is_listed(self, site: Site) -> Bool { @links[Int(site)] == site }
@@ -81,6 +110,14 @@ fn Model.merge(edit self, duplicate: Site, kept: Site) {
 
   for edit job in @jobs {
     if job.site == duplicate { job.site = kept }
+  }
+
+  for edit plan in @plans {
+    if plan.job.site == duplicate { plan.job.site = kept }
+  }
+
+  for edit request in @requests {
+    if request.0 == duplicate { request.0 = kept }
   }
 
   for edit site in @links {
@@ -106,6 +143,45 @@ fn Model.status(self, site: Site, week: Int) -> Status {
 
   is_checked = [0, 1].all(i => here.any(look => look.stands[i] and look.found[i] == :empty))
   if is_checked { :empty } else { :unchecked }
+}
+
+fn Model.has_passed(self, start: Int) -> Bool {
+  start < @today.week_count or (start == @today.week_count and not @today.is_first_of_week)
+}
+
+fn Model.weeks_that_are(self, job: ModelJob, status: Status) -> List<Week> {
+  job.weeks.filter(week => @status(job.site, week) == status).map(week => Week(week))
+}
+
+// Goes through the weeks from this one until the job starts, and visits each unchecked one once.
+fn Model.survey(self, job: ModelJob) -> List<SurveyVisit> {
+  var left = @weeks_that_are(job, :unchecked), visits = List<SurveyVisit>()
+  for week_count in @today.week_count..job.start {
+    due = dated(week_count)
+    if not left.has(due.week) { continue }
+    left.retain(week => week != due.week)
+    here = @looks.filter(look => look.site == job.site and look.week == due.week)
+    [birds, bats] = [0, 1].map(i => {
+      if here.any(look => look.stands[i] and look.found[i] == :empty) {
+        Status.empty
+      } else {
+        :unchecked
+      }
+    }) else never
+
+    visits.push(SurveyVisit { due, findings: Findings { birds, bats } })
+  }
+
+  visits
+}
+
+fn Model.state(self, job: ModelJob) -> PlanState {
+  (occupied, visits) = (@weeks_that_are(job, :occupied), @survey(job))
+  left = @weeks_that_are(job, :unchecked).filter(week => not visits.any(it => it.due.week == week))
+  if @has_passed(job.start) { return :missed }
+  if not occupied.is_empty() { return :blocked(occupied) }
+  if @weeks_that_are(job, :empty).size == job.weeks.size { return :ready }
+  if left.is_empty() { :surveying(visits) } else { :late(left, visits) }
 }
 
 fn ModelLook.allows(self, person: Person, animal: Int, verdict: Verdict?) -> Bool {
@@ -168,15 +244,27 @@ fn Game.play(edit self, step: Step) {
       job = NewJob { title: "Paint", start: date(slot.next_start), length }
       weeks = List.filled_by(length, i => (slot.week + i) % 52)
       kept = @model.links[Int(site)]
-      is_valid = person == :bea and weeks.all(week => @model.status(kept, week) == :empty)
+      is_valid = person == :bea
+        and not @model.has_passed(Int(slot))
+        and weeks.all(week => @model.status(kept, week) == :empty)
       call = Server.jobs.schedule(@bridge_ids[Int(site)], job)
       expect is_accepted(@people[Int(person)], call) == is_valid
-      if is_valid { @model.jobs.push(ModelJob { site: kept, weeks }) }
+      if is_valid {
+        @model.jobs.push(ModelJob { site: kept, start: Int(slot), weeks })
+      }
     }
     :rename(person, site) => @rename(person, site)
     :merge(person, duplicate, kept) => @merge(person, duplicate, kept)
     :import_sheet(person, site, sheet) => @import_sheet(person, site, sheet)
     :undo(person, position, dismisses_sightings) => @undo(person, position, dismisses_sightings)
+    :save_plan(person, site, slot, length) => @save_plan(person, site, slot, length)
+    :end_plan(person, position, schedules) => @end_plan(person, position, schedules)
+    :ask(person, site, slot, cancels) => @ask(person, site, slot, cancels)
+    :move_on(day) => if Int(day) > Int(@model.today) {
+      set_date(day.text)
+      @model.today = day
+      @people = Person.all.map(person => signed_in(person.name))
+    }
     :crash => {
       kill()
       start([])
@@ -267,6 +355,78 @@ fn Game.undo(edit self, person: Person, position: Position, dismisses_sightings:
   if is_valid { @model = undone }
 }
 
+// The server only saves a plan if its own visits are the ones that the model has worked out.
+fn Game.save_plan(edit self, person: Person, site: Site, slot: Slot, length: Weeks) {
+  weeks = List.filled_by(length, i => (slot.week + i) % 52)
+  job = ModelJob { site: @model.links[Int(site)], start: 52 + Int(slot), weeks }
+  option = SurveyOption { start: dated(job.start), length, visits: @model.survey(job) }
+  title = records.Title("{@model.plans.last()?.title else ""}I")
+  is_valid = person == :bea and @model.state(job) is :surveying(_)
+  call = Server.plans.save(@bridge_ids[Int(site)], Seen.of(option), title)
+  expect is_accepted(@people[Int(person)], call) == is_valid
+  if is_valid { @model.plans.push(ModelPlan { title, job }) }
+}
+
+fn Game.end_plan(edit self, person: Person, position: Position, schedules: Bool) {
+  if @model.plans.is_empty() { return }
+  at = position % @model.plans.size
+  ModelPlan { title, job } = copy @model.plans[at]
+  listed = @people[0].send(Server.plans.list(none))
+  id = copy (listed.first_where(it => it.title == title) else never).id
+  call = if schedules { Server.plans.schedule(id) } else { Server.plans.cancel(id) }
+  is_valid = person == :bea and (not schedules or @model.state(job) is :ready)
+  expect is_accepted(@people[Int(person)], call) == is_valid
+  if is_valid { _ = @model.plans.remove(at) }
+  if is_valid and schedules { @model.jobs.push(job) }
+}
+
+fn Game.ask(edit self, person: Person, site: Site, slot: Slot, cancels: Bool) {
+  (id, week, kept) = (copy @bridge_ids[Int(site)], Week(slot.week), @model.links[Int(site)])
+  call = if cancels { Server.visits.remove(id, week) } else { Server.visits.ask(id, week) }
+  is_valid = person == :bea and (cancels or @model.status(kept, week) == :unchecked)
+  expect is_accepted(@people[Int(person)], call) == is_valid
+  if is_valid { @model.requests.retain(it => it != (kept, slot.week)) }
+  if is_valid and not cancels { @model.requests.push((kept, slot.week)) }
+}
+
+fn Game.compare_plans(self) {
+  plans = @model.plans.map(plan => (plan, @model.state(plan.job)))
+  listed = @people[1].send(Server.plans.list(none))
+  expect listed.map(it => (Text(it.title), it.bridge_id, it.start, Int(it.length), it.state))
+    == plans.sorted_by(it => it.0.job.start).map(((plan, state)) => {
+      (
+        Text(plan.title),
+        @bridge_ids[Int(plan.job.site)],
+        dated(plan.job.start),
+        Int(plan.job.weeks.size),
+        state,
+      )
+    })
+
+  expect @people[1].send(Server.plans.flagged_count())
+    == plans.count(((_, state)) => state is not :ready | :surveying(_))
+
+  var expected = List<(Text, Int, Bool, List<Text>)>()
+  for site in Site.all {
+    for week in 0..52 {
+      wanting = plans.filter(((plan, state)) => {
+        plan.job.site == site
+          and state is :surveying(visits) | :late(_, visits)
+          and visits.any(it => it.due.week == week)
+      })
+
+      is_asked = @model.requests.has((site, week))
+      if is_asked or not wanting.is_empty() {
+        expected.push((@bridge_ids[Int(site)], week, is_asked, wanting.map(it => Text(it.0.title))))
+      }
+    }
+  }
+
+  expect expected == @people[1].send(Server.visits.list()).map(it => {
+    (it.bridge_id, Int(it.week), it.is_asked_by_hand, it.plan_titles.sorted())
+  })
+}
+
 fn Game.compare(self) {
   overviews = @people[1].send(Server.bridges.list(Query {})).rows
   sites = Site.all.filter(site => @model.is_listed(site))
@@ -282,10 +442,11 @@ fn Game.compare(self) {
     expect @people[1].send(Server.history.at_bridge(id)).size
       == @model.events.count(it => it == site)
 
+    unfinished = @model.jobs.filter(job => job.start + job.weeks.size > @model.today.week_count)
     listed = @people[1].send(Server.jobs.unfinished(id))
     clashes =
       listed.map(job => (Int(job.start.week), Int(job.length), job.clashes.map(it => Int(it.week))))
-    expected = @model.jobs.filter(job => job.site == site).map(job => {
+    expected = unfinished.filter(job => job.site == site).map(job => {
       (job.weeks[0], job.weeks.size, job.weeks.filter(week => @model.status(site, week) != :empty))
     })
 
@@ -293,8 +454,8 @@ fn Game.compare(self) {
   }
 }
 
-// Drawn steps would seldom get as far as a job, a restoration or an undo, so every game begins with
-// these.
+// Drawn steps would seldom get as far as a job, a restoration, an undo or a plan that's ready, so
+// every game begins with these.
 const opening_steps: List<Step> = [
   :report(:ann, :mill, :christmas, true, Findings { birds: :empty, bats: :empty }),
   :report(:admin, :mill, :new_year, false, Findings { birds: :empty, bats: :empty }),
@@ -305,6 +466,10 @@ const opening_steps: List<Step> = [
   :import_sheet(:bea, :otter, :early),
   :import_sheet(:bea, :mill, :early),
   :undo(:bea, 0, false),
+  :save_plan(:bea, :sand, :christmas, 3),
+  :save_plan(:bea, :otter, :january, 1),
+  :report(:ann, :otter, :january, false, Findings { birds: :empty, bats: :empty }),
+  :ask(:bea, :sand, :new_year, false),
 ]
 
 test "the server accepts, refuses and shows just what a plain model does" (steps: Steps)
@@ -324,6 +489,7 @@ test "the server accepts, refuses and shows just what a plain model does" (steps
     for step in opening_steps + steps {
       game.play(step)
       game.compare()
+      game.compare_plans()
     }
   })
 }
