@@ -1,9 +1,10 @@
 #!/usr/bin/env python3
-"""Runs the built server with a state's worth of bridges, the largest import and undo, and many merges."""
+"""Runs the built server with a state's worth of bridges and plans, the largest import and undo, and many merges."""
 import datetime, http.client, json, os, re, subprocess, time, uuid
 
 BRIDGES, SURVEYED, LOOKS_EACH, LARGEST_IMPORT = 3_000, 300, 100, 1_000
 MERGED, LONGEST_REASON = 100, "ñ" * 500
+PLAN_WEEKS, LONGEST_TITLE = 6, "ñ" * 100
 PASSWORD = "a-long-password"
 
 
@@ -63,8 +64,39 @@ def weekly_looks(count, note=""):
     ]
 
 
+def unsurveyed_option(today, length):
+    """The option at a bridge with no looks whose visits begin next week."""
+    day_in_year = (datetime.date(2001, today.month, 1) - datetime.date(2001, 1, 1)).days + today.day - 1
+    first = today.year * 52 + min(day_in_year // 7, 51) + 1
+    dated = lambda number: {"year": number // 52, "week": number % 52}
+    due = sorted(first + (i + 1) % 52 - 1 for i in range(length))
+    visits = [{"due": dated(number), "findings": {"birds": "unchecked", "bats": "unchecked"}} for number in due]
+    return {"start": dated(first + 52), "length": length, "visits": visits}
+
+
+def save_plan(bea, bridge_id, length):
+    today = datetime.date.fromisoformat(bea.call("plans/today"))
+    bea.call("plans/save", bridge_id=bridge_id, seen=unsurveyed_option(today, length), title=LONGEST_TITLE)
+
+
+def check_plans(bea, ids):
+    """Every bridge has a plan. Those that have been surveyed since want no visits."""
+    plans = bea.timed("every plan", "plans/list", bridge_id=None)
+    assert len(plans) == BRIDGES + 1
+    assert len(bea.timed("pooled plans", "plans/list", bridge_id=ids[0])) == MERGED + 1
+    has_bats = lambda plan: any(18 <= plan["start"]["week"] + i <= 33 for i in range(PLAN_WEEKS))
+    surveyed = set(ids[: SURVEYED + 1])
+    blocked = [plan for plan in plans if plan["bridge_id"] in surveyed and has_bats(plan)]
+    assert bea.timed("flagged plans", "plans/flagged_count") == len(blocked)
+    assert len(bea.timed("visits", "visits/list")) == (BRIDGES - SURVEYED - 2) * PLAN_WEEKS + 52
+
+
 def check(bea):
     ids = [bea.call("bridges/add", details={"name": f"Creek {n}", "number": f"B-{n}"}) for n in range(BRIDGES)]
+    for bridge_id in ids:
+        save_plan(bea, bridge_id, PLAN_WEEKS)
+
+    save_plan(bea, ids[-1], 52)
     for bridge_id in ids[1 : SURVEYED + 1]:
         bea.call("looks/add_past", bridge_id=bridge_id, past=weekly_looks(LOOKS_EACH))
 
@@ -80,6 +112,10 @@ def check(bea):
     for duplicate_id in ids[1 : MERGED + 1]:
         preview = bea.call("merges/preview", kept_id=ids[0], duplicate_id=duplicate_id)
         bea.call("merges/merge", seen=preview, reason=LONGEST_REASON)
+
+    check_plans(bea, ids)
+    crews_only = bea.timed("sightings without imports", "looks/sightings", before="", hides_imports=True)
+    assert crews_only["sightings"] == []
 
     undo = {"import_id": imported["id"], "seen": imported["remainder"], "reason": LONGEST_REASON}
     bea.timed("largest undo", "imports/undo", bridge_id=ids[0], dismisses_sightings=True, **undo)
