@@ -85,7 +85,7 @@ view VisitGroup(title: Str, visits: List<Visit>, may_plan: Bool) {
     <section aria-label={title}>
       <h2>{title}</h2>
       <ul class="list">
-        for visit in visits key (visit.bridge_id[..], visit.week) {
+        for visit in visits key (visit.bridge_id[..], visit.week) row_height 78 {
           <VisitRow visit={visit} may_plan={may_plan}/>
         }
       </ul>
