@@ -130,6 +130,12 @@ export mutation schedule(
 }
 
 pub fn add(edit db: State, user: User, id: Str, job: Job) {
+  claim succeeds == every week: Week {
+    if job.span().has(week) { old db.status_on_record(job.bridge_id, week) == :empty }
+  }
+
+  claim if succeeds { db.jobs.row(id) == job and db.is_empty_throughout(job) }
+
   calendar = db.calendar(user, job.bridge_id)
   if calendar.first_obstacle(job.span()) is some(week) {
     fail calls.invalid(
@@ -141,8 +147,6 @@ pub fn add(edit db: State, user: User, id: Str, job: Job) {
   prove every week: Week {
     if job.span().has(week) { db.status_on_record(job.bridge_id, week) == :empty }
   }
-
-  prove db.is_empty_throughout(job)
 }
 
 fn starting_week(start: Date, today: Date) -> DatedWeek {

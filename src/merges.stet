@@ -114,6 +114,14 @@ export mutation merge(
     if db.is_merged(id) and not old db.is_merged(id) { id == duplicate_id }
   }
 
+  prove every id: Text {
+    if old db.is_merged(id) {
+      db.is_merged(id)
+        and db.kept_id(id)
+          == if old db.kept_id(id) == duplicate_id { kept_id } else { old db.kept_id(id) }
+    }
+  }
+
   prove not db.is_merged(kept_id)
     and not db.bridges.has(duplicate_id)
     and db.kept_id(duplicate_id) == kept_id

@@ -199,7 +199,7 @@ pub State is saved_state.Stored {
       id => bridges.has(after.kept_id(id)),
     )
       and bridges.all_changes(before.bridges, (id, _, _) => {
-        bridges.has(after.kept_id(id)) or not after.has_plans(id)
+        bridges.has(id) or bridges.has(after.kept_id(id)) or not after.has_plans(id)
       })
 
     kept_planned = checks.keeps_rule("a plan is at a bridge on the list", plans_have_bridges)
