@@ -5,7 +5,9 @@ import ../share/weeks { date }
 import ./jobs { NewJob }
 import ./main { play }
 import ./planner { surveyed_office }
+import ./plans { saving }
 import ./visits
+import ./records
 
 with scenarios
 
@@ -19,6 +21,7 @@ test "no screen is wider than a phone" with test_tabs {
     }))
 
     office.bea.send(Server.visits.ask(office.bridge_id, 2))
+    office.bea.send(saving(office, records.Title("W".repeat(100)), 7))
     tab = office.open_bridge(office.bea)
     tab.resize(360, 800)
     expect not tab.overflows_horizontally(css(".bridge-top"))
