@@ -1,7 +1,7 @@
 # Notes
 
 ## Open questions
-There are none.
+- Should the form for scheduling reach further than two years? A job may start up to ten years ahead, so with a late "Start from" the planner can say that it could already be scheduled, on dates that the form doesn't offer yet. The form is unchanged, since windows ignore the two dates.
 
 ## Rules that always hold
 
@@ -73,13 +73,13 @@ People join by invitation only. Someone who isn't signed in sees nothing, since 
 - A visit that's asked for by hand is wanted, year after year, until reports make its week empty or occupied, or the biologist cancels it. It's then shown as answered until the biologist clears it.
 - An option is a dated run of the job's length, with no occupied week and at least one unchecked. It starts on a day that a job may start on, and lies within "Start from" and "Finish by", inclusive. Its visits are its unchecked weeks, soonest first. Each is due the next time that its week comes, counting this week, and has to be over before the job starts.
 - Up to three options are shown. Each is the best that shares no week of the calendar with those above it, by the fewest visits and then the earliest start. If the job could already be scheduled within the dates, that's said first, with its earliest dates.
-- "Start from" is today unless it's changed, and a blank or earlier one counts as today. A "Finish by" that's before it is refused. Windows and "Worth one more visit" ignore both dates, and plans.
+- "Start from" is today unless it's changed, and a blank one counts as today. One in the past is allowed, though no job starts before today. A "Finish by" that's before it is refused. Windows and "Worth one more visit" ignore both dates, and plans.
 - Saving a plan is refused unless it's still an option with the visits that the biologist saw, down to their dates and animals. It needn't still be among the best three. Plans may overlap each other, and jobs.
 - A plan is the first of these that applies: Missed once its first day has passed, Blocked if a week is occupied, Ready if every week is empty, Late if an unchecked week can't be visited in time any more, and otherwise Surveying. Missed, Blocked and Late plans are flagged wherever conflicts are.
-- For options and plans, today is the date in the office's time zone.
+- For options and plans, today is the date in the office's time zone. Visits dates its weeks by the reader's device.
 - A Surveying or Late plan wants a visit in each unchecked week that can still be visited in time, and other plans want none. Such a visit leaves Visits when it's answered. Cancelling a visit only cancels a request made by hand, and cancelling a plan leaves those alone.
 - Cancelling or scheduling a plan that has already gone is refused, so that nobody takes a scheduled job for cancelled.
-- Visits can be narrowed to any counties and routes, as they're spelled in the bridges' details.
+- Visits can be narrowed to any counties and routes, as they're spelled in the bridges' details. A bridge with no county or route only shows while that one isn't narrowed.
 - The wheel marks the weeks of each job that's listed, whatever its year.
 - Hiding imports in Sightings hides just what listed imports added, so those of an earlier release still show.
 - An import is one file, and is refused if it has two Date, Birds, Bats or Note columns, or a cell with no heading.
