@@ -1,7 +1,7 @@
 # Notes
 
 ## Open questions
-- Should the form for scheduling reach further than two years? A job may start up to ten years ahead, so with a late "Start from" the planner can say that it could already be scheduled, on dates that the form doesn't offer yet. The form is unchanged, since windows ignore the two dates.
+- Should a crew be able to move its own sighting to another week? The ticket lets whoever sent a look correct its day, but that would take a sighting off a week, and could open it for work, which only the biologist may do. So for now that one correction is refused, and the crew is told to ask her. They can still correct a sighting's day or year within its week, or any look whose sightings have been dismissed.
 
 ## Rules that always hold
 
@@ -11,7 +11,8 @@
 | See bridges, reports, windows, survey options, plans, visits and jobs | yes | yes | yes |
 | Report a look | yes | yes | yes |
 | Withdraw an "empty" | their own | anyone's | their own |
-| Dismiss a sighting, or restore anything | | yes | |
+| Correct a look's day | their own | anyone's | their own |
+| Dismiss a sighting, move one that stands to another week, or restore anything | | yes | |
 | Ask for a visit, schedule a job, import past looks, undo an import, merge bridges | | yes | |
 | Save, cancel or schedule a plan | | yes | |
 | Add a bridge, or edit or remove one that has no reports | | yes | yes |
@@ -24,10 +25,13 @@ The biologist's role can be given to several people, so that one can cover for a
 People join by invitation only. Someone who isn't signed in sees nothing, since the reports say where animals roost.
 
 ### Reports
-- Only the biologist can take a sighting off a bridge's calendar, whether by a review, an undo or an edit of the bridge. She has to say why she dismisses one.
+- Only the biologist can take a sighting off a bridge's calendar, or off one of its weeks, whether by a review, a correction, an undo or an edit of the bridge. She has to say why she dismisses or moves one.
 - There's no limit on how much one person reports, since a limit could refuse a real sighting.
 - A look is saved with the day and findings that the crew entered, and an import never leaves out a sighting that isn't already on record.
-- A report is never edited or deleted. Every dismissal, withdrawal and restoration stays on it, with who made it and when.
+- A report is never deleted, and only changes by a review or a correction of its day. Every dismissal, withdrawal and restoration stays on it, with who made it and when.
+- The day that a look was first sent with, and every correction since, stay on it for good. Everyone signed in sees both days, the reason, who made it and when.
+- A corrected look counts on its new day, in place of the old. It's still one report, with the same sender, findings, note and reviews, and what was set aside stays so.
+- Nobody but its sender or the biologist corrects a look, and never to a day that hasn't come. Nobody corrects a look that a listed import added.
 - A review's verdicts are just what it changed, for each animal. So a sighting only stops counting under a review that dismisses it.
 - An undo changes only the looks that its own import added, and is saved whole or not at all. Its sightings stand unless the biologist ticks the box to dismiss them.
 - Nobody reports in someone else's name, or for a day that hasn't come.
@@ -38,7 +42,7 @@ People join by invitation only. Someone who isn't signed in sees nothing, since 
 - A merge loses nothing. The duplicate's reports, reviews, visits, jobs, plans, imports and history belong to the kept bridge, whose calendar is just what both bridges' reports make together.
 
 ### The calendar
-- A week in which birds or bats were seen, in any year, stays occupied however often it's found empty. Only dismissing every such sighting changes that.
+- A week in which birds or bats were seen, in any year, stays occupied however often it's found empty. Only the biologist changes that, by dismissing every such sighting or correcting its day to another week.
 - A week is empty only if it has been checked empty for birds and for bats. Any other week is unchecked.
 - The years are pooled for each animal, so birds checked in one year and bats in another make a week empty.
 - A dismissed sighting isn't a check. Nobody found the bridge empty that day, so the week is unchecked unless another look covers it.
@@ -61,6 +65,8 @@ People join by invitation only. Someone who isn't signed in sees nothing, since 
 - The year has 52 weeks, fixed by date, so that a day is in the same week every year. Week 1 is January 1 to 7. February 29 and December 31 each make their week eight days long.
 - A look may cover only birds or only bats, when the crew couldn't check for the other.
 - A look's day is in 1950 or later. The form suggests today, and keeps that day once a crew has begun to fill it in.
+- A correction needs a reason, as a review does. Its day has the limits of a new look's, and has to differ from the present one. A day can be corrected again, or back.
+- A correction or a review is refused if its screen hadn't seen the report's latest review or correction.
 - A look that hasn't been sent stays on the device, for that account, until it's sent or discarded. Nothing sends it by itself.
 - No bridge is given a structure number that another has, ignoring case, all spacing, invisible characters and the kind of dash. So `B 1` and `b1` are the same, but `B-1` isn't. If an earlier release saved such a pair, each one's page warns of the other until they're merged or renumbered, and an edit of either is refused unless it changes the number to a free one.
 - A search finds a bridge by any of those spellings of its number, and the report form offers that bridge first.
@@ -69,10 +75,11 @@ People join by invitation only. Someone who isn't signed in sees nothing, since 
 - A merged duplicate's number is free. Its link, and an unsent look for it, lead to the kept bridge, also after further merges. The kept bridge's report form links to such a look.
 - A kept bridge can still be removed if neither entry had a report, and the duplicate's link then leads nowhere.
 - A job lasts 1 to 52 whole weeks. It starts on the first day of one of the calendar's weeks, today or later, and no more than ten calendar years ahead. Jobs at one bridge may overlap.
-- A sighting is always saved, even in a scheduled job's weeks. The job then shows a conflict until the biologist cancels it or dismisses the sighting. So does a job whose week is no longer checked. A job leaves the lists after its last day.
+- A sighting or a correction is always saved, even in a scheduled job's weeks. The job shows a conflict with a sighting until the biologist cancels it, or dismisses or moves the sighting. So does a job whose week is no longer checked. A job leaves the lists after its last day.
 - A visit that's asked for by hand is wanted, year after year, until reports make its week empty or occupied, or the biologist cancels it. It's then shown as answered until the biologist clears it.
 - An option is a dated run of the job's length, with no occupied week and at least one unchecked. It starts on a day that a job may start on, and lies within "Start from" and "Finish by", inclusive. Its visits are its unchecked weeks, soonest first. Each is due the next time that its week comes, counting this week, and has to be over before the job starts.
 - Up to three options are shown. Each is the best that shares no week of the calendar with those above it, by the fewest visits and then the earliest start. If the job could already be scheduled within the dates, that's said first, with its earliest dates.
+- The biologist can schedule those earliest dates right there, with a title, though a window's form only offers two years. They stay as they were when she opened the form, and are refused if they no longer fit.
 - "Start from" is today unless it's changed, and a blank one counts as today. One in the past is allowed, though no job starts before today. A "Finish by" that's before it is refused. Windows and "Worth one more visit" ignore both dates, and plans.
 - Saving a plan is refused unless it's still an option with the visits that the biologist saw, down to their dates and animals. It needn't still be among the best three. Plans may overlap each other, and jobs.
 - A plan is the first of these that applies: Missed once its first day has passed, Blocked if a week is occupied, Ready if every week is empty, Late if an unchecked week can't be visited in time any more, and otherwise Surveying. Missed, Blocked and Late plans are flagged wherever conflicts are.
@@ -85,7 +92,8 @@ People join by invitation only. Someone who isn't signed in sees nothing, since 
 - An import is one file, and is refused if it has two Date, Birds, Bats or Note columns, or a cell with no heading.
 - Each filled cell under a heading of Bridge or Structure number, in any case, has to be this bridge's number or name, both compared as numbers are. Otherwise the file is refused, naming the first row that isn't. A merged duplicate's number or name doesn't count. Any other column is ignored, and the preview names it.
 - An import has up to 1,000 looks, with dates written as 2026-03-24, and is saved whole or not at all, in the biologist's name. A row with the same day and findings as a saved look is left out, unless it's a sighting with a different note. That's a new look, whose finding for the other animal counts too.
-- A bridge's page lists each import that added looks, with who made it, when and how many. Those of an earlier release aren't listed.
+- An import compares its rows with a corrected look's present day. So a row that still has the old day comes in as a new look.
+- A bridge's page lists each import that added looks, with who made it, when and how many. Those of an earlier release aren't listed, so their looks can be corrected.
 - An undo needs a reason, and withdraws each of the import's "empty" findings that still counts. Each look that changes gets an ordinary review, and can be restored. It can be repeated while any of the import counts, but is refused if it would change nothing.
 - The box starts unticked, and counts the sightings that still stand. A look that found both birds and bats is two.
 - A row that an import left out as a repeat belongs to whatever first added it, so undoing that earlier import takes it away. Importing the later file again brings it back.
