@@ -1,6 +1,8 @@
 // Who may do what. Everyone who is signed in may see everything, and may report a look.
 import calls
+import time { Date }
 import server/backend { Tx, User }
+import ../share/weeks { week_of }
 import ./records { Bridge, Look, Plan, Verdict }
 import ./roles { Role }
 import ./state { State }
@@ -61,6 +63,31 @@ table verdict_rules(verdict: Verdict, is_biologist: Bool, is_reporter: Bool) -> 
   :withdraw | _    | _    => "Only the biologist can withdraw someone else's finding."
   :dismiss  | _    | _    => "Only the biologist can dismiss a sighting."
   :restore  | _    | _    => "Only the biologist can restore a finding."
+}
+
+// Returns why this person may not correct a look to that day, or none if they may.
+pub fn correction_refusal(user_id: Str, rank: Int, saved: Look, day: Date) -> Str? {
+  has_sighting = saved.counted.birds == :occupied or saved.counted.bats == :occupied
+  correction_rules(
+    saved.import_id is not none,
+    is_biologist(rank),
+    is_reporter: saved.reporter_id == user_id,
+    moves_sighting: has_sighting and week_of(day) != week_of(saved.day),
+  )
+}
+
+// Moving a sighting out of its week could open that week for work, just as dismissing it could.
+table correction_rules(
+  is_imported: Bool,
+  is_biologist: Bool,
+  is_reporter: Bool,
+  moves_sighting: Bool,
+) -> Str? {
+  true | _    | _     | _    => "An imported look can't be corrected. The biologist can undo its import."
+  _    | true | _     | _    => none
+  _    | _    | false | _    => "Only the biologist can correct someone else's look."
+  _    | _    | _     | true => "Only the biologist can move a sighting to another week. Ask her to correct it."
+  _    | _    | _     | _    => none
 }
 
 // An admin outranks a biologist, but isn't one.

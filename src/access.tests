@@ -6,6 +6,7 @@ import server/two_worlds
 import ../share/weeks { date }
 import ./account { joined, signed_in }
 import ./bridges { Details, ListedBridge, add_bridge }
+import ./corrections { correcting }
 import ./jobs { NewJob }
 import ./looks { Office, open_office, reporting }
 import ./main { play }
@@ -24,6 +25,7 @@ test "each route keeps users apart" with scenarios {
     :shared("/_calls/account/my_duties"),
     :shared("/_calls/reset/*"),
     :shared("/_calls/bridges/*"),
+    :shared("/_calls/corrections/*"),
     :shared("/_calls/history/*"),
     :shared("/_calls/imports/*"),
     :shared("/_calls/jobs/*"),
@@ -104,9 +106,10 @@ test "neither a visitor nor someone who has left can tell of a bridge, a visit, 
     listed = ListedBridge { id: bridge_id, details: was }
     preview = Preview { kept: listed, duplicate: listed, changes: [] }
     plan_id = Text(bea.send(Server.plans.list(none)).first()?.id else "no-plan")
-    reviewing_it = reviewing(bea.send(Server.looks.at_bridge(bridge_id))[0], bats: :withdraw)
+    report = copy bea.send(Server.looks.at_bridge(bridge_id))[0]
     for outsider in [leaver, anonymous()] {
-      _ = outsider.post_call(reviewing_it)
+      _ = outsider.post_call(reviewing(report, bats: :withdraw))
+      _ = outsider.post_call(correcting(report, "2026-06-05"))
       _ = outsider.post_call(Server.plans.cancel(plan_id))
       _ = outsider.post_call(Server.plans.schedule(plan_id))
       _ = outsider.post_call(Server.bridges.remove(Seen.of(listed)))
@@ -138,6 +141,7 @@ const only_for_the_office = """
 const only_for_members = """
   /_calls/bridges/* /_calls/jobs/* /_calls/looks/* /_calls/reviews/* /_calls/visits/*
   /_calls/people/* /_calls/history/* /_calls/imports/* /_calls/merges/* /_calls/plans/*
+  /_calls/corrections/*
   """
 
 // This is called for each of two users, on one server. If the test can't make an export work, it

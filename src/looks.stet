@@ -20,6 +20,8 @@ pub data Ruling { key animal: Animal, verdict: Verdict }
 
 pub data PastReview { rulings: List<Ruling>, reason: Text, reviewer: Text, at: Moment }
 
+pub data PastCorrection { from: Date, to: Date, reason: Text, corrector: Text, at: Moment }
+
 // `bridge_id` is the one that it was sent to, which may have been merged since. `offered` has the
 // rulings that the reader may make.
 pub data Report {
@@ -31,6 +33,7 @@ pub data Report {
   note: Text,
   reporter: Text,
   reviews: List<PastReview>,
+  corrections: List<PastCorrection>,
   offered: List<Ruling>,
 }
 
@@ -50,6 +53,13 @@ fn Report.new(db: State, user: User, bridge_id: Str, id: Str, look: Look) -> Rep
       reason: review.reason,
       reviewer: account.name_of(db, review.reviewer_id),
       at: review.at,
+    }),
+    corrections: look.corrections.map(correction => PastCorrection {
+      from: correction.from,
+      to: correction.to,
+      reason: correction.reason,
+      corrector: account.name_of(db, correction.corrector_id),
+      at: correction.at,
     }),
     offered: rulings(look.open_verdict(:birds), look.open_verdict(:bats))
       .filter(ruling => access.verdict_refusal(user.id, user.role, look, ruling.verdict) is none),
@@ -173,16 +183,19 @@ spec fn is_saved(db: State, bridge_id: Str, look: NewLook) -> Bool {
 
 fn NewLook.findings(self) -> Findings { Findings { birds: @birds, bats: @bats } }
 
+pub fn check_has_come(day: Date, today: Date) {
+  if day > today {
+    fail calls.invalid("That day hasn't come yet.", field: "day")
+  }
+}
+
 fn save(edit db: State, edit tx: Tx, today: Date, bridge_id: Str, look: NewLook, import_id: Text?) {
   claim if succeeds { is_saved(db, bridge_id, look) }
   claim every other: NewLook {
     if is_saved(old db, bridge_id, other) { is_saved(db, bridge_id, other) }
   }
 
-  if look.day > today {
-    fail calls.invalid("That day hasn't come yet.", field: "day")
-  }
-
+  check_has_come(look.day, today)
   if look.birds == :unchecked and look.bats == :unchecked {
     fail calls.invalid("Say what you found for birds, for bats, or for both.")
   }

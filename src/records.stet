@@ -27,6 +27,7 @@ pub type Note = Text where it.char_count() <= 1_000, "Keep the note to 1,000 cha
 
 // One look under a bridge, on `day`. `found` is what was reported, and `counted` is what the
 // calendar takes from it. A review can set a finding aside, but can't turn a sighting into "empty".
+// A correction changes `day`, so the first one has the day that the look was sent with.
 pub data Look {
   day: LookDay,
   found: Findings,
@@ -36,6 +37,7 @@ pub data Look {
   reported_at: Moment,
   reviews: List<Review> = [],
   import_id: Text? = none,  // The looks that one import added have the same id.
+  corrections: List<Correction> = [],
 }
   where (counted.birds == found.birds or counted.birds == :unchecked)
     and (counted.bats == found.bats or counted.bats == :unchecked)
@@ -56,6 +58,8 @@ pub data Review {
   at: Moment,
   is_undo: Bool = false,  // Whether it was made by undoing the look's import.
 }
+
+pub data Correction { from: LookDay, to: LookDay, reason: Reason, corrector_id: Text, at: Moment }
 
 // The one verdict that would change what's counted for an animal, unless nobody checked for it.
 pub fn Look.open_verdict(self, animal: Animal) -> Verdict? {

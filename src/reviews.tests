@@ -10,14 +10,17 @@ import ./people { invited }
 
 with scenarios
 
-pub fn reviewing(report: Report, birds: Verdict? = none, bats: Verdict? = none) -> ExportCall<()> {
-  seen = Standing {
+pub fn as_seen(report: Report) -> Seen<Standing> {
+  Seen.of(Standing {
     bridge_id: report.bridge_id,
     look_id: report.id,
     review_count: report.reviews.size,
-  }
+    correction_count: report.corrections.size,
+  })
+}
 
-  Server.reviews.review(Seen.of(seen), birds, bats, "A mistake")
+pub fn reviewing(report: Report, birds: Verdict? = none, bats: Verdict? = none) -> ExportCall<()> {
+  Server.reviews.review(as_seen(report), birds, bats, "A mistake")
 }
 
 fn review_by_form(tab: BrowserTab, day: Str, ruling: Str, reason: Str) {

@@ -4,6 +4,7 @@ import server/http
 import ./account
 import ./account_mail
 import ./bridges
+import ./corrections
 import ./history
 import ./imports
 import ./jobs
@@ -27,6 +28,7 @@ pub fn config() -> http.Config {
 pub fn add(edit router: backend.Router) {
   account.add_routes(edit router)
   bridges.add_routes(edit router)
+  corrections.add_routes(edit router)
   history.add_routes(edit router)
   imports.add_routes(edit router)
   jobs.add_routes(edit router)

@@ -80,14 +80,18 @@ pub State is saved_state.Stored {
 
     is_unedited = looks.all_changes(before.looks, (_, old_look, new_look) => {
       look = new_look else return false
-      if old_look is some(earlier) { is_review_by(tx, earlier, look) } else { is_new(look) }
+      earlier = old_look else return is_new(look)
+      is_same_report(earlier, look)
+        and (is_review_by(tx, earlier, look) or is_correction_by(tx, earlier, look))
     })
 
-    kept_reports = tx.keeps_rule("a report only changes by a signed review", is_unedited)
+    kept_reports =
+      tx.keeps_rule("a report only changes by a signed review or correction", is_unedited)
     proved require kept_reports
 
     is_as_ruled = looks.all_changes(before.looks, (_, old_look, new_look) => {
       (some(earlier), some(look)) = (old_look, new_look) else return true
+      if look.reviews.size == earlier.reviews.size { return look.counted == earlier.counted }
       review = look.reviews.last() else return false
       (review.birds is not none or review.bats is not none)
         and explains(review.birds, look.found.birds, earlier.counted.birds, look.counted.birds)
@@ -106,9 +110,20 @@ pub State is saved_state.Stored {
     kept_sightings = tx.keeps_rule("only the biologist can dismiss a sighting", sightings_stand)
     proved require kept_sightings
 
-    // What those three rules are for. The lemma goes on from here to whole weeks.
+    sightings_stay = looks.all_changes(before.looks, (_, old_look, new_look) => {
+      (some(earlier), some(look)) = (old_look, new_look) else return true
+      is_biologist
+        or week_of(look.day) == week_of(earlier.day)
+        or Animal.all.all(animal => earlier.counted.of(animal) != :occupied)
+    })
+
+    kept_weeks =
+      tx.keeps_rule("only the biologist moves a sighting to another week", sightings_stay)
+    proved require kept_weeks
+
+    // What those four rules are for. The lemma goes on from here to whole weeks.
     if not tx.skips_proof {
-      proved require sightings_stand_or_are_dismissed(before, after, tx.user_id, is_biologist)
+      proved require sightings_stand_or_are_ruled_on(before, after, tx.user_id, is_biologist)
       proved require keeps_together(before, after)
     }
 
@@ -119,6 +134,18 @@ pub State is saved_state.Stored {
 
     kept_reviews = tx.keeps_rule("anyone else can only withdraw their own finding", only_withdraws)
     proved require kept_reviews
+
+    corrects_own = looks.all_changes(before.looks, (_, old_look, new_look) => {
+      (some(earlier), some(look)) = (old_look, new_look) else return true
+      look.day == earlier.day
+        or (earlier.import_id is none and (is_biologist or earlier.reporter_id == tx.user_id))
+    })
+
+    kept_days = tx.keeps_rule(
+      "only its sender or the biologist corrects a look, and never an import's",
+      corrects_own,
+    )
+    proved require kept_days
 
     biologist_plans = visit_requests.all_changes(before.visit_requests, (_, _, _) => is_biologist)
       and jobs.all_changes(before.jobs, (_, _, _) => is_biologist)
@@ -225,19 +252,38 @@ pub fn records_merge(before: State, after: State, duplicate_id: Str, kept_id: St
   })
 }
 
-fn is_new(look: Look) -> Bool { look.counted == look.found and look.reviews.is_empty() }
+fn is_new(look: Look) -> Bool {
+  look.counted == look.found and look.reviews.is_empty() and look.corrections.is_empty()
+}
 
-// Whether `look` is `earlier` with one more review, and with no other change but to what's counted.
+// Whether they agree in all that neither a review nor a correction may change.
+fn is_same_report(earlier: Look, look: Look) -> Bool {
+  (look.found, look.reported_at) == (earlier.found, earlier.reported_at)
+    and look.note == earlier.note
+    and look.reporter_id == earlier.reporter_id
+    and look.import_id == earlier.import_id
+}
+
+// Whether `look` has one more review than `earlier`, with the same day and corrections.
 fn is_review_by(tx: saved_state.Tx, earlier: Look, look: Look) -> Bool {
   review = look.reviews.last() else return false
   review.reviewer_id == tx.user_id
     and review.at == tx.now
     and look.reviews[..look.reviews.size - 1] == earlier.reviews[..]
-    and (look.day, look.found, look.reported_at)
-      == (earlier.day, earlier.found, earlier.reported_at)
-    and look.note == earlier.note
-    and look.reporter_id == earlier.reporter_id
-    and look.import_id == earlier.import_id
+    and look.day == earlier.day
+    and look.corrections == earlier.corrections
+}
+
+// Whether `look` has one more correction than `earlier`, from its day to another, and the same
+// reviews.
+fn is_correction_by(tx: saved_state.Tx, earlier: Look, look: Look) -> Bool {
+  correction = look.corrections.last() else return false
+  correction.corrector_id == tx.user_id
+    and correction.at == tx.now
+    and look.corrections[..look.corrections.size - 1] == earlier.corrections[..]
+    and (correction.from, correction.to) == (earlier.day, look.day)
+    and look.day != earlier.day
+    and look.reviews == earlier.reviews
 }
 
 // Whether a verdict on one animal, or the lack of one, is what took it from `was` to `now`.
@@ -258,18 +304,20 @@ fn restores_nothing(earlier: Look, look: Look) -> Bool {
 
 // ## A week that was occupied stays occupied
 
-// Whether each sighting that counted still does, on the same day, unless the biologist has just
-// dismissed it.
-spec fn sightings_stand_or_are_dismissed(
+// Whether each sighting that counted still does, in the same week, unless the biologist has just
+// dismissed it or moved it.
+spec fn sightings_stand_or_are_ruled_on(
   before: State,
   after: State,
   user_id: Str,
   is_biologist: Bool,
 ) -> Bool {
   every key, earlier in before.looks.contents() {
-    after.looks.row(key) is some(look) and look.day == earlier.day and every animal: Animal {
-      if earlier.counted.of(animal) == :occupied and look.counted.of(animal) != :occupied {
-        is_biologist and has_dismissal(look, user_id, animal)
+    after.looks.row(key) is some(look) and every animal: Animal {
+      if earlier.counted.of(animal) == :occupied {
+        (look.counted.of(animal) == :occupied and week_of(look.day) == week_of(earlier.day))
+          or (is_biologist
+            and (has_dismissal(look, user_id, animal) or has_move(look, user_id, earlier.day)))
       }
     }
   }
@@ -290,7 +338,15 @@ spec fn has_dismissal(look: Look, user_id: Str, animal: Animal) -> Bool {
     and (if animal == :birds { review.birds } else { review.bats }) == some(:dismiss)
 }
 
-// A change only ends a week's being occupied if the biologist dismisses every sighting in it.
+spec fn has_move(look: Look, user_id: Str, from: time.Date) -> Bool {
+  look.corrections.last() is some(correction)
+    and correction.corrector_id == user_id
+    and (correction.from, correction.to) == (from, look.day)
+    and week_of(look.day) != week_of(from)
+}
+
+// A change only ends a week's being occupied if the biologist dismisses every sighting in it, or
+// corrects its day to another week.
 pub proof fn occupied_weeks_stay_occupied(
   before: State,
   after: State,
@@ -299,7 +355,7 @@ pub proof fn occupied_weeks_stay_occupied(
   bridge_id: Str,
   week: Week,
 ) {
-  require sightings_stand_or_are_dismissed(before, after, user_id, is_biologist)
+  require sightings_stand_or_are_ruled_on(before, after, user_id, is_biologist)
   require keeps_together(before, after)
   require before.status_on_record(bridge_id, week) == :occupied
   require after.status_on_record(bridge_id, week) != :occupied
@@ -309,7 +365,8 @@ pub proof fn occupied_weeks_stay_occupied(
       if before.is_one_bridge(key.0, bridge_id)
           and week_of(earlier.day) == week
           and earlier.counted.of(animal) == :occupied {
-        after.looks.row(key) is some(look) and has_dismissal(look, user_id, animal)
+        after.looks.row(key) is some(look)
+          and (has_dismissal(look, user_id, animal) or has_move(look, user_id, earlier.day))
       }
     }
   }

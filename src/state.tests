@@ -2,7 +2,7 @@
 // a rule were weakened or removed.
 import ../share/calendar { Findings, Status }
 import ../share/weeks { DatedWeek, Length, date }
-import ./records { BridgeNumber, Review }
+import ./records { BridgeNumber, Correction, Review }
 
 fn mill_creek() -> Bridge {
   Bridge { name: "Mill Creek", number: "B-1", route: "", county: "" }
@@ -236,6 +236,77 @@ test "anyone else can only withdraw their own finding" {
   withdrawn = withdrawn_by("ann")
   restored = reviewed(withdrawn, user_id, (:occupied, :empty), bats: :restore)
   expect may_replace(user_id, withdrawn, restored) == (user_id == "bea")
+}
+
+// Returns a look with one more correction, to that day.
+fn corrected(look: Look, corrector_id: Str, day: Str) -> Look {
+  correction = Correction {
+    from: look.day,
+    to: date(day),
+    reason: "Why not",
+    corrector_id,
+    at: Moment.epoch(),
+  }
+
+  Look { ..look, day: date(day), corrections: look.corrections + [correction] }
+}
+
+test "a correction is signed, has both days, and changes nothing but the day" {
+  look = corrected(look_by("ann"), "bea", "1969-12-01")
+  right = look.corrections[0]
+  expect may_save("bea", look)
+  expect not may_save(
+    "bea",
+    each(
+      Look { ..look, corrections: [] },
+      Look { ..look, corrections: [Correction { ..right, corrector_id: "ann" }] },
+      Look { ..look, corrections: [Correction { ..right, at: Moment.epoch() - 1h }] },
+      Look { ..look, corrections: [Correction { ..right, from: date("1969-06-02") }] },
+      Look { ..look, corrections: [Correction { ..right, to: date("1969-12-02") }] },
+      Look { ..look, note: "Edited" },
+      Look { ..look, reporter_id: "bea" },
+      Look { ..look, counted: Findings { bats: :empty } },
+      corrected(dismissed_by("bea"), "bea", "1969-12-01"),
+      corrected(look_by("ann"), "bea", "1969-06-01"),
+      corrected(look_by("ann"), "bea", "1970-01-03"),
+    ),
+  )
+
+  expect not may_save("ann", corrected(look_by("ann"), "ann", "1969-06-02"), id: "new")
+}
+
+test "an earlier correction is never edited or dropped, by another or by a review" {
+  once = corrected(look_by("ann"), "ann", "1969-06-02")
+  look = each(
+    corrected(once, "bea", "1969-06-01"),
+    reviewed(once, "bea", (:unchecked, :empty), birds: :dismiss),
+  )
+  expect may_replace("bea", once, look)
+  expect not may_replace("bea", once, Look { ..look, corrections: look.corrections[1..] })
+
+  var reworded = copy look
+  reworded.corrections[0].reason = "Because"
+  expect not may_replace("bea", once, reworded)
+}
+
+test "only its sender or the biologist corrects a look, and never an import's" {
+  user_id = each("ann", "bo", "ada", "bea")
+  expect may_save(user_id, corrected(look_by("ann"), user_id, "1969-06-02"))
+    == (user_id is "ann" | "bea")
+
+  imported = Look { ..look_by(user_id), import_id: "october" }
+  expect not may_replace(user_id, imported, corrected(imported, user_id, "1969-06-02"))
+}
+
+test "only the biologist moves a sighting to another week" {
+  user_id = each("ann", "ada", "bea")
+  found = each(Findings { birds: :occupied }, Findings { bats: :occupied })
+  sighting = Look { ..look_by(user_id), found, counted: found }
+  dismissed = Look { ..sighting, counted: Findings {} }
+  expect may_replace(user_id, sighting, corrected(sighting, user_id, "1969-06-04"))
+    == (user_id == "bea")
+  expect may_replace(user_id, sighting, corrected(sighting, user_id, "1968-06-03"))
+  expect may_replace(user_id, dismissed, corrected(dismissed, user_id, "1969-06-04"))
 }
 
 test "a report is about a bridge on the list" {

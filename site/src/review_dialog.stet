@@ -33,6 +33,7 @@ pub view ReviewDialog(report: Report, on.close) {
     bridge_id: report.bridge_id,
     look_id: report.id,
     review_count: report.reviews.size,
+    correction_count: report.corrections.size,
   })
 
   <dialog.Dialog class="review" aria-label="Review a look" on.close={on.close()}>

@@ -1,0 +1,151 @@
+import calls { ExportCall }
+import tasks
+import server/scenarios { anonymous }
+import ../share/calendar { Status }
+import ../share/weeks { date }
+import ./account { signed_in }
+import ./looks { NewLook, Office, Report, open_office, reporting }
+import ./main { play, play_in_zone }
+import ./options { office_with }
+import ./people { invited }
+import ./reviews { as_seen, reviewing }
+
+with scenarios
+
+pub fn correcting(report: Report, day: Str) -> ExportCall<()> {
+  Server.corrections.correct(as_seen(report), date(day), "Typed up late")
+}
+
+// The call that would correct the bridge's latest report.
+fn Office.correcting(self, day: Str) -> ExportCall<()> {
+  correcting(@reports().last() else panic("no report"), day)
+}
+
+// Each report's days, from the one that it was sent with to the one that it has now.
+fn Office.days(self) -> List<Text> {
+  @reports().map(report => (report.corrections.map(it => "{it.from}") + ["{report.day}"]).join(" "))
+}
+
+// Ann has reported both empty on October 12, 2026, and has corrected that to October 2.
+fn corrected_office() -> Office {
+  office = office_with("Mill Creek")
+  office.report("2026-10-12", :empty, :empty)
+  office.ann.send(office.correcting("2026-10-02"))
+  office
+}
+
+test "a correction that can't be made is refused, saying why, and changes nothing" {
+  play(() => {
+    office = corrected_office()
+    for person in [signed_in("admin"), invited("cy").0] {
+      expect person.send(office.correcting("2026-10-03")) fails e
+        and e.message == "Only the biologist can correct someone else's look."
+    }
+
+    expect anonymous().send(office.correcting("2026-10-03")) fails e and e.kind is :signed_out
+    expect office.ann.send(office.correcting("2027-01-10")) fails e
+      and e.message == "That day hasn't come yet."
+    expect office.ann.send(office.correcting("2026-10-02")) fails e
+      and e.message == "The look already has that day."
+
+    // These don't fit the export's types, so only a forged call has them.
+    [report] = office.reports() else never
+    seen = `{"bridge_id": "ID", "look_id": "LOOK", "review_count": 0, "correction_count": 1}`
+      .replace("ID", report.bridge_id)
+      .replace("LOOK", report.id)
+    for (day, reason, why) in [
+      ("1949-12-31", "Typed up late", "Check the year."),
+      ("2026-10-03", " ", "Say why, in up to 500 characters."),
+    ] {
+      body = "\{\"seen\": {seen}, \"day\": \"{day}\", \"reason\": \"{reason}\"}"
+      reply = office.ann.post("/_calls/corrections/correct", body)
+      expect reply.status() == 400 and reply.body.contains(why)
+    }
+
+    expect office.days() == ["2026-10-12 2026-10-02"]
+    from_old_form = office.correcting("2026-11-01")
+    office.ann.send(office.correcting("2027-01-09"))
+    expect office.ann.send(from_old_form) fails e and e.code == "changed_elsewhere"
+    expect office.days() == ["2026-10-12 2026-10-02 2027-01-09"]
+  })
+}
+
+test "a correction goes by the office's today, and not Greenwich's" {
+  // It's 09:00 on March 1 in UTC, which is still February in Hawaii.
+  play_in_zone("HST10", () => {
+    office = open_office()
+    office.report("1950-01-01", :empty, :empty)
+    expect office.ann.send(office.correcting("2027-03-01")) fails e and e.field == "day"
+    office.ann.send(office.correcting("2027-02-28"))
+  })
+}
+
+test "a late correction or review is refused after the other, even if that was put back" {
+  play(() => {
+    office = corrected_office()
+    late_correction = office.correcting("2026-11-01")
+    office.bea.send(reviewing(office.reports()[0], bats: :withdraw))
+    office.bea.send(reviewing(office.reports()[0], bats: :restore))
+    expect office.ann.send(late_correction) fails e and e.code == "changed_elsewhere"
+
+    late_review = reviewing(office.reports()[0], bats: :withdraw)
+    for day in ["2026-11-01", "2026-10-02"] { office.ann.send(office.correcting(day)) }
+    expect office.bea.send(late_review) fails e and e.code == "changed_elsewhere"
+  })
+}
+
+test "only the biologist moves a sighting that stands out of its week" {
+  (birds, bats) = each((Status.occupied, Status.empty), (:unchecked, :occupied))
+  play(() => {
+    office = office_with("Mill Creek")
+    office.report("2026-06-04", birds, bats)
+    expect office.ann.send(office.correcting(each("2026-06-03", "2026-06-11"))) fails e
+      and e.message
+        == "Only the biologist can move a sighting to another week. Ask her to correct it."
+
+    office.ann.send(office.correcting("2025-06-10"))
+    office.bea.send(office.correcting("2025-06-11"))
+    expect office.days() == ["2026-06-04 2025-06-10 2025-06-11"]
+  })
+}
+
+test "a crew can move a sighting that's been dismissed, and it stays dismissed" {
+  play(() => {
+    office = office_with("Mill Creek")
+    office.report("2026-06-04", :occupied, :empty)
+    office.bea.send(reviewing(office.reports()[0], birds: :dismiss))
+    office.ann.send(office.correcting("2026-08-04"))
+    expect office.reports().map(it => ("{it.day}", it.counted.birds))
+      == [("2026-08-04", :unchecked)]
+  })
+}
+
+test "of two corrections and a review that are sent at once, just one is saved" {
+  play(() => {
+    office = corrected_office()
+    report = copy office.reports()[0]
+    simulate(only: [], () => {
+      replies = tasks.map_index(3, i => match i {
+        0 => office.ann.post_call(correcting(report, "2026-11-01"))
+        1 => office.bea.post_call(correcting(report, "2026-12-01"))
+        else => office.bea.post_call(reviewing(report, bats: :withdraw))
+      })
+
+      saved = replies.map(reply => reply.status() == 200)
+      now = copy office.reports()[0]
+      expect saved.count(it => it) == 1 and now.corrections.size + now.reviews.size == 2
+      expect saved
+        == [now.day == date("2026-11-01"), now.day == date("2026-12-01"), now.reviews.size == 1]
+    })
+  })
+}
+
+test "an import goes by a look's corrected day" {
+  play(() => {
+    office = corrected_office()
+    for (day, added) in [("2026-10-02", 0), ("2026-10-12", 1)] {
+      row = NewLook { day: date(day), birds: :empty, bats: :empty }
+      expect office.bea.send(Server.looks.add_past(office.bridge_id, [row])) == added
+    }
+  })
+}
