@@ -1,6 +1,7 @@
 import calls { ExportCall }
 import tasks
-import server/scenarios { anonymous }
+import test_tabs { css }
+import server/scenarios { anonymous, wait }
 import ../share/calendar { Status }
 import ../share/weeks { date }
 import ./account { signed_in }
@@ -147,5 +148,28 @@ test "an import goes by a look's corrected day" {
       row = NewLook { day: date(day), birds: :empty, bats: :empty }
       expect office.bea.send(Server.looks.add_past(office.bridge_id, [row])) == added
     }
+  })
+}
+
+// ## The page
+
+test "a report's history has its corrections and reviews in order, under Sightings too"
+    with test_tabs {
+  play(() => {
+    office = office_with("Mill Creek")
+    office.report("2026-06-04", :occupied, :empty)
+    office.ann.send(office.correcting("2026-06-05"))
+    tab = invited("cy").0.open_tab(each("/sightings", "/bridges/{office.bridge_id}"))
+    tab.click("History: Jun 5, 2026")
+    wait(1m)
+    office.bea.send(reviewing(office.reports()[0], birds: :dismiss))
+    wait(1m)
+    office.bea.send(office.correcting("2026-07-05"))
+    wait(5s)
+    expect tab.texts(css(".history li")) == [
+      "ann corrected the day from Jun 4, 2026 to Jun 5, 2026 Jan 9, 2027, 12:00 PM: Typed up late",
+      "bea dismissed the bird sighting Jan 9, 2027: A mistake",
+      "bea corrected the day from Jun 5, 2026 to Jul 5, 2026 Jan 9, 2027, 12:02 PM: Typed up late",
+    ]
   })
 }

@@ -3,7 +3,7 @@ import calls
 import locale
 import widgets/dialog
 import ../../share/calendar { Animal }
-import ../../src/looks { PastReview, Report, Ruling, Verdict }
+import ../../src/looks { PastCorrection, PastReview, Report, Ruling, Verdict }
 import ../../src/reviews { Standing }
 import ./animals { AnimalIcon, StatusLabel, animal_title }
 
@@ -22,7 +22,7 @@ pub view Finding(report: Report, animal: Animal) {
 }
 
 pub view ReviewButton(report: Report, ...button) {
-  if not report.offered.is_empty() or not report.reviews.is_empty() {
+  if not report.offered.is_empty() or not history(report).is_empty() {
     name = if report.offered.is_empty() { "History" } else { "Review" }
     <button class="ghost small" aria-label="{name}: {locale.date(report.day)}" ...>{name}</button>
   }
@@ -56,6 +56,8 @@ pub view ReviewDialog(report: Report, on.close) {
 }
 
 view Summary(report: Report) {
+  live entries = history(report)
+
   <hgroup>
     <h2>"Look on {locale.date(report.day)}"</h2><p>"Reported by {report.reporter}"</p>
   </hgroup>
@@ -69,18 +71,44 @@ view Summary(report: Report) {
     }
   </div>
   if not report.note.is_blank() { <p class="quote">{report.note}</p> }
-  if not report.reviews.is_empty() {
+  if not @entries.is_empty() {
     <ol class="list history">
-      for i, review in report.reviews key i {
+      for i, entry in @entries key i {
         <li>
           <div>
-            {what_was_done(review)}
-            <small>"{locale.moment_date(review.at)}: {review.reason}"</small>
+            match entry {
+              :review(review) => {
+                {what_was_done(review)}
+                <small>"{locale.moment_date(review.at)}: {review.reason}"</small>
+              }
+              :correction(PastCorrection { from, to, reason, corrector, at }) => {
+                "{corrector} corrected the day from {locale.date(from)} to {locale.date(to)}"
+                <small>"{locale.date_time(at)}: {reason}"</small>
+              }
+            }
           </div>
         </li>
       }
     </ol>
   }
+}
+
+type Entry = review(PastReview) | correction(PastCorrection)
+
+// Oldest first. This doesn't sort, so each kind keeps its order even if the clock was once set back.
+fn history(report: Report) -> List<Entry> {
+  var entries = List<Entry>(), done = 0
+  for review in report.reviews {
+    while report.corrections.get(done) is some(correction) and correction.at < review.at {
+      entries.push(:correction(correction))
+      done += 1
+    }
+
+    entries.push(:review(review))
+  }
+
+  for correction in report.corrections[done..] { entries.push(:correction(correction)) }
+  entries
 }
 
 view RulingFields(offered: List<Ruling>) {
