@@ -1,15 +1,20 @@
 import calls { ExportCall }
 import tasks
-import test_tabs { css }
-import server/scenarios { anonymous, wait }
+import test_tabs { BrowserTab, css }
+import server/scenarios { anonymous, becomes_true, kill, start, wait }
 import ../share/calendar { Status }
 import ../share/weeks { date }
 import ./account { signed_in }
-import ./looks { NewLook, Office, Report, open_office, reporting }
+import ./bridges { add_bridge }
+import ./jobs { NewJob }
+import ./looks { NewLook, Office, Report, open_office, rings }
 import ./main { play, play_in_zone }
+import ./merges { merge_into }
 import ./options { office_with }
 import ./people { invited }
+import ./plans { saving }
 import ./reviews { as_seen, reviewing }
+import ./visits
 
 with scenarios
 
@@ -152,6 +157,168 @@ test "an import goes by a look's corrected day" {
 }
 
 // ## The page
+
+fn correct_by_form(tab: BrowserTab, shown_day: Str, day: Str, reason: Str = "Typed up late") {
+  tab.click("Correct day: {shown_day}")
+  tab.type("New day", day)
+  tab.type("Why?", reason)
+  tab.click("Save correction")
+}
+
+// How the wheel shows October 1 to 7, and 8 to 14.
+fn october_weeks(tab: BrowserTab) -> List<Text> { [39, 40].map(week => rings(tab, week)[0]) }
+
+test "a crew corrects its look's day, and the biologist corrects it again" with test_tabs {
+  play(() => {
+    office = office_with("Mill Creek")
+    office.report("2026-10-12", :empty, :empty)
+    tab = office.open_bridge(office.ann)
+    correct_by_form(tab, "Oct 12, 2026", "2026-10-02")
+    expect october_weeks(tab) == ["empty", "unchecked"]
+
+    kill()
+    start([])
+    wait(5m)
+    desk = office.open_bridge(office.bea)
+    expect desk.texts(css("tbody tr")) == ["Oct 2, 2026 Empty Empty ann Correct day Review"]
+    correct_by_form(desk, "Oct 2, 2026", "2025-10-03", reason: "Last year's notebook")
+    expect october_weeks(desk) == ["empty", "unchecked"]
+    expect desk.texts(css(".years > span:not(:empty)")) == ["2025"]
+
+    other = office.open_bridge(signed_in("admin"))
+    expect other.texts(css("tbody tr")) == ["Oct 3, 2025 Empty Empty ann History"]
+    other.click("History: Oct 3, 2025")
+    expect other.texts(css(".history li")) == [
+      "ann corrected the day from Oct 12, 2026 to Oct 2, 2026 Jan 9, 2027, 12:00 PM: Typed up late",
+      "bea corrected the day from Oct 2, 2026 to Oct 3, 2025 Jan 9, 2027, 12:05 PM: Last year's notebook",
+    ]
+  })
+}
+
+test "the form says why a correction is refused" with test_tabs {
+  (day, reason, why) = each(
+    ("2027-01-10", "Typed up late", "That day hasn't come yet."),
+    ("1949-12-31", "Typed up late", "Check the year."),
+    ("2026-10-02", "Typed up late", "The look already has that day."),
+    ("2026-10-03", " ", "Say why, in up to 500 characters."),
+  )
+
+  play(() => {
+    office = corrected_office()
+    tab = office.open_bridge(office.ann)
+    correct_by_form(tab, "Oct 2, 2026", day, reason: reason)
+    expect tab.is_visible(why) and office.days() == ["2026-10-12 2026-10-02"]
+  })
+}
+
+test "a form that was opened before another correction is refused, whether or not it has heard"
+    with test_tabs {
+  delay = each(0s, 10s)
+  play(() => {
+    office = corrected_office()
+    tab = office.open_bridge(office.ann)
+    tab.click("Correct day: Oct 2, 2026")
+    tab.type("New day", "2026-11-01")
+    tab.type("Why?", "Typed up late")
+    if delay == 0s { tab.set_network(:late_request(5s)) }
+    office.ann.send(office.correcting("2027-01-09"))
+    wait(delay)
+    tab.click("Save correction")
+    wait(20s)
+    expect tab.has_text(css("dialog"), "changed")
+    expect office.days() == ["2026-10-12 2026-10-02 2027-01-09"]
+  })
+}
+
+test "a correction whose reply is lost is saved once" with test_tabs {
+  play(() => {
+    office = corrected_office()
+    tab = office.open_bridge(office.ann)
+    tab.set_network(:lost_reply(1))
+    correct_by_form(tab, "Oct 2, 2026", "2026-10-03")
+    expect becomes_true(30s, () => tab.is_visible("The day is corrected."))
+    expect office.days() == ["2026-10-12 2026-10-02 2026-10-03"]
+  })
+}
+
+test "a sighting keeps its week occupied until it's the biologist who moves it" with test_tabs {
+  play(() => {
+    office = office_with("Mill Creek")
+    office.report("2025-10-02", :empty, :empty)
+    office.report("2026-10-02", :empty, :occupied)
+    tab = office.open_bridge(office.ann)
+    correct_by_form(tab, "Oct 2, 2026", "2026-10-09")
+    expect tab.has_text(css("dialog"), "This sighting keeps work out of Oct 1 – Oct 7")
+    expect tab.has_text(css("dialog"), "Ask her to correct it.")
+    expect october_weeks(tab) == ["occupied", "unchecked"]
+
+    desk = office.open_bridge(office.bea)
+    correct_by_form(desk, "Oct 2, 2026", "2026-10-09")
+    expect october_weeks(desk) == ["empty", "occupied"]
+  })
+}
+
+test "a job has a conflict while a correction leaves one of its weeks unchecked" with test_tabs {
+  play(() => {
+    office = office_with("Mill Creek")
+    office.report_empty("2026-10-02", 2)
+    job = NewJob { title: "Paint", start: date("2027-10-01"), length: 2 }
+    office.bea.send(Server.jobs.schedule(office.bridge_id, job))
+    tab = office.open_bridge(office.ann)
+    correct_by_form(tab, "Oct 9, 2026", "2026-10-16")
+    expect tab.texts(css(".jobs li")) == [
+      "Paint Mill Creek Oct 1 – Oct 14, 2027 · 2 weeks Oct 8 – Oct 14 is now unchecked. Conflict",
+    ]
+    correct_by_form(tab, "Oct 16, 2026", "2026-10-09")
+    expect tab.texts(css(".jobs li")) == ["Paint Mill Creek Oct 1 – Oct 14, 2027 · 2 weeks Clear"]
+  })
+}
+
+test "a correction can make a plan ready, and answer its visit" with test_tabs {
+  play(() => {
+    office = office_with("Mill Creek")
+    for day in ["2025-10-02", "2026-10-30"] { office.report(day, :empty, :empty) }
+    office.bea.send(saving(office, "Repaint", 2, from: "2028-10-01"))
+    expect office.ann.send(Server.visits.list()).map(it => it.week) == [40]
+
+    tab = office.open_bridge(office.ann)
+    correct_by_form(tab, "Oct 30, 2026", "2026-10-13")
+    expect tab.texts(css(".plans li"))
+      == ["Repaint Mill Creek Oct 1 – Oct 14, 2028 · 2 weeks Ready"]
+    expect office.ann.send(Server.visits.list()).is_empty()
+  })
+}
+
+test "a merged duplicate's look is corrected at the kept bridge, and what's withdrawn stays so"
+    with test_tabs {
+  play(() => {
+    office = office_with("Mill Creek")
+    office.report("2026-02-10", :empty, :empty)
+    office.ann.send(reviewing(office.reports()[0], bats: :withdraw))
+    kept_id = add_bridge(office.bea, "Mill Race", "B-2")
+    merge_into(office.bea, office.bridge_id, kept_id)
+    tab = office.ann.open_tab("/bridges/{kept_id}")
+    correct_by_form(tab, "Feb 10, 2026", "2024-02-29")
+    expect rings(tab, 8) == ["unchecked", "empty", "unchecked"]
+
+    office.bea.send(reviewing(office.reports()[0], bats: :restore))
+    expect becomes_true(5s, () => rings(tab, 8) == ["empty", "empty", "empty"])
+    expect rings(tab, 5) == ["unchecked", "unchecked", "unchecked"]
+  })
+}
+
+test "not even the biologist corrects a look that an import added" with test_tabs {
+  play(() => {
+    office = office_with("Mill Creek")
+    row = NewLook { day: date("2019-11-05"), birds: :empty, bats: :empty }
+    _ = office.bea.send(Server.looks.add_past(office.bridge_id, [row]))
+    expect office.open_bridge(office.bea).texts(css("tbody tr"))
+      == ["Nov 5, 2019 Empty Empty bea Review"]
+    expect office.bea.send(office.correcting("2019-11-06")) fails e
+      and e.message == "An imported look can't be corrected. The biologist can undo its import."
+    expect office.days() == ["2019-11-05"]
+  })
+}
 
 test "a report's history has its corrections and reviews in order, under Sightings too"
     with test_tabs {

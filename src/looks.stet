@@ -35,6 +35,7 @@ pub data Report {
   reviews: List<PastReview>,
   corrections: List<PastCorrection>,
   offered: List<Ruling>,
+  may_correct: Bool,
 }
 
 pub Report is fields.Fields
@@ -63,6 +64,7 @@ fn Report.new(db: State, user: User, bridge_id: Str, id: Str, look: Look) -> Rep
     }),
     offered: rulings(look.open_verdict(:birds), look.open_verdict(:bats))
       .filter(ruling => access.verdict_refusal(user.id, user.role, look, ruling.verdict) is none),
+    may_correct: access.correction_refusal(user.id, user.role, look, look.day) is none,
   }
 }
 

@@ -57,7 +57,7 @@ test "a crew finds a bridge and reports today's look" with test_tabs {
     tab.type("Note (optional)", "Swallows")
     tab.click("Send report")
     expect tab.texts(css("h1")) == ["Otter Run"]
-    expect tab.texts(css("tbody tr")) == ["Mar 1, 2027 Occupied Unchecked Swallows ann"]
+    expect tab.texts(css("tbody tr")) == ["Mar 1, 2027 Occupied Unchecked Swallows ann Correct day"]
     expect office.reports().is_empty()
   })
 }

@@ -37,7 +37,8 @@ test "a dismissed sighting leaves its week unchecked, and can be restored" with 
     tab = office.open_bridge(office.bea)
     review_by_form(tab, "Jan 2, 2026", "Dismiss the bird sighting", "An old nest")
     expect rings(tab, 0) == ["unchecked", "unchecked", "empty"]
-    expect tab.texts(css("tbody tr")) == ["Jan 2, 2026 Occupied dismissed Empty ann Review"]
+    expect tab.texts(css("tbody tr"))
+      == ["Jan 2, 2026 Occupied dismissed Empty ann Correct day Review"]
 
     review_by_form(tab, "Jan 2, 2026", "Restore the finding for birds", "It had eggs")
     expect rings(tab, 0) == ["occupied", "occupied", "empty"]

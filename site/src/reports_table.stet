@@ -3,6 +3,7 @@ import locale
 import extra/data_table { column }
 import ../../share/weeks { Week, week_of }
 import ../../src/looks { Report }
+import ./correction_dialog { CorrectionButton, CorrectionDialog }
 import ./review_dialog { Finding, ReviewButton, ReviewDialog }
 
 pub view ReportsTable(reports: List<Report>, week: Week?) {
@@ -13,10 +14,11 @@ pub view ReportsTable(reports: List<Report>, week: Week?) {
     column("found.bats", "Bats", filter: true),
     column("note", "Note", sortable: false, cell_class: "wrap"),
     column("reporter", "Reported by"),
-    data_table.actions_column("Review", width: 88),
+    data_table.actions_column("Correct or review", width: 190),
   ]
   live table = data_table.table(@shown, report => report.id, @columns, default_sort: "-day")
   var reviewing: Text? = none
+  var correcting: Text? = none
 
   <data_table.DataTable
     table={@table}
@@ -34,12 +36,19 @@ pub view ReportsTable(reports: List<Report>, week: Week?) {
         "day" => "{locale.date(report.day)}"
         "found.birds" => <Finding report={report} animal={:birds}/>
         "found.bats" => <Finding report={report} animal={:bats}/>
-        "actions" => <ReviewButton report={report} on.click={@reviewing = copy report.id}/>
+        "actions" => {
+          <CorrectionButton report={report} on.click={@correcting = copy report.id}/>
+          " "
+          <ReviewButton report={report} on.click={@reviewing = copy report.id}/>
+        }
         else => "{@table.cell_text(report, field)}"
       }
     }
   </data_table.DataTable>
   for report in reports if report.id == @reviewing {
     <ReviewDialog report={report} on.close={@reviewing = none}/>
+  }
+  for report in reports if report.id == @correcting {
+    <CorrectionDialog report={report} on.close={@correcting = none}/>
   }
 }

@@ -28,13 +28,17 @@ pub view ReviewButton(report: Report, ...button) {
   }
 }
 
-pub view ReviewDialog(report: Report, on.close) {
-  live decision = calls.deciding_on(Standing {
+pub fn standing(report: Report) -> Standing {
+  Standing {
     bridge_id: report.bridge_id,
     look_id: report.id,
     review_count: report.reviews.size,
     correction_count: report.corrections.size,
-  })
+  }
+}
+
+pub view ReviewDialog(report: Report, on.close) {
+  live decision = calls.deciding_on(standing(report))
 
   <dialog.Dialog class="review" aria-label="Review a look" on.close={on.close()}>
     <form
@@ -55,7 +59,7 @@ pub view ReviewDialog(report: Report, on.close) {
   </dialog.Dialog>
 }
 
-view Summary(report: Report) {
+pub view Summary(report: Report) {
   live entries = history(report)
 
   <hgroup>
@@ -95,7 +99,8 @@ view Summary(report: Report) {
 
 type Entry = review(PastReview) | correction(PastCorrection)
 
-// Oldest first. This doesn't sort, so each kind keeps its order even if the clock was once set back.
+// Oldest first. This doesn't sort, so each kind keeps its order even if the clock was once set
+// back.
 fn history(report: Report) -> List<Entry> {
   var entries = List<Entry>(), done = 0
   for review in report.reviews {
