@@ -9,10 +9,11 @@ import ../share/surveys { SurveyOption, SurveyVisit }
 import ../share/weeks { DatedWeek, Week, date }
 import ./account { signed_in }
 import ./bridges { Details, ListedBridge, add_bridge }
+import ./corrections { correcting }
 import ./history
 import ./imports { undoing }
 import ./jobs { NewJob }
-import ./looks { NewLook, Verdict, open_office, reporting }
+import ./looks { NewLook, Report, Verdict, open_office, reporting }
 import ./main { play }
 import ./merges { Preview, WeekChange }
 import ./options { set_date }
@@ -58,6 +59,7 @@ table Sheet.rows(self) -> List<(Slot, Findings)> {
 type Step =
   | report(Person, Site, Slot, is_last_day: Bool, Findings)
   | review(Person, Position, birds: Verdict?, bats: Verdict?)
+  | correct(Person, Position, Slot, is_last_day: Bool)
   | schedule(Person, Site, Slot, Weeks)
   | rename(Person, Site)
   | merge(Person, duplicate: Site, kept: Site)
@@ -81,6 +83,7 @@ data ModelLook {
   stands: List<Bool> = [true, true],
   import_number: Int? = none,
   was_undone: Bool = false,
+  corrections: List<(Text, Text, Person)> = [],
 }
 
 data ModelJob { site: Site, start: Int, weeks: List<Int> }
@@ -194,6 +197,10 @@ fn ModelLook.allows(self, person: Person, animal: Int, verdict: Verdict?) -> Boo
   }
 }
 
+fn ModelLook.may_be_corrected_by(self, person: Person) -> Bool {
+  @import_number is none and (person == :bea or person == @reporter)
+}
+
 // Only a refusal with a reason counts as one. A 500 fails the test.
 fn is_accepted<T: Owned>(person: TestClient, call: ExportCall<T>) -> Bool {
   _ = person.send(call) catch e {
@@ -225,11 +232,8 @@ fn Game.play(edit self, step: Step) {
       if is_valid { @model.looks.push(look) }
     }
     :review(person, position, birds, bats) => {
-      // Reviews go to the latest looks, which are the drawn ones.
-      at = @model.looks.size - 1 - position % @model.looks.size
+      (at, report) = @pick_report(position, person)
       look = copy @model.looks[at]
-      reports = @people[0].send(Server.looks.at_bridge(@bridge_ids[Int(look.site)]))
-      report = reports[@model.looks[..at].count(it => it.site == look.site)]
       is_valid = (birds is not none or bats is not none)
         and look.allows(person, 0, birds)
         and look.allows(person, 1, bats)
@@ -253,6 +257,7 @@ fn Game.play(edit self, step: Step) {
         @model.jobs.push(ModelJob { site: kept, start: Int(slot), weeks })
       }
     }
+    :correct(person, position, slot, is_last_day) => @correct(person, position, slot, is_last_day)
     :rename(person, site) => @rename(person, site)
     :merge(person, duplicate, kept) => @merge(person, duplicate, kept)
     :import_sheet(person, site, sheet) => @import_sheet(person, site, sheet)
@@ -270,6 +275,30 @@ fn Game.play(edit self, step: Step) {
       start([])
     }
   }
+}
+
+// Returns a look's place in the model, and its report as that person sees it. Positions count from
+// the latest looks, which are the drawn ones.
+fn Game.pick_report(self, position: Position, person: Person) -> (Int, Report) {
+  at = @model.looks.size - 1 - position % @model.looks.size
+  site = @model.looks[at].site
+  reports = @people[Int(person)].send(Server.looks.at_bridge(@bridge_ids[Int(site)]))
+  (at, reports[@model.looks[..at].count(it => it.site == site)])
+}
+
+fn Game.correct(edit self, person: Person, position: Position, slot: Slot, is_last_day: Bool) {
+  (at, report) = @pick_report(position, person)
+  look = copy @model.looks[at]
+  day = if is_last_day { slot.last } else { slot.first }
+  closes_its_week = [0, 1].any(i => look.stands[i] and look.found[i] == :occupied)
+  is_valid = look.may_be_corrected_by(person)
+    and day != look.day
+    and (person == :bea or slot.week == look.week or not closes_its_week)
+  expect report.may_correct == look.may_be_corrected_by(person)
+  expect is_accepted(@people[Int(person)], correcting(report, day)) == is_valid
+  if not is_valid { return }
+  @model.looks[at] = ModelLook { ..look, day, week: slot.week }
+  @model.looks[at].corrections.push((look.day, day, person))
 }
 
 fn Game.entry(self, site: Site) -> ListedBridge {
@@ -439,6 +468,13 @@ fn Game.compare(self) {
     expect reports.map(
       it => ("{it.day}", Animal.all.map(animal => it.counted.of(animal) == it.found.of(animal)))
     ) == @model.looks.filter(look => look.site == site).map(look => (look.day, look.stands))
+    expect reports.map(
+      report => report.corrections.map(it => "{it.from} {it.to} {it.corrector.lower_ascii()}")
+    )
+      == @model.looks.filter(look => look.site == site).map(look => {
+        look.corrections.map(((from, to, person)) => "{from} {to} {person.name}")
+      })
+
     expect @people[1].send(Server.history.at_bridge(id)).size
       == @model.events.count(it => it == site)
 
@@ -454,14 +490,18 @@ fn Game.compare(self) {
   }
 }
 
-// Drawn steps would seldom get as far as a job, a restoration, an undo or a plan that's ready, so
-// every game begins with these.
+// Drawn steps would seldom get as far as a job, a restoration, a correction, an undo or a plan
+// that's ready, so every game begins with these.
 const opening_steps: List<Step> = [
   :report(:ann, :mill, :christmas, true, Findings { birds: :empty, bats: :empty }),
   :report(:admin, :mill, :new_year, false, Findings { birds: :empty, bats: :empty }),
   :report(:ann, :mill, :january, true, Findings { birds: :empty, bats: :empty }),
   :schedule(:bea, :mill, :christmas, 3),
   :report(:ann, :mill, :new_year, true, Findings { birds: :occupied, bats: :empty }),
+  :correct(:ann, 0, :january, false),
+  :correct(:ann, 0, :new_year, false),
+  :correct(:bea, 0, :january, false),
+  :correct(:bea, 0, :new_year, true),
   :review(:bea, 0, some(:dismiss), some(:withdraw)),
   :import_sheet(:bea, :otter, :early),
   :import_sheet(:bea, :mill, :early),
