@@ -81,6 +81,8 @@ main > .alert { max-width: none; margin-bottom: .75rem }
 .job-dates small { width: 100%; color: var(--muted-foreground) }
 .survey { display: contents }
 .survey > :is(.list, .alert) { width: 100% }
+.survey > .success { flex-wrap: wrap; align-items: center }
+.survey > .success > span { flex: 1 1 15rem }
 .survey-visit { display: block; color: var(--muted-foreground) }
 .options li { align-items: start }
 .options li:has([aria-pressed=true]) strong { color: var(--option) }

@@ -1,7 +1,7 @@
 // The survey options are worked out on the page, from a bridge's reports.
 import math
 import test_tabs { BrowserTab, css }
-import server/scenarios { becomes_true, checkpoint, move_clock, wait }
+import server/scenarios { TestClient, becomes_true, checkpoint, move_clock, wait }
 import ../share/surveys { otter_run_looks }
 import ../share/weeks { date }
 import ./bridges { add_bridge }
@@ -98,6 +98,51 @@ test "a job that needs no survey says so first, and the rest of the planner igno
     tab.type("Finish by", each("2027-10-06", "2026-01-01"))
     expect not tab.has_text(css(".survey"), "already")
     expect tab.texts(css(".windows li, .openings li")) == others
+  })
+}
+
+// Opens the page on a job of three weeks from 2031, at a bridge that's empty from March 12 to
+// April 1.
+fn plan_for_2031(office: Office, person: TestClient) -> BrowserTab {
+  tab = office.open_bridge(person)
+  tab.type("Job length in weeks", "3")
+  tab.type("Start from", "2031-01-01")
+  expect tab.has_text(css(".survey"), "The earliest dates are Mar 12 – Apr 1, 2031.")
+  tab
+}
+
+test "the biologist schedules the dates that need no survey, beyond a window's two years"
+    with test_tabs {
+  play(() => {
+    office = office_with("Mill Creek")
+    office.report_empty("2025-03-12", 3)
+    expect not plan_for_2031(office, office.ann).is_visible("Schedule these dates")
+
+    tab = plan_for_2031(office, office.bea)
+    tab.click("Schedule these dates")
+    tab.type("Work", "Repaint")
+    tab.click("Schedule")
+    expect tab.texts(css(".jobs li"))
+      == ["Repaint Mill Creek Mar 12 – Apr 1, 2031 · 3 weeks Clear Cancel"]
+
+    tab.click("Schedule in Mar 12 – Apr 1")
+    expect tab.texts(css("dialog option")) == ["Mar 12 – Apr 1, 2027", "Mar 12 – Apr 1, 2028"]
+  })
+}
+
+test "dates that stop fitting while their form is open are refused, and not swapped for the next"
+    with test_tabs {
+  play(() => {
+    office = office_with("Mill Creek")
+    office.report_empty("2025-03-12", 4)
+    tab = plan_for_2031(office, office.bea)
+    tab.click("Schedule these dates")
+    tab.type("Work", "Repaint")
+    office.report("2026-03-12", :occupied, :empty)
+    expect becomes_true(5s, () => tab.has_text(css(".survey"), "are Mar 19 – Apr 8, 2031."))
+    tab.click("Schedule")
+    expect tab.is_visible("Mar 12 – Mar 18 is occupied, so the job doesn't fit.")
+    expect tab.count(css(".jobs li")) == 0
   })
 }
 

@@ -1,19 +1,36 @@
-// Schedules a job inside a window.
+// Schedules a job, inside a window or on given dates.
 import time { Date }
 import widgets/dialog
 import widgets/toasts
-import ../../share/weeks { Length, Span }
+import ../../share/weeks { DatedWeek, Length, Span }
 import ../../share/windows { starts_in }
 import ../../src/jobs { NewJob }
 import ../../src/records { Title }
 import ./layout { Field }
 import ./today
 
-// If a sighting closes the window while this is open, the server refuses the job and says why.
 pub view ScheduleDialog(bridge_id: Text, window: Span, length: Length, on.close) {
   // If the choices followed the date, one that passed would be replaced by the next, unnoticed.
   var opened_on = today.today
 
+  <JobDialog
+    bridge_id={bridge_id}
+    length={length}
+    starts={starts_in(window, length, @opened_on)}
+    on.close={on.close()}
+  >
+    "{length.with_noun("week", "weeks")} of work, in the window {window.label()}"
+  </JobDialog>
+}
+
+// If a sighting closes the dates while this is open, the server refuses the job and says why.
+pub view JobDialog(
+  bridge_id: Text,
+  length: Length,
+  starts: List<DatedWeek>,
+  children: view(),
+  on.close,
+) {
   fn schedule(title: Title, start: Date) {
     await Server.jobs.schedule(bridge_id, NewJob { title, start, length })
   }
@@ -29,14 +46,14 @@ pub view ScheduleDialog(bridge_id: Text, window: Span, length: Length, on.close)
     >
       <hgroup>
         <h2>"Schedule a job"</h2>
-        <p>"{length.with_noun("week", "weeks")} of work, in the window {window.label()}"</p>
+        <p>children()</p>
       </hgroup>
       <Field label="Work" name="title" placeholder="Repaint the girders" required autofocus/>
       <div>
         <label>
           "Dates"
           <select name="start">
-            for start in starts_in(window, length, @opened_on) key start.first_day() {
+            for start in starts key start.first_day() {
               <option value={start.first_day()}>{start.label(length)}</option>
             }
           </select>

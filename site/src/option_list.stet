@@ -4,6 +4,7 @@ import ../../share/calendar { Calendar }
 import ../../share/surveys { Dates, SurveyOption, SurveyVisit, first_clear_start }
 import ../../share/weeks { DatedWeek, Length }
 import ./animals { animals_to_check }
+import ./job_form { JobDialog }
 import ./plan_form { PlanDialog }
 
 // The fields are tied to text, so that one that's half typed isn't filled in again. "Start from" is
@@ -40,6 +41,9 @@ pub view OptionList(
 ) {
   var saving: SurveyOption? = none
 
+  // This is a copy, so that dates which stop fitting aren't replaced by others, unnoticed.
+  var scheduling: DatedWeek? = none
+
   <div class="survey">
     <h2><span class="option-key"></span>"Survey options"</h2>
     if not dates.are_in_order() {
@@ -47,7 +51,12 @@ pub view OptionList(
     } else {
       if first_clear_start(calendar, job, dates, today) is some(start) {
         <p class="alert success">
-          "This job can already be scheduled, with no survey. The earliest dates are {start.label(job)}."
+          <span>
+            "This job can already be scheduled, with no survey. The earliest dates are {start.label(job)}."
+          </span>
+          if may_plan {
+            <button class="small" on.click={@scheduling = start}>"Schedule these dates"</button>
+          }
         </p>
       }
       if options.is_empty() {
@@ -83,6 +92,11 @@ pub view OptionList(
   </div>
   if @saving is some(option) {
     <PlanDialog bridge_id={bridge_id} option={option} on.close={@saving = none}/>
+  }
+  if @scheduling is some(start) {
+    <JobDialog bridge_id={bridge_id} length={job} starts={[start]} on.close={@scheduling = none}>
+      "{job.with_noun("week", "weeks")} of work, with no survey"
+    </JobDialog>
   }
 }
 
