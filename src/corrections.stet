@@ -16,6 +16,25 @@ export mutation correct(
   day: LookDay,
   reason: Reason,
 ) {
+  claim if succeeds { day <= zone.to_local(tx.now).date }
+
+  // The look that was seen counts for just the same on its new day, and no other is changed or
+  // added.
+  claim if succeeds {
+    every key: (Text, Text) {
+      if key == (seen.value.bridge_id, seen.value.look_id) {
+        (old db).saved_look(key) is some(was)
+          and was.reviews.size == seen.value.review_count
+          and was.corrections.size == seen.value.correction_count
+          and db.saved_look(key) is some(now)
+          and (now.day, now.counted) == (day, was.counted)
+          and now.corrections.last()?.reason == reason
+      } else {
+        db.saved_look(key) == (old db).saved_look(key)
+      }
+    }
+  }
+
   Standing { bridge_id, look_id, .. } = seen.value
   look = reviews.seen_look(db, user, seen)
   if access.correction_refusal(tx.user_id, tx.role, look, day) is some(refusal) {

@@ -147,6 +147,13 @@ pub State is saved_state.Stored {
     )
     proved require kept_days
 
+    // However a report is changed, none of the days that it has had is lost.
+    if not tx.skips_proof {
+      proved require every key, earlier in before.looks.contents() {
+        looks.row(key) is some(look) and keeps_its_days(earlier, look)
+      }
+    }
+
     biologist_plans = visit_requests.all_changes(before.visit_requests, (_, _, _) => is_biologist)
       and jobs.all_changes(before.jobs, (_, _, _) => is_biologist)
       and plans.all_changes(before.plans, (_, _, _) => is_biologist)
@@ -300,6 +307,18 @@ fn restores_nothing(earlier: Look, look: Look) -> Bool {
   Animal.all.all(animal => {
     earlier.counted.of(animal) != :unchecked or look.counted.of(animal) == :unchecked
   })
+}
+
+// ## A look keeps every day that it has had
+
+spec fn day_sent(look: Look) -> time.Date {
+  if look.corrections.first() is some(first) { first.from } else { look.day }
+}
+
+spec fn keeps_its_days(earlier: Look, look: Look) -> Bool {
+  day_sent(look) == day_sent(earlier)
+    and look.corrections.size >= earlier.corrections.size
+    and look.corrections[..earlier.corrections.size] == earlier.corrections[..]
 }
 
 // ## A week that was occupied stays occupied
