@@ -1,9 +1,9 @@
 #!/usr/bin/env python3
-"""Runs the built server with a state's worth of bridges and plans, the largest import and undo, and many merges."""
-import datetime, http.client, json, os, re, subprocess, time, uuid
+"""Runs the built server with a state's worth of bridges and plans, the largest import and undo, and many merges and corrections."""
+import datetime, functools, http.client, json, os, re, subprocess, time, uuid
 
 BRIDGES, SURVEYED, LOOKS_EACH, LARGEST_IMPORT = 3_000, 300, 100, 1_000
-MERGED, LONGEST_REASON = 100, "ñ" * 500
+MERGED, CORRECTIONS, LONGEST_REASON = 100, 200, "ñ" * 500
 PLAN_WEEKS, LONGEST_TITLE = 6, "ñ" * 100
 PASSWORD = "a-long-password"
 
@@ -91,6 +91,20 @@ def check_plans(bea, ids):
     assert len(bea.timed("visits", "visits/list")) == (BRIDGES - SURVEYED - 2) * PLAN_WEEKS + 52
 
 
+def check_corrections(bea, kept_id, duplicate_id):
+    """One look, among the most that any bridge has, is corrected again and again."""
+    bea.call("looks/report", bridge_id=duplicate_id, look=weekly_looks(1, note="ñ" * 1_000)[0])
+    look_id = bea.call("looks/at_bridge", bridge_id=kept_id)[-1]["id"]
+    days = [look["day"] for look in weekly_looks(CORRECTIONS + 1)]
+    for count, day in enumerate(days[1:]):
+        seen = {"bridge_id": duplicate_id, "look_id": look_id, "review_count": 0, "correction_count": count}
+        send = bea.call if day != days[-1] else functools.partial(bea.timed, "last correction")
+        send("corrections/correct", seen=seen, day=day, reason=LONGEST_REASON)
+
+    report = bea.timed("corrected reports", "looks/at_bridge", bridge_id=kept_id)[-1]
+    assert [correction["from"] for correction in report["corrections"]] + [report["day"]] == days
+
+
 def check(bea):
     ids = [bea.call("bridges/add", details={"name": f"Creek {n}", "number": f"B-{n}"}) for n in range(BRIDGES)]
     for bridge_id in ids:
@@ -122,6 +136,7 @@ def check(bea):
     pooled = bea.timed("pooled reports", "looks/at_bridge", bridge_id=ids[0])
     assert len(pooled) == LARGEST_IMPORT + MERGED * LOOKS_EACH
     assert sum(len(report["reviews"]) for report in pooled) == LARGEST_IMPORT
+    check_corrections(bea, ids[0], ids[1])
 
 
 settings = {"ADMIN_EMAIL": "admin@example.com", "ADMIN_PASSWORD": PASSWORD, "SMTP": "log"}
