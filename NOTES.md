@@ -75,7 +75,7 @@ People join by invitation only. Someone who isn't signed in sees nothing, since 
 - A merged duplicate's number is free. Its link, and an unsent look for it, lead to the kept bridge, also after further merges. The kept bridge's report form links to such a look.
 - A kept bridge can still be removed if neither entry had a report, and the duplicate's link then leads nowhere.
 - A job lasts 1 to 52 whole weeks. It starts on the first day of one of the calendar's weeks, today or later, and no more than ten calendar years ahead. Jobs at one bridge may overlap.
-- A sighting or a correction is always saved, even in a scheduled job's weeks. The job shows a conflict with a sighting until the biologist cancels it, or dismisses or moves the sighting. So does a job whose week is no longer checked. A job leaves the lists after its last day.
+- A sighting is always saved, even in a scheduled job's weeks, and no job stops a correction. The job shows a conflict until the biologist cancels it, or dismisses or moves the sighting. So does a job whose week is no longer checked. A job leaves the lists after its last day.
 - A visit that's asked for by hand is wanted, year after year, until reports make its week empty or occupied, or the biologist cancels it. It's then shown as answered until the biologist clears it.
 - An option is a dated run of the job's length, with no occupied week and at least one unchecked. It starts on a day that a job may start on, and lies within "Start from" and "Finish by", inclusive. Its visits are its unchecked weeks, soonest first. Each is due the next time that its week comes, counting this week, and has to be over before the job starts.
 - Up to three options are shown. Each is the best that shares no week of the calendar with those above it, by the fewest visits and then the earliest start. If the job could already be scheduled within the dates, that's said first, with its earliest dates.
