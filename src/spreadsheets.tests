@@ -13,7 +13,7 @@ with scenarios
 const two_looks =
   "Date,Birds,Bats,Note\n2024-06-18,occupied,empty,=Swallows\n2023-01-03,empty,empty,\n"
 
-fn choose(tab: BrowserTab, text: Str) {
+pub fn choose(tab: BrowserTab, text: Str) {
   tab.click("More")
   tab.click("Import past looks")
   tab.add_file("looks.csv", "text/csv", text)
