@@ -1,7 +1,7 @@
 # Notes
 
 ## Open questions
-- Should a crew be able to move its own sighting to another week? The ticket lets whoever sent a look correct its day, but that would take a sighting off a week, and could open it for work, which only the biologist may do. So for now that one correction is refused, and the crew is told to ask her. They can still correct a sighting's day or year within its week, or any look whose sightings have been dismissed.
+None.
 
 ## Rules that always hold
 
@@ -31,6 +31,7 @@ People join by invitation only. Someone who isn't signed in sees nothing, since 
 - A report is never deleted, and only changes by a review or a correction of its day. Every dismissal, withdrawal and restoration stays on it, with who made it and when.
 - The day that a look was first sent with, and every correction since, stay on it for good. Everyone signed in sees both days, the reason, who made it and when.
 - A corrected look counts on its new day, in place of the old. It's still one report, with the same sender, findings, note and reviews, and what was set aside stays so.
+- A crew may not move a sighting that stands to another week, and is told to ask the biologist. They can correct its day or year within its week, or any look of theirs whose sightings have been dismissed.
 - Nobody but its sender or the biologist corrects a look, and never to a day that hasn't come. Nobody corrects a look that a listed import added.
 - A review's verdicts are just what it changed, for each animal. So a sighting only stops counting under a review that dismisses it.
 - An undo changes only the looks that its own import added, and is saved whole or not at all. Its sightings stand unless the biologist ticks the box to dismiss them.
