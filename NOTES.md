@@ -27,7 +27,8 @@ People join by invitation only. Someone who isn't signed in sees nothing, since 
 ### Reports
 - Only the biologist can take a sighting off a bridge's calendar, or off one of its weeks, whether by a review, a correction, an undo or an edit of the bridge. She has to say why she dismisses or moves one.
 - There's no limit on how much one person reports, since a limit could refuse a real sighting.
-- A look is saved with the day and findings that the crew entered, and an import never leaves out a sighting that isn't already on record.
+- A look is saved with the findings that the crew entered, and with the day that they entered, or else the day that they began it.
+- An import never leaves out a sighting that isn't already on record.
 - A report is never deleted, and only changes by a review or a correction of its day. Every dismissal, withdrawal and restoration stays on it, with who made it and when.
 - The day that a look was first sent with, and every correction since, stay on it for good. Everyone signed in sees both days, the reason, who made it and when.
 - A corrected look counts on its new day, in place of the old. It's still one report, with the same sender, findings, note and reviews, and what was set aside stays so.
@@ -65,7 +66,7 @@ People join by invitation only. Someone who isn't signed in sees nothing, since 
 ## Other rules
 - The year has 52 weeks, fixed by date, so that a day is in the same week every year. Week 1 is January 1 to 7. February 29 and December 31 each make their week eight days long.
 - A look may cover only birds or only bats, when the crew couldn't check for the other.
-- A look's day is in 1950 or later. The form suggests today, and keeps that day once a crew has begun to fill it in.
+- A look's day is in 1950 or later. The form suggests the device's date, however lately it woke. A look is begun by its first entry, and keeps that day.
 - A correction needs a reason, as a review does. Its day has the limits of a new look's, and has to differ from the present one. A day can be corrected again, or back.
 - A correction or a review is refused if its screen hadn't seen the report's latest review or correction.
 - A look that hasn't been sent stays on the device, for that account, until it's sent or discarded. Nothing sends it by itself.

@@ -8,6 +8,7 @@ import ./looks { Office, open_office, rings }
 import ./main { play }
 import ./options { set_date }
 import ./spreadsheets { choose }
+import ./unsent { continue_look }
 
 with scenarios
 
@@ -80,7 +81,7 @@ fn Phone.idle(edit self, idling: Idling) {
     }
   }
 
-  if @tab.is_visible("Continue here") { @tab.click("Continue here") }
+  continue_look(@tab)
 }
 
 // Returns the day that the look should have.
@@ -121,12 +122,7 @@ test "a look has the day that was entered, or else the device's date when it was
     var phone = Phone { tab: office.ann.open_tab(address), today: date("2027-01-07") }
     for idling in before { phone.idle(idling) }
     day = phone.begin(beginning)
-
-    // A form that only has what it suggested isn't an unsent look, so it has to stay open.
-    for idling in after {
-      if beginning != :suggested_day or idling is :sleep | :pause { phone.idle(idling) }
-    }
-
+    for idling in after { phone.idle(idling) }
     send_bats(phone.tab)
     expect office.last_day() == day
   })

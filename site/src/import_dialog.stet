@@ -24,7 +24,7 @@ pub lazy view ImportDialog(bridge_id: Text, bridge: Details, on.close) {
     @chosen = if files.size > 1 {
       :unreadable("Import one file at a time.")
     } else if await Files.read_text(file) is some(text) {
-      read_chosen(text, bridge, today.today)
+      read_chosen(text, bridge, today.date_now())
     } else {
       :unreadable("Save the sheet as CSV UTF-8, and choose it again.")
     }

@@ -11,7 +11,7 @@ import ./today
 
 pub view ScheduleDialog(bridge_id: Text, window: Span, length: Length, on.close) {
   // If the choices followed the date, one that passed would be replaced by the next, unnoticed.
-  var opened_on = today.today
+  var opened_on = today.date_now()
 
   <JobDialog
     bridge_id={bridge_id}

@@ -1,6 +1,7 @@
 // The form that a crew fills in, often on a phone under the bridge.
 import calls
 import drafts
+import form_state
 import editing { Draft }
 import router
 import widgets/combobox { Option, SelectField }
@@ -37,18 +38,34 @@ fn bridge_option(id: Str, details: Details) -> Option {
   Option { value: id, label: name_and_number(details) }
 }
 
-data Entry { bridge_id: Text?, look: NewLook }
+// Entering the day that was suggested begins a look too, and only `is_day_entered` shows that.
+data Entry { bridge_id: Text?, look: NewLook, is_day_entered: Bool = false }
 
 view ReportForm(initial: Option?) {
+  var suggested_day = today.date_now()
+
   // A crew may have no signal until the next day. A preset stops following today's date once they
   // begin, and comes back with the draft.
   var draft = Draft<Entry>.blank().preset((edit entry) => {
     entry.bridge_id.set(initial?.value)
-    entry.look.day.set(LookDay.of(today.today) else return)
+    entry.look.day.set(LookDay.of(@suggested_day) else return)
   })
 
   var typed = ""
   live suggested = Server.bridges.suggest(@typed)
+
+  task follow_date {
+    restart on today.today
+
+    @suggested_day = today.date_now()
+  }
+
+  // The first entry may come as soon as the device wakes, before the suggestion has moved on.
+  fn date_if_beginning() {
+    if @draft.is_day_entered.value() == true or form_state.is_dirty("look") { return }
+    day = today.date_now()
+    if day != @suggested_day { @draft.look.day.set(LookDay.of(day) else return) }
+  }
 
   fn send(entry: Entry) -> Text {
     bridge_id = entry.bridge_id else fail calls.invalid("Choose a bridge from the list.")
@@ -63,8 +80,11 @@ view ReportForm(initial: Option?) {
       <p>"Report an empty bridge too. Those looks are what open a window for work."</p>
     </hgroup>
     <form
+      id="look"
       edits={edit @draft}
       key={1}
+      on.input={date_if_beginning()}
+      on.change={date_if_beginning()}
       on.submit={
         bridge_id = await send(form)
         form.reset()
@@ -86,7 +106,13 @@ view ReportForm(initial: Option?) {
           on.search={@typed = value}
         />
       </div>
-      <Field label="Day of the look" type="date" value={edit @draft.look.day} required/>
+      <Field
+        label="Day of the look"
+        type="date"
+        value={edit @draft.look.day}
+        required
+        on.input={@draft.is_day_entered.set(true)}
+      />
       <AnimalChoice animal={:birds} finding={edit @draft.look.birds}/>
       <AnimalChoice animal={:bats} finding={edit @draft.look.bats}/>
       <label>
