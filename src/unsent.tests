@@ -1,8 +1,10 @@
 // Looks that are on a crew's device, and haven't been sent.
-import test_tabs { BrowserTab }
+import test_tabs { BrowserTab, role }
 import server/scenarios
+import ./bridges { add_bridge }
 import ./looks { Office, open_office }
 import ./main { play }
+import ./options { office_with }
 import ./plans { moved_on }
 
 with scenarios
@@ -31,5 +33,58 @@ test "a look that an earlier release left unsent comes back" with test_tabs {
     tab.click("Bats occupied")
     tab.click("Send report")
     expect office.saved_at(office.bridge_id) == ["2027-03-01 birds empty, bats occupied: Pier 2"]
+  })
+}
+
+// ## The look's bridge
+
+const mill_creek = "Mill Creek · B-1"
+const otter_run = "Otter Run · B-2"
+
+// It's January 9, 2027. The office's own bridge is Mill Creek, and the id is Otter Run's.
+fn two_bridges() -> (Office, Text) {
+  office = office_with("Mill Creek")
+  otter_id = add_bridge(office.bea, "Otter Run", "B-2")
+  (office, otter_id)
+}
+
+fn Office.open_form(self) -> BrowserTab { @ann.open_tab("/report/{@bridge_id}") }
+
+fn enter_bats(tab: BrowserTab) {
+  tab.click("Birds empty")
+  tab.click("Bats occupied")
+  tab.type("Note (optional)", "Pier 2")
+}
+
+const bats_look = "2027-01-09 birds empty, bats occupied: Pier 2"
+
+fn pick(tab: BrowserTab, label: Str) {
+  tab.type("Bridge", label.first_bytes(4))
+  tab.click(role(:option, label))
+}
+
+test "a look whose bridge was typed over with no signal comes back with none" with test_tabs {
+  play(() => {
+    (office, otter_id) = two_bridges()
+    for n in 100..140 { _ = add_bridge(office.bea, "Alder Fork", "A-{n}") }
+    var tab = office.open_form()
+    tab.set_network(:offline)
+    tab.type("Bridge", "Otter Run")
+    enter_bats(tab)
+    tab.set_network(:ok)
+    if each(true, false) {
+      tab.reload()
+    } else {
+      tab.close()
+      tab = office.open_form()
+    }
+
+    expect tab.value("Bridge") == "" and tab.value("Note (optional)") == "Pier 2"
+    expect tab.is_checked("Birds empty") and tab.is_checked("Bats occupied")
+    tab.click("Send report")
+    expect tab.address() == "/report/{office.bridge_id}"
+    pick(tab, otter_run)
+    tab.click("Send report")
+    expect office.saved_at(otter_id) == [bats_look] and office.reports().is_empty()
   })
 }
