@@ -88,3 +88,94 @@ test "a look whose bridge was typed over with no signal comes back with none" wi
     expect office.saved_at(otter_id) == [bats_look] and office.reports().is_empty()
   })
 }
+
+type BridgeEdit = type_over | paste_over | cut_short | clear | pick_mill | pick_otter | retype_end
+type BridgeEdits = List<BridgeEdit> where it.size <= 3
+type Return = stay | reload | other_screen | new_tab | next_day
+
+fn edit_bridge_field(tab: BrowserTab, change: BridgeEdit) {
+  match change {
+    :type_over => tab.type("Bridge", "Otter Run")
+    :paste_over => {
+      tab.press_in("Bridge", "ctrl+a")
+      tab.paste("Bridge", "Otter")
+    }
+    :cut_short => {
+      tab.press_in("Bridge", "end")
+      tab.press("backspace")
+    }
+    :clear => tab.type("Bridge", "")
+    :pick_mill => pick(tab, mill_creek)
+    :pick_otter => pick(tab, otter_run)
+    :retype_end => {
+      tab.press_in("Bridge", "end")
+      tab.press("x")
+      tab.press("backspace")
+    }
+  }
+
+  tab.focus("Note (optional)")
+}
+
+// The crew goes by what the field shows, so the look is at that bridge, or else at none.
+fn check_bridge_after(changes: [BridgeEdit], way: Return) {
+  var (office, otter_id) = two_bridges()
+  var tab = office.open_form()
+  enter_bats(tab)
+  for change in changes { edit_bridge_field(tab, change) }
+  shown = tab.value("Bridge")
+  match way {
+    :stay => {}
+    :reload => tab.reload()
+    :other_screen => {
+      tab.click("Jobs")
+      tab.back()
+    }
+    :new_tab | :next_day => {
+      tab.close()
+      if way == :next_day { office = moved_on(office, "2027-01-10") }
+      tab = office.open_form()
+      continue_look(tab)
+    }
+  }
+
+  is_picked = shown == mill_creek or shown == otter_run
+  expect tab.value("Bridge") == if is_picked or way == :stay { shown } else { "" }
+  tab.click("Send report")
+  for (id, label) in [(office.bridge_id, mill_creek), (otter_id, otter_run)] {
+    expect office.saved_at(id) == List.filled(if shown == label { 1 } else { 0 }, Text(bats_look))
+  }
+}
+
+test "a look is only saved at the bridge that the crew left in its field" (
+  changes: BridgeEdits,
+  way: Return,
+) with test_tabs {
+  set_time_limit(120s)
+  play(() => check_bridge_after(changes, way))
+}
+
+test "a look follows each edit of the form's own bridge, or of one that was picked"
+    with test_tabs {
+  set_time_limit(120s)
+  play(() => {
+    var changes = List.filled(each(0, 1), BridgeEdit.pick_otter)
+    changes.push(each(BridgeEdit.all))
+    check_bridge_after(changes, each(Return.new_tab, :next_day))
+  })
+}
+
+test "Escape takes back what was typed over a bridge, in the unsent look too" with test_tabs {
+  play(() => {
+    (office, _) = two_bridges()
+    tab = office.open_form()
+    enter_bats(tab)
+    tab.type("Bridge", "Otter")
+    tab.press("escape")
+    tab.press("escape")
+    expect tab.value("Bridge") == mill_creek
+    tab.reload()
+    tab.click("Send report")
+    expect office.saved_at(office.bridge_id) == [bats_look]
+  })
+}
