@@ -4,11 +4,10 @@ import time
 import server/scenarios { wait }
 import ../share/weeks { date }
 import ./jobs { NewJob }
-import ./looks { Office, open_office, rings }
+import ./looks { Office, continue_look, open_office, rings }
 import ./main { play }
 import ./options { set_date }
 import ./spreadsheets { choose }
-import ./unsent { continue_look }
 
 with scenarios
 

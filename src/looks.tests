@@ -38,6 +38,11 @@ pub fn Office.open_bridge(self, person: TestClient) -> BrowserTab {
 
 pub fn Office.reports(self) -> List<Report> { @bea.send(Server.looks.at_bridge(@bridge_id)) }
 
+// A look from another day waits for this, so that it isn't mistaken for a blank form.
+pub fn continue_look(tab: BrowserTab) {
+  if tab.is_visible("Continue here") { tab.click("Continue here") }
+}
+
 fn Office.filled_form(self) -> BrowserTab {
   tab = @ann.open_tab("/report/{@bridge_id}")
   tab.click("Birds occupied")
@@ -229,7 +234,7 @@ test "what a crew entered is saved, once, whatever happens before it can be sent
         }
       }
 
-      if tab.is_visible("Continue here") { tab.click("Continue here") }
+      continue_look(tab)
     }
 
     tab.click("Send report")

@@ -2,17 +2,12 @@
 import test_tabs { BrowserTab, role }
 import server/scenarios
 import ./bridges { add_bridge }
-import ./looks { Office, open_office }
+import ./looks { Office, continue_look, open_office }
 import ./main { play }
 import ./options { office_with }
 import ./plans { moved_on }
 
 with scenarios
-
-// A look from another day waits for this, so that it isn't mistaken for a blank form.
-pub fn continue_look(tab: BrowserTab) {
-  if tab.is_visible("Continue here") { tab.click("Continue here") }
-}
 
 fn Office.saved_at(self, bridge_id: Str) -> List<Text> {
   @bea.send(Server.looks.at_bridge(bridge_id))
@@ -155,8 +150,7 @@ test "a look is only saved at the bridge that the crew left in its field" (
   play(() => check_bridge_after(changes, way))
 }
 
-test "a look follows each edit of the form's own bridge, or of one that was picked"
-    with test_tabs {
+test "a look follows each edit of the form's own bridge, or of one that was picked" with test_tabs {
   set_time_limit(120s)
   play(() => {
     var changes = List.filled(each(0, 1), BridgeEdit.pick_otter)
@@ -175,6 +169,25 @@ test "Escape takes back what was typed over a bridge, in the unsent look too" wi
     tab.press("escape")
     expect tab.value("Bridge") == mill_creek
     tab.reload()
+    tab.click("Send report")
+    expect office.saved_at(office.bridge_id) == [bats_look]
+  })
+}
+
+test "Discard and Continue here show the bridge that the form then has" with test_tabs {
+  play(() => {
+    var (office, _) = two_bridges()
+    (change, discards) = (each(BridgeEdit.type_over, :clear, :pick_otter), each(true, false))
+    var tab = office.open_form()
+    enter_bats(tab)
+    tab.close()
+    if not discards { office = moved_on(office, "2027-01-10") }
+    tab = office.open_form()
+    edit_bridge_field(tab, change)
+    tab.click(if discards { "Discard" } else { "Continue here" })
+    if discards { tab.click("Discard them all") }
+    expect tab.value("Bridge") == mill_creek
+    enter_bats(tab)
     tab.click("Send report")
     expect office.saved_at(office.bridge_id) == [bats_look]
   })

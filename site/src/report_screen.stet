@@ -51,9 +51,6 @@ view ReportForm(initial: Option?) {
     entry.look.day.set(LookDay.of(@suggested_day) else return)
   })
 
-  var typed = ""
-  live suggested = Server.bridges.suggest(@typed)
-
   task follow_date {
     restart on today.today
 
@@ -93,19 +90,7 @@ view ReportForm(initial: Option?) {
       }
     >
       <drafts.Autosave name="report"/>
-      <div class="picker">
-        <label for="bridge">"Bridge"</label>
-        <SelectField
-          id="bridge"
-          value={edit @draft.bridge_id}
-          placeholder="Name, number, route or county"
-          options={@suggested.map(found => found.map(it => bridge_option(it.id, it.details)))}
-          saved={initial}
-          not_an_option="Choose a bridge from the list."
-          required
-          on.search={@typed = value}
-        />
-      </div>
+      <BridgeField bridge_id={edit @draft.bridge_id} saved={initial}/>
       <Field
         label="Day of the look"
         type="date"
@@ -124,6 +109,49 @@ view ReportForm(initial: Option?) {
       </label>
       <button class="primary">"Send report"</button>
     </form>
+  </div>
+}
+
+// The draft has just the bridge that this shows, so an unsent look never comes back with another.
+view BridgeField(edit bridge_id: Draft<Text?>, saved: Option?) {
+  var typed = ""
+  var fresh_starts = 0
+  live suggested = Server.bridges.suggest(@typed)
+  live is_typed_over = not @typed.is_empty() and @typed != @bridge_id.text()
+
+  // As it's drawn, SelectField puts back the bridge that's being typed over. The words take its
+  // place, switched off, so that an unsent look quotes them and has no bridge.
+  action search(words: Text) {
+    restart if running
+
+    @typed = words
+    await next_draw()
+    if not @is_typed_over { return }
+    editing.enter(edit @bridge_id, "", shown: words)
+    @bridge_id.switch(false)
+  }
+
+  // SelectField would keep its words after Discard or "Continue here" has replaced the draft.
+  task drop_words {
+    run while @is_typed_over and not search.running
+
+    @typed = ""
+    @fresh_starts += 1
+  }
+
+  <div class="picker">
+    <label for="bridge">"Bridge"</label>
+    <SelectField
+      id="bridge"
+      key={@fresh_starts}
+      value={edit @bridge_id}
+      placeholder="Name, number, route or county"
+      options={@suggested.map(found => found.map(it => bridge_option(it.id, it.details)))}
+      saved={saved}
+      not_an_option="Choose a bridge from the list."
+      required
+      on.search={search(value)}
+    />
   </div>
 }
 
