@@ -38,6 +38,13 @@ pub fn Office.open_bridge(self, person: TestClient) -> BrowserTab {
 
 pub fn Office.reports(self) -> List<Report> { @bea.send(Server.looks.at_bridge(@bridge_id)) }
 
+pub fn Office.saved_at(self, bridge_id: Str) -> List<Text> {
+  @bea.send(Server.looks.at_bridge(bridge_id))
+    .map(it => "{it.day} birds {it.found.birds.name}, bats {it.found.bats.name}: {it.note}")
+}
+
+pub fn Office.open_form(self) -> BrowserTab { @ann.open_tab("/report/{@bridge_id}") }
+
 // A look from another day waits for this, so that it isn't mistaken for a blank form.
 pub fn continue_look(tab: BrowserTab) {
   if tab.is_visible("Continue here") { tab.click("Continue here") }

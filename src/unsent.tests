@@ -1,18 +1,13 @@
 // Looks that are on a crew's device, and haven't been sent.
-import test_tabs { BrowserTab, role }
+import test_tabs { BrowserTab }
 import server/scenarios
 import ./bridges { add_bridge }
 import ./looks { Office, continue_look, open_office }
 import ./main { play }
-import ./options { office_with }
 import ./plans { moved_on }
+import ./report_form { bats_look, enter_bats, mill_creek, otter_run, pick, two_bridges }
 
 with scenarios
-
-fn Office.saved_at(self, bridge_id: Str) -> List<Text> {
-  @bea.send(Server.looks.at_bridge(bridge_id))
-    .map(it => "{it.day} birds {it.found.birds.name}, bats {it.found.bats.name}: {it.note}")
-}
 
 // What an earlier release left on a device, for birds empty and the note "Pier 2" on March 1, 2027.
 const earlier_draft: [u8] = embed "../support/earlier_draft.json"
@@ -32,31 +27,6 @@ test "a look that an earlier release left unsent comes back" with test_tabs {
 }
 
 // ## The look's bridge
-
-const mill_creek = "Mill Creek · B-1"
-const otter_run = "Otter Run · B-2"
-
-// It's January 9, 2027. The office's own bridge is Mill Creek, and the id is Otter Run's.
-fn two_bridges() -> (Office, Text) {
-  office = office_with("Mill Creek")
-  otter_id = add_bridge(office.bea, "Otter Run", "B-2")
-  (office, otter_id)
-}
-
-fn Office.open_form(self) -> BrowserTab { @ann.open_tab("/report/{@bridge_id}") }
-
-fn enter_bats(tab: BrowserTab) {
-  tab.click("Birds empty")
-  tab.click("Bats occupied")
-  tab.type("Note (optional)", "Pier 2")
-}
-
-const bats_look = "2027-01-09 birds empty, bats occupied: Pier 2"
-
-fn pick(tab: BrowserTab, label: Str) {
-  tab.type("Bridge", label.first_bytes(4))
-  tab.click(role(:option, label))
-}
 
 test "a look whose bridge was typed over with no signal comes back with none" with test_tabs {
   play(() => {

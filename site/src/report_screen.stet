@@ -1,8 +1,8 @@
 // The form that a crew fills in, often on a phone under the bridge.
 import calls
 import drafts
-import form_state
 import editing { Draft }
+import form_state
 import router
 import widgets/combobox { Option, SelectField }
 import widgets/toasts
