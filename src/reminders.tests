@@ -1,9 +1,11 @@
 // Reminding a crew of the looks that they haven't sent.
 import test_tabs { BrowserTab, css, in_row }
-import server/scenarios
+import server/scenarios { wait }
+import ../share/weeks { date }
 import ./account { sign_in_by_form }
 import ./looks { Office, continue_look }
 import ./main { play }
+import ./options { set_date }
 import ./plans { moved_on }
 import ./report_form { bats_look, enter_bats, otter_run, pick, two_bridges }
 
@@ -79,8 +81,7 @@ test "a look is sent from its reminder months later, once, with its own day" wit
     enter_bats(first)
     first.close()
 
-    // July 9 is the 182nd day.
-    later = moved_on(office, each("2027-05-09", "2027-07-09"))
+    later = moved_on(office, each("2027-05-09", "2027-07-10"))
     tab = later.ann.open_tab("/")
     expect later.reports().is_empty()
     tab.click("Open it")
@@ -88,5 +89,129 @@ test "a look is sent from its reminder months later, once, with its own day" wit
     tab.click("Send report")
     expect later.saved_at(later.bridge_id) == [bats_look]
     expect not tab.is_visible(css(".unsent-looks"))
+  })
+}
+
+test "every screen leads to an unsent look, unless its form is there" with test_tabs {
+  play(() => {
+    (office, otter_id) = two_bridges()
+    (tab, own_path) = (office.open_form(), "/report/{office.bridge_id}")
+    enter_bats(tab)
+    for path in [
+      "/",
+      "/bridges/{office.bridge_id}",
+      "/report",
+      "/report/{otter_id}",
+      "/sightings",
+      "/visits",
+      "/jobs",
+      "/account",
+      "/people",
+      "/forgot-password",
+      "/reset",
+      "/bridges/nowhere",
+      "/report/nowhere",
+      "/nowhere",
+    ] {
+      tab.visit(path)
+      expect reminders(tab) == ["Begun at Mill Creek · B-1 Birds empty, Bats occupied"]
+      tab.click("Open it")
+      expect tab.address() == own_path and tab.value("Note (optional)") == "Pier 2"
+      expect reminders(tab).is_empty()
+    }
+  })
+}
+
+// Where a look is begun.
+type Form = mill | otter | anywhere
+type Step = begin(Form) | send(Form) | discard(Form) | new_tab | next_day | biologist_looks
+type Steps = List<Step> where it.size <= 5
+
+test "the reminders are just the looks that have been begun, and not sent or discarded" (
+  first: Form,
+  steps: Steps,
+) with test_tabs {
+  set_time_limit(120s)
+  play(() => {
+    var (office, otter_id) = two_bridges()
+    paths: List<Text> = ["/report/{office.bridge_id}", "/report/{otter_id}", "/report"]
+    var tab = office.ann.open_tab("/"), unsent = List<Form>(), sent_count = 0
+    var today = date("2027-01-09")
+    opening: Steps = [:begin(first)]
+    for step in opening + steps {
+      match step {
+        :begin(form) if not unsent.has(form) => {
+          tab.visit(paths[Int(form)])
+          if form == :anywhere { pick(tab, otter_run) }
+          enter_bats(tab)
+          unsent.push(form)
+        }
+        :send(form) | :discard(form) if unsent.has(form) => {
+          tab.click(css(".unsent-looks a[href='{paths[Int(form)]}']"))
+          if step is :send(_) {
+            continue_look(tab)
+            sent_count += 1
+          }
+
+          tab.click(if step is :send(_) { "Send report" } else { "Discard" })
+          unsent.retain(other => other != form)
+        }
+        :new_tab | :next_day => {
+          tab.close()
+          if step is :next_day {
+            today = today.plus_days(1) else never
+            office = moved_on(office, "{today}")
+          }
+
+          tab = office.ann.open_tab("/")
+        }
+        :biologist_looks => {
+          change_account(tab, "bea")
+          expect tab.is_visible("Your account") and not tab.is_visible(css(".unsent-looks"))
+          change_account(tab, "ann")
+        }
+        else => {}
+      }
+
+      tab.click("Jobs")
+      for form in Form.all {
+        links = tab.count(css(".unsent-looks a[href='{paths[Int(form)]}']"))
+        expect links == unsent.count(it => it == form)
+      }
+
+      expect office.reports().size + office.saved_at(otter_id).size == sent_count
+    }
+  })
+}
+
+test "a look that's erased was kept for as long as its reminder said" with test_tabs {
+  play(() => {
+    (office, _) = two_bridges()
+    first = office.open_form()
+    enter_bats(first)
+    first.close()
+    for (day, is_kept) in [("2027-07-10", true), ("2027-07-12", false)] {
+      tab = moved_on(office, day).ann.open_tab("/")
+      expect tab.is_visible(how_long) == is_kept
+      expect tab.stored_keys(:unsent).is_empty() != is_kept
+      tab.close()
+    }
+  })
+}
+
+test "nobody is told of a look once its account's session has run out" with test_tabs {
+  play(() => {
+    (office, _) = two_bridges()
+    tab = office.open_form()
+    enter_bats(tab)
+    tab.click("Jobs")
+    expect reminders(tab).size == 1
+    set_date("2027-05-09")
+    wait(1m)
+    expect tab.is_visible("Your session has ended.") and reminders(tab).is_empty()
+    tab.reload()
+    expect tab.is_visible("Welcome") and reminders(tab).is_empty()
+    sign_in_by_form(tab, "ann", "a-password")
+    expect reminders(tab).size == 1
   })
 }
