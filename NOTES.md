@@ -28,6 +28,7 @@ People join by invitation only. Someone who isn't signed in sees nothing, since 
 - Only the biologist can take a sighting off a bridge's calendar, or off one of its weeks, whether by a review, a correction, an undo or an edit of the bridge. She has to say why she dismisses or moves one.
 - There's no limit on how much one person reports, since a limit could refuse a real sighting.
 - A look is saved with the findings that the crew entered, and with the day that they entered, or else the day that they began it. It's never saved at a bridge that they had taken off it.
+- As long as a device keeps an unsent look, its account is told of it there, and no other account is.
 - An import never leaves out a sighting that isn't already on record.
 - A report is never deleted, and only changes by a review or a correction of its day. Every dismissal, withdrawal and restoration stays on it, with who made it and when.
 - The day that a look was first sent with, and every correction since, stay on it for good. Everyone signed in sees both days, the reason, who made it and when.
@@ -69,13 +70,15 @@ People join by invitation only. Someone who isn't signed in sees nothing, since 
 - A look's day is in 1950 or later. The form suggests the device's date, however lately it woke. A look is begun by its first entry, and keeps that day.
 - A correction needs a reason, as a review does. Its day has the limits of a new look's, and has to differ from the present one. A day can be corrected again, or back.
 - A correction or a review is refused if its screen hadn't seen the report's latest review or correction.
-- A look that hasn't been sent stays on the device, for that account, until it's sent or discarded. Nothing sends it by itself.
+- A look that hasn't been sent stays on the device, for that account, until it's sent or discarded, or is erased 182 days after its last change. Nothing sends it by itself.
+- Above every screen is a reminder of the account's unsent looks, apart from those whose form is showing. It names each by what was entered for its bridge, or else by the bridge whose form it was begun on. It isn't printed.
+- An unsent look from another day waits above a blank form, for "Continue here".
 - Once its bridge is typed over or cleared, an unsent look comes back with the one that was then picked, or else with none. It can't be sent until it has one.
 - No bridge is given a structure number that another has, ignoring case, all spacing, invisible characters and the kind of dash. So `B 1` and `b1` are the same, but `B-1` isn't. If an earlier release saved such a pair, each one's page warns of the other until they're merged or renumbered, and an edit of either is refused unless it changes the number to a free one.
 - A search finds a bridge by any of those spellings of its number, and the report form offers that bridge first.
 - A bridge isn't removed while it has a visit request.
 - Before a merge, the biologist sees both names and numbers, and the kept bridge's weeks that would change. If any of that has changed by the time she confirms, she's asked again. A job's conflict doesn't stop a merge, and a visit that's wanted at both in one week is listed once.
-- A merged duplicate's number is free. Its link, and an unsent look for it, lead to the kept bridge, also after further merges. The kept bridge's report form links to such a look.
+- A merged duplicate's number is free. Its link, and an unsent look for it, lead to the kept bridge, also after further merges.
 - A kept bridge can still be removed if neither entry had a report, and the duplicate's link then leads nowhere.
 - A job lasts 1 to 52 whole weeks. It starts on the first day of one of the calendar's weeks, today or later, and no more than ten calendar years ahead. Jobs at one bridge may overlap.
 - A sighting is always saved, even in a scheduled job's weeks, and no job stops a correction. The job shows a conflict until the biologist cancels it, or dismisses or moves the sighting. So does a job whose week is no longer checked. A job leaves the lists after its last day.

@@ -34,6 +34,14 @@ main > .alert { max-width: none; margin-bottom: .75rem }
 .short-form { max-width: 30rem }
 .short-form button + button { margin-inline-start: .75rem }  /* A kept draft's Discard */
 
+/* Unsent looks, above every screen */
+.unsent-looks { max-width: none; border-radius: 0 }
+.unsent-looks > div { min-width: 0; overflow-wrap: anywhere }
+.unsent-looks ul { margin: .25rem 0; padding: 0; list-style: none }
+.unsent-looks li { display: flex; align-items: baseline; gap: 1rem; padding-block: .2rem }
+.unsent-looks li a { flex: none }
+@media print { .unsent-looks { display: none } }
+
 /* The list of bridges */
 .year-cell { width: 36% }
 .year-cell > div { width: 100%; padding-block: .45rem .2rem }

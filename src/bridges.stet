@@ -112,16 +112,15 @@ export query suggest(_user: User, db: State, typed: Text) -> List<ListedBridge> 
 
 export query details(_user: User, db: State, id: Text) -> Details { Details(access.bridge(db, id)) }
 
-// `id` is the one that the bridge goes by now, and `all_ids` has its merged duplicates' too.
-// `twins` are the other bridges with its number, which an earlier release let in.
-pub data Listing { id: Text, all_ids: List<Text>, details: Details, twins: List<ListedBridge> }
+// `id` is the one that the bridge goes by now. `twins` are the other bridges with its number, which
+// an earlier release let in.
+pub data Listing { id: Text, details: Details, twins: List<ListedBridge> }
 
 export query listing(_user: User, db: State, id: Text) -> Listing {
   bridge = access.bridge(db, id)
   others = numbered(db, bridge.number).filter(other => other != db.kept_id(id))
   Listing {
     id: db.kept_id(id),
-    all_ids: db.ids_of(id),
     details: Details(bridge),
     twins: others.map(other => ListedBridge(db, other)),
   }

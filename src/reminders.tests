@@ -215,3 +215,36 @@ test "nobody is told of a look once its account's session has run out" with test
     expect reminders(tab).size == 1
   })
 }
+
+test "a reminder doesn't name a bridge that was typed over" with test_tabs {
+  play(() => {
+    (office, _) = two_bridges()
+    tab = office.open_form()
+    tab.type("Bridge", "Otter Run")
+    tab.click("Bats occupied")
+    tab.click("Report")
+    tab.click("Birds empty")
+    tab.click("Jobs")
+    expect reminders(tab).sorted()
+      == ["For Otter Run Bats occupied", "No bridge chosen Birds empty"]
+  })
+}
+
+test "a look whose reply was lost with its tab is said to be perhaps saved, and isn't resent"
+    with test_tabs {
+  play(() => {
+    (office, _) = two_bridges()
+    first = office.open_form()
+    enter_bats(first)
+    first.set_network(:lost_reply(1))
+    first.click("Send report")
+    first.close()
+    tab = office.ann.open_tab("/jobs")
+    wait(15s)
+    expect tab.is_visible("It may already have been saved.")
+    tab.click("Open it")
+    tab.click("It was saved")
+    tab.click("Jobs")
+    expect reminders(tab).is_empty() and office.saved_at(office.bridge_id) == [bats_look]
+  })
+}

@@ -22,7 +22,10 @@ test "no screen is wider than a phone" with test_tabs {
 
     office.bea.send(Server.visits.ask(office.bridge_id, 2))
     office.bea.send(saving(office, records.Title("W".repeat(100)), 7))
-    tab = office.open_bridge(office.bea)
+    tab = office.bea.open_tab("/report/{office.bridge_id}")
+    tab.type("Bridge", "W".repeat(100))
+    tab.visit("/bridges/{office.bridge_id}")
+    expect tab.is_visible("You have 1 unsent look.")
     tab.resize(360, 800)
     expect not tab.overflows_horizontally(css(".bridge-top"))
     for path in [

@@ -18,20 +18,11 @@ import ./today
 view ReportAnywhere() at "/report" in Shell { <ReportForm initial={none}/> }
 
 // An unsent look belongs to the address that it was begun at. So this screen keeps its address when
-// its bridge is merged, and the kept bridge's links to it.
+// its bridge is merged.
 view ReportAtBridge(id: Text) at "/report/{id}" in Shell {
-  live listing = await Server.bridges.listing(id)
-  live unsent_at = drafts.on_other_screens().map(draft => draft.path)
+  live details = await Server.bridges.details(id)
 
-  for other_id in @listing.all_ids if @unsent_at.has("/report/{other_id}") {
-    <p class="alert warning">
-      <span>
-        "You have an unsent look under this bridge's other entry. "
-        <a href="/report/{other_id}">"Open it"</a>
-      </span>
-    </p>
-  }
-  <ReportForm initial={bridge_option(id, @listing.details)}/>
+  <ReportForm initial={bridge_option(id, @details)}/>
 }
 
 fn bridge_option(id: Str, details: Details) -> Option {

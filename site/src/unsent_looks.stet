@@ -1,0 +1,71 @@
+// Tells a crew of the looks that are on this device and haven't been sent.
+import drafts
+import icons { Icon }
+import ../../share/calendar { Animal }
+import ../../src/bridges
+import ./animals { animal_title }
+import ./bridge_forms { name_and_number }
+
+// Only the report form keeps drafts, and it shows those of its own address.
+pub view UnsentLooks() {
+  live unsent = drafts.all.filter(draft => not draft.has_form)
+
+  if not @unsent.is_empty() {
+    <aside class="unsent-looks alert warning" aria-label="Unsent looks">
+      <Icon name={icons.triangle_alert}/>
+      <div>
+        <strong>"You have {@unsent.size.with_noun("unsent look", "unsent looks")}."</strong>
+        <ul>
+          for draft in @unsent key draft.id { <UnsentLook draft={draft}/> }
+        </ul>
+        // Stet sets this limit, and src/reminders.tests checks it.
+        <small>
+          "This device keeps a look for about six months (182 days) after its last change, and then erases it. Nothing sends it by itself."
+        </small>
+      </div>
+    </aside>
+  }
+}
+
+// What the crew entered in the report form's field with that label, unless they left it as it was.
+fn entered(draft: drafts.Summary, label: Str) -> Text? {
+  draft.unshown.first_where(field => field.label == label)?.text
+}
+
+view UnsentLook(draft: drafts.Summary) {
+  live begun_at: Text? = draft.path.strip_prefix("/report/").map(id => Text(id))
+  live findings = Animal.all.filter_map(animal => entered(draft, animal_title(animal)))
+
+  <li>
+    <span>
+      if entered(draft, "Bridge") is some(bridge) {
+        <b>"For {bridge}"</b>
+      } else if @begun_at is some(bridge_id) {
+        <BegunAt bridge_id={bridge_id}/>
+      } else {
+        <b>"No bridge chosen"</b>
+      }
+      " "
+      <small>{@findings.join(", ")}</small>
+      if draft.status is :sending | :sending_elsewhere | :checking | :may_be_saved {
+        " "
+        <small>"It may already have been saved."</small>
+      }
+    </span>
+    <a href={if @begun_at is some(id) { "/report/{id}" } else { "/report" }}>
+      "Open it"
+    </a>
+  </li>
+}
+
+view BegunAt(bridge_id: Text) {
+  live details = Server.bridges.details(bridge_id)
+
+  <b>
+    if @details is some(details) {
+      "Begun at {name_and_number(details)}"
+    } else {
+      "Begun at a bridge"
+    }
+  </b>
+}
