@@ -28,7 +28,7 @@ People join by invitation only. Someone who isn't signed in sees nothing, since 
 - Only the biologist can take a sighting off a bridge's calendar, or off one of its weeks, whether by a review, a correction, an undo or an edit of the bridge. She has to say why she dismisses or moves one.
 - There's no limit on how much one person reports, since a limit could refuse a real sighting.
 - A look is saved with the findings that the crew entered, and with the day that they entered, or else the day that they began it. It's never saved at a bridge that they had taken off it.
-- As long as a device keeps an unsent look, its account is told of it there, and no other account is.
+- As long as a device keeps an unsent look, its account is told of it there, and can read, send or discard it, whatever becomes of its bridge. No other account sees it.
 - An import never leaves out a sighting that isn't already on record.
 - A report is never deleted, and only changes by a review or a correction of its day. Every dismissal, withdrawal and restoration stays on it, with who made it and when.
 - The day that a look was first sent with, and every correction since, stay on it for good. Everyone signed in sees both days, the reason, who made it and when.
@@ -72,6 +72,7 @@ People join by invitation only. Someone who isn't signed in sees nothing, since 
 - A correction or a review is refused if its screen hadn't seen the report's latest review or correction.
 - A look that hasn't been sent stays on the device, for that account, until it's sent or discarded, or is erased 182 days after its last change. Nothing sends it by itself.
 - Above every screen is a reminder of the account's unsent looks, apart from those whose form is showing. It names each by what was entered for its bridge, or else by the bridge whose form it was begun on. It isn't printed.
+- If an unsent look's bridge is removed, its form says so, and takes another. The reminder says so too if the look was begun on that bridge's form, but not if the bridge was picked.
 - An unsent look from another day waits above a blank form, for "Continue here".
 - Once its bridge is typed over or cleared, an unsent look comes back with the one that was then picked, or else with none. It can't be sent until it has one.
 - No bridge is given a structure number that another has, ignoring case, all spacing, invisible characters and the kind of dash. So `B 1` and `b1` are the same, but `B-1` isn't. If an earlier release saved such a pair, each one's page warns of the other until they're merged or renumbered, and an edit of either is refused unless it changes the number to a free one.

@@ -33,6 +33,7 @@ main > .alert { max-width: none; margin-bottom: .75rem }
 .picker input { width: 100% }
 .short-form { max-width: 30rem }
 .short-form button + button { margin-inline-start: .75rem }  /* A kept draft's Discard */
+.short-form .alert { align-items: center }
 
 /* Unsent looks, above every screen */
 .unsent-looks { max-width: none; border-radius: 0 }

@@ -134,7 +134,7 @@ const only_for_biologists = """
 
 const only_for_the_office = """
   /_calls/bridges/* except /_calls/bridges/list /_calls/bridges/suggest /_calls/bridges/details
-  /_calls/bridges/listing
+  /_calls/bridges/find /_calls/bridges/listing
   """
 
 // `leavers` lets someone who has left use what's `:shared`, so they're also refused all of this.

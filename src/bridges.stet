@@ -112,6 +112,11 @@ export query suggest(_user: User, db: State, typed: Text) -> List<ListedBridge> 
 
 export query details(_user: User, db: State, id: Text) -> Details { Details(access.bridge(db, id)) }
 
+// For an unsent look, which may have outlived its bridge. That gives none, and isn't refused.
+export query find(_user: User, db: State, id: Text) -> Details? {
+  db.bridges.get(db.kept_id(id)).map(bridge => Details(bridge))
+}
+
 // `id` is the one that the bridge goes by now. `twins` are the other bridges with its number, which
 // an earlier release let in.
 pub data Listing { id: Text, details: Details, twins: List<ListedBridge> }

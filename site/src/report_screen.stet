@@ -18,11 +18,13 @@ import ./today
 view ReportAnywhere() at "/report" in Shell { <ReportForm initial={none}/> }
 
 // An unsent look belongs to the address that it was begun at. So this screen keeps its address when
-// its bridge is merged.
+// its bridge is merged, and still has its form when its bridge is removed.
 view ReportAtBridge(id: Text) at "/report/{id}" in Shell {
-  live details = await Server.bridges.details(id)
+  live details = await Server.bridges.find(id)
 
-  <ReportForm initial={bridge_option(id, @details)}/>
+  <ReportForm
+    initial={Option { value: id, label: @details.map(it => name_and_number(it)) else "" }}
+  />
 }
 
 fn bridge_option(id: Str, details: Details) -> Option {
@@ -80,6 +82,14 @@ view ReportForm(initial: Option?) {
         router.push("/bridges/{bridge_id}")
       }
     >
+      if @draft.bridge_id.value() is some(chosen_id) {
+        <GoneAlert bridge_id={chosen_id}>
+          // Autosave only has a Discard for a look that has come back.
+          if drafts.all.any(it => it.has_form and it.status == :editing) {
+            <button type="button" on.click={form.reset()}>"Discard"</button>
+          }
+        </GoneAlert>
+      }
       <drafts.Autosave name="report"/>
       <BridgeField bridge_id={edit @draft.bridge_id} saved={initial}/>
       <Field
@@ -101,6 +111,23 @@ view ReportForm(initial: Option?) {
       <button class="primary">"Send report"</button>
     </form>
   </div>
+}
+
+view GoneAlert(bridge_id: Text, children: view()) {
+  live found = Server.bridges.find(bridge_id)
+
+  if @found is some(none) {
+    <p class="alert warning" role="alert">
+      <span>
+        if drafts.exists("report") {
+          "This look's bridge has gone from the list. Choose another, or discard the look."
+        } else {
+          "That bridge isn't on the list."
+        }
+      </span>
+      children()
+    </p>
+  }
 }
 
 // The draft has just the bridge that this shows, so an unsent look never comes back with another.

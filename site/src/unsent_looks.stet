@@ -59,13 +59,13 @@ view UnsentLook(draft: drafts.Summary) {
 }
 
 view BegunAt(bridge_id: Text) {
-  live details = Server.bridges.details(bridge_id)
+  live found = Server.bridges.find(bridge_id)
 
   <b>
-    if @details is some(details) {
-      "Begun at {name_and_number(details)}"
-    } else {
-      "Begun at a bridge"
+    match @found {
+      some(some(details)) => "Begun at {name_and_number(details)}"
+      some(none) => "Begun at a bridge that has gone from the list"
+      none => "Begun at a bridge"
     }
   </b>
 }
