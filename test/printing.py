@@ -84,12 +84,55 @@ def check_pdf(tab, names):
     assert plain == full, f"{plain} with background graphics off, but {full} with them on"
 
 
+# Each mark that has no text and is only a background, and whether a printer has to keep it.
+MARKS = """
+[...document.querySelectorAll("main *")]
+  .filter(element => element.checkVisibility() && !element.matches("td, th, input, select, textarea, button, button *"))
+  .flatMap(element => ["", "::before", "::after"].map(part => [element, part, getComputedStyle(element, part)]))
+  .filter(([element, part, style]) => part ? style.content == '""' : !element.textContent.trim())
+  .filter(([, , style]) => style.backgroundImage != "none" || style.backgroundColor != "rgba(0, 0, 0, 0)")
+  .map(([element, part, style]) => [element.className + part, style.printColorAdjust == "exact"])
+"""
+
+# Each key's mark, and what it stands for.
+KEYS = [(f".legend .is-{status}", "::before", f".both.is-{status}", "fill") for status in ["occupied", "empty", "unchecked"]] + [
+    (".job-key", "", ".job-arc", "stroke"),
+    (".window-key", "", ".window-arc", "stroke"),
+    (".opening-key", "", ".opening-dot", "fill"),
+]
+
+
+def check_marks(tab, expected):
+    tab.call("Emulation.setEmulatedMedia", media="print")
+    marks = tab.evaluate(MARKS)
+    tab.call("Emulation.setEmulatedMedia", media="")
+    assert expected <= {name for name, _ in marks}, marks
+    lost = {name for name, is_kept in marks if not is_kept}
+    assert not lost, f"these print blank: {sorted(lost)}"
+
+
+def check_keys_match(tab):
+    style = lambda selector, part: f"getComputedStyle(document.querySelector('{selector}'), '{part}')"
+    for key, part, meant, paint in KEYS:
+        assert tab.evaluate(f"{style(key, part)}.backgroundColor == {style(meant, '')}.{paint}"), key
+
+
 def check(bea, tab):
     bridge_id = add_mill_creek(bea)
     tab.visit(f"/bridges/{bridge_id}?weeks=1", ".job-key")
+    check_marks(tab, {"finding is-occupied::before", "job-key", "window-key", "opening-key", "option-key"})
+    check_keys_match(tab)
     check_pdf(tab, COLORS)
     tab.visit("/", ".strip")
+    check_marks(tab, {"is-occupied", "finding is-occupied::before"})
     check_pdf(tab, ["occupied", "empty", "unchecked"])
+
+    # A visit that has been answered shows what was found.
+    bea.call("visits/ask", bridge_id=bridge_id, week=9)
+    bea.call("looks/report", bridge_id=bridge_id, look={"day": "2021-03-06", "birds": "empty", "bats": "empty"})
+    for path, awaited in [("/sightings", ".finding"), ("/visits", ".finding"), ("/jobs", ".jobs")]:
+        tab.visit(path, awaited)
+        check_marks(tab, set())
 
 
 if chromium := shutil.which(os.environ.get("CHROME", "chromium")):
