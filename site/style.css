@@ -24,6 +24,9 @@
 .finding.is-unchecked::before { box-shadow: inset 0 0 0 1px var(--input) }
 .bat { width: 1.15em; height: 1.15em; flex: none; fill: currentColor }
 
+/* These marks are only backgrounds, which a browser leaves off paper unless it's told. */
+.finding::before, .window-key, .opening-key, .option-key, .job-key { print-color-adjust: exact }
+
 main > .alert { max-width: none; margin-bottom: .75rem }
 .list small { white-space: normal }
 .list small.danger { color: var(--destructive) }

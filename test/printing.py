@@ -130,7 +130,7 @@ def check(bea, tab):
     # A visit that has been answered shows what was found.
     bea.call("visits/ask", bridge_id=bridge_id, week=9)
     bea.call("looks/report", bridge_id=bridge_id, look={"day": "2021-03-06", "birds": "empty", "bats": "empty"})
-    for path, awaited in [("/sightings", ".finding"), ("/visits", ".finding"), ("/jobs", ".jobs")]:
+    for path, awaited in [("/sightings", ".sighting"), ("/visits", ".finding"), ("/jobs", ".jobs")]:
         tab.visit(path, awaited)
         check_marks(tab, set())
 
