@@ -106,3 +106,25 @@ test "a file is read just if no row names another bridge" (
     expect sheet(text).unread_columns.size == [first, last].count(it => not it.names_a_bridge)
   }
 }
+
+// ## Rows' numbers
+
+fn read_at_mill(text: Str) -> List<NewLook> {
+  mill_creek = Details { name: "Mill Creek", number: "B-1" }
+  read_sheet(text, mill_creek, Date.of(2027, 1, 9) else never).looks
+}
+
+test "blank lines are rows, and import nothing" {
+  (above, row) = each(("", 5), ("\n", 6))
+  start = "{above}Bridge,Date,Birds,Bats\nB-1,2026-01-03,empty,empty\n\n\n"
+  expect read_at_mill("{start}B-2,2026-01-10,empty,empty") fails e
+    and e.why == "Row {row}: “B-2” isn't this bridge's number or name."
+  expect read_at_mill("{start}B-1,1/10/26,empty,empty") fails e
+    and e.why == "Row {row}: write the date as 2026-03-24."
+  expect read_at_mill("{start}B-1,2026-01-10,empty,empty").size == 2
+}
+
+test "a quoted note's line breaks aren't rows" {
+  start = "Bridge,Date,Birds,Bats,Note\nB-1,2026-01-03,empty,empty,\"One\nTwo\nThree\"\n\n"
+  expect read_at_mill("{start}B-2,2026-01-10,empty,empty,") fails e and e.why.starts_with("Row 4:")
+}
