@@ -128,3 +128,51 @@ test "a quoted note's line breaks aren't rows" {
   start = "Bridge,Date,Birds,Bats,Note\nB-1,2026-01-03,empty,empty,\"One\nTwo\nThree\"\n\n"
   expect read_at_mill("{start}B-2,2026-01-10,empty,empty,") fails e and e.why.starts_with("Row 4:")
 }
+
+// Each of these is one row of a spreadsheet.
+table Filler | text: Str {
+  blank      | ""
+  spaces     | "  "
+  commas     | ",,,,"
+  look       | "B-1,2026-01-03,empty,empty,"
+  long_note  | "B-1,2026-01-03,empty,empty,\"One\n\nTwo\r\nThree\""
+}
+
+table Fault    | text: Str {
+  other_bridge | "B-2,2026-01-10,empty,empty,\"One\nTwo\""
+  date         | "B-1,1/10/26,empty,empty,"
+  year         | "B-1,1026-01-10,empty,empty,"
+  future       | "B-1,2027-01-10,empty,empty,"
+  finding      | "B-1,2026-01-10,empty,maybe,"
+  no_finding   | "B-1,2026-01-10,,,"
+  no_heading   | "B-1,2026-01-10,empty,empty,,Ann"
+  stray_quote  | "B-1,2026-01-10,empty,empty,5\" nest"
+  after_quote  | "B-1,2026-01-10,empty,empty,\"One\nTwo\" more"
+  open_quote   | "B-1,2026-01-10,empty,empty,\"One\nTwo"
+}
+
+type Fillers = List<Filler> where it.size <= 6
+type BlankCount = Int where 0 <= it <= 3
+
+test "every refusal gives its row as a spreadsheet numbers it" (
+  above: BlankCount,
+  fillers: Fillers,
+  fault: Fault,
+  is_from_excel: Bool,
+) {
+  rows = List.filled(above, Text(""))
+    + ["Bridge,Date,Birds,Bats,Note"]
+    + fillers.map(it => Text(it.text))
+    + [Text(fault.text)]
+  text = if is_from_excel { "\u{feff}{rows.join("\r\n")}\r\n" } else { rows.join("\n") }
+  expect read_at_mill(text) fails e
+    and e.why.starts_with("Row {rows.size}: ")
+    and not e.why.contains("on line")
+}
+
+test "headings below a blank line aren't called the first row" {
+  expect read("\nDate,Birds\n") fails e
+    and e.why == "Row 2 needs columns called Date, Birds and Bats."
+  expect read("\n\nDate,Birds,Bats,Bats\n") fails e
+    and e.why == "Row 3 has two columns called Bats."
+}
