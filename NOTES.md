@@ -95,9 +95,11 @@ People join by invitation only. Someone who isn't signed in sees nothing, since 
 - Cancelling or scheduling a plan that has already gone is refused, so that nobody takes a scheduled job for cancelled.
 - Visits can be narrowed to any counties and routes, as they're spelled in the bridges' details. A bridge with no county or route only shows while that one isn't narrowed.
 - The wheel marks the weeks of each job that's listed, whatever its year.
+- Every key prints with its colors, even with background graphics off.
 - Hiding imports in Sightings hides just what listed imports added, so those of an earlier release still show.
 - An import is one file, and is refused if it has two Date, Birds, Bats or Note columns, or a cell with no heading.
 - Each filled cell under a heading of Bridge or Structure number, in any case, has to be this bridge's number or name, both compared as numbers are. Otherwise the file is refused, naming the first row that isn't. A merged duplicate's number or name doesn't count. Any other column is ignored, and the preview names it.
+- A refusal gives its row as a spreadsheet numbers it. A blank line is a row that imports nothing, and a quoted cell's line breaks add none.
 - An import has up to 1,000 looks, with dates written as 2026-03-24, and is saved whole or not at all, in the biologist's name. A row with the same day and findings as a saved look is left out, unless it's a sighting with a different note. That's a new look, whose finding for the other animal counts too.
 - An import compares its rows with a corrected look's present day. So a row that still has the old day comes in as a new look.
 - A bridge's page lists each import that added looks, with who made it, when and how many. Those of an earlier release aren't listed, so their looks can be corrected.

@@ -18,29 +18,27 @@ const read_columns: List<Text> = ["Date", "Birds", "Bats", "Note"]
 const bridge_columns: List<Text> = ["bridge", "structure number"]
 
 pub fn read_sheet(text: Str, bridge: Details, today: Date) -> Sheet fails Unreadable {
-  rows = csv.rows(text, ',') catch e { fail Unreadable { why: "That isn't a CSV file: {e}" } }
-  headings = (rows.first() else []).map(name => Text(name.trim()))
+  rows = numbered_rows(text)
+  (top_number, top_cells) = rows.first() else (1, [])
+  top_row: Text = if top_number == 1 { "The first row" } else { "Row {top_number}" }
+  headings = top_cells.map(name => Text(name.trim()))
   header = headings.map(name => name.lower_ascii())
   if not ["date", "birds", "bats"].all(name => header.has(name)) {
-    fail Unreadable { why: "The first row needs columns called Date, Birds and Bats." }
+    fail Unreadable { why: "{top_row} needs columns called Date, Birds and Bats." }
   }
 
   for name in read_columns {
     if header.count(it => it == name.lower_ascii()) > 1 {
-      fail Unreadable { why: "The first row has two columns called {name}." }
+      fail Unreadable { why: "{top_row} has two columns called {name}." }
     }
   }
 
-  for index, cells in rows {
-    if index > 0 {
-      Row { number: index + 1, header, cells }.check_is_about(bridge)
-    }
-  }
+  for (number, cells) in rows[1..] { Row { number, header, cells }.check_is_about(bridge) }
 
   var found = List<NewLook>()
-  for index, cells in rows {
-    if index == 0 or cells.all(cell => cell.is_blank()) { continue }
-    found.push(Row { number: index + 1, header, cells }.to_look(today))
+  for (number, cells) in rows[1..] {
+    if cells.all(cell => cell.is_blank()) { continue }
+    found.push(Row { number, header, cells }.to_look(today))
   }
 
   if found.is_empty() { fail Unreadable { why: "That file has no looks in it." } }
@@ -52,6 +50,21 @@ pub fn read_sheet(text: Str, bridge: Details, today: Date) -> Sheet fails Unread
   })
 
   Sheet { looks, unread_columns }
+}
+
+// Leaves out blank lines, but numbers the rest as a spreadsheet does.
+fn numbered_rows(text: Str) -> List<(Int, List<Text>)> fails Unreadable {
+  var reader = csv.reader(text, ','), rows = List<(Int, List<Text>)>()
+  loop {
+    has_row = reader.next() catch e {
+      // Its line isn't its row, once a quoted cell has had a line break.
+      reason = "{e}".replace(", on line {e.line}", "")
+      fail Unreadable { why: "Row {reader.row_number}: this isn't CSV, since {reason}." }
+    }
+
+    if not has_row { return rows }
+    rows.push((reader.row_number, reader.row))
+  }
 }
 
 type Row { number: Int, header: [Text], cells: [Text] }
