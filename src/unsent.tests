@@ -1,9 +1,12 @@
 // Looks that are on a crew's device, and haven't been sent.
 import test_tabs { BrowserTab }
-import server/scenarios
+import server/scenarios { wait }
 import ./bridges { add_bridge }
+import ./history { edit_bridge }
 import ./looks { Office, continue_look, open_office }
 import ./main { play }
+import ./merges { merge_into }
+import ./options { set_date }
 import ./plans { moved_on }
 import ./report_form { bats_look, enter_bats, mill_creek, otter_run, pick, two_bridges }
 
@@ -160,5 +163,35 @@ test "Discard and Continue here show the bridge that the form then has" with tes
     enter_bats(tab)
     tab.click("Send report")
     expect office.saved_at(office.bridge_id) == [bats_look]
+  })
+}
+
+type News = signal | renamed | merged | midnight
+
+test "news that comes while a bridge is typed over doesn't put it back" with test_tabs {
+  set_time_limit(120s)
+  play(() => {
+    (office, otter_id) = two_bridges()
+    tab = office.open_form()
+    enter_bats(tab)
+    tab.set_network(:offline)
+    tab.type("Bridge", "Otter Run")
+    match each(News.all) {
+      :signal => {}
+      :renamed => edit_bridge(office.bea, office.bridge_id, it => { it.name = "Mill Race" })
+      :merged => merge_into(office.bea, office.bridge_id, add_bridge(office.bea, "Alder", "A"))
+      :midnight => set_date("2027-01-10")
+    }
+
+    wait(40s)
+    tab.set_network(:ok)
+    wait(40s)
+    expect tab.value("Bridge") == "Otter Run"
+    tab.reload()
+    continue_look(tab)
+    expect tab.value("Bridge") == ""
+    pick(tab, otter_run)
+    tab.click("Send report")
+    expect office.saved_at(otter_id) == [bats_look] and office.reports().is_empty()
   })
 }

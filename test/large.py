@@ -84,6 +84,7 @@ def check(bea):
         preview = bea.call("merges/preview", kept_id=ids[0], duplicate_id=duplicate_id)
         bea.call("merges/merge", seen=preview, reason=LONGEST_REASON)
 
+    assert bea.timed("an unsent look's bridge", "bridges/find", id=ids[MERGED])["name"] == "Creek 0"
     check_plans(bea, ids)
     crews_only = bea.timed("sightings without imports", "looks/sightings", before="", hides_imports=True)
     assert crews_only["sightings"] == []
