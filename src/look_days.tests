@@ -141,8 +141,7 @@ test "every way to begin a look gives it the right day, straight after sleep" wi
   })
 }
 
-test "a blank form shows the new day when it's opened, or within a second of waking"
-    with test_tabs {
+test "a blank form shows the new day when it's opened, or two seconds after waking" with test_tabs {
   play(() => {
     office = office_with_job()
     tab = office.open_bridge(office.ann)
@@ -150,7 +149,7 @@ test "a blank form shows the new day when it's opened, or within a second of wak
     tab.click("Report a look")
     expect tab.value("Day of the look") == "2027-01-08"
     sleep_until("2027-01-09")
-    wait(1s)
+    wait(2s)
     expect tab.value("Day of the look") == "2027-01-09"
   })
 }

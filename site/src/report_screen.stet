@@ -44,10 +44,12 @@ view ReportForm(initial: Option?) {
     entry.look.day.set(LookDay.of(@suggested_day) else return)
   })
 
+  // No timer runs while a device sleeps, and the page may hear nothing when it wakes.
   task follow_date {
-    restart on today.today
-
-    @suggested_day = today.date_now()
+    loop {
+      await sleep(2s)
+      @suggested_day = today.date_now()
+    }
   }
 
   // The first entry may come as soon as the device wakes, before the suggestion has moved on.
