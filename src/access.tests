@@ -3,18 +3,17 @@ import test_tabs
 import server/access_test { Customer }
 import server/scenarios { anonymous, wait }
 import server/two_worlds
-import ../share/weeks { date }
-import ./account { joined, signed_in }
-import ./bridges { Details, ListedBridge, add_bridge }
-import ./corrections { correcting }
-import ./jobs { NewJob }
-import ./looks { Office, open_office, reporting }
+import ./account { joined }
+import ./bridges { Details, ListedBridge }
+import ./helpers/accounts { invited, signed_in }
+import ./helpers/office { Office, open_office }
+import ./helpers/requests { add_bridge, best_option, correcting, reporting, reviewing, scheduling }
+import ./looks
 import ./main { play }
-import ./people { invited }
-import ./plans { best_option }
-import ./reviews { reviewing }
-import ./visits
 import ./merges { Preview }
+import ./people
+import ./plans
+import ./visits
 
 // This fails if a user can see or change what's another's, or use what's only for staff. It finds
 // each export by itself. The whole office works on the same bridges, so those routes are shared.
@@ -90,7 +89,6 @@ test "neither a visitor nor someone who has left can tell of a bridge, a visit, 
     (Office { bea, bridge_id, .. }, (leaver, leaver_id)) = (open_office(), invited("bo"))
     bea.send(Server.people.set_disabled(leaver_id, true))
     bea.send(reporting(bridge_id, "2026-06-04", :empty, :empty))
-    job = NewJob { title: "Paint", start: date("2027-06-04"), length: 1 }
     planning = Server.plans.save(bridge_id, Seen.of(best_option(bea, bridge_id, 2)), "Paint")
     was = Details { name: "Mill Creek", number: "B-1" }
     renamed = Details { ..was, name: "Mill Race" }
@@ -98,7 +96,7 @@ test "neither a visitor nor someone who has left can tell of a bridge, a visit, 
       :bridge => bea.post_call(Server.bridges.add(Details { name: "Otter Run", number: "B-2" }))
       :renaming => bea.post_call(Server.bridges.update(bridge_id, Edit.of(was, renamed)))
       :visit => bea.post_call(Server.visits.ask(bridge_id, 2))
-      :job => bea.post_call(Server.jobs.schedule(bridge_id, job))
+      :job => bea.post_call(scheduling(bridge_id, "2027-06-04", 1))
       :plan => bea.post_call(planning)
     })
 

@@ -1,17 +1,11 @@
 import test_tabs { css, role }
 import server/scenarios { TestClient, anonymous }
-import ./account { signed_in }
-import ./history { edit_bridge }
-import ./looks { open_office, reporting }
+import ./helpers/accounts { invited, signed_in }
+import ./helpers/office { open_office, surveyed_office }
+import ./helpers/requests { add_bridge, edit_bridge, reporting }
 import ./main { play, play_after_upgrade }
-import ./people { invited }
-import ./planner { surveyed_office }
 
 with scenarios
-
-pub fn add_bridge(office: TestClient, name: Title, number: BridgeNumber = "B-1") -> Text {
-  office.send(Server.bridges.add(Details { name, number }))
-}
 
 test "the biologist adds a bridge, but not a second with the same number" with test_tabs {
   play(() => {

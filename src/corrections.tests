@@ -4,23 +4,15 @@ import test_tabs { BrowserTab, css }
 import server/scenarios { anonymous, becomes_true, kill, start, wait }
 import ../share/calendar { Status }
 import ../share/weeks { date }
-import ./account { signed_in }
-import ./bridges { add_bridge }
-import ./jobs { NewJob }
-import ./looks { NewLook, Office, Report, open_office, rings }
+import ./helpers/accounts { invited, signed_in }
+import ./helpers/bridge_page { october_weeks, rings }
+import ./helpers/office { Office, open_office }
+import ./helpers/requests { add_bridge, correcting, merge_into, reviewing }
+import ./looks { NewLook }
 import ./main { play, play_in_zone }
-import ./merges { merge_into }
-import ./options { office_with }
-import ./people { invited }
-import ./plans { saving }
-import ./reviews { as_seen, reviewing }
 import ./visits
 
 with scenarios
-
-pub fn correcting(report: Report, day: Str) -> ExportCall<()> {
-  Server.corrections.correct(as_seen(report), date(day), "Typed up late")
-}
 
 // The call that would correct the bridge's latest report.
 fn Office.correcting(self, day: Str) -> ExportCall<()> {
@@ -34,7 +26,7 @@ fn Office.days(self) -> List<Text> {
 
 // Ann has reported both empty on October 12, 2026, and has corrected that to October 2.
 fn corrected_office() -> Office {
-  office = office_with("Mill Creek")
+  office = open_office(today: "2027-01-09")
   office.report("2026-10-12", :empty, :empty)
   office.ann.send(office.correcting("2026-10-02"))
   office
@@ -103,7 +95,7 @@ test "a late correction or review is refused after the other, even if that was p
 test "only the biologist moves a sighting that stands out of its week" {
   (birds, bats) = each((Status.occupied, Status.empty), (:unchecked, :occupied))
   play(() => {
-    office = office_with("Mill Creek")
+    office = open_office(today: "2027-01-09")
     office.report("2026-06-04", birds, bats)
     expect office.ann.send(office.correcting(each("2026-06-03", "2026-06-11"))) fails e
       and e.message
@@ -117,7 +109,7 @@ test "only the biologist moves a sighting that stands out of its week" {
 
 test "a crew can move a sighting that's been dismissed, and it stays dismissed" {
   play(() => {
-    office = office_with("Mill Creek")
+    office = open_office(today: "2027-01-09")
     office.report("2026-06-04", :occupied, :empty)
     office.bea.send(reviewing(office.reports()[0], birds: :dismiss))
     office.ann.send(office.correcting("2026-08-04"))
@@ -165,16 +157,13 @@ fn correct_by_form(tab: BrowserTab, shown_day: Str, day: Str, reason: Str = "Typ
   tab.click("Save correction")
 }
 
-// How the wheel shows October 1 to 7, and 8 to 14.
-fn october_weeks(tab: BrowserTab) -> List<Text> { [39, 40].map(week => rings(tab, week)[0]) }
-
 test "a crew corrects its look's day, and the biologist corrects it again" with test_tabs {
   play(() => {
-    office = office_with("Mill Creek")
+    office = open_office(today: "2027-01-09")
     office.report("2026-10-12", :empty, :empty)
     tab = office.open_bridge(office.ann)
     correct_by_form(tab, "Oct 12, 2026", "2026-10-02")
-    expect october_weeks(tab) == ["empty", "unchecked"]
+    expect october_weeks(tab) == ["empty", "unchecked", "unchecked"]
 
     kill()
     start([])
@@ -182,7 +171,7 @@ test "a crew corrects its look's day, and the biologist corrects it again" with 
     desk = office.open_bridge(office.bea)
     expect desk.texts(css("tbody tr")) == ["Oct 2, 2026 Empty Empty ann Correct day Review"]
     correct_by_form(desk, "Oct 2, 2026", "2025-10-03", reason: "Last year's notebook")
-    expect october_weeks(desk) == ["empty", "unchecked"]
+    expect october_weeks(desk) == ["empty", "unchecked", "unchecked"]
     expect desk.texts(css(".years > span:not(:empty)")) == ["2025"]
 
     other = office.open_bridge(signed_in("admin"))
@@ -243,27 +232,26 @@ test "a correction whose reply is lost is saved once" with test_tabs {
 
 test "a sighting keeps its week occupied until it's the biologist who moves it" with test_tabs {
   play(() => {
-    office = office_with("Mill Creek")
+    office = open_office(today: "2027-01-09")
     office.report("2025-10-02", :empty, :empty)
     office.report("2026-10-02", :empty, :occupied)
     tab = office.open_bridge(office.ann)
     correct_by_form(tab, "Oct 2, 2026", "2026-10-09")
     expect tab.has_text(css("dialog"), "This sighting keeps work out of Oct 1 – Oct 7")
     expect tab.has_text(css("dialog"), "Ask her to correct it.")
-    expect october_weeks(tab) == ["occupied", "unchecked"]
+    expect october_weeks(tab) == ["occupied", "unchecked", "unchecked"]
 
     desk = office.open_bridge(office.bea)
     correct_by_form(desk, "Oct 2, 2026", "2026-10-09")
-    expect october_weeks(desk) == ["empty", "occupied"]
+    expect october_weeks(desk) == ["empty", "occupied", "unchecked"]
   })
 }
 
 test "a job has a conflict while a correction leaves one of its weeks unchecked" with test_tabs {
   play(() => {
-    office = office_with("Mill Creek")
+    office = open_office(today: "2027-01-09")
     office.report_empty("2026-10-02", 2)
-    job = NewJob { title: "Paint", start: date("2027-10-01"), length: 2 }
-    office.bea.send(Server.jobs.schedule(office.bridge_id, job))
+    office.schedule("2027-10-01", 2)
     tab = office.open_bridge(office.ann)
     correct_by_form(tab, "Oct 9, 2026", "2026-10-16")
     expect tab.texts(css(".jobs li")) == [
@@ -276,9 +264,9 @@ test "a job has a conflict while a correction leaves one of its weeks unchecked"
 
 test "a correction can make a plan ready, and answer its visit" with test_tabs {
   play(() => {
-    office = office_with("Mill Creek")
+    office = open_office(today: "2027-01-09")
     for day in ["2025-10-02", "2026-10-30"] { office.report(day, :empty, :empty) }
-    office.bea.send(saving(office, "Repaint", 2, from: "2028-10-01"))
+    office.bea.send(office.saving("Repaint", 2, from: "2028-10-01"))
     expect office.ann.send(Server.visits.list()).map(it => it.week) == [40]
 
     tab = office.open_bridge(office.ann)
@@ -292,7 +280,7 @@ test "a correction can make a plan ready, and answer its visit" with test_tabs {
 test "a merged duplicate's look is corrected at the kept bridge, and what's withdrawn stays so"
     with test_tabs {
   play(() => {
-    office = office_with("Mill Creek")
+    office = open_office(today: "2027-01-09")
     office.report("2026-02-10", :empty, :empty)
     office.ann.send(reviewing(office.reports()[0], bats: :withdraw))
     kept_id = add_bridge(office.bea, "Mill Race", "B-2")
@@ -309,7 +297,7 @@ test "a merged duplicate's look is corrected at the kept bridge, and what's with
 
 test "not even the biologist corrects a look that an import added" with test_tabs {
   play(() => {
-    office = office_with("Mill Creek")
+    office = open_office(today: "2027-01-09")
     row = NewLook { day: date("2019-11-05"), birds: :empty, bats: :empty }
     _ = office.bea.send(Server.looks.add_past(office.bridge_id, [row]))
     expect office.open_bridge(office.bea).texts(css("tbody tr"))
@@ -323,7 +311,7 @@ test "not even the biologist corrects a look that an import added" with test_tab
 test "a report's history has its corrections and reviews in order, under Sightings too"
     with test_tabs {
   play(() => {
-    office = office_with("Mill Creek")
+    office = open_office(today: "2027-01-09")
     office.report("2026-06-04", :occupied, :empty)
     office.ann.send(office.correcting("2026-06-05"))
     tab = invited("cy").0.open_tab(each("/sightings", "/bridges/{office.bridge_id}"))

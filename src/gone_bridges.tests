@@ -2,13 +2,13 @@
 import calls { Seen }
 import test_tabs { BrowserTab, css }
 import server/scenarios { wait }
-import ./account { signed_in }
-import ./bridges { ListedBridge, add_bridge }
-import ./looks { continue_look, rings }
+import ./bridges { ListedBridge }
+import ./helpers/accounts { signed_in }
+import ./helpers/bridge_page { rings }
+import ./helpers/office { mill_creek, moved_on, otter_run, two_bridges }
+import ./helpers/report_form { continue_look, pick }
+import ./helpers/requests { add_bridge, merge_into }
 import ./main { play }
-import ./merges { merge_into }
-import ./plans { moved_on }
-import ./report_form { mill_creek, otter_run, pick, two_bridges }
 
 with scenarios
 

@@ -1,19 +1,11 @@
-import calls { Edit }
 import test_tabs { css }
-import server/scenarios { TestClient, kill, start, wait }
-import ./account { signed_in }
-import ./bridges { add_bridge }
-import ./looks { open_office }
+import server/scenarios { kill, start, wait }
+import ./helpers/accounts { signed_in }
+import ./helpers/office { open_office }
+import ./helpers/requests { add_bridge, edit_bridge }
 import ./main { play }
 
 with scenarios
-
-pub fn edit_bridge(person: TestClient, id: Str, make_edit: fn(edit Details)) {
-  was = person.send(Server.bridges.details(id))
-  var edited = copy was
-  make_edit(edit edited)
-  _ = person.send(Server.bridges.update(id, Edit.of(was, edited)))
-}
 
 test "field staff see who renumbered a bridge and when, also after a restart" with test_tabs {
   play(() => {

@@ -1,16 +1,14 @@
 import calls { ExportCall }
 import tasks
-import test_tabs { BrowserTab, css }
+import test_tabs { css }
 import server/scenarios { wait }
 import ../share/weeks { date }
-import ./account { signed_in }
-import ./bridges { add_bridge }
-import ./jobs { NewJob }
-import ./looks { NewLook, Office, PastLooks, open_office, reporting, rings }
+import ./helpers/accounts { invited, signed_in }
+import ./helpers/bridge_page { october_weeks }
+import ./helpers/office { Office, open_office }
+import ./helpers/requests { add_bridge, merge_into, reporting, reviewing, undoing }
+import ./looks { NewLook, PastLooks }
 import ./main { play }
-import ./merges { merge_into }
-import ./people { invited }
-import ./reviews { reviewing }
 
 with scenarios
 
@@ -33,19 +31,11 @@ fn imported_office() -> Office {
   office
 }
 
-pub fn undoing(bridge_id: Str, listed: ListedImport, dismisses_sightings: Bool) -> ExportCall<()> {
-  seen = Seen.of(listed.remainder)
-  Server.imports.undo(bridge_id, listed.id, seen, dismisses_sightings, "The wrong file")
-}
-
 // The call that would undo the latest import.
 fn Office.undoing_last(self, dismisses_sightings: Bool) -> ExportCall<()> {
   listed = @bea.send(Server.imports.at_bridge(@bridge_id))
   undoing(@bridge_id, listed.last() else panic("no import"), dismisses_sightings)
 }
-
-// How the wheel shows October 1 to 7, 8 to 14 and 15 to 21.
-fn october_weeks(tab: BrowserTab) -> List<Text> { [39, 40, 41].map(week => rings(tab, week)[0]) }
 
 test "a bridge lists the imports that added looks, and those of a merged duplicate" with test_tabs {
   play(() => {
@@ -70,8 +60,7 @@ test "an undo withdraws an import's empties, and its sightings only if the box i
     with test_tabs {
   play(() => {
     office = imported_office()
-    job = NewJob { title: "Paint", start: date("2027-10-01"), length: 2 }
-    office.bea.send(Server.jobs.schedule(office.bridge_id, job))
+    office.schedule("2027-10-01", 2)
     tab = office.open_bridge(office.bea)
     tab.click(undo_button)
     expect tab.is_visible("This withdraws 3 findings of “empty”.")
@@ -151,8 +140,7 @@ test "a late undo doesn't take back a restoration, but a new one can" {
 test "a file comes in again after it's undone, but only once" with test_tabs {
   play(() => {
     office = imported_office()
-    job = NewJob { title: "Paint", start: date("2027-10-01"), length: 2 }
-    office.bea.send(Server.jobs.schedule(office.bridge_id, job))
+    office.schedule("2027-10-01", 2)
     for dismisses_sightings in [false, true] {
       office.bea.send(office.undoing_last(dismisses_sightings))
     }

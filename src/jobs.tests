@@ -1,23 +1,14 @@
-import calls { ExportCall }
 import tasks
 import test_tabs { css }
 import server/scenarios { becomes_true, wait }
-import ../share/weeks { date }
-import ./account { signed_in }
-import ./bridges { add_bridge }
-import ./looks { Office, open_office, reporting, wait_until_late }
+import ./helpers/accounts { signed_in }
+import ./helpers/bridge_page { marked_weeks }
+import ./helpers/clock { wait_until_late }
+import ./helpers/office { open_office, surveyed_office }
+import ./helpers/requests { add_bridge, reporting, reviewing, scheduling }
 import ./main { play }
-import ./options { marked_weeks }
-import ./planner { surveyed_office }
-import ./reviews { reviewing }
 
 with scenarios
-
-fn Office.scheduling(self, start: Str, length: Length) -> ExportCall<()> {
-  Server.jobs.schedule(@bridge_id, NewJob { title: "Paint", start: date(start), length })
-}
-
-fn Office.jobs(self) -> List<ListedJob> { @ann.send(Server.jobs.unfinished(none)) }
 
 test "the biologist schedules a job across the new year, and cancels it" with test_tabs {
   play(() => {
@@ -49,13 +40,13 @@ test "a bridge's wheel marks its own jobs, whatever length is being planned" wit
   play(() => {
     office = surveyed_office()
     otter = add_bridge(office.bea, "Otter Run", "B-2")
-    office.bea.send(office.scheduling("2027-12-17", 3))
+    office.schedule("2027-12-17", 3)
     expect office.ann.open_tab("/bridges/{otter}").count(css(".job-arc, .job-key")) == 0
 
     tab = office.open_bridge(office.ann)
     tab.type("Job length in weeks", each("4", ""))
     expect marked_weeks(tab, ".job-arc") == (50, 0) and tab.is_visible("Scheduled job")
-    office.bea.send(office.scheduling("2028-01-22", 1))
+    office.schedule("2028-01-22", 1)
     expect becomes_true(5s, () => tab.count(css(".job-arc")) == 2)
     office.bea.send(Server.jobs.cancel(office.jobs()[0].id))
     expect becomes_true(5s, () => tab.count(css(".job-arc")) == 1)
@@ -73,11 +64,11 @@ test "a job is refused in an occupied or unchecked week, or on a day that won't 
       ("9999-12-24", 2, "Check the year."),
       ("2028-01-25", 2, "Start on the first day of one of the calendar's weeks."),
     ] {
-      expect office.bea.send(office.scheduling(start, length)) fails e and e.message == why
+      expect office.schedule(start, length) fails e and e.message == why
     }
 
     expect office.jobs().is_empty()
-    office.bea.send(office.scheduling("2027-12-10", 5))
+    office.schedule("2027-12-10", 5)
   })
 }
 
@@ -93,16 +84,16 @@ test "a sighting on February 29 or December 31 stops a job in its own week, and 
       ("2029-02-26", "Feb 26 – Mar 4"),
       ("2027-12-24", "Dec 24 – Dec 31"),
     ] {
-      expect office.bea.send(office.scheduling(start, 1)) fails e
+      expect office.schedule(start, 1) fails e
         and e.message == "{week} is occupied, so the job doesn't fit."
     }
 
     // These would begin a week if the year's days were simply counted in sevens.
     for start in ["2028-03-04", "2027-12-31", "2028-12-30"] {
-      expect office.bea.send(office.scheduling(start, 1)) fails e and e.field == "start"
+      expect office.schedule(start, 1) fails e and e.field == "start"
     }
 
-    for start in ["2028-01-01", "2028-03-05"] { office.bea.send(office.scheduling(start, 1)) }
+    for start in ["2028-01-01", "2028-03-05"] { office.schedule(start, 1) }
     expect office.jobs().map(job => job.start.label(job.length))
       == ["Jan 1 – Jan 7, 2028", "Mar 5 – Mar 11, 2028"]
   })
@@ -111,9 +102,10 @@ test "a sighting on February 29 or December 31 stops a job in its own week, and 
 test "only the biologist schedules or cancels a job" with test_tabs {
   play(() => {
     office = surveyed_office()
-    office.bea.send(office.scheduling("2027-12-10", 2))
+    office.schedule("2027-12-10", 2)
     for person in [copy office.ann, signed_in("admin")] {
-      expect person.send(office.scheduling("2028-01-22", 2)) fails e and e.kind is :forbidden
+      expect person.send(scheduling(office.bridge_id, "2028-01-22", 2)) fails e
+        and e.kind is :forbidden
       expect person.send(Server.jobs.cancel(office.jobs()[0].id)) fails e and e.kind is :forbidden
     }
 
@@ -158,7 +150,7 @@ test "a start that passes while the form is open is refused, and not swapped for
 test "a later sighting or withdrawal flags a job, until it's reviewed" with test_tabs {
   play(() => {
     office = surveyed_office()
-    office.bea.send(office.scheduling("2027-12-17", 3))
+    office.schedule("2027-12-17", 3)
     tab = office.ann.open_tab("/")
     office.report("2027-01-08", :occupied, :empty)
     expect office.jobs()[0].clashes.is_empty()
@@ -182,7 +174,7 @@ test "a job that's under way shows a conflict too, but only for its own bridge" 
   play(() => {
     office = open_office()
     office.report_empty("2026-03-05", 2)
-    office.bea.send(office.scheduling("2027-03-05", 2))
+    office.schedule("2027-03-05", 2)
     wait(96h)
     otter = add_bridge(office.bea, "Otter Run", "B-2")
     office.ann.send(reporting(otter, "2027-03-05", :occupied, :occupied))
@@ -199,7 +191,7 @@ test "a job that races a sighting is either refused or flagged" {
     office.report_empty("2026-12-10", 1)
     simulate(only: [], () => {
       replies = tasks.map_index(2, i => match i {
-        0 => office.bea.post_call(office.scheduling("2027-12-10", 1))
+        0 => office.bea.post_call(scheduling(office.bridge_id, "2027-12-10", 1))
         else => office.ann.post_call(reporting(office.bridge_id, "2026-12-11", :occupied, :empty))
       })
 
@@ -215,8 +207,8 @@ test "a job is under way from its first day, and is listed through its last" wit
   play(() => {
     office = open_office()
     office.report_empty("2026-03-05", 2)
-    office.bea.send(office.scheduling("2027-03-12", 1))
-    office.bea.send(office.scheduling("2027-03-05", 2))
+    office.schedule("2027-03-12", 1)
+    office.schedule("2027-03-05", 2)
     wait(96h)
     tab = office.ann.open_tab("/jobs")
     expect tab.texts(css(".jobs .badge")) == ["Under way", "Clear"]

@@ -3,11 +3,11 @@ import test_tabs { BrowserTab, css, role }
 import time
 import server/scenarios { wait }
 import ../share/weeks { date }
-import ./jobs { NewJob }
-import ./looks { Office, continue_look, open_office, rings }
+import ./helpers/bridge_page { choose_sheet, rings }
+import ./helpers/clock { set_date }
+import ./helpers/office { Office, open_office }
+import ./helpers/report_form { continue_look }
 import ./main { play }
-import ./options { set_date }
-import ./spreadsheets { choose }
 
 with scenarios
 
@@ -16,11 +16,9 @@ fn sleep_until(day: Str) { set_date(day) }
 
 // It's January 7, and Mill Creek has a clear job for January 8 to 14 next year.
 fn office_with_job() -> Office {
-  set_date("2027-01-07")
-  office = open_office()
+  office = open_office(today: "2027-01-07")
   office.report("2025-01-09", :empty, :empty)
-  job = NewJob { title: "Paint", start: date("2028-01-08"), length: 1 }
-  office.bea.send(Server.jobs.schedule(office.bridge_id, job))
+  office.schedule("2028-01-08", 1)
   office
 }
 
@@ -184,7 +182,7 @@ test "a sheet may have a look of the day that the device woke on" with test_tabs
     office = office_with_job()
     tab = office.open_bridge(office.bea)
     sleep_until("2027-01-09")
-    choose(tab, "Date,Birds,Bats\n2027-01-09,empty,occupied")
+    choose_sheet(tab, "Date,Birds,Bats\n2027-01-09,empty,occupied")
     tab.click("Import")
     expect office.last_day() == "2027-01-09"
   })

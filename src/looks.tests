@@ -1,54 +1,15 @@
-import calls { ExportCall }
 import test_tabs { BrowserTab, css, open_blank_tab, role }
-import server/scenarios { TestClient, anonymous, becomes_true, kill, start, wait }
+import server/scenarios { anonymous, becomes_true, kill, start, wait }
 import ../share/weeks { date }
-import ./account { sign_in_by_form }
-import ./bridges { add_bridge }
+import ./helpers/accounts { sign_in_by_form }
+import ./helpers/bridge_page { rings }
+import ./helpers/clock { wait_until_late }
+import ./helpers/office { Office, open_office }
+import ./helpers/report_form { continue_look }
+import ./helpers/requests { add_bridge, reporting }
 import ./main { play, play_in_zone }
-import ./people { invited }
 
 with scenarios
-
-// Bea is the biologist, Ann is field staff, and the bridge is Mill Creek.
-pub type Office { pub bea: TestClient, pub ann: TestClient, pub bridge_id: Text }
-
-pub fn open_office() -> Office {
-  ((bea, _), (ann, _)) = (invited("bea", :biologist), invited("ann"))
-  Office { bridge_id: add_bridge(bea, "Mill Creek"), bea, ann }
-}
-
-pub fn reporting(bridge_id: Str, day: Str, birds: Status, bats: Status) -> ExportCall<()> {
-  Server.looks.report(bridge_id, NewLook { day: date(day), birds, bats })
-}
-
-pub fn Office.report(self, day: Str, birds: Status, bats: Status) {
-  @ann.send(reporting(@bridge_id, day, birds, bats))
-}
-
-// Reports both animals absent in `count` weeks in a row.
-pub fn Office.report_empty(self, from: Str, count: Int) {
-  for i in 0..count {
-    @report("{date(from).plus_days(7 * i) else never}", :empty, :empty)
-  }
-}
-
-pub fn Office.open_bridge(self, person: TestClient) -> BrowserTab {
-  person.open_tab("/bridges/{@bridge_id}")
-}
-
-pub fn Office.reports(self) -> List<Report> { @bea.send(Server.looks.at_bridge(@bridge_id)) }
-
-pub fn Office.saved_at(self, bridge_id: Str) -> List<Text> {
-  @bea.send(Server.looks.at_bridge(bridge_id))
-    .map(it => "{it.day} birds {it.found.birds.name}, bats {it.found.bats.name}: {it.note}")
-}
-
-pub fn Office.open_form(self) -> BrowserTab { @ann.open_tab("/report/{@bridge_id}") }
-
-// A look from another day waits for this, so that it isn't mistaken for a blank form.
-pub fn continue_look(tab: BrowserTab) {
-  if tab.is_visible("Continue here") { tab.click("Continue here") }
-}
 
 fn Office.filled_form(self) -> BrowserTab {
   tab = @ann.open_tab("/report/{@bridge_id}")
@@ -172,9 +133,6 @@ test "the form suggests the day that it is where the crew is" with test_tabs {
   })
 }
 
-// Lets time pass until two minutes before the first midnight.
-pub fn wait_until_late() { wait(14h + 58m) }
-
 test "a look that can't be sent until after midnight keeps its day" with test_tabs {
   play(() => {
     office = open_office()
@@ -255,14 +213,6 @@ test "what a crew entered is saved, once, whatever happens before it can be sent
 }
 
 // ## The wheel
-
-// Returns how each of the wheel's rings shows a week, from the outside in.
-pub fn rings(tab: BrowserTab, week: Int) -> List<Text> {
-  ["both", "birds", "bats"].map(ring => {
-    classes = tab.attribute(css("#week-{week} .{ring}"), "class") else ""
-    Status.all.filter(status => classes.contains("is-{status.name}")).map(it => it.name).join("")
-  })
-}
 
 test "the wheel pools the years, and shows each animal in its own ring" with test_tabs {
   play(() => {

@@ -1,30 +1,20 @@
-import calls { ExportCall }
 import tasks
 import test_tabs { BrowserTab, css, role }
 import extra/data_table { Query }
-import server/scenarios { TestClient, becomes_true, kill, start, wait }
-import ./account { signed_in }
-import ./history { edit_bridge }
-import ./reviews { reviewing }
+import server/scenarios { becomes_true, kill, start, wait }
 import ../share/weeks { date }
-import ./bridges { add_bridge }
-import ./jobs { NewJob }
-import ./looks { Office, open_office, reporting, rings }
+import ./helpers/accounts { invited, signed_in }
+import ./helpers/bridge_page { rings }
+import ./helpers/office { Office, open_office }
+import ./helpers/requests {
+  add_bridge, edit_bridge, merge_into, merging, reporting, reviewing, scheduling,
+}
+import ./looks
 import ./main { play, play_after_upgrade }
-import ./people { invited }
 import ./visits
+import ./jobs
 
 with scenarios
-
-// The call that `reader` would send, having seen the preview.
-pub fn merging(reader: TestClient, duplicate_id: Str, kept_id: Str) -> ExportCall<()> {
-  shown = reader.send(Server.merges.preview(kept_id, duplicate_id))
-  Server.merges.merge(Seen.of(shown), "Listed twice")
-}
-
-pub fn merge_into(biologist: TestClient, duplicate_id: Str, kept_id: Str) {
-  biologist.send(merging(biologist, duplicate_id, kept_id))
-}
 
 // Returns the ids of 041-0227, which has bats from June 4, and of 41-0227, which has a job then.
 fn Office.list_twice(self) -> (Text, Text) {
@@ -35,8 +25,7 @@ fn Office.list_twice(self) -> (Text, Text) {
   @ann.send(reporting(second, "2026-06-05", :empty, :empty))
   @ann.send(reporting(second, "2026-06-12", :empty, :empty))
   @ann.send(reporting(second, "2026-06-19", :unchecked, :empty))
-  job = NewJob { title: "Paint", start: date("2027-06-04"), length: 1 }
-  @bea.send(Server.jobs.schedule(second, job))
+  @bea.send(scheduling(second, "2027-06-04", 1))
   (first, second)
 }
 
@@ -265,8 +254,7 @@ test "an old screen's plans go to the kept bridge, but it can't edit, remove or 
     expect edit_bridge(office.bea, second, details => { details.name = "Back" }) fails e
       and e.message == "That bridge has been merged into another."
 
-    job = NewJob { title: "Paint", start: date("2027-06-04"), length: 1 }
-    expect office.bea.send(Server.jobs.schedule(second, job)) fails e
+    expect office.bea.send(scheduling(second, "2027-06-04", 1)) fails e
       and e.message == "Jun 4 – Jun 10 is occupied, so the job doesn't fit."
     office.bea.send(Server.visits.ask(second, 39))
     expect office.ann.send(Server.visits.asked_weeks(first)) == [39]

@@ -1,35 +1,11 @@
 // The survey options are worked out on the page, from a bridge's reports.
-import math
 import test_tabs { BrowserTab, css }
-import server/scenarios { TestClient, becomes_true, checkpoint, move_clock, wait }
-import ../share/surveys { otter_run_looks }
-import ../share/weeks { date }
-import ./bridges { add_bridge }
-import ./looks { Office, open_office }
+import server/scenarios { TestClient, becomes_true, move_clock, wait }
+import ./helpers/bridge_page { marked_weeks }
+import ./helpers/office { Office, open_office, otter_office }
 import ./main { play, play_in_zone }
-import ./people { invited }
-import ./records
 
 with scenarios
-
-// Makes it noon on that day.
-pub fn set_date(day: Str) {
-  move_clock(Duration.from_ms((date(day).start_of_day() + 12h).ms() - checkpoint().at))
-}
-
-// It's January 9, 2027, and the office has one bridge, which nobody has looked under.
-pub fn office_with(name: records.Title) -> Office {
-  set_date("2027-01-09")
-  ((bea, _), (ann, _)) = (invited("bea", :biologist), invited("ann"))
-  Office { bridge_id: add_bridge(bea, name), bea, ann }
-}
-
-// October 1 to November 4 is empty, but for the weeks of October 8 and 22.
-pub fn otter_office() -> Office {
-  office = office_with("Otter Run")
-  for (day, birds, bats) in otter_run_looks { office.report(day, birds, bats) }
-  office
-}
 
 fn shown(tab: BrowserTab) -> List<Text> { tab.texts(css(".options strong")) }
 
@@ -37,7 +13,7 @@ fn first_visits(tab: BrowserTab) -> List<Text> { tab.texts(css(".options li:firs
 
 test "anyone sees the survey that a bridge with no looks needs, within the dates" with test_tabs {
   play(() => {
-    office = office_with("New Culvert")
+    office = open_office("New Culvert", today: "2027-01-09")
     tab = office.open_bridge(office.ann)
     expect tab.value("Start from") == "2027-01-09" and tab.value("Finish by") == ""
     expect shown(tab) == ["Jan 8 – Feb 4, 2028", "Feb 5 – Mar 4, 2028", "Mar 5 – Apr 1, 2028"]
@@ -114,7 +90,7 @@ fn plan_for_2031(office: Office, person: TestClient) -> BrowserTab {
 test "the biologist schedules the dates that need no survey, beyond a window's two years"
     with test_tabs {
   play(() => {
-    office = office_with("Mill Creek")
+    office = open_office(today: "2027-01-09")
     office.report_empty("2025-03-12", 3)
     expect not plan_for_2031(office, office.ann).is_visible("Schedule these dates")
 
@@ -133,7 +109,7 @@ test "the biologist schedules the dates that need no survey, beyond a window's t
 test "dates that stop fitting while their form is open are refused, and not swapped for the next"
     with test_tabs {
   play(() => {
-    office = office_with("Mill Creek")
+    office = open_office(today: "2027-01-09")
     office.report_empty("2025-03-12", 4)
     tab = plan_for_2031(office, office.bea)
     tab.click("Schedule these dates")
@@ -148,7 +124,7 @@ test "dates that stop fitting while their form is open are refused, and not swap
 
 test "an open page follows the office's date, and not the device's" with test_tabs {
   play_in_zone("CST6", () => {
-    office = office_with("New Culvert")
+    office = open_office("New Culvert", today: "2027-01-09")
     move_clock(24h * 5 + 17h + 59m)
     tab = office.open_bridge(office.ann)
     expect tab.value("Start from") == "2027-01-14" and shown(tab)[0] == "Jan 8 – Feb 4, 2028"
@@ -171,15 +147,4 @@ test "picking an option marks its weeks on the wheel, for as long as it's an opt
     office.report("2026-01-20", :occupied, :empty)
     expect becomes_true(5s, () => tab.count(css(".option-arc")) == 0)
   })
-}
-
-// Reads the weeks in which a mark begins and ends, from the points of its path.
-pub fn marked_weeks(tab: BrowserTab, mark: Str) -> (Int, Int) {
-  path = (tab.attribute(css(mark), "d") else never).replace("M", " ").replace("A", " ")
-  numbers = path.split(' ').list().filter_map(it => it.to_float())
-  (week_at(numbers[0], numbers[1]), week_at(numbers[numbers.size - 2], numbers[numbers.size - 1]))
-}
-
-fn week_at(x: F64, y: F64) -> Int {
-  ((x.atan2(-y) / math.tau * 52.0).floor().to_int() else never).floor_mod(52)
 }

@@ -1,22 +1,10 @@
 // The planner works on the page, from a bridge's reports.
 import test_tabs { css }
 import server/scenarios { becomes_true }
-import ./looks { Office, open_office }
+import ./helpers/office { open_office, surveyed_office }
 import ./main { play }
 
 with scenarios
-
-// Dec 10 to Jan 14 is empty, and so is Jan 22 to Feb 4. The week between was only checked for
-// birds. Bats were seen in the week of Feb 5, and nobody has looked in the week of Dec 3.
-pub fn surveyed_office() -> Office {
-  office = open_office()
-  office.report_empty("2025-12-10", 3)
-  office.report_empty("2026-01-01", 2)
-  office.report("2026-01-15", :empty, :unchecked)
-  office.report_empty("2026-01-22", 3)
-  office.report("2023-02-11", :empty, :occupied)
-  office
-}
 
 test "the biologist sees the windows that fit a job, across the new year" with test_tabs {
   play(() => {

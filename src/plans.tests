@@ -1,72 +1,20 @@
 import calls { ExportCall }
 import tasks
 import test_tabs { BrowserTab, css }
-import server/scenarios { TestClient, becomes_true, kill, move_clock, start, wait }
-import ../share/calendar { Observation, fold }
-import ../share/surveys { Dates }
+import server/scenarios { becomes_true, kill, move_clock, start, wait }
 import ../share/weeks { date, week_label }
-import ./account { signed_in }
-import ./bridges { ListedBridge, add_bridge }
-import ./imports { undoing }
-import ./looks { NewLook, Office, reporting }
+import ./bridges { ListedBridge }
+import ./helpers/accounts { invited, signed_in }
+import ./helpers/office { Office, moved_on, open_office, otter_office, repaint_office }
+import ./helpers/requests { add_bridge, best_option, merge_into, reporting, reviewing, undoing }
+import ./imports
+import ./looks { NewLook }
 import ./main { play }
-import ./merges { merge_into }
-import ./people { invited }
-import ./reviews { reviewing }
-import ./options { office_with, otter_office, set_date }
 import ./visits
 
 with scenarios
 
-// The option that the page would show first.
-pub fn best_option(
-  reader: TestClient,
-  bridge_id: Str,
-  job: Length,
-  from: Str = "2027-01-01",
-) -> SurveyOption {
-  reports = reader.send(Server.looks.at_bridge(bridge_id))
-  calendar = fold(reports.map(it => Observation { day: it.day, findings: it.counted }))
-  copy surveys.options(
-    calendar,
-    job,
-    Dates { start_from: date(from) },
-    reader.send(Server.plans.today()),
-  )[0]
-}
-
-// The call that would save that option.
-pub fn saving(
-  office: Office,
-  title: Title,
-  job: Length,
-  from: Str = "2027-01-01",
-) -> ExportCall<()> {
-  Server.plans.save(
-    office.bridge_id,
-    Seen.of(best_option(office.bea, office.bridge_id, job, from: from)),
-    title,
-  )
-}
-
-// Otter Run has a plan for October 1 to November 4, 2028.
-pub fn repaint_office() -> Office {
-  office = otter_office()
-  office.bea.send(saving(office, "Repaint", 5))
-  office
-}
-
-// Moves on to that day, by when everyone has to sign in again.
-pub fn moved_on(office: Office, day: Str) -> Office {
-  set_date(day)
-  Office { bea: signed_in("bea"), ann: signed_in("ann"), bridge_id: office.bridge_id }
-}
-
-fn Office.plans(self) -> List<ListedPlan> { @ann.send(Server.plans.list(none)) }
-
-fn Office.scheduling(self) -> ExportCall<()> { Server.plans.schedule(@plans()[0].id) }
-
-fn Office.jobs(self) -> List<jobs.ListedJob> { @ann.send(Server.jobs.unfinished(none)) }
+fn Office.scheduling_plan(self) -> ExportCall<()> { Server.plans.schedule(@plans()[0].id) }
 
 // The weeks that Visits has.
 fn Office.wanted(self) -> List<Text> {
@@ -80,7 +28,7 @@ test "only the biologist saves or cancels a plan" {
     office = repaint_office()
     [plan] = office.plans() else never
     for person in [copy office.ann, signed_in("admin")] {
-      expect person.send(saving(office, "Repaint", 5)) fails e and e.kind is :forbidden
+      expect person.send(office.saving("Repaint", 5)) fails e and e.kind is :forbidden
       expect person.send(Server.plans.cancel(plan.id)) fails e and e.kind is :forbidden
     }
 
@@ -101,7 +49,7 @@ test "an option isn't saved once it or its visits have changed" {
     var office = otter_office()
 
     // This job is for 2029, so a visit that's missed in 2027 only moves on by a year.
-    from_old_screen = saving(office, "Repaint", 5, from: "2028-10-02")
+    from_old_screen = office.saving("Repaint", 5, from: "2028-10-02")
     match change {
       :sighting => office.report("2019-10-18", :occupied, :unchecked)
       :week_checked => office.report("2026-10-22", :empty, :empty)
@@ -134,9 +82,9 @@ test "plans may overlap, and are listed soonest first, each at its own bridge" {
   play(() => {
     office = repaint_office()
     mill = Office { ..office, bridge_id: add_bridge(office.bea, "Mill Creek", "B-2") }
-    office.bea.send(saving(mill, "Deck", 2, from: "2028-10-08"))
-    office.bea.send(saving(office, "Seal joints", 3, from: "2028-10-15"))
-    office.bea.send(saving(mill, "Rails", 2))
+    office.bea.send(mill.saving("Deck", 2, from: "2028-10-08"))
+    office.bea.send(office.saving("Seal joints", 3, from: "2028-10-15"))
+    office.bea.send(mill.saving("Rails", 2))
     expect office.plans().map(it => it.title) == ["Rails", "Repaint", "Deck", "Seal joints"]
     expect office.ann.send(Server.plans.list(mill.bridge_id)).map(it => it.title)
       == ["Rails", "Deck"]
@@ -145,8 +93,8 @@ test "plans may overlap, and are listed soonest first, each at its own bridge" {
 
 test "a plan keeps its bridge on the list, and goes with it in a merge" {
   play(() => {
-    office = office_with("New Culvert")
-    office.bea.send(saving(office, "Reline", 4))
+    office = open_office("New Culvert", today: "2027-01-09")
+    office.bea.send(office.saving("Reline", 4))
     [before] = office.plans() else never
     removing = Server.bridges.remove(Seen.of(copy office.bea.send(Server.bridges.suggest(""))[0]))
     expect office.bea.send(removing) fails e
@@ -257,7 +205,7 @@ test "a plan that nobody visits is late at midnight, until a look comes in, and 
     office = moved_on(office, "2028-10-02")
     expect standing(office.open_bridge(office.bea)) == ["Its first day has passed.", "Missed"]
     expect office.shows_flag()
-    expect office.bea.send(office.scheduling()) fails e
+    expect office.bea.send(office.scheduling_plan()) fails e
       and e.message == "That plan is Missed, and only a Ready one can be scheduled."
   })
 }
@@ -265,7 +213,7 @@ test "a plan that nobody visits is late at midnight, until a look comes in, and 
 test "an imported sighting blocks a plan, until the import is undone" with test_tabs {
   play(() => {
     office = repaint_office()
-    from_old_screen = saving(office, "Repaint", 5)
+    from_old_screen = office.saving("Repaint", 5)
     nest = NewLook { day: date("2019-10-18"), birds: :occupied, bats: :unchecked }
     _ = office.bea.send(Server.looks.add_past(office.bridge_id, [nest]))
     tab = office.ann.open_tab("/")
@@ -273,7 +221,7 @@ test "an imported sighting blocks a plan, until the import is undone" with test_
     expect standing(tab) == ["Oct 15 – Oct 21 is occupied.", "Blocked"] and office.shows_flag()
     expect office.wanted().is_empty()
     expect office.bea.send(from_old_screen) fails e and e.kind is :invalid
-    expect office.bea.send(office.scheduling()) fails e and e.kind is :invalid
+    expect office.bea.send(office.scheduling_plan()) fails e and e.kind is :invalid
 
     sightings = office.ann.open_tab("/sightings")
     expect sightings.count(css("main li")) == 2
@@ -300,7 +248,7 @@ test "a plan is surveyed, and becomes one job" with test_tabs {
   set_time_limit(120s)
   play(() => {
     var office = repaint_office()
-    expect office.bea.send(office.scheduling()) fails e
+    expect office.bea.send(office.scheduling_plan()) fails e
       and e.message == "That plan is Surveying, and only a Ready one can be scheduled."
 
     office = moved_on(office, "2027-10-10")
@@ -309,7 +257,7 @@ test "a plan is surveyed, and becomes one job" with test_tabs {
     office.report("2027-10-25", :empty, :empty)
     expect office.states() == ["Ready"] and office.wanted().is_empty()
     for person in [copy office.ann, signed_in("admin")] {
-      expect person.send(office.scheduling()) fails e and e.kind is :forbidden
+      expect person.send(office.scheduling_plan()) fails e and e.kind is :forbidden
     }
 
     expect not office.open_bridge(office.ann).is_visible("Schedule Repaint")
@@ -321,7 +269,7 @@ test "a plan is surveyed, and becomes one job" with test_tabs {
       == [(42, calendar.Findings { birds: :empty })]
 
     office.bea.send(reviewing(office.reports().last() else never, bats: :restore))
-    from_old_screen = office.scheduling()
+    from_old_screen = office.scheduling_plan()
     wait(5s)
     tab.click("Schedule Repaint")
     expect tab.texts(css(".jobs li, .plans li"))
@@ -334,7 +282,7 @@ test "a plan is surveyed, and becomes one job" with test_tabs {
 test "a plan can still be scheduled on its first day" {
   play(() => {
     office = moved_on(ready_office(), "2028-10-01")
-    office.bea.send(office.scheduling())
+    office.bea.send(office.scheduling_plan())
     expect office.jobs().size == 1
   })
 }
@@ -342,7 +290,7 @@ test "a plan can still be scheduled on its first day" {
 test "when two biologists schedule a plan as a crew sees bats, there's one flagged job or the plan" {
   play(() => {
     (office, (di, _)) = (ready_office(), invited("di", :biologist))
-    scheduling = office.scheduling()
+    scheduling = office.scheduling_plan()
     simulate(only: [], () => {
       replies = tasks.map_index(3, i => match i {
         0 => office.bea.post_call(scheduling)
@@ -363,7 +311,7 @@ test "when two biologists schedule a plan as a crew sees bats, there's one flagg
 test "a crash while a plan is scheduled leaves the plan or its job, and never both or neither" {
   play(() => {
     office = ready_office()
-    scheduling = office.scheduling()
+    scheduling = office.scheduling_plan()
     simulate(only: [:crash, :power_loss], () => { _ = office.bea.post_call(scheduling) })
     start([])
     expect office.jobs().size + office.plans().size == 1

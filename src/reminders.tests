@@ -2,12 +2,11 @@
 import test_tabs { BrowserTab, css, in_row }
 import server/scenarios { wait }
 import ../share/weeks { date }
-import ./account { sign_in_by_form }
-import ./looks { Office, continue_look }
+import ./helpers/accounts { sign_in_by_form }
+import ./helpers/clock { set_date }
+import ./helpers/office { moved_on, otter_run, two_bridges }
+import ./helpers/report_form { bats_look, continue_look, enter_bats, pick }
 import ./main { play }
-import ./options { set_date }
-import ./plans { moved_on }
-import ./report_form { bats_look, enter_bats, otter_run, pick, two_bridges }
 
 with scenarios
 

@@ -1,27 +1,14 @@
-import calls { ExportCall }
 import tasks
 import test_tabs { BrowserTab, css }
 import server/scenarios { anonymous, wait }
-import ./account { signed_in }
-import ./bridges { add_bridge }
-import ./looks { Office, Report, open_office, reporting, rings }
+import ./helpers/accounts { invited, signed_in }
+import ./helpers/bridge_page { rings }
+import ./helpers/office { open_office }
+import ./helpers/requests { add_bridge, reporting, reviewing }
 import ./main { play }
-import ./people { invited }
+import ./people
 
 with scenarios
-
-pub fn as_seen(report: Report) -> Seen<Standing> {
-  Seen.of(Standing {
-    bridge_id: report.bridge_id,
-    look_id: report.id,
-    review_count: report.reviews.size,
-    correction_count: report.corrections.size,
-  })
-}
-
-pub fn reviewing(report: Report, birds: Verdict? = none, bats: Verdict? = none) -> ExportCall<()> {
-  Server.reviews.review(as_seen(report), birds, bats, "A mistake")
-}
 
 fn review_by_form(tab: BrowserTab, day: Str, ruling: Str, reason: Str) {
   tab.click("Review: {day}")

@@ -7,17 +7,16 @@ import ../share/calendar { Animal, Findings, Status }
 import ../share/plan_states { PlanState }
 import ../share/surveys { SurveyOption, SurveyVisit }
 import ../share/weeks { DatedWeek, Week, date }
-import ./account { signed_in }
-import ./bridges { Details, ListedBridge, add_bridge }
-import ./corrections { correcting }
+import ./bridges { Details, ListedBridge }
+import ./helpers/accounts { signed_in }
+import ./helpers/clock { set_date }
+import ./helpers/office { open_office }
+import ./helpers/requests { add_bridge, correcting, reporting, reviewing, undoing }
 import ./history
-import ./imports { undoing }
 import ./jobs { NewJob }
-import ./looks { NewLook, Report, Verdict, open_office, reporting }
+import ./looks { NewLook, Report, Verdict }
 import ./main { play }
 import ./merges { Preview, WeekChange }
-import ./options { set_date }
-import ./reviews { reviewing }
 import ./records
 
 type Person = bea | ann | admin

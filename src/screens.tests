@@ -1,27 +1,19 @@
 // What's true of every screen.
 import test_tabs { css }
 import server/scenarios
-import ../share/weeks { date }
-import ./jobs { NewJob }
+import ./helpers/office { surveyed_office }
 import ./main { play }
-import ./planner { surveyed_office }
-import ./plans { saving }
-import ./visits
 import ./records
+import ./visits
 
 with scenarios
 
 test "no screen is wider than a phone" with test_tabs {
   play(() => {
     office = surveyed_office()
-    office.bea.send(Server.jobs.schedule(office.bridge_id, NewJob {
-      title: "Paint",
-      start: date("2027-12-10"),
-      length: 5,
-    }))
-
+    office.schedule("2027-12-10", 5)
     office.bea.send(Server.visits.ask(office.bridge_id, 2))
-    office.bea.send(saving(office, records.Title("W".repeat(100)), 7))
+    office.bea.send(office.saving(records.Title("W".repeat(100)), 7))
     tab = office.bea.open_tab("/report/{office.bridge_id}")
     tab.type("Bridge", "W".repeat(100))
     tab.visit("/bridges/{office.bridge_id}")

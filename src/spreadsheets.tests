@@ -1,37 +1,31 @@
 // Importing a bridge's past looks, and downloading its reports.
-import test_tabs { BrowserTab, css }
+import test_tabs { css }
 import server/scenarios
 import ../share/weeks { date }
-import ./account { signed_in }
-import ./bridges { add_bridge }
-import ./looks { NewLook, PastLooks, open_office, rings }
+import ./helpers/accounts { signed_in }
+import ./helpers/bridge_page { choose_sheet, rings }
+import ./helpers/office { open_office }
+import ./helpers/requests { add_bridge, reviewing }
+import ./looks { NewLook, PastLooks }
 import ./main { play }
-import ./reviews { reviewing }
 
 with scenarios
 
 const two_looks =
   "Date,Birds,Bats,Note\n2024-06-18,occupied,empty,=Swallows\n2023-01-03,empty,empty,\n"
 
-pub fn choose(tab: BrowserTab, text: Str) {
-  tab.click("More")
-  tab.click("Import past looks")
-  tab.add_file("looks.csv", "text/csv", text)
-  tab.drop_files(css(".drop-zone"), ["looks.csv"])
-}
-
 test "past looks are shown before they're saved, and a second import adds nothing" with test_tabs {
   play(() => {
     office = open_office()
     tab = office.open_bridge(office.bea)
-    choose(tab, two_looks)
+    choose_sheet(tab, two_looks)
     expect tab.has_text(css("dialog"), "2 looks, with birds or bats in 1.")
     expect office.reports().is_empty()
     tab.click("Import")
     expect rings(tab, 24) == ["occupied", "occupied", "empty"] and rings(tab, 0)[0] == "empty"
 
     office.bea.send(reviewing(office.reports()[0], birds: :dismiss))
-    choose(tab, two_looks)
+    choose_sheet(tab, two_looks)
     tab.click("Import")
     expect tab.is_visible("Added 0 looks. 2 already on record.")
 
@@ -48,7 +42,7 @@ test "a file with a bad row can't be imported" with test_tabs {
   play(() => {
     office = open_office()
     tab = office.open_bridge(office.bea)
-    choose(tab, "{two_looks}6/1/2025,empty,empty,\n")
+    choose_sheet(tab, "{two_looks}6/1/2025,empty,empty,\n")
     expect tab.is_visible("Row 4: write the date as 2026-03-24.") and tab.is_disabled("Import")
   })
 }
@@ -68,7 +62,7 @@ test "a file isn't imported with a sighting or the end of a note left out" with 
       ),
     )
 
-    choose(tab, text)
+    choose_sheet(tab, text)
     expect tab.is_disabled("Import") and tab.is_visible(why)
   })
 }
@@ -77,7 +71,7 @@ test "the preview names the columns that won't be imported" with test_tabs {
   play(() => {
     office = open_office()
     tab = office.open_bridge(office.bea)
-    choose(tab, "Site,Date,Birds,Bats,Notes\nB-2,2025-06-01,empty,empty,Otter Run")
+    choose_sheet(tab, "Site,Date,Birds,Bats,Notes\nB-2,2025-06-01,empty,empty,Otter Run")
     expect tab.has_text(css("dialog"), "These columns won't be imported: Site, Notes.")
     expect tab.has_text(css("dialog"), "Every row will count as a look under Mill Creek.")
   })
@@ -89,13 +83,16 @@ test "a sheet that names another bridge is refused, and one that only names this
     office = open_office()
     depot = add_bridge(office.bea, "Depot Street", "D-4")
     tab = office.bea.open_tab("/bridges/{depot}")
-    choose(tab, "Bridge,Date,Birds,Bats\nD-4,2025-06-01,empty,empty\nD-5,2025-06-08,empty,empty")
+    choose_sheet(
+      tab,
+      "Bridge,Date,Birds,Bats\nD-4,2025-06-01,empty,empty\nD-5,2025-06-08,empty,empty",
+    )
     expect tab.is_disabled("Import")
     expect tab.is_visible("Row 3: “D-5” isn't this bridge's number or name.")
     expect office.bea.send(Server.looks.at_bridge(depot)).is_empty()
 
     tab.click("Cancel")
-    choose(tab, """
+    choose_sheet(tab, """
       Bridge,Date,Birds,Bats
       d - 4,2025-06-01,empty,empty
       depot street,2025-06-08,empty,empty
@@ -111,7 +108,7 @@ test "two files that are dropped together aren't taken for one" with test_tabs {
   play(() => {
     office = open_office()
     tab = office.open_bridge(office.bea)
-    choose(tab, two_looks)
+    choose_sheet(tab, two_looks)
     tab.add_file("more.csv", "text/csv", "Date,Birds,Bats\n2022-01-03,empty,occupied")
     tab.drop_files(css(".drop-zone"), ["looks.csv", "more.csv"])
     expect tab.is_disabled("Import") and tab.is_visible("Import one file at a time.")

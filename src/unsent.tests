@@ -1,14 +1,11 @@
 // Looks that are on a crew's device, and haven't been sent.
 import test_tabs { BrowserTab }
 import server/scenarios { wait }
-import ./bridges { add_bridge }
-import ./history { edit_bridge }
-import ./looks { Office, continue_look, open_office }
+import ./helpers/clock { set_date }
+import ./helpers/office { mill_creek, moved_on, open_office, otter_run, two_bridges }
+import ./helpers/report_form { bats_look, continue_look, enter_bats, pick }
+import ./helpers/requests { add_bridge, edit_bridge, merge_into }
 import ./main { play }
-import ./merges { merge_into }
-import ./options { set_date }
-import ./plans { moved_on }
-import ./report_form { bats_look, enter_bats, mill_creek, otter_run, pick, two_bridges }
 
 with scenarios
 

@@ -1,14 +1,12 @@
 import calls { Seen }
 import test_tabs { BrowserTab, css }
 import server/scenarios { becomes_true, kill, start, wait }
-import ./account { signed_in }
 import ./bridges { Details }
-import ./looks { Office, open_office, reporting }
+import ./helpers/accounts { signed_in }
+import ./helpers/office { Office, open_office, repaint_office, surveyed_office }
+import ./helpers/requests { merge_into, reporting }
 import ./main { play }
-import ./merges { merge_into }
-import ./options { office_with }
-import ./planner { surveyed_office }
-import ./plans { repaint_office, saving }
+import ./plans
 
 with scenarios
 
@@ -99,7 +97,7 @@ test "a week is listed once, and stays until neither a plan nor a request wants 
     expect listed(tab) == [early, "{late} For “Repaint”"] and tab.count(css("main li button")) == 0
 
     office.bea.send(Server.visits.ask(office.bridge_id, 42))
-    office.bea.send(saving(office, "Seal joints", 3, from: "2028-10-15"))
+    office.bea.send(office.saving("Seal joints", 3, from: "2028-10-15"))
     [repaint, seal] = office.ann.send(Server.plans.list(none)) else never
     expect seal.start.label(seal.length) == "Oct 15 – Nov 4, 2028"
     wait(5s)
@@ -120,8 +118,8 @@ test "a week is listed once, and stays until neither a plan nor a request wants 
 
 test "after a merge, a plan wants just what the kept bridge lacks" with test_tabs {
   play(() => {
-    office = office_with("New Culvert")
-    office.bea.send(saving(office, "Reline", 4))
+    office = open_office("New Culvert", today: "2027-01-09")
+    office.bea.send(office.saving("Reline", 4))
     mill = office.bea.send(Server.bridges.add(Details {
       name: "Mill Creek",
       number: "B-2",
@@ -151,7 +149,7 @@ test "after a merge, a plan wants just what the kept bridge lacks" with test_tab
 
 test "crews narrow the visits by county and by route" with test_tabs {
   play(() => {
-    office = office_with("New Culvert")
+    office = open_office("New Culvert", today: "2027-01-09")
     office.bea.send(Server.visits.ask(office.bridge_id, 9))
     ids = [
       Details { name: "Mill Creek", number: "B-2", route: "US 5", county: "Clay" },
@@ -160,7 +158,7 @@ test "crews narrow the visits by county and by route" with test_tabs {
     ].map(details => office.bea.send(Server.bridges.add(details)))
 
     for id in ids {
-      office.bea.send(saving(Office { ..office, bridge_id: id }, "Paint", 1))
+      office.bea.send(Office { ..office, bridge_id: id }.saving("Paint", 1))
     }
 
     office.bea.send(Server.visits.ask(ids[2], 30))
