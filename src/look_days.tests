@@ -1,18 +1,14 @@
-// The day that the report form gives a look, on a device that sleeps.
+// The day that the report form gives a look, on a device that sleeps. Such a device runs no timers,
+// and may hear no event when it wakes, so sleep is played by setting the date.
 import test_tabs { BrowserTab, css, role }
-import time
 import server/scenarios { wait }
-import ../share/weeks { date }
 import ./helpers/bridge_page { choose_sheet, rings }
-import ./helpers/clock { set_date }
-import ./helpers/office { Office, open_office }
-import ./helpers/report_form { continue_look }
+import ./helpers/clock { current_date, move_to_next_day, set_date }
+import ./helpers/office { Office, mill_creek, open_office }
+import ./helpers/report_form { Phone, WayBack, bats_seen, continue_look, fill_in, open_phone }
 import ./main { play }
 
 with scenarios
-
-// A device that sleeps runs no timers, and may hear no event when it wakes.
-fn sleep_until(day: Str) { set_date(day) }
 
 // It's January 7, and Mill Creek has a clear job for January 8 to 14 next year.
 fn office_with_job() -> Office {
@@ -24,20 +20,15 @@ fn office_with_job() -> Office {
 
 fn Office.last_day(self) -> Text { "{@reports().last()?.day else panic("no look was saved")}" }
 
-fn send_bats(tab: BrowserTab) {
-  tab.click("Birds empty")
-  tab.click("Bats occupied")
-  tab.click("Send report")
-}
-
 test "a look that's begun as soon as the device wakes is of that day" with test_tabs {
   play(() => {
     (office, sleeps_on_form) = (office_with_job(), each(false, true))
     tab = office.open_bridge(office.ann)
     if sleeps_on_form { tab.click("Report a look") }
-    sleep_until("2027-01-09")
+    set_date("2027-01-09")
     if not sleeps_on_form { tab.click("Report a look") }
-    send_bats(tab)
+    fill_in(tab, bats_seen)
+    tab.click("Send report")
     expect office.last_day() == "2027-01-09"
     expect tab.texts(css(".entry .badge")) == ["Conflict"]
     expect rings(tab, 0) == ["unchecked", "unchecked", "unchecked"]
@@ -47,64 +38,66 @@ test "a look that's begun as soon as the device wakes is of that day" with test_
 test "a look that was begun before the device slept keeps its day" with test_tabs {
   play(() => {
     office = office_with_job()
-    tab = office.ann.open_tab("/report/{office.bridge_id}")
+    tab = office.open_form()
     tab.click("Birds empty")
-    sleep_until("2027-01-09")
-    send_bats(tab)
+    set_date("2027-01-09")
+    fill_in(tab, bats_seen)
+    tab.click("Send report")
     expect office.last_day() == "2027-01-07"
     expect tab.texts(css(".entry .badge")) == ["Clear"]
   })
 }
 
-type Idling = sleep | pause | reload | other_screen
+// Whether the device sleeps until the next day or is left awake for a while, and how the crew then
+// comes back to the form.
+data Idling { sleeps: Bool = false, pauses: Bool = false, way: WayBack = :stay }
 type Idlings = List<Idling> where it.size <= 3
 
 // Each way to make the first entry. The last two enter a day.
 type Beginning = finding | key | note | pasted_note | bridge | earlier_day | suggested_day
 
-type Phone { tab: BrowserTab, today: time.Date }
-
-fn Phone.idle(edit self, idling: Idling) {
-  match idling {
-    :sleep => {
-      @today = @today.plus_days(1) else never
-      sleep_until("{@today}")
-    }
-    :pause => wait(70s)
-    :reload => @tab.reload()
-    :other_screen => {
-      @tab.click("Jobs")
-      @tab.back()
-    }
-  }
-
-  continue_look(@tab)
+fn idle(edit phone: Phone, idling: Idling) {
+  if idling.sleeps { move_to_next_day() }
+  if idling.pauses { wait(70s) }
+  phone.leave_and_return(idling.way)
+  continue_look(phone.tab)
 }
 
 // Returns the day that the look should have.
-fn Phone.begin(self, beginning: Beginning) -> Text {
+fn begin(tab: BrowserTab, beginning: Beginning) -> Text {
   match beginning {
-    :finding => @tab.click("Bats empty")
-    :key => @tab.press_in("Bats empty", "space")
-    :note => @tab.type("Note (optional)", "P")
-    :pasted_note => @tab.paste("Note (optional)", "Pier 2")
+    :finding => tab.click("Bats empty")
+    :key => tab.press_in("Bats empty", "space")
+    :note => tab.type("Note (optional)", "P")
+    :pasted_note => tab.paste("Note (optional)", "Pier 2")
     :bridge => {
-      @tab.type("Bridge", "m")
-      @tab.click(role(:option, "Mill Creek · B-1"))
+      tab.type("Bridge", "m")
+      tab.click(role(:option, mill_creek))
     }
     :earlier_day => {
-      @tab.type("Day of the look", "2027-01-02")
+      tab.type("Day of the look", "2027-01-02")
       return "2027-01-02"
     }
     :suggested_day => {
-      suggested = @tab.value("Day of the look")
-      @tab.type("Day of the look", "2027-01-02")
-      @tab.type("Day of the look", suggested)
+      suggested = tab.value("Day of the look")
+      tab.type("Day of the look", "2027-01-02")
+      tab.type("Day of the look", suggested)
       return suggested
     }
   }
 
-  "{@today}"
+  "{current_date()}"
+}
+
+fn check_day(before: [Idling], beginning: Beginning, after: [Idling]) {
+  office = office_with_job()
+  var phone = open_phone(office, picks_bridge: beginning == :bridge)
+  for idling in before { idle(edit phone, idling) }
+  day = begin(phone.tab, beginning)
+  for idling in after { idle(edit phone, idling) }
+  fill_in(phone.tab, bats_seen)
+  phone.tab.click("Send report")
+  expect office.last_day() == day
 }
 
 test "a look has the day that was entered, or else the device's date when it was begun" (
@@ -113,40 +106,22 @@ test "a look has the day that was entered, or else the device's date when it was
   after: Idlings,
 ) with test_tabs {
   set_time_limit(120s)
-  play(() => {
-    office = office_with_job()
-    address: Text = if beginning == :bridge { "/report" } else { "/report/{office.bridge_id}" }
-    var phone = Phone { tab: office.ann.open_tab(address), today: date("2027-01-07") }
-    for idling in before { phone.idle(idling) }
-    day = phone.begin(beginning)
-    for idling in after { phone.idle(idling) }
-    send_bats(phone.tab)
-    expect office.last_day() == day
-  })
+  play(() => check_day(before, beginning, after))
 }
 
 test "every way to begin a look gives it the right day, straight after sleep" with test_tabs {
-  play(() => {
-    (office, beginning) = (office_with_job(), each(Beginning.all))
-    address: Text = if beginning == :bridge { "/report" } else { "/report/{office.bridge_id}" }
-    var phone = Phone { tab: office.ann.open_tab(address), today: date("2027-01-07") }
-    phone.idle(:sleep)
-    day = phone.begin(beginning)
-    phone.idle(:sleep)
-    phone.idle(:pause)
-    send_bats(phone.tab)
-    expect office.last_day() == day
-  })
+  (sleep, pause) = (Idling { sleeps: true }, Idling { pauses: true })
+  play(() => check_day([sleep], each(Beginning.all), [sleep, pause]))
 }
 
 test "a blank form shows the new day when it's opened, or two seconds after waking" with test_tabs {
   play(() => {
     office = office_with_job()
     tab = office.open_bridge(office.ann)
-    sleep_until("2027-01-08")
+    set_date("2027-01-08")
     tab.click("Report a look")
     expect tab.value("Day of the look") == "2027-01-08"
-    sleep_until("2027-01-09")
+    set_date("2027-01-09")
     wait(2s)
     expect tab.value("Day of the look") == "2027-01-09"
   })
@@ -155,14 +130,15 @@ test "a blank form shows the new day when it's opened, or two seconds after waki
 test "a look that's discarded leaves nothing of its day to the next" with test_tabs {
   play(() => {
     office = office_with_job()
-    tab = office.ann.open_tab("/report/{office.bridge_id}")
+    tab = office.open_form()
     tab.click("Bats empty")
     tab.reload()
     tab.type("Day of the look", "2027-01-02")
     tab.click("Discard")
     tab.click("Discard them all")
-    sleep_until("2027-01-09")
-    send_bats(tab)
+    set_date("2027-01-09")
+    fill_in(tab, bats_seen)
+    tab.click("Send report")
     expect office.last_day() == "2027-01-09"
   })
 }
@@ -171,7 +147,7 @@ test "a job's form offers no start that passed while the device slept" with test
   play(() => {
     office = office_with_job()
     tab = office.bea.open_tab("/bridges/{office.bridge_id}?weeks=1")
-    sleep_until("2027-01-09")
+    set_date("2027-01-09")
     tab.click("Schedule in Jan 8 – Jan 14")
     expect tab.texts(css("dialog option"))[0] == "Jan 8 – Jan 14, 2028"
   })
@@ -181,7 +157,7 @@ test "a sheet may have a look of the day that the device woke on" with test_tabs
   play(() => {
     office = office_with_job()
     tab = office.open_bridge(office.bea)
-    sleep_until("2027-01-09")
+    set_date("2027-01-09")
     choose_sheet(tab, "Date,Birds,Bats\n2027-01-09,empty,occupied")
     tab.click("Import")
     expect office.last_day() == "2027-01-09"

@@ -1,22 +1,17 @@
-import test_tabs { BrowserTab, css, open_blank_tab, role }
+import test_tabs { css, open_blank_tab, role }
 import server/scenarios { anonymous, becomes_true, kill, start, wait }
 import ../share/weeks { date }
 import ./helpers/accounts { sign_in_by_form }
 import ./helpers/bridge_page { rings }
 import ./helpers/clock { wait_until_late }
-import ./helpers/office { Office, open_office }
-import ./helpers/report_form { continue_look }
+import ./helpers/office { mill_creek, open_office }
+import ./helpers/report_form {
+  WayBack, continue_look, fail_to_send, fill_in, nests_seen, open_phone, pick, pier_bats,
+}
 import ./helpers/requests { add_bridge, reporting }
 import ./main { play, play_in_zone }
 
 with scenarios
-
-fn Office.filled_form(self) -> BrowserTab {
-  tab = @ann.open_tab("/report/{@bridge_id}")
-  tab.click("Birds occupied")
-  tab.click("Bats empty")
-  tab
-}
 
 test "a crew finds a bridge and reports today's look" with test_tabs {
   play(() => {
@@ -49,7 +44,8 @@ test "a crew that types a bridge's number is offered it, however many others beg
 test "a crew's mistakes are explained, and nothing is saved" with test_tabs {
   play(() => {
     office = open_office()
-    tab = office.filled_form()
+    tab = office.open_form()
+    fill_in(tab, nests_seen)
     for (day, why) in [
       ("2027-03-02", "That day hasn't come yet."),
       ("1026-03-01", "Check the year."),
@@ -71,7 +67,7 @@ test "a crew's mistakes are explained, and nothing is saved" with test_tabs {
 test "an animal that's left out isn't taken to be absent" with test_tabs {
   play(() => {
     office = open_office()
-    tab = office.ann.open_tab("/report/{office.bridge_id}")
+    tab = office.open_form()
     tab.click("Birds empty")
     tab.click("Send report")
     expect tab.count(css(".field-error")) == 1 and office.reports().is_empty()
@@ -81,7 +77,8 @@ test "an animal that's left out isn't taken to be absent" with test_tabs {
 test "a look is saved once on a bad connection, and reaches the biologist's screen" with test_tabs {
   play(() => {
     office = open_office()
-    (desk, phone) = (office.open_bridge(office.bea), office.filled_form())
+    (desk, phone) = (office.open_bridge(office.bea), office.open_form())
+    fill_in(phone, nests_seen)
     phone.set_network(each(:lost_request(1), :lost_reply(1), :repeat(5s)))
     phone.click("Send report")
     wait(45s)
@@ -137,7 +134,8 @@ test "a look that can't be sent until after midnight keeps its day" with test_ta
   play(() => {
     office = open_office()
     wait_until_late()
-    tab = office.filled_form()
+    tab = office.open_form()
+    fill_in(tab, nests_seen)
     tab.set_network(:offline)
     tab.click("Send report")
     wait(4m)
@@ -158,7 +156,8 @@ test "a form that nobody has touched moves on to the new day" with test_tabs {
   })
 }
 
-type Mishap = failed_send | midnight | reload | other_screen | closed_tab
+// What keeps a look from being sent, and how the crew then comes back to it.
+data Mishap { send_fails: Bool, midnight_passes: Bool, way: WayBack }
 type Mishaps = List<Mishap> where it.size <= 3
 
 test "what a crew entered is saved, once, whatever happens before it can be sent" (
@@ -169,45 +168,22 @@ test "what a crew entered is saved, once, whatever happens before it can be sent
   play(() => {
     office = open_office()
     wait_until_late()
-    address: Text = if picks_bridge { "/report" } else { "/report/{office.bridge_id}" }
-    var tab = office.ann.open_tab(address)
-    if picks_bridge {
-      tab.type("Bridge", "mill")
-      tab.click(role(:option, "Mill Creek · B-1"))
-    }
-
-    tab.click("Birds empty")
-    tab.click("Bats occupied")
-    tab.type("Note (optional)", "Pier 2")
+    var phone = open_phone(office, picks_bridge)
+    if picks_bridge { pick(phone.tab, mill_creek) }
+    fill_in(phone.tab, pier_bats)
     for mishap in mishaps {
-      match mishap {
-        :failed_send => {
-          tab.set_network(:offline)
-          tab.click("Send report")
-          wait(40s)
-          tab.set_network(:ok)
-        }
-        :midnight => wait(4m)
-        :reload => tab.reload()
-        :other_screen => {
-          tab.click("Jobs")
-          tab.back()
-        }
-        :closed_tab => {
-          tab.close()
-          tab = office.ann.open_tab(address)
-        }
-      }
-
-      continue_look(tab)
+      if mishap.send_fails { fail_to_send(phone.tab) }
+      if mishap.midnight_passes { wait(4m) }
+      phone.leave_and_return(mishap.way)
+      continue_look(phone.tab)
     }
 
+    tab = phone.tab
     tab.click("Send report")
-    expect office.reports().map(it => (it.day, it.found.birds, it.found.bats, it.note))
-      == [(date("2027-03-01"), :empty, :occupied, "Pier 2")]
+    expect office.saved_at(office.bridge_id) == ["2027-03-01 birds empty, bats occupied: Pier 2"]
 
     // None of it is left for the next look.
-    tab.visit(address)
+    tab.visit(phone.address)
     expect not tab.is_checked("Birds empty") and not tab.is_visible("Continue here")
   })
 }

@@ -6,13 +6,16 @@ import ../share/weeks { date }
 import ./helpers/accounts { invited, signed_in }
 import ./helpers/bridge_page { rings }
 import ./helpers/office { Office, open_office }
+import ./helpers/report_form {
+  Entries, WayBack, bats_seen, continue_look, fill_in, open_phone, pick,
+}
 import ./helpers/requests {
   add_bridge, edit_bridge, merge_into, merging, reporting, reviewing, scheduling,
 }
+import ./jobs
 import ./looks
 import ./main { play, play_after_upgrade }
 import ./visits
-import ./jobs
 
 with scenarios
 
@@ -174,45 +177,33 @@ test "a sighting that comes in while the preview is open is shown before the mer
   })
 }
 
-// Where the crew began the look, and how they come back to it.
-type Way = open_tab | reload | picked | new_visit
-
 test "an unsent look is saved at the kept bridge, after two merges" with test_tabs {
+  set_time_limit(120s)
   play(() => {
-    (office, way) = (open_office(), each(Way.open_tab, :reload, :picked, :new_visit))
+    (office, picks_bridge, way) = (open_office(), each(false, true), each(WayBack.all))
     (a, b) = (add_bridge(office.bea, "Alder", "A"), add_bridge(office.bea, "Birch", "B"))
-    var phone = office.ann.open_tab(if way == :picked { "/report" } else { "/report/{a}" })
-    if way == :picked {
-      phone.type("Bridge", "alder")
-      phone.click(role(:option, "Alder · A"))
-    }
-
-    phone.type("Day of the look", "2027-01-08")
-    phone.click("Birds empty")
-    phone.click("Bats occupied")
+    var phone = open_phone(Office { ..office, bridge_id: a }, picks_bridge)
+    if picks_bridge { pick(phone.tab, "Alder · A") }
+    fill_in(phone.tab, Entries { ..bats_seen, day: "2027-01-08" })
     merge_into(office.bea, a, b)
     merge_into(office.bea, b, office.bridge_id)
     newcomer = add_bridge(office.bea, "Aspen", "A")
     wait(5s)
-    match way {
-      :open_tab => {}
-      :reload | :picked => phone.reload()
-      :new_visit => {
-        phone.close()
-        phone = office.ann.open_tab("/bridges/{a}")
-        phone.click("Report a look")
-        phone.click("Open it")
-      }
+    phone.leave(way)
+    phone.come_back(way, landing: "/bridges/{a}")
+    tab = phone.tab
+    if way.closes_tab {
+      tab.click("Report a look")
+      tab.click("Open it")
     }
 
-    if phone.is_visible("Continue here") { phone.click("Continue here") }
-    phone.click("Send report")
-    expect phone.address() == "/bridges/{office.bridge_id}?weeks=4"
-    expect office.reports().map(it => (it.day, it.found.birds, it.found.bats))
-      == [(date("2027-01-08"), :empty, :occupied)]
-    expect office.ann.send(Server.looks.at_bridge(newcomer)).is_empty()
-    phone.click("Report a look")
-    expect not phone.is_visible("Open it")
+    continue_look(tab)
+    tab.click("Send report")
+    expect tab.address() == "/bridges/{office.bridge_id}?weeks=4"
+    expect office.saved_at(office.bridge_id) == ["2027-01-08 birds empty, bats occupied: "]
+    expect office.saved_at(newcomer).is_empty()
+    tab.click("Report a look")
+    expect not tab.is_visible("Open it")
   })
 }
 

@@ -5,12 +5,10 @@ import ../share/weeks { date }
 import ./helpers/accounts { sign_in_by_form }
 import ./helpers/clock { set_date }
 import ./helpers/office { moved_on, otter_run, two_bridges }
-import ./helpers/report_form { bats_look, continue_look, enter_bats, pick }
+import ./helpers/report_form { continue_look, fill_in, pick, pier_bats, pier_bats_saved, reminders }
 import ./main { play }
 
 with scenarios
-
-fn reminders(tab: BrowserTab) -> List<Text> { tab.texts(css(".unsent-looks li > span")) }
 
 fn change_account(tab: BrowserTab, name: Str) {
   tab.click("Your account")
@@ -77,7 +75,7 @@ test "a look is sent from its reminder months later, once, with its own day" wit
   play(() => {
     (office, _) = two_bridges()
     first = office.open_form()
-    enter_bats(first)
+    fill_in(first, pier_bats)
     first.close()
 
     later = moved_on(office, each("2027-05-09", "2027-07-10"))
@@ -86,7 +84,7 @@ test "a look is sent from its reminder months later, once, with its own day" wit
     tab.click("Open it")
     continue_look(tab)
     tab.click("Send report")
-    expect later.saved_at(later.bridge_id) == [bats_look]
+    expect later.saved_at(later.bridge_id) == [pier_bats_saved]
     expect not tab.is_visible(css(".unsent-looks"))
   })
 }
@@ -95,7 +93,7 @@ test "every screen leads to an unsent look, unless its form is there" with test_
   play(() => {
     (office, otter_id) = two_bridges()
     (tab, own_path) = (office.open_form(), "/report/{office.bridge_id}")
-    enter_bats(tab)
+    fill_in(tab, pier_bats)
     for path in [
       "/",
       "/bridges/{office.bridge_id}",
@@ -142,7 +140,7 @@ test "the reminders are just the looks that have been begun, and not sent or dis
         :begin(form) if not unsent.has(form) => {
           tab.visit(paths[Int(form)])
           if form == :anywhere { pick(tab, otter_run) }
-          enter_bats(tab)
+          fill_in(tab, pier_bats)
           unsent.push(form)
         }
         :send(form) | :discard(form) if unsent.has(form) => {
@@ -187,7 +185,7 @@ test "a look that's erased was kept for as long as its reminder said" with test_
   play(() => {
     (office, _) = two_bridges()
     first = office.open_form()
-    enter_bats(first)
+    fill_in(first, pier_bats)
     first.close()
     for (day, is_kept) in [("2027-07-10", true), ("2027-07-12", false)] {
       tab = moved_on(office, day).ann.open_tab("/")
@@ -202,7 +200,7 @@ test "nobody is told of a look once its account's session has run out" with test
   play(() => {
     (office, _) = two_bridges()
     tab = office.open_form()
-    enter_bats(tab)
+    fill_in(tab, pier_bats)
     tab.click("Jobs")
     expect reminders(tab).size == 1
     set_date("2027-05-09")
@@ -234,7 +232,7 @@ test "a look whose reply was lost with its tab is said to be perhaps saved, and 
   play(() => {
     (office, _) = two_bridges()
     first = office.open_form()
-    enter_bats(first)
+    fill_in(first, pier_bats)
     first.set_network(:lost_reply(1))
     first.click("Send report")
     first.close()
@@ -244,6 +242,6 @@ test "a look whose reply was lost with its tab is said to be perhaps saved, and 
     tab.click("Open it")
     tab.click("It was saved")
     tab.click("Jobs")
-    expect reminders(tab).is_empty() and office.saved_at(office.bridge_id) == [bats_look]
+    expect reminders(tab).is_empty() and office.saved_at(office.bridge_id) == [pier_bats_saved]
   })
 }

@@ -3,7 +3,9 @@ import test_tabs { BrowserTab }
 import server/scenarios { wait }
 import ./helpers/clock { set_date }
 import ./helpers/office { mill_creek, moved_on, open_office, otter_run, two_bridges }
-import ./helpers/report_form { bats_look, continue_look, enter_bats, pick }
+import ./helpers/report_form {
+  WayBack, continue_look, fill_in, is_filled_in, open_phone, pick, pier_bats, pier_bats_saved,
+}
 import ./helpers/requests { add_bridge, edit_bridge, merge_into }
 import ./main { play }
 
@@ -32,31 +34,25 @@ test "a look whose bridge was typed over with no signal comes back with none" wi
   play(() => {
     (office, otter_id) = two_bridges()
     for n in 100..140 { _ = add_bridge(office.bea, "Alder Fork", "A-{n}") }
-    var tab = office.open_form()
-    tab.set_network(:offline)
-    tab.type("Bridge", "Otter Run")
-    enter_bats(tab)
-    tab.set_network(:ok)
-    if each(true, false) {
-      tab.reload()
-    } else {
-      tab.close()
-      tab = office.open_form()
-    }
+    var phone = open_phone(office)
+    phone.tab.set_network(:offline)
+    phone.tab.type("Bridge", "Otter Run")
+    fill_in(phone.tab, pier_bats)
+    phone.tab.set_network(:ok)
+    phone.leave_and_return(each(WayBack.reload, :new_tab))
 
-    expect tab.value("Bridge") == "" and tab.value("Note (optional)") == "Pier 2"
-    expect tab.is_checked("Birds empty") and tab.is_checked("Bats occupied")
+    tab = phone.tab
+    expect tab.value("Bridge") == "" and is_filled_in(tab, pier_bats)
     tab.click("Send report")
     expect tab.address() == "/report/{office.bridge_id}"
     pick(tab, otter_run)
     tab.click("Send report")
-    expect office.saved_at(otter_id) == [bats_look] and office.reports().is_empty()
+    expect office.saved_at(otter_id) == [pier_bats_saved] and office.reports().is_empty()
   })
 }
 
 type BridgeEdit = type_over | paste_over | cut_short | clear | pick_mill | pick_otter | retype_end
 type BridgeEdits = List<BridgeEdit> where it.size <= 3
-type Return = stay | reload | other_screen | new_tab | next_day
 
 fn edit_bridge_field(tab: BrowserTab, change: BridgeEdit) {
   match change {
@@ -83,38 +79,28 @@ fn edit_bridge_field(tab: BrowserTab, change: BridgeEdit) {
 }
 
 // The crew goes by what the field shows, so the look is at that bridge, or else at none.
-fn check_bridge_after(changes: [BridgeEdit], way: Return) {
-  var (office, otter_id) = two_bridges()
-  var tab = office.open_form()
-  enter_bats(tab)
-  for change in changes { edit_bridge_field(tab, change) }
-  shown = tab.value("Bridge")
-  match way {
-    :stay => {}
-    :reload => tab.reload()
-    :other_screen => {
-      tab.click("Jobs")
-      tab.back()
-    }
-    :new_tab | :next_day => {
-      tab.close()
-      if way == :next_day { office = moved_on(office, "2027-01-10") }
-      tab = office.open_form()
-      continue_look(tab)
-    }
-  }
+fn check_bridge_after(changes: [BridgeEdit], way: WayBack) {
+  (office, otter_id) = two_bridges()
+  var phone = open_phone(office)
+  fill_in(phone.tab, pier_bats)
+  for change in changes { edit_bridge_field(phone.tab, change) }
+  shown = phone.tab.value("Bridge")
+  phone.leave_and_return(way)
+  tab = phone.tab
+  if way.closes_tab { continue_look(tab) }
 
   is_picked = shown == mill_creek or shown == otter_run
   expect tab.value("Bridge") == if is_picked or way == :stay { shown } else { "" }
   tab.click("Send report")
   for (id, label) in [(office.bridge_id, mill_creek), (otter_id, otter_run)] {
-    expect office.saved_at(id) == List.filled(if shown == label { 1 } else { 0 }, Text(bats_look))
+    expect office.saved_at(id)
+      == List.filled(if shown == label { 1 } else { 0 }, Text(pier_bats_saved))
   }
 }
 
 test "a look is only saved at the bridge that the crew left in its field" (
   changes: BridgeEdits,
-  way: Return,
+  way: WayBack,
 ) with test_tabs {
   set_time_limit(120s)
   play(() => check_bridge_after(changes, way))
@@ -125,7 +111,7 @@ test "a look follows each edit of the form's own bridge, or of one that was pick
   play(() => {
     var changes = List.filled(each(0, 1), BridgeEdit.pick_otter)
     changes.push(each(BridgeEdit.all))
-    check_bridge_after(changes, each(Return.new_tab, :next_day))
+    check_bridge_after(changes, each(WayBack.new_tab, :next_day))
   })
 }
 
@@ -133,33 +119,32 @@ test "Escape takes back what was typed over a bridge, in the unsent look too" wi
   play(() => {
     (office, _) = two_bridges()
     tab = office.open_form()
-    enter_bats(tab)
+    fill_in(tab, pier_bats)
     tab.type("Bridge", "Otter")
     tab.press("escape")
     tab.press("escape")
     expect tab.value("Bridge") == mill_creek
     tab.reload()
     tab.click("Send report")
-    expect office.saved_at(office.bridge_id) == [bats_look]
+    expect office.saved_at(office.bridge_id) == [pier_bats_saved]
   })
 }
 
 test "Discard and Continue here show the bridge that the form then has" with test_tabs {
   play(() => {
-    var (office, _) = two_bridges()
+    (office, _) = two_bridges()
     (change, discards) = (each(BridgeEdit.type_over, :clear, :pick_otter), each(true, false))
-    var tab = office.open_form()
-    enter_bats(tab)
-    tab.close()
-    if not discards { office = moved_on(office, "2027-01-10") }
-    tab = office.open_form()
+    var phone = open_phone(office)
+    fill_in(phone.tab, pier_bats)
+    phone.leave_and_return(if discards { :new_tab } else { :next_day })
+    tab = phone.tab
     edit_bridge_field(tab, change)
     tab.click(if discards { "Discard" } else { "Continue here" })
     if discards { tab.click("Discard them all") }
     expect tab.value("Bridge") == mill_creek
-    enter_bats(tab)
+    fill_in(tab, pier_bats)
     tab.click("Send report")
-    expect office.saved_at(office.bridge_id) == [bats_look]
+    expect office.saved_at(office.bridge_id) == [pier_bats_saved]
   })
 }
 
@@ -170,7 +155,7 @@ test "news that comes while a bridge is typed over doesn't put it back" with tes
   play(() => {
     (office, otter_id) = two_bridges()
     tab = office.open_form()
-    enter_bats(tab)
+    fill_in(tab, pier_bats)
     tab.set_network(:offline)
     tab.type("Bridge", "Otter Run")
     match each(News.all) {
@@ -189,6 +174,6 @@ test "news that comes while a bridge is typed over doesn't put it back" with tes
     expect tab.value("Bridge") == ""
     pick(tab, otter_run)
     tab.click("Send report")
-    expect office.saved_at(otter_id) == [bats_look] and office.reports().is_empty()
+    expect office.saved_at(otter_id) == [pier_bats_saved] and office.reports().is_empty()
   })
 }

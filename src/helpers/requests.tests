@@ -5,7 +5,7 @@ import server/scenarios { TestClient }
 import ../../share/calendar { Observation, Status, fold }
 import ../../share/surveys { Dates, SurveyOption }
 import ../../share/weeks { Length, date }
-import ../bridges { Details }
+import ../bridges { Details, ListedBridge }
 import ../corrections
 import ../imports { ListedImport }
 import ../jobs { NewJob }
@@ -26,6 +26,11 @@ pub fn edit_bridge(person: TestClient, id: Str, make_edit: fn(edit Details)) {
   var edited = copy was
   make_edit(edit edited)
   _ = person.send(Server.bridges.update(id, Edit.of(was, edited)))
+}
+
+pub fn remove_bridge(person: TestClient, id: Str) {
+  listed = ListedBridge { id, details: person.send(Server.bridges.details(id)) }
+  person.send(Server.bridges.remove(Seen.of(listed)))
 }
 
 // The call that `reader` would send, having seen the preview.
