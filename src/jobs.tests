@@ -3,7 +3,7 @@ import test_tabs { css }
 import server/scenarios { becomes_true, wait }
 import ./helpers/accounts { signed_in }
 import ./helpers/bridge_page { marked_weeks }
-import ./helpers/clock { wait_until_late }
+import ./helpers/clock { set_date, wait_until_late }
 import ./helpers/office { open_office, surveyed_office }
 import ./helpers/requests { add_bridge, reporting, reviewing, scheduling }
 import ./main { play }
@@ -144,6 +144,17 @@ test "a start that passes while the form is open is refused, and not swapped for
     tab.click("Schedule")
     expect office.jobs().is_empty()
     expect tab.is_visible("That day has passed.")
+  })
+}
+
+test "a job's form offers no start that passed while the device slept" with test_tabs {
+  play(() => {
+    office = open_office(today: "2027-01-07")
+    office.report("2025-01-09", :empty, :empty)
+    tab = office.bea.open_tab("/bridges/{office.bridge_id}?weeks=1")
+    set_date("2027-01-09")
+    tab.click("Schedule in Jan 8 – Jan 14")
+    expect tab.texts(css("dialog option"))[0] == "Jan 8 – Jan 14, 2028"
   })
 }
 

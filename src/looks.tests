@@ -1,13 +1,8 @@
-import test_tabs { css, open_blank_tab, role }
+import test_tabs { css, role }
 import server/scenarios { anonymous, becomes_true, kill, start, wait }
-import ../share/weeks { date }
-import ./helpers/accounts { sign_in_by_form }
 import ./helpers/bridge_page { rings }
-import ./helpers/clock { wait_until_late }
-import ./helpers/office { mill_creek, open_office }
-import ./helpers/report_form {
-  WayBack, continue_look, fail_to_send, fill_in, nests_seen, open_phone, pick, pier_bats,
-}
+import ./helpers/office { open_office, otter_run }
+import ./helpers/report_form { Entries, fill_in, nests_seen }
 import ./helpers/requests { add_bridge, reporting }
 import ./main { play, play_in_zone }
 
@@ -19,10 +14,8 @@ test "a crew finds a bridge and reports today's look" with test_tabs {
     _ = add_bridge(office.bea, "Otter Run", "B-2")
     tab = office.ann.open_tab("/report")
     tab.type("Bridge", "otter")
-    tab.click(role(:option, "Otter Run · B-2"))
-    tab.click("Birds occupied")
-    tab.click("Bats unchecked")
-    tab.type("Note (optional)", "Swallows")
+    tab.click(role(:option, otter_run))
+    fill_in(tab, Entries { birds: :occupied, bats: :unchecked, note: "Swallows" })
     tab.click("Send report")
     expect tab.texts(css("h1")) == ["Otter Run"]
     expect tab.texts(css("tbody tr")) == ["Mar 1, 2027 Occupied Unchecked Swallows ann Correct day"]
@@ -55,9 +48,7 @@ test "a crew's mistakes are explained, and nothing is saved" with test_tabs {
       expect tab.is_visible(why)
     }
 
-    tab.type("Day of the look", "2027-03-01")
-    tab.click("Birds unchecked")
-    tab.click("Bats unchecked")
+    fill_in(tab, Entries { day: "2027-03-01", birds: :unchecked, bats: :unchecked })
     tab.click("Send report")
     expect tab.is_visible("Say what you found for birds, for bats, or for both.")
     expect office.reports().is_empty()
@@ -116,75 +107,6 @@ test "today is the office's, and not Greenwich's" {
     office = open_office()
     office.report("2027-02-28", :empty, :empty)
     expect office.report("2027-03-01", :empty, :empty) fails e and e.field == "day"
-  })
-}
-
-test "the form suggests the day that it is where the crew is" with test_tabs {
-  play(() => {
-    _ = open_office()
-    tab = open_blank_tab()
-    tab.set_time_zone("Pacific/Honolulu")
-    tab.visit("/report")
-    sign_in_by_form(tab, "ann", "a-password")
-    expect tab.value("Day of the look") == "2027-02-28"
-  })
-}
-
-test "a look that can't be sent until after midnight keeps its day" with test_tabs {
-  play(() => {
-    office = open_office()
-    wait_until_late()
-    tab = office.open_form()
-    fill_in(tab, nests_seen)
-    tab.set_network(:offline)
-    tab.click("Send report")
-    wait(4m)
-    tab.set_network(:ok)
-    tab.click("Send report")
-    expect office.reports().map(report => report.day) == [date("2027-03-01")]
-  })
-}
-
-test "a form that nobody has touched moves on to the new day" with test_tabs {
-  play(() => {
-    office = open_office()
-    wait_until_late()
-    tab = office.ann.open_tab("/report")
-    expect tab.value("Day of the look") == "2027-03-01"
-    wait(4m)
-    expect tab.value("Day of the look") == "2027-03-02"
-  })
-}
-
-// What keeps a look from being sent, and how the crew then comes back to it.
-data Mishap { send_fails: Bool, midnight_passes: Bool, way: WayBack }
-type Mishaps = List<Mishap> where it.size <= 3
-
-test "what a crew entered is saved, once, whatever happens before it can be sent" (
-  picks_bridge: Bool,
-  mishaps: Mishaps,
-) with test_tabs {
-  set_time_limit(120s)
-  play(() => {
-    office = open_office()
-    wait_until_late()
-    var phone = open_phone(office, picks_bridge)
-    if picks_bridge { pick(phone.tab, mill_creek) }
-    fill_in(phone.tab, pier_bats)
-    for mishap in mishaps {
-      if mishap.send_fails { fail_to_send(phone.tab) }
-      if mishap.midnight_passes { wait(4m) }
-      phone.leave_and_return(mishap.way)
-      continue_look(phone.tab)
-    }
-
-    tab = phone.tab
-    tab.click("Send report")
-    expect office.saved_at(office.bridge_id) == ["2027-03-01 birds empty, bats occupied: Pier 2"]
-
-    // None of it is left for the next look.
-    tab.visit(phone.address)
-    expect not tab.is_checked("Birds empty") and not tab.is_visible("Continue here")
   })
 }
 

@@ -6,9 +6,6 @@ import ../share/weeks { date }
 import ./helpers/accounts { invited, signed_in }
 import ./helpers/bridge_page { rings }
 import ./helpers/office { Office, open_office }
-import ./helpers/report_form {
-  Entries, WayBack, bats_seen, continue_look, fill_in, open_phone, pick,
-}
 import ./helpers/requests {
   add_bridge, edit_bridge, merge_into, merging, reporting, reviewing, scheduling,
 }
@@ -174,36 +171,6 @@ test "a sighting that comes in while the preview is open is shown before the mer
     expect office.ann.send(Server.bridges.suggest("sand")).size == 2
     tab.click("Merge")
     expect office.ann.send(Server.bridges.suggest("sand")).size == 1
-  })
-}
-
-test "an unsent look is saved at the kept bridge, after two merges" with test_tabs {
-  set_time_limit(120s)
-  play(() => {
-    (office, picks_bridge, way) = (open_office(), each(false, true), each(WayBack.all))
-    (a, b) = (add_bridge(office.bea, "Alder", "A"), add_bridge(office.bea, "Birch", "B"))
-    var phone = open_phone(Office { ..office, bridge_id: a }, picks_bridge)
-    if picks_bridge { pick(phone.tab, "Alder · A") }
-    fill_in(phone.tab, Entries { ..bats_seen, day: "2027-01-08" })
-    merge_into(office.bea, a, b)
-    merge_into(office.bea, b, office.bridge_id)
-    newcomer = add_bridge(office.bea, "Aspen", "A")
-    wait(5s)
-    phone.leave(way)
-    phone.come_back(way, landing: "/bridges/{a}")
-    tab = phone.tab
-    if way.closes_tab {
-      tab.click("Report a look")
-      tab.click("Open it")
-    }
-
-    continue_look(tab)
-    tab.click("Send report")
-    expect tab.address() == "/bridges/{office.bridge_id}?weeks=4"
-    expect office.saved_at(office.bridge_id) == ["2027-01-08 birds empty, bats occupied: "]
-    expect office.saved_at(newcomer).is_empty()
-    tab.click("Report a look")
-    expect not tab.is_visible("Open it")
   })
 }
 

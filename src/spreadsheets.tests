@@ -4,6 +4,7 @@ import server/scenarios
 import ../share/weeks { date }
 import ./helpers/accounts { signed_in }
 import ./helpers/bridge_page { choose_sheet, rings }
+import ./helpers/clock { set_date }
 import ./helpers/office { open_office }
 import ./helpers/requests { add_bridge, reviewing }
 import ./looks { NewLook, PastLooks }
@@ -112,6 +113,17 @@ test "two files that are dropped together aren't taken for one" with test_tabs {
     tab.add_file("more.csv", "text/csv", "Date,Birds,Bats\n2022-01-03,empty,occupied")
     tab.drop_files(css(".drop-zone"), ["looks.csv", "more.csv"])
     expect tab.is_disabled("Import") and tab.is_visible("Import one file at a time.")
+  })
+}
+
+test "a sheet may have a look of the day that the device woke on" with test_tabs {
+  play(() => {
+    office = open_office(today: "2027-01-07")
+    tab = office.open_bridge(office.bea)
+    set_date("2027-01-09")
+    choose_sheet(tab, "Date,Birds,Bats\n2027-01-09,empty,occupied")
+    tab.click("Import")
+    expect office.reports().map(it => it.day) == [date("2027-01-09")]
   })
 }
 

@@ -1,12 +1,16 @@
-// The day that the report form gives a look, on a device that sleeps. Such a device runs no timers,
-// and may hear no event when it wakes, so sleep is played by setting the date.
-import test_tabs { BrowserTab, css, role }
+// The day that the report form gives a look. A device that sleeps runs no timers, and may hear no
+// event when it wakes, so sleep is played by setting the date.
+import test_tabs { BrowserTab, css, open_blank_tab, role }
 import server/scenarios { wait }
-import ./helpers/bridge_page { choose_sheet, rings }
-import ./helpers/clock { current_date, move_to_next_day, set_date }
-import ./helpers/office { Office, mill_creek, open_office }
-import ./helpers/report_form { Phone, WayBack, bats_seen, continue_look, fill_in, open_phone }
-import ./main { play }
+import ../../share/weeks { date }
+import ../helpers/accounts { sign_in_by_form }
+import ../helpers/bridge_page { rings }
+import ../helpers/clock { current_date, move_to_next_day, set_date, wait_until_late }
+import ../helpers/office { Office, mill_creek, open_office }
+import ../helpers/report_form {
+  Phone, WayBack, bats_seen, continue_look, fill_in, nests_seen, open_phone,
+}
+import ../main { play }
 
 with scenarios
 
@@ -19,6 +23,43 @@ fn office_with_job() -> Office {
 }
 
 fn Office.last_day(self) -> Text { "{@reports().last()?.day else panic("no look was saved")}" }
+
+test "the form suggests the day that it is where the crew is" with test_tabs {
+  play(() => {
+    _ = open_office()
+    tab = open_blank_tab()
+    tab.set_time_zone("Pacific/Honolulu")
+    tab.visit("/report")
+    sign_in_by_form(tab, "ann", "a-password")
+    expect tab.value("Day of the look") == "2027-02-28"
+  })
+}
+
+test "a look that can't be sent until after midnight keeps its day" with test_tabs {
+  play(() => {
+    office = open_office()
+    wait_until_late()
+    tab = office.open_form()
+    fill_in(tab, nests_seen)
+    tab.set_network(:offline)
+    tab.click("Send report")
+    wait(4m)
+    tab.set_network(:ok)
+    tab.click("Send report")
+    expect office.reports().map(report => report.day) == [date("2027-03-01")]
+  })
+}
+
+test "a form that nobody has touched moves on to the new day" with test_tabs {
+  play(() => {
+    office = open_office()
+    wait_until_late()
+    tab = office.ann.open_tab("/report")
+    expect tab.value("Day of the look") == "2027-03-01"
+    wait(4m)
+    expect tab.value("Day of the look") == "2027-03-02"
+  })
+}
 
 test "a look that's begun as soon as the device wakes is of that day" with test_tabs {
   play(() => {
@@ -139,27 +180,6 @@ test "a look that's discarded leaves nothing of its day to the next" with test_t
     set_date("2027-01-09")
     fill_in(tab, bats_seen)
     tab.click("Send report")
-    expect office.last_day() == "2027-01-09"
-  })
-}
-
-test "a job's form offers no start that passed while the device slept" with test_tabs {
-  play(() => {
-    office = office_with_job()
-    tab = office.bea.open_tab("/bridges/{office.bridge_id}?weeks=1")
-    set_date("2027-01-09")
-    tab.click("Schedule in Jan 8 – Jan 14")
-    expect tab.texts(css("dialog option"))[0] == "Jan 8 – Jan 14, 2028"
-  })
-}
-
-test "a sheet may have a look of the day that the device woke on" with test_tabs {
-  play(() => {
-    office = office_with_job()
-    tab = office.open_bridge(office.bea)
-    set_date("2027-01-09")
-    choose_sheet(tab, "Date,Birds,Bats\n2027-01-09,empty,occupied")
-    tab.click("Import")
     expect office.last_day() == "2027-01-09"
   })
 }

@@ -1,12 +1,14 @@
 // Reminding a crew of the looks that they haven't sent.
 import test_tabs { BrowserTab, css, in_row }
 import server/scenarios { wait }
-import ../share/weeks { date }
-import ./helpers/accounts { sign_in_by_form }
-import ./helpers/clock { set_date }
-import ./helpers/office { moved_on, otter_run, two_bridges }
-import ./helpers/report_form { continue_look, fill_in, pick, pier_bats, pier_bats_saved, reminders }
-import ./main { play }
+import ../../share/weeks { date }
+import ../helpers/accounts { sign_in_by_form }
+import ../helpers/clock { set_date }
+import ../helpers/office { moved_on, otter_run, two_bridges }
+import ../helpers/report_form {
+  Entries, continue_look, fill_in, pick, pier_bats, pier_bats_saved, reminders,
+}
+import ../main { play }
 
 with scenarios
 
@@ -26,8 +28,7 @@ test "a crew is told of each unsent look until it's discarded or sent" with test
     tab.click("Bats occupied")
     tab.click("Report")
     pick(tab, otter_run)
-    tab.click("Birds empty")
-    tab.click("Bats empty")
+    fill_in(tab, Entries { birds: :empty, bats: :empty })
     tab.close()
 
     (mill, otter) =
