@@ -1,20 +1,29 @@
-import test_tabs
+import test_tabs { BrowserTab, css, open_tab }
 import server/scenarios { anonymous, checkpoint }
-import ./helpers/accounts { id_of, invited, mailed_code, signed_in }
+import ./helpers/accounts { id_of, invited, mailed_code, sign_in_by_form, signed_in }
+import ./helpers/bridge_page { rings }
+import ./helpers/office { two_bridges }
 import ./main { play }
 import ./people
 import ./reset
 
+// Returns the code in the link that they're mailed.
+fn invite_by_form(tab: BrowserTab, name: Str, role: Role = :field_staff) -> Text {
+  since = checkpoint()
+  tab.type("Their name", name)
+  tab.type("Their email", "{name}@example.com")
+  tab.type("Their role", role.name)
+  tab.click("Invite")
+  mailed_code(name, since)
+}
+
 test "an admin invites a biologist, demotes them, and disables them" with scenarios, test_tabs {
   play(() => {
-    (office, since) = (signed_in("admin").open_tab("/"), checkpoint())
+    office = signed_in("admin").open_tab("/")
     office.click("Your account")
     office.click("People")
-    office.type("Their name", "ann")
-    office.type("Their email", "ann@example.com")
-    office.type("Their role", "biologist")
-    office.click("Invite")
-    anonymous().send(Server.reset.set_password(mailed_code("ann", since), "a-password"))
+    code = invite_by_form(office, "ann", :biologist)
+    anonymous().send(Server.reset.set_password(code, "a-password"))
 
     ann = signed_in("ann")
     expect ann.send(Server.people.list()).size == 2
@@ -24,6 +33,51 @@ test "an admin invites a biologist, demotes them, and disables them" with scenar
     office.click("Change ann@example.com")
     office.click("Disable")
     expect ann.send(Server.people.list()) fails e and e.kind is :signed_out
+  })
+}
+
+test "a withdrawn invitation's link stops working, and its address can be invited again"
+    with scenarios, test_tabs {
+  play(() => {
+    (office, _) = two_bridges()
+    desk = office.bea.open_tab("/people")
+    first_code = invite_by_form(desk, "cy")
+    expect desk.count(css("main li"), showing: "cy@example.com") == 1
+    desk.click("Change cy@example.com")
+    desk.click("Withdraw the invitation")
+    expect not desk.has_text(css("main"), "cy@example.com")
+
+    tab = open_tab("/reset#{first_code}")
+    tab.type("Password", "a-password")
+    tab.click("Set password")
+    expect tab.is_visible("This link has been used or has expired.")
+
+    second_code = invite_by_form(desk, "cy")
+    anonymous().send(Server.reset.set_password(second_code, "a-password"))
+    expect signed_in("cy").send(Server.account.my_name()) == "cy"
+  })
+}
+
+test "a disabled account's reports still count, and it signs in again once it's enabled"
+    with scenarios, test_tabs {
+  play(() => {
+    (office, _) = two_bridges()
+    office.report("2026-06-04", :unchecked, :occupied)
+    desk = office.bea.open_tab("/people")
+    desk.click("Change ann@example.com")
+    desk.click("Disable")
+    phone = open_tab("/bridges/{office.bridge_id}")
+    sign_in_by_form(phone, "ann", "a-password")
+    expect phone.is_visible("That account has been disabled.")
+
+    row = "Jun 4, 2026 Unchecked Occupied ann Correct day"
+    bridge = office.open_bridge(office.bea)
+    expect bridge.texts(css("tbody tr")) == ["{row} Review"] and rings(bridge, 22)[0] == "occupied"
+
+    desk.click("Change ann@example.com")
+    desk.click("Enable")
+    sign_in_by_form(phone, "ann", "a-password")
+    expect phone.texts(css("tbody tr")) == [row]
   })
 }
 

@@ -5,7 +5,7 @@ import server/scenarios { becomes_true, kill, move_clock, start, wait }
 import ../share/weeks { date, week_label }
 import ./bridges { ListedBridge }
 import ./helpers/accounts { invited, signed_in }
-import ./helpers/office { Office, moved_on, open_office, otter_office, repaint_office }
+import ./helpers/office { Office, moved_on, open_office, otter_office, repaint_office, two_bridges }
 import ./helpers/requests { add_bridge, best_option, merge_into, reporting, reviewing, undoing }
 import ./imports
 import ./looks { NewLook }
@@ -162,6 +162,40 @@ test "the biologist saves an option, which everyone sees apart from the jobs unt
     desk.click("Cancel the plan Repaint")
     desk.click("Cancel the plan")
     expect becomes_true(5s, () => truck.count(css(".plans li")) == 0)
+  })
+}
+
+test "a job and a plan both stay if the biologist answers “Keep it”" with test_tabs {
+  play(() => {
+    (office, _) = two_bridges()
+    office.report("2026-10-02", :empty, :empty)
+    office.schedule("2027-10-01", 1)
+    tab = office.open_bridge(office.bea)
+    tab.type("Job length in weeks", "2")
+    expect tab.texts(css(".options strong"))[0] == "Sep 24 – Oct 7, 2028"
+    tab.click("Plan Sep 24 – Oct 7, 2028")
+    tab.type("Title", "Seal joints")
+    tab.click("Save the plan")
+
+    tab.click("Jobs")
+    for (button, question) in [
+      ("Cancel Paint", "Cancel “Paint”?"),
+      ("Cancel the plan Seal joints", "Cancel the plan “Seal joints”?"),
+    ] {
+      tab.click(button)
+      expect tab.is_visible(question)
+      tab.click("Keep it")
+      expect not tab.is_visible(question)
+    }
+
+    tab.reload()
+    expect tab.texts(css(".jobs li, .plans li")) == [
+      "Paint Mill Creek Oct 1 – Oct 7, 2027 · 1 week Clear Cancel",
+      "Seal joints Mill Creek Sep 24 – Oct 7, 2028 · 2 weeks "
+        + "Sep 24 – Sep 30, 2027: check for birds and bats Surveying Cancel",
+    ]
+
+    expect office.wanted() == ["Sep 24 – Sep 30"]
   })
 }
 

@@ -3,9 +3,9 @@ import test_tabs { css }
 import server/scenarios
 import ../share/weeks { date }
 import ./helpers/accounts { signed_in }
-import ./helpers/bridge_page { choose_sheet, rings }
+import ./helpers/bridge_page { choose_sheet, drop_sheet, october_weeks, rings }
 import ./helpers/clock { set_date }
-import ./helpers/office { open_office }
+import ./helpers/office { open_office, two_bridges }
 import ./helpers/requests { add_bridge, reviewing }
 import ./looks { NewLook, PastLooks }
 import ./main { play }
@@ -36,6 +36,49 @@ test "past looks are shown before they're saved, and a second import adds nothin
       "2023-01-03,empty,empty,,bea",
       `"2024-06-18","dismissed sighting","empty","'=Swallows","bea"`,
     ]
+  })
+}
+
+test "a download can't bring back a finding that was withdrawn" with test_tabs {
+  play(() => {
+    (office, _) = two_bridges()
+    office.report("2026-10-02", :empty, :empty)
+    office.ann.send(reviewing(office.reports()[0], bats: :withdraw))
+    tab = office.open_bridge(office.bea)
+    tab.click("More")
+    tab.click("Download the reports")
+    [download] = tab.downloads() else never
+    expect download.text().lines()[1..] == ["2026-10-02,empty,withdrawn,,ann"]
+
+    choose_sheet(tab, download.body)
+    expect tab.is_visible("Row 2: for bats, write occupied, empty or unchecked.")
+    expect tab.is_disabled("Import") and october_weeks(tab)[0] == "unchecked"
+  })
+}
+
+test "a sheet that isn't UTF-8 is refused, and can be chosen again once it is" with test_tabs {
+  play(() => {
+    (office, _) = two_bridges()
+    tab = office.open_bridge(office.bea)
+    top = "Date,Birds,Bats,Note\n2026-06-04,occupied,empty,"
+    windows_1252_n_tilde: [u8] = [0xf1]
+    choose_sheet(tab, concat([top, "Pe", windows_1252_n_tilde, "a pier\n"]))
+    expect tab.is_visible("Save the sheet as CSV UTF-8, and choose it again.")
+    expect tab.is_disabled("Import")
+
+    drop_sheet(tab, "{top}Peña pier\n")
+    expect tab.has_text(css("dialog"), "1 look, with birds or bats in 1.")
+    tab.click("Import")
+    expect office.saved_at(office.bridge_id) == ["2026-06-04 birds occupied, bats empty: Peña pier"]
+  })
+}
+
+test "a sheet with only its headings and a blank line is refused" with test_tabs {
+  play(() => {
+    (office, _) = two_bridges()
+    tab = office.open_bridge(office.bea)
+    choose_sheet(tab, "Date,Birds,Bats\n\n")
+    expect tab.is_visible("That file has no looks in it.") and tab.is_disabled("Import")
   })
 }
 

@@ -27,9 +27,14 @@ fn week_at(x: F64, y: F64) -> Int {
   ((x.atan2(-y) / math.tau * 52.0).floor().to_int() else never).floor_mod(52)
 }
 
-pub fn choose_sheet(tab: BrowserTab, text: Str) {
+pub fn choose_sheet(tab: BrowserTab, contents: [u8]) {
   tab.click("More")
   tab.click("Import past looks")
-  tab.add_file("looks.csv", "text/csv", text)
+  drop_sheet(tab, contents)
+}
+
+// For a dialog that's already open.
+pub fn drop_sheet(tab: BrowserTab, contents: [u8]) {
+  tab.add_file("looks.csv", "text/csv", contents)
   tab.drop_files(css(".drop-zone"), ["looks.csv"])
 }

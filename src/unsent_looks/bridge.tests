@@ -8,7 +8,7 @@ import ../helpers/clock { set_date }
 import ../helpers/office { Office, mill_creek, open_office, otter_run, two_bridges }
 import ../helpers/report_form {
   Entries, WayBack, bats_seen, continue_look, fail_to_send, fill_in, is_filled_in, open_phone, pick,
-  pier_bats, pier_bats_saved,
+  pier_bats, pier_bats_saved, reminders,
 }
 import ../helpers/requests { add_bridge, edit_bridge, merge_into, remove_bridge }
 import ../main { play }
@@ -193,6 +193,30 @@ test "an unsent look can be sent to another bridge once its own is removed" with
     tab.click("Send report")
     expect office.saved_at(otter_id) == [colony_saved]
     expect rings(tab, 0)[0] == "occupied" and not tab.is_visible(css(".unsent-looks"))
+  })
+}
+
+test "a look whose picked bridge is removed is refused as it is, and is sent to another"
+    with test_tabs {
+  play(() => {
+    (office, otter_id) = two_bridges()
+    var tab = office.ann.open_tab("/report")
+    pick(tab, otter_run)
+    fill_in(tab, bats_seen)
+    tab.close()
+    remove_bridge(signed_in("admin"), otter_id)
+
+    tab = office.ann.open_tab("/")
+    expect reminders(tab) == ["For Otter Run · B-2 Birds empty, Bats occupied"]
+    tab.click("Open it")
+    expect tab.is_visible(has_gone) and is_filled_in(tab, bats_seen)
+    expect not tab.is_visible("That bridge isn't on the list.")
+    tab.click("Send report")
+    expect tab.is_visible("That bridge isn't on the list.")
+    pick(tab, mill_creek)
+    tab.click("Send report")
+    expect office.saved_at(office.bridge_id) == ["2027-01-09 birds empty, bats occupied: "]
+    expect not tab.is_visible(css(".unsent-looks"))
   })
 }
 

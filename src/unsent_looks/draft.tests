@@ -4,7 +4,7 @@ import server/scenarios { wait }
 import ../helpers/clock { wait_until_late }
 import ../helpers/office { mill_creek, moved_on, open_office }
 import ../helpers/report_form {
-  WayBack, continue_look, fail_to_send, fill_in, open_phone, pick, pier_bats,
+  WayBack, continue_look, fail_to_send, fill_in, open_phone, pick, pier_bats, reminders,
 }
 import ../main { play }
 
@@ -24,6 +24,26 @@ test "a look that an earlier release left unsent comes back" with test_tabs {
     tab.click("Bats occupied")
     tab.click("Send report")
     expect office.saved_at(office.bridge_id) == ["2027-03-01 birds empty, bats occupied: Pier 2"]
+  })
+}
+
+// What a later release left for `pier_bats`, begun at Report, with Mill Creek picked and
+// February 20 entered.
+const picked_draft: [u8] = embed "../../support/picked_draft.json"
+
+test "a look that an earlier release left with a picked bridge and an entered day comes back"
+    with test_tabs {
+  play(() => {
+    office = moved_on(open_office(), each("2027-03-01", "2027-04-01"))
+    tab = office.ann.open_tab("/")
+    draft = picked_draft.utf8_lossy().replace("BRIDGE", office.bridge_id)
+    tab.store(:unsent, "stet-draft/18b6d6d3-d8f1-49ff-86a0-09f9274dab14", draft)
+    tab.reload()
+    expect reminders(tab) == ["For Mill Creek · B-1 Birds empty, Bats occupied"]
+    tab.click("Open it")
+    continue_look(tab)
+    tab.click("Send report")
+    expect office.saved_at(office.bridge_id) == ["2027-02-20 birds empty, bats occupied: Pier 2"]
   })
 }
 
