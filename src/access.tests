@@ -3,7 +3,6 @@ import test_tabs
 import server/access_test { Customer }
 import server/scenarios { anonymous, wait }
 import server/two_worlds
-import ./account { joined }
 import ./bridges { Details, ListedBridge }
 import ./helpers/accounts { invited, signed_in }
 import ./helpers/office { Office, open_office }
@@ -145,7 +144,7 @@ const only_for_members = """
 // This is called for each of two users, on one server. If the test can't make an export work, it
 // prints a line to add here, and a release waits for that.
 fn set_up_users(name: Str) -> Customer {
-  (user, signed_out, admin) = (joined(name), joined("old-{name}"), signed_in("admin"))
+  (user, signed_out, admin) = (invited(name).0, invited("old-{name}").0, signed_in("admin"))
   expect signed_out.post("/_calls/sign_out", "").status() == 204
   ((clerk, _), (leaver, leaver_id)) =
     (invited("clerk-{name}", :biologist), invited("left-{name}", :biologist))

@@ -2,7 +2,7 @@
 import server/rules
 import server/scenarios
 import server/store
-import ./account { joined }  // so that stet eval has it
+import ./helpers/office { open_office }  // so that stet eval has it
 import ./records { Bridge, BridgeNumber }
 
 // Starts the server and runs a scene.

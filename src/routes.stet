@@ -17,7 +17,6 @@ import ./reviews
 import ./state { database }
 import ./visits
 
-// To keep one user from filling the server, add `calls_per_tenant` (`stet doc OVERLOAD`).
 pub fn config() -> http.Config {
   http.Config {
     logged_params: ["id"],  // The log shows each mutation's id, so it mustn't be a secret.
@@ -42,7 +41,6 @@ pub fn add(edit router: backend.Router) {
   // The largest import has 1,000 notes of 1,000 characters, each of which may take six bytes.
   router.with(http.Options { max_body: 7_000_000 }, group => looks.add_routes(edit group))
   backend.add_sign_out(edit router, database)
-  router.background(() => account_mail.send_codes(database))
   router.background(() => account_mail.send_links(database))
 }
 
