@@ -20,6 +20,12 @@ pub fn Findings.of(self, animal: Animal) -> Status {
   }
 }
 
+pub fn Findings.has_sighting(self) -> Bool {
+  claim result == any animal: Animal { @of(animal) == :occupied }
+
+  @birds == :occupied or @bats == :occupied
+}
+
 pub table overall(birds: Status, bats: Status) -> Status {
   :occupied | _         => :occupied
   _         | :occupied => :occupied

@@ -67,12 +67,11 @@ table verdict_rules(verdict: Verdict, is_biologist: Bool, is_reporter: Bool) -> 
 
 // Returns why this person may not correct a look to that day, or none if they may.
 pub fn correction_refusal(user_id: Str, rank: Int, saved: Look, day: Date) -> Str? {
-  has_sighting = saved.counted.birds == :occupied or saved.counted.bats == :occupied
   correction_rules(
     saved.import_id is not none,
     is_biologist(rank),
     is_reporter: saved.reporter_id == user_id,
-    moves_sighting: has_sighting and week_of(day) != week_of(saved.day),
+    moves_sighting: saved.counted.has_sighting() and week_of(day) != week_of(saved.day),
   )
 }
 

@@ -48,6 +48,10 @@ fn numbered(db: State, number: Str) -> List<Text> {
   db.bridges.all_with_key(it => it.number, number_key(number)).keys()
 }
 
+fn others_numbered(db: State, id: Str, number: Str) -> List<Text> {
+  numbered(db, number).filter(other => other != id)
+}
+
 // Returns the bridges that have every one of the words, or have just that number, by name.
 fn matching(db: State, search: Str) -> List<ListedBridge> {
   (words, exact) = (Query { search }.search_words(), numbered(db, search))
@@ -123,7 +127,7 @@ pub data Listing { id: Text, details: Details, twins: List<ListedBridge> }
 
 export query listing(_user: User, db: State, id: Text) -> Listing {
   bridge = access.bridge(db, id)
-  others = numbered(db, bridge.number).filter(other => other != db.kept_id(id))
+  others = others_numbered(db, db.kept_id(id), bridge.number)
   Listing {
     id: db.kept_id(id),
     details: Details(bridge),
@@ -175,10 +179,10 @@ export mutation remove(edit db: State, edit tx: Tx, seen: Seen<ListedBridge>) {
 // If a bridge were listed twice, its sightings could be under one and its windows under the other.
 // This follows the edit, which a refusal undoes.
 fn check_number_is_its_own(db: State, id: Str, number: Str) {
-  key = number_key(number)
-  if db.bridges.count_by(it => it.number, key) <= 1 { return }
-  holders = db.bridges.all_with_key(it => it.number, key).to_list()
-  (_, other) =
-    holders.first_where(((other_id, _)) => other_id != id) else panic("two bridges have two ids")
-  fail calls.invalid("{other.name} already has that number.", field: "number")
+  if others_numbered(db, id, number).first() is some(other_id) {
+    fail calls.invalid(
+      "{access.entry(db, other_id).name} already has that number.",
+      field: "number",
+    )
+  }
 }

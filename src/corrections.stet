@@ -1,9 +1,10 @@
 // Correcting the day of a look.
 import calls { Seen }
 import server/backend { ServerZone, Tx, User }
+import ../share/new_look { LookDay }
 import ./access
 import ./looks
-import ./records { Correction, Look, LookDay, Reason }
+import ./records { Correction, Look, Reason }
 import ./reviews { Standing }
 import ./state { State }
 

@@ -3,12 +3,13 @@ import tasks
 import test_tabs { BrowserTab, css }
 import server/scenarios { anonymous, becomes_true, kill, start, wait }
 import ../share/calendar { Status }
+import ../share/new_look { NewLook }
 import ../share/weeks { date }
 import ./helpers/accounts { invited, signed_in }
 import ./helpers/bridge_page { october_weeks, rings }
 import ./helpers/office { Office, open_office }
 import ./helpers/requests { add_bridge, correcting, merge_into, reviewing }
-import ./looks { NewLook }
+import ./looks
 import ./main { play, play_in_zone }
 import ./visits
 

@@ -2,12 +2,13 @@ import calls { ExportCall }
 import tasks
 import test_tabs { css }
 import server/scenarios { wait }
+import ../share/new_look { NewLook }
 import ../share/weeks { date }
 import ./helpers/accounts { invited, signed_in }
 import ./helpers/bridge_page { october_weeks }
 import ./helpers/office { Office, open_office }
 import ./helpers/requests { add_bridge, merge_into, reporting, reviewing, undoing }
-import ./looks { NewLook, PastLooks }
+import ./looks { PastLooks }
 import ./main { play }
 
 with scenarios

@@ -4,14 +4,12 @@ import fields
 import time { Date }
 import server/backend { ServerZone, Tx, User }
 import ../share/calendar { Animal, Findings, Status }
+import ../share/new_look { NewLook }
 import ../share/weeks { Week, week_of }
 import ./access
 import ./account
-import ./records { Look, LookDay, Note }
+import ./records { Look }
 import ./state { State }
-
-// Neither animal has a default, so that nothing is reported empty by being left out.
-pub data NewLook { day: LookDay, birds: Status, bats: Status, note: Note = "" }
 
 pub type Verdict = records.Verdict
 
@@ -175,15 +173,12 @@ export mutation add_past(
 // Two sightings on one day may be different ones, of which the biologist has only dismissed one. So
 // their notes tell them apart. Any other look has to stay withdrawn, even if its note is reworded.
 fn identity(day: Date, found: Findings, note: Str) -> (Date, Findings, Text) {
-  is_sighting = found.birds == :occupied or found.bats == :occupied
-  (day, found, if is_sighting { note.trim() } else { "" })
+  (day, found, if found.has_sighting() { note.trim() } else { "" })
 }
 
 spec fn is_saved(db: State, bridge_id: Str, look: NewLook) -> Bool {
   db.has_report(bridge_id, look.day, Findings { birds: look.birds, bats: look.bats }, look.note)
 }
-
-fn NewLook.findings(self) -> Findings { Findings { birds: @birds, bats: @bats } }
 
 pub fn check_has_come(day: Date, today: Date) {
   if day > today {

@@ -2,13 +2,14 @@ import calls { ExportCall }
 import tasks
 import test_tabs { BrowserTab, css }
 import server/scenarios { becomes_true, kill, move_clock, start, wait }
+import ../share/new_look { NewLook }
 import ../share/weeks { date, week_label }
 import ./bridges { ListedBridge }
 import ./helpers/accounts { invited, signed_in }
 import ./helpers/office { Office, moved_on, open_office, otter_office, repaint_office, two_bridges }
 import ./helpers/requests { add_bridge, best_option, merge_into, reporting, reviewing, undoing }
 import ./imports
-import ./looks { NewLook }
+import ./looks
 import ./main { play }
 import ./visits
 

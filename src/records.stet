@@ -1,6 +1,6 @@
 // The rows that are saved. A form shows the message that follows each `where`.
-import time { Date }
 import ../share/calendar { Animal, Findings, Observation }
+import ../share/new_look { LookDay, Note }
 import ../share/weeks { DatedWeek, Length, Span }
 
 // ## Bridges
@@ -21,9 +21,6 @@ pub type Deed = edited(was: Bridge, now: Bridge) | merged(duplicate: Bridge, kep
 pub data Event { deed: Deed, author_id: Text, at: Moment }
 
 // ## Looks
-
-pub type LookDay = Date where it.year >= 1950, "Check the year."
-pub type Note = Text where it.char_count() <= 1_000, "Keep the note to 1,000 characters."
 
 // One look under a bridge, on `day`. `found` is what was reported, and `counted` is what the
 // calendar takes from it. A review can set a finding aside, but can't turn a sighting into "empty".

@@ -4,6 +4,7 @@ import calls { Edit, ExportCall, Seen }
 import extra/data_table { Query }
 import server/scenarios { TestClient, kill, start }
 import ../share/calendar { Animal, Findings, Status }
+import ../share/new_look { NewLook }
 import ../share/plan_states { PlanState }
 import ../share/surveys { SurveyOption, SurveyVisit }
 import ../share/weeks { DatedWeek, Week, date }
@@ -14,7 +15,7 @@ import ./helpers/office { open_office }
 import ./helpers/requests { add_bridge, correcting, reporting, reviewing, undoing }
 import ./history
 import ./jobs { NewJob }
-import ./looks { NewLook, Report, Verdict }
+import ./looks { Report, Verdict }
 import ./main { play }
 import ./merges { Preview, WeekChange }
 import ./records

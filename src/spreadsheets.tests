@@ -1,13 +1,14 @@
 // Importing a bridge's past looks, and downloading its reports.
 import test_tabs { css }
 import server/scenarios
+import ../share/new_look { NewLook }
 import ../share/weeks { date }
 import ./helpers/accounts { signed_in }
 import ./helpers/bridge_page { choose_sheet, drop_sheet, october_weeks, rings }
 import ./helpers/clock { set_date }
 import ./helpers/office { open_office, two_bridges }
 import ./helpers/requests { add_bridge, reviewing }
-import ./looks { NewLook, PastLooks }
+import ./looks { PastLooks }
 import ./main { play }
 
 with scenarios

@@ -51,7 +51,7 @@ pub data LookIndexes { sightings: store.Index<Text> }
 
 pub LookIndexes is store.Indexes<(Text, Text), Look> {
   fn add_keys(edit self, key: (Text, Text), look: Look) {
-    if look.found.birds == :occupied or look.found.bats == :occupied { @sightings.add(key.1) }
+    if look.found.has_sighting() { @sightings.add(key.1) }
   }
 }
 

@@ -3,7 +3,6 @@ import calls
 import locale
 import widgets/dialog
 import widgets/toasts
-import ../../share/calendar { Animal }
 import ../../share/weeks { week_label, week_of }
 import ../../src/corrections
 import ../../src/looks { Report }
@@ -32,7 +31,7 @@ pub view CorrectionDialog(report: Report, on.close) {
       }
     >
       <Summary report={report}/>
-      if Animal.all.any(animal => report.counted.of(animal) == :occupied) {
+      if report.counted.has_sighting() {
         <p class="alert warning">
           "This sighting keeps work out of {week_label(week_of(report.day))}, so only the biologist can move it to another week."
         </p>

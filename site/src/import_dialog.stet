@@ -4,9 +4,10 @@ import time
 import uploads
 import widgets/dialog
 import widgets/toasts
-import ../../share/calendar { Findings, Observation }
+import ../../share/calendar { Observation }
+import ../../share/new_look { NewLook }
 import ../../src/bridges { Details }
-import ../../src/looks { NewLook, PastLooks }
+import ../../src/looks { PastLooks }
 import ./spreadsheet { Sheet, read_sheet }
 import ./strip { YearByYear }
 import ./today
@@ -75,11 +76,8 @@ fn read_chosen(text: Str, bridge: Details, day: time.Date) -> Chosen {
 }
 
 view Preview(past: List<NewLook>) {
-  live observations = past.map(look => {
-    Observation { day: look.day, findings: Findings { birds: look.birds, bats: look.bats } }
-  })
-
-  live sightings = past.count(look => look.birds == :occupied or look.bats == :occupied)
+  live observations = past.map(look => Observation { day: look.day, findings: look.findings() })
+  live sightings = past.count(look => look.findings().has_sighting())
 
   <p role="status">
     "{past.size.with_noun("look", "looks")}, with birds or bats in {@sightings}. They'll be saved in your name, and can't be deleted."

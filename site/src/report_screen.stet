@@ -7,9 +7,9 @@ import router
 import widgets/combobox { Option, SelectField }
 import widgets/toasts
 import ../../share/calendar { Animal, Status }
+import ../../share/new_look { LookDay, NewLook }
 import ../../src/bridges { Details }
-import ../../src/looks { NewLook }
-import ../../src/records { LookDay }
+import ../../src/looks
 import ./animals { AnimalIcon, animal_title }
 import ./bridge_forms { name_and_number }
 import ./layout { Field, Shell }

@@ -2,10 +2,10 @@
 import csv
 import time { Date }
 import ../../share/calendar { Animal, Status }
+import ../../share/new_look { LookDay, NewLook, Note }
 import ../../share/numbers { number_key }
 import ../../src/bridges { Details }
-import ../../src/looks { NewLook, PastLooks, Report }
-import ../../src/records { LookDay, Note }
+import ../../src/looks { PastLooks, Report }
 
 pub data Unreadable { why: Text }
 

@@ -3,13 +3,14 @@
 import calls { Edit, ExportCall, Seen }
 import server/scenarios { TestClient }
 import ../../share/calendar { Observation, Status, fold }
+import ../../share/new_look { NewLook }
 import ../../share/surveys { Dates, SurveyOption }
 import ../../share/weeks { Length, date }
 import ../bridges { Details, ListedBridge }
 import ../corrections
 import ../imports { ListedImport }
 import ../jobs { NewJob }
-import ../looks { NewLook, Report, Verdict }
+import ../looks { Report, Verdict }
 import ../merges
 import ../plans
 import ../records { BridgeNumber, Title }
