@@ -5,7 +5,7 @@ import ../share/new_look { LookDay }
 import ./access
 import ./looks
 import ./records { Correction, Look, Reason }
-import ./reviews { Standing }
+import ./reviews { LookVersion }
 import ./state { State }
 
 export mutation correct(
@@ -13,7 +13,7 @@ export mutation correct(
   edit db: State,
   edit tx: Tx,
   zone: ServerZone,
-  seen: Seen<Standing>,
+  seen: Seen<LookVersion>,
   day: LookDay,
   reason: Reason,
 ) {
@@ -36,7 +36,7 @@ export mutation correct(
     }
   }
 
-  Standing { bridge_id, look_id, .. } = seen.value
+  LookVersion { bridge_id, look_id, .. } = seen.value
   look = reviews.seen_look(db, user, seen)
   if access.correction_refusal(tx.user_id, tx.role, look, day) is some(refusal) {
     fail calls.forbidden(refusal)

@@ -38,8 +38,8 @@ spec fn is_shown_truly(db: State, shown: ListedPlan, day: Date) -> Bool {
       })
 }
 
-// Returns a bridge's plans as they stand on that day.
-fn standing_at(db: State, user: User, bridge_id: Str, day: Date) -> List<ListedPlan> {
+// Returns a bridge's plans, each in the state that it's in on that day.
+fn listed_at(db: State, user: User, bridge_id: Str, day: Date) -> List<ListedPlan> {
   claim if succeeds {
     every shown in result { is_shown_truly(db, shown, day) }
   }
@@ -120,7 +120,7 @@ fn list_on(db: State, user: User, day: Date, bridge_id: Text?) -> List<ListedPla
       }
     }
 
-    found.append(standing_at(db, user, id, day))
+    found.append(listed_at(db, user, id, day))
   }
 
   found.sort_by(plan => (plan.start.number(), plan.id[..]))
@@ -130,9 +130,7 @@ fn list_on(db: State, user: User, day: Date, bridge_id: Text?) -> List<ListedPla
 // The list of bridges shows only this, and so needn't be sent every plan.
 export query flagged_count(user: User, db: State, now: Now, zone: ServerZone) -> Int {
   day = zone.to_local(now).date
-  db.bridges.all()
-    .keys()
-    .sum(id => standing_at(db, user, id, day).count(it => it.state.is_flagged()))
+  db.bridges.all().keys().sum(id => listed_at(db, user, id, day).count(it => it.state.is_flagged()))
 }
 
 export mutation save(
@@ -178,9 +176,9 @@ export mutation schedule(user: User, edit db: State, edit tx: Tx, zone: ServerZo
 
   access.permit(tx, :plan)
   Plan { bridge_id, title, start, length, .. } = access.plan(db, id)
-  standing = plan_state(db.calendar(user, bridge_id), start, length, zone.to_local(tx.now).date)
-  if standing is not :ready {
-    fail calls.invalid("That plan is {standing.label()}, and only a Ready one can be scheduled.")
+  current = plan_state(db.calendar(user, bridge_id), start, length, zone.to_local(tx.now).date)
+  if current is not :ready {
+    fail calls.invalid("That plan is {current.label()}, and only a Ready one can be scheduled.")
   }
 
   db.plans.remove(id)

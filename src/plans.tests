@@ -119,7 +119,7 @@ test "a plan keeps its bridge on the list, and goes with it in a merge" {
 // ## The screens
 
 // What a plan's row says after its dates, down to its badge.
-fn standing(tab: BrowserTab) -> List<Text> {
+fn state_lines(tab: BrowserTab) -> List<Text> {
   tab.texts(css(".plans li > div + div small, .plans .badge"))
 }
 
@@ -224,13 +224,13 @@ test "a plan that nobody visits is late at midnight, until a look comes in, and 
     var office = moved_on(repaint_office(), "2027-10-14")
     move_clock(11h + 59m)
     tab = office.ann.open_tab("/jobs")
-    expect standing(tab) == [first_visit, second_visit, "Surveying"]
+    expect state_lines(tab) == [first_visit, second_visit, "Surveying"]
     wait(2m)
-    expect standing(tab) == ["Oct 8 – Oct 14 can't be visited in time.", second_visit, "Late"]
+    expect state_lines(tab) == ["Oct 8 – Oct 14 can't be visited in time.", second_visit, "Late"]
     expect office.shows_flag() and office.wanted() == ["Oct 22 – Oct 28"]
 
     office.report("2027-10-12", :unchecked, :empty)
-    expect becomes_true(5s, () => standing(tab) == [second_visit, "Surveying"])
+    expect becomes_true(5s, () => state_lines(tab) == [second_visit, "Surveying"])
     tab.close()
     office = moved_on(office, "2027-10-25")
     office.report("2027-10-25", :empty, :empty)
@@ -238,7 +238,7 @@ test "a plan that nobody visits is late at midnight, until a look comes in, and 
     expect office.states() == ["Ready"] and not office.shows_flag()
 
     office = moved_on(office, "2028-10-02")
-    expect standing(office.open_bridge(office.bea)) == ["Its first day has passed.", "Missed"]
+    expect state_lines(office.open_bridge(office.bea)) == ["Its first day has passed.", "Missed"]
     expect office.shows_flag()
     expect office.bea.send(office.scheduling_plan()) fails e
       and e.message == "That plan is Missed, and only a Ready one can be scheduled."
@@ -253,7 +253,7 @@ test "an imported sighting blocks a plan, until the import is undone" with test_
     _ = office.bea.send(Server.looks.add_past(office.bridge_id, [nest]))
     tab = office.ann.open_tab("/")
     tab.click("See the plans")
-    expect standing(tab) == ["Oct 15 – Oct 21 is occupied.", "Blocked"] and office.shows_flag()
+    expect state_lines(tab) == ["Oct 15 – Oct 21 is occupied.", "Blocked"] and office.shows_flag()
     expect office.wanted().is_empty()
     expect office.bea.send(from_old_screen) fails e and e.kind is :invalid
     expect office.bea.send(office.scheduling_plan()) fails e and e.kind is :invalid
@@ -265,7 +265,7 @@ test "an imported sighting blocks a plan, until the import is undone" with test_
 
     [listed] = office.bea.send(Server.imports.at_bridge(office.bridge_id)) else never
     office.bea.send(undoing(office.bridge_id, listed, true))
-    expect becomes_true(5s, () => standing(tab) == [first_visit, second_visit, "Surveying"])
+    expect becomes_true(5s, () => state_lines(tab) == [first_visit, second_visit, "Surveying"])
     expect not office.shows_flag() and office.wanted() == ["Oct 8 – Oct 14", "Oct 22 – Oct 28"]
   })
 }
@@ -298,7 +298,7 @@ test "a plan is surveyed, and becomes one job" with test_tabs {
     expect not office.open_bridge(office.ann).is_visible("Schedule Repaint")
     office.ann.send(reviewing(office.reports().last() else never, bats: :withdraw))
     tab = office.open_bridge(office.bea)
-    expect standing(tab) == ["Oct 22 – Oct 28, 2027: check for bats", "Surveying"]
+    expect state_lines(tab) == ["Oct 22 – Oct 28, 2027: check for bats", "Surveying"]
     expect not tab.is_visible("Schedule Repaint")
     expect office.ann.send(Server.visits.list()).map(it => (it.week, it.findings))
       == [(42, calendar.Findings { birds: :empty })]

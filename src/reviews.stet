@@ -7,12 +7,17 @@ import ./records { Look, Reason, Review, Verdict }
 import ./state { State }
 
 // A look as its reviewer saw it. Nothing about a look changes without a new review or correction.
-pub data Standing { bridge_id: Text, look_id: Text, review_count: Int, correction_count: Int = 0 }
+pub data LookVersion {
+  bridge_id: Text,
+  look_id: Text,
+  review_count: Int,
+  correction_count: Int = 0,
+}
 
 // Returns the look that was seen, or fails if it has changed since.
-pub fn seen_look(db: State, user: User, seen: Seen<Standing>) -> Look {
+pub fn seen_look(db: State, user: User, seen: Seen<LookVersion>) -> Look {
   look = access.look(db, user, seen.value.bridge_id, seen.value.look_id)
-  seen.check_unchanged(Standing {
+  seen.check_unchanged(LookVersion {
     ..seen.value,
     review_count: look.reviews.size,
     correction_count: look.corrections.size,
@@ -25,12 +30,12 @@ export mutation review(
   user: User,
   edit db: State,
   edit tx: Tx,
-  seen: Seen<Standing>,
+  seen: Seen<LookVersion>,
   birds: Verdict?,
   bats: Verdict?,
   reason: Reason,
 ) {
-  Standing { bridge_id, look_id, .. } = seen.value
+  LookVersion { bridge_id, look_id, .. } = seen.value
   look = seen_look(db, user, seen)
   if birds is none and bats is none { fail calls.invalid("Tick what you want to change.") }
   db.put_look(bridge_id, look_id, after_review(tx, look, birds, bats, reason))

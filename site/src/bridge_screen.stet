@@ -25,7 +25,7 @@ import ./reports_table { ReportsTable }
 import ./strip { YearByYear }
 import ./wheel { Legend, Wheel }
 import ./wheel_hub { WeekInHub, YearsInHub }
-import ./wheel_marks { JobMark, OptionMark, PlanMarks }
+import ./wheel_marks { JobMark, OptionMark, WindowMarks }
 
 view BridgeScreen(
   id: Text,
@@ -77,7 +77,7 @@ view BridgeScreen(
         view marks() {
           for scheduled in @jobs { <JobMark span={scheduled.start.span(scheduled.length)}/> }
           if @job is some(job) {
-            <PlanMarks calendar={@calendar} job={job} chosen={@week}/>
+            <WindowMarks calendar={@calendar} job={job} chosen={@week}/>
           }
           if @survey_options.first_where(it => it.start == @picked) is some(option) {
             <OptionMark span={option.span()}/>

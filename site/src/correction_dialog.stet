@@ -7,7 +7,7 @@ import ../../share/weeks { week_label, week_of }
 import ../../src/corrections
 import ../../src/looks { Report }
 import ./layout { Field }
-import ./review_dialog { Summary, standing }
+import ./review_dialog { Summary, version_of }
 
 pub view CorrectionButton(report: Report, ...button) {
   if report.may_correct {
@@ -18,7 +18,7 @@ pub view CorrectionButton(report: Report, ...button) {
 }
 
 pub view CorrectionDialog(report: Report, on.close) {
-  live decision = calls.deciding_on(standing(report))
+  live decision = calls.deciding_on(version_of(report))
 
   <dialog.Dialog class="review" aria-label="Correct the day of a look" on.close={on.close()}>
     <form

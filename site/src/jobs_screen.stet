@@ -5,7 +5,7 @@ import ../../share/weeks { week_label }
 import ../../src/account
 import ../../src/jobs { ListedJob }
 import ../../src/plans
-import ./job_standing { standing_of }
+import ./job_state { state_of }
 import ./layout { Shell }
 import ./plan_list { PlanList }
 import ./today
@@ -73,7 +73,7 @@ view JobRow(job: ListedJob, may_plan: Bool) {
       }
     </div>
     <span class="row">
-      match standing_of(job, today.today) {
+      match state_of(job, today.today) {
         :conflict => <span class="badge danger">"Conflict"</span>
         :under_way => <span class="badge primary">"Under way"</span>
         :clear => <span class="badge success">"Clear"</span>
@@ -88,7 +88,7 @@ view JobRow(job: ListedJob, may_plan: Bool) {
 }
 
 pub view ConflictAlert(jobs: List<ListedJob>) {
-  live count = jobs.count(job => standing_of(job, today.today) == :conflict)
+  live count = jobs.count(job => state_of(job, today.today) == :conflict)
 
   if @count > 0 {
     <p class="alert danger" role="alert">

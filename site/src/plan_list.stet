@@ -1,4 +1,4 @@
-// The plans, and how each one stands.
+// The plans, and the state that each one is in.
 import icons { Icon }
 import widgets/dialog
 import widgets/toasts

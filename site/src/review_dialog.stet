@@ -4,7 +4,7 @@ import locale
 import widgets/dialog
 import ../../share/calendar { Animal }
 import ../../src/looks { PastCorrection, PastReview, Report, Ruling, Verdict }
-import ../../src/reviews { Standing }
+import ../../src/reviews { LookVersion }
 import ./animals { AnimalIcon, StatusLabel, animal_title }
 
 // What a report found for one animal, which is struck out if it's been set aside.
@@ -28,8 +28,8 @@ pub view ReviewButton(report: Report, ...button) {
   }
 }
 
-pub fn standing(report: Report) -> Standing {
-  Standing {
+pub fn version_of(report: Report) -> LookVersion {
+  LookVersion {
     bridge_id: report.bridge_id,
     look_id: report.id,
     review_count: report.reviews.size,
@@ -38,7 +38,7 @@ pub fn standing(report: Report) -> Standing {
 }
 
 pub view ReviewDialog(report: Report, on.close) {
-  live decision = calls.deciding_on(standing(report))
+  live decision = calls.deciding_on(version_of(report))
 
   <dialog.Dialog class="review" aria-label="Review a look" on.close={on.close()}>
     <form

@@ -16,8 +16,9 @@ fn arc(span: Span, radius: F64) -> Text {
     + "{curve} {coordinates(to, radius)}"
 }
 
-// If the chosen week is worth a visit, the window that it could open is dashed.
-pub view PlanMarks(calendar: Calendar, job: Length, chosen: Week?) {
+// An arc for each window that fits the job, and a dot for each week that's worth a visit. If one of
+// those is chosen, the window that it could open is dashed.
+pub view WindowMarks(calendar: Calendar, job: Length, chosen: Week?) {
   live visits = openings(calendar, job)
 
   for opening in @visits if opening.week == chosen {

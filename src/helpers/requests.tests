@@ -14,7 +14,7 @@ import ../looks { Report, Verdict }
 import ../merges
 import ../plans
 import ../records { BridgeNumber, Title }
-import ../reviews { Standing }
+import ../reviews { LookVersion }
 
 // ## Bridges
 
@@ -50,8 +50,8 @@ pub fn reporting(bridge_id: Str, day: Str, birds: Status, bats: Status) -> Expor
   Server.looks.report(bridge_id, NewLook { day: date(day), birds, bats })
 }
 
-fn as_seen(report: Report) -> Seen<Standing> {
-  Seen.of(Standing {
+fn as_seen(report: Report) -> Seen<LookVersion> {
+  Seen.of(LookVersion {
     bridge_id: report.bridge_id,
     look_id: report.id,
     review_count: report.reviews.size,

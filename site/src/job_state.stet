@@ -2,9 +2,9 @@
 import time { Date }
 import ../../src/jobs { ListedJob }
 
-pub type JobStanding = clear | under_way | conflict
+pub type JobState = clear | under_way | conflict
 
-pub fn standing_of(job: ListedJob, today: Date) -> JobStanding {
+pub fn state_of(job: ListedJob, today: Date) -> JobState {
   // A clash is never hidden, even once the work has begun.
   claim (result == :conflict) == (job.clashes.size > 0)
 
