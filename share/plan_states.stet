@@ -1,4 +1,5 @@
-// The state that a plan is in. That's never saved, but worked out from today's date and the calendar.
+// The state that a plan is in. That's never saved, but worked out from today's date and the
+// calendar.
 import time { Date }
 import ./calendar { Calendar }
 import ./surveys { SurveyVisit, is_due, is_in_time, visits_for }

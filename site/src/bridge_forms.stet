@@ -3,7 +3,7 @@ import editing { Draft }
 import router
 import widgets/dialog
 import ../../src/bridges { Details }
-import ./layout { Field }
+import ./field { Field }
 
 pub view NewBridgeDialog(on.close) {
   var draft = Draft<Details>.blank()
@@ -58,12 +58,3 @@ view DetailFields(edit details: Draft<Details>) {
     <Field label="County" value={edit @details.county}/>
   </div>
 }
-
-// Such as "041-0227 · US 50 · Jackson".
-pub fn whereabouts(details: Details) -> Text {
-  parts: List<Text> = [details.number, details.route, details.county]
-  parts.filter(part => not part.is_blank()).join(" · ")
-}
-
-// Such as "Mill Creek · 041-0227".
-pub fn name_and_number(details: Details) -> Text { "{details.name} · {details.number}" }

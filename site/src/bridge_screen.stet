@@ -12,11 +12,11 @@ import ../../src/jobs
 import ../../src/looks
 import ../../src/plans
 import ../../src/visits
-import ./bridge_forms { name_and_number, whereabouts }
+import ./bridge_labels { name_and_number, whereabouts }
 import ./bridge_menu { BridgeMenu }
 import ./history_list { HistoryList }
 import ./import_list { ImportList }
-import ./jobs_screen { ConflictAlert, JobList }
+import ./job_list { ConflictAlert, JobList }
 import ./layout { Shell }
 import ./option_list { JobDates, OptionList, job_dates }
 import ./plan_list { PlanAlert, PlanList }

@@ -9,7 +9,7 @@ import ../../src/jobs
 import ../../src/plans
 import ./animals { StatusLabel }
 import ./bridge_forms { NewBridgeDialog }
-import ./jobs_screen { ConflictAlert }
+import ./job_list { ConflictAlert }
 import ./layout { Shell }
 import ./plan_list { PlanAlert }
 import ./strip { MonthScale, Strip }

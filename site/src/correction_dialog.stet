@@ -6,8 +6,8 @@ import widgets/toasts
 import ../../share/weeks { week_label, week_of }
 import ../../src/corrections
 import ../../src/looks { Report }
-import ./layout { Field }
-import ./review_dialog { Summary, version_of }
+import ./field { Field }
+import ./report_parts { Summary, version_of }
 
 pub view CorrectionButton(report: Report, ...button) {
   if report.may_correct {

@@ -2,7 +2,7 @@
 import locale
 import ../../src/bridges { Details }
 import ../../src/history { PastEvent }
-import ./bridge_forms { name_and_number }
+import ./bridge_labels { name_and_number }
 
 pub view HistoryList(events: List<PastEvent>) {
   <ol class="list events">

@@ -6,7 +6,7 @@ import ../../share/weeks { DatedWeek, Length, Span }
 import ../../share/windows { starts_in }
 import ../../src/jobs { NewJob }
 import ../../src/records { Title }
-import ./layout { Field }
+import ./field { Field }
 import ./today
 
 pub view ScheduleDialog(bridge_id: Text, window: Span, length: Length, on.close) {

@@ -7,7 +7,7 @@ import ../../share/weeks { week_label }
 import ../../src/bridges
 import ../../src/merges { Preview }
 import ./animals { StatusLabel }
-import ./bridge_forms { name_and_number }
+import ./bridge_labels { name_and_number }
 
 pub view MergeDialog(kept_id: Text, on.close) {
   var typed = ""

@@ -1,11 +1,11 @@
 // The dates on which a job would fit after a survey.
 import time { Date }
 import ../../share/calendar { Calendar }
-import ../../share/surveys { Dates, SurveyOption, SurveyVisit, first_clear_start }
+import ../../share/surveys { Dates, SurveyOption, first_clear_start }
 import ../../share/weeks { DatedWeek, Length }
-import ./animals { animals_to_check }
 import ./job_form { JobDialog }
 import ./plan_form { PlanDialog }
+import ./survey_visits { SurveyVisits }
 
 // The fields are tied to text, so that one that's half typed isn't filled in again. "Start from" is
 // none until it's changed.
@@ -97,13 +97,5 @@ pub view OptionList(
     <JobDialog bridge_id={bridge_id} length={job} starts={[start]} on.close={@scheduling = none}>
       "{job.with_noun("week", "weeks")} of work, with no survey"
     </JobDialog>
-  }
-}
-
-pub view SurveyVisits(visits: List<SurveyVisit>) {
-  for visit in visits key visit.due.week {
-    <small class="survey-visit">
-      "{visit.due.label(1)}: check for {animals_to_check(visit.findings)}"
-    </small>
   }
 }

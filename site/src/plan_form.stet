@@ -4,8 +4,8 @@ import widgets/dialog
 import widgets/toasts
 import ../../share/surveys { SurveyOption }
 import ../../src/plans
-import ./layout { Field }
-import ./option_list { SurveyVisits }
+import ./field { Field }
+import ./survey_visits { SurveyVisits }
 
 // `option` is as it was when this opened. If it has changed since, the server refuses it.
 pub view PlanDialog(bridge_id: Text, option: SurveyOption, on.close) {

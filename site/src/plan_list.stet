@@ -5,7 +5,7 @@ import widgets/toasts
 import ../../share/plan_states { PlanState }
 import ../../share/weeks { week_label }
 import ../../src/plans { ListedPlan }
-import ./option_list { SurveyVisits }
+import ./survey_visits { SurveyVisits }
 
 pub view PlanList(plans: List<ListedPlan>, may_plan: Bool) {
   <ul class="list plans">

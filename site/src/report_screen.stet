@@ -11,8 +11,9 @@ import ../../share/new_look { LookDay, NewLook }
 import ../../src/bridges { Details }
 import ../../src/looks
 import ./animals { AnimalIcon, animal_title }
-import ./bridge_forms { name_and_number }
-import ./layout { Field, Shell }
+import ./bridge_labels { name_and_number }
+import ./field { Field }
+import ./layout { Shell }
 import ./today
 
 view ReportAnywhere() at "/report" in Shell { <ReportForm initial={none}/> }

@@ -4,7 +4,8 @@ import extra/data_table { column }
 import ../../share/weeks { Week, week_of }
 import ../../src/looks { Report }
 import ./correction_dialog { CorrectionButton, CorrectionDialog }
-import ./review_dialog { Finding, ReviewButton, ReviewDialog }
+import ./report_parts { Finding }
+import ./review_dialog { ReviewButton, ReviewDialog }
 
 pub view ReportsTable(reports: List<Report>, week: Week?) {
   live shown = reports.filter(report => week is none or week == week_of(report.day))

@@ -1,7 +1,7 @@
 // Signing in, which loads the page afresh, at the same address.
 import ../../src/account
 import ./bridge_picture { BridgePicture }
-import ./layout { Field }
+import ./field { Field }
 
 // What a visitor sees in place of any screen.
 pub view Welcome() {

@@ -4,7 +4,7 @@ import icons { Icon }
 import ../../share/calendar { Animal }
 import ../../src/bridges
 import ./animals { animal_title }
-import ./bridge_forms { name_and_number }
+import ./bridge_labels { name_and_number }
 
 // Only the report form keeps drafts, and it shows those of its own address.
 pub view UnsentLooks() {

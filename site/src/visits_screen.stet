@@ -7,7 +7,7 @@ import ../../share/weeks { next_time, week_label, week_of }
 import ../../src/account
 import ../../src/visits { Visit }
 import ./animals { StatusLabel, animals_to_check }
-import ./bridge_forms { whereabouts }
+import ./bridge_labels { whereabouts }
 import ./layout { Shell }
 import ./today
 
