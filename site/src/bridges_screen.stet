@@ -24,22 +24,10 @@ view BridgesScreen(
   live duties = await Server.account.my_duties()
   live jobs = await Server.jobs.unfinished(none)
   live flagged_plans = await Server.plans.flagged_count()
-  live found = await Server.bridges.list(Query {
-    search: @search,
-    filter: @filter,
-    sort: @sort,
-    page: @page,
-    page_size: @page_size,
-  })
 
-  live query = Query {
-    search: @search,
-    filter: @filter,
-    sort: @sort,
-    page: @page,
-    page_size: @page_size,
-  }
-
+  // An awaited call can only use the screen's parameters, so it can't be given `@query`.
+  live found = await Server.bridges.list(query_of(@search, @filter, @sort, @page, @page_size))
+  live query = query_of(@search, @filter, @sort, @page, @page_size)
   live columns = [
     column("name", "Bridge"),
     column("county", "Where"),
@@ -89,6 +77,10 @@ view BridgesScreen(
     }
   </data_table.DataTable>
   if @is_adding { <NewBridgeDialog on.close={@is_adding = false}/> }
+}
+
+fn query_of(search: Text, filter: Text, sort: Text, page: Int, page_size: Int) -> Query {
+  Query { search, filter, sort, page, page_size }
 }
 
 view BridgeCell(bridge: Overview, field: Str) {

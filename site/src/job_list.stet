@@ -1,10 +1,10 @@
 // The scheduled jobs, and whether their weeks are still empty.
 import icons { Icon }
-import widgets/dialog
 import ../../share/weeks { week_label }
 import ../../src/jobs { ListedJob }
 import ./job_state { state_of }
 import ./today
+import ./work_row { CancelButton, WorkRow }
 
 pub view JobList(jobs: List<ListedJob>, may_plan: Bool) {
   <ul class="list jobs">
@@ -13,43 +13,34 @@ pub view JobList(jobs: List<ListedJob>, may_plan: Bool) {
 }
 
 view JobRow(job: ListedJob, may_plan: Bool) {
-  action cancel() {
-    skip if running
-
-    if await dialog.confirm(
-      "Cancel “{job.title}”?",
-      accept: "Cancel the job",
-      decline: "Keep it",
-      is_destructive: true,
-    ) {
-      await Server.jobs.cancel(job.id)
-    }
-  }
-
-  <li class="entry">
-    <div>
-      <strong>{job.title}</strong>
-      <small><a href="/bridges/{job.bridge_id}?weeks={job.length}">{job.bridge.name}</a></small>
-    </div>
-    <div>
-      "{job.start.label(job.length)} · {job.length.with_noun("week", "weeks")}"
+  <WorkRow
+    title={job.title}
+    bridge_id={job.bridge_id}
+    bridge_name={job.bridge.name}
+    start={job.start}
+    length={job.length}
+  >
+    view notes() {
       for clash in job.clashes {
         <small class="danger">"{week_label(clash.week)} is now {clash.status.name}."</small>
       }
-    </div>
-    <span class="row">
+    }
+    view controls() {
       match state_of(job, today.today) {
         :conflict => <span class="badge danger">"Conflict"</span>
         :under_way => <span class="badge primary">"Under way"</span>
         :clear => <span class="badge success">"Clear"</span>
       }
       if may_plan {
-        <button class="ghost small" aria-label="Cancel {job.title}" on.click={cancel()}>
-          "Cancel"
-        </button>
+        <CancelButton
+          label="Cancel {job.title}"
+          question="Cancel “{job.title}”?"
+          accept="Cancel the job"
+          on.confirm={await Server.jobs.cancel(job.id)}
+        />
       }
-    </span>
-  </li>
+    }
+  </WorkRow>
 }
 
 pub view ConflictAlert(jobs: List<ListedJob>) {

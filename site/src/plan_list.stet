@@ -1,11 +1,11 @@
 // The plans, and the state that each one is in.
 import icons { Icon }
-import widgets/dialog
 import widgets/toasts
 import ../../share/plan_states { PlanState }
 import ../../share/weeks { week_label }
 import ../../src/plans { ListedPlan }
 import ./survey_visits { SurveyVisits }
+import ./work_row { CancelButton, WorkRow }
 
 pub view PlanList(plans: List<ListedPlan>, may_plan: Bool) {
   <ul class="list plans">
@@ -19,30 +19,18 @@ view PlanRow(plan: ListedPlan, may_plan: Bool) {
     toasts.show("The job is scheduled.", kind: :success)
   }
 
-  action cancel() {
-    skip if running
-
-    if await dialog.confirm(
-      "Cancel the plan “{plan.title}”?",
-      accept: "Cancel the plan",
-      decline: "Keep it",
-      is_destructive: true,
-    ) {
-      await Server.plans.cancel(plan.id)
-    }
-  }
-
-  <li class="entry">
-    <div>
-      <strong>{plan.title}</strong>
-      <small><a href="/bridges/{plan.bridge_id}?weeks={plan.length}">{plan.bridge.name}</a></small>
-    </div>
-    <div>
-      "{plan.start.label(plan.length)} · {plan.length.with_noun("week", "weeks")}"
+  <WorkRow
+    title={plan.title}
+    bridge_id={plan.bridge_id}
+    bridge_name={plan.bridge.name}
+    start={plan.start}
+    length={plan.length}
+  >
+    view notes() {
       for trouble in troubles(plan.state) { <small class="danger">{trouble}</small> }
       <SurveyVisits visits={plan.state.wanted()}/>
-    </div>
-    <span class="row">
+    }
+    view controls() {
       <span
         class="badge"
         class.danger={plan.state.is_flagged()}
@@ -56,12 +44,15 @@ view PlanRow(plan: ListedPlan, may_plan: Bool) {
         </button>
       }
       if may_plan {
-        <button class="ghost small" aria-label="Cancel the plan {plan.title}" on.click={cancel()}>
-          "Cancel"
-        </button>
+        <CancelButton
+          label="Cancel the plan {plan.title}"
+          question="Cancel the plan “{plan.title}”?"
+          accept="Cancel the plan"
+          on.confirm={await Server.plans.cancel(plan.id)}
+        />
       }
-    </span>
-  </li>
+    }
+  </WorkRow>
 }
 
 fn troubles(state: PlanState) -> List<Text> {
