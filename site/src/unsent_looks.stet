@@ -3,8 +3,8 @@ import drafts
 import icons { Icon }
 import ../../share/calendar { Animal }
 import ../../src/bridges
-import ./animals { animal_title }
 import ./bridge_labels { name_and_number }
+import ./look_draft { begun_at, bridge_label, entered, finding_label, form_address }
 
 // Only the report form keeps drafts, and it shows those of its own address.
 pub view UnsentLooks() {
@@ -18,7 +18,7 @@ pub view UnsentLooks() {
         <ul>
           for draft in @unsent key draft.id { <UnsentLook draft={draft}/> }
         </ul>
-        // Stet sets this limit, and src/reminders.tests checks it.
+        // Stet sets this limit, and src/unsent_looks/reminders.tests checks it.
         <small>
           "This device keeps a look for about six months (182 days) after its last change, and then erases it. Nothing sends it by itself."
         </small>
@@ -27,20 +27,14 @@ pub view UnsentLooks() {
   }
 }
 
-// What the crew entered in the report form's field with that label, unless they left it as it was.
-fn entered(draft: drafts.Summary, label: Str) -> Text? {
-  draft.unshown.first_where(field => field.label == label)?.text
-}
-
 view UnsentLook(draft: drafts.Summary) {
-  live begun_at: Text? = draft.path.strip_prefix("/report/").map(id => Text(id))
-  live findings = Animal.all.filter_map(animal => entered(draft, animal_title(animal)))
+  live findings = Animal.all.filter_map(animal => entered(draft, finding_label(animal)))
 
   <li>
     <span>
-      if entered(draft, "Bridge") is some(bridge) {
+      if entered(draft, bridge_label) is some(bridge) {
         <b>"For {bridge}"</b>
-      } else if @begun_at is some(bridge_id) {
+      } else if begun_at(draft) is some(bridge_id) {
         <BegunAt bridge_id={bridge_id}/>
       } else {
         <b>"No bridge chosen"</b>
@@ -52,9 +46,7 @@ view UnsentLook(draft: drafts.Summary) {
         <small>"It may already have been saved."</small>
       }
     </span>
-    <a href={if @begun_at is some(id) { "/report/{id}" } else { "/report" }}>
-      "Open it"
-    </a>
+    <a href={form_address(draft)}>"Open it"</a>
   </li>
 }
 
