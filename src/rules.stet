@@ -1,5 +1,8 @@
 // The rules that run after every change, whichever mutation made it. If one is broken, nothing is
 // saved. `stet prove` shows that no mutation can break those that have a `proved require`.
+//
+// `rules` lists them under the headings of NOTES.md, and each has a function below, in that order.
+// They don't call access.stet or `has_sighting`, so that a slip in the code can't be in them too.
 part of state
 
 pub State is saved_state.Stored {
@@ -7,184 +10,74 @@ pub State is saved_state.Stored {
   keeps_jobs = true  // These are the background jobs that send mail, and not work on bridges.
   staff_role = Role.biologist.rank()  // The lowest rank for an export that takes `Staff`.
 
-  fn rules(before: State, after: State, edit tx: saved_state.Tx) {
-    State { names, bridges, merged_into, history, looks, visit_requests, jobs, plans } = after
-    is_office = tx.role >= Role.biologist.rank()
-    is_biologist = tx.role == Role.biologist.rank()
+  fn rules(before: State, after: State, edit tx: Tx) {
+    // A new table won't compile until it's listed here, as a reminder to give it rules.
+    State {
+      names: _,
+      bridges: _,
+      merged_into: _,
+      history: _,
+      looks: _,
+      visit_requests: _,
+      jobs: _,
+      plans: _,
+    } = after
 
-    only_own_name = names.all_changes(before.names, (member_id, _, _) => member_id == tx.user_id)
-    tx.guard_rule("only the office can set someone else's name", only_own_name or is_office)
+    // People
+    only_office_names_others(before, after, edit tx)
 
-    office_keeps_bridges = bridges.all_changes(before.bridges, (_, _, _) => is_office)
-    kept_bridges = tx.keeps_rule("only the office can change a bridge", office_keeps_bridges)
-    proved require kept_bridges
+    // Reports
+    reports_are_senders_own(before, after, edit tx)
+    report_days_have_come(before, after, edit tx)
+    report_changes_are_signed(before, after, edit tx)
+    verdicts_match_changes(before, after, edit tx)
+    only_biologist_dismisses(before, after, edit tx)
+    only_biologist_moves_sightings(before, after, edit tx)
+    others_only_withdraw_their_own(before, after, edit tx)
+    only_sender_or_biologist_corrects(before, after, edit tx)
 
-    // People know a bridge by its details, so whoever changes those can part it from its sightings.
-    reported_stay = bridges.all_changes(before.bridges, (id, old_bridge, _) => {
-      is_biologist or old_bridge is none or not before.has_looks(id)
-    })
+    // Bridges
+    only_office_changes_bridges(before, after, edit tx)
+    only_biologist_changes_reported_bridges(before, after, edit tx)
+    bridge_edits_are_recorded(before, after, edit tx)
+    history_is_signed_and_fixed(before, after, edit tx)
+    bridge_numbers_differ(before, after, edit tx)
 
-    kept_details = tx.keeps_rule("only the biologist can change a reported bridge", reported_stay)
-    proved require kept_details
+    // Merges
+    only_biologist_merges(before, after, edit tx)
+    merges_are_recorded_and_final(before, after, edit tx)
 
-    edits_are_recorded = bridges.all_changes(before.bridges, (id, old_bridge, new_bridge) => {
-      (some(was), some(now)) = (old_bridge, new_bridge) else return true
-      was == now or new_deeds(before, after, id).has(:edited(was, now))
-    })
+    // Visits, jobs and plans
+    only_biologist_plans(before, after, edit tx)
+    plans_are_never_edited(before, after, edit tx)
+    jobs_are_in_empty_weeks(before, after, edit tx)
 
-    kept_edits = tx.keeps_rule("every edit of a bridge is recorded", edits_are_recorded)
-    proved require kept_edits
-
-    history_is_signed = history.all_changes(before.history, (_, old_event, new_event) => {
-      (none, some(event)) = (old_event, new_event) else return false
-      event.author_id == tx.user_id and event.at == tx.now
-    })
-
-    kept_history = tx.keeps_rule("the history is signed, and never changed", history_is_signed)
-    proved require kept_history
-
-    biologist_merges = merged_into.all_changes(before.merged_into, (_, _, _) => is_biologist)
-    kept_merges = tx.keeps_rule("only the biologist merges bridges", biologist_merges)
-    proved require kept_merges
-
-    // A duplicate only moves on when the bridge that it's part of is merged in turn.
-    merges_stand = merged_into.all_changes(before.merged_into, (id, old_target, new_target) => {
-      target = new_target else return false
-      if old_target is some(earlier) {
-        after.kept_id(earlier) == target
-      } else {
-        records_merge(before, after, id, target)
-      }
-    })
-
-    kept_merges_stand = tx.keeps_rule("a merge is recorded, and never undone", merges_stand)
-    proved require kept_merges_stand
-
-    numbers_differ = bridges.all_new_values(
-      before.bridges,
-      bridge => number_key(bridge.number),
-      key => bridges.count_by(it => it.number, key) <= 1,
-    )
-
-    kept_numbers = tx.keeps_rule("no bridge is given another's number", numbers_differ)
-    proved require kept_numbers
-
-    is_own = looks.all_new_values(before.looks, look => look.reporter_id, id => id == tx.user_id)
-    kept_reporters = tx.keeps_rule("nobody reports in someone else's name", is_own)
-    proved require kept_reporters
-
-    // The mutations go by the office's time zone. No zone is a whole day ahead of UTC.
-    has_come =
-      looks.all_new_values(before.looks, look => look.day, day => day <= time.date(tx.now + 24h))
-    tx.guard_rule("nobody reports a day that hasn't come", has_come)
-
-    is_unedited = looks.all_changes(before.looks, (_, old_look, new_look) => {
-      look = new_look else return false
-      earlier = old_look else return is_new(look)
-      is_same_report(earlier, look)
-        and (is_review_by(tx, earlier, look) or is_correction_by(tx, earlier, look))
-    })
-
-    kept_reports =
-      tx.keeps_rule("a report only changes by a signed review or correction", is_unedited)
-    proved require kept_reports
-
-    is_as_ruled = looks.all_changes(before.looks, (_, old_look, new_look) => {
-      (some(earlier), some(look)) = (old_look, new_look) else return true
-      if look.reviews.size == earlier.reviews.size { return look.counted == earlier.counted }
-      review = look.reviews.last() else return false
-      (review.birds is not none or review.bats is not none)
-        and explains(review.birds, look.found.birds, earlier.counted.birds, look.counted.birds)
-        and explains(review.bats, look.found.bats, earlier.counted.bats, look.counted.bats)
-    })
-
-    kept_verdicts = tx.keeps_rule("a review's verdicts are just what it changed", is_as_ruled)
-    proved require kept_verdicts
-
-    sightings_stand = looks.all_changes(before.looks, (_, old_look, new_look) => {
-      is_biologist or Animal.all.all(animal => {
-        old_look?.counted.of(animal) != :occupied or new_look?.counted.of(animal) == :occupied
-      })
-    })
-
-    kept_sightings = tx.keeps_rule("only the biologist can dismiss a sighting", sightings_stand)
-    proved require kept_sightings
-
-    sightings_stay = looks.all_changes(before.looks, (_, old_look, new_look) => {
-      (some(earlier), some(look)) = (old_look, new_look) else return true
-      is_biologist
-        or week_of(look.day) == week_of(earlier.day)
-        or Animal.all.all(animal => earlier.counted.of(animal) != :occupied)
-    })
-
-    kept_weeks =
-      tx.keeps_rule("only the biologist moves a sighting to another week", sightings_stay)
-    proved require kept_weeks
-
-    // What those four rules are for. The lemma goes on from here to whole weeks.
+    // What those rules add up to. These are only proved, and the `if` leaves out the tests that
+    // break a rule on purpose.
     if not tx.skips_proof {
-      proved require sightings_stand_or_are_ruled_on(before, after, tx.user_id, is_biologist)
+      // An occupied week stays occupied. `occupied_weeks_stay_occupied` goes on to whole weeks from
+      // these two. The first follows from `report_changes_are_signed`, `verdicts_match_changes`,
+      // `only_biologist_dismisses` and `only_biologist_moves_sightings`, and the second from
+      // `merges_are_recorded_and_final`.
+      proved require sightings_stand_or_are_ruled_on(before, after, tx.user_id, is_biologist(tx))
       proved require keeps_together(before, after)
-    }
 
-    only_withdraws = looks.all_changes(before.looks, (_, old_look, new_look) => {
-      (some(earlier), some(look)) = (old_look, new_look) else return true
-      is_biologist or (earlier.reporter_id == tx.user_id and restores_nothing(earlier, look))
-    })
-
-    kept_reviews = tx.keeps_rule("anyone else can only withdraw their own finding", only_withdraws)
-    proved require kept_reviews
-
-    corrects_own = looks.all_changes(before.looks, (_, old_look, new_look) => {
-      (some(earlier), some(look)) = (old_look, new_look) else return true
-      look.day == earlier.day
-        or (earlier.import_id is none and (is_biologist or earlier.reporter_id == tx.user_id))
-    })
-
-    kept_days = tx.keeps_rule(
-      "only its sender or the biologist corrects a look, and never an import's",
-      corrects_own,
-    )
-    proved require kept_days
-
-    // However a report is changed, none of the days that it has had is lost.
-    if not tx.skips_proof {
+      // However a report is changed, none of the days that it has had is lost.
       proved require every key, earlier in before.looks.contents() {
-        looks.row(key) is some(look) and keeps_its_days(earlier, look)
+        after.looks.row(key) is some(look) and keeps_its_days(earlier, look)
       }
-    }
 
-    biologist_plans = visit_requests.all_changes(before.visit_requests, (_, _, _) => is_biologist)
-      and jobs.all_changes(before.jobs, (_, _, _) => is_biologist)
-      and plans.all_changes(before.plans, (_, _, _) => is_biologist)
-    kept_plans = tx.keeps_rule("only the biologist plans visits and jobs", biologist_plans)
-    proved require kept_plans
-
-    plans_are_fixed = plans.all_changes(before.plans, (_, old_plan, new_plan) => {
-      old_plan is none or new_plan is none or old_plan == new_plan
-    })
-
-    kept_fixed = tx.keeps_rule("a plan is never edited", plans_are_fixed)
-    proved require kept_fixed
-
-    // A sighting that comes later is saved all the same, and the job is then shown as a conflict.
-    jobs_fit = jobs.all_changes(before.jobs, (_, _, new_job) => {
-      job = new_job else return true
-      after.fold_looks(job.bridge_id).first_obstacle(job.span()) is none
-    })
-
-    kept_jobs = tx.keeps_rule("a job is only scheduled in empty weeks", jobs_fit)
-    proved require kept_jobs
-
-    // The same, by the job's dates, and from the reports themselves.
-    if not tx.skips_proof {
-      proved require every id, job in jobs.contents() {
+      // A job is in empty weeks by its dates too, and by the reports themselves.
+      proved require every id, job in after.jobs.contents() {
         before.jobs.row(id) == job or after.is_empty_throughout(job)
       }
     }
   }
 
-  fn invariants(before: State, after: State, edit checks: saved_state.Checks) {
+  // Nothing is left without a bridge. A new release checks these on older data too. They have no
+  // functions of their own, since the prover would then ask for them of any rows at all, and not of
+  // what the mutations save.
+  fn invariants(before: State, after: State, edit checks: Checks) {
     State { bridges, merged_into, looks, visit_requests, plans, .. } = after
 
     // An id that led to another merged one would leave its reports off every calendar.
@@ -194,24 +87,25 @@ pub State is saved_state.Stored {
       not after.is_merged(target) and (old_target is not none or has_left)
     })
 
-    kept_straight =
+    passed_merges =
       checks.keeps_rule("a duplicate leaves the list, and leads to the kept bridge", leads_straight)
-    proved require kept_straight
+    proved require passed_merges
 
-    has_bridge = looks.all_changes(before.looks, (key, old_look, _) => {
+    reports_have_bridges = looks.all_changes(before.looks, (key, old_look, _) => {
       old_look is not none or bridges.has(after.kept_id(key.0))
     })
 
-    kept_has_bridge = checks.keeps_rule("a report is about a bridge on the list", has_bridge)
-    proved require kept_has_bridge
+    passed_reports =
+      checks.keeps_rule("a report is about a bridge on the list", reports_have_bridges)
+    proved require passed_reports
 
-    is_unreported = bridges.all_changes(
+    only_leaves_by_merge = bridges.all_changes(
       before.bridges,
       (id, _, _) => bridges.has(id) or bridges.has(after.kept_id(id)) or not after.has_looks(id),
     )
-    kept_reported =
-      checks.keeps_rule("a bridge that has reports only leaves by a merge", is_unreported)
-    proved require kept_reported
+    passed_removals =
+      checks.keeps_rule("a bridge that has reports only leaves by a merge", only_leaves_by_merge)
+    proved require passed_removals
 
     // One request for a bridge that's gone would stop the list of visits for everyone.
     visits_have_bridges = visit_requests.all_changes(
@@ -222,9 +116,9 @@ pub State is saved_state.Stored {
         bridges.has(id) or visit_requests.count_under(id) == 0
       })
 
-    kept_visits =
+    passed_visits =
       checks.keeps_rule("a visit is wanted at a bridge on the list", visits_have_bridges)
-    proved require kept_visits
+    proved require passed_visits
 
     // The lists of plans and visits go bridge by bridge, and would miss one that had no bridge.
     plans_have_bridges = plans.all_new_values(
@@ -236,27 +130,49 @@ pub State is saved_state.Stored {
         bridges.has(id) or bridges.has(after.kept_id(id)) or not after.has_plans(id)
       })
 
-    kept_planned = checks.keeps_rule("a plan is at a bridge on the list", plans_have_bridges)
-    proved require kept_planned
+    passed_plans = checks.keeps_rule("a plan is at a bridge on the list", plans_have_bridges)
+    proved require passed_plans
   }
 }
 
-// Returns what a change has added to the history that's saved under this id.
-fn new_deeds(before: State, after: State, id: Str) -> List<Deed> {
-  claim every key, event in after.history.contents() {
-    if key.0 == id and not before.history.has(key) { result.has(event.deed) }
-  }
+fn is_office(tx: Tx) -> Bool { tx.role >= Role.biologist.rank() }
+fn is_biologist(tx: Tx) -> Bool { tx.role == Role.biologist.rank() }
 
-  added = after.events_under(id).filter(((key, _)) => not before.history.has(key))
-  added.map(((_, event)) => copy event.deed)
+// ## People
+
+fn only_office_names_others(before: State, after: State, edit tx: Tx) {
+  holds = is_office(tx) or after.names.all_changes(before.names, (id, _, _) => id == tx.user_id)
+  tx.guard_rule("only the office can set someone else's name", holds)
 }
 
-pub fn records_merge(before: State, after: State, duplicate_id: Str, kept_id: Str) -> Bool {
-  new_deeds(before, after, duplicate_id).any(deed => {
-    deed is :merged(duplicate, kept, _)
-      and before.bridges.get(duplicate_id) == duplicate
-      and before.bridges.get(kept_id) == kept
+// ## Reports
+
+fn reports_are_senders_own(before: State, after: State, edit tx: Tx) {
+  holds = after.looks.all_new_values(before.looks, look => look.reporter_id, id => id == tx.user_id)
+  passed = tx.keeps_rule("nobody reports in someone else's name", holds)
+  proved require passed
+}
+
+// The mutations go by the office's time zone. No zone is a whole day ahead of UTC.
+fn report_days_have_come(before: State, after: State, edit tx: Tx) {
+  holds = after.looks.all_new_values(
+    before.looks,
+    look => look.day,
+    day => day <= time.date(tx.now + 24h),
+  )
+  tx.guard_rule("nobody reports a day that hasn't come", holds)
+}
+
+fn report_changes_are_signed(before: State, after: State, edit tx: Tx) {
+  holds = after.looks.all_changes(before.looks, (_, old_look, new_look) => {
+    look = new_look else return false
+    earlier = old_look else return is_new(look)
+    is_same_report(earlier, look)
+      and (is_review_by(tx, earlier, look) or is_correction_by(tx, earlier, look))
   })
+
+  passed = tx.keeps_rule("a report only changes by a signed review or correction", holds)
+  proved require passed
 }
 
 fn is_new(look: Look) -> Bool {
@@ -272,7 +188,7 @@ fn is_same_report(earlier: Look, look: Look) -> Bool {
 }
 
 // Whether `look` has one more review than `earlier`, with the same day and corrections.
-fn is_review_by(tx: saved_state.Tx, earlier: Look, look: Look) -> Bool {
+fn is_review_by(tx: Tx, earlier: Look, look: Look) -> Bool {
   review = look.reviews.last() else return false
   review.reviewer_id == tx.user_id
     and review.at == tx.now
@@ -283,7 +199,7 @@ fn is_review_by(tx: saved_state.Tx, earlier: Look, look: Look) -> Bool {
 
 // Whether `look` has one more correction than `earlier`, from its day to another, and the same
 // reviews.
-fn is_correction_by(tx: saved_state.Tx, earlier: Look, look: Look) -> Bool {
+fn is_correction_by(tx: Tx, earlier: Look, look: Look) -> Bool {
   correction = look.corrections.last() else return false
   correction.corrector_id == tx.user_id
     and correction.at == tx.now
@@ -291,6 +207,20 @@ fn is_correction_by(tx: saved_state.Tx, earlier: Look, look: Look) -> Bool {
     and (correction.from, correction.to) == (earlier.day, look.day)
     and look.day != earlier.day
     and look.reviews == earlier.reviews
+}
+
+fn verdicts_match_changes(before: State, after: State, edit tx: Tx) {
+  holds = after.looks.all_changes(before.looks, (_, old_look, new_look) => {
+    (some(earlier), some(look)) = (old_look, new_look) else return true
+    if look.reviews.size == earlier.reviews.size { return look.counted == earlier.counted }
+    review = look.reviews.last() else return false
+    (review.birds is not none or review.bats is not none)
+      and explains(review.birds, look.found.birds, earlier.counted.birds, look.counted.birds)
+      and explains(review.bats, look.found.bats, earlier.counted.bats, look.counted.bats)
+  })
+
+  passed = tx.keeps_rule("a review's verdicts are just what it changed", holds)
+  proved require passed
 }
 
 // Whether a verdict on one animal, or the lack of one, is what took it from `was` to `now`.
@@ -303,10 +233,176 @@ fn explains(verdict: Verdict?, found: Status, was: Status, now: Status) -> Bool 
   }
 }
 
+fn only_biologist_dismisses(before: State, after: State, edit tx: Tx) {
+  holds = after.looks.all_changes(before.looks, (_, old_look, new_look) => {
+    is_biologist(tx) or Animal.all.all(animal => {
+      old_look?.counted.of(animal) != :occupied or new_look?.counted.of(animal) == :occupied
+    })
+  })
+
+  passed = tx.keeps_rule("only the biologist can dismiss a sighting", holds)
+  proved require passed
+}
+
+fn only_biologist_moves_sightings(before: State, after: State, edit tx: Tx) {
+  holds = after.looks.all_changes(before.looks, (_, old_look, new_look) => {
+    (some(earlier), some(look)) = (old_look, new_look) else return true
+    is_biologist(tx)
+      or week_of(look.day) == week_of(earlier.day)
+      or Animal.all.all(animal => earlier.counted.of(animal) != :occupied)
+  })
+
+  passed = tx.keeps_rule("only the biologist moves a sighting to another week", holds)
+  proved require passed
+}
+
+fn others_only_withdraw_their_own(before: State, after: State, edit tx: Tx) {
+  holds = after.looks.all_changes(before.looks, (_, old_look, new_look) => {
+    (some(earlier), some(look)) = (old_look, new_look) else return true
+    is_biologist(tx) or (earlier.reporter_id == tx.user_id and restores_nothing(earlier, look))
+  })
+
+  passed = tx.keeps_rule("anyone else can only withdraw their own finding", holds)
+  proved require passed
+}
+
 fn restores_nothing(earlier: Look, look: Look) -> Bool {
   Animal.all.all(animal => {
     earlier.counted.of(animal) != :unchecked or look.counted.of(animal) == :unchecked
   })
+}
+
+fn only_sender_or_biologist_corrects(before: State, after: State, edit tx: Tx) {
+  holds = after.looks.all_changes(before.looks, (_, old_look, new_look) => {
+    (some(earlier), some(look)) = (old_look, new_look) else return true
+    look.day == earlier.day
+      or (earlier.import_id is none and (is_biologist(tx) or earlier.reporter_id == tx.user_id))
+  })
+
+  passed =
+    tx.keeps_rule("only its sender or the biologist corrects a look, and never an import's", holds)
+  proved require passed
+}
+
+// ## Bridges
+
+fn only_office_changes_bridges(before: State, after: State, edit tx: Tx) {
+  holds = after.bridges.all_changes(before.bridges, (_, _, _) => is_office(tx))
+  passed = tx.keeps_rule("only the office can change a bridge", holds)
+  proved require passed
+}
+
+// People know a bridge by its details, so whoever changes those can part it from its sightings.
+fn only_biologist_changes_reported_bridges(before: State, after: State, edit tx: Tx) {
+  holds = after.bridges.all_changes(before.bridges, (id, old_bridge, _) => {
+    is_biologist(tx) or old_bridge is none or not before.has_looks(id)
+  })
+
+  passed = tx.keeps_rule("only the biologist can change a reported bridge", holds)
+  proved require passed
+}
+
+fn bridge_edits_are_recorded(before: State, after: State, edit tx: Tx) {
+  holds = after.bridges.all_changes(before.bridges, (id, old_bridge, new_bridge) => {
+    (some(was), some(now)) = (old_bridge, new_bridge) else return true
+    was == now or new_deeds(before, after, id).has(:edited(was, now))
+  })
+
+  passed = tx.keeps_rule("every edit of a bridge is recorded", holds)
+  proved require passed
+}
+
+fn history_is_signed_and_fixed(before: State, after: State, edit tx: Tx) {
+  holds = after.history.all_changes(before.history, (_, old_event, new_event) => {
+    (none, some(event)) = (old_event, new_event) else return false
+    event.author_id == tx.user_id and event.at == tx.now
+  })
+
+  passed = tx.keeps_rule("the history is signed, and never changed", holds)
+  proved require passed
+}
+
+fn bridge_numbers_differ(before: State, after: State, edit tx: Tx) {
+  holds = after.bridges.all_new_values(
+    before.bridges,
+    bridge => number_key(bridge.number),
+    key => after.bridges.count_by(it => it.number, key) <= 1,
+  )
+
+  passed = tx.keeps_rule("no bridge is given another's number", holds)
+  proved require passed
+}
+
+// Returns what a change has added to the history that's saved under this id.
+fn new_deeds(before: State, after: State, id: Str) -> List<Deed> {
+  claim every key, event in after.history.contents() {
+    if key.0 == id and not before.history.has(key) { result.has(event.deed) }
+  }
+
+  added = after.events_under(id).filter(((key, _)) => not before.history.has(key))
+  added.map(((_, event)) => copy event.deed)
+}
+
+// ## Merges
+
+fn only_biologist_merges(before: State, after: State, edit tx: Tx) {
+  holds = after.merged_into.all_changes(before.merged_into, (_, _, _) => is_biologist(tx))
+  passed = tx.keeps_rule("only the biologist merges bridges", holds)
+  proved require passed
+}
+
+// A duplicate only moves on when the bridge that it's part of is merged in turn.
+fn merges_are_recorded_and_final(before: State, after: State, edit tx: Tx) {
+  holds = after.merged_into.all_changes(before.merged_into, (id, old_target, new_target) => {
+    target = new_target else return false
+    if old_target is some(earlier) {
+      after.kept_id(earlier) == target
+    } else {
+      records_merge(before, after, id, target)
+    }
+  })
+
+  passed = tx.keeps_rule("a merge is recorded, and never undone", holds)
+  proved require passed
+}
+
+pub fn records_merge(before: State, after: State, duplicate_id: Str, kept_id: Str) -> Bool {
+  new_deeds(before, after, duplicate_id).any(deed => {
+    deed is :merged(duplicate, kept, _)
+      and before.bridges.get(duplicate_id) == duplicate
+      and before.bridges.get(kept_id) == kept
+  })
+}
+
+// ## Visits, jobs and plans
+
+fn only_biologist_plans(before: State, after: State, edit tx: Tx) {
+  holds = after.visit_requests.all_changes(before.visit_requests, (_, _, _) => is_biologist(tx))
+    and after.jobs.all_changes(before.jobs, (_, _, _) => is_biologist(tx))
+    and after.plans.all_changes(before.plans, (_, _, _) => is_biologist(tx))
+
+  passed = tx.keeps_rule("only the biologist plans visits and jobs", holds)
+  proved require passed
+}
+
+fn plans_are_never_edited(before: State, after: State, edit tx: Tx) {
+  holds = after.plans.all_changes(before.plans, (_, old_plan, new_plan) => {
+    old_plan is none or new_plan is none or old_plan == new_plan
+  })
+
+  passed = tx.keeps_rule("a plan is never edited", holds)
+  proved require passed
+}
+
+// A sighting that comes later is saved all the same, and the job is then shown as a conflict.
+fn jobs_are_in_empty_weeks(before: State, after: State, edit tx: Tx) {
+  holds = after.jobs.all_changes(before.jobs, (_, _, new_job) => {
+    job = new_job else return true
+    after.fold_looks(job.bridge_id).first_obstacle(job.span()) is none
+  })
+
+  passed = tx.keeps_rule("a job is only scheduled in empty weeks", holds)
+  proved require passed
 }
 
 // ## A look keeps every day that it has had

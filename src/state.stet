@@ -5,7 +5,7 @@ part rules
 import time
 import server/backend { User }
 import server/members
-import server/saved_state
+import server/saved_state { Checks, Tx }
 import server/store
 import ../share/calendar { Animal, Calendar, Findings, Observation, Status, fold, was_found }
 import ../share/numbers { number_key }
