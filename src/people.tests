@@ -1,21 +1,11 @@
-import test_tabs { BrowserTab, css, open_tab }
-import server/scenarios { anonymous, checkpoint }
-import ./helpers/accounts { id_of, invited, mailed_code, sign_in_by_form, signed_in }
+import test_tabs { css, open_tab }
+import server/scenarios { anonymous }
+import ./helpers/accounts { id_of, invite_by_form, invited, sign_in_by_form, signed_in }
 import ./helpers/bridge_page { rings }
 import ./helpers/office { two_bridges }
 import ./main { play }
 import ./people
 import ./reset
-
-// Returns the code in the link that they're mailed.
-fn invite_by_form(tab: BrowserTab, name: Str, role: Role = :field_staff) -> Text {
-  since = checkpoint()
-  tab.type("Their name", name)
-  tab.type("Their email", "{name}@example.com")
-  tab.type("Their role", role.name)
-  tab.click("Invite")
-  mailed_code(name, since)
-}
 
 test "an admin invites a biologist, demotes them, and disables them" with scenarios, test_tabs {
   play(() => {

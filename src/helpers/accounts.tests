@@ -35,6 +35,16 @@ pub fn mailed_code(name: Str, since: Checkpoint) -> Text {
   Text(line.cut('#').1 else panic("no link"))
 }
 
+// Returns the code in the link that they're mailed.
+pub fn invite_by_form(tab: BrowserTab, name: Str, role: Role = :field_staff) -> Text {
+  since = checkpoint()
+  tab.type("Their name", name)
+  tab.type("Their email", "{name}@example.com")
+  tab.type("Their role", role.name)
+  tab.click("Invite")
+  mailed_code(name, since)
+}
+
 pub fn sign_in_by_form(tab: BrowserTab, name: Str, password: Str) {
   tab.type("Email", "{name}@example.com")
   tab.type("Password", password)
